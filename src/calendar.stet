@@ -1,0 +1,19 @@
+// How the carrier divides time. Months are in UTC, and each is cut into intervals of one length.
+import time
+
+pub type IntervalSeconds = Int
+  where 1 <= it <= 3600 and 86_400 % it == 0, "has to be an hour at most, and divide a day evenly"
+
+// A month is known by its first day.
+pub type Month = time.Date
+
+pub data Calendar { seconds: IntervalSeconds }
+
+pub fn month_of(moment: Moment) -> Month { time.date(moment).with_day(1) }
+
+pub fn Calendar.intervals_in(self, month: Month) -> Size {
+  time.days_in_month(month.year, month.month) * (86_400 / @seconds)
+}
+
+expect Calendar { seconds: 300 }.intervals_in(time.Date { year: 2027, month: 4, day: 1 }) == 8640
+expect Calendar { seconds: 300 }.intervals_in(time.Date { year: 2028, month: 2, day: 1 }) == 8352

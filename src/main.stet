@@ -1,0 +1,46 @@
+// A server that paces bulk downloads under percentile billing. README.md describes it.
+import cli
+import net
+import system
+import tasks
+import server/listener
+import server/saved_state
+import ./calendar { Calendar, IntervalSeconds }
+import ./state { database }
+import ./talk
+import ./terms { Terms }
+
+// Paces bulk downloads, and keeps its bursts in the intervals that the bill ignores.
+data Options is cli.Cli {
+  listen: net.Address,              // where sites connect
+  data: cli.File,                   // the folder for the server's records
+  interval: IntervalSeconds = 300,  // the seconds in one of the carrier's intervals
+  free: Size?,                      // how many intervals it ignores a month (5% by default)
+}
+
+fn Options.terms(self) -> Terms {
+  Terms { calendar: Calendar { seconds: @interval }, free: @free }
+}
+
+fn run_listener(address: net.Address, terms: Terms) {
+  has_listened = listener.serve(
+    address.host,
+    address.port,
+    talk.options,
+    port => Console.line("listening on {address.line_with_port(port)}"),
+    connection => talk.handle_connection(edit connection, terms),
+    talk.send_goodbye,
+  )
+  if not has_listened { tasks.quit(1) }
+}
+
+// The exit code is 2 for a bad setting, 3 if the data is in use, 4 if it's damaged, and 1 for any
+// other failure.
+fn main() {
+  system.private_file_modes()  // so that this machine's other users can't read what it saves
+  options = cli.read<Options>("peaks")
+  terms = options.terms()
+  with saved_state.Store = database.open_in(options.data.path(), saved_state.Options {}) {
+    database.upkeep().run(() => run_listener(options.listen, terms))
+  }
+}
