@@ -3,6 +3,7 @@ import cli
 import net
 import system
 import tasks
+import server/config
 import server/listener
 import server/saved_state
 import ./calendar { Calendar, IntervalSeconds }
@@ -22,13 +23,13 @@ fn Options.terms(self) -> Terms {
   Terms { calendar: Calendar { seconds: @interval }, free: @free }
 }
 
-fn run_listener(address: net.Address, terms: Terms) {
+fn run_listener(address: net.Address, tokens: config.Tokens, terms: Terms) {
   has_listened = listener.serve(
     address.host,
     address.port,
     talk.options,
     port => Console.line("listening on {address.line_with_port(port)}"),
-    connection => talk.handle_connection(edit connection, terms),
+    connection => talk.handle_connection(edit connection, tokens, terms),
     talk.send_goodbye,
   )
   if not has_listened { tasks.quit(1) }
@@ -40,7 +41,8 @@ fn main() {
   system.private_file_modes()  // so that this machine's other users can't read what it saves
   options = cli.read<Options>("peaks")
   terms = options.terms()
+  tokens = config.tokens_from_env("TOKENS")
   with saved_state.Store = database.open_in(options.data.path(), saved_state.Options {}) {
-    database.upkeep().run(() => run_listener(options.listen, terms))
+    database.upkeep().run(() => run_listener(options.listen, tokens, terms))
   }
 }

@@ -4,8 +4,18 @@ import server/scenarios { write_bytes }
 
 with scenarios
 
+const tokens = "TOKENS=east:token-of-the-east-site,west:token-of-the-west-site"
+
+// Starts the server, and signs in each site on a connection that has its name.
 fn with_server(scenario: fn()) {
-  scenarios.run(main, settings: ["--listen", "127.0.0.1:8090", "--data", "data"], scenario)
+  scenarios.run(main, settings: [tokens, "--listen", "127.0.0.1:8090", "--data", "data"], () => {
+    for site in ["east", "west"] { sign_in(site) }
+    scenario()
+  })
+}
+
+fn sign_in(site: Str) {
+  expect send(site, "HELLO token-of-the-{site}-site") == "OK site={site}"
 }
 
 // Sends a request on the named connection, which stays open. Returns the reply, which is empty if
@@ -26,6 +36,14 @@ test "a line that isn't a command closes the connection, and the lines after it 
   with_server(() => {
     reply = write_bytes("east", "HOWDY\nBILL\n", 1s)
     expect reply.bytes() == "ERR unknown\n"
+    expect reply.is_closed()
+  })
+}
+
+test "a caller without a site's token is told nothing" {
+  with_server(() => {
+    reply = write_bytes("stranger", "{each("HELLO guess", "HELLO ", "BILL")}\nBILL\n", 1s)
+    expect reply.bytes() == "ERR denied\n"
     expect reply.is_closed()
   })
 }

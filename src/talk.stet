@@ -1,5 +1,7 @@
 // Handles one connection: it reads each request, and sends the reply.
 import net
+import server/auth_throttle
+import server/config
 import server/listener
 import ./calendar
 import ./protocol
@@ -14,7 +16,13 @@ pub const options: listener.Options = listener.Options {
   shutdown_timeout: 4s,
 }
 
-pub fn handle_connection(edit connection: listener.Connection, terms: Terms) {
+pub fn handle_connection(
+  edit connection: listener.Connection,
+  tokens: config.Tokens,
+  terms: Terms,
+) {
+  site = sign_in(edit connection, tokens) else return connection.send("ERR denied\n")
+  connection.send("OK site={site}\n")
   loop {
     connection.mark_idle()  // A shutdown doesn't wait for a connection that is between requests.
     line = connection.read_line(max_line_size)
@@ -25,6 +33,17 @@ pub fn handle_connection(edit connection: listener.Connection, terms: Terms) {
     }
 
     connection.send("{reply}\n")
+  }
+}
+
+// Reads the first line, and returns the name of the site whose token it has.
+fn sign_in(edit connection: listener.Connection, tokens: config.Tokens) -> Text? {
+  connection.mark_idle()
+  line = connection.read_line(max_line_size)
+  token = try (try line.utf8()).strip_prefix("HELLO ")
+  match auth_throttle.verify_token_text(connection.socket, token, tokens) {
+    :valid(site) => site
+    :invalid | :try_later => none
   }
 }
 
