@@ -1,5 +1,6 @@
 // A server that paces bulk downloads under percentile billing. README.md describes it.
 import cli
+import io
 import net
 import system
 import tasks
@@ -14,6 +15,7 @@ import ./terms { Terms }
 // Paces bulk downloads, and keeps its bursts in the intervals that the bill ignores.
 data Options is cli.Cli {
   listen: net.Address,              // where sites connect
+  bundles: cli.File,                // the folder of files that they can order
   data: cli.File,                   // the folder for the server's records
   interval: IntervalSeconds = 300,  // the seconds in one of the carrier's intervals
   free: Size?,                      // how many intervals it ignores a month (5% by default)
@@ -23,13 +25,13 @@ fn Options.terms(self) -> Terms {
   Terms { calendar: Calendar { seconds: @interval }, free: @free }
 }
 
-fn run_listener(address: net.Address, tokens: config.Tokens, terms: Terms) {
+fn run_listener(address: net.Address, origin: talk.Origin) {
   has_listened = listener.serve(
     address.host,
     address.port,
     talk.options,
     port => Console.line("listening on {address.line_with_port(port)}"),
-    connection => talk.handle_connection(edit connection, tokens, terms),
+    connection => talk.handle_connection(edit connection, origin),
     talk.send_goodbye,
   )
   if not has_listened { tasks.quit(1) }
@@ -40,9 +42,13 @@ fn run_listener(address: net.Address, tokens: config.Tokens, terms: Terms) {
 fn main() {
   system.private_file_modes()  // so that this machine's other users can't read what it saves
   options = cli.read<Options>("peaks")
-  terms = options.terms()
-  tokens = config.tokens_from_env("TOKENS")
+  origin = talk.Origin {
+    tokens: config.tokens_from_env("TOKENS"),
+    folder: io.Folder.open_to_read(options.bundles.path()),
+    terms: options.terms(),
+  }
+
   with saved_state.Store = database.open_in(options.data.path(), saved_state.Options {}) {
-    database.upkeep().run(() => run_listener(options.listen, tokens, terms))
+    database.upkeep().run(() => run_listener(options.listen, origin))
   }
 }

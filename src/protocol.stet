@@ -1,20 +1,32 @@
 // Reads a request from a line. README.md describes the protocol.
 import time
+import ./bundles { BundleName }
 import ./calendar { Month }
 import ./refusal { Refusal }
 
 // A month of none is the current one.
-pub type Request = | bill(month: Month?)
+pub type Request =
+  | order(bundle: BundleName, deadline: Moment)
+  | close(bundle: BundleName)
+  | orders
+  | bill(month: Month?)
 
 pub fn parse(line: [u8]) -> Request fails Refusal {
   text = line.utf8() else fail Refusal.unknown
   match text.words().list() {
+    ["ORDER", bundle, deadline] => :order(parse_bundle(bundle), parse_moment(deadline))
+    ["CLOSE", bundle] => :close(parse_bundle(bundle))
+    ["ORDERS"] => :orders
     ["BILL"] => :bill(none)
     ["BILL", month] => :bill(parse_month(month))
-    ["BILL", ..] => fail Refusal.bad
+    ["ORDER" | "CLOSE" | "ORDERS" | "BILL", ..] => fail Refusal.bad
     else => fail Refusal.unknown
   }
 }
+
+fn parse_bundle(word: Str) -> BundleName fails Refusal { BundleName.of(word) else fail Refusal.bad }
+
+fn parse_moment(word: Str) -> Moment fails Refusal { time.parse(word) else fail Refusal.bad }
 
 fn parse_month(word: Str) -> Month fails Refusal {
   month = time.YearMonth.parse(word) else fail Refusal.bad
@@ -23,4 +35,6 @@ fn parse_month(word: Str) -> Month fails Refusal {
 
 expect parse("BILL 2027-02") == :bill(time.Date { year: 2027, month: 2, day: 1 })
 expect parse("BILL 2027-13") fails :bad
+expect parse("CLOSE {each("../data", ".hidden", "a/b", "é")}") fails :bad
+expect parse("ORDER shoes tomorrow") fails :bad
 expect parse("") fails :unknown

@@ -1,14 +1,21 @@
 // The stored data, and the rules that every change to it has to follow.
 import server/saved_state
 import server/store
+import ./bundles { BundleName, Version }
 import ./calendar { Month }
 
 // What was sent in one interval.
 pub data Meter { bytes: Size = 0 }
 
+// A site has at most one open order for each bundle.
+pub type OrderKey = (Text, BundleName)
+
+pub data Order { version: Version, deadline: Moment }
+
 pub type State {
   // The key has the moment at which the interval starts. An interval with no row had no traffic.
   pub intervals: store.Table<(Month, Moment), Meter> = store.Table(),
+  pub orders: store.Table<OrderKey, Order> = store.Table(),
 }
 
 pub State is store.Tables

@@ -1,10 +1,16 @@
 // Handles one connection: it reads each request, and sends the reply.
+import error
+import io
 import net
 import server/auth_throttle
 import server/config
 import server/listener
+import server/rules
+import ./bundles
 import ./calendar
+import ./orders
 import ./protocol
+import ./refusal { Refusal }
 import ./reports
 import ./state { database }
 import ./terms { Terms }
@@ -16,20 +22,29 @@ pub const options: listener.Options = listener.Options {
   shutdown_timeout: 4s,
 }
 
-pub fn handle_connection(
-  edit connection: listener.Connection,
-  tokens: config.Tokens,
-  terms: Terms,
-) {
-  site = sign_in(edit connection, tokens) else return connection.send("ERR denied\n")
+// What every connection needs.
+pub data Origin { tokens: config.Tokens, folder: io.Folder, terms: Terms }
+
+pub fn handle_connection(edit connection: listener.Connection, origin: Origin) {
+  site = sign_in(edit connection, origin.tokens) else return connection.send("ERR denied\n")
   connection.send("OK site={site}\n")
   loop {
     connection.mark_idle()  // A shutdown doesn't wait for a connection that is between requests.
     line = connection.read_line(max_line_size)
-    reply = respond(terms, protocol.parse(line)) catch reason {
-      // The caller may be speaking another protocol, so its later lines mustn't run as commands.
-      if reason is :unknown { return connection.send("ERR unknown\n") }
-      "ERR {reason.name}"
+    reply = respond(origin, site, protocol.parse(line)) catch e {
+      match e {
+        // The caller may be speaking another protocol, so its later lines mustn't run as commands.
+        Refusal(:unknown) => return connection.send("ERR unknown\n")
+        Refusal(reason) => "ERR {reason.name}"
+        io.Error(failure) => {
+          Log.line("can't read a bundle: {failure}")
+          "ERR down"
+        }
+        error.Error(failure) => {
+          Log.line("can't save a change: {failure}")
+          "ERR down"
+        }
+      }
     }
 
     connection.send("{reply}\n")
@@ -47,9 +62,23 @@ fn sign_in(edit connection: listener.Connection, tokens: config.Tokens) -> Text?
   }
 }
 
-fn respond(terms: Terms, request: protocol.Request) -> Text {
+fn respond(origin: Origin, site: Str, request: protocol.Request) -> Text {
+  terms = origin.terms
   this_month = calendar.month_of(Clock.now())
   match request {
+    :order(bundle, deadline) => {
+      version = bundles.open(origin.folder, bundle).version
+      database.change(
+        rules.no_caller(),
+        (state, tx) => orders.place(edit state, tx.now, (site, bundle), version, deadline),
+      )
+      "OK size={version.size}"
+    }
+    :close(bundle) => {
+      database.change(rules.no_caller(), (state, _) => orders.close(edit state, (site, bundle)))
+      "OK"
+    }
+    :orders => reports.orders(database.state(), site)
     :bill(month) => reports.bill(database.state(), terms, month else this_month)
   }
 }
