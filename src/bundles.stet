@@ -25,6 +25,12 @@ pub fn open(folder: io.Folder, name: BundleName) -> Bundle {
   Bundle { file, version }
 }
 
+pub fn Bundle.read(self, offset: Size, size: Size) -> List<u8> {
+  piece = @file.read_exact(offset, size) else fail Refusal.changed
+  if version_of(@file) != @version { fail Refusal.changed }
+  piece
+}
+
 fn version_of(file: io.File) -> Version {
   stat = file.stat()
   Version {

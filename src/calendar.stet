@@ -9,7 +9,18 @@ pub type Month = time.Date
 
 pub data Calendar { seconds: IntervalSeconds }
 
+// An interval is known by its month and the moment at which it starts.
+pub type Interval = (Month, Moment)
+
 pub fn month_of(moment: Moment) -> Month { time.date(moment).with_day(1) }
+
+pub fn Calendar.interval_at(self, moment: Moment) -> Interval {
+  (month_of(moment), moment - Duration.from_ms(@ms_into_interval(moment)))
+}
+
+pub fn Calendar.ms_into_interval(self, moment: Moment) -> Size {
+  moment.ms().floor_mod(@seconds * 1000)
+}
 
 pub fn Calendar.intervals_in(self, month: Month) -> Size {
   time.days_in_month(month.year, month.month) * (86_400 / @seconds)

@@ -1,6 +1,10 @@
 // These tests run the real main on a simulated network, disk and clock. The clock starts just
 // after 09:00 on 2027-03-01.
-import server/scenarios { write_bytes, write_file }
+import codec
+import sha256
+import server/scenarios {
+  close, power_loss, set_disk_fault, start, write_bytes, write_bytes_until, write_file,
+}
 
 with scenarios
 
@@ -29,6 +33,58 @@ fn sign_in(site: Str) {
 fn send(connection: Str, request: Str) -> Text {
   write_bytes(connection, "{request}\n", 10s).bytes().utf8_lossy().trim_end()
 }
+
+// What has arrived in answer to a GET. `last_line` is empty until the answer ends.
+data Download { bytes: List<u8> = [], last_line: Text = "" }
+
+// Reads whole frames as a site would, and checks each piece's place and hash.
+fn read_frames(received: [u8], offset: Size) -> Download {
+  var download = Download {}, at = 0
+  while received[at..].find('\n') is some(line_size) {
+    line = received[at..at + line_size].utf8_lossy()
+    at += line_size + 1
+    if not line.starts_with("PIECE ") { return Download { ..download, last_line: line } }
+
+    piece = received.slice(at, at + number(line, "size")) else break
+    expect number(line, "offset") == offset + download.bytes.size
+    expect line.ends_with(" sha256={codec.hex(sha256.sha256(piece))}")
+    download.bytes.extend(piece)
+    at += piece.size
+  }
+
+  download
+}
+
+// Returns the number that follows `name=` in a reply.
+fn number(reply: Str, name: Str) -> Int {
+  value = reply.words().filter_map(word => word.strip_prefix("{name}=")).first()
+  value?.to_int() else panic("the reply has no such number")
+}
+
+// Sends a GET, and reads until it ends or the time is up.
+fn get(
+  site: Str,
+  bundle: Str,
+  offset: Size,
+  end: Size? = none,
+  patience: Duration = 1h,
+) -> Download {
+  request = if end is some(last) {
+    "GET {bundle} {offset} {last}\n"
+  } else {
+    "GET {bundle} {offset}\n"
+  }
+
+  reply = write_bytes_until(
+    site,
+    request,
+    patience,
+    so_far => read_frames(so_far.bytes(), offset).last_line != "",
+  )
+  read_frames(reply.bytes(), offset)
+}
+
+fn whole(size: Size) -> Download { Download { bytes: pictures(size), last_line: "OK" } }
 
 test "a month with no traffic has a level of 0, and 5% of its intervals are free" {
   with_server(() => {
@@ -65,7 +121,7 @@ test "an order is its site's own, is safe to repeat, and lasts until it's closed
 
     expect send("east", "ORDER shoes 2027-03-03T08:00:00+08:00") == "OK size=2500"
     expect send("east", "ORDERS")
-      == "OK lines=1\nbundle=shoes size=2500 deadline=2027-03-03T00:00:00.000Z"
+      == "OK lines=1\nbundle=shoes size=2500 sent=0 deadline=2027-03-03T00:00:00.000Z"
     expect send("east", "CLOSE shoes") == "OK"
     expect send("east", "ORDERS") == "OK lines=0"
   })
@@ -83,5 +139,52 @@ test "an order needs a bundle, a deadline that's still to come, and room in the 
 
     expect send("east", "ORDER shoes 2027-03-02T00:00:00Z") == "ERR many"
     expect send("west", "ORDER shoes 2027-03-02T00:00:00Z") == "OK size=2500"
+  })
+}
+
+test "a download resumes on another connection, after a power cut" {
+  with_server(() => {
+    expect send("east", "ORDER shoes 2027-03-02T00:00:00Z") == "OK size=2500"
+    first = get("east", "shoes", 0, end: 900)
+    power_loss()
+    start([])
+    close("east")
+    sign_in("east")
+    expect number(send("east", "ORDERS"), "sent") == 900
+    expect first.bytes + get("east", "shoes", 900).bytes == pictures(2_500)
+  })
+}
+
+test "a site can only fetch what it ordered, and can't skip ahead" {
+  with_server(() => {
+    expect send("east", "ORDER shoes 2027-03-02T00:00:00Z") == "OK size=2500"
+    expect send("west", "GET shoes 0") == "ERR unordered"
+    expect send("east", "GET shoes {each("1", "0 2501", "2501", "5 4")}") == "ERR range"
+    expect get("east", "shoes", 0) == whole(2_500)
+    expect send("east", "GET shoes 2500") == "OK"
+  })
+}
+
+test "a bundle that has changed isn't mixed with its old pieces" {
+  with_server(() => {
+    expect send("east", "ORDER shoes 2027-03-02T00:00:00Z") == "OK size=2500"
+    expect get("east", "shoes", 0, end: 100).last_line == "OK"
+    write_file("bundles/shoes", pictures(2_500).reversed())
+    expect send("east", "GET shoes 100") == "ERR changed"
+    expect send("east", "ORDER shoes 2027-03-02T00:00:00Z") == "ERR changed"
+
+    expect send("east", "CLOSE shoes") == "OK"
+    expect send("east", "ORDER shoes 2027-03-02T00:00:00Z") == "OK size=2500"
+    expect get("east", "shoes", 0).bytes == pictures(2_500).reversed()
+  })
+}
+
+test "nothing is sent that can't be recorded" {
+  with_server(() => {
+    expect send("east", "ORDER shoes 2027-03-02T00:00:00Z") == "OK size=2500"
+    set_disk_fault(:full)
+    expect get("east", "shoes", 0) == Download { last_line: "ERR down" }
+    set_disk_fault(:ok)
+    expect get("east", "shoes", 0) == whole(2_500)
   })
 }

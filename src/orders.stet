@@ -1,10 +1,17 @@
-// Placing and closing orders. Each function edits a draft of the State, which is discarded if it
-// fails.
+// Placing, filling and closing orders. Each function edits a draft of the State, which is discarded
+// if it fails.
 import ./bundles { Version }
 import ./refusal { Refusal }
 import ./state { Order, OrderKey, State }
+import ./terms { Terms }
 
 const max_orders_per_site = 100
+pub const max_piece_size = 1 << 20
+
+// A range of a bundle's bytes, which doesn't include `end`.
+pub data Span { start: Size, end: Size } where start <= end
+
+pub fn Span.size(self) -> Size { @end - @start }
 
 // Accepts an order, or moves the deadline of one that's open. It's safe to repeat.
 pub fn place(edit state: State, now: Moment, key: OrderKey, version: Version, deadline: Moment) {
@@ -17,10 +24,39 @@ pub fn place(edit state: State, now: Moment, key: OrderKey, version: Version, de
   }
 
   if deadline <= now { fail Refusal.late }
-  state.orders.put(key, Order { version, deadline })
+  state.orders.put(key, Order { version, deadline, sent: existing?.sent else 0 })
 }
 
 pub fn close(edit state: State, key: OrderKey) {
   if not state.orders.has(key) { fail Refusal.unordered }
   state.orders.remove(key)
+}
+
+// Returns the order, if its site may fetch that span of this version of the bundle.
+pub fn to_fetch(state: State, key: OrderKey, version: Version, span: Span) -> Order {
+  order = state.orders.get(key) else fail Refusal.unordered
+  if order.version != version { fail Refusal.changed }
+  if span.start > order.sent or span.end > version.size { fail Refusal.range }
+  order
+}
+
+// Records the first piece of `span` as sent, and returns its size.
+pub fn release_piece(
+  edit state: State,
+  terms: Terms,
+  now: Moment,
+  key: OrderKey,
+  version: Version,
+  span: Span,
+) -> Size {
+  var order = to_fetch(state, key, version, span)
+  interval = terms.calendar.interval_at(now)
+  var meter = state.meter(interval)
+  size = min(span.size(), max_piece_size)
+  meter.bytes += size
+  meter.resent += min(size, order.sent - span.start)
+  order.sent = max(order.sent, span.start + size)
+  state.intervals.put(interval, meter)
+  state.orders.put(key, order)
+  size
 }

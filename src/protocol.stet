@@ -7,6 +7,7 @@ import ./refusal { Refusal }
 // A month of none is the current one.
 pub type Request =
   | order(bundle: BundleName, deadline: Moment)
+  | get(bundle: BundleName, offset: Size, end: Size?)
   | close(bundle: BundleName)
   | orders
   | bill(month: Month?)
@@ -15,16 +16,23 @@ pub fn parse(line: [u8]) -> Request fails Refusal {
   text = line.utf8() else fail Refusal.unknown
   match text.words().list() {
     ["ORDER", bundle, deadline] => :order(parse_bundle(bundle), parse_moment(deadline))
+    ["GET", bundle, offset] => :get(parse_bundle(bundle), parse_size(offset), none)
+    ["GET", bundle, offset, end] => :get(parse_bundle(bundle), parse_size(offset), parse_size(end))
     ["CLOSE", bundle] => :close(parse_bundle(bundle))
     ["ORDERS"] => :orders
     ["BILL"] => :bill(none)
     ["BILL", month] => :bill(parse_month(month))
-    ["ORDER" | "CLOSE" | "ORDERS" | "BILL", ..] => fail Refusal.bad
+    ["ORDER" | "GET" | "CLOSE" | "ORDERS" | "BILL", ..] => fail Refusal.bad
     else => fail Refusal.unknown
   }
 }
 
 fn parse_bundle(word: Str) -> BundleName fails Refusal { BundleName.of(word) else fail Refusal.bad }
+
+fn parse_size(word: Str) -> Size fails Refusal {
+  number = word.parse_digits(10) else fail Refusal.bad
+  Size.of(number) else fail Refusal.bad
+}
 
 fn parse_moment(word: Str) -> Moment fails Refusal { time.parse(word) else fail Refusal.bad }
 
@@ -37,4 +45,9 @@ expect parse("BILL 2027-02") == :bill(time.Date { year: 2027, month: 2, day: 1 }
 expect parse("BILL 2027-13") fails :bad
 expect parse("CLOSE {each("../data", ".hidden", "a/b", "é")}") fails :bad
 expect parse("ORDER shoes tomorrow") fails :bad
+
+expect parse(
+  "GET shoes {each("-1", "1e3", "9223372036854775807", "99999999999999999999")}"
+) fails :bad
+
 expect parse("") fails :unknown

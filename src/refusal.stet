@@ -7,3 +7,4 @@ pub type Refusal =
   | changed    // The bundle's file has changed since it was ordered.
   | many       // The site has too many open orders.
   | late       // The deadline can't be met.
+  | range      // The bytes are past the end of the bundle, or would leave a gap after those sent.

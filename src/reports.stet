@@ -13,7 +13,7 @@ pub fn bill(state: State, terms: Terms, month: Month) -> Text {
 pub fn orders(state: State, site: Str) -> Text {
   listing(state.orders.all().under(site).map(row => {
     order = row.value()
-    "bundle={row.key().1} size={order.version.size} deadline={order.deadline}"
+    "bundle={row.key().1} size={order.version.size} sent={order.sent} deadline={order.deadline}"
   }))
 }
 

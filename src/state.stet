@@ -2,19 +2,26 @@
 import server/saved_state
 import server/store
 import ./bundles { BundleName, Version }
-import ./calendar { Month }
+import ./calendar { Interval, Month }
 
 // What was sent in one interval.
-pub data Meter { bytes: Size = 0 }
+pub data Meter {
+  bytes: Size = 0,
+  resent: Size = 0,  // How many of those bytes had been released before.
+}
 
 // A site has at most one open order for each bundle.
 pub type OrderKey = (Text, BundleName)
 
-pub data Order { version: Version, deadline: Moment }
+pub data Order {
+  version: Version,
+  deadline: Moment,
+  sent: Size = 0,  // Every byte before this offset has been released at least once.
+}
 
 pub type State {
-  // The key has the moment at which the interval starts. An interval with no row had no traffic.
-  pub intervals: store.Table<(Month, Moment), Meter> = store.Table(),
+  // An interval with no row had no traffic.
+  pub intervals: store.Table<Interval, Meter> = store.Table(),
   pub orders: store.Table<OrderKey, Order> = store.Table(),
 }
 
@@ -36,3 +43,5 @@ pub State is saved_state.Stored {
 pub fn State.volumes(self, month: Month) -> List<Size> {
   @intervals.all().under(month).map(row => row.value().bytes)
 }
+
+pub fn State.meter(self, interval: Interval) -> Meter { @intervals.get(interval) else Meter {} }

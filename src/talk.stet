@@ -8,7 +8,8 @@ import server/listener
 import server/rules
 import ./bundles
 import ./calendar
-import ./orders
+import ./delivery
+import ./orders { Span }
 import ./protocol
 import ./refusal { Refusal }
 import ./reports
@@ -20,6 +21,7 @@ const max_line_size = 1_024
 pub const options: listener.Options = listener.Options {
   request_read_timeout: 30s,
   shutdown_timeout: 4s,
+  memory_per_connection: 3 * orders.max_piece_size,
 }
 
 // What every connection needs.
@@ -31,8 +33,9 @@ pub fn handle_connection(edit connection: listener.Connection, origin: Origin) {
   loop {
     connection.mark_idle()  // A shutdown doesn't wait for a connection that is between requests.
     line = connection.read_line(max_line_size)
-    reply = respond(origin, site, protocol.parse(line)) catch e {
+    reply = respond(edit connection, origin, site, protocol.parse(line)) catch e {
       match e {
+        listener.EndReason(reason) => fail reason
         // The caller may be speaking another protocol, so its later lines mustn't run as commands.
         Refusal(:unknown) => return connection.send("ERR unknown\n")
         Refusal(reason) => "ERR {reason.name}"
@@ -62,7 +65,12 @@ fn sign_in(edit connection: listener.Connection, tokens: config.Tokens) -> Text?
   }
 }
 
-fn respond(origin: Origin, site: Str, request: protocol.Request) -> Text {
+fn respond(
+  edit connection: listener.Connection,
+  origin: Origin,
+  site: Str,
+  request: protocol.Request,
+) -> Text {
   terms = origin.terms
   this_month = calendar.month_of(Clock.now())
   match request {
@@ -73,6 +81,15 @@ fn respond(origin: Origin, site: Str, request: protocol.Request) -> Text {
         (state, tx) => orders.place(edit state, tx.now, (site, bundle), version, deadline),
       )
       "OK size={version.size}"
+    }
+    :get(name, offset, requested_end) => {
+      bundle = bundles.open(origin.folder, name)
+      end = requested_end else bundle.version.size
+      if end < offset { fail Refusal.range }
+      span = Span { start: offset, end }
+      _ = orders.to_fetch(database.state(), (site, name), bundle.version, span)
+      delivery.deliver(edit connection, terms, (site, name), bundle, span)
+      "OK"
     }
     :close(bundle) => {
       database.change(rules.no_caller(), (state, _) => orders.close(edit state, (site, bundle)))
