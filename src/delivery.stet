@@ -1,12 +1,17 @@
 // Sends part of a bundle to a site, a piece at a time.
 import codec
 import sha256
+import tasks
 import server/listener
 import server/rules
 import ./bundles { Bundle }
 import ./orders { Span }
 import ./state { database, OrderKey }
 import ./terms { Terms }
+
+const heartbeat = 15s         // A site that's kept waiting hears from the server this often.
+const shutdown_check = 500ms  // SIGTERM doesn't end a wait, so a long one is made in parts.
+const never_woken = tasks.Notify.new()
 
 pub fn deliver(
   edit connection: listener.Connection,
@@ -16,21 +21,58 @@ pub fn deliver(
   wanted: Span,
 ) {
   version = bundle.version
-  var rest = wanted
+  var rest = wanted, heartbeat_due = Clock.monotonic() + heartbeat
   while rest.size() > 0 {
+    if listener.is_draining() { fail listener.EndReason.draining }
+
     // The piece is on disk before it's on the wire, so a crash can't leave it out of the bill.
-    size = database.change(
+    release = database.change(
       rules.no_caller(),
       (state, tx) => orders.release_piece(edit state, terms, tx.now, key, version, rest),
     )
-    send_piece(edit connection, rest.start, bundle.read(rest.start, size))
-    rest = Span { start: rest.start + size, end: rest.end }
-    connection.mark_idle()  // A shutdown may come between two pieces, since the site can resume.
+    match release {
+      :send(size) => {
+        send_piece(edit connection, rest.start, bundle.read(rest.start, size))
+        rest = Span { start: rest.start + size, end: rest.end }
+        heartbeat_due = Clock.monotonic() + heartbeat
+      }
+      :wait(time) => {
+        if Clock.monotonic() >= heartbeat_due {
+          send_frame(edit connection, "WAIT\n")
+          heartbeat_due = Clock.monotonic() + heartbeat
+        }
+
+        pause(edit connection, min(time, heartbeat_due - Clock.monotonic()))
+      }
+    }
+  }
+}
+
+// Ends the connection if the site leaves, so that no piece is recorded for nobody.
+fn pause(edit connection: listener.Connection, time: Duration) {
+  connection.flush()
+  end = Clock.monotonic() + time
+  while Clock.monotonic() < end and not listener.is_draining() {
+    match connection.wait_for(
+      never_woken,
+      min(end - Clock.monotonic(), shutdown_check),
+      () => false,
+    ) {
+      :peer_closed => fail listener.EndReason.closed
+      :condition_met => return
+      :timed_out => {}
+    }
   }
 }
 
 fn send_piece(edit connection: listener.Connection, offset: Size, piece: [u8]) {
   digest = codec.hex(sha256.sha256(piece))
-  connection.send(concat(["PIECE offset={offset} size={piece.size} sha256={digest}\n", piece]))
+  header = "PIECE offset={offset} size={piece.size} sha256={digest}\n"
+  send_frame(edit connection, concat([header, piece]))
+}
+
+fn send_frame(edit connection: listener.Connection, frame: [u8]) {
+  connection.send(frame)
   connection.flush()
+  connection.mark_idle()  // A shutdown may come between two frames, since the site can resume.
 }

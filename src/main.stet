@@ -10,19 +10,21 @@ import server/saved_state
 import ./calendar { Calendar, IntervalSeconds }
 import ./state { database }
 import ./talk
-import ./terms { Terms }
+import ./terms { LinkRate, Rate, Terms }
 
 // Paces bulk downloads, and keeps its bursts in the intervals that the bill ignores.
 data Options is cli.Cli {
   listen: net.Address,              // where sites connect
   bundles: cli.File,                // the folder of files that they can order
   data: cli.File,                   // the folder for the server's records
+  link: LinkRate,                   // the full speed, in bytes a second
+  ceiling: Rate,                    // the speed of ordinary traffic, in bytes a second
   interval: IntervalSeconds = 300,  // the seconds in one of the carrier's intervals
   free: Size?,                      // how many intervals it ignores a month (5% by default)
-}
+} where ceiling * 10 <= link * 9, "--ceiling can be nine tenths of --link at most"
 
 fn Options.terms(self) -> Terms {
-  Terms { calendar: Calendar { seconds: @interval }, free: @free }
+  Terms { calendar: Calendar { seconds: @interval }, free: @free, link: @link, ceiling: @ceiling }
 }
 
 fn run_listener(address: net.Address, origin: talk.Origin) {

@@ -2,22 +2,26 @@
 // after 09:00 on 2027-03-01.
 import codec
 import sha256
+import tasks
 import server/scenarios {
-  close, power_loss, set_disk_fault, start, write_bytes, write_bytes_until, write_file,
+  checkpoint, close, power_loss, send_sigterm, set_disk_fault, start, wait, write_bytes,
+  write_bytes_until, write_file,
 }
 
 with scenarios
 
 const tokens = "TOKENS=east:token-of-the-east-site,west:token-of-the-west-site"
 
-const flags = "--listen 127.0.0.1:8090 --bundles bundles --data data"
+// An interval of a minute carries 6,000 bytes at the ceiling. At full speed it carries 60,000, and
+// a plan counts on 54,000.
+const flags = "--listen 127.0.0.1:8090 --bundles bundles --data data --link 1000 --ceiling 100"
 
 // Returns a bundle's contents, which don't repeat at any small distance.
 fn pictures(size: Size) -> List<u8> { List.filled_by(size, i => u8((i * i + i / 251) % 251)) }
 
 // Starts the server, and signs in each site on a connection that has its name.
-fn with_server(scenario: fn()) {
-  settings = [tokens] + flags.words().list()
+fn with_server(more_flags: Str = "--interval 60 --free 2", scenario: fn()) {
+  settings = [tokens] + "{flags} {more_flags}".words().list()
   scenarios.run(main, settings: settings, files: [("bundles/shoes", pictures(2_500))], () => {
     for site in ["east", "west"] { sign_in(site) }
     scenario()
@@ -43,6 +47,7 @@ fn read_frames(received: [u8], offset: Size) -> Download {
   while received[at..].find('\n') is some(line_size) {
     line = received[at..at + line_size].utf8_lossy()
     at += line_size + 1
+    if line == "WAIT" { continue }
     if not line.starts_with("PIECE ") { return Download { ..download, last_line: line } }
 
     piece = received.slice(at, at + number(line, "size")) else break
@@ -84,12 +89,23 @@ fn get(
   read_frames(reply.bytes(), offset)
 }
 
+// Makes a bundle and orders it, for a time such as "09:05" on the first day.
+fn order(site: Str, bundle: Str, size: Size, deadline: Str) -> Text {
+  write_file("bundles/{bundle}", pictures(size))
+  send(site, "ORDER {bundle} 2027-03-01T{deadline}:00Z")
+}
+
+// The bytes in each of this month's recorded intervals.
+fn recorded(site: Str) -> List<Int> {
+  send(site, "INTERVALS").lines()[1..].map(line => number(line, "bytes"))
+}
+
 fn whole(size: Size) -> Download { Download { bytes: pictures(size), last_line: "OK" } }
 
 test "a month with no traffic has a level of 0, and 5% of its intervals are free" {
-  with_server(() => {
-    expect send("east", "BILL") == "OK month=2027-03 level=0 free=446"
-    expect send("east", "BILL 2027-04") == "OK month=2027-04 level=0 free=432"
+  with_server("", () => {
+    expect send("east", "BILL") == "OK month=2027-03 level=0 ceiling=30000 free=446"
+    expect send("east", "BILL 2027-04") == "OK month=2027-04 level=0 ceiling=30000 free=432"
     expect send("east", "BILL April") == "ERR bad"
   })
 }
@@ -186,5 +202,55 @@ test "nothing is sent that can't be recorded" {
     expect get("east", "shoes", 0) == Download { last_line: "ERR down" }
     set_disk_fault(:ok)
     expect get("east", "shoes", 0) == whole(2_500)
+  })
+}
+
+test "ordinary traffic is held at the ceiling, and resends count" {
+  with_server(() => {
+    expect order("east", "coats", 10_000, "12:00") == "OK size=10000"
+    expect get("east", "coats", 0) == whole(10_000)
+    expect number(send("east", "BILL"), "level") == 0
+
+    expect get("east", "coats", 7_000).bytes == pictures(10_000)[7_000..]
+    expect number(send("east", "BILL"), "level") == 1_000
+    expect send("east", "INTERVALS 2027-03 1") == """
+      OK lines=2
+      start=2027-03-01T09:01:00.000Z bytes=6000 resent=2000
+      start=2027-03-01T09:02:00.000Z bytes=1000 resent=1000
+      """
+  })
+}
+
+test "sites that fetch at once share one ceiling" {
+  with_server(() => {
+    sites = ["east", "west"]
+    for site in sites { expect order(site, site, 4_000, "12:00") == "OK size=4000" }
+    downloads = simulate(only: [], () => tasks.map(sites, site => get(site, site, 0)))
+    expect downloads == [whole(4_000), whole(4_000)]
+    expect recorded("east") == [6_000, 2_000]
+  })
+}
+
+test "a waiting site hears from the server, and nothing more is recorded once it has left" {
+  with_server("--interval 3600", () => {
+    expect order("east", "coats", 100_000, "12:00") == "OK size=100000"
+    reply = write_bytes_until("east", "GET coats 0\n", 40s, _ => false)
+    expect reply.bytes().ends_with("WAIT\nWAIT\n")
+    close("east")
+    wait(9m)
+    close("west")
+    sign_in("west")
+    expect recorded("west") == [36_000]
+  })
+}
+
+test "a shutdown doesn't wait for a download" {
+  with_server(() => {
+    expect order("east", "coats", 10_000, "12:00") == "OK size=10000"
+    expect get("east", "coats", 0, patience: 1s).bytes.size == 600
+    since = checkpoint()
+    send_sigterm()
+    expect since.exit_codes() == [0]
+    expect checkpoint().at - since.at < 1000
   })
 }

@@ -6,7 +6,6 @@ import ./state { Order, OrderKey, State }
 import ./terms { Terms }
 
 const max_orders_per_site = 100
-pub const max_piece_size = 1 << 20
 
 // A range of a bundle's bytes, which doesn't include `end`.
 pub data Span { start: Size, end: Size } where start <= end
@@ -40,7 +39,9 @@ pub fn to_fetch(state: State, key: OrderKey, version: Version, span: Span) -> Or
   order
 }
 
-// Records the first piece of `span` as sent, and returns its size.
+pub type Release = send(size: Size) | wait(Duration)
+
+// Records the first piece of `span` as sent, or says how long to wait before asking again.
 pub fn release_piece(
   edit state: State,
   terms: Terms,
@@ -48,15 +49,19 @@ pub fn release_piece(
   key: OrderKey,
   version: Version,
   span: Span,
-) -> Size {
+) -> Release {
   var order = to_fetch(state, key, version, span)
   interval = terms.calendar.interval_at(now)
   var meter = state.meter(interval)
-  size = min(span.size(), max_piece_size)
-  meter.bytes += size
+  ceiling = state.tariff(terms, interval.0).ceiling
+  size = match meter.take_turn(terms.progress_at(now), ceiling, span.size()) {
+    :send(size) => size
+    :wait(position) => return :wait(terms.time_until(now, position))
+  }
+
   meter.resent += min(size, order.sent - span.start)
   order.sent = max(order.sent, span.start + size)
-  state.intervals.put(interval, meter)
+  state.record(terms, interval, meter)
   state.orders.put(key, order)
-  size
+  :send(size)
 }

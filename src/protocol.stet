@@ -11,6 +11,7 @@ pub type Request =
   | close(bundle: BundleName)
   | orders
   | bill(month: Month?)
+  | intervals(month: Month?, skip: Size)
 
 pub fn parse(line: [u8]) -> Request fails Refusal {
   text = line.utf8() else fail Refusal.unknown
@@ -22,7 +23,9 @@ pub fn parse(line: [u8]) -> Request fails Refusal {
     ["ORDERS"] => :orders
     ["BILL"] => :bill(none)
     ["BILL", month] => :bill(parse_month(month))
-    ["ORDER" | "GET" | "CLOSE" | "ORDERS" | "BILL", ..] => fail Refusal.bad
+    ["INTERVALS"] => :intervals(none, 0)
+    ["INTERVALS", month, skip] => :intervals(parse_month(month), parse_size(skip))
+    ["ORDER" | "GET" | "CLOSE" | "ORDERS" | "BILL" | "INTERVALS", ..] => fail Refusal.bad
     else => fail Refusal.unknown
   }
 }

@@ -4,10 +4,25 @@ import ./calendar { Month }
 import ./state { State }
 import ./terms { Terms }
 
+const max_lines = 1_000  // A longer listing is read a page at a time.
+
 pub fn bill(state: State, terms: Terms, month: Month) -> Text {
-  free = terms.free_in(month)
-  level = billing.level(state.volumes(month), free)
-  "OK month={month.year_month()} level={level} free={free}"
+  tariff = state.tariff(terms, month)
+  level = billing.level(state.volumes(month), tariff.free)
+  "OK month={month.year_month()} level={level} ceiling={tariff.ceiling} free={tariff.free}"
+}
+
+pub fn intervals(state: State, month: Month, skip: Size) -> Text {
+  var lines = List<Text>(), seen = 0
+  for row in state.intervals.all().under(month).limit(skip + max_lines) {
+    meter = row.value()
+    seen += 1
+    if seen > skip {
+      lines.push("start={row.key().1} bytes={meter.bytes} resent={meter.resent}")
+    }
+  }
+
+  listing(lines)
 }
 
 pub fn orders(state: State, site: Str) -> Text {

@@ -3,12 +3,8 @@ import server/saved_state
 import server/store
 import ./bundles { BundleName, Version }
 import ./calendar { Interval, Month }
-
-// What was sent in one interval.
-pub data Meter {
-  bytes: Size = 0,
-  resent: Size = 0,  // How many of those bytes had been released before.
-}
+import ./pace { Meter }
+import ./terms { Tariff, Terms }
 
 // A site has at most one open order for each bundle.
 pub type OrderKey = (Text, BundleName)
@@ -22,6 +18,7 @@ pub data Order {
 pub type State {
   // An interval with no row had no traffic.
   pub intervals: store.Table<Interval, Meter> = store.Table(),
+  pub tariffs: store.Table<Month, Tariff> = store.Table(),
   pub orders: store.Table<OrderKey, Order> = store.Table(),
 }
 
@@ -45,3 +42,14 @@ pub fn State.volumes(self, month: Month) -> List<Size> {
 }
 
 pub fn State.meter(self, interval: Interval) -> Meter { @intervals.get(interval) else Meter {} }
+
+pub fn State.tariff(self, terms: Terms, month: Month) -> Tariff {
+  @tariffs.get(month) else terms.new_tariff(month)
+}
+
+// Saves an interval's meter. From its month's first one, new options don't change the tariff.
+pub fn State.record(edit self, terms: Terms, interval: Interval, meter: Meter) {
+  (month, _) = interval
+  if not @tariffs.has(month) { @tariffs.put(month, terms.new_tariff(month)) }
+  @intervals.put(interval, meter)
+}

@@ -10,6 +10,7 @@ import ./bundles
 import ./calendar
 import ./delivery
 import ./orders { Span }
+import ./pace
 import ./protocol
 import ./refusal { Refusal }
 import ./reports
@@ -21,7 +22,7 @@ const max_line_size = 1_024
 pub const options: listener.Options = listener.Options {
   request_read_timeout: 30s,
   shutdown_timeout: 4s,
-  memory_per_connection: 3 * orders.max_piece_size,
+  memory_per_connection: 3 * pace.max_piece_size,
 }
 
 // What every connection needs.
@@ -97,6 +98,7 @@ fn respond(
     }
     :orders => reports.orders(database.state(), site)
     :bill(month) => reports.bill(database.state(), terms, month else this_month)
+    :intervals(month, skip) => reports.intervals(database.state(), month else this_month, skip)
   }
 }
 

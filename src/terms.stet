@@ -1,7 +1,32 @@
 // What the operator has agreed with the carrier, and has chosen.
 import ./calendar { Calendar, Month }
+import ./pace { Progress }
 
-pub data Terms { calendar: Calendar, free: Size? }
+// These are in bytes a second.
+pub type Rate = Int where 1 <= it <= 100_000_000_000
+pub type LinkRate = Int where 1_000 <= it <= 100_000_000_000
+
+pub data Terms { calendar: Calendar, free: Size?, link: LinkRate, ceiling: Rate }
+
+// The terms of one month, which are saved with its first traffic. Its ceiling is in bytes an
+// interval.
+pub data Tariff { free: Size, ceiling: Size }
 
 // The carrier ignores the busiest 5% of a month's intervals, unless the operator says otherwise.
-pub fn Terms.free_in(self, month: Month) -> Size { @free else (@calendar.intervals_in(month) / 20) }
+pub fn Terms.new_tariff(self, month: Month) -> Tariff {
+  Tariff { free: @free else (@calendar.intervals_in(month) / 20), ceiling: @per_interval(@ceiling) }
+}
+
+fn Terms.per_interval(self, rate: Rate) -> Size { rate * @calendar.seconds }
+
+// The most that a plan expects of one interval.
+pub fn Terms.peak(self) -> Size { pace.peak_of(@per_interval(@link)) }
+
+pub fn Terms.progress_at(self, now: Moment) -> Progress {
+  Progress { now: @link * @calendar.ms_into_interval(now) / 1000, end: @per_interval(@link) }
+}
+
+// How long it is from `now` until a position in the same interval.
+pub fn Terms.time_until(self, now: Moment, position: Size) -> Duration {
+  Duration.from_ms((position * 1000).ceil_div(@link) - @calendar.ms_into_interval(now))
+}
