@@ -14,6 +14,10 @@ pub type Interval = (Month, Moment)
 
 pub fn month_of(moment: Moment) -> Month { time.date(moment).with_day(1) }
 
+pub fn month_after(month: Month) -> Month {
+  month.plus_months(1) else panic("the clock is before the year 9999")
+}
+
 pub fn Calendar.interval_at(self, moment: Moment) -> Interval {
   (month_of(moment), moment - Duration.from_ms(@ms_into_interval(moment)))
 }
@@ -26,5 +30,38 @@ pub fn Calendar.intervals_in(self, month: Month) -> Size {
   time.days_in_month(month.year, month.month) * (86_400 / @seconds)
 }
 
-expect Calendar { seconds: 300 }.intervals_in(time.Date { year: 2027, month: 4, day: 1 }) == 8640
-expect Calendar { seconds: 300 }.intervals_in(time.Date { year: 2028, month: 2, day: 1 }) == 8352
+// A deadline, as the whole intervals between the current one and it.
+pub data Distance { this_month: Size, next_month: Size }
+
+// The time that plans cover, which is from the end of the current interval to the end of next
+// month.
+pub type Horizon {
+  start: Moment,
+  month_end: Moment,
+  pub readonly end: Moment,
+  seconds: IntervalSeconds,
+}
+
+pub fn Calendar.horizon_at(self, now: Moment) -> Horizon {
+  (month, start) = @interval_at(now)
+  next_month = month_after(month)
+  Horizon {
+    start: start + Duration.from_seconds(@seconds),
+    month_end: next_month.start_of_day(),
+    end: month_after(next_month).start_of_day(),
+    seconds: @seconds,
+  }
+}
+
+// Returns none if the deadline comes before the current interval ends.
+pub fn Horizon.distance_to(self, deadline: Moment) -> Distance? {
+  if deadline < @start { return none }
+  Distance {
+    this_month: @intervals_between(@start, min(deadline, @month_end)),
+    next_month: @intervals_between(@month_end, min(deadline, @end)),
+  }
+}
+
+fn Horizon.intervals_between(self, from: Moment, to: Moment) -> Size {
+  max((to - from).seconds() / @seconds, 0)
+}

@@ -104,8 +104,8 @@ fn whole(size: Size) -> Download { Download { bytes: pictures(size), last_line: 
 
 test "a month with no traffic has a level of 0, and 5% of its intervals are free" {
   with_server("", () => {
-    expect send("east", "BILL") == "OK month=2027-03 level=0 ceiling=30000 free=446"
-    expect send("east", "BILL 2027-04") == "OK month=2027-04 level=0 ceiling=30000 free=432"
+    expect send("east", "BILL") == "OK month=2027-03 level=0 ceiling=30000 free=446 spent=0"
+    expect send("east", "BILL 2027-04") == "OK month=2027-04 level=0 ceiling=30000 free=432 spent=0"
     expect send("east", "BILL April") == "ERR bad"
   })
 }
@@ -137,7 +137,7 @@ test "an order is its site's own, is safe to repeat, and lasts until it's closed
 
     expect send("east", "ORDER shoes 2027-03-03T08:00:00+08:00") == "OK size=2500"
     expect send("east", "ORDERS")
-      == "OK lines=1\nbundle=shoes size=2500 sent=0 deadline=2027-03-03T00:00:00.000Z"
+      == "OK lines=1\nbundle=shoes size=2500 sent=0 reserved=2500 deadline=2027-03-03T00:00:00.000Z"
     expect send("east", "CLOSE shoes") == "OK"
     expect send("east", "ORDERS") == "OK lines=0"
   })
@@ -147,6 +147,7 @@ test "an order needs a bundle, a deadline that's still to come, and room in the 
   with_server(() => {
     expect send("east", "ORDER socks 2027-03-02T00:00:00Z") == "ERR missing"
     expect send("east", "ORDER shoes 2027-03-01T08:00:00Z") == "ERR late"
+    expect send("east", "ORDER shoes 2027-05-01T00:00:01Z") == "ERR far"
 
     for n in 0..100 {
       write_file("bundles/{n}", "x")
@@ -252,5 +253,31 @@ test "a shutdown doesn't wait for a download" {
     send_sigterm()
     expect since.exit_codes() == [0]
     expect checkpoint().at - since.at < 1000
+  })
+}
+
+test "a free interval is spent on a tight deadline, and a restart doesn't give it back" {
+  with_server("--interval 60 --free 1", () => {
+    expect order("east", "coats", 65_000, "09:03") == "OK size=65000"
+    expect get("east", "coats", 0) == whole(65_000)
+    expect recorded("east") == [6_000, 59_000]
+
+    power_loss()
+    start([])
+    close("west")
+    sign_in("west")
+    expect send("west", "BILL") == "OK month=2027-03 level=6000 ceiling=6000 free=1 spent=1"
+    expect order("west", "coats", 65_000, "09:06") == "ERR late"
+  })
+}
+
+test "when two sites want the last room before a deadline, only one gets it" {
+  with_server(() => {
+    write_file("bundles/coats", pictures(70_000))
+    replies = simulate(
+      only: [],
+      () => tasks.map(["east", "west"], site => send(site, "ORDER coats 2027-03-01T09:02:00Z")),
+    )
+    expect replies.sorted() == ["ERR late", "OK size=70000"]
   })
 }

@@ -1,7 +1,9 @@
 // Placing, filling and closing orders. Each function edits a draft of the State, which is discarded
 // if it fails.
 import ./bundles { Version }
+import ./pace
 import ./refusal { Refusal }
+import ./schedule
 import ./state { Order, OrderKey, State }
 import ./terms { Terms }
 
@@ -13,7 +15,14 @@ pub data Span { start: Size, end: Size } where start <= end
 pub fn Span.size(self) -> Size { @end - @start }
 
 // Accepts an order, or moves the deadline of one that's open. It's safe to repeat.
-pub fn place(edit state: State, now: Moment, key: OrderKey, version: Version, deadline: Moment) {
+pub fn place(
+  edit state: State,
+  terms: Terms,
+  now: Moment,
+  key: OrderKey,
+  version: Version,
+  deadline: Moment,
+) {
   existing = state.orders.get(key)
   if existing is some(order) {
     if order.version != version { fail Refusal.changed }
@@ -22,8 +31,17 @@ pub fn place(edit state: State, now: Moment, key: OrderKey, version: Version, de
     fail Refusal.many
   }
 
-  if deadline <= now { fail Refusal.late }
-  state.orders.put(key, Order { version, deadline, sent: existing?.sent else 0 })
+  if deadline > terms.calendar.horizon_at(now).end { fail Refusal.far }
+  _ = schedule.review(edit state, terms, now)
+
+  interval = terms.calendar.interval_at(now)
+  var meter = state.meter(interval)
+  meter.skip_to_now(terms.progress_at(now))
+  state.record(terms, interval, meter)
+
+  sent = existing?.sent else 0
+  order = Order { version, deadline, sent, reserved: version.size - sent }
+  if not schedule.reserve(edit state, terms, now, key, order) { fail Refusal.late }
 }
 
 pub fn close(edit state: State, key: OrderKey) {
@@ -50,18 +68,46 @@ pub fn release_piece(
   version: Version,
   span: Span,
 ) -> Release {
-  var order = to_fetch(state, key, version, span)
+  resend = min(span.end, to_fetch(state, key, version, span).sent) - span.start
+  line = plan_for(edit state, terms, now, key, resend)
+
+  // A burst is only started for a deadline that this piece brings nearer.
+  place = line.find_where(other => other.key == key) else line.size
+  outlook = schedule.outlook_at(state, terms, now)
+  speed: pace.Speed = match outlook.choose_mode(line[place..].map(other => other.due)) {
+    :ordinary => :under(outlook.this_month.ceiling)
+    :burst => :full
+  }
+
   interval = terms.calendar.interval_at(now)
   var meter = state.meter(interval)
-  ceiling = state.tariff(terms, interval.0).ceiling
-  size = match meter.take_turn(terms.progress_at(now), ceiling, span.size()) {
+  size = match meter.take_turn(terms.progress_at(now), speed, span.size()) {
     :send(size) => size
     :wait(position) => return :wait(terms.time_until(now, position))
   }
 
-  meter.resent += min(size, order.sent - span.start)
-  order.sent = max(order.sent, span.start + size)
+  meter.resent += min(size, resend)
   state.record(terms, interval, meter)
-  state.orders.put(key, order)
+  _ = state.orders.update(key, order => {
+    order.sent = max(order.sent, span.start + size)
+    order.reserved = max(order.reserved - size, 0)
+  })
+
   :send(size)
+}
+
+// Has the order reserve what it has yet to be sent, and `resend` bytes more, and returns the line.
+// If there's no room for that, it keeps what it had, and the rest is sent as room turns up.
+fn plan_for(
+  edit state: State,
+  terms: Terms,
+  now: Moment,
+  key: OrderKey,
+  resend: Size,
+) -> List<schedule.Place> {
+  line = schedule.review(edit state, terms, now)
+  order = state.orders.get(key) else panic("a review removes no order")
+  wanted = Order { ..order, reserved: order.version.size - order.sent + resend }
+  if wanted == order or not schedule.reserve(edit state, terms, now, key, wanted) { return line }
+  schedule.review(edit state, terms, now)
 }

@@ -30,28 +30,45 @@ fn Meter.position(self, progress: Progress) -> Size {
   max(@paced_to, progress.now - progress.margin())
 }
 
+// What a plan can expect of the rest of the interval, at full speed.
+pub fn Meter.reach(self, progress: Progress) -> Size {
+  max(progress.peak() - @position(progress), 0)
+}
+
+// Gives up the time that went unused, so that a new plan has the whole margin to catch up in.
+pub fn Meter.skip_to_now(edit self, progress: Progress) { @paced_to = max(@paced_to, progress.now) }
+
+pub type Speed = under(ceiling: Size) | full
+
 pub type Turn = send(size: Size) | wait(position: Size)
 
 // Records a piece of up to `wanted` bytes, or says when to ask again.
-pub fn Meter.take_turn(edit self, progress: Progress, ceiling: Size, wanted: Size) -> Turn {
+pub fn Meter.take_turn(edit self, progress: Progress, speed: Speed, wanted: Size) -> Turn {
   require wanted > 0
 
-  // **The ceiling.** No piece takes an interval over it.
   claim if result is :send(size) {
-    1 <= size <= wanted and @bytes == old @bytes + size and @bytes <= ceiling
+    1 <= size <= wanted and @bytes == old @bytes + size
   } else {
     self == old self
   }
 
+  // **The ceiling.** No ordinary piece takes an interval over it.
+  claim if result is :send(_) and speed is :under(ceiling) { @bytes <= ceiling }
+
   position = @position(progress)
-  allowance = ceiling - @bytes
+  (limit, allowance) = match speed {
+    :under(ceiling) => (Int(ceiling), ceiling - @bytes)
+    :full => (Int(progress.end), progress.end - position)
+  }
+
   room = min(allowance, progress.end - position)
   if room <= 0 { return :wait(progress.end) }
   if progress.now < @paced_to { return :wait(@paced_to) }
 
-  size = min(min(wanted, room), min(ceiling.ceil_div(min_pieces), max_piece_size))
-  even_share = max(progress.peak() - position, 0).mul_div(size, allowance, :floor) else never
-  @paced_to = position + max(size, even_share)
+  // A piece takes its share of the time that's left, but never less than the link needs for it.
+  size = min(min(wanted, room), min(limit.ceil_div(min_pieces), max_piece_size))
+  share = @reach(progress).mul_div(size, allowance, :floor) else never
+  @paced_to = position + max(size, share)
   @bytes += size
   :send(size)
 }

@@ -1,8 +1,8 @@
 // Asks for a piece at every position from `first` on, and returns each one's position and size.
-fn drain(first: Size, ceiling: Size) -> List<(Int, Int)> {
+fn drain(first: Size, speed: Speed) -> List<(Int, Int)> {
   var meter = Meter {}, pieces = List<(Int, Int)>()
   for now in first..1000 {
-    while meter.take_turn(Progress { now, end: 1000 }, ceiling, 5000) is :send(size) {
+    while meter.take_turn(Progress { now, end: 1000 }, speed, 5000) is :send(size) {
       pieces.push((now, size))
     }
   }
@@ -11,16 +11,20 @@ fn drain(first: Size, ceiling: Size) -> List<(Int, Int)> {
 }
 
 test "the ceiling is spread evenly over nine tenths of the interval" {
-  expect drain(0, 100) == List.filled_by(10, i => (i * 90, 10))
+  expect drain(0, :under(100)) == List.filled_by(10, i => (i * 90, 10))
 }
 
 test "any ceiling that the link can carry is used to the last byte, before the margin" {
   ceiling = each(1..=900)
-  pieces = drain(0, ceiling)
+  pieces = drain(0, :under(ceiling))
   expect pieces.sum(piece => piece.1) == ceiling
   expect pieces.all(piece => piece.0 < 900)
 }
 
 test "a late start makes up no more than the margin" {
-  expect drain(800, 900).sum(piece => piece.1) == 300
+  expect drain(800, :under(900)).sum(piece => piece.1) == 300
+}
+
+test "a burst fills the link for the whole interval" {
+  expect drain(0, :full) == List.filled_by(10, i => (i * 100, 100))
 }

@@ -2,15 +2,13 @@
 //
 // Orders are served earliest deadline first. So they can all be met exactly when, for each
 // deadline, the intervals before it can carry everything that's due by then.
+import ./calendar { Distance }
 
 // What a month may still send. `spent` has the bytes of each interval that went over the ceiling,
 // apart from the current one.
 pub data Budget { ceiling: Size, free: Size, spent: List<Size> }
 
 pub fn Budget.free_left(self) -> Size { max(@free - @spent.size, 0) }
-
-// A deadline, as the whole intervals between the current one and it.
-pub data Distance { this_month: Size, next_month: Size }
 
 // `bytes` includes those of the orders ahead.
 pub data Due { bytes: Size, distance: Distance }

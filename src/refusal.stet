@@ -8,3 +8,4 @@ pub type Refusal =
   | many       // The site has too many open orders.
   | late       // The deadline can't be met.
   | range      // The bytes are past the end of the bundle, or would leave a gap after those sent.
+  | far        // The deadline is after the end of next month.

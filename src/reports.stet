@@ -9,7 +9,9 @@ const max_lines = 1_000  // A longer listing is read a page at a time.
 pub fn bill(state: State, terms: Terms, month: Month) -> Text {
   tariff = state.tariff(terms, month)
   level = billing.level(state.volumes(month), tariff.free)
-  "OK month={month.year_month()} level={level} ceiling={tariff.ceiling} free={tariff.free}"
+  spent = state.intervals_over(month, tariff.ceiling).count()
+  "OK month={month.year_month()} level={level} ceiling={tariff.ceiling}"
+    + " free={tariff.free} spent={spent}"
 }
 
 pub fn intervals(state: State, month: Month, skip: Size) -> Text {
@@ -28,7 +30,8 @@ pub fn intervals(state: State, month: Month, skip: Size) -> Text {
 pub fn orders(state: State, site: Str) -> Text {
   listing(state.orders.all().under(site).map(row => {
     order = row.value()
-    "bundle={row.key().1} size={order.version.size} sent={order.sent} deadline={order.deadline}"
+    "bundle={row.key().1} size={order.version.size} sent={order.sent}"
+      + " reserved={order.reserved} deadline={order.deadline}"
   }))
 }
 

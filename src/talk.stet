@@ -79,7 +79,7 @@ fn respond(
       version = bundles.open(origin.folder, bundle).version
       database.change(
         rules.no_caller(),
-        (state, tx) => orders.place(edit state, tx.now, (site, bundle), version, deadline),
+        (state, tx) => orders.place(edit state, terms, tx.now, (site, bundle), version, deadline),
       )
       "OK size={version.size}"
     }

@@ -1,0 +1,80 @@
+// Applies the plan to the stored orders. No schedule is saved. It's worked out again for each
+// decision, from the recorded intervals and the bytes that each order has reserved.
+import ./calendar
+import ./plan { Budget, Due, Outlook }
+import ./state { Order, OrderKey, State }
+import ./terms { Terms }
+
+// An order's place in the line, which goes by deadline.
+pub data Place { key: OrderKey, due: Due }
+
+pub fn outlook_at(state: State, terms: Terms, now: Moment) -> Outlook {
+  interval = terms.calendar.interval_at(now)
+  meter = state.meter(interval)
+  Outlook {
+    peak: terms.peak(),
+    used: meter.bytes,
+    reach: meter.reach(terms.progress_at(now)),
+    this_month: budget(state, terms, interval.0, interval),
+    next_month: budget(state, terms, calendar.month_after(interval.0), interval),
+  }
+}
+
+fn budget(state: State, terms: Terms, month: calendar.Month, current: calendar.Interval) -> Budget {
+  tariff = state.tariff(terms, month)
+  var spent = List<Size>()
+  for row in state.intervals_over(month, tariff.ceiling) {
+    if row.key() != current { spent.push(row.value().bytes) }
+  }
+
+  Budget { ceiling: tariff.ceiling, free: tariff.free, spent }
+}
+
+// Returns the line, after taking away the reservation of each order that has fallen behind. Such an
+// order reserves again when its site next asks, so one that nobody fetches can't hold up the
+// others.
+pub fn review(edit state: State, terms: Terms, now: Moment) -> List<Place> {
+  outlook = outlook_at(state, terms, now)
+  horizon = terms.calendar.horizon_at(now)
+  var line = List<Place>(), ahead = 0, fits_ordinary = true, fits_burst = true
+  for (key, order) in state.reserving_orders() {
+    if horizon.distance_to(order.deadline) is some(distance) {
+      due = Due { bytes: ahead + order.reserved, distance }
+      still_ordinary = fits_ordinary and outlook.meets_in(:ordinary, due)
+      still_burst = fits_burst and outlook.meets_in(:burst, due)
+      if still_ordinary or still_burst {
+        line.push(Place { key, due })
+        ahead = due.bytes
+        fits_ordinary = still_ordinary
+        fits_burst = still_burst
+        continue
+      }
+    }
+
+    state.orders.put(key, Order { ..order, reserved: 0 })
+  }
+
+  line
+}
+
+// Saves the order, if its reservation can be met along with all the others. Review those first.
+pub fn reserve(edit state: State, terms: Terms, now: Moment, key: OrderKey, order: Order) -> Bool {
+  horizon = terms.calendar.horizon_at(now)
+  if horizon.distance_to(order.deadline) is none { return false }
+
+  var orders =
+    state.reserving_orders().filter(((other, _)) => other != key).map(((_, other)) => other)
+  orders.push(order)
+  orders.sort_by(other => other.deadline)
+
+  var dues = List<Due>(), ahead = 0
+  for other in orders {
+    ahead += other.reserved
+    distance = horizon.distance_to(other.deadline) else panic("the line has been reviewed")
+    dues.push(Due { bytes: ahead, distance })
+  }
+
+  if not outlook_at(state, terms, now).meets(dues) { return false }
+  state.orders.put(key, order)
+  true
+}
