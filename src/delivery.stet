@@ -1,7 +1,6 @@
 // Sends part of a bundle to a site, a piece at a time.
 import codec
 import sha256
-import tasks
 import server/listener
 import server/rules
 import ./bundles { Bundle }
@@ -11,7 +10,6 @@ import ./terms { Terms }
 
 const heartbeat = 15s         // A site that's kept waiting hears from the server this often.
 const shutdown_check = 500ms  // SIGTERM doesn't end a wait, so a long one is made in parts.
-const never_woken = tasks.Notify.new()
 
 pub fn deliver(
   edit connection: listener.Connection,
@@ -36,28 +34,27 @@ pub fn deliver(
         rest = Span { start: rest.start + size, end: rest.end }
         heartbeat_due = Clock.monotonic() + heartbeat
       }
-      :wait(time) => {
+      :wait(time, ahead) => {
         if Clock.monotonic() >= heartbeat_due {
           send_frame(edit connection, "WAIT\n")
           heartbeat_due = Clock.monotonic() + heartbeat
         }
 
-        pause(edit connection, min(time, heartbeat_due - Clock.monotonic()))
+        pause(edit connection, min(time, heartbeat_due - Clock.monotonic()), ahead)
       }
     }
   }
 }
 
-// Ends the connection if the site leaves, so that no piece is recorded for nobody.
-fn pause(edit connection: listener.Connection, time: Duration) {
+// Waits until the time is up or the order `ahead` changes. It ends the connection if the site
+// leaves, so that no piece is recorded for nobody.
+fn pause(edit connection: listener.Connection, time: Duration, ahead: OrderKey?) {
   connection.flush()
+  news = database.watch(state => ahead is some(key) and not state.is_in_line(key))
   end = Clock.monotonic() + time
   while Clock.monotonic() < end and not listener.is_draining() {
-    match connection.wait_for(
-      never_woken,
-      min(end - Clock.monotonic(), shutdown_check),
-      () => false,
-    ) {
+    part = min(end - Clock.monotonic(), shutdown_check)
+    match connection.wait_for(news.key, part, () => news.is_due()) {
       :peer_closed => fail listener.EndReason.closed
       :condition_met => return
       :timed_out => {}

@@ -281,3 +281,28 @@ test "when two sites want the last room before a deadline, only one gets it" {
     expect replies.sorted() == ["ERR late", "OK size=70000"]
   })
 }
+
+test "a later deadline gets nothing that an earlier one needs" {
+  with_server("--interval 60 --free 0", () => {
+    expect order("west", "hats", 6_000, "12:00") == "OK size=6000"
+    expect order("east", "coats", 12_000, "09:02") == "OK size=12000"
+    (hats, sent_by_then) = tasks.all(
+      () => get("west", "hats", 0),
+      () => {
+        expect get("east", "coats", 0, patience: 115s) == whole(12_000)
+        recorded("east")
+      },
+    )
+    expect sent_by_then == [6_000, 6_000]
+    expect hats == whole(6_000)
+  })
+}
+
+test "an order that nobody fetches doesn't hold up the others, or spend a free interval" {
+  with_server(() => {
+    expect order("east", "coats", 100_000, "09:03") == "OK size=100000"
+    expect order("west", "hats", 20_000, "12:00") == "OK size=20000"
+    expect get("west", "hats", 0) == whole(20_000)
+    expect recorded("west") == [6_000, 6_000, 6_000, 2_000]
+  })
+}

@@ -57,7 +57,8 @@ pub fn to_fetch(state: State, key: OrderKey, version: Version, span: Span) -> Or
   order
 }
 
-pub type Release = send(size: Size) | wait(Duration)
+// A wait should end early if the order that's just `ahead` in the line leaves it.
+pub type Release = send(size: Size) | wait(time: Duration, ahead: OrderKey?)
 
 // Records the first piece of `span` as sent, or says how long to wait before asking again.
 pub fn release_piece(
@@ -81,9 +82,12 @@ pub fn release_piece(
 
   interval = terms.calendar.interval_at(now)
   var meter = state.meter(interval)
-  size = match meter.take_turn(terms.progress_at(now), speed, span.size()) {
+  size = match meter.take_turn(terms.progress_at(now), speed, place, span.size()) {
     :send(size) => size
-    :wait(position) => return :wait(terms.time_until(now, position))
+    :wait(position) => {
+      ahead: OrderKey? = if 0 < place < line.size { line[place - 1].key } else { none }
+      return :wait(terms.time_until(now, position), ahead)
+    }
   }
 
   meter.resent += min(size, resend)

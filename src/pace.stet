@@ -38,12 +38,26 @@ pub fn Meter.reach(self, progress: Progress) -> Size {
 // Gives up the time that went unused, so that a new plan has the whole margin to catch up in.
 pub fn Meter.skip_to_now(edit self, progress: Progress) { @paced_to = max(@paced_to, progress.now) }
 
+// How long a due piece is left for the orders ahead. So the first in line gets all that it can
+// take, and what it leaves isn't wasted. The delay grows with the place, and stays within the
+// margin.
+fn Progress.delay_for(self, place: Size) -> Size {
+  (@margin() / 2).mul_div(place, place + 1, :floor) else never
+}
+
 pub type Speed = under(ceiling: Size) | full
 
 pub type Turn = send(size: Size) | wait(position: Size)
 
-// Records a piece of up to `wanted` bytes, or says when to ask again.
-pub fn Meter.take_turn(edit self, progress: Progress, speed: Speed, wanted: Size) -> Turn {
+// Records a piece of up to `wanted` bytes for an order with `place` others ahead of it, or says
+// when to ask again.
+pub fn Meter.take_turn(
+  edit self,
+  progress: Progress,
+  speed: Speed,
+  place: Size,
+  wanted: Size,
+) -> Turn {
   require wanted > 0
 
   claim if result is :send(size) {
@@ -63,7 +77,8 @@ pub fn Meter.take_turn(edit self, progress: Progress, speed: Speed, wanted: Size
 
   room = min(allowance, progress.end - position)
   if room <= 0 { return :wait(progress.end) }
-  if progress.now < @paced_to { return :wait(@paced_to) }
+  due = @paced_to + progress.delay_for(place)
+  if progress.now < due { return :wait(min(due, progress.end)) }
 
   // A piece takes its share of the time that's left, but never less than the link needs for it.
   size = min(min(wanted, room), min(limit.ceil_div(min_pieces), max_piece_size))

@@ -90,3 +90,7 @@ pub fn State.record(edit self, terms: Terms, interval: Interval, meter: Meter) {
   if not @tariffs.has(month) { @tariffs.put(month, terms.new_tariff(month)) }
   @intervals.put(interval, meter)
 }
+
+pub fn State.is_in_line(self, key: OrderKey) -> Bool {
+  @orders.get(key) is some(order) and order.reserved > 0
+}
