@@ -1,0 +1,40 @@
+import ./calendar { Distance }
+import ./small_worlds { Little, World }
+
+test "the ceilings are raised just enough for some schedule to work" (world: World, limit: Little) {
+  if not world.is_possible() { return }
+  (this_month, next_month) = world.ceilings
+  planned = raise_to_meet(world.outlook(), world.dues(), limit) else {
+    highest = (max(this_month, limit), max(next_month, limit))
+    expect not World { ..world, ceilings: highest }.has_schedule()
+    return
+  }
+
+  first = Little(planned.this_month.ceiling)
+  second = Little(planned.next_month.ceiling)
+  expect World { ..world, ceilings: (first, second) }.has_schedule()
+  expect this_month <= first <= max(this_month, limit)
+  expect next_month <= second <= max(next_month, limit)
+  if (first, second) == world.ceilings { return }
+
+  lower = (max(this_month, first - 1), max(next_month, second - 1))
+  expect not World { ..world, ceilings: lower }.has_schedule()
+  reason = shortfall(world.outlook(), world.dues())
+  expect reason.needed > reason.possible
+}
+
+// Each month has a ceiling of 10 and no free interval, and the current interval is over.
+fn ceilings_for(bytes: Size, this_month: Size, next_month: Size) -> (Size, Size)? {
+  budget = Budget { ceiling: 10, free: 0, spent: [] }
+  outlook = Outlook { peak: 100, used: 0, reach: 0, this_month: budget, next_month: budget }
+  planned =
+    try raise_to_meet(outlook, [Due { bytes, distance: Distance { this_month, next_month } }], 100)
+  (planned.this_month.ceiling, planned.next_month.ceiling)
+}
+
+test "across the end of a month, the raise goes where it does most good" {
+  expect ceilings_for(200, this_month: 9, next_month: 1) == (22, 10)
+  expect ceilings_for(200, this_month: 1, next_month: 9) == (10, 22)
+  expect ceilings_for(900, this_month: 5, next_month: 5) == (90, 90)
+  expect ceilings_for(1001, this_month: 5, next_month: 5) is none
+}
