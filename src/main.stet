@@ -19,12 +19,21 @@ data Options is cli.Cli {
   data: cli.File,                   // the folder for the server's records
   link: LinkRate,                   // the full speed, in bytes a second
   ceiling: Rate,                    // the speed of ordinary traffic, in bytes a second
+  max_ceiling: Rate?,               // the most that deadlines may raise it to
   interval: IntervalSeconds = 300,  // the seconds in one of the carrier's intervals
   free: Size?,                      // how many intervals it ignores a month (5% by default)
-} where ceiling * 10 <= link * 9, "--ceiling can be nine tenths of --link at most"
+}
+  where ceiling * 10 <= link * 9, "--ceiling can be nine tenths of --link at most",
+    ceiling <= (max_ceiling else ceiling), "--max-ceiling is under --ceiling"
 
 fn Options.terms(self) -> Terms {
-  Terms { calendar: Calendar { seconds: @interval }, free: @free, link: @link, ceiling: @ceiling }
+  Terms {
+    calendar: Calendar { seconds: @interval },
+    free: @free,
+    link: @link,
+    ceiling: @ceiling,
+    max_ceiling: @max_ceiling,
+  }
 }
 
 fn run_listener(address: net.Address, origin: talk.Origin) {

@@ -257,7 +257,7 @@ test "a shutdown doesn't wait for a download" {
 }
 
 test "a free interval is spent on a tight deadline, and a restart doesn't give it back" {
-  with_server("--interval 60 --free 1", () => {
+  with_server("--interval 60 --free 1 --max-ceiling 100", () => {
     expect order("east", "coats", 65_000, "09:03") == "OK size=65000"
     expect get("east", "coats", 0) == whole(65_000)
     expect recorded("east") == [6_000, 59_000]
@@ -272,7 +272,7 @@ test "a free interval is spent on a tight deadline, and a restart doesn't give i
 }
 
 test "when two sites want the last room before a deadline, only one gets it" {
-  with_server(() => {
+  with_server("--interval 60 --free 2 --max-ceiling 100", () => {
     write_file("bundles/coats", pictures(70_000))
     replies = simulate(
       only: [],
@@ -304,5 +304,39 @@ test "an order that nobody fetches doesn't hold up the others, or spend a free i
     expect order("west", "hats", 20_000, "12:00") == "OK size=20000"
     expect get("west", "hats", 0) == whole(20_000)
     expect recorded("west") == [6_000, 6_000, 6_000, 2_000]
+  })
+}
+
+test "the ceiling is raised only once the free intervals aren't enough, and just far enough" {
+  with_server("--interval 60 --free 1", () => {
+    expect order("east", "coats", 54_000 + 3 * 6_000, "09:04") == "OK size=72000"
+    expect number(send("east", "BILL"), "ceiling") == 6_000
+
+    expect order("west", "hats", 300, "09:04") == "OK size=300"
+    expect number(send("east", "BILL"), "ceiling") == 6_100
+
+    downloads = tasks.all(
+      () => get("east", "coats", 0, patience: 4m),
+      () => get("west", "hats", 0, patience: 4m),
+    )
+    expect downloads == (whole(72_000), whole(300))
+    expect send("east", "BILL") == "OK month=2027-03 level=6100 ceiling=6100 free=1 spent=1"
+  })
+}
+
+test "a deadline that the link can't meet is refused, and raises nothing" {
+  with_server("--interval 60 --free 1", () => {
+    expect order("east", "coats", 2 * 54_000 + 1, "09:02") == "ERR late"
+    expect number(send("east", "BILL"), "ceiling") == 6_000
+  })
+}
+
+test "an order that nobody fetches doesn't raise the ceiling" {
+  with_server("--interval 60 --free 0", () => {
+    expect order("east", "coats", 18_000, "09:03") == "OK size=18000"
+    expect order("west", "hats", 13_000, "12:00") == "OK size=13000"
+    expect get("west", "hats", 0) == whole(13_000)
+    expect order("west", "socks", 10, "12:00") == "OK size=10"
+    expect number(send("west", "BILL"), "ceiling") == 6_000
   })
 }

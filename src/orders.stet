@@ -4,7 +4,7 @@ import ./bundles { Version }
 import ./pace
 import ./refusal { Refusal }
 import ./schedule
-import ./state { Order, OrderKey, State }
+import ./state { Cause, Order, OrderKey, State }
 import ./terms { Terms }
 
 const max_orders_per_site = 100
@@ -41,7 +41,7 @@ pub fn place(
 
   sent = existing?.sent else 0
   order = Order { version, deadline, sent, reserved: version.size - sent }
-  if not schedule.reserve(edit state, terms, now, key, order) { fail Refusal.late }
+  if not schedule.reserve(edit state, terms, now, key, order, :order) { fail Refusal.late }
 }
 
 pub fn close(edit state: State, key: OrderKey) {
@@ -112,6 +112,14 @@ fn plan_for(
   line = schedule.review(edit state, terms, now)
   order = state.orders.get(key) else panic("a review removes no order")
   wanted = Order { ..order, reserved: order.version.size - order.sent + resend }
-  if wanted == order or not schedule.reserve(edit state, terms, now, key, wanted) { return line }
+  if wanted == order { return line }
+
+  cause: Cause = if resend > 0 and order.reserved >= order.version.size - order.sent {
+    :resend
+  } else {
+    :behind
+  }
+
+  if not schedule.reserve(edit state, terms, now, key, wanted, cause) { return line }
   schedule.review(edit state, terms, now)
 }

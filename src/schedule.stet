@@ -1,8 +1,9 @@
 // Applies the plan to the stored orders. No schedule is saved. It's worked out again for each
 // decision, from the recorded intervals and the bytes that each order has reserved.
 import ./calendar
+import ./ceilings
 import ./plan { Budget, Due, Outlook }
-import ./state { Order, OrderKey, State }
+import ./state { Cause, Order, OrderKey, Raise, State }
 import ./terms { Terms }
 
 // An order's place in the line, which goes by deadline.
@@ -57,8 +58,16 @@ pub fn review(edit state: State, terms: Terms, now: Moment) -> List<Place> {
   line
 }
 
-// Saves the order, if its reservation can be met along with all the others. Review those first.
-pub fn reserve(edit state: State, terms: Terms, now: Moment, key: OrderKey, order: Order) -> Bool {
+// Saves the order, if its reservation can be met along with all the others, and raises the
+// ceilings if that takes it. Review the others first.
+pub fn reserve(
+  edit state: State,
+  terms: Terms,
+  now: Moment,
+  key: OrderKey,
+  order: Order,
+  cause: Cause,
+) -> Bool {
   horizon = terms.calendar.horizon_at(now)
   if horizon.distance_to(order.deadline) is none { return false }
 
@@ -74,7 +83,28 @@ pub fn reserve(edit state: State, terms: Terms, now: Moment, key: OrderKey, orde
     dues.push(Due { bytes: ahead, distance })
   }
 
-  if not outlook_at(state, terms, now).meets(dues) { return false }
+  outlook = outlook_at(state, terms, now)
+  planned = ceilings.raise_to_meet(outlook, dues, terms.ceiling_limit()) else return false
+  this_month = calendar.month_of(now)
+  for (month, was, raised) in [
+    (this_month, outlook.this_month, planned.this_month),
+    (calendar.month_after(this_month), outlook.next_month, planned.next_month),
+  ] {
+    if raised.ceiling == was.ceiling { continue }
+    shortfall = ceilings.shortfall(outlook, dues)
+    state.raise_ceiling(terms, month, Raise {
+      at: now,
+      from: was.ceiling,
+      to: raised.ceiling,
+      cause,
+      order: key,
+      deadline: orders[shortfall.index].deadline,
+      needed: shortfall.needed,
+      possible: shortfall.possible,
+      free_left: was.free_left(),
+    })
+  }
+
   state.orders.put(key, order)
   true
 }

@@ -32,10 +32,33 @@ MeterIndexes is store.Indexes<Interval, Meter> {
   }
 }
 
+// What an order was asking for when the ceiling had to be raised.
+pub type Cause =
+  | order   // It was placed, or its deadline was moved.
+  | resend  // Its site wanted some bytes again.
+  | behind  // It had lost time, as when its site or the server was down.
+
+// A rise in a month's ceiling. Under the old one, `needed` bytes were due by `deadline`, and only
+// `possible` could have been sent, even with the month's `free_left` intervals at full speed.
+pub data Raise {
+  at: Moment,
+  from: Size,
+  to: Size,
+  cause: Cause,
+  order: OrderKey,
+  deadline: Moment,
+  needed: Size,
+  possible: Size,
+  free_left: Size,
+} where from < to and needed > possible
+
 pub type State {
   // An interval with no row had no traffic.
-  pub intervals: store.Table<Interval, Meter, store.InMemory, MeterIndexes> = store.Table(),
-  pub tariffs: store.Table<Month, Tariff> = store.Table(),
+  pub readonly intervals: store.Table<Interval, Meter, store.InMemory, MeterIndexes> =
+    store.Table(),
+  tariffs: store.Table<Month, Tariff> = store.Table(),
+  // A month's raises are numbered from 0.
+  pub readonly raises: store.Table<(Month, Int), Raise> = store.Table(),
   pub orders: store.Table<OrderKey, Order, store.InMemory, OrderIndexes> = store.Table(),
 }
 
@@ -58,6 +81,18 @@ pub State is saved_state.Stored {
     })
 
     tx.guard_rule("no more intervals go over the ceiling than are free", peaks_are_free)
+
+    rises_are_explained = after.tariffs.all_changes(before.tariffs, (month, was, now) => {
+      earlier = was else return true
+      raise = after.raises.get((month, before.raises.count_under(month))) else return false
+      raise.from == earlier.ceiling and now == Tariff { ..earlier, ceiling: raise.to }
+    })
+
+    tx.guard_rule("a month's tariff only changes by a raise that's explained", rises_are_explained)
+    tx.guard_rule(
+      "an explanation is never changed",
+      after.raises.all_old_rows(before.raises, _ => false),
+    )
   }
 }
 
@@ -93,4 +128,9 @@ pub fn State.record(edit self, terms: Terms, interval: Interval, meter: Meter) {
 
 pub fn State.is_in_line(self, key: OrderKey) -> Bool {
   @orders.get(key) is some(order) and order.reserved > 0
+}
+
+pub fn State.raise_ceiling(edit self, terms: Terms, month: Month, raise: Raise) {
+  @tariffs.put(month, Tariff { ..@tariff(terms, month), ceiling: raise.to })
+  @raises.insert((month, @raises.count_under(month)), raise)
 }

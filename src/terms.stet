@@ -6,7 +6,13 @@ import ./pace { Progress }
 pub type Rate = Int where 1 <= it <= 100_000_000_000
 pub type LinkRate = Int where 1_000 <= it <= 100_000_000_000
 
-pub data Terms { calendar: Calendar, free: Size?, link: LinkRate, ceiling: Rate }
+pub data Terms {
+  calendar: Calendar,
+  free: Size?,
+  link: LinkRate,
+  ceiling: Rate,
+  max_ceiling: Rate?,
+}
 
 // The terms of one month, which are saved with its first traffic. Its ceiling is in bytes an
 // interval.
@@ -21,6 +27,9 @@ fn Terms.per_interval(self, rate: Rate) -> Size { rate * @calendar.seconds }
 
 // The most that a plan expects of one interval.
 pub fn Terms.peak(self) -> Size { pace.peak_of(@per_interval(@link)) }
+
+// The most that a month's ceiling can be raised to.
+pub fn Terms.ceiling_limit(self) -> Size { min(@per_interval(@max_ceiling else @link), @peak()) }
 
 pub fn Terms.progress_at(self, now: Moment) -> Progress {
   Progress { now: @link * @calendar.ms_into_interval(now) / 1000, end: @per_interval(@link) }
