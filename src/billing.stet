@@ -1,4 +1,8 @@
 // How the carrier works out a month's bill.
+import ./calendar { Calendar }
+
+// Cents a month, for each megabit a second of the level.
+pub type Price = Int where 0 <= it <= 1_000_000
 
 // Returns the bytes in the busiest interval that's left once the `free` busiest are ignored.
 // `volumes` may leave out the intervals in which nothing was sent.
@@ -8,4 +12,10 @@ pub fn level(volumes: [Size], free: Size) -> Size {
 
   if volumes.size <= free { return 0 }
   volumes.sorted()[volumes.size - 1 - free]
+}
+
+// What a level costs, rounded up to a cent.
+pub fn cents(bytes: Size, price: Price, calendar: Calendar) -> Int {
+  bytes.mul_div(8 * price, calendar.seconds * 1_000_000, :ceiling)
+    else panic("any level that a link can carry has a price that fits")
 }

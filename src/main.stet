@@ -7,6 +7,7 @@ import tasks
 import server/config
 import server/listener
 import server/saved_state
+import ./billing { Price }
 import ./calendar { Calendar, IntervalSeconds }
 import ./state { database }
 import ./talk
@@ -20,6 +21,7 @@ data Options is cli.Cli {
   link: LinkRate,                   // the full speed, in bytes a second
   ceiling: Rate,                    // the speed of ordinary traffic, in bytes a second
   max_ceiling: Rate?,               // the most that deadlines may raise it to
+  price: Price,                     // cents a month for each megabit a second
   interval: IntervalSeconds = 300,  // the seconds in one of the carrier's intervals
   free: Size?,                      // how many intervals it ignores a month (5% by default)
 }
@@ -30,6 +32,7 @@ fn Options.terms(self) -> Terms {
   Terms {
     calendar: Calendar { seconds: @interval },
     free: @free,
+    price: @price,
     link: @link,
     ceiling: @ceiling,
     max_ceiling: @max_ceiling,

@@ -4,8 +4,8 @@ import codec
 import sha256
 import tasks
 import server/scenarios {
-  checkpoint, close, power_loss, send_sigterm, set_disk_fault, start, wait, write_bytes,
-  write_bytes_until, write_file,
+  checkpoint, close, day, kill, move_clock, power_loss, send_sigterm, set_disk_fault, start, wait,
+  write_bytes, write_bytes_until, write_file,
 }
 
 with scenarios
@@ -15,6 +15,7 @@ const tokens = "TOKENS=east:token-of-the-east-site,west:token-of-the-west-site"
 // An interval of a minute carries 6,000 bytes at the ceiling. At full speed it carries 60,000, and
 // a plan counts on 54,000.
 const flags = "--listen 127.0.0.1:8090 --bundles bundles --data data --link 1000 --ceiling 100"
+  + " --price 1000000"
 
 // Returns a bundle's contents, which don't repeat at any small distance.
 fn pictures(size: Size) -> List<u8> { List.filled_by(size, i => u8((i * i + i / 251) % 251)) }
@@ -100,12 +101,19 @@ fn recorded(site: Str) -> List<Int> {
   send(site, "INTERVALS").lines()[1..].map(line => number(line, "bytes"))
 }
 
+// The lines of a WHY, without their times.
+fn reasons(site: Str, request: Str = "WHY") -> List<Text> {
+  send(site, request).lines()[1..].map(line => line.words().list()[1..].join(" "))
+}
+
 fn whole(size: Size) -> Download { Download { bytes: pictures(size), last_line: "OK" } }
 
 test "a month with no traffic has a level of 0, and 5% of its intervals are free" {
   with_server("", () => {
-    expect send("east", "BILL") == "OK month=2027-03 level=0 ceiling=30000 free=446 spent=0"
-    expect send("east", "BILL 2027-04") == "OK month=2027-04 level=0 ceiling=30000 free=432 spent=0"
+    expect send("east", "BILL")
+      == "OK month=2027-03 level=0 cents=0 ceiling=30000 projected_cents=800 free=446 spent=0"
+    expect send("east", "BILL 2027-04")
+      == "OK month=2027-04 level=0 cents=0 ceiling=30000 projected_cents=800 free=432 spent=0"
     expect send("east", "BILL April") == "ERR bad"
   })
 }
@@ -266,7 +274,8 @@ test "a free interval is spent on a tight deadline, and a restart doesn't give i
     start([])
     close("west")
     sign_in("west")
-    expect send("west", "BILL") == "OK month=2027-03 level=6000 ceiling=6000 free=1 spent=1"
+    expect send("west", "BILL")
+      == "OK month=2027-03 level=6000 cents=800 ceiling=6000 projected_cents=800 free=1 spent=1"
     expect order("west", "coats", 65_000, "09:06") == "ERR late"
   })
 }
@@ -320,7 +329,12 @@ test "the ceiling is raised only once the free intervals aren't enough, and just
       () => get("west", "hats", 0, patience: 4m),
     )
     expect downloads == (whole(72_000), whole(300))
-    expect send("east", "BILL") == "OK month=2027-03 level=6100 ceiling=6100 free=1 spent=1"
+    expect send("east", "BILL")
+      == "OK month=2027-03 level=6100 cents=814 ceiling=6100 projected_cents=814 free=1 spent=1"
+    expect reasons("east") == [
+      "from=6000 to=6100 added_cents=14 cause=order site=west bundle=hats"
+        + " deadline=2027-03-01T09:04:00.000Z needed=72300 possible=72000 free_left=1",
+    ]
   })
 }
 
@@ -338,5 +352,51 @@ test "an order that nobody fetches doesn't raise the ceiling" {
     expect get("west", "hats", 0) == whole(13_000)
     expect order("west", "socks", 10, "12:00") == "OK size=10"
     expect number(send("west", "BILL"), "ceiling") == 6_000
+  })
+}
+
+test "a resend that the plan has no room for is named as the cause of a raise" {
+  with_server("--interval 60 --free 0", () => {
+    expect order("east", "coats", 18_000, "09:03") == "OK size=18000"
+    expect get("east", "coats", 0, end: 600).last_line == "OK"
+    expect get("east", "coats", 0, patience: 3m) == whole(18_000)
+    expect reasons("east") == [
+      "from=6000 to=6200 added_cents=27 cause=resend site=east bundle=coats"
+        + " deadline=2027-03-01T09:03:00.000Z needed=18000 possible=17400 free_left=0",
+    ]
+    expect recorded("east") == [6_200, 6_200, 6_200]
+  })
+}
+
+test "time that's lost while the server is down is made up, and the raise is explained" {
+  with_server("--interval 60 --free 0", () => {
+    expect order("east", "coats", 18_000, "09:03") == "OK size=18000"
+    kill()
+    wait(1m)
+    start([])
+    close("east")
+    sign_in("east")
+    expect get("east", "coats", 0, patience: 115s) == whole(18_000)
+    expect reasons("east") == [
+      "from=6000 to=9000 added_cents=400 cause=behind site=east bundle=coats"
+        + " deadline=2027-03-01T09:03:00.000Z needed=18000 possible=12000 free_left=0",
+    ]
+  })
+}
+
+test "each month has its own ranking, free intervals and ceiling" {
+  with_server("--interval 60 --free 1", () => {
+    move_clock(day * 30 + 14h + 58m)  // to 23:58 on the 31st
+    write_file("bundles/coats", pictures(180_000))
+    expect send("east", "ORDER coats 2027-04-01T00:05:00Z") == "OK size=180000"
+    expect get("east", "coats", 0, patience: 7m) == whole(180_000)
+
+    march = send("east", "BILL 2027-03")
+    april = send("east", "BILL")
+    expect ["level", "ceiling", "spent"].map(name => number(march, name)) == [6_000, 6_000, 1]
+    expect ["level", "ceiling", "spent"].map(name => number(april, name)) == [16_500, 16_500, 1]
+    expect reasons("east", "WHY 2027-03 0").is_empty()
+    expect reasons("east").size == 1
+    expect reasons("east", "WHY 2027-04 1").is_empty()
   })
 }

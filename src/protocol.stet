@@ -12,6 +12,7 @@ pub type Request =
   | orders
   | bill(month: Month?)
   | intervals(month: Month?, skip: Size)
+  | why(month: Month?, skip: Size)
 
 pub fn parse(line: [u8]) -> Request fails Refusal {
   text = line.utf8() else fail Refusal.unknown
@@ -25,7 +26,9 @@ pub fn parse(line: [u8]) -> Request fails Refusal {
     ["BILL", month] => :bill(parse_month(month))
     ["INTERVALS"] => :intervals(none, 0)
     ["INTERVALS", month, skip] => :intervals(parse_month(month), parse_size(skip))
-    ["ORDER" | "GET" | "CLOSE" | "ORDERS" | "BILL" | "INTERVALS", ..] => fail Refusal.bad
+    ["WHY"] => :why(none, 0)
+    ["WHY", month, skip] => :why(parse_month(month), parse_size(skip))
+    ["ORDER" | "GET" | "CLOSE" | "ORDERS" | "BILL" | "INTERVALS" | "WHY", ..] => fail Refusal.bad
     else => fail Refusal.unknown
   }
 }

@@ -10,8 +10,24 @@ pub fn bill(state: State, terms: Terms, month: Month) -> Text {
   tariff = state.tariff(terms, month)
   level = billing.level(state.volumes(month), tariff.free)
   spent = state.intervals_over(month, tariff.ceiling).count()
-  "OK month={month.year_month()} level={level} ceiling={tariff.ceiling}"
-    + " free={tariff.free} spent={spent}"
+  cents = billing.cents(level, tariff.price, terms.calendar)
+  projected = billing.cents(tariff.ceiling, tariff.price, terms.calendar)
+  "OK month={month.year_month()} level={level} cents={cents}"
+    + " ceiling={tariff.ceiling} projected_cents={projected} free={tariff.free} spent={spent}"
+}
+
+// Explains each rise in the month's projected bill.
+pub fn raises(state: State, terms: Terms, month: Month, skip: Size) -> Text {
+  price = state.tariff(terms, month).price
+  listing(state.raises.all().under(month).from((month, skip)).limit(max_lines).map(row => {
+    raise = row.value()
+    (site, bundle) = raise.order
+    added = billing.cents(raise.to, price, terms.calendar)
+      - billing.cents(raise.from, price, terms.calendar)
+    "at={raise.at} from={raise.from} to={raise.to} added_cents={added}"
+      + " cause={raise.cause.name} site={site} bundle={bundle} deadline={raise.deadline}"
+      + " needed={raise.needed} possible={raise.possible} free_left={raise.free_left}"
+  }))
 }
 
 pub fn intervals(state: State, month: Month, skip: Size) -> Text {

@@ -99,6 +99,7 @@ fn respond(
     :orders => reports.orders(database.state(), site)
     :bill(month) => reports.bill(database.state(), terms, month else this_month)
     :intervals(month, skip) => reports.intervals(database.state(), month else this_month, skip)
+    :why(month, skip) => reports.raises(database.state(), terms, month else this_month, skip)
   }
 }
 

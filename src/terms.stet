@@ -1,4 +1,5 @@
 // What the operator has agreed with the carrier, and has chosen.
+import ./billing { Price }
 import ./calendar { Calendar, Month }
 import ./pace { Progress }
 
@@ -9,6 +10,7 @@ pub type LinkRate = Int where 1_000 <= it <= 100_000_000_000
 pub data Terms {
   calendar: Calendar,
   free: Size?,
+  price: Price,
   link: LinkRate,
   ceiling: Rate,
   max_ceiling: Rate?,
@@ -16,11 +18,15 @@ pub data Terms {
 
 // The terms of one month, which are saved with its first traffic. Its ceiling is in bytes an
 // interval.
-pub data Tariff { free: Size, ceiling: Size }
+pub data Tariff { free: Size, price: Price, ceiling: Size }
 
 // The carrier ignores the busiest 5% of a month's intervals, unless the operator says otherwise.
 pub fn Terms.new_tariff(self, month: Month) -> Tariff {
-  Tariff { free: @free else (@calendar.intervals_in(month) / 20), ceiling: @per_interval(@ceiling) }
+  Tariff {
+    free: @free else (@calendar.intervals_in(month) / 20),
+    price: @price,
+    ceiling: @per_interval(@ceiling),
+  }
 }
 
 fn Terms.per_interval(self, rate: Rate) -> Size { rate * @calendar.seconds }
