@@ -39,6 +39,14 @@ fn Options.terms(self) -> Terms {
   }
 }
 
+// Intervals of two lengths can't be ranked together.
+fn check_calendar(calendar: Calendar) {
+  saved = database.state().calendar else return
+  if saved != calendar {
+    fail config.exit_error(2, "the records in --data were made with --interval {saved.seconds}")
+  }
+}
+
 fn run_listener(address: net.Address, origin: talk.Origin) {
   has_listened = listener.serve(
     address.host,
@@ -63,6 +71,7 @@ fn main() {
   }
 
   with saved_state.Store = database.open_in(options.data.path(), saved_state.Options {}) {
+    check_calendar(origin.terms.calendar)
     database.upkeep().run(() => run_listener(options.listen, origin))
   }
 }

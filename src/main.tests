@@ -4,8 +4,8 @@ import codec
 import sha256
 import tasks
 import server/scenarios {
-  checkpoint, close, day, kill, move_clock, power_loss, send_sigterm, set_disk_fault, start, wait,
-  write_bytes, write_bytes_until, write_file,
+  checkpoint, close, day, kill, move_clock, power_loss, run_command, send_sigterm, set_disk_fault,
+  start, wait, write_bytes, write_bytes_until, write_file,
 }
 
 with scenarios
@@ -398,5 +398,30 @@ test "each month has its own ranking, free intervals and ceiling" {
     expect reasons("east", "WHY 2027-03 0").is_empty()
     expect reasons("east").size == 1
     expect reasons("east", "WHY 2027-04 1").is_empty()
+  })
+}
+
+test "new options don't change a month that has begun, and the intervals keep their length" {
+  scenarios.run(main, autostart: false, settings: [tokens], files: [("bundles/shoes", "x")], () => {
+    start("{flags} --interval 60 --free 1".words().map(word => copy word))
+    sign_in("east")
+    expect order("east", "coats", 600, "12:00") == "OK size=600"
+
+    start("{flags} --interval 60 --free 7".words().map(word => copy word))
+    sign_in("west")
+    expect number(send("west", "BILL"), "free") == 1
+    expect number(send("west", "BILL 2027-04"), "free") == 7
+
+    send_sigterm()
+    refused = run_command("{flags} --interval 300")
+    expect refused.exit_code == 2 and refused.stderr.contains("made with --interval 60")
+  })
+}
+
+test "options that contradict each other are refused" {
+  scenarios.run(main, autostart: false, settings: [tokens], () => {
+    bad = each("--interval 7", "--max-ceiling 99", "--ceiling 901", "--link 999")
+    refused = run_command("{flags} {bad}")
+    expect refused.exit_code == 2 and refused.stderr.contains(bad.cut(' ').0)
   })
 }

@@ -2,7 +2,7 @@
 import server/saved_state
 import server/store
 import ./bundles { BundleName, Version }
-import ./calendar { Interval, Month }
+import ./calendar { Calendar, Interval, Month }
 import ./pace { Meter }
 import ./terms { Tariff, Terms }
 
@@ -53,6 +53,7 @@ pub data Raise {
 } where from < to and needed > possible
 
 pub type State {
+  pub readonly calendar: Calendar? = none,  // What the intervals were recorded by.
   // An interval with no row had no traffic.
   pub readonly intervals: store.Table<Interval, Meter, store.InMemory, MeterIndexes> =
     store.Table(),
@@ -123,6 +124,7 @@ pub fn State.tariff(self, terms: Terms, month: Month) -> Tariff {
 pub fn State.record(edit self, terms: Terms, interval: Interval, meter: Meter) {
   (month, _) = interval
   if not @tariffs.has(month) { @tariffs.put(month, terms.new_tariff(month)) }
+  if @calendar is none { @calendar = terms.calendar }
   @intervals.put(interval, meter)
 }
 
