@@ -425,3 +425,41 @@ test "options that contradict each other are refused" {
     expect refused.exit_code == 2 and refused.stderr.contains(bad.cut(' ').0)
   })
 }
+
+// This runs many times, each with a different fault inside `simulate`: a crash, a power loss, a
+// full disk or a failed sync, at each write and sync in turn.
+test "whatever fails, a burst that reached the site stays spent, and the download resumes" {
+  with_server("--interval 10 --free 1 --max-ceiling 100", () => {
+    expect order("east", "coats", 3_000, "12:00") == "OK size=3000"
+    expect send("east", "ORDER coats 2027-03-01T09:00:10Z") == "OK size=3000"
+    first = simulate(() => get("east", "coats", 0, patience: 4s)).bytes
+
+    power_loss()
+    start([])
+    close("west")
+    sign_in("west")
+    expect recorded("west").sum() >= first.size
+    if first.size > 1_000 { expect number(send("west", "BILL"), "spent") == 1 }
+
+    close("east")
+    sign_in("east")
+    expect first + get("east", "coats", first.size).bytes == pictures(3_000)
+    expect number(send("east", "BILL"), "level") <= 1_000
+  })
+}
+
+test "whatever fails, an accepted order is kept along with the raise that it needed" {
+  with_server("--interval 60 --free 0", () => {
+    write_file("bundles/coats", pictures(400_000))
+    reply = simulate(() => send("east", "ORDER coats 2027-03-01T10:00:00Z"))
+
+    power_loss()
+    start([])
+    close("east")
+    sign_in("east")
+    orders = number(send("east", "ORDERS"), "lines")
+    expect orders == 1 or reply != "OK size=400000"
+    expect reasons("east").size == orders
+    expect (number(send("east", "BILL"), "ceiling") > 6_000) == (orders == 1)
+  })
+}

@@ -1,0 +1,65 @@
+// These tests break each rule in `State.rules` on purpose, which the server's own changes never do.
+
+const agreed = Terms {
+  calendar: Calendar { seconds: 1 },
+  free: 1,
+  price: 1,
+  link: 1_000,
+  ceiling: 100,
+  max_ceiling: none,
+}
+
+fn second(number: Int) -> Interval { agreed.calendar.interval_at(Moment.from_seconds(number)) }
+
+fn raise(from: Size, to: Size) -> Raise {
+  at = Moment.epoch()
+  Raise {
+    at,
+    from,
+    to,
+    cause: :order,
+    order: ("east", "shoes"),
+    deadline: at,
+    needed: 2,
+    possible: 1,
+    free_left: 0,
+  }
+}
+
+// Returns whether the rules allow this edit, in a month whose one free interval has been spent and
+// whose ceiling has been raised to 110.
+fn is_allowed(make_edit: fn(edit State, Month)) -> Bool {
+  month = second(0).0
+  var before = State.new()
+  before.record(agreed, second(0), Meter { bytes: 500 })
+  before.raise_ceiling(agreed, month, raise(100, 110))
+
+  var after = copy before, tx = saved_state.fake_tx("", Moment.epoch())
+  make_edit(edit after, month)
+  saved_state.run_rules(before, after, edit tx)
+  tx.broken_rule is none
+}
+
+test "recorded bytes can't be taken back" {
+  expect is_allowed((state, _) => state.record(agreed, second(0), Meter { bytes: 501 }))
+  expect not is_allowed((state, _) => state.record(agreed, second(0), Meter { bytes: 499 }))
+  expect not is_allowed((state, _) => state.intervals.remove(second(0)))
+}
+
+test "an interval can't go over the ceiling once its month's free ones are spent" {
+  expect is_allowed((state, _) => state.record(agreed, second(1), Meter { bytes: 110 }))
+  expect not is_allowed((state, _) => state.record(agreed, second(1), Meter { bytes: 111 }))
+  expect is_allowed((state, _) => state.record(agreed, second(31 * 86_400), Meter { bytes: 500 }))
+}
+
+test "the ceiling can't move without an explanation, which then can't be changed" {
+  expect is_allowed((state, month) => state.raise_ceiling(agreed, month, raise(110, 120)))
+  expect not is_allowed((state, month) => state.raise_ceiling(agreed, month, raise(115, 120)))
+  expect not is_allowed((state, month) => state.tariffs.put(month, Tariff {
+    free: 1,
+    price: 1,
+    ceiling: 120,
+  }))
+
+  expect not is_allowed((state, month) => state.raises.remove((month, 0)))
+}
