@@ -10,8 +10,18 @@ pub fn level(volumes: [Size], free: Size) -> Size {
   // **The level.** It's what sorting gives.
   claim result == if free < volumes.size { volumes.sorted()[volumes.size - 1 - free] } else { 0 }
 
+  // The carrier ignores every interval that's busier, and can't ignore all that are this busy.
+  claim volumes.count(bytes => bytes > result) <= free
+  claim result == 0 or volumes.count(bytes => bytes >= result) > free
+
   if volumes.size <= free { return 0 }
   volumes.sorted()[volumes.size - 1 - free]
+}
+
+// **The bill.** If only free intervals go over the ceiling, the level isn't over it.
+pub proof fn level_is_within_ceiling(volumes: [Size], free: Size, ceiling: Size) {
+  require volumes.count(bytes => bytes > ceiling) <= free
+  claim level(volumes, free) <= ceiling
 }
 
 // What a level costs, rounded up to a cent.

@@ -27,6 +27,15 @@ pub fn raise_to_meet(outlook: Outlook, dues: [Due], limit: Size) -> Outlook? {
   // What's returned does meet them.
   claim if result is some(planned) { planned.meets(dues) }
 
+  // No ceiling is lowered, or raised past the operator's limit.
+  claim if result is some(planned) {
+    is_within(outlook.this_month, planned.this_month, limit)
+      and is_within(outlook.next_month, planned.next_month, limit)
+  }
+
+  // It gives up only if the limit isn't enough.
+  claim if result is none { not raised(outlook, :both, limit).meets(dues) }
+
   if outlook.meets(dues) { return outlook }
   var best: Outlook? = none
   for scope in Scope.all {
@@ -39,12 +48,18 @@ pub fn raise_to_meet(outlook: Outlook, dues: [Due], limit: Size) -> Outlook? {
   best
 }
 
+spec fn is_within(was: Budget, now: Budget, limit: Int) -> Bool {
+  now.free == was.free and was.ceiling <= now.ceiling <= max(was.ceiling, limit)
+}
+
 fn total_ceiling(outlook: Outlook) -> Int {
   outlook.this_month.ceiling + outlook.next_month.ceiling
 }
 
 fn lowest_level(outlook: Outlook, scope: Scope, dues: [Due], limit: Size) -> Size? {
   require not outlook.meets(dues)
+
+  claim (result is not none) == raised(outlook, scope, limit).meets(dues)
 
   // One byte less wouldn't do.
   claim if result is some(level) {

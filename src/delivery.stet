@@ -3,9 +3,10 @@ import codec
 import sha256
 import server/listener
 import server/rules
+import server/saved_state
 import ./bundles { Bundle }
-import ./orders { Span }
-import ./state { database, OrderKey }
+import ./orders { Release, Span }
+import ./state { database, OrderKey, State }
 import ./terms { Terms }
 
 const heartbeat = 15s         // A site that's kept waiting hears from the server this often.
@@ -18,12 +19,17 @@ pub fn deliver(
   bundle: Bundle,
   wanted: Span,
 ) {
+  // **Restarts.** A piece is only sent once the store has confirmed that it's recorded.
+  claim before send_piece(_, _, piece) {
+    last saved_state.Database<State>.change<Release>(_, _) returned :send(size)
+      and piece.size == size
+  }
+
   version = bundle.version
   var rest = wanted, heartbeat_due = Clock.monotonic() + heartbeat
   while rest.size() > 0 {
     if listener.is_draining() { fail listener.EndReason.draining }
 
-    // The piece is on disk before it's on the wire, so a crash can't leave it out of the bill.
     release = database.change(
       rules.no_caller(),
       (state, tx) => orders.release_piece(edit state, terms, tx.now, key, version, rest),

@@ -69,6 +69,14 @@ pub fn release_piece(
   version: Version,
   span: Span,
 ) -> Release {
+  // **Records.** Each piece is added to the current interval, whether or not it's a resend.
+  spec current = terms.calendar.interval_at(now)
+  claim if succeeds and result is :send(size) {
+    1 <= size <= span.end - span.start
+      and (state.intervals.row(current)?.bytes else 0)
+        == ((old state).intervals.row(current)?.bytes else 0) + size
+  }
+
   resend = min(span.end, to_fetch(state, key, version, span).sent) - span.start
   line = plan_for(edit state, terms, now, key, resend)
 

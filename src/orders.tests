@@ -160,3 +160,22 @@ test "when every site fetches once, the plan that accepted it needs no later rai
   game.check_deadlines_and_bills()
   expect game.state.raises.all().values().all(raise => raise.cause is :order)
 }
+
+test "the largest terms don't overflow, over the longest horizon" {
+  terms = Terms {
+    calendar: Calendar { seconds: each(1, 3600) },
+    free: each(0, 1 << 56),
+    price: 1_000_000,
+    link: 100_000_000_000,
+    ceiling: each(1, 90_000_000_000),
+    max_ceiling: none,
+  }
+
+  now = time.parse("2027-07-01T00:00:00Z") else panic("that's a time")
+  version = Version { size: 1 << 50, inode: 0, modified_seconds: 0, modified_nanos: 0 }
+  var state = State.new()
+  place(edit state, terms, now, ("east", "all"), version, now + 24h * 62)
+  span = Span { start: 0, end: version.size }
+  expect release_piece(edit state, terms, now, ("east", "all"), version, span) is :send(_)
+  expect reports.bill(state, terms, calendar.month_of(now)).starts_with("OK")
+}

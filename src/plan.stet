@@ -25,9 +25,36 @@ pub data Outlook {
 }
 
 // The most that `count` whole intervals can carry, if up to `bursts` of them go over the ceiling.
-pub fn carried(count: Size, bursts: Size, ceiling: Size, peak: Size) -> Size {
+pub fn carried(count: Size, bursts: Size, ceiling: Size, peak: Size) -> Int {
+  claim result == most_carried(count, bursts, ceiling, peak)
+
   at_peak = min(bursts, count)
   at_peak * peak + (count - at_peak) * min(ceiling, peak)
+}
+
+// Each burst adds what the peak has over the ceiling.
+spec fn most_carried(count: Int, bursts: Int, ceiling: Int, peak: Int) -> Int {
+  ordinary = min(ceiling, peak)
+  count * ordinary + min(bursts, count) * (peak - ordinary)
+}
+
+// **Capacity.** No schedule that stays within the free intervals sends more than `carried` says.
+pub proof fn no_schedule_carries_more(volumes: [Size], bursts: Size, ceiling: Size, peak: Size) {
+  require every bytes in volumes { bytes <= peak }
+  require volumes.count(bytes => bytes > ceiling) <= bursts
+  claim volumes.sum() <= most_carried(volumes.size, bursts, ceiling, peak)
+
+  only_bursts_add(volumes, ceiling, peak)
+}
+
+proof fn only_bursts_add(volumes: [Size], ceiling: Size, peak: Size) {
+  require every bytes in volumes { bytes <= peak }
+
+  spec ordinary = min(ceiling, peak)
+  claim volumes.sum()
+    <= volumes.size * ordinary + volumes.count(bytes => bytes > ceiling) * (peak - ordinary)
+
+  if volumes.size > 0 { only_bursts_add(volumes[..volumes.size - 1], ceiling, peak) }
 }
 
 pub fn Outlook.allows(self, mode: Mode) -> Bool {
@@ -38,7 +65,7 @@ pub fn Outlook.allows(self, mode: Mode) -> Bool {
 }
 
 // The most that can be sent before a deadline, with up to these many bursts in later intervals.
-fn Outlook.capacity_with(self, mode: Mode, distance: Distance, bursts: Distance) -> Size {
+fn Outlook.capacity_with(self, mode: Mode, distance: Distance, bursts: Distance) -> Int {
   require @allows(mode)
 
   (now, free_later) = match mode {
@@ -54,7 +81,7 @@ fn Outlook.capacity_with(self, mode: Mode, distance: Distance, bursts: Distance)
 }
 
 // The most that can be sent before a deadline, using all the free intervals that are left.
-pub fn Outlook.capacity(self, mode: Mode, distance: Distance) -> Size {
+pub fn Outlook.capacity(self, mode: Mode, distance: Distance) -> Int {
   require @allows(mode)
 
   @capacity_with(mode, distance, distance)
@@ -69,21 +96,47 @@ pub fn Outlook.meets(self, dues: [Due]) -> Bool {
 }
 
 // Decides how to use the rest of the current interval.
-//
+pub fn Outlook.choose_mode(self, dues: [Due]) -> Mode {
+  // **Free intervals.** There's no burst once the others have all been spent.
+  claim if result is :burst { @this_month.spent.size < @this_month.free }
+
+  // None is started while the ceiling alone meets the deadlines.
+  claim if @used <= @this_month.ceiling
+      and every due in dues { due.bytes <= @under_ceiling(due.distance) } {
+    result is :ordinary
+  }
+
+  // One is started whenever the deadlines can't be met without it.
+  claim if @allows(:burst) and any due in dues { not @meets_in(:ordinary, due) } {
+    result is :burst
+  }
+
+  if not @allows(:burst) { return :ordinary }
+  if not @allows(:ordinary) { return :burst }
+
+  if dues.all(due => @can_wait(due)) { :ordinary } else { :burst }
+}
+
 // A burst is put off while it can be, since an order may be closed or a more urgent one may come.
 // But bursts that are left until the last moment have no room for a mishap, so they start once half
 // of the intervals before a deadline would be needed. An interval that's partly lost is worth less
 // than a later one, and is only spent if there's no other way.
-pub fn Outlook.choose_mode(self, dues: [Due]) -> Mode {
-  if not @allows(:burst) { return :ordinary }
-  if not @allows(:ordinary) { return :burst }
+fn Outlook.can_wait(self, due: Due) -> Bool {
+  require @allows(:ordinary)
+  claim if result { @meets_in(:ordinary, due) }
+  claim if due.bytes <= @under_ceiling(due.distance) { result }
 
-  is_whole = @used + @reach >= @peak
-  can_wait = dues.all(due => {
-    later = due.distance
-    half = Distance { this_month: later.this_month / 2, next_month: later.next_month / 2 }
-    due.bytes <= @capacity_with(:ordinary, later, if is_whole { half } else { later })
-  })
+  if not @meets_in(:ordinary, due) { return false }
+  if @used + @reach < @peak { return true }
 
-  if can_wait { :ordinary } else { :burst }
+  later = due.distance
+  half = Distance { this_month: later.this_month / 2, next_month: later.next_month / 2 }
+  due.bytes <= @capacity_with(:ordinary, later, half)
+}
+
+// What can be sent before a deadline with no burst at all.
+spec fn Outlook.under_ceiling(self, distance: Distance) -> Int {
+  min(@this_month.ceiling - @used, @reach)
+    + distance.this_month * min(@this_month.ceiling, @peak)
+    + distance.next_month * min(@next_month.ceiling, @peak)
 }

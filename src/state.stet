@@ -76,7 +76,8 @@ pub State is saved_state.Stored {
       before.intervals,
       (_, was, now) => (now?.bytes else 0) >= (was?.bytes else 0),
     )
-    tx.guard_rule("recorded bytes are never forgotten", only_grows)
+    kept_only_grows = tx.keeps_rule("recorded bytes are never forgotten", only_grows)
+    proved require kept_only_grows
 
     peaks_are_free = after.intervals.all_changes(before.intervals, ((month, _), _, _) => {
       after.tariffs.get(month) is some(tariff)
