@@ -5,13 +5,30 @@ SPEC.md is a brief, so these are decisions that the owner may want to change.
 
 - **What is the projected bill?** It's taken to be the price of the month's ceiling, which is the most that the month can cost as things stand. So it rises exactly when the ceiling does. A quiet month ends up cheaper.
 - **Which bytes count?** The bytes of pieces, in the interval in which they're released. The carrier also counts TCP's headers and retransmissions and the protocol's own lines, which aren't recorded, so choose a ceiling a few percent under the level that you mean to pay for.
-- **Which deadlines are accepted?** Any that the link can meet beside those already accepted, even if that raises the ceiling. The operator can bound that.
+- **Which deadlines are accepted?** Any that the link can meet beside those already accepted, even if that raises the ceiling. The operator can bound that with `--max-ceiling`.
+- **Who pays for a slow site?** The plan assumes that a site can take the link's full speed. One that can't, or that starts late, falls behind, and its deadline then raises the ceiling like any other, up to `--max-ceiling`. WHY names it. The other choice would be to let it miss its deadline.
 
 ## What must always hold
 1. The billing level that I'm shown is exactly what sorting the month's recorded intervals gives, and every resend is in them.
 2. No more intervals go over the ceiling than the carrier ignores.
 3. The ceiling is raised only when the accepted deadlines can't be met with the free intervals that are left, and every raise is explained.
 4. A restart, a crash or a power cut never forgets bytes that were sent, so it never forgets a spent interval.
-5. If my deadline was accepted and I keep fetching, my bundle arrives in time, whatever other sites order.
+5. If my deadline was accepted and I keep fetching at the pace that I'm offered, my bundle arrives in time, whatever other sites order.
 6. No free interval is spent while the ceiling alone would meet the deadlines.
 7. The pieces that I get, across any number of resumes, make up the bundle that I ordered.
+
+## Other rules
+- Months and intervals are in UTC, by the machine's clock.
+- A piece that's recorded and then lost, as in a crash or a dropped connection, stays recorded.
+- An interval is spent if it's over the month's ceiling. So a raise gives back any that it now covers.
+- A ceiling never comes down within its month, even if the order that raised it is closed.
+- A month's ceiling, price and number of free intervals are saved with its first order, piece or raise, and new options apply only to later months. The server won't start with a different `--interval` from its records'.
+- A deadline counts only the intervals that end by it, and can't be after the end of next month. One that's in next month raises this month's ceiling, next month's or both to one level, whichever adds least.
+- The earliest deadline is served first, and what it leaves goes to the next. Traffic uses the whole ceiling even when no deadline is near.
+- A burst is put off until half of the intervals before a deadline would have to be bursts. Once an interval is over the ceiling, every order may use the rest of it.
+- An order that has fallen behind loses its reservation, and ORDERS shows `reserved=0` once the plan has next been reviewed. Its next GET reserves again if there's still room. If not, it's served after those that have reservations, and starts no burst or raise. To get a new promise, move its deadline.
+- A resend is planned for like a new order. If there's no room for it, the order keeps the reservation that it had.
+- A GET can't start past the bytes that the order has been sent.
+- A bundle is a plain file, and not a link, whose name has up to 200 letters, digits, dots, dashes and underscores, and doesn't start with a dot. If its size, time or inode changes, its orders get `ERR changed`, and have to be closed and placed again.
+- An order lasts until it's closed, and a site can have 100. Every site can read BILL, INTERVALS and WHY.
+- The server closes a connection after a line that isn't a command or is over 1,024 bytes, and after a minute's silence between requests. A site that closes its sending side while a GET waits is taken to have left.
