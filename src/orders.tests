@@ -1,7 +1,8 @@
 // Plays generated orders to their end, and judges the result as the sites and the carrier would.
 import time
 import server/saved_state
-import ./calendar { Calendar }
+import ./audit { Books, Promise, interval_ms, ms_of, opening, planned_ms }
+import ./calendar { Calendar, Month }
 import ./reports
 import ./terms { Rate }
 
@@ -37,12 +38,15 @@ data Site {
   was_accepted: Bool = false,
 }
 
-// `sent` has the bytes that the carrier saw in each ten seconds.
-data Play { terms: Terms, state: State, sites: List<Site>, sent: Map<Int, Int> = Map() }
+data Play {
+  terms: Terms,
+  state: State,
+  sites: List<Site>,
+  sent: Map<Int, Int> = Map(),  // The bytes that the carrier saw in each interval.
+}
 
-// The month ends a minute after this.
-fn opening() -> Moment {
-  time.parse("2027-01-31T23:59:00Z") else panic("that's a time")
+fn months() -> [Month; 2] {
+  [calendar.month_of(opening()), calendar.month_of(opening() + 1h)]
 }
 
 fn play(wishes: [Wish], free: Few, max_ceiling: Rate?) -> Play {
@@ -69,44 +73,118 @@ fn play(wishes: [Wish], free: Few, max_ceiling: Rate?) -> Play {
 
   while game.sites.find_min_by(site => (site.phase is :over, site.wakes)) is some(next) {
     if game.sites[next].phase is :over { break }
-    before = copy game.state
-    game.step(next) catch reason {
-      expect reason == :late
-      game.state = copy before
-      game.sites[next].phase = :over
-    }
-
-    var tx = saved_state.fake_tx("", Moment.epoch())
-    saved_state.run_rules(before, game.state, edit tx)
-    expect tx.broken_rule is none
+    game.step(next)
   }
 
   game
 }
 
+fn Site.version(self) -> Version {
+  Version { size: @size, inode: 0, modified_seconds: 0, modified_nanos: 0 }
+}
+
+fn Play.ceilings(self, state: State) -> [Int; 2] {
+  [state.tariff(@terms, months()[0]).ceiling, state.tariff(@terms, months()[1]).ceiling]
+}
+
+// The books for a decision at `now`, which is for this many bytes of this site's and the others'
+// reservations. The plan may make up `grace` milliseconds that went unused.
+fn Play.books(self, before: State, now: Moment, grace: Int, site: Site, bytes: Int) -> Books {
+  var promises = List<Promise>()
+  for other in @sites {
+    owed = if other.key == site.key { bytes } else { @state.orders.get(other.key)?.reserved else 0 }
+    if owed > 0 {
+      promises.push(Promise { bytes: owed, deadline: ms_of(other.deadline) })
+    }
+  }
+
+  paced_to = before.meter(@terms.calendar.interval_at(now)).paced_to
+  Books {
+    now: ms_of(now),
+    room: max(planned_ms - max(paced_to, ms_of(now) % interval_ms - grace), 0),
+    volumes: @sent,
+    ceilings: @ceilings(before),
+    free: @terms.free else panic("a play has a number of free intervals"),
+    promises,
+  }
+}
+
+// Judges what one site's request has changed since `before`.
+fn Play.audit(self, before: State, books: Books, site: Site) {
+  var tx = saved_state.fake_tx("", Moment.epoch())
+  saved_state.run_rules(before, @state, edit tx)
+  expect tx.broken_rule is none
+
+  raised = @ceilings(@state)
+  if raised != books.ceilings { books.check_raise(raised) }
+  for number, month in months() {
+    earlier = before.raises.count_under(month)
+    explained = @state.raises.all().under(month).values()[earlier..]
+    expect explained.size == Int(raised[number] != books.ceilings[number])
+    for raise in explained {
+      expect (raise.to, raise.order) == (raised[number], site.key)
+      books.check_explanation(number, raise)
+    }
+  }
+}
+
+// Returns whether the site's order was accepted.
+fn Play.order(edit self, site: Site, now: Moment) -> Bool {
+  before = copy @state
+  place(edit @state, @terms, now, site.key, site.version(), site.deadline) catch reason {
+    @state = copy before
+    expect reason == :late
+    highest = @books(before, now, 0, site, site.size).raised_to(10 * (@terms.max_ceiling else 900))
+    expect not highest.can_keep_promises()
+    return false
+  }
+
+  books = @books(before, now, 0, site, site.size)
+  @audit(before, books, site)
+  expect Books { ..books, ceilings: @ceilings(@state) }.can_keep_promises()
+  true
+}
+
+// Asks for the site's next piece.
+fn Play.fetch(edit self, site: Site, now: Moment) -> Release {
+  before = copy @state
+  span = Span { start: site.offset, end: site.size }
+  release = release_piece(edit @state, @terms, now, site.key, site.version(), span) catch _ {
+    panic("a site only asks for what it has ordered")
+  }
+
+  size = if release is :send(size) { size } else { 0 }
+  left = @state.orders.get(site.key)?.reserved else 0
+  expect left <= span.size() - size
+
+  // The piece was sent on a reservation if some of that is left, or if there was no need for more.
+  reserved = if left > 0 or size == span.size() { left + size } else { 0 }
+  books = @books(before, now, interval_ms - planned_ms, site, reserved)
+  @audit(before, books, site)
+  Books { ..books, ceilings: @ceilings(@state) }.check_piece(size)
+  @sent.get_or_insert(ms_of(now) / interval_ms, 0) += size
+  release
+}
+
 fn Play.step(edit self, index: Size) {
-  edit site = @sites[index]
+  var site = copy @sites[index]
   now = site.wakes
-  version = Version { size: site.size, inode: 0, modified_seconds: 0, modified_nanos: 0 }
   if site.phase is :to_order {
-    place(edit @state, @terms, now, site.key, version, site.deadline)
-    site.was_accepted = true
+    site.was_accepted = @order(site, now)
     site.wakes = now + Duration.from_ms(site.wish.delay)
-    site.phase = if site.wish.habit is :never_fetches { :over } else { :fetching }
+    will_fetch = site.was_accepted and site.wish.habit is not :never_fetches
+    site.phase = if will_fetch { :fetching } else { :over }
+    @sites[index] = site
     return
   }
 
-  span = Span { start: site.offset, end: site.size }
-  match release_piece(edit @state, @terms, now, site.key, version, span) {
+  match @fetch(site, now) {
     :wait(time, ahead) => {
       expect time > 0s
       site.wakes = now + time
       site.waits_for = ahead
     }
-    :send(size) => {
-      @sent.get_or_insert(now.seconds() / 10, 0) += size
-      site.offset += size
-    }
+    :send(size) => site.offset += size
   }
 
   if site.offset == site.size {
@@ -116,6 +194,7 @@ fn Play.step(edit self, index: Size) {
     site.offset = 0
   }
 
+  @sites[index] = site
   for edit other in @sites {
     if other.waits_for is some(ahead) and not @state.is_in_line(ahead) {
       other.wakes = now
@@ -131,10 +210,10 @@ fn Play.check_deadlines_and_bills(self) {
     }
   }
 
-  for month in [calendar.month_of(opening()), calendar.month_of(opening() + 1h)] {
+  for number, month in months() {
     var seen = List<Int>()
-    for number, bytes in @sent {
-      if calendar.month_of(Moment.from_seconds(number * 10)) == month { seen.push(bytes) }
+    for interval, bytes in @sent {
+      if audit.month_number(interval) == number { seen.push(bytes) }
     }
 
     tariff = @state.tariff(@terms, month)
