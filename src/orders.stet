@@ -88,9 +88,14 @@ pub fn release_piece(
     :burst => :full
   }
 
+  // A place in the line is only good for the bytes that are reserved. Any more would come out of
+  // the reservations behind it.
+  reserved = state.orders.get(key)?.reserved else 0
+  wanted = if reserved > 0 { min(span.size(), reserved) } else { span.size() }
+
   interval = terms.calendar.interval_at(now)
   var meter = state.meter(interval)
-  size = match meter.take_turn(terms.progress_at(now), speed, place, span.size()) {
+  size = match meter.take_turn(terms.progress_at(now), speed, place, wanted) {
     :send(size) => size
     :wait(position) => {
       ahead: OrderKey? = if 0 < place < line.size { line[place - 1].key } else { none }

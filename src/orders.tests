@@ -12,36 +12,65 @@ type Remainder = Int where 0 <= it <= 999
 type Few = Int where 0 <= it <= 4
 type Delay = Int where 0 <= it <= 20
 
-type Habit = fetches | fetches_twice | never_fetches
+// A site's times count from its order.
+type Habit =
+  | fetches
+  | fetches_twice
+  | never_fetches
+  | dawdles(tenths: Second)  // It pauses for this many tenths of a second after each piece.
+  | stalls(at: Second, back: Second)
+  | closes(at: Second, is_fetching: Bool)
+  | moves_deadline(at: Second, notice: Second)
+  | starts_again(at: Second)
+  | connects_again(at: Second)  // A second connection fetches it all, beside the first.
 
-// A site orders at second `placed`, and sends its GET `delay` milliseconds later.
+// Whether the site takes each piece as it's offered, and needs no resend before its deadline.
+fn Habit.is_punctual(self) -> Bool {
+  match self {
+    :fetches | :fetches_twice | :moves_deadline(_, _) => true
+    :closes(_, is_fetching) => is_fetching
+    :never_fetches | :dawdles(_) | :stalls(_, _) | :starts_again(_) | :connects_again(_) => false
+  }
+}
+
+// A site orders at second `placed`, and sends its GET `delay` milliseconds later. A greedy one
+// ignores `size`, and orders the most that would be accepted, which leaves the plan no slack.
 data Wish {
   placed: Second,
   notice: Second,
-  size: (Thousands, Remainder),
-  delay: Delay,
-  habit: Habit,
+  size: (Thousands, Remainder) = (0, 0),
+  delay: Delay = 0,
+  habit: Habit = :fetches,
+  is_greedy: Bool = false,
 }
 
-type Phase = to_order | fetching | resending | over
-
 data Site {
-  wish: Wish,
+  habit: Habit,
   key: OrderKey,
   size: Size,
   deadline: Moment,
-  wakes: Moment,
-  phase: Phase = :to_order,
-  offset: Size = 0,
-  waits_for: OrderKey? = none,
+  held: Size = 0,  // How much of the bundle has reached it.
+  is_open: Bool = false,
   finished: Moment? = none,
-  was_accepted: Bool = false,
 }
+
+type Action =
+  | order(Wish)
+  | fetch(offset: Size)
+  | stall(Duration)
+  | close
+  | move_deadline(Moment)
+  | start_again
+
+// Something that a site will do `at` that moment, or once the order that it `waits_for` leaves the
+// line.
+data Event { site: Size, at: Moment, action: Action, waits_for: OrderKey? = none }
 
 data Play {
   terms: Terms,
   state: State,
-  sites: List<Site>,
+  sites: List<Site> = [],
+  events: List<Event> = [],
   sent: Map<Int, Int> = Map(),  // The bytes that the carrier saw in each interval.
 }
 
@@ -49,7 +78,8 @@ fn months() -> [Month; 2] {
   [calendar.month_of(opening()), calendar.month_of(opening() + 1h)]
 }
 
-fn play(wishes: [Wish], free: Few, max_ceiling: Rate?) -> Play {
+// At each of the `restarts`, every waiting GET is cut off and sent again.
+fn play(wishes: [Wish], free: Few, max_ceiling: Rate?, restarts: [Second] = []) -> Play {
   terms = Terms {
     calendar: Calendar { seconds: 10 },
     free,
@@ -59,29 +89,176 @@ fn play(wishes: [Wish], free: Few, max_ceiling: Rate?) -> Play {
     max_ceiling,
   }
 
-  var game = Play { terms, state: State.new(), sites: [] }
+  var game = Play { terms, state: State.new() }
   for i, wish in wishes {
-    placed = opening() + Duration.from_seconds(wish.placed)
+    placed = opening() + 1s * wish.placed
+    game.events.push(Event { site: i, at: placed, action: :order(wish) })
     game.sites.push(Site {
-      wish,
-      key: ("site-{i}", "bundle"),
+      habit: wish.habit,
+      key: ("site-{i % 3}", "bundle-{i}"),
       size: wish.size.0 * 1000 + wish.size.1 + 1,
-      deadline: placed + Duration.from_seconds(2 * wish.notice),
-      wakes: placed,
+      deadline: placed + 2s * wish.notice,
     })
   }
 
-  while game.sites.find_min_by(site => (site.phase is :over, site.wakes)) is some(next) {
-    if game.sites[next].phase is :over { break }
-    game.step(next)
+  for second in restarts.sorted() {
+    now = opening() + 2s * second
+    game.run_until(now)
+    for edit event in game.events {
+      if event.action is :fetch(_) and game.sites[event.site].habit.is_punctual() { event.at = now }
+    }
   }
 
+  game.run_until(opening() + 24h)
+  expect game.events.is_empty()
   game
 }
 
-fn Site.version(self) -> Version {
-  Version { size: @size, inode: 0, modified_seconds: 0, modified_nanos: 0 }
+fn Play.run_until(edit self, end: Moment) {
+  while @events.find_min_by(event => event.at) is some(next) and @events[next].at < end {
+    event = @events.remove(next)
+    @step(event.site, event.at, event.action)
+    for edit other in @events {
+      if other.waits_for is some(ahead) and not @state.is_in_line(ahead) {
+        other.at = event.at
+        other.waits_for = none
+      }
+    }
+
+    @check_reservations()
+  }
 }
+
+fn Play.step(edit self, index: Size, now: Moment, action: Action) {
+  match action {
+    :order(wish) => {
+      if wish.is_greedy { @sites[index].size = @most_accepted(@sites[index], now) }
+      if not @order(index, now, @sites[index].deadline) { return }
+      for (time, next) in plans_of(wish, now) {
+        @events.push(Event { site: index, at: now + time, action: next })
+      }
+    }
+    :fetch(offset) => @fetch(index, now, offset)
+    :stall(time) => for edit event in @events {
+      if event.site == index {
+        event = Event { site: index, at: now + time, action: event.action }
+      }
+    }
+    :close => {
+      close(edit @state, @sites[index].key) catch _ { panic("the order is open") }
+      @sites[index].is_open = false
+      @events.retain(event => event.site != index)
+    }
+    :move_deadline(deadline) => if @sites[index].finished is none {
+      _ = @order(index, now, deadline)
+    }
+    :start_again => {
+      @events.retain(event => event.site != index)
+      @fetch(index, now, 0)
+    }
+  }
+}
+
+// What a site will do, and how soon, once its order has been accepted.
+fn plans_of(wish: Wish, now: Moment) -> List<(Duration, Action)> {
+  get: (Duration, Action) = (1ms * wish.delay, :fetch(0))
+  match wish.habit {
+    :fetches | :fetches_twice | :dawdles(_) => [get]
+    :never_fetches => []
+    :stalls(at, back) => [get, (1s * at, :stall(1s * back))]
+    :closes(at, true) => [get, (1s * at, :close)]
+    :closes(at, false) => [(1s * at, :close)]
+    :moves_deadline(at, notice) => [get, (1s * at, :move_deadline(now + 1s * (at + notice)))]
+    :starts_again(at) => [get, (1s * at, :start_again)]
+    :connects_again(at) => [get, (1s * at, :fetch(0))]
+  }
+}
+
+fn version_of(size: Size) -> Version {
+  Version { size, inode: 0, modified_seconds: 0, modified_nanos: 0 }
+}
+
+fn Play.most_accepted(self, site: Site, now: Moment) -> Size {
+  var enough = 1, too_much = 1 << 17
+  while too_much - enough > 1 {
+    size = (enough + too_much) / 2
+    var draft = copy @state
+    place(edit draft, @terms, now, site.key, version_of(size), site.deadline) catch _ {
+      too_much = size
+      continue
+    }
+
+    enough = size
+  }
+
+  enough
+}
+
+// Places the site's order or moves its deadline, and returns whether that was accepted.
+fn Play.order(edit self, index: Size, now: Moment, deadline: Moment) -> Bool {
+  if @sites[index].is_open and @sites[index].deadline == deadline { return true }
+  site = Site { ..@sites[index], deadline, is_open: true }
+  before = copy @state
+  place(edit @state, @terms, now, site.key, version_of(site.size), deadline) catch reason {
+    @state = copy before
+    expect reason == :late
+    books = @books(before, now, 0, site, site.size - site.held)
+    expect not books.raised_to(10 * (@terms.max_ceiling else 900)).can_keep_promises()
+    return false
+  }
+
+  books = @books(before, now, 0, site, site.size - site.held)
+  @audit(before, books, site)
+  expect Books { ..books, ceilings: @ceilings(@state) }.can_keep_promises()
+  @sites[index] = site
+  true
+}
+
+// Asks for a piece, and plans the next request as `delivery.deliver` would.
+fn Play.fetch(edit self, index: Size, now: Moment, offset: Size) {
+  match @ask_for_piece(@sites[index], now, offset) {
+    :wait(time, ahead) => {
+      expect time > 0s
+      @events.push(Event { site: index, at: now + time, action: :fetch(offset), waits_for: ahead })
+    }
+    :send(size) => {
+      edit site = @sites[index]
+      site.held = max(site.held, offset + size)
+      at = now + if site.habit is :dawdles(tenths) { 100ms * tenths } else { 0s }
+      if offset + size < site.size {
+        @events.push(Event { site: index, at, action: :fetch(offset + size) })
+      } else if site.finished is none {
+        site.finished = now
+        if site.habit is :fetches_twice {
+          @events.push(Event { site: index, at, action: :fetch(0) })
+        }
+      }
+    }
+  }
+}
+
+fn Play.ask_for_piece(edit self, site: Site, now: Moment, offset: Size) -> Release {
+  before = copy @state
+  span = Span { start: offset, end: site.size }
+  release = release_piece(edit @state, @terms, now, site.key, version_of(site.size), span) catch _ {
+    panic("a site only asks for what it has ordered")
+  }
+
+  size = if release is :send(size) { size } else { 0 }
+  had = before.orders.get(site.key)?.reserved else 0
+  left = @reserved(site)
+  expect left <= max(span.size(), had) - size or left == 0
+
+  // The piece was sent on a reservation if some of that is left, or if there was no need for more.
+  reserved = if left > 0 or size == span.size() { left + size } else { min(had, size) }
+  books = @books(before, now, interval_ms - planned_ms, site, reserved)
+  @audit(before, books, site)
+  Books { ..books, ceilings: @ceilings(@state) }.check_piece(size)
+  @sent.get_or_insert(ms_of(now) / interval_ms, 0) += size
+  release
+}
+
+fn Play.reserved(self, site: Site) -> Int { @state.orders.get(site.key)?.reserved else 0 }
 
 fn Play.ceilings(self, state: State) -> [Int; 2] {
   [state.tariff(@terms, months()[0]).ceiling, state.tariff(@terms, months()[1]).ceiling]
@@ -90,13 +267,11 @@ fn Play.ceilings(self, state: State) -> [Int; 2] {
 // The books for a decision at `now`, which is for this many bytes of this site's and the others'
 // reservations. The plan may make up `grace` milliseconds that went unused.
 fn Play.books(self, before: State, now: Moment, grace: Int, site: Site, bytes: Int) -> Books {
-  var promises = List<Promise>()
-  for other in @sites {
-    owed = if other.key == site.key { bytes } else { @state.orders.get(other.key)?.reserved else 0 }
-    if owed > 0 {
-      promises.push(Promise { bytes: owed, deadline: ms_of(other.deadline) })
-    }
-  }
+  var promises = [Promise { bytes, deadline: ms_of(site.deadline) }]
+    + @sites
+      .filter(other => other.key != site.key)
+      .map(other => Promise { bytes: @reserved(other), deadline: ms_of(other.deadline) })
+  promises.retain(promise => promise.bytes > 0)
 
   paced_to = before.meter(@terms.calendar.interval_at(now)).paced_to
   Books {
@@ -123,89 +298,24 @@ fn Play.audit(self, before: State, books: Books, site: Site) {
     expect explained.size == Int(raised[number] != books.ceilings[number])
     for raise in explained {
       expect (raise.to, raise.order) == (raised[number], site.key)
+      expect raise.cause is not :behind or not site.habit.is_punctual()
       books.check_explanation(number, raise)
     }
   }
 }
 
-// Returns whether the site's order was accepted.
-fn Play.order(edit self, site: Site, now: Moment) -> Bool {
-  before = copy @state
-  place(edit @state, @terms, now, site.key, site.version(), site.deadline) catch reason {
-    @state = copy before
-    expect reason == :late
-    highest = @books(before, now, 0, site, site.size).raised_to(10 * (@terms.max_ceiling else 900))
-    expect not highest.can_keep_promises()
-    return false
-  }
-
-  books = @books(before, now, 0, site, site.size)
-  @audit(before, books, site)
-  expect Books { ..books, ceilings: @ceilings(@state) }.can_keep_promises()
-  true
-}
-
-// Asks for the site's next piece.
-fn Play.fetch(edit self, site: Site, now: Moment) -> Release {
-  before = copy @state
-  span = Span { start: site.offset, end: site.size }
-  release = release_piece(edit @state, @terms, now, site.key, site.version(), span) catch _ {
-    panic("a site only asks for what it has ordered")
-  }
-
-  size = if release is :send(size) { size } else { 0 }
-  left = @state.orders.get(site.key)?.reserved else 0
-  expect left <= span.size() - size
-
-  // The piece was sent on a reservation if some of that is left, or if there was no need for more.
-  reserved = if left > 0 or size == span.size() { left + size } else { 0 }
-  books = @books(before, now, interval_ms - planned_ms, site, reserved)
-  @audit(before, books, site)
-  Books { ..books, ceilings: @ceilings(@state) }.check_piece(size)
-  @sent.get_or_insert(ms_of(now) / interval_ms, 0) += size
-  release
-}
-
-fn Play.step(edit self, index: Size) {
-  var site = copy @sites[index]
-  now = site.wakes
-  if site.phase is :to_order {
-    site.was_accepted = @order(site, now)
-    site.wakes = now + Duration.from_ms(site.wish.delay)
-    will_fetch = site.was_accepted and site.wish.habit is not :never_fetches
-    site.phase = if will_fetch { :fetching } else { :over }
-    @sites[index] = site
-    return
-  }
-
-  match @fetch(site, now) {
-    :wait(time, ahead) => {
-      expect time > 0s
-      site.wakes = now + time
-      site.waits_for = ahead
-    }
-    :send(size) => site.offset += size
-  }
-
-  if site.offset == site.size {
-    if site.phase is :fetching { site.finished = now }
-    wants_again = site.phase is :fetching and site.wish.habit is :fetches_twice
-    site.phase = if wants_again { :resending } else { :over }
-    site.offset = 0
-  }
-
-  @sites[index] = site
-  for edit other in @sites {
-    if other.waits_for is some(ahead) and not @state.is_in_line(ahead) {
-      other.wakes = now
-      other.waits_for = none
+// A punctual site never loses its place in the plan, even where a raise could make up for that.
+fn Play.check_reservations(self) {
+  for site in @sites {
+    if site.is_open and site.habit.is_punctual() and site.finished is none {
+      expect @reserved(site) == site.size - site.held
     }
   }
 }
 
 fn Play.check_deadlines_and_bills(self) {
   for site in @sites {
-    if site.was_accepted and site.wish.habit is not :never_fetches {
+    if site.is_open and site.habit.is_punctual() {
       expect site.finished is some(finished) and finished < site.deadline
     }
   }
@@ -223,12 +333,19 @@ fn Play.check_deadlines_and_bills(self) {
   }
 }
 
+table Limit   | max_ceiling: Rate? {
+  no_raises   | 200
+  some_raises | 300
+  any_raises  | none
+}
+
 test "sites that keep fetching meet their deadlines, whatever the others do" (
   wishes: [Wish; 4],
   free: Few,
-  is_limited: Bool,
+  limit: Limit,
+  restarts: [Second; 2],
 ) {
-  play(wishes, free, if is_limited { 300 } else { none }).check_deadlines_and_bills()
+  play(wishes, free, limit.max_ceiling, restarts).check_deadlines_and_bills()
 }
 
 test "when every site fetches once, the plan that accepted it needs no later raise" (
@@ -238,6 +355,14 @@ test "when every site fetches once, the plan that accepted it needs no later rai
   game = play(wishes.map(wish => Wish { ..wish, habit: :fetches }), free, none)
   game.check_deadlines_and_bills()
   expect game.state.raises.all().values().all(raise => raise.cause is :order)
+}
+
+test "a resend that there's no room for takes nothing from a later reservation" {
+  wishes = [
+    Wish { placed: 9, notice: 16, size: (4, 0), habit: :connects_again(0) },
+    Wish { placed: 29, notice: 6 },
+  ]
+  play(wishes, free: 0, max_ceiling: 300).check_deadlines_and_bills()
 }
 
 test "the largest terms don't overflow, over the longest horizon" {
