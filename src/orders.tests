@@ -365,6 +365,14 @@ test "a resend that there's no room for takes nothing from a later reservation" 
   play(wishes, free: 0, max_ceiling: 300).check_deadlines_and_bills()
 }
 
+test "an idle order that now needs a burst doesn't push out one that kept to the ceiling" {
+  wishes = [
+    Wish { placed: 0, notice: 45, is_greedy: true },
+    Wish { placed: 50, notice: 10, habit: :never_fetches, is_greedy: true },
+  ]
+  play(wishes, free: 1, max_ceiling: 300).check_deadlines_and_bills()
+}
+
 test "the largest terms don't overflow, over the longest horizon" {
   terms = Terms {
     calendar: Calendar { seconds: each(1, 3600) },

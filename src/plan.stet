@@ -95,6 +95,15 @@ pub fn Outlook.meets(self, dues: [Due]) -> Bool {
   dues.all(due => @meets_in(:ordinary, due)) or dues.all(due => @meets_in(:burst, due))
 }
 
+// Returns the mode that's needed by the latest deadline which only one mode meets.
+//
+// A site that keeps fetching keeps its own deadline and all the later ones within reach of one
+// mode. So if an earlier deadline needs the other mode, it's that order which has fallen behind.
+pub fn Outlook.mode_of_latest(self, dues: [Due]) -> Mode? {
+  due = try dues.last_where(due => @meets_in(:ordinary, due) != @meets_in(:burst, due))
+  if @meets_in(:ordinary, due) { :ordinary } else { :burst }
+}
+
 // Decides how to use the rest of the current interval.
 pub fn Outlook.choose_mode(self, dues: [Due]) -> Mode {
   // **Free intervals.** There's no burst once the others have all been spent.

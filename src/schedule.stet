@@ -31,14 +31,29 @@ fn budget(state: State, terms: Terms, month: calendar.Month, current: calendar.I
   Budget { ceiling: tariff.ceiling, free: tariff.free, spent }
 }
 
+// What's due by each order's deadline, leaving out those that it's too late for.
+fn dues_of(orders: [(OrderKey, Order)], horizon: calendar.Horizon) -> List<Due> {
+  var dues = List<Due>(), ahead = 0
+  for (_, order) in orders {
+    distance = horizon.distance_to(order.deadline) else continue
+    ahead += order.reserved
+    dues.push(Due { bytes: ahead, distance })
+  }
+
+  dues
+}
+
 // Returns the line, after taking away the reservation of each order that has fallen behind. Such an
 // order reserves again when its site next asks, so one that nobody fetches can't hold up the
 // others.
 pub fn review(edit state: State, terms: Terms, now: Moment) -> List<Place> {
   outlook = outlook_at(state, terms, now)
   horizon = terms.calendar.horizon_at(now)
-  var line = List<Place>(), ahead = 0, fits_ordinary = true, fits_burst = true
-  for (key, order) in state.reserving_orders() {
+  orders = state.reserving_orders()
+  mode = outlook.mode_of_latest(dues_of(orders, horizon))
+  var fits_ordinary = mode is not some(:burst), fits_burst = mode is not some(:ordinary)
+  var line = List<Place>(), ahead = 0
+  for (key, order) in orders {
     if horizon.distance_to(order.deadline) is some(distance) {
       due = Due { bytes: ahead + order.reserved, distance }
       still_ordinary = fits_ordinary and outlook.meets_in(:ordinary, due)
@@ -71,17 +86,11 @@ pub fn reserve(
   horizon = terms.calendar.horizon_at(now)
   if horizon.distance_to(order.deadline) is none { return false }
 
-  var orders =
-    state.reserving_orders().filter(((other, _)) => other != key).map(((_, other)) => other)
-  orders.push(order)
-  orders.sort_by(other => other.deadline)
-
-  var dues = List<Due>(), ahead = 0
-  for other in orders {
-    ahead += other.reserved
-    distance = horizon.distance_to(other.deadline) else panic("the line has been reviewed")
-    dues.push(Due { bytes: ahead, distance })
-  }
+  var orders = state.reserving_orders().filter(((other, _)) => other != key)
+  orders.push((key, order))
+  orders.sort_by(((_, other)) => other.deadline)
+  dues = dues_of(orders, horizon)
+  if dues.size != orders.size { panic("the line has been reviewed") }
 
   outlook = outlook_at(state, terms, now)
   planned = ceilings.raise_to_meet(outlook, dues, terms.ceiling_limit()) else return false
@@ -98,7 +107,7 @@ pub fn reserve(
       to: raised.ceiling,
       cause,
       order: key,
-      deadline: orders[shortfall.index].deadline,
+      deadline: orders[shortfall.index].1.deadline,
       needed: shortfall.needed,
       possible: shortfall.possible,
       free_left: was.free_left(),
