@@ -95,11 +95,21 @@ pub fn release_piece(
 
   interval = terms.calendar.interval_at(now)
   var meter = state.meter(interval)
-  size = match meter.take_turn(terms.progress_at(now), speed, place, wanted) {
+  progress = terms.progress_at(now)
+  size = match meter.take_turn(progress, speed, place, wanted) {
     :send(size) => size
     :wait(position) => {
       ahead: OrderKey? = if 0 < place < line.size { line[place - 1].key } else { none }
       return :wait(terms.time_until(now, position), ahead)
+    }
+    // This order sleeps through the rest of the interval, so no plan may count on a burst in it.
+    :no_room => {
+      if meter.reach(progress) > 0 {
+        meter.skip_to_end(progress)
+        state.record(terms, interval, meter)
+      }
+
+      return :wait(terms.time_until(now, progress.end), none)
     }
   }
 

@@ -1,4 +1,5 @@
 // Plays generated orders to their end, and judges the result as the sites and the carrier would.
+import random
 import time
 import server/saved_state
 import ./audit { Books, Promise, interval_ms, ms_of, opening, planned_ms }
@@ -371,6 +372,51 @@ test "an idle order that now needs a burst doesn't push out one that kept to the
     Wish { placed: 50, notice: 10, habit: :never_fetches, is_greedy: true },
   ]
   play(wishes, free: 1, max_ceiling: 300).check_deadlines_and_bills()
+}
+
+test "a site that's stopped at the ceiling doesn't sleep through a burst that it needs" {
+  wishes = [
+    Wish { placed: 0, notice: 35, size: (18, 0), habit: :dawdles(26) },
+    Wish { placed: 2, notice: 59, size: (28, 0) },
+    Wish { placed: 6, notice: 17, size: (18, 0) },
+    Wish { placed: 12, notice: 4, is_greedy: true },
+  ]
+  play(wishes, free: 3, max_ceiling: 300).check_deadlines_and_bills()
+}
+
+// Generated wishes are often too small or too far apart to compete, so these are drawn evenly.
+fn crowded_wish(edit rng: random.Rng) -> Wish {
+  (at, later) = (Second(rng.below(30)), Second(rng.below(40)))
+  habits: List<Habit> = [
+    :fetches,
+    :fetches,
+    :fetches,
+    :fetches_twice,
+    :never_fetches,
+    :dawdles(later),
+    :stalls(0, at),
+    :stalls(at, later / 4),
+    :closes(at, true),
+    :closes(at, false),
+    :moves_deadline(at, later),
+    :starts_again(at),
+    :connects_again(at),
+  ]
+  Wish {
+    placed: rng.below(60),
+    notice: 5 + rng.below(30),
+    size: (rng.below(31) >> rng.below(6), rng.below(1000) >> rng.below(10)),
+    delay: rng.below(21),
+    habit: habits[rng.below(habits.size)],
+    is_greedy: rng.below(3) == 0,
+  }
+}
+
+test "punctual sites meet their deadlines in a crowd" (seed: u32, free: Few, limit: Limit) {
+  var rng = random.new(seed)
+  wishes = List.filled_by(8, _ => crowded_wish(edit rng))
+  restarts = List.filled_by(rng.below(4), _ => Second(rng.below(60)))
+  play(wishes, free, limit.max_ceiling, restarts).check_deadlines_and_bills()
 }
 
 test "the largest terms don't overflow, over the longest horizon" {

@@ -38,6 +38,11 @@ pub fn Meter.reach(self, progress: Progress) -> Size {
 // Gives up the time that went unused, so that a new plan has the whole margin to catch up in.
 pub fn Meter.skip_to_now(edit self, progress: Progress) { @paced_to = max(@paced_to, progress.now) }
 
+// Gives up the rest of the interval, as the last piece under the ceiling does when it's paced.
+pub fn Meter.skip_to_end(edit self, progress: Progress) {
+  @paced_to = max(@paced_to, progress.peak())
+}
+
 // How long a due piece is left for the orders ahead. So the first in line gets all that it can
 // take, and what it leaves isn't wasted. The delay grows with the place, and stays within the
 // margin.
@@ -47,10 +52,11 @@ fn Progress.delay_for(self, place: Size) -> Size {
 
 pub type Speed = under(ceiling: Size) | full
 
-pub type Turn = send(size: Size) | wait(position: Size)
+pub type Turn = send(size: Size) | wait(position: Size) | no_room
 
 // Records a piece of up to `wanted` bytes for an order with `place` others ahead of it, or says
-// when to ask again.
+// when to ask again. It only finds that there's no room once those others have had their turn,
+// since they may start a burst.
 pub fn Meter.take_turn(
   edit self,
   progress: Progress,
@@ -69,6 +75,9 @@ pub fn Meter.take_turn(
   // **The ceiling.** No ordinary piece takes an interval over it.
   claim if result is :send(_) and speed is :under(ceiling) { @bytes <= ceiling }
 
+  due = @paced_to + progress.delay_for(place)
+  if progress.now < due { return :wait(min(due, progress.end)) }
+
   position = @position(progress)
   (limit, allowance) = match speed {
     :under(ceiling) => (Int(ceiling), ceiling - @bytes)
@@ -76,9 +85,7 @@ pub fn Meter.take_turn(
   }
 
   room = min(allowance, progress.end - position)
-  if room <= 0 { return :wait(progress.end) }
-  due = @paced_to + progress.delay_for(place)
-  if progress.now < due { return :wait(min(due, progress.end)) }
+  if room <= 0 { return :no_room }
 
   // A piece takes its share of the time that's left, but never less than the link needs for it.
   size = min(min(wanted, room), min(limit.ceil_div(min_pieces), max_piece_size))
