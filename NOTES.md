@@ -24,7 +24,7 @@ SPEC.md is a brief, so these are decisions that the owner may want to change.
 - A ceiling never comes down within its month, even if the order that raised it is closed.
 - A month's ceiling, price and number of free intervals are saved with its first order, piece or raise, and new options apply only to later months. The server won't start with a different `--interval` from its records'.
 - A deadline counts only the intervals that end by it, and can't be after the end of next month. One that's in next month raises this month's ceiling, next month's or both to one level, whichever adds least.
-- The earliest deadline is served first, and what it leaves goes to the next. Traffic uses the whole ceiling even when no deadline is near.
+- The earliest deadline is served first, and what it leaves goes to the next. An order whose GET is waiting isn't overtaken by a later one. Traffic uses the whole ceiling even when no deadline is near.
 - A burst is put off until half of the intervals before a deadline would have to be bursts. Once an interval is over the ceiling, every order may use the rest of it.
 - An order that has fallen behind loses its reservation, and ORDERS shows `reserved=0` once the plan has next been reviewed. Its next GET reserves again if there's still room. If not, it's served after those that have reservations, and starts no burst or raise. To get a new promise, move its deadline.
 - A resend is planned for like a new order. If there's no room for it, the order keeps the reservation that it had, and only that many bytes are sent from its place in the line.

@@ -47,6 +47,7 @@ pub fn place(
 pub fn close(edit state: State, key: OrderKey) {
   if not state.orders.has(key) { fail Refusal.unordered }
   state.orders.remove(key)
+  state.waiting.remove(key)
 }
 
 // Returns the order, if its site may fetch that span of this version of the bundle.
@@ -96,11 +97,14 @@ pub fn release_piece(
   interval = terms.calendar.interval_at(now)
   var meter = state.meter(interval)
   progress = terms.progress_at(now)
-  size = match meter.take_turn(progress, speed, place, wanted) {
+  is_other_expected = line[..place].any(other => state.is_expected(terms, now, other.key))
+  size = match meter.take_turn(progress, speed, place, wanted, is_other_expected) {
     :send(size) => size
     :wait(position) => {
       ahead: OrderKey? = if 0 < place < line.size { line[place - 1].key } else { none }
-      return :wait(terms.time_until(now, position), ahead)
+      time = terms.time_until(now, position)
+      state.waiting.put(key, now + time)
+      return :wait(time, ahead)
     }
     // This order sleeps through the rest of the interval, so no plan may count on a burst in it.
     :no_room => {
@@ -113,6 +117,7 @@ pub fn release_piece(
     }
   }
 
+  state.waiting.remove(key)
   meter.resent += min(size, resend)
   state.record(terms, interval, meter)
   _ = state.orders.update(key, order => {

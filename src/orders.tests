@@ -63,8 +63,7 @@ type Action =
   | move_deadline(Moment)
   | start_again
 
-// Something that a site will do `at` that moment, or once the order that it `waits_for` leaves the
-// line.
+// Something that a site will do `at` that moment, or once the order that it `waits_for` changes.
 data Event { site: Size, at: Moment, action: Action, waits_for: OrderKey? = none }
 
 data Play {
@@ -105,6 +104,7 @@ fn play(wishes: [Wish], free: Few, max_ceiling: Rate?, restarts: [Second] = []) 
   for second in restarts.sorted() {
     now = opening() + 2s * second
     game.run_until(now)
+    game.state.waiting.clear()
     for edit event in game.events {
       if event.action is :fetch(_) and game.sites[event.site].habit.is_punctual() { event.at = now }
     }
@@ -118,9 +118,10 @@ fn play(wishes: [Wish], free: Few, max_ceiling: Rate?, restarts: [Second] = []) 
 fn Play.run_until(edit self, end: Moment) {
   while @events.find_min_by(event => event.at) is some(next) and @events[next].at < end {
     event = @events.remove(next)
+    before = copy @state.orders
     @step(event.site, event.at, event.action)
     for edit other in @events {
-      if other.waits_for is some(ahead) and not @state.is_in_line(ahead) {
+      if other.waits_for is some(ahead) and @state.orders.get(ahead) != before.get(ahead) {
         other.at = event.at
         other.waits_for = none
       }
@@ -417,6 +418,23 @@ test "punctual sites meet their deadlines in a crowd" (seed: u32, free: Few, lim
   wishes = List.filled_by(8, _ => crowded_wish(edit rng))
   restarts = List.filled_by(rng.below(4), _ => Second(rng.below(60)))
   play(wishes, free, limit.max_ceiling, restarts).check_deadlines_and_bills()
+}
+
+// This far back in the line, two places have the same delay to the millisecond.
+test "behind many idle orders, a later deadline still gets nothing that an earlier one needs" {
+  idle = List.filled(50, Wish { placed: 0, notice: 10, habit: :never_fetches })
+  later = Wish { placed: 0, notice: 59, size: (3, 0) }
+  tight = Wish { placed: 0, notice: 15, delay: 1, is_greedy: true }
+  play(idle + [later, tight], free: 0, max_ceiling: 200).check_deadlines_and_bills()
+}
+
+test "a site that brings its deadline forward while it waits isn't overtaken" {
+  wishes = [
+    Wish { placed: 0, notice: 30, size: (4, 0) },
+    Wish { placed: 0, notice: 45, size: (2, 0) },
+    Wish { placed: 0, notice: 59, size: (2, 199), habit: :moves_deadline(8, 12) },
+  ]
+  play(wishes, free: 0, max_ceiling: 200).check_deadlines_and_bills()
 }
 
 test "the largest terms don't overflow, over the longest horizon" {

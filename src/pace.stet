@@ -50,6 +50,15 @@ fn Progress.delay_for(self, place: Size) -> Size {
   (@margin() / 2).mul_div(place, place + 1, :floor) else never
 }
 
+// Delays alone can't keep the line in order. Far back they're too close together, and an order's
+// place may change while it sleeps. So an order also gives way to one ahead that's about to ask.
+// This returns when to try again, or none if giving way any longer could lose time for good.
+fn Meter.give_way_until(self, progress: Progress) -> Size? {
+  latest = min(@paced_to + progress.margin() * 3 / 4, progress.end)
+  if progress.now >= latest { return none }
+  min(progress.now + progress.margin().ceil_div(8), latest)
+}
+
 pub type Speed = under(ceiling: Size) | full
 
 pub type Turn = send(size: Size) | wait(position: Size) | no_room
@@ -63,6 +72,7 @@ pub fn Meter.take_turn(
   speed: Speed,
   place: Size,
   wanted: Size,
+  is_other_expected: Bool = false,
 ) -> Turn {
   require wanted > 0
 
@@ -77,6 +87,7 @@ pub fn Meter.take_turn(
 
   due = @paced_to + progress.delay_for(place)
   if progress.now < due { return :wait(min(due, progress.end)) }
+  if is_other_expected and @give_way_until(progress) is some(later) { return :wait(later) }
 
   position = @position(progress)
   (limit, allowance) = match speed {

@@ -1,8 +1,14 @@
 // Asks for a piece at every position from `first` on, and returns each one's position and size.
-fn drain(first: Size, speed: Speed, place: Size = 0) -> List<(Int, Int)> {
+fn drain(
+  first: Size,
+  speed: Speed,
+  place: Size = 0,
+  is_other_expected: Bool = false,
+) -> List<(Int, Int)> {
   var meter = Meter {}, pieces = List<(Int, Int)>()
   for now in first..1000 {
-    while meter.take_turn(Progress { now, end: 1000 }, speed, place, 5000) is :send(size) {
+    while meter.take_turn(Progress { now, end: 1000 }, speed, place, 5000, is_other_expected)
+        is :send(size) {
       pieces.push((now, size))
     }
   }
@@ -32,4 +38,10 @@ test "a burst fills the link for the whole interval" {
 test "an order that's further back gets everything that those ahead leave, a little later" {
   expect drain(0, :under(100), place: 1) == List.filled_by(10, i => (i * 90 + 25, 10))
   expect drain(0, :under(900), place: 1_000_000).sum(piece => piece.1) == 900
+}
+
+test "giving way to an order that never comes loses nothing" {
+  expect drain(0, :under(100), 1, is_other_expected: true)
+    == List.filled_by(10, i => (i * 90 + 75, 10))
+  expect drain(0, :under(900), 1, is_other_expected: true).sum(piece => piece.1) == 900
 }

@@ -61,6 +61,8 @@ pub type State {
   // A month's raises are numbered from 0.
   pub readonly raises: store.Table<(Month, Int), Raise> = store.Table(),
   pub orders: store.Table<OrderKey, Order, store.InMemory, OrderIndexes> = store.Table(),
+  // When each order that was told to wait will ask again.
+  pub waiting: store.Table<OrderKey, Moment, store.Unsaved> = store.Table(),
 }
 
 pub State is store.Tables
@@ -133,6 +135,11 @@ pub fn State.record(edit self, terms: Terms, interval: Interval, meter: Meter) {
 
 pub fn State.is_in_line(self, key: OrderKey) -> Bool {
   @orders.get(key) is some(order) and order.reserved > 0
+}
+
+// Whether the order's site was told to wait, and should be about to ask again.
+pub fn State.is_expected(self, terms: Terms, now: Moment, key: OrderKey) -> Bool {
+  @waiting.get(key) is some(wakes) and now < wakes + terms.grace()
 }
 
 pub fn State.raise_ceiling(edit self, terms: Terms, month: Month, raise: Raise) {
