@@ -23,6 +23,8 @@ pub fn place(
   version: Version,
   deadline: Moment,
 ) {
+  claim if (old state).is_within_free() { state.is_within_free() }
+
   existing = state.orders.get(key)
   if existing is some(order) {
     if order.version != version { fail Refusal.changed }
@@ -77,6 +79,8 @@ pub fn release_piece(
       and (state.intervals.row(current)?.bytes else 0)
         == ((old state).intervals.row(current)?.bytes else 0) + size
   }
+
+  claim if (old state).is_within_free() { state.is_within_free() }
 
   resend = min(span.end, to_fetch(state, key, version, span).sent) - span.start
   line = plan_for(edit state, terms, now, key, resend)
@@ -137,6 +141,9 @@ fn plan_for(
   key: OrderKey,
   resend: Size,
 ) -> List<schedule.Place> {
+  claim identical(state.intervals, old state.intervals)
+  claim if (old state).is_within_free() { state.is_within_free() }
+
   line = schedule.review(edit state, terms, now)
   order = state.orders.get(key) else panic("a review removes no order")
   wanted = Order { ..order, reserved: order.version.size - order.sent + resend }

@@ -23,11 +23,7 @@ pub fn outlook_at(state: State, terms: Terms, now: Moment) -> Outlook {
 
 fn budget(state: State, terms: Terms, month: calendar.Month, current: calendar.Interval) -> Budget {
   tariff = state.tariff(terms, month)
-  var spent = List<Size>()
-  for row in state.intervals_over(month, tariff.ceiling) {
-    if row.key() != current { spent.push(row.value().bytes) }
-  }
-
+  spent = state.spent(month, tariff.ceiling, current)
   Budget { ceiling: tariff.ceiling, free: tariff.free, spent }
 }
 
@@ -47,6 +43,9 @@ fn dues_of(orders: [(OrderKey, Order)], horizon: calendar.Horizon) -> List<Due> 
 // order reserves again when its site next asks, so one that nobody fetches can't hold up the
 // others.
 pub fn review(edit state: State, terms: Terms, now: Moment) -> List<Place> {
+  claim identical(state.intervals, old state.intervals)
+    and identical(state.tariffs, old state.tariffs)
+
   outlook = outlook_at(state, terms, now)
   horizon = terms.calendar.horizon_at(now)
   orders = state.reserving_orders()
@@ -83,6 +82,9 @@ pub fn reserve(
   order: Order,
   cause: Cause,
 ) -> Bool {
+  claim identical(state.intervals, old state.intervals)
+  claim if (old state).is_within_free() { state.is_within_free() }
+
   horizon = terms.calendar.horizon_at(now)
   if horizon.distance_to(order.deadline) is none { return false }
 

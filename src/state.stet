@@ -1,8 +1,10 @@
 // The stored data, and the rules that every change to it has to follow.
+part proofs/state
+
 import server/saved_state
 import server/store
 import ./bundles { BundleName, Version }
-import ./calendar { Calendar, Interval, Month }
+import ./calendar { Calendar, Interval, Month, month_number }
 import ./pace { Meter }
 import ./terms { Tariff, Terms }
 
@@ -24,11 +26,13 @@ OrderIndexes is store.Indexes<OrderKey, Order> {
   }
 }
 
-data MeterIndexes { ranking: store.Index<(Month, Int)> }
+// Ranks each month's intervals by their bytes. A month goes by its number here, since proofs can't
+// follow a range of an index that has dates.
+data MeterIndexes { ranking: store.Index<(Int, Int)> }
 
 MeterIndexes is store.Indexes<Interval, Meter> {
   fn add_keys(edit self, interval: Interval, meter: Meter) {
-    @ranking.add((interval.0, meter.bytes))
+    @ranking.add((month_number(interval.0), meter.bytes))
   }
 }
 
@@ -52,12 +56,15 @@ pub data Raise {
   free_left: Size,
 } where from < to and needed > possible
 
+type Intervals = store.Table<Interval, Meter, store.InMemory, MeterIndexes>
+type Tariffs = store.Table<Month, Tariff>
+
 pub type State {
   pub readonly calendar: Calendar? = none,  // What the intervals were recorded by.
   // An interval with no row had no traffic.
   pub readonly intervals: store.Table<Interval, Meter, store.InMemory, MeterIndexes> =
     store.Table(),
-  tariffs: store.Table<Month, Tariff> = store.Table(),
+  pub readonly tariffs: store.Table<Month, Tariff> = store.Table(),
   // A month's raises are numbered from 0.
   pub readonly raises: store.Table<(Month, Int), Raise> = store.Table(),
   pub orders: store.Table<OrderKey, Order, store.InMemory, OrderIndexes> = store.Table(),
@@ -70,6 +77,30 @@ pub State is store.Tables
 pub const database = saved_state.Database<State>.new()
 
 pub fn State.new() -> State { State {} }
+
+pub spec fn is_over(intervals: Intervals, key: Interval, month: Month, ceiling: Int) -> Bool {
+  key.0 == month and intervals.row(key) is some(meter) and meter.bytes > ceiling
+}
+
+pub spec fn keys_over(intervals: Intervals, month: Month, ceiling: Int) -> List<Interval> {
+  opaque
+  intervals.entries().filter(row => row.0.0 == month and row.1.bytes > ceiling).map(row => row.0)
+}
+
+// A month with no tariff has had no traffic.
+spec fn month_is_within_free(intervals: Intervals, tariffs: Tariffs, month: Month) -> Bool {
+  match tariffs.row(month) {
+    some(tariff) => keys_over(intervals, month, tariff.ceiling).size <= tariff.free
+    none => keys_over(intervals, month, 0).size == 0
+  }
+}
+
+// Whether the carrier ignores every interval that's over its month's ceiling.
+pub spec fn State.is_within_free(self) -> Bool {
+  every month: Month { month_is_within_free(@intervals, @tariffs, month) }
+}
+
+pub proof fn new_state_is_within_free() { claim State {}.is_within_free() }
 
 pub State is saved_state.Stored {
   // This runs after every change, and nothing is saved if a rule is broken.
@@ -87,6 +118,11 @@ pub State is saved_state.Stored {
     })
 
     tx.guard_rule("no more intervals go over the ceiling than are free", peaks_are_free)
+
+    // **Free intervals.** No change can put more of them over a ceiling than are free.
+    if not tx.skips_proof {
+      proved require if before.is_within_free() { after.is_within_free() }
+    }
 
     rises_are_explained = after.tariffs.all_changes(before.tariffs, (month, was, now) => {
       earlier = was else return true
@@ -106,12 +142,42 @@ pub fn State.volumes(self, month: Month) -> List<Size> {
   @intervals.all().under(month).map(row => row.value().bytes)
 }
 
-pub fn State.intervals_over(
+pub inline fn State.intervals_over(
   self,
   month: Month,
   ceiling: Size,
-) -> store.Iter<Interval, Meter, store.InMemory, store.ByIndex<(Month, Int)>> {
-  @intervals.all_by(it => it.ranking).under(month).after((month, ceiling))
+) -> store.Iter<Interval, Meter, store.InMemory, store.ByIndex<(Int, Int)>> {
+  number = month_number(month)
+  @intervals.all_by(it => it.ranking).under(number).after((number, ceiling))
+}
+
+// The bytes of each of the month's intervals that's over the ceiling, apart from the current one.
+pub fn State.spent(self, month: Month, ceiling: Size, current: Interval) -> List<Size> {
+  // None is left out.
+  claim keys_over(@intervals, month, ceiling).size
+    <= result.size + Int(is_over(@intervals, current, month, ceiling))
+
+  others = @rows_over(month, ceiling).filter(row => row.0 != current)
+  proof {
+    keys = others.map(row => row.0)
+    if is_over(@intervals, current, month, ceiling) {
+      count_is_within(@intervals, month, ceiling, keys + [current])
+    } else {
+      count_is_within(@intervals, month, ceiling, keys)
+    }
+  }
+
+  others.map(row => row.1.bytes)
+}
+
+fn State.rows_over(self, month: Month, ceiling: Size) -> List<(Interval, Meter)> {
+  claim every key: Interval {
+    if is_over(@intervals, key, month, ceiling) {
+      any row in result { row.0 == key }
+    }
+  }
+
+  @intervals_over(month, ceiling).to_list()
 }
 
 // The orders that have reserved some bytes, earliest deadline first.
@@ -127,10 +193,34 @@ pub fn State.tariff(self, terms: Terms, month: Month) -> Tariff {
 
 // Saves an interval's meter. From its month's first one, new options don't change the tariff.
 pub fn State.record(edit self, terms: Terms, interval: Interval, meter: Meter) {
+  claim @intervals.row(interval) == meter and @intervals.differs_only_at(old @intervals, interval)
+  claim if (old self).is_within_free() and (old self).has_room(terms, interval, meter.bytes) {
+    @is_within_free()
+  }
+
   (month, _) = interval
+  spec was = @intervals
   if not @tariffs.has(month) { @tariffs.put(month, terms.new_tariff(month)) }
   if @calendar is none { @calendar = terms.calendar }
   @intervals.put(interval, meter)
+  prove if (old self).is_within_free() and (old self).has_room(terms, interval, meter.bytes) {
+    every other: Month { month_is_within_free(@intervals, @tariffs, other) }
+  } by {
+    prove every other: Month { month_is_within_free(@intervals, @tariffs, other) } by {
+      ceiling = @tariffs.row(other)?.ceiling else 0
+      prove month_is_within_free(was, old @tariffs, other)
+      count_after_put(was, @intervals, interval, other, ceiling)
+      count_falls_as_ceiling_rises(was, other, 0, ceiling)
+    }
+  }
+}
+
+// Whether the interval can have that many bytes without spending one that isn't free.
+pub spec fn State.has_room(self, terms: Terms, interval: Interval, bytes: Int) -> Bool {
+  tariff = @tariff(terms, interval.0)
+  bytes <= tariff.ceiling
+    or is_over(@intervals, interval, interval.0, tariff.ceiling)
+    or keys_over(@intervals, interval.0, tariff.ceiling).size < tariff.free
 }
 
 pub fn State.is_in_line(self, key: OrderKey) -> Bool {
@@ -143,6 +233,18 @@ pub fn State.is_expected(self, terms: Terms, now: Moment, key: OrderKey) -> Bool
 }
 
 pub fn State.raise_ceiling(edit self, terms: Terms, month: Month, raise: Raise) {
+  claim @tariffs.differs_only_at(old @tariffs, month)
+  claim if (old self).is_within_free() and (old self).tariff(terms, month).ceiling <= raise.to {
+    @is_within_free()
+  }
+
+  proof {
+    from = @tariffs.row(month)?.ceiling else 0
+    if from <= raise.to {
+      count_falls_as_ceiling_rises(@intervals, month, from, raise.to)
+    }
+  }
+
   @tariffs.put(month, Tariff { ..@tariff(terms, month), ceiling: raise.to })
   @raises.insert((month, @raises.count_under(month)), raise)
 }
