@@ -18,6 +18,8 @@ pub fn month_of(moment: Moment) -> Month { time.date(moment).with_day(1) }
 pub fn month_number(month: Month) -> Int { (Int(month.year) * 100 + month.month) * 100 + month.day }
 
 pub fn month_after(month: Month) -> Month {
+  claim result != month
+
   month.plus_months(1) else panic("the clock is before the year 9999")
 }
 

@@ -24,6 +24,7 @@ pub fn place(
   deadline: Moment,
 ) {
   claim if (old state).is_within_free() { state.is_within_free() }
+  claim state.is_explained_since(old state, terms)
 
   existing = state.orders.get(key)
   if existing is some(order) {
@@ -81,6 +82,7 @@ pub fn release_piece(
   }
 
   claim if (old state).is_within_free() { state.is_within_free() }
+  claim state.is_explained_since(old state, terms)
 
   resend = min(span.end, to_fetch(state, key, version, span).sent) - span.start
   line = plan_for(edit state, terms, now, key, resend)
@@ -143,6 +145,7 @@ fn plan_for(
 ) -> List<schedule.Place> {
   claim identical(state.intervals, old state.intervals)
   claim if (old state).is_within_free() { state.is_within_free() }
+  claim state.is_explained_since(old state, terms)
 
   line = schedule.review(edit state, terms, now)
   order = state.orders.get(key) else panic("a review removes no order")

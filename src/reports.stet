@@ -8,7 +8,7 @@ const max_lines = 1_000  // A longer listing is read a page at a time.
 
 pub fn bill(state: State, terms: Terms, month: Month) -> Text {
   tariff = state.tariff(terms, month)
-  level = billing.level(state.volumes(month), tariff.free)
+  level = state.level(terms, month)
   spent = state.intervals_over(month, tariff.ceiling).count()
   cents = billing.cents(level, tariff.price, terms.calendar)
   projected = billing.cents(tariff.ceiling, tariff.price, terms.calendar)

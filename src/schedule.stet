@@ -45,6 +45,7 @@ fn dues_of(orders: [(OrderKey, Order)], horizon: calendar.Horizon) -> List<Due> 
 pub fn review(edit state: State, terms: Terms, now: Moment) -> List<Place> {
   claim identical(state.intervals, old state.intervals)
     and identical(state.tariffs, old state.tariffs)
+    and identical(state.raises, old state.raises)
 
   outlook = outlook_at(state, terms, now)
   horizon = terms.calendar.horizon_at(now)
@@ -84,6 +85,7 @@ pub fn reserve(
 ) -> Bool {
   claim identical(state.intervals, old state.intervals)
   claim if (old state).is_within_free() { state.is_within_free() }
+  claim state.is_explained_since(old state, terms)
 
   horizon = terms.calendar.horizon_at(now)
   if horizon.distance_to(order.deadline) is none { return false }
@@ -97,12 +99,24 @@ pub fn reserve(
   outlook = outlook_at(state, terms, now)
   planned = ceilings.raise_to_meet(outlook, dues, terms.ceiling_limit()) else return false
   this_month = calendar.month_of(now)
-  for (month, was, raised) in [
+  next_month = calendar.month_after(this_month)
+  for done, (month, was, raised) in [
     (this_month, outlook.this_month, planned.this_month),
-    (calendar.month_after(this_month), outlook.next_month, planned.next_month),
+    (next_month, outlook.next_month, planned.next_month),
   ] {
+    invariant if (old state).is_within_free() { state.is_within_free() }
+    invariant state.is_explained_since(old state, terms)
+    invariant done > 0 or identical(state, old state)
+    invariant done > 1
+      or (state.tariffs.row(next_month) == (old state).tariffs.row(next_month)
+        and state.raise_count(next_month) == (old state).raise_count(next_month))
+
     if raised.ceiling == was.ceiling { continue }
     shortfall = ceilings.shortfall(outlook, dues)
+    spec earlier = state
+    prove was.ceiling == (old state).tariff(terms, month).ceiling
+    prove state.tariffs.row(month) == (old state).tariffs.row(month)
+    prove state.raise_count(month) == (old state).raise_count(month)
     state.raise_ceiling(terms, month, Raise {
       at: now,
       from: was.ceiling,
@@ -114,6 +128,13 @@ pub fn reserve(
       possible: shortfall.possible,
       free_left: was.free_left(),
     })
+
+    prove state.month_is_explained_since(old state, terms, month)
+    prove every other: calendar.Month {
+      other == month or state.month_is_explained_since(old state, terms, other)
+    } by {
+      prove earlier.month_is_explained_since(old state, terms, other)
+    }
   }
 
   state.orders.put(key, order)

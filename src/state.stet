@@ -3,6 +3,7 @@ part proofs/state
 
 import server/saved_state
 import server/store
+import ./billing
 import ./bundles { BundleName, Version }
 import ./calendar { Calendar, Interval, Month, month_number }
 import ./pace { Meter }
@@ -100,6 +101,30 @@ pub spec fn State.is_within_free(self) -> Bool {
   every month: Month { month_is_within_free(@intervals, @tariffs, month) }
 }
 
+// Whether each month's tariff is as it was, or has one new raise that explains the difference.
+pub spec fn State.is_explained_since(self, before: State, terms: Terms) -> Bool {
+  every month: Month { @month_is_explained_since(before, terms, month) }
+}
+
+pub spec fn State.month_is_explained_since(
+  self,
+  before: State,
+  terms: Terms,
+  month: Month,
+) -> Bool {
+  was = before.tariff(terms, month)
+  now = @tariff(terms, month)
+  (@tariffs.row(month) is not none or before.tariffs.row(month) is none)
+    and (now == was
+      or (@raises.row((month, before.raise_count(month))) is some(raise)
+        and raise.from == was.ceiling
+        and now == Tariff { ..was, ceiling: raise.to }))
+}
+
+pub spec fn State.raise_count(self, month: Month) -> Int {
+  min(@raises.count_in(:under(month)), Int.max_value())
+}
+
 pub proof fn new_state_is_within_free() { claim State {}.is_within_free() }
 
 pub State is saved_state.Stored {
@@ -130,16 +155,63 @@ pub State is saved_state.Stored {
       raise.from == earlier.ceiling and now == Tariff { ..earlier, ceiling: raise.to }
     })
 
-    tx.guard_rule("a month's tariff only changes by a raise that's explained", rises_are_explained)
-    tx.guard_rule(
-      "an explanation is never changed",
-      after.raises.all_old_rows(before.raises, _ => false),
+    kept_explained = tx.keeps_rule(
+      "a month's tariff only changes by a raise that's explained",
+      rises_are_explained,
     )
+    proved require kept_explained
+
+    reasons_stay = after.raises.all_old_rows(before.raises, _ => false)
+    kept_reasons_stay = tx.keeps_rule("an explanation is never changed", reasons_stay)
+    proved require kept_reasons_stay
   }
 }
 
-pub fn State.volumes(self, month: Month) -> List<Size> {
-  @intervals.all().under(month).map(row => row.value().bytes)
+fn State.volumes(self, month: Month) -> List<Size> {
+  // Each of the month's intervals is there once.
+  claim every level: Int {
+    result.count(bytes => bytes > level) == keys_over(@intervals, month, level).size
+  }
+
+  rows = @rows_in(month)
+  volumes: List<Size> = rows.map(row => row.1.bytes)
+  prove every level: Int {
+    volumes.count(bytes => bytes > level) == keys_over(@intervals, month, level).size
+  } by {
+    count_of_rows(@intervals, month, level, rows)
+  }
+
+  volumes
+}
+
+fn State.rows_in(self, month: Month) -> List<(Interval, Meter)> {
+  claim are_rows_of(@intervals, month, result)
+
+  @intervals.all().under(month).to_list()
+}
+
+// The level that the month's bill is for.
+pub fn State.level(self, terms: Terms, month: Month) -> Size {
+  // **The level.** The carrier ignores every recorded interval that's busier, and can't ignore all
+  // that are this busy.
+  spec tariff = @tariff(terms, month)
+  claim keys_over(@intervals, month, result).size <= tariff.free
+  claim result == 0 or keys_over(@intervals, month, result - 1).size > tariff.free
+
+  // **The bill.** It's never more than was projected.
+  claim if @is_within_free() { result <= tariff.ceiling }
+
+  volumes = @volumes(month)
+  level = billing.level(volumes, @tariff(terms, month).free)
+  proof {
+    count_same(volumes, bytes => bytes >= level, bytes => bytes > level - 1)
+    count_falls_as_ceiling_rises(@intervals, month, 0, tariff.ceiling)
+    if tariff.ceiling < level {
+      count_falls_as_ceiling_rises(@intervals, month, tariff.ceiling, level - 1)
+    }
+  }
+
+  level
 }
 
 pub inline fn State.intervals_over(
@@ -193,6 +265,8 @@ pub fn State.tariff(self, terms: Terms, month: Month) -> Tariff {
 
 // Saves an interval's meter. From its month's first one, new options don't change the tariff.
 pub fn State.record(edit self, terms: Terms, interval: Interval, meter: Meter) {
+  claim @tariffs.differs_only_at(old @tariffs, interval.0)
+  claim @tariffs.row(interval.0) == (old self).tariff(terms, interval.0)
   claim @intervals.row(interval) == meter and @intervals.differs_only_at(old @intervals, interval)
   claim if (old self).is_within_free() and (old self).has_room(terms, interval, meter.bytes) {
     @is_within_free()
@@ -233,7 +307,15 @@ pub fn State.is_expected(self, terms: Terms, now: Moment, key: OrderKey) -> Bool
 }
 
 pub fn State.raise_ceiling(edit self, terms: Terms, month: Month, raise: Raise) {
+  claim every other: Month {
+    other == month or @raise_count(other) == (old self).raise_count(other)
+  }
+
   claim @tariffs.differs_only_at(old @tariffs, month)
+  claim @tariffs.row(month) == Tariff { ..(old self).tariff(terms, month), ceiling: raise.to }
+  claim @raises.differs_only_at(old @raises, (month, (old self).raise_count(month)))
+  claim (old @raises).row((month, (old self).raise_count(month))) is none
+  claim @raises.row((month, (old self).raise_count(month))) == raise
   claim if (old self).is_within_free() and (old self).tariff(terms, month).ceiling <= raise.to {
     @is_within_free()
   }

@@ -52,3 +52,24 @@ proof fn count_falls_as_ceiling_rises(intervals: Intervals, month: Month, from: 
   keys_over_are_exact(intervals, month, from)
   count_is_within(intervals, month, to, keys_over(intervals, month, from))
 }
+
+spec fn are_rows_of(intervals: Intervals, month: Month, rows: [(Interval, Meter)]) -> Bool {
+  rows.all_distinct(row => row.0)
+    and every row in rows { row.0.0 == month and intervals.row(row.0) == row.1 }
+    and every key: Interval {
+      if key.0 == month and intervals.row(key) is not none {
+        any row in rows { row.0 == key }
+      }
+    }
+}
+
+proof fn count_of_rows(intervals: Intervals, month: Month, level: Int, rows: [(Interval, Meter)]) {
+  require are_rows_of(intervals, month, rows)
+  claim rows.map(row => row.1.bytes).count(bytes => bytes > level)
+    == keys_over(intervals, month, level).size
+
+  over = rows.filter(row => row.1.bytes > level)
+  keys_over_are_exact(intervals, month, level)
+  count_is_within(intervals, month, level, over.map(row => row.0))
+  pigeonhole(over, row => row.0, keys_over(intervals, month, level))
+}
