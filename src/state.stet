@@ -138,15 +138,16 @@ pub State is saved_state.Stored {
     proved require kept_only_grows
 
     peaks_are_free = after.intervals.all_changes(before.intervals, ((month, _), _, _) => {
-      after.tariffs.get(month) is some(tariff)
-        and after.intervals_over(month, tariff.ceiling).count() <= tariff.free
+      after.tariffs.get(month) is some(tariff) and after.spends_only_free(month, tariff)
     })
 
     tx.guard_rule("no more intervals go over the ceiling than are free", peaks_are_free)
 
-    // **Free intervals.** No change can put more of them over a ceiling than are free.
+    // **Free intervals.** No change can put more of them over a ceiling than are free, so that
+    // guard never refuses one.
     if not tx.skips_proof {
       proved require if before.is_within_free() { after.is_within_free() }
+      proved require if before.is_within_free() { peaks_are_free }
     }
 
     rises_are_explained = after.tariffs.all_changes(before.tariffs, (month, was, now) => {
@@ -165,6 +166,14 @@ pub State is saved_state.Stored {
     kept_reasons_stay = tx.keeps_rule("an explanation is never changed", reasons_stay)
     proved require kept_reasons_stay
   }
+}
+
+// The index's count is quick, but proofs can't follow it. So the rows have the last word.
+fn State.spends_only_free(self, month: Month, tariff: Tariff) -> Bool {
+  claim if keys_over(@intervals, month, tariff.ceiling).size <= tariff.free { result }
+
+  @intervals_over(month, tariff.ceiling).count() <= tariff.free
+    or @volumes(month).count(bytes => bytes > tariff.ceiling) <= tariff.free
 }
 
 fn State.volumes(self, month: Month) -> List<Size> {
