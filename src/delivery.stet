@@ -25,15 +25,38 @@ pub fn deliver(
       and piece.size == size
   }
 
+  // Each piece has a change of its own.
+  claim before send_piece(_, _, _) {
+    send_piece never failed and after send_piece(_, _, _) returned _ {
+      saved_state.Database<State>.change<Release>(_, _) returned :send(_)
+    }
+  }
+
+  // **Pieces.** Each is what was just read from the bundle, at the offset that it names.
+  claim before send_piece(_, offset, piece) {
+    last Bundle.read(_, at, _) returned bytes and at == offset and bytes == piece
+  }
+
+  // They cover what was asked for, in order, with no gap or overlap.
+  claim before send_piece(_, offset, _) { has_sent_up_to(wanted, offset) }
+  claim if succeeds { has_sent_up_to(wanted, wanted.end) }
+
   version = bundle.version
   var rest = wanted, heartbeat_due = Clock.monotonic() + heartbeat
   while rest.size() > 0 {
+    invariant rest.end == wanted.end and has_sent_up_to(wanted, rest.start)
+
     if listener.is_draining() { fail listener.EndReason.draining }
 
-    release = database.change(
-      rules.no_caller(),
-      (state, tx) => orders.release_piece(edit state, terms, tx.now, key, version, rest),
-    )
+    release = database.change(rules.no_caller(), (state, tx) => {
+      // The change that's confirmed is the one that records the piece.
+      claim if succeeds and result is :send(size) {
+        bytes_at(state, terms, old tx.now) == bytes_at(old state, terms, old tx.now) + size
+      }
+
+      orders.release_piece(edit state, terms, tx.now, key, version, rest)
+    })
+
     match release {
       :send(size) => {
         send_piece(edit connection, rest.start, bundle.read(rest.start, size))
@@ -50,6 +73,15 @@ pub fn deliver(
       }
     }
   }
+}
+
+spec fn bytes_at(state: State, terms: Terms, now: Moment) -> Int {
+  state.intervals.row(terms.calendar.interval_at(now))?.bytes else 0
+}
+
+spec fn has_sent_up_to(wanted: Span, end: Int) -> Bool {
+  (send_piece never called and end == wanted.start)
+    or (last send_piece(_, offset, piece) returned _ and offset + piece.size == end)
 }
 
 // Waits until the time is up or the order `ahead` changes. It ends the connection if the site

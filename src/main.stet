@@ -8,10 +8,15 @@ import server/config
 import server/listener
 import server/saved_state
 import ./billing { Price }
+import ./bundles
 import ./calendar { Calendar, IntervalSeconds }
+import ./delivery
 import ./state { database }
 import ./talk
 import ./terms { LinkRate, Rate, Terms }
+
+// Nothing can read a bundle except the code that records each piece before it's sent.
+claim never uses bundles.Bundle.read except [delivery.deliver]
 
 // Paces bulk downloads, and keeps its bursts in the intervals that the bill ignores.
 data Options is cli.Cli {
