@@ -29,6 +29,6 @@ SPEC.md is a brief, so these are decisions that the owner may want to change.
 - An order that has fallen behind loses its reservation, and ORDERS shows `reserved=0` once the plan has next been reviewed. Its next GET reserves again if there's still room. If not, it's served after those that have reservations, and starts no burst or raise. To get a new promise, move its deadline.
 - A resend is planned for like a new order. If there's no room for it, the order keeps the reservation that it had, and only that many bytes are sent from its place in the line.
 - A GET can't start past the bytes that the order has been sent.
-- A bundle is a plain file, and not a link, whose name has up to 200 letters, digits, dots, dashes and underscores, and doesn't start with a dot. If its size, time or inode changes, its orders get `ERR changed`, and have to be closed and placed again.
+- A bundle is a plain file, and not a link, whose name has up to 200 letters, digits, dots, dashes and underscores, and doesn't start with a dot. If its size, time or inode changes, its orders get `ERR changed`, and have to be closed and placed again. A GET that's under way when its file is removed, or replaced by a rename, finishes with the old file.
 - An order lasts until it's closed, and a site can have 100. Every site can read BILL, INTERVALS and WHY.
 - The server closes a connection after a line that isn't a command or is over 1,024 bytes, and after a minute's silence between requests. A site that closes its sending side while a GET waits is taken to have left.

@@ -41,7 +41,7 @@ A request is a line of words. The reply is `OK` with some `name=value` fields, o
 | `INTERVALS [month skip]` | Lists up to 1,000 recorded intervals: `start bytes resent` |
 | `WHY [month skip]` | Lists up to 1,000 rises in the projected bill |
 
-A piece is the line `PIECE offset=… size=… sha256=…` and then that many bytes, 1 MiB at most. While a site is kept waiting, it gets the line `WAIT` every 15 seconds. To resume, or to replace a piece that fails its check, GET from that offset on any connection. test/festival.py has a small client.
+A piece is the line `PIECE offset=… size=… sha256=…` and then that many bytes, 1 MiB at most. While a site is kept waiting, it gets the line `WAIT` every 15 seconds. To resume, or to replace a piece that fails its check, GET from that offset on any connection. test/client.py has a small client.
 
 **A deadline is kept for a site that keeps a GET open from the time of its order,** and takes pieces as fast as they come. `ERR down` means that a disk failed, so try again, and `ERR busy` that there's no room for another connection.
 

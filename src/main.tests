@@ -4,8 +4,8 @@ import codec
 import sha256
 import tasks
 import server/scenarios {
-  checkpoint, close, day, kill, move_clock, power_loss, run_command, send_sigterm, set_disk_fault,
-  start, wait, write_bytes, write_bytes_until, write_file,
+  checkpoint, close, day, kill, move_clock, power_loss, remove_file, run_command, send_sigterm,
+  set_disk_fault, start, wait, write_bytes, write_bytes_until, write_file,
 }
 
 with scenarios
@@ -29,8 +29,10 @@ fn with_server(more_flags: Str = "--interval 60 --free 2", scenario: fn()) {
   })
 }
 
-fn sign_in(site: Str) {
-  expect send(site, "HELLO token-of-the-{site}-site") == "OK site={site}"
+// A connection is named for its site, with a number if the site has several, as in "east 2".
+fn sign_in(connection: Str) {
+  (site, _) = connection.cut(' ')
+  expect send(connection, "HELLO token-of-the-{site}-site") == "OK site={site}"
 }
 
 // Sends a request on the named connection, which stays open. Returns the reply, which is empty if
@@ -201,6 +203,65 @@ test "a bundle that has changed isn't mixed with its old pieces" {
     expect send("east", "CLOSE shoes") == "OK"
     expect send("east", "ORDER shoes 2027-03-02T00:00:00Z") == "OK size=2500"
     expect get("east", "shoes", 0).bytes == pictures(2_500).reversed()
+  })
+}
+
+// Has east fetch 10,000 bytes of coats, and does something once it has the first 1,200.
+fn interrupt_download(interruption: fn()) -> Download {
+  expect order("east", "coats", 10_000, "12:00") == "OK size=10000"
+  sign_in("east 2")
+  (download, _) = tasks.all(
+    () => get("east", "coats", 0),
+    () => {
+      wait(8s)
+      interruption()
+    },
+  )
+  download
+}
+
+test "a GET stops if its file is rewritten, and none of the new bytes are sent" {
+  with_server(() => {
+    size = each(0, 1_500, 10_000, 12_000)
+    download = interrupt_download(() => write_file("bundles/coats", pictures(size).reversed()))
+    expect download == Download { bytes: pictures(1_200), last_line: "ERR changed" }
+    expect send("east", "GET coats 1200") == "ERR changed"
+  })
+}
+
+test "a GET stops if its order is closed" {
+  with_server(() => {
+    download = interrupt_download(() => { expect send("east 2", "CLOSE coats") == "OK" })
+    expect download == Download { bytes: pictures(1_200), last_line: "ERR unordered" }
+    expect recorded("east") == [1_200]
+  })
+}
+
+test "a GET of the old file takes nothing from an order for its replacement" {
+  with_server(() => {
+    download = interrupt_download(() => {
+      expect send("east 2", "CLOSE coats") == "OK"
+      remove_file("bundles/coats")
+      write_file("bundles/coats", pictures(10_000).reversed())
+      expect send("east 2", "ORDER coats 2027-03-01T12:00:00Z") == "OK size=10000"
+    })
+
+    expect download == Download { bytes: pictures(1_200), last_line: "ERR changed" }
+    expect number(send("east", "ORDERS"), "sent") == 0
+    expect get("east", "coats", 0).bytes == pictures(10_000).reversed()
+  })
+}
+
+test "two connections that fetch one order at once each get all of it, and both are recorded" {
+  with_server(() => {
+    expect order("east", "coats", 4_000, "12:00") == "OK size=4000"
+    sign_in("east 2")
+    downloads =
+      simulate(only: [], () => tasks.map(["east", "east 2"], name => get(name, "coats", 0)))
+    expect downloads == [whole(4_000), whole(4_000)]
+    expect recorded("east") == [6_000, 2_000]
+    expect send("east", "INTERVALS").lines()[1..].sum(line => number(line, "resent")) == 4_000
+    expect send("east", "ORDERS").contains(" sent=4000 ")
   })
 }
 

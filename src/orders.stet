@@ -53,11 +53,11 @@ pub fn close(edit state: State, key: OrderKey) {
   state.waiting.remove(key)
 }
 
-// Returns the order, if its site may fetch that span of this version of the bundle.
-pub fn to_fetch(state: State, key: OrderKey, version: Version, span: Span) -> Order {
+// Returns the order, if its site may fetch those bytes of this version of the bundle.
+pub fn to_fetch(state: State, key: OrderKey, version: Version, start: Size, end: Size) -> Order {
   order = state.orders.get(key) else fail Refusal.unordered
   if order.version != version { fail Refusal.changed }
-  if span.start > order.sent or span.end > version.size { fail Refusal.range }
+  if start > order.sent or not (start <= end <= version.size) { fail Refusal.range }
   order
 }
 
@@ -84,7 +84,8 @@ pub fn release_piece(
   claim if (old state).is_within_free() { state.is_within_free() }
   claim state.is_explained_since(old state, terms)
 
-  resend = min(span.end, to_fetch(state, key, version, span).sent) - span.start
+  sent = to_fetch(state, key, version, span.start, span.end).sent
+  resend = min(span.end, sent) - span.start
   line = plan_for(edit state, terms, now, key, resend)
 
   // A burst is only started for a deadline that this piece brings nearer.

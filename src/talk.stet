@@ -86,9 +86,8 @@ fn respond(
     :get(name, offset, requested_end) => {
       bundle = bundles.open(origin.folder, name)
       end = requested_end else bundle.version.size
-      if end < offset { fail Refusal.range }
+      _ = orders.to_fetch(database.state(), (site, name), bundle.version, offset, end)
       span = Span { start: offset, end }
-      _ = orders.to_fetch(database.state(), (site, name), bundle.version, span)
       delivery.deliver(edit connection, terms, (site, name), bundle, span)
       "OK"
     }

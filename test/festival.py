@@ -1,72 +1,17 @@
 #!/usr/bin/env python3
 """Runs the built server on real sockets, disk and time, with intervals of one second.
 
-The test runner sets PROGRAM and PORT. How much is sent in each second depends on the machine, so
-this checks only what has to hold at any speed.
+How much is sent in each second depends on the machine, so this checks only what has to hold at any
+speed.
 """
-import hashlib
 import os
-import socket
-import subprocess
 import time
 from concurrent.futures import ThreadPoolExecutor
 
-PORT = int(os.environ["PORT"])
-SITES = [f"site{n}" for n in range(4)]
-MB = 1_000_000
+from client import MB, SITES, Site, fields, start_server
+
 FREE = 3
-
-
-def start_server():
-    tokens = ",".join(f"{site}:the-token-of-{site}" for site in SITES)
-    flags = f"--listen 127.0.0.1:{PORT} --bundles bundles --data data --interval 1 --free {FREE}"
-    flags += f" --link {20 * MB} --ceiling {2 * MB} --price 50"
-    server = subprocess.Popen(
-        [os.environ["PROGRAM"], *flags.split()],
-        env={**os.environ, "TOKENS": tokens},
-        stdout=subprocess.PIPE,
-    )
-    assert server.stdout.readline().startswith(b"listening"), "the server didn't start"
-    return server
-
-
-def fields(line):
-    return dict(word.split("=") for word in line.split() if "=" in word)
-
-
-class Site:
-    def __init__(self, name):
-        self.stream = socket.create_connection(("127.0.0.1", PORT), timeout=60).makefile("rwb")
-        assert self.ask(f"HELLO the-token-of-{name}") == f"OK site={name}"
-
-    def line(self):
-        return self.stream.readline().decode().strip()
-
-    def ask(self, request):
-        self.stream.write(f"{request}\n".encode())
-        self.stream.flush()
-        return self.line()
-
-    def listing(self, request):
-        count = int(fields(self.ask(request))["lines"])
-        return [fields(self.line()) for _ in range(count)]
-
-    def order(self, bundle, seconds):
-        deadline = time.strftime("%Y-%m-%dT%H:%M:%SZ", time.gmtime(time.time() + seconds))
-        return self.ask(f"ORDER {bundle} {deadline}")
-
-    def pieces(self, bundle, offset):
-        line = self.ask(f"GET {bundle} {offset}")
-        while line != "OK":
-            if line != "WAIT":
-                assert line.startswith("PIECE "), line
-                header = fields(line)
-                piece = self.stream.read(int(header["size"]))
-                assert int(header["offset"]) == offset
-                assert hashlib.sha256(piece).hexdigest() == header["sha256"]
-                offset += len(piece)
-                yield piece
-            line = self.line()
+TERMS = f"--free {FREE} --link {20 * MB} --ceiling {2 * MB} --price 50"
 
 
 def check_bill(site, month):
@@ -91,7 +36,7 @@ with open("bundles/pictures", "wb") as file:
     file.write(pictures)
 
 first_month = this_month()
-server = start_server()
+server = start_server(TERMS)
 try:
     # Four copies in nine seconds need every free interval, and a raise as well.
     for name in SITES:
@@ -105,7 +50,7 @@ try:
 
     server.kill()
     server.wait()
-    server = start_server()
+    server = start_server(TERMS)
 
     def finish(name):
         for piece in Site(name).pieces("pictures", len(held[name])):
