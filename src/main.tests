@@ -3,6 +3,7 @@
 import codec
 import sha256
 import tasks
+import time
 import server/scenarios {
   checkpoint, close, day, kill, move_clock, power_loss, remove_file, run_command, send_sigterm,
   set_disk_fault, start, wait, write_bytes, write_bytes_until, write_file,
@@ -368,6 +369,25 @@ test "a later deadline gets nothing that an earlier one needs" {
   })
 }
 
+test "a deadline that's brought forward during its GET gets the very next piece" {
+  with_server("--interval 60 --free 0 --max-ceiling 100", () => {
+    for connection in ["east 2", "west 2"] { sign_in(connection) }
+    expect order("west", "hats", 12_000, "10:00") == "OK size=12000"
+    expect order("west", "socks", 600, "11:00") == "OK size=600"
+    expect order("east", "coats", 6_600, "12:00") == "OK size=6600"
+    downloads = tasks.all(
+      () => get("west", "hats", 0),
+      () => get("west 2", "socks", 0),
+      () => get("east", "coats", 0, patience: 115s),
+      () => {
+        wait(47s)  // East is asleep at the back of the line, and this minute has one piece left.
+        send("east 2", "ORDER coats 2027-03-01T09:02:00Z")
+      },
+    )
+    expect downloads == (whole(12_000), whole(600), whole(6_600), "OK size=6600")
+  })
+}
+
 test "an order that nobody fetches doesn't hold up the others, or spend a free interval" {
   with_server(() => {
     expect order("east", "coats", 100_000, "09:03") == "OK size=100000"
@@ -484,6 +504,84 @@ test "options that contradict each other are refused" {
     bad = each("--interval 7", "--max-ceiling 99", "--ceiling 901", "--link 999")
     refused = run_command("{flags} {bad}")
     expect refused.exit_code == 2 and refused.stderr.contains(bad.cut(' ').0)
+  })
+}
+
+// Fetches a bundle, and connects again whenever the server goes away.
+fn fetch_through_restarts(connection: Str, bundle: Str) -> List<u8> {
+  (site, _) = connection.cut(' ')
+  var held = List<u8>()
+  loop {
+    if send(connection, "HELLO token-of-the-{site}-site") == "OK site={site}" {
+      download = get(connection, bundle, held.size)
+      held.extend(download.bytes)
+      if download.last_line == "OK" { return held }
+      expect download.last_line == ""
+    }
+
+    close(connection)
+    wait(100ms)
+  }
+}
+
+type Second = Int where 0 <= it <= 280
+type Restart = kill | power_loss | deploy
+type Rival = fetches | stays_away | comes_late | closes | moves_deadline | fetches_twice_at_once
+
+// What west does about its hats, which are due before east's coats.
+fn act_as(rival: Rival, delay: Duration) {
+  if rival is :stays_away { return }
+  if rival is :fetches_twice_at_once {
+    copies = tasks.map(["west 3", "west 4"], name => fetch_through_restarts(name, "hats"))
+    expect copies == [pictures(3_000), pictures(3_000)]
+    return
+  }
+
+  if rival is not :fetches { wait(delay) }
+  if rival is :fetches | :comes_late {
+    expect fetch_through_restarts("west 3", "hats") == pictures(3_000)
+    return
+  }
+
+  sign_in("west 3")
+  request = if rival is :closes { "CLOSE hats" } else { "ORDER hats 2027-03-01T11:00:00Z" }
+  expect send("west 3", request).starts_with("OK")
+}
+
+test "a deadline with no slack is met through a restart, whatever another site does" (
+  rival: Rival,
+  rival_at: Second,
+  restart: Restart,
+  restart_at: Second,
+) {
+  with_server("--interval 60 --free 1 --max-ceiling 100", () => {
+    deadline = time.parse("2027-03-01T09:05:00Z") else panic("that's a time")
+    expect order("west", "hats", 3_000, "09:02") == "OK size=3000"
+    expect order("west", "socks", 2_000, "12:00") == "OK size=2000"
+    expect order("east", "coats", 54_000 + 4 * 6_000 - 3_000, "09:05") == "OK size=75000"
+    expect order("east", "gloves", 1, "09:05") == "ERR late"
+
+    _ = tasks.all(
+      () => {
+        expect fetch_through_restarts("east 2", "coats") == pictures(75_000)
+        expect checkpoint().at < deadline.ms()
+      },
+      () => {
+        expect fetch_through_restarts("west 2", "socks") == pictures(2_000)
+      },
+      () => act_as(rival, 1s * rival_at),
+      () => {
+        wait(1s * restart_at + 500ms)  // West's single requests come between the restarts' times.
+        if restart is :kill { kill() } else if restart is :power_loss { power_loss() }
+        start([])
+      },
+    )
+
+    close("east")
+    sign_in("east")
+    volumes = recorded("east").sorted().reversed()
+    expect volumes.sum() >= 77_000
+    expect number(send("east", "BILL"), "level") == volumes[1] and volumes[1] <= 6_000
   })
 }
 
