@@ -5,8 +5,9 @@ import sha256
 import tasks
 import time
 import server/scenarios {
-  checkpoint, close, day, kill, move_clock, power_loss, remove_file, run_command, send_sigterm,
-  set_disk_fault, start, wait, write_bytes, write_bytes_until, write_file,
+  checkpoint, close, count_writes_containing, day, kill, move_clock, power_loss, remove_file,
+  run_command, send_sigterm, set_disk_fault, start, wait, write_bytes, write_bytes_until,
+  write_file,
 }
 
 with scenarios
@@ -134,6 +135,18 @@ test "a caller without a site's token is told nothing" {
     reply = write_bytes("stranger", "{each("HELLO guess", "HELLO ", "BILL")}\nBILL\n", 1s)
     expect reply.bytes() == "ERR denied\n"
     expect reply.is_closed()
+  })
+}
+
+test "a token is never logged or saved, whether or not it's right" {
+  with_server(() => {
+    since = checkpoint()
+    sign_in("east 2")
+    expect order("east 2", "coats", 600, "12:00") == "OK size=600"
+    expect send("stranger", "HELLO token-of-the-east-site!") == "ERR denied"
+    expect send("east 2", "HELLO token-of-the-east-site") == "ERR unknown"
+    expect since.places_reached("token-of-the").is_empty()
+    expect count_writes_containing("token-of-the") == 0 and count_writes_containing("coats") > 0
   })
 }
 
