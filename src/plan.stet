@@ -84,6 +84,18 @@ fn Outlook.capacity_with(self, mode: Mode, distance: Distance, bursts: Distance)
 pub fn Outlook.capacity(self, mode: Mode, distance: Distance) -> Int {
   require @allows(mode)
 
+  // It counts on the rest of this interval, and on every free one that's left after that.
+  spec left = @this_month.free - @this_month.spent.size - Int(mode is :burst)
+  claim result
+    == (if mode is :burst { @reach } else { min(@this_month.ceiling - @used, @reach) })
+      + most_carried(distance.this_month, max(left, 0), @this_month.ceiling, @peak)
+      + most_carried(
+        distance.next_month,
+        max(@next_month.free - @next_month.spent.size, 0),
+        @next_month.ceiling,
+        @peak,
+      )
+
   @capacity_with(mode, distance, distance)
 }
 
@@ -100,6 +112,13 @@ pub fn Outlook.meets(self, dues: [Due]) -> Bool {
 // A site that keeps fetching keeps its own deadline and all the later ones within reach of one
 // mode. So if an earlier deadline needs the other mode, it's that order which has fallen behind.
 pub fn Outlook.mode_of_latest(self, dues: [Due]) -> Mode? {
+  // If the deadlines from some place on can all be met, this mode meets them.
+  claim every first in 0..dues.size {
+    if result is some(mode) and @meets(dues[first..]) {
+      every due in dues[first..] { @meets_in(mode, due) }
+    }
+  }
+
   due = try dues.last_where(due => @meets_in(:ordinary, due) != @meets_in(:burst, due))
   if @meets_in(:ordinary, due) { :ordinary } else { :burst }
 }
