@@ -115,8 +115,6 @@ pub fn reserve(
     shortfall = ceilings.shortfall(outlook, dues)
     spec earlier = state
     prove was.ceiling == (old state).tariff(terms, month).ceiling
-    prove state.tariffs.row(month) == (old state).tariffs.row(month)
-    prove state.raise_count(month) == (old state).raise_count(month)
     state.raise_ceiling(terms, month, Raise {
       at: now,
       from: was.ceiling,
@@ -129,7 +127,6 @@ pub fn reserve(
       free_left: was.free_left(),
     })
 
-    prove state.month_is_explained_since(old state, terms, month)
     prove every other: calendar.Month {
       other == month or state.month_is_explained_since(old state, terms, other)
     } by {

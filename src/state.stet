@@ -213,7 +213,6 @@ pub fn State.level(self, terms: Terms, month: Month) -> Size {
   volumes = @volumes(month)
   level = billing.level(volumes, @tariff(terms, month).free)
   proof {
-    count_same(volumes, bytes => bytes >= level, bytes => bytes > level - 1)
     count_falls_as_ceiling_rises(@intervals, month, 0, tariff.ceiling)
     if tariff.ceiling < level {
       count_falls_as_ceiling_rises(@intervals, month, tariff.ceiling, level - 1)

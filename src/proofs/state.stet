@@ -37,7 +37,6 @@ proof fn count_after_put(
   spec crosses = is_over(now, key, month, ceiling) and not is_over(was, key, month, ceiling)
   claim keys_over(now, month, ceiling).size <= keys_over(was, month, ceiling).size + Int(crosses)
 
-  keys_over_are_exact(was, month, ceiling)
   if crosses {
     count_is_within(now, month, ceiling, keys_over(was, month, ceiling) + [key])
   } else {
@@ -49,7 +48,6 @@ proof fn count_falls_as_ceiling_rises(intervals: Intervals, month: Month, from: 
   require from <= to
   claim keys_over(intervals, month, to).size <= keys_over(intervals, month, from).size
 
-  keys_over_are_exact(intervals, month, from)
   count_is_within(intervals, month, to, keys_over(intervals, month, from))
 }
 
