@@ -7,6 +7,7 @@ SPEC.md is a brief, so these are decisions that the owner may want to change.
 - **Which bytes count?** The bytes of pieces, in the interval in which they're released. The carrier also counts TCP's headers and retransmissions and the protocol's own lines, which aren't recorded, so choose a ceiling a few percent under the level that you mean to pay for.
 - **Which deadlines are accepted?** Any that the link can meet beside those already accepted, even if that raises the ceiling. The operator can bound that with `--max-ceiling`.
 - **Who pays for a slow site?** The plan assumes that a site can take the link's full speed. One that can't, or that starts late, falls behind, and its deadline then raises the ceiling like any other, up to `--max-ceiling`. WHY names it. The other choice would be to let it miss its deadline.
+- **Is a file's size, time and inode enough to tell its version?** A file that's rewritten in place, with the same size and with its time put back, looks unchanged, so a site could get pieces of both versions. Publish a bundle by renaming a new file over it. The other choice would be to hash each bundle when it's ordered.
 
 ## What must always hold
 1. The billing level that I'm shown is exactly what sorting the month's recorded intervals gives, and every resend is in them.
@@ -26,6 +27,8 @@ SPEC.md is a brief, so these are decisions that the owner may want to change.
 - A deadline counts only the intervals that end by it, and can't be after the end of next month. One that's in next month raises this month's ceiling, next month's or both to one level, whichever adds least.
 - The earliest deadline is served first, and what it leaves goes to the next. An order whose GET is waiting isn't overtaken by a later one. Traffic uses the whole ceiling even when no deadline is near.
 - A burst is put off until half of the intervals before a deadline would have to be bursts. Once an interval is over the ceiling, every order may use the rest of it.
+- Until it falls behind, an order that nobody fetches counts like any other. So a site with an earlier deadline may spend a free interval to leave room for it.
+- A plan doesn't count on the part of the current interval that has already been paced out at the ceiling, or on any of it once a waiting site has found the ceiling used up.
 - An order that has fallen behind loses its reservation, and ORDERS shows `reserved=0` once the plan has next been reviewed. Its next GET reserves again if there's still room. If not, it's served after those that have reservations, and starts no burst or raise. To get a new promise, move its deadline.
 - A resend is planned for like a new order. If there's no room for it, the order keeps the reservation that it had, and only that many bytes are sent from its place in the line.
 - A GET can't start past the bytes that the order has been sent.

@@ -50,17 +50,21 @@ A line of WHY looks like this. West's order made 72,300 bytes due by 09:04, and 
     at=… from=6000 to=6100 added_cents=14 cause=order site=west bundle=hats deadline=2027-03-01T09:04:00.000Z needed=72300 possible=72000 free_left=1
 
 ## What's proved
-- The level of a list of intervals is what sorting it gives, and isn't over the ceiling if only free intervals are.
-- Each piece, resent or not, is added to the current interval, and is sent only after the store has confirmed the change. No change takes recorded bytes back.
-- An ordinary piece never takes its interval over the ceiling that it's given.
-- The planner raises no ceiling while its test says that the deadlines can be met. What it returns passes that test, and it raises nothing past the operator's limit. For a run of whole intervals, no schedule within the free ones carries more than that test counts on.
-- The planner starts no burst if the free intervals are all spent, or if the ceiling alone meets the deadlines that it's given.
+The proofs take the store's word for what its tables hold and for what it has confirmed. The rules are numbered as in NOTES.md.
 
-**Checked on every change,** which isn't saved otherwise: no more intervals are over a month's ceiling than are free, and a saved ceiling moves only with an explanation that shows a shortfall.
+- **The level (1).** A month's level is what sorting its stored intervals gives, and is never over its ceiling. Each piece, resent or not, is added to the current interval. Working out which interval a time is in, and printing BILL and INTERVALS, are only tested.
+- **Free intervals (2).** Starting from an empty store, no change puts more of a month's intervals over its ceiling than are free. The store also checks that on every change, and it's proved that the check never refuses one.
+- **Raises (3).** A ceiling moves only with a new explanation that has its old and new values, and an explanation is never changed. That an explanation shows a shortfall is checked as it's made. The planner raises no ceiling while its test says that the deadlines can be met, what it returns passes that test, and it raises nothing past the limit that it's given. The test counts on every free interval that's left, and over a run of whole intervals no schedule within the free ones carries more. Gathering the deadlines and the spent intervals for the planner is only tested, except that no spent interval is left out.
+- **Restarts (4).** A piece is sent only after the store has confirmed a change of its own, which recorded its bytes. No change takes recorded bytes back. Recovery from crashes, power cuts and bad disks is only tested.
+- **Bursts (6).** The planner starts no burst if the ceiling alone meets the deadlines that it's given, and starts one if they need it and one is left. Gathering those deadlines is only tested.
+- **Pieces (7).** A GET's pieces are the bytes that were read at their offsets, in order and with no gap or overlap, and one that succeeds has sent all that was asked for. Noticing that a file has changed, and the pieces' headers and hashes, are only tested.
 
-**Only tested:** gathering the intervals and deadlines that those functions are given, and printing their answers; that the planner's test agrees with a search of every schedule, and that a byte less of a raise wouldn't do; that accepted deadlines are met; pacing, prices, hashes, resuming and sign-in; and recovery from crashes, power cuts and bad disks.
+## What's only tested
+- **That accepted deadlines are met (5).** Generated runs mix punctual sites with ones that are slow, stall, never fetch, close an order, move a deadline, start again or connect twice, and some order all that would fit. No punctual site may miss its deadline or lose its reservation. Those runs call the rules directly, with ten-second intervals. Smaller ones run the whole server through a kill, a power cut or a deploy.
+- **That each raise, refusal and spent interval was needed (3 and 6).** src/audit.tests judges those runs without the planner's code, and checks that a byte less of a raise wouldn't do and that the explanation's numbers are true. It takes the server's word for how far the pacer has got in the current interval, and for what the other orders have reserved. The planner's test is also compared with a search of every schedule.
+- Files that are rewritten, cut, replaced or removed during a GET, links and folders, resuming, pacing, prices and sign-in.
 
 On a four-core machine, one download ran at about 450 MB/s, and 1,000 at once kept to their deadline in 70 MB of memory.
 
 ## The code
-In src/, billing, plan, ceilings and pace are the arithmetic, on plain values. schedule and orders apply it to the tables in state. talk, protocol, delivery and reports speak the protocol.
+In src/, billing, plan, ceilings and pace are the arithmetic, on plain values. schedule and orders apply it to the tables in state. talk, protocol, delivery and reports speak the protocol. src/proofs has the lemmas, and proofs/found has the proofs that took a long search.
