@@ -385,6 +385,14 @@ test "a site that's stopped at the ceiling doesn't sleep through a burst that it
   play(wishes, free: 3, max_ceiling: 300).check_deadlines_and_bills()
 }
 
+test "a slow site can't resume its burst once a later one has gone to sleep at the ceiling" {
+  wishes = [
+    Wish { placed: 0, notice: 10, size: (5, 999), habit: :dawdles(12) },
+    Wish { placed: 0, notice: 20, is_greedy: true },
+  ]
+  play(wishes, free: 1, max_ceiling: 200).check_deadlines_and_bills()
+}
+
 // Generated wishes are often too small or too far apart to compete, so these are drawn evenly.
 fn crowded_wish(edit rng: random.Rng) -> Wish {
   (at, later) = (Second(rng.below(30)), Second(rng.below(40)))
