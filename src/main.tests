@@ -520,17 +520,23 @@ test "options that contradict each other are refused" {
   })
 }
 
+fn sign_in_once_up(connection: Str) {
+  (site, _) = connection.cut(' ')
+  while send(connection, "HELLO token-of-the-{site}-site") != "OK site={site}" {
+    close(connection)
+    wait(100ms)
+  }
+}
+
 // Fetches a bundle, and connects again whenever the server goes away.
 fn fetch_through_restarts(connection: Str, bundle: Str) -> List<u8> {
-  (site, _) = connection.cut(' ')
   var held = List<u8>()
   loop {
-    if send(connection, "HELLO token-of-the-{site}-site") == "OK site={site}" {
-      download = get(connection, bundle, held.size)
-      held.extend(download.bytes)
-      if download.last_line == "OK" { return held }
-      expect download.last_line == ""
-    }
+    sign_in_once_up(connection)
+    download = get(connection, bundle, held.size)
+    held.extend(download.bytes)
+    if download.last_line == "OK" { return held }
+    expect download.last_line == ""
 
     close(connection)
     wait(100ms)
@@ -556,17 +562,12 @@ fn act_as(rival: Rival, delay: Duration) {
     return
   }
 
-  sign_in("west 3")
+  sign_in_once_up("west 3")
   request = if rival is :closes { "CLOSE hats" } else { "ORDER hats 2027-03-01T11:00:00Z" }
   expect send("west 3", request).starts_with("OK")
 }
 
-test "a deadline with no slack is met through a restart, whatever another site does" (
-  rival: Rival,
-  rival_at: Second,
-  restart: Restart,
-  restart_at: Second,
-) {
+fn check_tight_deadline(rival: Rival, rival_at: Second, restart: Restart, restart_at: Second) {
   with_server("--interval 60 --free 1 --max-ceiling 100", () => {
     deadline = time.parse("2027-03-01T09:05:00Z") else panic("that's a time")
     expect order("west", "hats", 3_000, "09:02") == "OK size=3000"
@@ -584,7 +585,7 @@ test "a deadline with no slack is met through a restart, whatever another site d
       },
       () => act_as(rival, 1s * rival_at),
       () => {
-        wait(1s * restart_at + 500ms)  // West's single requests come between the restarts' times.
+        wait(1s * restart_at + 500ms)  // No restart begins during one of west's single requests.
         if restart is :kill { kill() } else if restart is :power_loss { power_loss() }
         start([])
       },
@@ -596,6 +597,19 @@ test "a deadline with no slack is met through a restart, whatever another site d
     expect volumes.sum() >= 77_000
     expect number(send("east", "BILL"), "level") == volumes[1] and volumes[1] <= 6_000
   })
+}
+
+test "a deadline with no slack is met through a restart, whatever another site does" (
+  rival: Rival,
+  rival_at: Second,
+  restart: Restart,
+  restart_at: Second,
+) {
+  check_tight_deadline(rival, rival_at, restart, restart_at)
+}
+
+test "a site that calls during a deploy gets in once it's over" {
+  check_tight_deadline(:closes, rival_at: 15, restart: :deploy, restart_at: 14)
 }
 
 // This runs many times, each with a different fault inside `simulate`: a crash, a power loss, a
