@@ -649,3 +649,23 @@ test "whatever fails, an accepted order is kept along with the raise that it nee
     expect (number(send("east", "BILL"), "ceiling") > 6_000) == (orders == 1)
   })
 }
+
+test "a site that's slow over one piece isn't overtaken, behind many orders that nobody fetches" {
+  // A piece is 72,000 bytes, which is enough to fill a connection. One is due every 5.4 seconds.
+  with_server("--interval 60 --free 0 --link 20000 --ceiling 12000", () => {
+    for n in 0..30 { expect order("east", "{n}", 1, "09:01") == "OK size=1" }
+    expect order("east", "hats", 72_000, "12:00") == "OK size=72000"
+    expect order("west", "coats", 700_000, "09:01") == "OK size=700000"
+    sign_in("east 2")
+    _ = tasks.all(
+      () => get("east 2", "hats", 0, patience: 20s),
+      () => {
+        _ = write_bytes_until("west", "GET coats 0\n", 10s, reply => reply.bytes().size > 72_000)
+        wait(11s)  // West only takes its second piece when the third has just come due.
+        _ = write_bytes_until("west", "", 10s, _ => false)
+      },
+    )
+    expect reasons("east").is_empty()
+    expect send("east", "ORDERS").contains("bundle=hats size=72000 sent=0 ")
+  })
+}
