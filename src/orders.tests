@@ -69,6 +69,7 @@ data Event { site: Size, at: Moment, action: Action, waits_for: OrderKey? = none
 data Play {
   terms: Terms,
   state: State,
+  lag: Duration,
   sites: List<Site> = [],
   events: List<Event> = [],
   sent: Map<Int, Int> = Map(),  // The bytes that the carrier saw in each interval.
@@ -78,8 +79,15 @@ fn months() -> [Month; 2] {
   [calendar.month_of(opening()), calendar.month_of(opening() + 1h)]
 }
 
-// At each of the `restarts`, every waiting GET is cut off and sent again.
-fn play(wishes: [Wish], free: Few, max_ceiling: Rate?, restarts: [Second] = []) -> Play {
+// At each of the `restarts`, every waiting GET is cut off and sent again. With a `lag`, a site is
+// still taking each piece until that long after its next one is due.
+fn play(
+  wishes: [Wish],
+  free: Few,
+  max_ceiling: Rate?,
+  restarts: [Second] = [],
+  lag: Duration = 0s,
+) -> Play {
   terms = Terms {
     calendar: Calendar { seconds: 10 },
     free,
@@ -89,7 +97,7 @@ fn play(wishes: [Wish], free: Few, max_ceiling: Rate?, restarts: [Second] = []) 
     max_ceiling,
   }
 
-  var game = Play { terms, state: State.new() }
+  var game = Play { terms, state: State.new(), lag }
   for i, wish in wishes {
     placed = opening() + 1s * wish.placed
     game.events.push(Event { site: i, at: placed, action: :order(wish) })
@@ -224,9 +232,9 @@ fn Play.fetch(edit self, index: Size, now: Moment, offset: Size) {
       @events.push(Event { site: index, at: now + time, action: :fetch(offset), waits_for: ahead })
     }
     :send(size) => {
+      at = now + @time_to_take(@sites[index], now, offset + size)
       edit site = @sites[index]
       site.held = max(site.held, offset + size)
-      at = now + if site.habit is :dawdles(tenths) { 100ms * tenths } else { 0s }
       if offset + size < site.size {
         @events.push(Event { site: index, at, action: :fetch(offset + size) })
       } else if site.finished is none {
@@ -237,6 +245,15 @@ fn Play.fetch(edit self, index: Size, now: Moment, offset: Size) {
       }
     }
   }
+}
+
+// How long the site takes over the piece that it has just been sent, which ends at `offset`.
+fn Play.time_to_take(self, site: Site, now: Moment, offset: Size) -> Duration {
+  if site.habit is :dawdles(tenths) { return 100ms * tenths }
+  if @lag == 0s or offset == site.size { return 0s }
+
+  var rehearsal = copy self
+  @lag + if rehearsal.ask_for_piece(site, now, offset) is :wait(time, _) { time } else { 0s }
 }
 
 fn Play.ask_for_piece(edit self, site: Site, now: Moment, offset: Size) -> Release {
@@ -434,6 +451,20 @@ test "behind many idle orders, a later deadline still gets nothing that an earli
   later = Wish { placed: 0, notice: 59, size: (3, 0) }
   tight = Wish { placed: 0, notice: 15, delay: 1, is_greedy: true }
   play(idle + [later, tight], free: 0, max_ceiling: 200).check_deadlines_and_bills()
+}
+
+test "a site that's a little slow over each piece keeps its turn, however many orders are idle" (
+  idle: Second,
+  notice: Thousands,
+  lag: Delay,
+  free: Few,
+  limit: Limit,
+) {
+  wishes = List.filled(idle, Wish { placed: 0, notice: 14 + notice, habit: :never_fetches }) + [
+    Wish { placed: 0, notice: 59, size: (2, 0) },
+    Wish { placed: 0, notice: 15 + notice, is_greedy: true },
+  ]
+  play(wishes, free, limit.max_ceiling, lag: 2ms * lag).check_deadlines_and_bills()
 }
 
 test "a site that brings its deadline forward while it waits isn't overtaken" {
