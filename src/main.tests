@@ -653,19 +653,20 @@ test "whatever fails, an accepted order is kept along with the raise that it nee
 test "a site that's slow over one piece isn't overtaken, behind many orders that nobody fetches" {
   // A piece is 72,000 bytes, which is enough to fill a connection. One is due every 5.4 seconds.
   with_server("--interval 60 --free 0 --link 20000 --ceiling 12000", () => {
-    for n in 0..30 { expect order("east", "{n}", 1, "09:01") == "OK size=1" }
+    for n in 0..30 { expect order("east", "{n}", 1, "09:02") == "OK size=1" }
     expect order("east", "hats", 72_000, "12:00") == "OK size=72000"
-    expect order("west", "coats", 700_000, "09:01") == "OK size=700000"
-    sign_in("east 2")
+    wait(1m - 1ms * (checkpoint().at % 60_000))
+    for connection in ["east 2", "east 3", "west 2"] { sign_in(connection) }
+    expect order("west 2", "coats", 700_000, "09:02") == "OK size=700000"
     _ = tasks.all(
       () => get("east 2", "hats", 0, patience: 20s),
       () => {
-        _ = write_bytes_until("west", "GET coats 0\n", 10s, reply => reply.bytes().size > 72_000)
+        _ = write_bytes_until("west 2", "GET coats 0\n", 10s, reply => reply.bytes().size > 72_000)
         wait(11s)  // West only takes its second piece when the third has just come due.
-        _ = write_bytes_until("west", "", 10s, _ => false)
+        _ = write_bytes_until("west 2", "", 10s, _ => false)
       },
     )
-    expect reasons("east").is_empty()
-    expect send("east", "ORDERS").contains("bundle=hats size=72000 sent=0 ")
+    expect reasons("east 3").is_empty()
+    expect send("east 3", "ORDERS").contains("bundle=hats size=72000 sent=0 ")
   })
 }

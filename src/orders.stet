@@ -4,7 +4,7 @@ import ./bundles { Version }
 import ./pace
 import ./refusal { Refusal }
 import ./schedule
-import ./state { Cause, Order, OrderKey, State }
+import ./state { Cause, NextRequest, Order, OrderKey, State }
 import ./terms { Terms }
 
 const max_orders_per_site = 100
@@ -50,7 +50,7 @@ pub fn place(
 pub fn close(edit state: State, key: OrderKey) {
   if not state.orders.has(key) { fail Refusal.unordered }
   state.orders.remove(key)
-  state.waiting.remove(key)
+  state.requests.remove(key)
 }
 
 // Returns the order, if its site may fetch those bytes of this version of the bundle.
@@ -104,14 +104,14 @@ pub fn release_piece(
   interval = terms.calendar.interval_at(now)
   var meter = state.meter(interval)
   progress = terms.progress_at(now)
-  is_other_expected = line[..place].any(other => state.is_expected(terms, now, other.key))
-  size = match meter.take_turn(progress, speed, place, wanted, is_other_expected) {
+  ahead = schedule.ahead_of(state, terms, now, line[..place])
+  size = match meter.take_turn(progress, speed, ahead, wanted) {
     :send(size) => size
     :wait(position) => {
-      ahead: OrderKey? = if 0 < place < line.size { line[place - 1].key } else { none }
+      just_ahead: OrderKey? = if 0 < place < line.size { line[place - 1].key } else { none }
       time = terms.time_until(now, position)
-      state.waiting.put(key, now + time)
-      return :wait(time, ahead)
+      state.requests.put(key, NextRequest { at: now + time, is_waiting: true })
+      return :wait(time, just_ahead)
     }
     // This order sleeps through the rest of the interval, so no plan may count on a burst in it.
     :no_room => {
@@ -124,7 +124,8 @@ pub fn release_piece(
     }
   }
 
-  state.waiting.remove(key)
+  time_to_take = max(terms.time_until(now, meter.next_turn(progress, ahead)), 0s)
+  state.requests.put(key, NextRequest { at: now + time_to_take, is_waiting: false })
   meter.resent += min(size, resend)
   state.record(terms, interval, meter)
   _ = state.orders.update(key, order => {

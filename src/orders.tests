@@ -112,7 +112,7 @@ fn play(
   for second in restarts.sorted() {
     now = opening() + 2s * second
     game.run_until(now)
-    game.state.waiting.clear()
+    game.state.requests.clear()
     for edit event in game.events {
       if event.action is :fetch(_) and game.sites[event.site].habit.is_punctual() { event.at = now }
     }

@@ -43,15 +43,32 @@ pub fn Meter.skip_to_end(edit self, progress: Progress) {
   @paced_to = max(@paced_to, progress.peak())
 }
 
+// The orders that are ahead of one in the line.
+pub data Ahead {
+  orders: Size = 0,
+  fetching: Size = 0,  // How many of them are waiting for a piece, or taking one.
+  is_any_waiting: Bool = false,
+}
+
 // How long a due piece is left for the orders ahead. So the first in line gets all that it can
-// take, and what it leaves isn't wasted. The delay grows with the place, and stays within the
-// margin.
-fn Progress.delay_for(self, place: Size) -> Size {
-  (@margin() / 2).mul_div(place, place + 1, :floor) else never
+// take, and what it leaves isn't wasted. The delay stays within half of the margin, so each order
+// adds less than the last. Those that are being fetched also count by themselves, so that idle
+// ones can't use up a site's time for taking a piece.
+fn Progress.delay_for(self, ahead: Ahead) -> Size {
+  (@delay_for_count(ahead.orders) + @delay_for_count(ahead.fetching)) / 2
+}
+
+fn Progress.delay_for_count(self, count: Size) -> Size {
+  (@margin() / 2).mul_div(count, count + 1, :floor) else never
+}
+
+// The position from which an order may have the next piece.
+pub fn Meter.next_turn(self, progress: Progress, ahead: Ahead) -> Size {
+  min(@paced_to + progress.delay_for(ahead), progress.end)
 }
 
 // Delays alone can't keep the line in order. Far back they're too close together, and an order's
-// place may change while it sleeps. So an order also gives way to one ahead that's about to ask.
+// place may change while it sleeps. So an order also gives way to one ahead that's waiting.
 // This returns when to try again, or none if giving way any longer could lose time for good.
 fn Meter.give_way_until(self, progress: Progress) -> Size? {
   latest = min(@paced_to + progress.margin() * 3 / 4, progress.end)
@@ -63,16 +80,14 @@ pub type Speed = under(ceiling: Size) | full
 
 pub type Turn = send(size: Size) | wait(position: Size) | no_room
 
-// Records a piece of up to `wanted` bytes for an order with `place` others ahead of it, or says
-// when to ask again. It only finds that there's no room once those others have had their turn,
-// since they may start a burst.
+// Records a piece of up to `wanted` bytes for an order, or says when to ask again. It only finds
+// that there's no room once the orders ahead have had their turn, since they may start a burst.
 pub fn Meter.take_turn(
   edit self,
   progress: Progress,
   speed: Speed,
-  place: Size,
+  ahead: Ahead,
   wanted: Size,
-  is_other_expected: Bool = false,
 ) -> Turn {
   require wanted > 0
 
@@ -85,9 +100,9 @@ pub fn Meter.take_turn(
   // **The ceiling.** No ordinary piece takes an interval over it.
   claim if result is :send(_) and speed is :under(ceiling) { @bytes <= ceiling }
 
-  due = @paced_to + progress.delay_for(place)
-  if progress.now < due { return :wait(min(due, progress.end)) }
-  if is_other_expected and @give_way_until(progress) is some(later) { return :wait(later) }
+  due = @next_turn(progress, ahead)
+  if progress.now < due { return :wait(due) }
+  if ahead.is_any_waiting and @give_way_until(progress) is some(later) { return :wait(later) }
 
   position = @position(progress)
   (limit, allowance) = match speed {

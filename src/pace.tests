@@ -3,12 +3,12 @@ fn drain(
   first: Size,
   speed: Speed,
   place: Size = 0,
-  is_other_expected: Bool = false,
+  is_any_waiting: Bool = false,
 ) -> List<(Int, Int)> {
+  ahead = Ahead { orders: place, fetching: place, is_any_waiting }
   var meter = Meter {}, pieces = List<(Int, Int)>()
   for now in first..1000 {
-    while meter.take_turn(Progress { now, end: 1000 }, speed, place, 5000, is_other_expected)
-        is :send(size) {
+    while meter.take_turn(Progress { now, end: 1000 }, speed, ahead, 5000) is :send(size) {
       pieces.push((now, size))
     }
   }
@@ -41,7 +41,7 @@ test "an order that's further back gets everything that those ahead leave, a lit
 }
 
 test "giving way to an order that never comes loses nothing" {
-  expect drain(0, :under(100), 1, is_other_expected: true)
+  expect drain(0, :under(100), 1, is_any_waiting: true)
     == List.filled_by(10, i => (i * 90 + 75, 10))
-  expect drain(0, :under(900), 1, is_other_expected: true).sum(piece => piece.1) == 900
+  expect drain(0, :under(900), 1, is_any_waiting: true).sum(piece => piece.1) == 900
 }

@@ -2,6 +2,7 @@
 // decision, from the recorded intervals and the bytes that each order has reserved.
 import ./calendar
 import ./ceilings
+import ./pace { Ahead }
 import ./plan { Budget, Due, Outlook }
 import ./state { Cause, Order, OrderKey, Raise, State }
 import ./terms { Terms }
@@ -71,6 +72,16 @@ pub fn review(edit state: State, terms: Terms, now: Moment) -> List<Place> {
   }
 
   line
+}
+
+// Sums up the front of the line, for the order that comes next.
+pub fn ahead_of(state: State, terms: Terms, now: Moment, front: [Place]) -> Ahead {
+  requests = front.filter_map(place => state.next_request(terms, now, place.key))
+  Ahead {
+    orders: front.size,
+    fetching: requests.size,
+    is_any_waiting: requests.any(request => request.is_waiting),
+  }
 }
 
 // Saves the order, if its reservation can be met along with all the others, and raises the

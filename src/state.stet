@@ -19,6 +19,10 @@ pub data Order {
   reserved: Size = 0,  // The bytes that the plan has room for before the deadline.
 }
 
+// When an order should ask for its next piece. Until then it's waiting, or else taking the last
+// one.
+pub data NextRequest { at: Moment, is_waiting: Bool }
+
 data OrderIndexes { line: store.Index<Moment> }
 
 OrderIndexes is store.Indexes<OrderKey, Order> {
@@ -69,8 +73,7 @@ pub type State {
   // A month's raises are numbered from 0.
   pub readonly raises: store.Table<(Month, Int), Raise> = store.Table(),
   pub orders: store.Table<OrderKey, Order, store.InMemory, OrderIndexes> = store.Table(),
-  // When each order that was told to wait will ask again.
-  pub waiting: store.Table<OrderKey, Moment, store.Unsaved> = store.Table(),
+  pub requests: store.Table<OrderKey, NextRequest, store.Unsaved> = store.Table(),
 }
 
 pub State is store.Tables
@@ -309,9 +312,10 @@ pub fn State.is_in_line(self, key: OrderKey) -> Bool {
   @orders.get(key) is some(order) and order.reserved > 0
 }
 
-// Whether the order's site was told to wait, and should be about to ask again.
-pub fn State.is_expected(self, terms: Terms, now: Moment, key: OrderKey) -> Bool {
-  @waiting.get(key) is some(wakes) and now < wakes + terms.grace()
+// Returns none if nobody is fetching the order, or its site is overdue.
+pub fn State.next_request(self, terms: Terms, now: Moment, key: OrderKey) -> NextRequest? {
+  request = try @requests.get(key)
+  if now < request.at + terms.grace() { request } else { none }
 }
 
 pub fn State.raise_ceiling(edit self, terms: Terms, month: Month, raise: Raise) {

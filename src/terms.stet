@@ -46,5 +46,5 @@ pub fn Terms.time_until(self, now: Moment, position: Size) -> Duration {
   Duration.from_ms((position * 1000).ceil_div(@link) - @calendar.ms_into_interval(now))
 }
 
-// How long after its time a waiting order is still expected. It's an eighth of the margin.
+// How long after its time a request is still expected. It's an eighth of the margin.
 pub fn Terms.grace(self) -> Duration { Duration.from_seconds(@calendar.seconds) / 80 }
