@@ -670,3 +670,28 @@ test "a site that's slow over one piece isn't overtaken, behind many orders that
     expect send("east 3", "ORDERS").contains("bundle=hats size=72000 sent=0 ")
   })
 }
+
+test "small orders that aren't due for hours don't hold up a download, or raise the bill" {
+  with_server("--interval 60 --free 0", () => {
+    expect order("east", "idle", 1, "09:02") == "OK size=1"
+    expect order("west", "coats", 11_000, "09:02") == "OK size=11000"
+    (coats, _) = tasks.all(
+      () => get("west", "coats", 0, patience: 119s),
+      () => for n in 0..99 {
+        expect order("east", "{n}", 1, "12:00") == "OK size=1"
+        wait(500ms)
+      },
+    )
+    expect reasons("west").is_empty()
+    expect coats == whole(11_000)
+  })
+}
+
+test "a small order isn't refused because another site is catching up" {
+  with_server("--interval 60 --free 1 --max-ceiling 100", () => {
+    expect order("west", "coats", 53_000, "09:01") == "OK size=53000"
+    wait(3s)
+    expect order("east", "hats", 1, "12:00") == "OK size=1"
+    expect get("west", "coats", 0, patience: 56s) == whole(53_000)
+  })
+}
