@@ -7,6 +7,7 @@ import ./state { Raise }
 
 pub const interval_ms = 10_000
 pub const planned_ms = 9_000  // Plans count on nine tenths of an interval.
+pub const margin_ms = interval_ms - planned_ms
 const intervals_in_january = 6
 
 pub fn opening() -> Moment {

@@ -2,7 +2,7 @@
 import random
 import time
 import server/saved_state
-import ./audit { Books, Promise, interval_ms, ms_of, opening, planned_ms }
+import ./audit { Books, Promise, interval_ms, margin_ms, ms_of, opening, planned_ms }
 import ./calendar { Calendar, Month }
 import ./reports
 import ./terms { Rate }
@@ -52,7 +52,12 @@ data Site {
   deadline: Moment,
   held: Size = 0,  // How much of the bundle has reached it.
   is_open: Bool = false,
+  is_connected: Bool = false,  // Whether it has sent a GET since the last restart.
   finished: Moment? = none,
+}
+
+fn Site.is_owed_its_deadline(self) -> Bool {
+  @is_open and @habit.is_punctual() and @finished is none
 }
 
 type Action =
@@ -113,6 +118,7 @@ fn play(
     now = opening() + 2s * second
     game.run_until(now)
     game.state.requests.clear()
+    for edit site in game.sites { site.is_connected = false }
     for edit event in game.events {
       if event.action is :fetch(_) and game.sites[event.site].habit.is_punctual() { event.at = now }
     }
@@ -126,6 +132,7 @@ fn play(
 fn Play.run_until(edit self, end: Moment) {
   while @events.find_min_by(event => event.at) is some(next) and @events[next].at < end {
     event = @events.remove(next)
+    @check_small_order(event.at)
     before = copy @state.orders
     @step(event.site, event.at, event.action)
     for edit other in @events {
@@ -208,16 +215,22 @@ fn Play.most_accepted(self, site: Site, now: Moment) -> Size {
 fn Play.order(edit self, index: Size, now: Moment, deadline: Moment) -> Bool {
   if @sites[index].is_open and @sites[index].deadline == deadline { return true }
   site = Site { ..@sites[index], deadline, is_open: true }
+  owed = site.size - site.held
+  is_link_in_use = @sites.any(other => other.is_connected and other.is_owed_its_deadline())
   before = copy @state
   place(edit @state, @terms, now, site.key, version_of(site.size), deadline) catch reason {
     @state = copy before
     expect reason == :late
-    books = @books(before, now, 0, site, site.size - site.held)
+    books = @books(before, now, if is_link_in_use { margin_ms } else { 0 }, site, owed)
     expect not books.raised_to(10 * (@terms.max_ceiling else 900)).can_keep_promises()
     return false
   }
 
-  books = @books(before, now, 0, site, site.size - site.held)
+  // An order may give up time that went unused, but none that a punctual site was kept waiting for.
+  interval = @terms.calendar.interval_at(now)
+  expect not is_link_in_use or @state.meter(interval) == before.meter(interval)
+
+  books = Books { ..@books(@state, now, margin_ms, site, owed), ceilings: @ceilings(before) }
   @audit(before, books, site)
   expect Books { ..books, ceilings: @ceilings(@state) }.can_keep_promises()
   @sites[index] = site
@@ -226,6 +239,7 @@ fn Play.order(edit self, index: Size, now: Moment, deadline: Moment) -> Bool {
 
 // Asks for a piece, and plans the next request as `delivery.deliver` would.
 fn Play.fetch(edit self, index: Size, now: Moment, offset: Size) {
+  @sites[index].is_connected = true
   match @ask_for_piece(@sites[index], now, offset) {
     :wait(time, ahead) => {
       expect time > 0s
@@ -270,7 +284,7 @@ fn Play.ask_for_piece(edit self, site: Site, now: Moment, offset: Size) -> Relea
 
   // The piece was sent on a reservation if some of that is left, or if there was no need for more.
   reserved = if left > 0 or size == span.size() { left + size } else { min(had, size) }
-  books = @books(before, now, interval_ms - planned_ms, site, reserved)
+  books = @books(before, now, margin_ms, site, reserved)
   @audit(before, books, site)
   Books { ..books, ceilings: @ceilings(@state) }.check_piece(size)
   @sent.get_or_insert(ms_of(now) / interval_ms, 0) += size
@@ -326,10 +340,20 @@ fn Play.audit(self, before: State, books: Books, site: Site) {
 // A punctual site never loses its place in the plan, even where a raise could make up for that.
 fn Play.check_reservations(self) {
   for site in @sites {
-    if site.is_open and site.habit.is_punctual() and site.finished is none {
-      expect @reserved(site) == site.size - site.held
-    }
+    if site.is_owed_its_deadline() { expect @reserved(site) == site.size - site.held }
   }
+}
+
+// A byte that's due long after everything else would be accepted, and would cost nobody anything.
+fn Play.check_small_order(self, now: Moment) {
+  var draft = copy @state
+  place(edit draft, @terms, now, ("another", "byte"), version_of(1), now + 1h) catch _ {
+    panic("there's room for a byte")
+  }
+
+  interval = @terms.calendar.interval_at(now)
+  expect @ceilings(draft) == @ceilings(@state)
+  expect draft.meter(interval) == @state.meter(interval)
 }
 
 fn Play.check_deadlines_and_bills(self) {
