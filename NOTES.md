@@ -26,6 +26,7 @@ SPEC.md is a brief, so these are decisions that the owner may want to change.
 - A month's ceiling, price and number of free intervals are saved with its first order, piece or raise, and new options apply only to later months. The server won't start with a different `--interval` from its records'.
 - A deadline counts only the intervals that end by it, and can't be after the end of next month. One that's in next month raises this month's ceiling, next month's or both to one level, whichever adds least.
 - The earliest deadline is served first, and what it leaves goes to the next. An order whose GET is waiting isn't overtaken by a later one. A site that's still taking a piece when its next is due keeps its turn for an eightieth of an interval, or less if earlier deadlines are being fetched too. Traffic uses the whole ceiling even when no deadline is near.
+- When an order is placed whose deadline depends on the current interval, later deadlines wait up to an eightieth of an interval for its GET. Other orders hold nobody up.
 - A burst is put off until half of the intervals before a deadline would have to be bursts. Once an interval is over the ceiling, every order may use the rest of it.
 - Until it falls behind, an order that nobody fetches counts like any other. So a site with an earlier deadline may spend a free interval to leave room for it.
 - A plan doesn't count on the part of the current interval that has already been paced out at the ceiling, or on any of it once a waiting site has found the ceiling used up.

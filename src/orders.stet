@@ -35,15 +35,24 @@ pub fn place(
   }
 
   if deadline > terms.calendar.horizon_at(now).end { fail Refusal.far }
-  _ = schedule.review(edit state, terms, now)
-
-  interval = terms.calendar.interval_at(now)
-  var meter = state.meter(interval)
-  meter.skip_to_now(terms.progress_at(now))
-  state.record(terms, interval, meter)
-
+  line = schedule.review(edit state, terms, now)
   sent = existing?.sent else 0
   order = Order { version, deadline, sent, reserved: version.size - sent }
+
+  // An urgent order has no time to lose, so the pacer is held for it until its GET can arrive.
+  urgent = schedule.made_urgent(state, terms, now, line, key, order)
+  interval = terms.calendar.interval_at(now)
+  var meter = state.meter(interval)
+  if not urgent.is_empty() {
+    meter.skip_unused(terms.progress_at(now), schedule.lag_of(state, terms, now, line))
+  }
+
+  state.record(terms, interval, meter)
+  for held in urgent {
+    at = max(state.requests.get(held)?.at else now, now)
+    state.requests.put(held, NextRequest { at, is_waiting: true })
+  }
+
   if not schedule.reserve(edit state, terms, now, key, order, :order) { fail Refusal.late }
 }
 
@@ -91,7 +100,7 @@ pub fn release_piece(
   // A burst is only started for a deadline that this piece brings nearer.
   place = line.find_where(other => other.key == key) else line.size
   outlook = schedule.outlook_at(state, terms, now)
-  speed: pace.Speed = match outlook.choose_mode(line[place..].map(other => other.due)) {
+  speed: pace.Speed = match outlook.choose_mode(schedule.dues_of(line[place..])) {
     :ordinary => :under(outlook.this_month.ceiling)
     :burst => :full
   }

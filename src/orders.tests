@@ -491,6 +491,15 @@ test "a site that's a little slow over each piece keeps its turn, however many o
   play(wishes, free, limit.max_ceiling, lag: 2ms * lag).check_deadlines_and_bills()
 }
 
+test "an urgent order takes no time from a site that's waiting behind an idle one" {
+  wishes = [
+    Wish { placed: 0, notice: 15, habit: :never_fetches },
+    Wish { placed: 0, notice: 15, size: (20, 0) },
+    Wish { placed: each(1..10), notice: 15, size: (each(0, 3), 0), delay: 20 },
+  ]
+  play(wishes, free: 1, max_ceiling: none).check_deadlines_and_bills()
+}
+
 test "a site that brings its deadline forward while it waits isn't overtaken" {
   wishes = [
     Wish { placed: 0, notice: 30, size: (4, 0) },

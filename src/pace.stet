@@ -35,8 +35,11 @@ pub fn Meter.reach(self, progress: Progress) -> Size {
   max(progress.peak() - @position(progress), 0)
 }
 
-// Gives up the time that went unused, so that a new plan has the whole margin to catch up in.
-pub fn Meter.skip_to_now(edit self, progress: Progress) { @paced_to = max(@paced_to, progress.now) }
+// Gives up the time that went unused, so that a new plan has the margin to catch up in. The time
+// for which the line's delays hold a site back isn't unused, so `lag` of it is kept.
+pub fn Meter.skip_unused(edit self, progress: Progress, lag: Size) {
+  @paced_to = max(@paced_to, progress.now - lag)
+}
 
 // Gives up the rest of the interval, as the last piece under the ceiling does when it's paced.
 pub fn Meter.skip_to_end(edit self, progress: Progress) {
@@ -61,6 +64,12 @@ fn Progress.delay_for(self, ahead: Ahead) -> Size {
 fn Progress.delay_for_count(self, count: Size) -> Size {
   (@margin() / 2).mul_div(count, count + 1, :floor) else never
 }
+
+// How far behind the present a site can be when it's on time, with those orders ahead of it.
+pub fn Progress.lag_for(self, ahead: Ahead) -> Size { @delay_for(ahead) + @margin() / 8 }
+
+// The same, for any place in the line. It leaves an eighth of the margin for giving way.
+pub fn Progress.longest_lag(self) -> Size { @margin() * 5 / 8 }
 
 // The position from which an order may have the next piece.
 pub fn Meter.next_turn(self, progress: Progress, ahead: Ahead) -> Size {

@@ -107,6 +107,12 @@ pub fn Outlook.meets(self, dues: [Due]) -> Bool {
   dues.all(due => @meets_in(:ordinary, due)) or dues.all(due => @meets_in(:burst, due))
 }
 
+// Whether the deadline could be missed if others took the rest of this interval, in either mode.
+pub fn Outlook.is_urgent(self, due: Due) -> Bool {
+  without_rest = Outlook { ..self, reach: 0 }
+  Mode.all.any(mode => @allows(mode) and not without_rest.meets_in(mode, due))
+}
+
 // Returns the mode that's needed by the latest deadline which only one mode meets.
 //
 // A site that keeps fetching keeps its own deadline and all the later ones within reach of one

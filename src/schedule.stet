@@ -29,16 +29,18 @@ fn budget(state: State, terms: Terms, month: calendar.Month, current: calendar.I
 }
 
 // What's due by each order's deadline, leaving out those that it's too late for.
-fn dues_of(orders: [(OrderKey, Order)], horizon: calendar.Horizon) -> List<Due> {
-  var dues = List<Due>(), ahead = 0
-  for (_, order) in orders {
+fn places_of(orders: [(OrderKey, Order)], horizon: calendar.Horizon) -> List<Place> {
+  var places = List<Place>(), ahead = 0
+  for (key, order) in orders {
     distance = horizon.distance_to(order.deadline) else continue
     ahead += order.reserved
-    dues.push(Due { bytes: ahead, distance })
+    places.push(Place { key, due: Due { bytes: ahead, distance } })
   }
 
-  dues
+  places
 }
+
+pub fn dues_of(line: [Place]) -> List<Due> { line.map(place => place.due) }
 
 // Returns the line, after taking away the reservation of each order that has fallen behind. Such an
 // order reserves again when its site next asks, so one that nobody fetches can't hold up the
@@ -51,7 +53,7 @@ pub fn review(edit state: State, terms: Terms, now: Moment) -> List<Place> {
   outlook = outlook_at(state, terms, now)
   horizon = terms.calendar.horizon_at(now)
   orders = state.reserving_orders()
-  mode = outlook.mode_of_latest(dues_of(orders, horizon))
+  mode = outlook.mode_of_latest(dues_of(places_of(orders, horizon)))
   var fits_ordinary = mode is not some(:burst), fits_burst = mode is not some(:ordinary)
   var line = List<Place>(), ahead = 0
   for (key, order) in orders {
@@ -84,6 +86,43 @@ pub fn ahead_of(state: State, terms: Terms, now: Moment, front: [Place]) -> Ahea
   }
 }
 
+// How far behind the pacer may be with every site in the line on time. A site that's waiting may
+// have been further back when it was told to.
+pub fn lag_of(state: State, terms: Terms, now: Moment, line: [Place]) -> Size {
+  progress = terms.progress_at(now)
+  if ahead_of(state, terms, now, line).is_any_waiting { return progress.longest_lag() }
+  last = line.find_last_where(place => state.next_request(terms, now, place.key) is not none)
+    else return 0
+  progress.lag_for(ahead_of(state, terms, now, line[..last]))
+}
+
+// Returns the orders that would become urgent if this one were placed, which may include itself.
+pub fn made_urgent(
+  state: State,
+  terms: Terms,
+  now: Moment,
+  line: [Place],
+  key: OrderKey,
+  order: Order,
+) -> List<OrderKey> {
+  outlook = outlook_at(state, terms, now)
+  already = Set.of(urgent_in(line, outlook))
+  places = places_of(orders_with(state, key, order), terms.calendar.horizon_at(now))
+  urgent_in(places, outlook).filter(other => other == key or not already.has(other))
+}
+
+fn urgent_in(line: [Place], outlook: Outlook) -> List<OrderKey> {
+  line.filter(place => outlook.is_urgent(place.due)).map(place => place.key)
+}
+
+// The orders that have reservations, with this one in its place among them.
+fn orders_with(state: State, key: OrderKey, order: Order) -> List<(OrderKey, Order)> {
+  var orders = state.reserving_orders().filter(((other, _)) => other != key)
+  orders.push((key, order))
+  orders.sort_by(((_, other)) => other.deadline)
+  orders
+}
+
 // Saves the order, if its reservation can be met along with all the others, and raises the
 // ceilings if that takes it. Review the others first.
 pub fn reserve(
@@ -101,10 +140,8 @@ pub fn reserve(
   horizon = terms.calendar.horizon_at(now)
   if horizon.distance_to(order.deadline) is none { return false }
 
-  var orders = state.reserving_orders().filter(((other, _)) => other != key)
-  orders.push((key, order))
-  orders.sort_by(((_, other)) => other.deadline)
-  dues = dues_of(orders, horizon)
+  orders = orders_with(state, key, order)
+  dues = dues_of(places_of(orders, horizon))
   if dues.size != orders.size { panic("the line has been reviewed") }
 
   outlook = outlook_at(state, terms, now)
