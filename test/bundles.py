@@ -1,6 +1,7 @@
 #!/usr/bin/env python3
 """Checks what the built server makes of links, folders and files that change on a real disk."""
 import os
+import time
 from pathlib import Path
 
 from client import MB, SITES, Refused, Site, start_server
@@ -39,6 +40,12 @@ def overwrite(path):
         file.write(NEW)
 
 
+def write_version(path, contents):
+    time.sleep(0.02)  # The disk's clock ticks every few milliseconds.
+    path.write_bytes(contents)
+    os.utime(path, (0, 0))
+
+
 os.makedirs("bundles/folder")
 Path("secret").write_text("not a bundle")
 Path("bundles/plain").write_text("a bundle")
@@ -69,5 +76,13 @@ try:
     for name, change in [("overwritten", overwrite), ("cut", lambda path: os.truncate(path, MB))]:
         held, last_line = fetch_during(site, name, change)
         assert last_line == "ERR changed" and OLD.startswith(held), name
+
+    # This is what `cp -p` does, from a build that gives all of its files one time.
+    path = Path("bundles/copied-over")
+    write_version(path, b"old")
+    assert site.order(path.name, 3600) == "OK size=3"
+    assert list(site.pieces(path.name, 0, 1)) == [b"o"]
+    write_version(path, b"new")
+    assert site.ask(f"GET {path.name} 1") == "ERR changed"
 finally:
     server.kill()

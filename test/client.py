@@ -54,8 +54,8 @@ class Site:
         deadline = time.strftime("%Y-%m-%dT%H:%M:%SZ", time.gmtime(time.time() + seconds))
         return self.ask(f"ORDER {bundle} {deadline}")
 
-    def pieces(self, bundle, offset):
-        line = self.ask(f"GET {bundle} {offset}")
+    def pieces(self, bundle, offset, end=""):
+        line = self.ask(f"GET {bundle} {offset} {end}")
         while line != "OK":
             if line.startswith("ERR "):
                 raise Refused(line)
