@@ -1,5 +1,6 @@
 #!/usr/bin/env python3
 """Checks what the built server makes of links, folders and files that change on a real disk."""
+import itertools
 import os
 import time
 from pathlib import Path
@@ -46,6 +47,32 @@ def write_version(path, contents):
     os.utime(path, (0, 0))
 
 
+def rename_version(path, contents):
+    write_version(path.with_name(".next"), contents)
+    path.with_name(".next").rename(path)
+
+
+def recreate_version(path, contents):
+    path.unlink()
+    write_version(path, contents)
+
+
+def resume_after(site, run):
+    """Fetches part of a file, publishes new versions in each of those ways, and asks for the rest."""
+    path = Path("bundles/published")
+    write_version(path, b"old")
+    assert site.order(path.name, 3600) == "OK size=3"
+    assert list(site.pieces(path.name, 0, 1)) == [b"o"]
+    for publish in run:
+        publish(path, b"new")
+    try:
+        reply = list(site.pieces(path.name, 1))
+    except Refused as refusal:
+        reply = str(refusal)
+    assert site.ask(f"CLOSE {path.name}") == "OK"
+    return reply
+
+
 os.makedirs("bundles/folder")
 Path("secret").write_text("not a bundle")
 Path("bundles/plain").write_text("a bundle")
@@ -77,12 +104,11 @@ try:
         held, last_line = fetch_during(site, name, change)
         assert last_line == "ERR changed" and OLD.startswith(held), name
 
-    # This is what `cp -p` does, from a build that gives all of its files one time.
-    path = Path("bundles/copied-over")
-    write_version(path, b"old")
-    assert site.order(path.name, 3600) == "OK size=3"
-    assert list(site.pieces(path.name, 0, 1)) == [b"o"]
-    write_version(path, b"new")
-    assert site.ask(f"GET {path.name} 1") == "ERR changed"
+    # However new bytes get under a bundle's name, an order for the old ones gets none of them.
+    # Every version has the same size and time, as it may from `cp -p` or a reproducible build.
+    ways = [write_version, rename_version, recreate_version]
+    runs = [run for count in (1, 2, 3) for run in itertools.product(ways, repeat=count)]
+    mixed = [[way.__name__ for way in run] for run in runs if resume_after(site, run) != "ERR changed"]
+    assert not mixed, f"{len(mixed)} of {len(runs)} runs went unnoticed: {mixed}"
 finally:
     server.kill()
