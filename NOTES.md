@@ -7,7 +7,7 @@ SPEC.md is a brief, so these are decisions that the owner may want to change.
 - **Which bytes count?** The bytes of pieces, in the interval in which they're released. The carrier also counts TCP's headers and retransmissions and the protocol's own lines, which aren't recorded, so choose a ceiling a few percent under the level that you mean to pay for.
 - **Which deadlines are accepted?** Any that the link can meet beside those already accepted, even if that raises the ceiling. The operator can bound that with `--max-ceiling`.
 - **Who pays for a slow site?** The plan assumes that a site can take the link's full speed. One that can't, or that starts late, falls behind, and its deadline then raises the ceiling like any other, up to `--max-ceiling`. WHY names it. The other choice would be to let it miss its deadline.
-- **Is a file's size, time and inode enough to tell its version?** A file that's rewritten in place, with the same size and with its time put back, looks unchanged, so a site could get pieces of both versions. Publish a bundle by renaming a new file over it. The other choice would be to hash each bundle when it's ordered.
+- **Should a change of mode or owner end a bundle's orders?** A version is told by the file's size, inode, time and status time (ctime). So `chmod`, `chown` or a new hard link gives its orders `ERR changed`, though the bytes are the same. Writes through a memory mapping can still go unnoticed, and so can a rewrite within a tick of the disk's clock. The other choice would be to hash each bundle when it's ordered.
 
 ## What must always hold
 1. The billing level that I'm shown is exactly what sorting the month's recorded intervals gives, and every resend is in them.
@@ -33,6 +33,6 @@ SPEC.md is a brief, so these are decisions that the owner may want to change.
 - An order that has fallen behind loses its reservation, and ORDERS shows `reserved=0` once the plan has next been reviewed. Its next GET reserves again if there's still room. If not, it's served after those that have reservations, and starts no burst or raise. To get a new promise, move its deadline.
 - A resend is planned for like a new order. If there's no room for it, the order keeps the reservation that it had, and only that many bytes are sent from its place in the line.
 - A GET can't start past the bytes that the order has been sent.
-- A bundle is a plain file, and not a link, whose name has up to 200 letters, digits, dots, dashes and underscores, and doesn't start with a dot. If its size, time or inode changes, its orders get `ERR changed`, and have to be closed and placed again. A GET that's under way when its file is removed, or replaced by a rename, finishes with the old file.
+- A bundle is a plain file, and not a link, whose name has up to 200 letters, digits, dots, dashes and underscores, and doesn't start with a dot. If its size, inode, time or status time changes, its orders get `ERR changed`, and have to be closed and placed again. A GET that's under way when its file is removed, or replaced by a rename, finishes with the old file, unless that still has another name.
 - An order lasts until it's closed, and a site can have 100. Every site can read BILL, INTERVALS and WHY.
 - The server closes a connection after a line that isn't a command or is over 1,024 bytes, and after a minute's silence between requests. A site that closes its sending side while a GET waits is taken to have left.

@@ -28,7 +28,7 @@ pub fn place(
 
   existing = state.orders.get(key)
   if existing is some(order) {
-    if order.version != version { fail Refusal.changed }
+    if not order.version.is_still(version) { fail Refusal.changed }
     if order.deadline == deadline { return }
   } else if state.orders.count_under(key.0) >= max_orders_per_site {
     fail Refusal.many
@@ -65,7 +65,7 @@ pub fn close(edit state: State, key: OrderKey) {
 // Returns the order, if its site may fetch those bytes of this version of the bundle.
 pub fn to_fetch(state: State, key: OrderKey, version: Version, start: Size, end: Size) -> Order {
   order = state.orders.get(key) else fail Refusal.unordered
-  if order.version != version { fail Refusal.changed }
+  if not order.version.is_still(version) { fail Refusal.changed }
   if start > order.sent or not (start <= end <= version.size) { fail Refusal.range }
   order
 }

@@ -527,3 +527,12 @@ test "the largest terms don't overflow, over the longest horizon" {
   expect release_piece(edit state, terms, now, ("east", "all"), version, span) is :send(_)
   expect reports.bill(state, terms, calendar.month_of(now)).starts_with("OK")
 }
+
+test "an order that was saved without a status time can still be fetched" {
+  var state = State.new()
+  key: OrderKey = ("east", "shoes")
+  state.orders.put(key, Order { version: version_of(9), deadline: opening() })
+  file = Version { ..version_of(9), status_time: (1, 2) }
+  expect to_fetch(state, key, file, 0, 9).version == version_of(9)
+  expect to_fetch(state, key, Version { ..file, inode: 1 }, 0, 9) fails :changed
+}
