@@ -695,3 +695,15 @@ test "a small order isn't refused because another site is catching up" {
     expect get("west", "coats", 0, patience: 56s) == whole(53_000)
   })
 }
+
+test "an order that's repeated after an outage is refused if its deadline can't be met any more" {
+  with_server("--interval 60 --free 0 --max-ceiling 100", () => {
+    expect order("east", "coats", 18_000, "09:03") == "OK size=18000"
+    kill()
+    wait(1m)
+    start([])
+    sign_in("east 2")
+    expect send("east 2", "ORDER coats 2027-03-01T09:03:00Z") == "ERR late"
+    expect send("east 2", "ORDER coats 2027-03-01T09:04:00Z") == "OK size=18000"
+  })
+}
