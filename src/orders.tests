@@ -22,6 +22,7 @@ type Habit =
   | stalls(at: Second, back: Second)
   | closes(at: Second, is_fetching: Bool)
   | moves_deadline(at: Second, notice: Second)
+  | repeats_order(at: Second)  // It never fetches.
   | starts_again(at: Second)
   | connects_again(at: Second)  // A second connection fetches it all, beside the first.
 
@@ -30,7 +31,8 @@ fn Habit.is_punctual(self) -> Bool {
   match self {
     :fetches | :fetches_twice | :moves_deadline(_, _) => true
     :closes(_, is_fetching) => is_fetching
-    :never_fetches | :dawdles(_) | :stalls(_, _) | :starts_again(_) | :connects_again(_) => false
+    :never_fetches | :repeats_order(_) | :dawdles(_) | :stalls(_, _) => false
+    :starts_again(_) | :connects_again(_) => false
   }
 }
 
@@ -186,6 +188,7 @@ fn plans_of(wish: Wish, now: Moment) -> List<(Duration, Action)> {
     :closes(at, true) => [get, (1s * at, :close)]
     :closes(at, false) => [(1s * at, :close)]
     :moves_deadline(at, notice) => [get, (1s * at, :move_deadline(now + 1s * (at + notice)))]
+    :repeats_order(at) => [(1s * at, :move_deadline(now + 2s * wish.notice))]
     :starts_again(at) => [get, (1s * at, :start_again)]
     :connects_again(at) => [get, (1s * at, :fetch(0))]
   }
@@ -213,7 +216,6 @@ fn Play.most_accepted(self, site: Site, now: Moment) -> Size {
 
 // Places the site's order or moves its deadline, and returns whether that was accepted.
 fn Play.order(edit self, index: Size, now: Moment, deadline: Moment) -> Bool {
-  if @sites[index].is_open and @sites[index].deadline == deadline { return true }
   site = Site { ..@sites[index], deadline, is_open: true }
   owed = site.size - site.held
   is_link_in_use = @sites.any(other => other.is_connected and other.is_owed_its_deadline())
@@ -230,6 +232,8 @@ fn Play.order(edit self, index: Size, now: Moment, deadline: Moment) -> Bool {
   interval = @terms.calendar.interval_at(now)
   expect not is_link_in_use or @state.meter(interval) == before.meter(interval)
 
+  // Whatever is accepted has a reservation, and the audit finds that there's room for it.
+  expect @reserved(site) >= owed
   books = Books { ..@books(@state, now, margin_ms, site, owed), ceilings: @ceilings(before) }
   @audit(before, books, site)
   expect Books { ..books, ceilings: @ceilings(@state) }.can_keep_promises()
@@ -449,6 +453,7 @@ fn crowded_wish(edit rng: random.Rng) -> Wish {
     :closes(at, true),
     :closes(at, false),
     :moves_deadline(at, later),
+    :repeats_order(later),
     :starts_again(at),
     :connects_again(at),
   ]
