@@ -29,7 +29,6 @@ pub fn place(
   existing = state.orders.get(key)
   if existing is some(order) {
     if not order.version.is_still(version) { fail Refusal.changed }
-    if order.deadline == deadline { return }
   } else if state.orders.count_under(key.0) >= max_orders_per_site {
     fail Refusal.many
   }
@@ -38,6 +37,10 @@ pub fn place(
   line = schedule.review(edit state, terms, now)
   sent = existing?.sent else 0
   order = Order { version, deadline, sent, reserved: version.size - sent }
+
+  // A repeat changes nothing, unless the order has fallen behind and needs a new promise.
+  is_repeat = existing?.deadline == deadline
+  if is_repeat and (state.orders.get(key)?.reserved else 0) >= order.reserved { return }
 
   // An urgent order has no time to lose, so the pacer is held for it until its GET can arrive.
   urgent = schedule.made_urgent(state, terms, now, line, key, order)
@@ -53,7 +56,8 @@ pub fn place(
     state.requests.put(held, NextRequest { at, is_waiting: true })
   }
 
-  if not schedule.reserve(edit state, terms, now, key, order, :order) { fail Refusal.late }
+  cause: Cause = if is_repeat { :behind } else { :order }
+  if not schedule.reserve(edit state, terms, now, key, order, cause) { fail Refusal.late }
 }
 
 pub fn close(edit state: State, key: OrderKey) {
