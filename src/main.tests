@@ -707,3 +707,26 @@ test "an order that's repeated after an outage is refused if its deadline can't 
     expect send("east 2", "ORDER coats 2027-03-01T09:04:00Z") == "OK size=18000"
   })
 }
+
+// Restarts the server with another link speed during a download that needs the whole ceiling.
+fn check_change_of_link(from: Int, to: Int, after: Duration) {
+  with_server("--interval 60 --free 0 --link {from}", () => {
+    expect order("east", "coats", 12_000, "09:02") == "OK size=12000"
+    _ = tasks.all(
+      () => {
+        expect fetch_through_restarts("east 2", "coats") == pictures(12_000)
+      },
+      () => {
+        wait(after)
+        start("{flags} --interval 60 --free 0 --link {to}".words().map(word => copy word))
+      },
+    )
+    sign_in("east 3")
+    expect reasons("east 3").is_empty()
+    expect recorded("east 3") == [6_000, 6_000]
+  })
+}
+
+test "a restart with a slower link doesn't lose the rest of the interval" {
+  check_change_of_link(from: 10_000, to: 1_000, after: 10s)
+}
