@@ -730,3 +730,14 @@ fn check_change_of_link(from: Int, to: Int, after: Duration) {
 test "a restart with a slower link doesn't lose the rest of the interval" {
   check_change_of_link(from: 10_000, to: 1_000, after: 10s)
 }
+
+type Thousands = Int where 1 <= it <= 100
+type Wait = Int where 1 <= it <= 100
+
+test "a change of link costs nothing, if the new one is fast enough" (
+  from: Thousands,
+  to: Thousands,
+  after: Wait,
+) {
+  check_change_of_link(1_000 * from, 1_000 * to, 1s * after)
+}
