@@ -45,7 +45,7 @@ pub fn place(
   // An urgent order has no time to lose, so the pacer is held for it until its GET can arrive.
   urgent = schedule.made_urgent(state, terms, now, line, key, order)
   interval = terms.calendar.interval_at(now)
-  var meter = state.meter(interval)
+  var meter = state.meter(terms, interval)
   if not urgent.is_empty() {
     meter.skip_unused(terms.progress_at(now), schedule.lag_of(state, terms, now, line))
   }
@@ -115,7 +115,7 @@ pub fn release_piece(
   wanted = if reserved > 0 { min(span.size(), reserved) } else { span.size() }
 
   interval = terms.calendar.interval_at(now)
-  var meter = state.meter(interval)
+  var meter = state.meter(terms, interval)
   progress = terms.progress_at(now)
   ahead = schedule.ahead_of(state, terms, now, line[..place])
   size = match meter.take_turn(progress, speed, ahead, wanted) {

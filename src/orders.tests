@@ -230,7 +230,7 @@ fn Play.order(edit self, index: Size, now: Moment, deadline: Moment) -> Bool {
 
   // An order may give up time that went unused, but none that a punctual site was kept waiting for.
   interval = @terms.calendar.interval_at(now)
-  expect not is_link_in_use or @state.meter(interval) == before.meter(interval)
+  expect not is_link_in_use or @state.meter(@terms, interval) == before.meter(@terms, interval)
 
   // Whatever is accepted has a reservation, and the audit finds that there's room for it.
   expect @reserved(site) >= owed
@@ -310,7 +310,7 @@ fn Play.books(self, before: State, now: Moment, grace: Int, site: Site, bytes: I
       .map(other => Promise { bytes: @reserved(other), deadline: ms_of(other.deadline) })
   promises.retain(promise => promise.bytes > 0)
 
-  paced_to = before.meter(@terms.calendar.interval_at(now)).paced_to
+  paced_to = before.meter(@terms, @terms.calendar.interval_at(now)).paced_to
   Books {
     now: ms_of(now),
     room: max(planned_ms - max(paced_to, ms_of(now) % interval_ms - grace), 0),
@@ -357,7 +357,7 @@ fn Play.check_small_order(self, now: Moment) {
 
   interval = @terms.calendar.interval_at(now)
   expect @ceilings(draft) == @ceilings(@state)
-  expect draft.meter(interval) == @state.meter(interval)
+  expect draft.meter(@terms, interval) == @state.meter(@terms, interval)
 }
 
 fn Play.check_deadlines_and_bills(self) {

@@ -23,6 +23,17 @@ pub data Meter {
   bytes: Size = 0,
   resent: Size = 0,    // How many of those bytes had been released before.
   paced_to: Size = 0,  // The position at which the next piece is due.
+  end: Size? = none,   // The position of the interval's end, on the link that it was paced for.
+}
+
+// Returns the meter for a link on which the interval ends at that position. A restart may have
+// changed the link's speed, which changes what a position means.
+pub fn Meter.for_link(self, end: Size) -> Meter {
+  claim result.bytes == @bytes
+
+  paced_to =
+    @paced_to.mul_div(end, @end else end, :floor) else panic("a position is in its interval")
+  Meter { ..self, paced_to, end }
 }
 
 // Where sending has got to. Time that went unused can be made up, but only as much as the margin.

@@ -12,7 +12,7 @@ pub data Place { key: OrderKey, due: Due }
 
 pub fn outlook_at(state: State, terms: Terms, now: Moment) -> Outlook {
   interval = terms.calendar.interval_at(now)
-  meter = state.meter(interval)
+  meter = state.meter(terms, interval)
   Outlook {
     peak: terms.peak(),
     used: meter.bytes,

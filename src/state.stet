@@ -268,7 +268,9 @@ pub fn State.reserving_orders(self) -> List<(OrderKey, Order)> {
   @orders.all_by(it => it.line).to_list()
 }
 
-pub fn State.meter(self, interval: Interval) -> Meter { @intervals.get(interval) else Meter {} }
+pub fn State.meter(self, terms: Terms, interval: Interval) -> Meter {
+  (@intervals.get(interval) else Meter {}).for_link(terms.end())
+}
 
 pub fn State.tariff(self, terms: Terms, month: Month) -> Tariff {
   @tariffs.get(month) else terms.new_tariff(month)

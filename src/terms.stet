@@ -31,14 +31,17 @@ pub fn Terms.new_tariff(self, month: Month) -> Tariff {
 
 fn Terms.per_interval(self, rate: Rate) -> Size { rate * @calendar.seconds }
 
+// The position of an interval's end.
+pub fn Terms.end(self) -> Size { @per_interval(@link) }
+
 // The most that a plan expects of one interval.
-pub fn Terms.peak(self) -> Size { pace.peak_of(@per_interval(@link)) }
+pub fn Terms.peak(self) -> Size { pace.peak_of(@end()) }
 
 // The most that a month's ceiling can be raised to.
 pub fn Terms.ceiling_limit(self) -> Size { min(@per_interval(@max_ceiling else @link), @peak()) }
 
 pub fn Terms.progress_at(self, now: Moment) -> Progress {
-  Progress { now: @link * @calendar.ms_into_interval(now) / 1000, end: @per_interval(@link) }
+  Progress { now: @link * @calendar.ms_into_interval(now) / 1000, end: @end() }
 }
 
 // How long it is from `now` until a position in the same interval.
