@@ -104,9 +104,13 @@ pub spec fn State.is_within_free(self) -> Bool {
   every month: Month { month_is_within_free(@intervals, @tariffs, month) }
 }
 
-// Whether each month's tariff is as it was, or has one new raise that explains the difference.
+// Whether each month's tariff is as it was, or has one new raise that explains the difference,
+// and the earlier raises are all as they were.
 pub spec fn State.is_explained_since(self, before: State, terms: Terms) -> Bool {
   every month: Month { @month_is_explained_since(before, terms, month) }
+    and every key: (Month, Int) {
+      before.raises.row(key) is none or @raises.row(key) == before.raises.row(key)
+    }
 }
 
 pub spec fn State.month_is_explained_since(
