@@ -4,9 +4,14 @@
 SPEC.md is a brief, so these are decisions that the owner may want to change.
 
 - **What is the projected bill?** It's taken to be the price of the month's ceiling, which is the most that the month can cost as things stand. So it rises exactly when the ceiling does. A quiet month ends up cheaper.
-- **Which bytes count?** The bytes of pieces, in the interval in which they're released. The carrier also counts TCP's headers and retransmissions and the protocol's own lines, which aren't recorded, so choose a ceiling a few percent under the level that you mean to pay for.
-- **Which deadlines are accepted?** Any that the link can meet beside those already accepted, even if that raises the ceiling. The operator can bound that with `--max-ceiling`.
-- **Who pays for a slow site?** The plan assumes that a site can take the link's full speed. One that can't, or that starts late, falls behind, and its deadline then raises the ceiling like any other, up to `--max-ceiling`. WHY names it. The other choice would be to let it miss its deadline.
+- **Which bytes count?** The bytes of pieces, in the interval in which they're released. The carrier also counts TCP's headers and retransmissions and the protocol's own lines, which aren't recorded, so choose a ceiling a few percent under the level that you mean to pay for. A site that stops reading can also carry a few megabytes into a later interval, where the carrier counts them.
+- **Which deadlines are accepted?** Any that the link can meet beside those already accepted, even if that raises the ceiling. Any one site can do that, and the raise stays if it then closes its order without fetching a byte. So set `--max-ceiling`.
+- **Who pays for a slow site?** The plan assumes that a site can take the link's full speed. One that can't, or that starts late, falls behind, and its deadline then raises the ceiling like any other, up to `--max-ceiling`. WHY names it. It may still miss its deadline, with the projected bill raised for nothing. The other choice would be to raise nothing for it.
+- **Should an order that falls behind keep part of its reservation?** If there's no room to make up all that it lost, it loses its place and its bursts, so a short outage can make it very late. The other choice would be to let it keep what still fits.
+- **How many unfetched orders may hold up the line?** Each urgent order holds later deadlines for its GET. A site that keeps placing or moving such orders and fetches none can stall them, and raise the ceiling up to `--max-ceiling`. The other choice would be to limit how often a site may order.
+- **Should the margin cover the planner's own promises?** A raise leaves no slack. So behind dozens of slow sites, or if the server stalls for over an eightieth of an interval, a punctual site can lose a few pieces to a later deadline, which costs a small raise or, at `--max-ceiling`, its reservation. The other choice would be to raise a little further than is needed.
+- **Does a deadline in next month fix that month's terms?** It doesn't, unless it raises that month's ceiling. So a restart with a lower `--ceiling` or `--free` can cost it a raise or its reservation, as a lower `--link` can for any order.
+- **Should the current interval count toward a deadline that falls within it?** Only whole intervals do, so even a byte that's due before this one ends gets `ERR late`.
 - **Should a change of mode or owner end a bundle's orders?** A version is told by the file's size, inode, time and status time (ctime). So `chmod`, `chown` or a new hard link gives its orders `ERR changed`, though the bytes are the same. Writes through a memory mapping can still go unnoticed, and so can a rewrite within a tick of the disk's clock. The other choice would be to hash each bundle when it's ordered.
 
 ## What must always hold
@@ -34,5 +39,6 @@ SPEC.md is a brief, so these are decisions that the owner may want to change.
 - A resend is planned for like a new order. If there's no room for it, the order keeps the reservation that it had, and only that many bytes are sent from its place in the line.
 - A GET can't start past the bytes that the order has been sent.
 - A bundle is a plain file, and not a link, whose name has up to 200 letters, digits, dots, dashes and underscores, and doesn't start with a dot. If its size, inode, time or status time changes, its orders get `ERR changed`, and have to be closed and placed again. A GET that's under way when its file is removed, or replaced by a rename, finishes with the old file, unless that still has another name.
+- The `--bundles` folder is opened once, so a new folder that's put in its place isn't seen until a restart.
 - An order lasts until it's closed, and a site can have 100. Every site can read BILL, INTERVALS and WHY.
 - The server closes a connection after a line that isn't a command or is over 1,024 bytes, and after a minute's silence between requests. A site that closes its sending side while a GET waits is taken to have left.

@@ -33,7 +33,7 @@ A request is a line of words. The reply is `OK` with some `name=value` fields, o
 | Request | Reply |
 |-|-|
 | `HELLO token` | `site`. It has to come first, or the reply is `ERR denied` |
-| `ORDER bundle deadline` | `size`, or `ERR late` if the deadline can't be met. Repeat it safely, or with another time to move the deadline |
+| `ORDER bundle deadline` | `size`, or `ERR late` if the deadline can't be met. Repeat it safely, which renews the promise if the order has fallen behind. Another time moves the deadline |
 | `GET bundle offset [end]` | Pieces, as the pace allows, and then `OK` or `ERR word` |
 | `CLOSE bundle` | Ends the order, whether or not it was all sent |
 | `ORDERS` | Lists the site's orders: `bundle size sent reserved deadline` |
@@ -60,11 +60,11 @@ The proofs take the store's word for what its tables hold and for what it has co
 - **Pieces (7).** A GET's pieces are the bytes that were read at their offsets, in order and with no gap or overlap, and one that succeeds has sent all that was asked for. Noticing that a file has changed, and the pieces' headers and hashes, are only tested.
 
 ## What's only tested
-- **That accepted deadlines are met (5).** Generated runs mix punctual sites with ones that are slow, stall, never fetch, close an order, move a deadline, start again or connect twice, and some order all that would fit. No punctual site may miss its deadline or lose its reservation. Those runs call the rules directly, with ten-second intervals. Smaller ones run the whole server through a kill, a power cut or a deploy.
-- **That each raise, refusal and spent interval was needed (3 and 6).** src/audit.tests judges those runs without the planner's code, and checks that a byte less of a raise wouldn't do and that the explanation's numbers are true. It takes the server's word for how far the pacer has got in the current interval, and for what the other orders have reserved. The planner's test is also compared with a search of every schedule.
+- **That accepted deadlines are met (5).** Generated runs mix punctual sites with ones that are slow, stall, never fetch, close or repeat an order, move a deadline, start again or connect twice, and some order all that would fit. No punctual site may miss its deadline or lose its reservation. Those runs call the rules directly, with ten-second intervals, and a punctual site takes its pieces in no time. Others have one that's a little slow, behind many idle orders. Smaller ones run the whole server through a kill, a power cut, a deploy or a change of link.
+- **That each raise, refusal and spent interval was needed (3 and 6).** src/audit.tests judges those runs without the planner's code, and checks that a byte less of a raise wouldn't do and that the explanation's numbers are true. It takes the server's word for how far the pacer has got in the current interval, and for what the other orders have reserved. But no order may move the pacer while a punctual site is fetching, and a small one that's due much later may never move it or raise a ceiling. The planner's test is also compared with a search of every schedule.
 - Files that are rewritten, cut, replaced or removed during a GET, links and folders, resuming, pacing, prices and sign-in.
 
-On a four-core machine, one download ran at about 450 MB/s, and 1,000 at once kept to their deadline in 70 MB of memory.
+On a four-core machine, one download ran at about 450 MB/s, and 1,000 at once kept to their deadline in 50 to 110 MB of memory. Each piece takes longer as the line grows, so beside 10,000 open orders a download ran at 90 to 160 MB/s.
 
 ## The code
 In src/, billing, plan, ceilings and pace are the arithmetic, on plain values. schedule and orders apply it to the tables in state. talk, protocol, delivery and reports speak the protocol. src/proofs has the lemmas, and proofs/found has the proofs that took a long search.
