@@ -299,7 +299,6 @@ pub fn State.record(edit self, terms: Terms, interval: Interval, meter: Meter) {
   } by {
     prove every other: Month { month_is_within_free(@intervals, @tariffs, other) } by {
       ceiling = @tariffs.row(other)?.ceiling else 0
-      prove month_is_within_free(was, old @tariffs, other)
       count_after_put(was, @intervals, interval, other, ceiling)
       count_falls_as_ceiling_rises(was, other, 0, ceiling)
     }
