@@ -3,16 +3,10 @@
 ## Open questions
 SPEC.md is a brief, so these are decisions that the owner may want to change.
 
-- **What is the projected bill?** It's taken to be the price of the month's ceiling, which is the most that the month can cost as things stand. So it rises exactly when the ceiling does. A quiet month ends up cheaper.
-- **Which bytes count?** The bytes of pieces, in the interval in which they're released. The carrier also counts TCP's headers and retransmissions and the protocol's own lines, which aren't recorded, so choose a ceiling a few percent under the level that you mean to pay for. A site that stops reading can also carry a few megabytes into a later interval, where the carrier counts them.
-- **Which deadlines are accepted?** Any that the link can meet beside those already accepted, even if that raises the ceiling. Any one site can do that, and the raise stays if it then closes its order without fetching a byte. So set `--max-ceiling`.
+- **Should a raise stay once its order is closed?** It does. Any one site can raise the ceiling with an order, and then close it without fetching a byte. So set `--max-ceiling`.
 - **Who pays for a slow site?** The plan assumes that a site can take the link's full speed. One that can't, or that starts late, falls behind, and its deadline then raises the ceiling like any other, up to `--max-ceiling`. WHY names it. It may still miss its deadline, with the projected bill raised for nothing. The other choice would be to raise nothing for it.
 - **Should an order that falls behind keep part of its reservation?** If there's no room to make up all that it lost, it loses its place and its bursts, so a short outage can make it very late. The other choice would be to let it keep what still fits.
 - **How many unfetched orders may hold up the line?** Each urgent order holds later deadlines for its GET. A site that keeps placing or moving such orders and fetches none can stall them, and raise the ceiling up to `--max-ceiling`. The other choice would be to limit how often a site may order.
-- **Should the margin cover the planner's own promises?** A raise leaves no slack. So behind dozens of slow sites, or if the server stalls for over an eightieth of an interval, a punctual site can lose a few pieces to a later deadline, which costs a small raise or, at `--max-ceiling`, its reservation. The other choice would be to raise a little further than is needed.
-- **Does a deadline in next month fix that month's terms?** It doesn't, unless it raises that month's ceiling. So a restart with a lower `--ceiling` or `--free` can cost it a raise or its reservation, as a lower `--link` can for any order.
-- **Should the current interval count toward a deadline that falls within it?** Only whole intervals do, so even a byte that's due before this one ends gets `ERR late`.
-- **Should a change of mode or owner end a bundle's orders?** A version is told by the file's size, inode, time and status time (ctime). So `chmod`, `chown` or a new hard link gives its orders `ERR changed`, though the bytes are the same. Writes through a memory mapping can still go unnoticed, and so can a rewrite within a tick of the disk's clock. The other choice would be to hash each bundle when it's ordered.
 
 ## What must always hold
 1. The billing level that I'm shown is exactly what sorting the month's recorded intervals gives, and every resend is in them.
@@ -25,11 +19,17 @@ SPEC.md is a brief, so these are decisions that the owner may want to change.
 
 ## Other rules
 - Months and intervals are in UTC, by the machine's clock.
+- The projected bill is the price of the month's ceiling, which is the most that the month can cost as things stand. So it rises exactly when the ceiling does, and a quiet month ends up cheaper.
+- Only the bytes of pieces are counted, in the interval in which they're released. The carrier also counts TCP's headers and retransmissions and the protocol's own lines, so choose a ceiling a few percent under the level that you mean to pay for. A site that stops reading can also carry a few megabytes into a later interval, where the carrier counts them.
 - A piece that's recorded and then lost, as in a crash or a dropped connection, stays recorded.
 - An interval is spent if it's over the month's ceiling. So a raise gives back any that it now covers.
+- A raise leaves no slack. So behind dozens of slow sites, or if the server stalls for over an eightieth of an interval, a punctual site can lose a few pieces to a later deadline, which costs a small raise or, at `--max-ceiling`, its reservation.
 - A ceiling never comes down within its month, even if the order that raised it is closed.
 - A month's ceiling, price and number of free intervals are saved with its first order, piece or raise, and new options apply only to later months. The server won't start with a different `--interval` from its records'.
-- A deadline counts only the intervals that end by it, and can't be after the end of next month. One that's in next month raises this month's ceiling, next month's or both to one level, whichever adds least.
+- Any deadline that the link can meet beside those already accepted is accepted, even if that raises the ceiling.
+- A deadline counts only the whole intervals that end by it, so even a byte that's due before this one ends gets `ERR late`.
+- A deadline can't be after the end of next month. One that's in next month raises this month's ceiling, next month's or both to one level, whichever adds least.
+- A deadline in next month doesn't fix that month's terms, unless it raises that month's ceiling. So a restart with a lower `--ceiling` or `--free` can cost it a raise or its reservation, as a lower `--link` can for any order.
 - The earliest deadline is served first, and what it leaves goes to the next. An order whose GET is waiting isn't overtaken by a later one. A site that's still taking a piece when its next is due keeps its turn for an eightieth of an interval, or less if earlier deadlines are being fetched too. Traffic uses the whole ceiling even when no deadline is near.
 - When an order is placed whose deadline depends on the current interval, later deadlines wait up to an eightieth of an interval for its GET. Other orders hold nobody up.
 - A burst is put off until half of the intervals before a deadline would have to be bursts. Once an interval is over the ceiling, every order may use the rest of it.
@@ -39,6 +39,7 @@ SPEC.md is a brief, so these are decisions that the owner may want to change.
 - A resend is planned for like a new order. If there's no room for it, the order keeps the reservation that it had, and only that many bytes are sent from its place in the line.
 - A GET can't start past the bytes that the order has been sent.
 - A bundle is a plain file, and not a link, whose name has up to 200 letters, digits, dots, dashes and underscores, and doesn't start with a dot. If its size, inode, time or status time changes, its orders get `ERR changed`, and have to be closed and placed again. A GET that's under way when its file is removed, or replaced by a rename, finishes with the old file, unless that still has another name.
+- A change of mode or owner, or a new hard link, moves a file's status time (ctime), so it ends the bundle's orders too. Writes through a memory mapping can go unnoticed, and so can a rewrite within a tick of the disk's clock.
 - The `--bundles` folder is opened once, so a new folder that's put in its place isn't seen until a restart.
 - An order lasts until it's closed, and a site can have 100. Every site can read BILL, INTERVALS and WHY.
 - The server closes a connection after a line that isn't a command or is over 1,024 bytes, and after a minute's silence between requests. A site that closes its sending side while a GET waits is taken to have left.

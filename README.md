@@ -25,6 +25,8 @@ Then, in another bash:
 | `--interval` | The seconds in an interval, 300 by default. Use a few only for trials, since each one with traffic is kept |
 | `--free` | How many intervals the carrier ignores each month, 5% by default |
 
+**If you publish bundles, set a file's mode and owner before it gets its name.** A later `chmod`, `chown` or hard link ends the bundle's open orders with `ERR changed`, just as new contents do. Prepare the file under a name that starts with a dot, and then rename it.
+
 There's no TLS, so run it on a private network or in a tunnel.
 
 ## The protocol
