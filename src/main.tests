@@ -741,3 +741,58 @@ test "a change of link costs nothing, if the new one is fast enough" (
 ) {
   check_change_of_link(1_000 * from, 1_000 * to, 1s * after)
 }
+
+// These are the owner's cases of small delays and unfetched orders. Here an interval is
+// a minute, and this many bytes stand for a megabyte.
+const mb = 3_000
+
+// How long it is until a time such as "09:05:30" on the first day.
+fn until(clock: Str) -> Duration {
+  (time.parse("2027-03-01T{clock}Z") else panic("that's a time")) - Moment.from_ms(checkpoint().at)
+}
+
+fn check_nothing_was_raised(spent: Int) {
+  sign_in("east 9")
+  bill = send("east 9", "BILL")
+  expect (number(bill, "ceiling"), number(bill, "spent")) == (2 * mb, spent)
+  expect reasons("east 9").is_empty()
+}
+
+test "a GET that starts a little late still gets the free intervals" {
+  with_server("--interval 60 --free 3", () => {
+    expect order("east", "coats", 53 * mb, "09:03") == "OK size={53 * mb}"
+    wait(until("09:00:18"))
+    expect get("east", "coats", 0, patience: until("09:05:00")) == whole(53 * mb)
+    check_nothing_was_raised(spent: 3)
+  })
+}
+
+test "a GET that starts a little late still goes ahead of one that's due much later" {
+  with_server("--interval 60 --free 3", () => {
+    expect order("east", "coats", 53 * mb, "09:03") == "OK size={53 * mb}"
+    expect order("west", "hats", 60 * mb, "23:00") == "OK size={60 * mb}"
+    downloads = tasks.all(
+      () => get("west", "hats", 0),
+      () => {
+        wait(until("09:00:18"))
+        get("east", "coats", 0, patience: until("09:07:00"))
+      },
+    )
+    expect downloads == (whole(60 * mb), whole(53 * mb))
+    check_nothing_was_raised(spent: 3)
+  })
+}
+
+test "after an outage, a download that can't be on time still gets the free intervals" {
+  with_server("--interval 60 --free 3 --max-ceiling 100", () => {
+    expect order("east", "coats", 60 * mb, "09:07") == "OK size={60 * mb}"
+    first = get("east", "coats", 0, patience: until("09:00:30")).bytes
+    kill()
+    wait(until("09:03:30"))
+    start([])
+    sign_in("east 2")
+    rest = get("east 2", "coats", first.size, patience: until("09:09:00")).bytes
+    expect first + rest == pictures(60 * mb)
+    check_nothing_was_raised(spent: 3)
+  })
+}
