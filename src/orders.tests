@@ -286,13 +286,28 @@ fn Play.ask_for_piece(edit self, site: Site, now: Moment, offset: Size) -> Relea
   left = @reserved(site)
   expect left <= max(span.size(), had) - size or left == 0
 
-  // The piece was sent on a reservation if some of that is left, or if there was no need for more.
-  reserved = if left > 0 or size == span.size() { left + size } else { min(had, size) }
+  // The piece was sent on a reservation if some of that is left, or if there was room for one.
+  reserved = if left > 0 or @fits(before, now, site, size) { left + size } else { 0 }
   books = @books(before, now, margin_ms, site, reserved)
   @audit(before, books, site)
+
+  // A GET has all that it wants reserved. If no raise would do that, it has all that still fits.
+  if reserved < span.size() {
+    in_full = @books(before, now, margin_ms, site, span.size())
+    expect not in_full.raised_to(10 * (@terms.max_ceiling else 900)).can_keep_promises()
+    expect not @fits(before, now, site, reserved + 1)
+    expect @ceilings(@state) == @ceilings(before)
+  }
+
   Books { ..books, ceilings: @ceilings(@state) }.check_piece(size)
   @sent.get_or_insert(ms_of(now) / interval_ms, 0) += size
   release
+}
+
+// Whether the ceilings now have room for that many of the site's bytes, beside the others'.
+fn Play.fits(self, before: State, now: Moment, site: Site, bytes: Int) -> Bool {
+  books = @books(before, now, margin_ms, site, bytes)
+  Books { ..books, ceilings: @ceilings(@state) }.can_keep_promises()
 }
 
 fn Play.reserved(self, site: Site) -> Int { @state.orders.get(site.key)?.reserved else 0 }
@@ -472,6 +487,35 @@ test "punctual sites meet their deadlines in a crowd" (seed: u32, free: Few, lim
   wishes = List.filled_by(8, _ => crowded_wish(edit rng))
   restarts = List.filled_by(rng.below(4), _ => Second(rng.below(60)))
   play(wishes, free, limit.max_ceiling, restarts).check_deadlines_and_bills()
+}
+
+test "a site that starts late and then keeps fetching is sent all that fits by its deadline" (
+  back: Second,
+  notice: Thousands,
+  free: Few,
+  limit: Limit,
+) {
+  late = Wish { placed: 0, notice: 5 + notice, delay: 1, habit: :stalls(0, back), is_greedy: true }
+  game = play([late], free, limit.max_ceiling)
+  game.check_deadlines_and_bills()
+
+  site = game.sites[0]
+  deadline = ms_of(site.deadline)
+  var in_time = 0
+  for interval, bytes in game.sent {
+    if interval < deadline / interval_ms { in_time += bytes }
+  }
+
+  on_return = Books {
+    now: 1000 * back,
+    room: max(planned_ms - 1000 * back % interval_ms, 0),
+    volumes: Map(),
+    ceilings: game.ceilings(game.state),
+    free,
+    promises: [Promise { bytes: in_time + 1, deadline }],
+  }
+
+  expect in_time == site.size or not on_return.can_keep_promises()
 }
 
 // This far back in the line, two places have the same delay to the millisecond.
