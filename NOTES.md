@@ -5,7 +5,6 @@ SPEC.md is a brief, so these are decisions that the owner may want to change.
 
 - **Should a raise stay once its order is closed?** It does. Any one site can raise the ceiling with an order, and then close it without fetching a byte. So set `--max-ceiling`.
 - **Who pays for a slow site?** The plan assumes that a site can take the link's full speed. One that can't, or that starts late, falls behind, and its deadline then raises the ceiling like any other, up to `--max-ceiling`. WHY names it. It may still miss its deadline, with the projected bill raised for nothing. The other choice would be to raise nothing for it.
-- **Should an order that falls behind keep part of its reservation?** If there's no room to make up all that it lost, it loses its place and its bursts, so a short outage can make it very late. The other choice would be to let it keep what still fits.
 - **How many unfetched orders may hold up the line?** Each urgent order holds later deadlines for its GET. A site that keeps placing or moving such orders and fetches none can stall them, and raise the ceiling up to `--max-ceiling`. The other choice would be to limit how often a site may order.
 
 ## What must always hold
@@ -16,6 +15,8 @@ SPEC.md is a brief, so these are decisions that the owner may want to change.
 5. If my deadline was accepted and I keep fetching at the pace that I'm offered, my bundle arrives in time, whatever other sites order.
 6. No free interval is spent while the ceiling alone would meet the deadlines.
 7. The pieces that I get, across any number of resumes, make up the bundle that I ordered.
+8. If I fall behind and then keep fetching, I'm sent all that still fits before my deadline.
+9. Helping a late order never costs a punctual site its deadline.
 
 ## Other rules
 - Months and intervals are in UTC, by the machine's clock.
@@ -35,8 +36,9 @@ SPEC.md is a brief, so these are decisions that the owner may want to change.
 - A burst is put off until half of the intervals before a deadline would have to be bursts. Once an interval is over the ceiling, every order may use the rest of it.
 - Until it falls behind, an order that nobody fetches counts like any other. So a site with an earlier deadline may spend a free interval to leave room for it.
 - A plan doesn't count on the part of the current interval that has already been paced out at the ceiling, or on any of it once a waiting site has found the ceiling used up.
-- An order that has fallen behind loses its reservation, and ORDERS shows `reserved=0` once the plan has next been reviewed. Its next GET reserves again if there's still room. If not, it's served after those that have reservations, and starts no burst or raise. To get a new promise, send its ORDER again, with the same deadline or another. That may raise the ceiling, and after `ERR late` the order stays open as it was.
-- A resend is planned for like a new order. If there's no room for it, the order keeps the reservation that it had, and only that many bytes are sent from its place in the line.
+- An order that has fallen behind loses its reservation, and ORDERS shows `reserved=0` once the plan has next been reviewed. To get a new promise, send its ORDER again, with the same deadline or another. An ORDER is promised in full, which may raise the ceiling, or refused, and after `ERR late` the order stays open as it was.
+- A GET reserves all that its order has yet to be sent, and any resend, as a new order would. If even a raise can't make room, it reserves as much as fits before its deadline, under the ceiling as it stands and the free intervals that are left, beside every other reservation. That *partial* reservation has its place in the line, may start bursts and shows in ORDERS.
+- Bytes that have no reservation are served after those that do, and start no burst or raise.
 - A GET can't start past the bytes that the order has been sent.
 - A bundle is a plain file, and not a link, whose name has up to 200 letters, digits, dots, dashes and underscores, and doesn't start with a dot. If its size, inode, time or status time changes, its orders get `ERR changed`, and have to be closed and placed again. A GET that's under way when its file is removed, or replaced by a rename, finishes with the old file, unless that still has another name.
 - A change of mode or owner, or a new hard link, moves a file's status time (ctime), so it ends the bundle's orders too. Writes through a memory mapping can go unnoticed, and so can a rewrite within a tick of the disk's clock.

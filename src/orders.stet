@@ -150,7 +150,7 @@ pub fn release_piece(
 }
 
 // Has the order reserve what it has yet to be sent, and `resend` bytes more, and returns the line.
-// If there's no room for that, it keeps what it had, and the rest is sent as room turns up.
+// If there's no room for that even with a raise, it reserves what fits without one.
 fn plan_for(
   edit state: State,
   terms: Terms,
@@ -173,6 +173,11 @@ fn plan_for(
     :behind
   }
 
-  if not schedule.reserve(edit state, terms, now, key, wanted, cause) { return line }
+  if not schedule.reserve(edit state, terms, now, key, wanted, cause) {
+    part = Order { ..order, reserved: schedule.room_for(state, terms, now, key, wanted) }
+    if part == order { return line }
+    state.orders.put(key, part)
+  }
+
   schedule.review(edit state, terms, now)
 }

@@ -107,6 +107,33 @@ pub fn Outlook.meets(self, dues: [Due]) -> Bool {
   dues.all(due => @meets_in(:ordinary, due)) or dues.all(due => @meets_in(:burst, due))
 }
 
+// An order would like `more` bytes by its deadline, beside those that are `due` by then.
+pub data Want { due: Due, more: Size }
+
+// Shares out what the deadlines leave, earliest first, in whichever mode leaves most.
+pub fn Outlook.share_out(self, wants: [Want]) -> List<Size> {
+  require @meets(wants.map(want => want.due))
+
+  modes = Mode.all.filter(mode => wants.all(want => @meets_in(mode, want.due)))
+  modes.map(mode => @share_out_in(mode, wants)).max_by(shares => shares.sum())
+    else panic("some mode meets the deadlines")
+}
+
+fn Outlook.share_out_in(self, mode: Mode, wants: [Want]) -> List<Size> {
+  // Bytes that are sent by one deadline come out of what all the later ones have to spare.
+  var spare = wants.map(want => @capacity(mode, want.due.distance) - want.due.bytes)
+  for i in reverse 1..spare.size { spare[i - 1] = min(spare[i - 1], spare[i]) }
+
+  var shares = List<Size>(), given = 0
+  for i, want in wants {
+    share = min(want.more, spare[i] - given)
+    shares.push(share)
+    given += share
+  }
+
+  shares
+}
+
 // Whether the deadline could be missed if others took the rest of this interval, in either mode.
 pub fn Outlook.is_urgent(self, due: Due) -> Bool {
   without_rest = Outlook { ..self, reach: 0 }

@@ -3,7 +3,7 @@
 import ./calendar
 import ./ceilings
 import ./pace { Ahead }
-import ./plan { Budget, Due, Outlook }
+import ./plan { Budget, Due, Outlook, Want }
 import ./state { Cause, Order, OrderKey, Raise, State }
 import ./terms { Terms }
 
@@ -184,4 +184,19 @@ pub fn reserve(
 
   state.orders.put(key, order)
   true
+}
+
+// Returns how much of the order's reservation fits beside all the others, with no raise. Review the
+// others first.
+pub fn room_for(state: State, terms: Terms, now: Moment, key: OrderKey, order: Order) -> Size {
+  horizon = terms.calendar.horizon_at(now)
+  if horizon.distance_to(order.deadline) is none { return 0 }
+
+  line = places_of(orders_with(state, key, Order { ..order, reserved: 0 }), horizon)
+  wants = line.map(place => Want {
+    due: place.due,
+    more: if place.key == key { order.reserved } else { 0 },
+  })
+
+  outlook_at(state, terms, now).share_out(wants).sum()
 }
