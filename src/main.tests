@@ -751,6 +751,11 @@ fn until(clock: Str) -> Duration {
   (time.parse("2027-03-01T{clock}Z") else panic("that's a time")) - Moment.from_ms(checkpoint().at)
 }
 
+fn sign_in_at(connection: Str, clock: Str) {
+  wait(max(until(clock), 0s))
+  sign_in(connection)
+}
+
 fn check_nothing_was_raised(spent: Int) {
   sign_in("east 9")
   bill = send("east 9", "BILL")
@@ -794,5 +799,40 @@ test "after an outage, a download that can't be on time still gets the free inte
     rest = get("east 2", "coats", first.size, patience: until("09:09:00")).bytes
     expect first + rest == pictures(60 * mb)
     check_nothing_was_raised(spent: 3)
+  })
+}
+
+test "a GET that starts after its deadline goes ahead of one that's in no hurry" {
+  with_server("--interval 60 --free 3", () => {
+    expect order("east", "coats", 3 * mb, "09:02") == "OK size={3 * mb}"
+    expect order("west", "hats", 60 * mb, "23:00") == "OK size={60 * mb}"
+    downloads = tasks.all(
+      () => get("west", "hats", 0),
+      () => {
+        sign_in_at("east 2", "09:03:00")
+        get("east 2", "coats", 0, patience: until("09:05:00"))
+      },
+    )
+    expect downloads == (whole(60 * mb), whole(3 * mb))
+    check_nothing_was_raised(spent: 0)
+  })
+}
+
+test "a GET that starts after its deadline waits for one that has no interval to spare" {
+  with_server("--interval 60 --free 3", () => {
+    expect order("east", "coats", 3 * mb, "09:02") == "OK size={3 * mb}"
+    for connection in ["east 2", "west 2"] { sign_in_at(connection, "09:03:00") }
+    expect order("west 2", "hats", 27 * mb / 2, "09:10") == "OK size={27 * mb / 2}"
+    (coats, (hats, orders)) = tasks.all(
+      () => get("east 2", "coats", 0, patience: until("09:12:00")),
+      () => {
+        hats = get("west 2", "hats", 0, patience: until("09:10:00"))
+        sign_in("east 3")
+        (hats, send("east 3", "ORDERS"))
+      },
+    )
+    expect (coats, hats) == (whole(3 * mb), whole(27 * mb / 2))
+    expect number(orders, "sent") <= mb / 5  // East may get one piece before west's GET arrives.
+    check_nothing_was_raised(spent: 0)
   })
 }
