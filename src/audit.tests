@@ -82,6 +82,21 @@ pub fn Books.can_keep_promises(self) -> Bool {
   FirstBurst.all.any(first_burst => @can_keep_from(first_burst))
 }
 
+// The least that the ceiling alone would leave over, at any deadline from `first` on, if each one
+// came an interval earlier.
+pub fn Books.spare_from(self, first: Int) -> Int {
+  spares = @promises.filter(promise => promise.deadline >= first).map(promise => {
+    var total = 0
+    for interval in @current()..promise.deadline / interval_ms - 1 {
+      room = if interval == @current() { @room } else { planned_ms }
+      total += (@ceilings[month_number(interval)] - (@volumes.get(interval) else 0)).clamp(0, room)
+    }
+
+    total - @due_by(promise.deadline)
+  })
+  spares.min() else panic("something is due then")
+}
+
 // The books with no ceiling under `level`.
 pub fn Books.raised_to(self, level: Int) -> Books {
   Books { ..self, ceilings: [max(@ceilings[0], level), max(@ceilings[1], level)] }
@@ -109,11 +124,11 @@ pub fn Books.check_explanation(self, month: Int, raise: Raise) {
 }
 
 // Rules 2 and 6: if this piece spends the current interval, one was left, and it was needed.
-pub fn Books.check_piece(self, size: Int) {
+pub fn Books.check_piece(self, size: Int, is_reserved: Bool) {
   month = month_number(@current())
   used = @volumes.get(@current()) else 0
   if used <= @ceilings[month] < used + size {
-    expect @free_left(month) > 0
+    expect is_reserved and @free_left(month) > 0
     expect not @can_keep_from(:no_interval)
   }
 }

@@ -71,7 +71,13 @@ type Action =
   | start_again
 
 // Something that a site will do `at` that moment, or once the order that it `waits_for` changes.
-data Event { site: Size, at: Moment, action: Action, waits_for: OrderKey? = none }
+data Event {
+  site: Size,
+  at: Moment,
+  action: Action,
+  is_waiting: Bool = false,  // Whether the server told it to wait.
+  waits_for: OrderKey? = none,
+}
 
 data Play {
   terms: Terms,
@@ -247,7 +253,13 @@ fn Play.fetch(edit self, index: Size, now: Moment, offset: Size) {
   match @ask_for_piece(@sites[index], now, offset) {
     :wait(time, ahead) => {
       expect time > 0s
-      @events.push(Event { site: index, at: now + time, action: :fetch(offset), waits_for: ahead })
+      @events.push(Event {
+        site: index,
+        at: now + time,
+        action: :fetch(offset),
+        is_waiting: true,
+        waits_for: ahead,
+      })
     }
     :send(size) => {
       at = now + @time_to_take(@sites[index], now, offset + size)
@@ -299,9 +311,28 @@ fn Play.ask_for_piece(edit self, site: Site, now: Moment, offset: Size) -> Relea
     expect @ceilings(@state) == @ceilings(before)
   }
 
-  Books { ..books, ceilings: @ceilings(@state) }.check_piece(size)
+  planned = Books { ..books, ceilings: @ceilings(@state) }
+  planned.check_piece(size, is_reserved: reserved > 0)
   @sent.get_or_insert(ms_of(now) / interval_ms, 0) += size
+  if size > 0 { @check_turn(now, site, reserved > 0, planned) }
   release
+}
+
+// The site has just been sent a piece. No site that's waiting for one should have come first.
+fn Play.check_turn(self, now: Moment, site: Site, is_reserved: Bool, before_piece: Books) {
+  for event in @events {
+    other = @sites[event.site]
+    is_awake = ms_of(event.at) / interval_ms == ms_of(now) / interval_ms
+    if not (event.is_waiting and is_awake and other.is_connected) { continue }
+    if other.habit is :connects_again(_) { continue }  // Its other GET may be taking a piece.
+
+    if @reserved(other) == 0 and other.deadline < site.deadline {
+      expect is_reserved and before_piece.spare_from(ms_of(site.deadline)) <= 0
+    } else if @reserved(other) > 0 and not is_reserved {
+      expect other.deadline > site.deadline
+      expect @books(@state, now, margin_ms, site, 0).spare_from(ms_of(other.deadline)) >= 0
+    }
+  }
 }
 
 // Whether the ceilings now have room for that many of the site's bytes, beside the others'.
@@ -516,6 +547,26 @@ test "a site that starts late and then keeps fetching is sent all that fits by i
   }
 
   expect in_time == site.size or not on_return.can_keep_promises()
+}
+
+// Up to three sites come back after their deadlines, or just before, to find a punctual one
+// fetching.
+test "late bytes go ahead of just the orders that have an interval to spare" (
+  late: [(Delay, Second, Few); 3],
+  size: (Thousands, Remainder),
+  notice: Thousands,
+  free: Few,
+) {
+  wishes = late.map(((due, back, thousands)) => Wish {
+    placed: 0,
+    notice: due,
+    size: (thousands, 0),
+    delay: 1,
+    habit: :stalls(0, back),
+  })
+
+  punctual = Wish { placed: 0, notice: 29 + notice, size }
+  play(wishes + [punctual], free, max_ceiling: 200).check_deadlines_and_bills()
 }
 
 // This far back in the line, two places have the same delay to the millisecond.
