@@ -38,7 +38,7 @@ SPEC.md is a brief, so these are decisions that the owner may want to change.
 - A plan doesn't count on the part of the current interval that has already been paced out at the ceiling, or on any of it once a waiting site has found the ceiling used up.
 - An order that has fallen behind loses its reservation, and ORDERS shows `reserved=0` once the plan has next been reviewed. To get a new promise, send its ORDER again, with the same deadline or another. An ORDER is promised in full, which may raise the ceiling, or refused, and after `ERR late` the order stays open as it was.
 - A GET reserves all that its order has yet to be sent, and any resend, as a new order would. If even a raise can't make room, it reserves as much as fits before its deadline, under the ceiling as it stands and the free intervals that are left, beside every other reservation. That *partial* reservation has its place in the line, may start bursts and shows in ORDERS.
-- Bytes that have no reservation are served after those that do, and start no burst or raise.
+- Bytes that a GET wants and has no reservation for, before or after its deadline, go ahead of orders with later deadlines, for as long as the ceiling alone would still meet each of those with one whole interval to spare. They wait behind the last order that has no such interval, and all that are due before it. Among themselves they go earliest deadline first, and they start no burst or raise.
 - A GET can't start past the bytes that the order has been sent.
 - A bundle is a plain file, and not a link, whose name has up to 200 letters, digits, dots, dashes and underscores, and doesn't start with a dot. If its size, inode, time or status time changes, its orders get `ERR changed`, and have to be closed and placed again. A GET that's under way when its file is removed, or replaced by a rename, finishes with the old file, unless that still has another name.
 - A change of mode or owner, or a new hard link, moves a file's status time (ctime), so it ends the bundle's orders too. Writes through a memory mapping can go unnoticed, and so can a rewrite within a tick of the disk's clock.

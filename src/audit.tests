@@ -94,6 +94,7 @@ pub fn Books.spare_from(self, first: Int) -> Int {
 
     total - @due_by(promise.deadline)
   })
+
   spares.min() else panic("something is due then")
 }
 

@@ -38,6 +38,12 @@ pub fn Calendar.intervals_in(self, month: Month) -> Size {
 // A deadline, as the whole intervals between the current one and it.
 pub data Distance { this_month: Size, next_month: Size }
 
+// Leaves out the last of those intervals, or returns none if there isn't one.
+pub fn Distance.less_one(self) -> Distance? {
+  if @next_month > 0 { return Distance { ..self, next_month: @next_month - 1 } }
+  Distance { ..self, this_month: try Size.of(@this_month - 1) }
+}
+
 // The time that plans cover, which is from the end of the current interval to the end of next
 // month.
 pub type Horizon {

@@ -47,7 +47,8 @@ pub fn place(
   interval = terms.calendar.interval_at(now)
   var meter = state.meter(terms, interval)
   if not urgent.is_empty() {
-    meter.skip_unused(terms.progress_at(now), schedule.lag_of(state, terms, now, line))
+    queue = schedule.queue_of(state, terms, now, line)
+    meter.skip_unused(terms.progress_at(now), schedule.lag_of(state, terms, now, queue))
   }
 
   state.record(terms, interval, meter)
@@ -100,6 +101,7 @@ pub fn release_piece(
   sent = to_fetch(state, key, version, span.start, span.end).sent
   resend = min(span.end, sent) - span.start
   line = plan_for(edit state, terms, now, key, resend)
+  state.requests.put(key, NextRequest { at: now, is_waiting: true })
 
   // A burst is only started for a deadline that this piece brings nearer.
   place = line.find_where(other => other.key == key) else line.size
@@ -109,15 +111,18 @@ pub fn release_piece(
     :burst => :full
   }
 
-  // A place in the line is only good for the bytes that are reserved. Any more would come out of
-  // the reservations behind it.
-  reserved = state.orders.get(key)?.reserved else 0
-  wanted = if reserved > 0 { min(span.size(), reserved) } else { span.size() }
+  // A place is only good for the bytes that are reserved, or that those behind it can spare. Any
+  // more would come out of their reservations.
+  Order { reserved, deadline, .. } = state.orders.get(key) else panic("a plan removes no order")
+  allowed = if reserved > 0 { reserved } else { schedule.spare_after(line, outlook, deadline) }
+  wanted = min(span.size(), allowed)
 
   interval = terms.calendar.interval_at(now)
   var meter = state.meter(terms, interval)
   progress = terms.progress_at(now)
-  ahead = schedule.ahead_of(state, terms, now, line[..place])
+  queue = schedule.queue_of(state, terms, now, line)
+  turn = queue.find(key) else panic("an order that's being fetched is in the queue")
+  ahead = schedule.ahead_of(state, terms, now, queue[..turn])
   size = match meter.take_turn(progress, speed, ahead, wanted) {
     :send(size) => size
     :wait(position) => {
@@ -133,7 +138,9 @@ pub fn release_piece(
         state.record(terms, interval, meter)
       }
 
-      return :wait(terms.time_until(now, progress.end), none)
+      time = terms.time_until(now, progress.end)
+      state.requests.put(key, NextRequest { at: now + time, is_waiting: true })
+      return :wait(time, none)
     }
   }
 
@@ -144,6 +151,7 @@ pub fn release_piece(
   _ = state.orders.update(key, order => {
     order.sent = max(order.sent, span.start + size)
     order.reserved = max(order.reserved - size, 0)
+    if span.start + size == version.size { order.is_short = false }
   })
 
   :send(size)
@@ -164,7 +172,7 @@ fn plan_for(
 
   line = schedule.review(edit state, terms, now)
   order = state.orders.get(key) else panic("a review removes no order")
-  wanted = Order { ..order, reserved: order.version.size - order.sent + resend }
+  wanted = Order { ..order, reserved: order.version.size - order.sent + resend, is_short: false }
   if wanted == order { return line }
 
   cause: Cause = if resend > 0 and order.reserved >= order.version.size - order.sent {
@@ -174,7 +182,8 @@ fn plan_for(
   }
 
   if not schedule.reserve(edit state, terms, now, key, wanted, cause) {
-    part = Order { ..order, reserved: schedule.room_for(state, terms, now, key, wanted) }
+    reserved = schedule.room_for(state, terms, now, key, wanted)
+    part = Order { ..order, reserved, is_short: true }
     if part == order { return line }
     state.orders.put(key, part)
   }

@@ -134,6 +134,16 @@ fn Outlook.share_out_in(self, mode: Mode, wants: [Want]) -> List<Size> {
   shares
 }
 
+// How much of this interval others may take first, so that the ceiling alone still meets the
+// deadline with a whole interval to spare.
+pub fn Outlook.spare(self, due: Due) -> Size {
+  early = due.distance.less_one() else return 0
+  later = carried(early.this_month, 0, @this_month.ceiling, @peak)
+    + carried(early.next_month, 0, @next_month.ceiling, @peak)
+  if due.bytes <= later { return @peak }
+  max(min(@this_month.ceiling - @used, @reach) + later - due.bytes, 0)
+}
+
 // Whether the deadline could be missed if others took the rest of this interval, in either mode.
 pub fn Outlook.is_urgent(self, due: Due) -> Bool {
   without_rest = Outlook { ..self, reach: 0 }

@@ -8,7 +8,7 @@ import ./state { Cause, Order, OrderKey, Raise, State }
 import ./terms { Terms }
 
 // An order's place in the line, which goes by deadline.
-pub data Place { key: OrderKey, due: Due }
+pub data Place { key: OrderKey, deadline: Moment, due: Due }
 
 pub fn outlook_at(state: State, terms: Terms, now: Moment) -> Outlook {
   interval = terms.calendar.interval_at(now)
@@ -34,7 +34,7 @@ fn places_of(orders: [(OrderKey, Order)], horizon: calendar.Horizon) -> List<Pla
   for (key, order) in orders {
     distance = horizon.distance_to(order.deadline) else continue
     ahead += order.reserved
-    places.push(Place { key, due: Due { bytes: ahead, distance } })
+    places.push(Place { key, deadline: order.deadline, due: Due { bytes: ahead, distance } })
   }
 
   places
@@ -62,7 +62,7 @@ pub fn review(edit state: State, terms: Terms, now: Moment) -> List<Place> {
       still_ordinary = fits_ordinary and outlook.meets_in(:ordinary, due)
       still_burst = fits_burst and outlook.meets_in(:burst, due)
       if still_ordinary or still_burst {
-        line.push(Place { key, due })
+        line.push(Place { key, deadline: order.deadline, due })
         ahead = due.bytes
         fits_ordinary = still_ordinary
         fits_burst = still_burst
@@ -70,15 +70,49 @@ pub fn review(edit state: State, terms: Terms, now: Moment) -> List<Place> {
       }
     }
 
-    state.orders.put(key, Order { ..order, reserved: 0 })
+    is_short = state.next_request(terms, now, key) is not none
+    state.orders.put(key, Order { ..order, reserved: 0, is_short })
   }
 
   line
 }
 
-// Sums up the front of the line, for the order that comes next.
-pub fn ahead_of(state: State, terms: Terms, now: Moment, front: [Place]) -> Ahead {
-  requests = front.filter_map(place => state.next_request(terms, now, place.key))
+// The orders in the order in which they're served. It's the line, with each GET that has no
+// reservation ahead of the later deadlines that have time to spare.
+pub fn queue_of(state: State, terms: Terms, now: Moment, line: [Place]) -> List<OrderKey> {
+  unreserved = state.unreserved_orders(terms, now)
+  if unreserved.is_empty() { return line.map(place => place.key) }
+
+  hurried = count_hurried(line, outlook_at(state, terms, now))
+  var queue = List<OrderKey>(), next = 0
+  for (key, order) in unreserved {
+    while next < line.size and (next < hurried or line[next].deadline <= order.deadline) {
+      queue.push(line[next].key)
+      next += 1
+    }
+
+    queue.push(key)
+  }
+
+  queue + line[next..].map(place => place.key)
+}
+
+// The length of the front of the line, up to the last order that has nothing to spare. To go ahead
+// of an earlier one would be to go ahead of that one too.
+fn count_hurried(line: [Place], outlook: Outlook) -> Size {
+  last = line.find_last_where(place => outlook.spare(place.due) == 0) else return 0
+  last + 1
+}
+
+// The most that a GET with no reservation may be sent, ahead of the orders that it has passed.
+pub fn spare_after(line: [Place], outlook: Outlook, deadline: Moment) -> Size {
+  passed = line[count_hurried(line, outlook)..].filter(place => place.deadline > deadline)
+  passed.map(place => outlook.spare(place.due)).min() else outlook.peak
+}
+
+// Sums up the front of the queue, for the order that comes next.
+pub fn ahead_of(state: State, terms: Terms, now: Moment, front: [OrderKey]) -> Ahead {
+  requests = front.filter_map(key => state.next_request(terms, now, key))
   Ahead {
     orders: front.size,
     fetching: requests.size,
@@ -86,14 +120,13 @@ pub fn ahead_of(state: State, terms: Terms, now: Moment, front: [Place]) -> Ahea
   }
 }
 
-// How far behind the pacer may be with every site in the line on time. A site that's waiting may
+// How far behind the pacer may be with every site in the queue on time. A site that's waiting may
 // have been further back when it was told to.
-pub fn lag_of(state: State, terms: Terms, now: Moment, line: [Place]) -> Size {
+pub fn lag_of(state: State, terms: Terms, now: Moment, queue: [OrderKey]) -> Size {
   progress = terms.progress_at(now)
-  if ahead_of(state, terms, now, line).is_any_waiting { return progress.longest_lag() }
-  last = line.find_last_where(place => state.next_request(terms, now, place.key) is not none)
-    else return 0
-  progress.lag_for(ahead_of(state, terms, now, line[..last]))
+  if ahead_of(state, terms, now, queue).is_any_waiting { return progress.longest_lag() }
+  last = queue.find_last_where(key => state.next_request(terms, now, key) is not none) else return 0
+  progress.lag_for(ahead_of(state, terms, now, queue[..last]))
 }
 
 // Returns the orders that would become urgent if this one were placed, which may include itself.

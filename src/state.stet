@@ -15,19 +15,24 @@ pub type OrderKey = (Text, BundleName)
 pub data Order {
   version: Version,
   deadline: Moment,
-  sent: Size = 0,      // Every byte before this offset has been released at least once.
-  reserved: Size = 0,  // The bytes that the plan has room for before the deadline.
+  sent: Size = 0,          // Every byte before this offset has been released at least once.
+  reserved: Size = 0,      // The bytes that the plan has room for before the deadline.
+  is_short: Bool = false,  // Whether that's less than a GET wants.
 }
 
 // When an order should ask for its next piece. Until then it's waiting, or else taking the last
 // one.
 pub data NextRequest { at: Moment, is_waiting: Bool }
 
-data OrderIndexes { line: store.Index<Moment> }
+data OrderIndexes { line: store.Index<Moment>, unreserved: store.Index<Moment> }
 
 OrderIndexes is store.Indexes<OrderKey, Order> {
   fn add_keys(edit self, _key: OrderKey, order: Order) {
-    if order.reserved > 0 { @line.add(order.deadline) }
+    if order.reserved > 0 {
+      @line.add(order.deadline)
+    } else if order.is_short {
+      @unreserved.add(order.deadline)
+    }
   }
 }
 
@@ -270,6 +275,12 @@ fn State.rows_over(self, month: Month, ceiling: Size) -> List<(Interval, Meter)>
 // The orders that have reserved some bytes, earliest deadline first.
 pub fn State.reserving_orders(self) -> List<(OrderKey, Order)> {
   @orders.all_by(it => it.line).to_list()
+}
+
+// The orders that a GET is fetching with no reservation, earliest deadline first.
+pub fn State.unreserved_orders(self, terms: Terms, now: Moment) -> List<(OrderKey, Order)> {
+  orders = @orders.all_by(it => it.unreserved).to_list()
+  orders.filter(((key, _)) => @next_request(terms, now, key) is not none)
 }
 
 pub fn State.meter(self, terms: Terms, interval: Interval) -> Meter {
