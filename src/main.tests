@@ -836,3 +836,25 @@ test "a GET that starts after its deadline waits for one that has no interval to
     check_nothing_was_raised(spent: 0)
   })
 }
+
+test "time that's lost comes out of a partial reservation, and not out of a punctual site's" {
+  with_server("--interval 60 --free 0 --max-ceiling 100", () => {
+    expect order("east", "coats", 18_000, "09:06") == "OK size=18000"
+    expect order("west", "hats", 18_000, "09:07") == "OK size=18000"
+    _ = tasks.all(
+      () => {
+        expect fetch_through_restarts("west 2", "hats") == pictures(18_000)
+        expect until("09:07:00") > 0s
+      },
+      () => {
+        // East starts again, and takes all the room that's left. Then the server loses a minute.
+        expect get("east", "coats", 0, end: 12_000).last_line == "OK"
+        expect get("east", "coats", 0, patience: until("09:02:59")).bytes.size == 6_000
+        kill()
+        wait(until("09:03:58"))
+        start([])
+        expect fetch_through_restarts("east 2", "coats") == pictures(18_000)
+      },
+    )
+  })
+}

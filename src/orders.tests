@@ -373,6 +373,7 @@ fn Play.audit(self, before: State, books: Books, site: Site) {
   saved_state.run_rules(before, @state, edit tx)
   expect tx.broken_rule is none
 
+  @check_losses(before, books, site)
   raised = @ceilings(@state)
   if raised != books.ceilings { books.check_raise(raised) }
   for number, month in months() {
@@ -384,6 +385,25 @@ fn Play.audit(self, before: State, books: Books, site: Site) {
       expect raise.cause is not :behind or not site.habit.is_punctual()
       books.check_explanation(number, raise)
     }
+  }
+}
+
+// Rule 9: no order that was reserved in full loses any of that to make room for a partial one.
+fn Play.check_losses(self, before: State, books: Books, asking: Site) {
+  var kept = List<Promise>(), lost = List<Promise>()
+  for site in @sites {
+    was = before.orders.get(site.key) else continue
+    if was.is_short or was.reserved == 0 { continue }
+    promise = Promise { bytes: was.reserved, deadline: ms_of(was.deadline) }
+    if site.key == asking.key or @reserved(site) == was.reserved {
+      kept.push(promise)
+    } else {
+      lost.push(promise)
+    }
+  }
+
+  for promise in lost {
+    expect not Books { ..books, promises: kept + [promise] }.can_keep_promises()
   }
 }
 
@@ -635,4 +655,20 @@ test "an order that was saved without a status time can still be fetched" {
   file = Version { ..version_of(9), status_time: (1, 2) }
   expect to_fetch(state, key, file, 0, 9).version == version_of(9)
   expect to_fetch(state, key, Version { ..file, inode: 1 }, 0, 9) fails :changed
+}
+
+test "an order that falls behind keeps what fits if it's being fetched, and otherwise nothing" {
+  Play { terms, .. } = play([], free: 1, max_ceiling: 200)
+  (key, is_fetched): (OrderKey, Bool) = (("east", "coats"), each(true, false))
+  var state = State.new()
+  place(edit state, terms, opening(), key, version_of(9_000), opening() + 10s)
+
+  // Another site's request finds it half a second further behind than the margin makes up for.
+  now = opening() + 1500ms
+  if is_fetched {
+    state.requests.put(key, NextRequest { at: now, is_waiting: false })
+  }
+
+  _ = schedule.review(edit state, terms, now)
+  expect state.orders.get(key)?.reserved == if is_fetched { 8_500 } else { 0 }
 }

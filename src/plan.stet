@@ -166,6 +166,44 @@ pub fn Outlook.mode_of_latest(self, dues: [Due]) -> Mode? {
   if @meets_in(:ordinary, due) { :ordinary } else { :burst }
 }
 
+pub data Reservation { bytes: Size, distance: Distance, is_partial: Bool }
+
+// Returns how much of each reservation can still be met. The full ones are judged by themselves, so
+// that lost time comes out of the partial ones before it costs a punctual site anything.
+pub fn Outlook.cut_to_fit(self, reservations: [Reservation]) -> List<Size> {
+  mode = @mode_of_latest(full_dues(reservations))
+  var fits_ordinary = mode is not some(:burst), fits_burst = mode is not some(:ordinary)
+  var wants = List<Want>(), ahead = 0
+  for Reservation { bytes, distance, is_partial } in reservations {
+    due = Due { bytes: ahead + bytes, distance }
+    still_ordinary = fits_ordinary and @meets_in(:ordinary, due)
+    still_burst = fits_burst and @meets_in(:burst, due)
+    if is_partial or not (still_ordinary or still_burst) {
+      wants.push(Want { due: Due { bytes: ahead, distance }, more: bytes })
+      continue
+    }
+
+    wants.push(Want { due, more: 0 })
+    ahead = due.bytes
+    fits_ordinary = still_ordinary
+    fits_burst = still_burst
+  }
+
+  shares = @share_out(wants)
+  List.filled_by(wants.size, i => reservations[i].bytes - wants[i].more + shares[i])
+}
+
+fn full_dues(reservations: [Reservation]) -> List<Due> {
+  var dues = List<Due>(), ahead = 0
+  for reservation in reservations {
+    if reservation.is_partial { continue }
+    ahead += reservation.bytes
+    dues.push(Due { bytes: ahead, distance: reservation.distance })
+  }
+
+  dues
+}
+
 // Decides how to use the rest of the current interval.
 pub fn Outlook.choose_mode(self, dues: [Due]) -> Mode {
   // **Free intervals.** There's no burst once the others have all been spent.

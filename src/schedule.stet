@@ -3,7 +3,7 @@
 import ./calendar
 import ./ceilings
 import ./pace { Ahead }
-import ./plan { Budget, Due, Outlook, Want }
+import ./plan { Budget, Due, Outlook, Reservation, Want }
 import ./state { Cause, Order, OrderKey, Raise, State }
 import ./terms { Terms }
 
@@ -42,39 +42,35 @@ fn places_of(orders: [(OrderKey, Order)], horizon: calendar.Horizon) -> List<Pla
 
 pub fn dues_of(line: [Place]) -> List<Due> { line.map(place => place.due) }
 
-// Returns the line, after taking away the reservation of each order that has fallen behind. Such an
-// order reserves again when its site next asks, so one that nobody fetches can't hold up the
-// others.
+// Returns the line, after cutting the reservation of each order that has fallen behind. One that's
+// being fetched keeps what still fits. Any other loses it all until its site next asks, so one that
+// nobody fetches can't hold up the others.
 pub fn review(edit state: State, terms: Terms, now: Moment) -> List<Place> {
   claim identical(state.intervals, old state.intervals)
     and identical(state.tariffs, old state.tariffs)
     and identical(state.raises, old state.raises)
 
-  outlook = outlook_at(state, terms, now)
   horizon = terms.calendar.horizon_at(now)
   orders = state.reserving_orders()
-  mode = outlook.mode_of_latest(dues_of(places_of(orders, horizon)))
-  var fits_ordinary = mode is not some(:burst), fits_burst = mode is not some(:ordinary)
-  var line = List<Place>(), ahead = 0
-  for (key, order) in orders {
-    if horizon.distance_to(order.deadline) is some(distance) {
-      due = Due { bytes: ahead + order.reserved, distance }
-      still_ordinary = fits_ordinary and outlook.meets_in(:ordinary, due)
-      still_burst = fits_burst and outlook.meets_in(:burst, due)
-      if still_ordinary or still_burst {
-        line.push(Place { key, deadline: order.deadline, due })
-        ahead = due.bytes
-        fits_ordinary = still_ordinary
-        fits_burst = still_burst
-        continue
-      }
-    }
+  reservations = orders.filter_map(((_, order)) => Reservation {
+    bytes: order.reserved,
+    distance: try horizon.distance_to(order.deadline),
+    is_partial: order.is_short,
+  })
 
-    is_short = state.next_request(terms, now, key) is not none
-    state.orders.put(key, Order { ..order, reserved: 0, is_short })
+  // The orders that it's too late for are at the front, and nothing of theirs fits.
+  fitting = List.filled(orders.size - reservations.size, Size(0))
+    + outlook_at(state, terms, now).cut_to_fit(reservations)
+  if orders.map(((_, order)) => order.reserved) == fitting { return places_of(orders, horizon) }
+
+  for i, (key, order) in orders {
+    if fitting[i] == order.reserved { continue }
+    is_fetched = state.next_request(terms, now, key) is not none
+    reserved = if is_fetched { fitting[i] } else { 0 }
+    state.orders.put(key, Order { ..order, reserved, is_short: is_fetched })
   }
 
-  line
+  places_of(state.reserving_orders(), horizon)
 }
 
 // The orders in the order in which they're served. It's the line, with each GET that has no
