@@ -858,3 +858,36 @@ test "time that's lost comes out of a partial reservation, and not out of a punc
     )
   })
 }
+
+test "a byte whose deadline keeps moving doesn't stall a download, or raise the bill" {
+  with_server("--interval 60 --free 0", () => {
+    write_file("bundles/byte", "x")
+    expect order("east", "coats", 11 * mb / 2, "09:03") == "OK size={11 * mb / 2}"
+    (coats, _) = tasks.all(
+      () => get("east", "coats", 0, patience: until("09:03:00")),
+      () => {
+        var count = 0
+        while until("09:03:00") > 0s {
+          count += 1
+          deadline = Moment.from_ms(checkpoint().at.round_up(60_000) + count)
+          expect send("west", "ORDER byte {deadline}") is "OK size=1" | "ERR late"
+          wait(150ms)
+        }
+      },
+    )
+    check_nothing_was_raised(spent: 0)
+    expect coats == whole(11 * mb / 2)
+  })
+}
+
+test "a site can place its orders one after another, and then fetch them" {
+  with_server("--interval 60 --free 0 --max-ceiling {each(100, 900)}", () => {
+    for n in 0..20 {
+      expect order("east", "{n}", mb / 20, "09:01") == "OK size={mb / 20}"
+    }
+
+    for n in 0..20 { expect get("east", "{n}", 0) == whole(mb / 20) }
+    expect until("09:01:00") > 0s
+    check_nothing_was_raised(spent: 0)
+  })
+}
