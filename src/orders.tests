@@ -13,6 +13,9 @@ type Remainder = Int where 0 <= it <= 999
 type Few = Int where 0 <= it <= 4
 type Delay = Int where 0 <= it <= 20
 
+// How a site goes on ordering without ever fetching. Each deadline is just after an interval's end.
+type Pestering = moves | closes_and_reorders | adds_orders
+
 // A site's times count from its order.
 type Habit =
   | fetches
@@ -25,6 +28,7 @@ type Habit =
   | repeats_order(at: Second)  // It never fetches.
   | starts_again(at: Second)
   | connects_again(at: Second)  // A second connection fetches it all, beside the first.
+  | pesters(way: Pestering, hundredths: Delay)  // It orders 90 more times, with this pause.
 
 // Whether the site takes each piece as it's offered, and needs no resend before its deadline.
 fn Habit.is_punctual(self) -> Bool {
@@ -32,7 +36,7 @@ fn Habit.is_punctual(self) -> Bool {
     :fetches | :fetches_twice | :moves_deadline(_, _) => true
     :closes(_, is_fetching) => is_fetching
     :never_fetches | :repeats_order(_) | :dawdles(_) | :stalls(_, _) => false
-    :starts_again(_) | :connects_again(_) => false
+    :starts_again(_) | :connects_again(_) | :pesters(_, _) => false
   }
 }
 
@@ -69,6 +73,7 @@ type Action =
   | close
   | move_deadline(Moment)
   | start_again
+  | pester(way: Pestering, intervals: Size)
 
 // Something that a site will do `at` that moment, or once the order that it `waits_for` changes.
 data Event {
@@ -116,7 +121,7 @@ fn play(
     game.events.push(Event { site: i, at: placed, action: :order(wish) })
     game.sites.push(Site {
       habit: wish.habit,
-      key: ("site-{i % 3}", "bundle-{i}"),
+      key: (if wish.habit is :pesters(_, _) { "pest" } else { "site-{i % 3}" }, "bundle-{i}"),
       size: wish.size.0 * 1000 + wish.size.1 + 1,
       deadline: placed + 2s * wish.notice,
     })
@@ -151,6 +156,7 @@ fn Play.run_until(edit self, end: Moment) {
     }
 
     @check_reservations()
+    @check_pace(event.at)
   }
 }
 
@@ -181,6 +187,25 @@ fn Play.step(edit self, index: Size, now: Moment, action: Action) {
       @events.retain(event => event.site != index)
       @fetch(index, now, 0)
     }
+    :pester(way, intervals) => @pester(index, now, way, intervals)
+  }
+}
+
+// Orders again, for just after the end of this interval or of a later one.
+fn Play.pester(edit self, index: Size, now: Moment, way: Pestering, intervals: Size) {
+  end = (ms_of(now) / interval_ms + 1 + intervals) * interval_ms
+  deadline = opening() + 1ms * (end + ms_of(now) % interval_ms / 10)
+  site = copy @sites[index]
+  if way is :closes_and_reorders and site.is_open {
+    close(edit @state, site.key) catch _ { panic("the order is open") }
+    @sites[index].is_open = false
+  }
+
+  if way is :adds_orders and @state.orders.count_under("pest") < max_orders_per_site - 8 {
+    @sites.push(Site { ..site, key: ("pest", "another-{@sites.size}"), is_open: false })
+    _ = @order(@sites.size - 1, now, deadline)
+  } else {
+    _ = @order(index, now, deadline)
   }
 }
 
@@ -197,6 +222,8 @@ fn plans_of(wish: Wish, now: Moment) -> List<(Duration, Action)> {
     :repeats_order(at) => [(1s * at, :move_deadline(now + 2s * wish.notice))]
     :starts_again(at) => [get, (1s * at, :start_again)]
     :connects_again(at) => [get, (1s * at, :fetch(0))]
+    :pesters(way, hundredths) =>
+      List.filled_by(90, n => (10ms * (hundredths + 1) * (n + 1), :pester(way, wish.notice / 30)))
   }
 }
 
@@ -414,6 +441,13 @@ fn Play.check_reservations(self) {
   }
 }
 
+// Rule 10: while a punctual site is fetching, no more time goes unused than can be made up.
+fn Play.check_pace(self, now: Moment) {
+  if not @sites.any(site => site.is_connected and site.is_owed_its_deadline()) { return }
+  paced_to = @state.meter(@terms, @terms.calendar.interval_at(now)).paced_to
+  expect min(ms_of(now) % interval_ms, planned_ms) - paced_to <= margin_ms
+}
+
 // A byte that's due long after everything else would be accepted, and would cost nobody anything.
 fn Play.check_small_order(self, now: Moment) {
   var draft = copy @state
@@ -587,6 +621,31 @@ test "late bytes go ahead of just the orders that have an interval to spare" (
 
   punctual = Wish { placed: 0, notice: 29 + notice, size }
   play(wishes + [punctual], free, max_ceiling: 200).check_deadlines_and_bills()
+}
+
+// One site needs all that the plan has, one is in no hurry, and one orders while the pest is busy.
+test "however a site goes on ordering without fetching, the others lose nothing" (
+  seed: u32,
+  way: Pestering,
+  free: Few,
+  limit: Limit,
+) {
+  var rng = random.new(seed)
+  placed = Second(rng.below(20))
+  pest = Wish {
+    placed,
+    notice: 5 + rng.below(40),
+    size: (0, rng.below(1000) >> rng.below(20)),
+    habit: :pesters(way, rng.below(21)),
+  }
+
+  wishes = [
+    Wish { placed: 0, notice: 59, size: (3, 0) },
+    pest,
+    Wish { placed: 0, notice: 15, size: (5, 0), is_greedy: rng.below(2) == 0 },
+    Wish { placed: placed + rng.below(5), notice: 5 + rng.below(10), delay: 20, is_greedy: true },
+  ]
+  play(wishes, free, limit.max_ceiling).check_deadlines_and_bills()
 }
 
 // This far back in the line, two places have the same delay to the millisecond.
