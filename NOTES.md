@@ -5,7 +5,6 @@ SPEC.md is a brief, so these are decisions that the owner may want to change.
 
 - **Should a raise stay once its order is closed?** It does. Any one site can raise the ceiling with an order, and then close it without fetching a byte. So set `--max-ceiling`.
 - **Who pays for a slow site?** The plan assumes that a site can take the link's full speed. One that can't, or that starts late, falls behind, and its deadline then raises the ceiling like any other, up to `--max-ceiling`. WHY names it. It may still miss its deadline, with the projected bill raised for nothing. The other choice would be to raise nothing for it.
-- **How many unfetched orders may hold up the line?** Each urgent order holds later deadlines for its GET. A site that keeps placing or moving such orders and fetches none can stall them, and raise the ceiling up to `--max-ceiling`. The other choice would be to limit how often a site may order.
 
 ## What must always hold
 1. The billing level that I'm shown is exactly what sorting the month's recorded intervals gives, and every resend is in them.
@@ -17,6 +16,7 @@ SPEC.md is a brief, so these are decisions that the owner may want to change.
 7. The pieces that I get, across any number of resumes, make up the bundle that I ordered.
 8. If I fall behind and then keep fetching, I'm sent all that still fits before my deadline.
 9. Helping a late order never costs a punctual site its deadline.
+10. Orders that a site doesn't fetch can't raise my ceiling by keeping other sites waiting.
 
 ## Other rules
 - Months and intervals are in UTC, by the machine's clock.
@@ -33,6 +33,7 @@ SPEC.md is a brief, so these are decisions that the owner may want to change.
 - A deadline in next month doesn't fix that month's terms, unless it raises that month's ceiling. So a restart with a lower `--ceiling` or `--free` can cost it a raise or its reservation, as a lower `--link` can for any order.
 - The earliest deadline is served first, and what it leaves goes to the next. An order whose GET is waiting isn't overtaken by a later one. A site that's still taking a piece when its next is due keeps its turn for an eightieth of an interval, or less if earlier deadlines are being fetched too. Traffic uses the whole ceiling even when no deadline is near.
 - When an order is placed whose deadline depends on the current interval, later deadlines wait up to an eightieth of an interval for its GET. Other orders hold nobody up.
+- Once a site has had such a wait and sent no GET for that order, its other orders in that interval get a wait only while no piece is overdue. One that gets none is still accepted, but may lose a few pieces before its GET arrives, which can cost a small raise. If even `--max-ceiling` wouldn't make up for them, it gets `ERR late`. No site is limited in how often it orders.
 - A burst is put off until half of the intervals before a deadline would have to be bursts. Once an interval is over the ceiling, every order may use the rest of it.
 - Until it falls behind, an order that nobody fetches counts like any other. So a site with an earlier deadline may spend a free interval to leave room for it.
 - A plan doesn't count on the part of the current interval that has already been paced out at the ceiling, or on any of it once a waiting site has found the ceiling used up.

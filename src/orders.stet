@@ -1,6 +1,7 @@
 // Placing, filling and closing orders. Each function edits a draft of the State, which is discarded
 // if it fails.
 import ./bundles { Version }
+import ./holds
 import ./pace
 import ./refusal { Refusal }
 import ./schedule
@@ -42,23 +43,14 @@ pub fn place(
   is_repeat = existing?.deadline == deadline
   if is_repeat and (state.orders.get(key)?.reserved else 0) >= order.reserved { return }
 
-  // An urgent order has no time to lose, so the pacer is held for it until its GET can arrive.
-  urgent = schedule.made_urgent(state, terms, now, line, key, order)
   interval = terms.calendar.interval_at(now)
-  var meter = state.meter(terms, interval)
-  if not urgent.is_empty() {
-    queue = schedule.queue_of(state, terms, now, line)
-    meter.skip_unused(terms.progress_at(now), schedule.lag_of(state, terms, now, queue))
-  }
-
-  state.record(terms, interval, meter)
-  for held in urgent {
-    at = max(state.requests.get(held)?.at else now, now)
-    state.requests.put(held, NextRequest { at, is_waiting: true })
-  }
+  state.record(terms, interval, state.meter(terms, interval))  // This fixes the month's terms.
+  urgent = holds.made_urgent(state, terms, now, line, key, order)
+  is_safe = urgent.is_empty() or holds.hold(edit state, terms, now, line, key, urgent)
 
   cause: Cause = if is_repeat { :behind } else { :order }
   if not schedule.reserve(edit state, terms, now, key, order, cause) { fail Refusal.late }
+  if not is_safe and not holds.can_do_without(state, terms, now, urgent) { fail Refusal.late }
 }
 
 pub fn close(edit state: State, key: OrderKey) {
@@ -101,7 +93,8 @@ pub fn release_piece(
   sent = to_fetch(state, key, version, span.start, span.end).sent
   resend = min(span.end, sent) - span.start
   line = plan_for(edit state, terms, now, key, resend)
-  state.requests.put(key, NextRequest { at: now, is_waiting: true })
+  state.requests.put(key, NextRequest { at: now, status: :waiting })
+  holds.answer(edit state, key)
 
   // A burst is only started for a deadline that this piece brings nearer.
   place = line.find_where(other => other.key == key) else line.size
@@ -128,7 +121,7 @@ pub fn release_piece(
     :wait(position) => {
       just_ahead: OrderKey? = if 0 < place < line.size { line[place - 1].key } else { none }
       time = terms.time_until(now, position)
-      state.requests.put(key, NextRequest { at: now + time, is_waiting: true })
+      state.requests.put(key, NextRequest { at: now + time, status: :waiting })
       return :wait(time, just_ahead)
     }
     // This order sleeps through the rest of the interval, so no plan may count on a burst in it.
@@ -139,13 +132,13 @@ pub fn release_piece(
       }
 
       time = terms.time_until(now, progress.end)
-      state.requests.put(key, NextRequest { at: now + time, is_waiting: true })
+      state.requests.put(key, NextRequest { at: now + time, status: :waiting })
       return :wait(time, none)
     }
   }
 
   time_to_take = max(terms.time_until(now, meter.next_turn(progress, ahead)), 0s)
-  state.requests.put(key, NextRequest { at: now + time_to_take, is_waiting: false })
+  state.requests.put(key, NextRequest { at: now + time_to_take, status: :taking })
   meter.resent += min(size, resend)
   state.record(terms, interval, meter)
   _ = state.orders.update(key, order => {

@@ -90,7 +90,8 @@ data Play {
   lag: Duration,
   sites: List<Site> = [],
   events: List<Event> = [],
-  sent: Map<Int, Int> = Map(),  // The bytes that the carrier saw in each interval.
+  unfetched: Map<OrderKey, Int> = Map(),  // The interval of each order that no GET has followed.
+  sent: Map<Int, Int> = Map(),            // The bytes that the carrier saw in each interval.
 }
 
 fn months() -> [Month; 2] {
@@ -252,11 +253,14 @@ fn Play.order(edit self, index: Size, now: Moment, deadline: Moment) -> Bool {
   site = Site { ..@sites[index], deadline, is_open: true }
   owed = site.size - site.held
   is_link_in_use = @sites.any(other => other.is_connected and other.is_owed_its_deadline())
+  this_interval = ms_of(now) / interval_ms
+  has_left_one = @unfetched.any((key, at) => key.0 == site.key.0 and at == this_interval)
   before = copy @state
   place(edit @state, @terms, now, site.key, version_of(site.size), deadline) catch reason {
     @state = copy before
     expect reason == :late
-    books = @books(before, now, if is_link_in_use { margin_ms } else { 0 }, site, owed)
+    var books = @books(before, now, if is_link_in_use { margin_ms } else { 0 }, site, owed)
+    if has_left_one { books.room = 0 }  // This interval may not be held for it.
     expect not books.raised_to(10 * (@terms.max_ceiling else 900)).can_keep_promises()
     return false
   }
@@ -271,12 +275,14 @@ fn Play.order(edit self, index: Size, now: Moment, deadline: Moment) -> Bool {
   @audit(before, books, site)
   expect Books { ..books, ceilings: @ceilings(@state) }.can_keep_promises()
   @sites[index] = site
+  @unfetched[site.key] = this_interval
   true
 }
 
 // Asks for a piece, and plans the next request as `delivery.deliver` would.
 fn Play.fetch(edit self, index: Size, now: Moment, offset: Size) {
   @sites[index].is_connected = true
+  @unfetched.swap_remove(@sites[index].key)
   match @ask_for_piece(@sites[index], now, offset) {
     :wait(time, ahead) => {
       expect time > 0s
@@ -725,7 +731,7 @@ test "an order that falls behind keeps what fits if it's being fetched, and othe
   // Another site's request finds it half a second further behind than the margin makes up for.
   now = opening() + 1500ms
   if is_fetched {
-    state.requests.put(key, NextRequest { at: now, is_waiting: false })
+    state.requests.put(key, NextRequest { at: now, status: :taking })
   }
 
   _ = schedule.review(edit state, terms, now)

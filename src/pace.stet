@@ -8,6 +8,8 @@ pub const max_piece_size = 1 << 20
 // A small allowance is still cut into this many pieces, so that it's spread out.
 const min_pieces = 10
 
+fn piece_size(limit: Size) -> Size { min(limit.ceil_div(min_pieces), max_piece_size) }
+
 // The positions of the present and of the interval's end.
 pub data Progress { now: Size, end: Size } where now < end
 
@@ -57,11 +59,26 @@ pub fn Meter.skip_to_end(edit self, progress: Progress) {
   @paced_to = max(@paced_to, progress.peak())
 }
 
+// The worst that it can be once others have had every piece that comes due in the next eighth of
+// the margin. The last of them may run on past that.
+pub fn Meter.overtaken(self, progress: Progress, ceiling: Size) -> Meter {
+  (position, reach) = (@position(progress), @reach(progress))
+  if reach == 0 { return self }
+
+  passed = (progress.now + progress.margin().ceil_div(8) - position).clamp(0, reach)
+  allowance = max(ceiling - @bytes, 0)
+  paced = allowance.mul_div(passed, reach, :ceiling) else never
+  size = min(paced + piece_size(ceiling), allowance)
+  share = if size == 0 { 0 } else { reach.mul_div(size, allowance, :ceiling) else never }
+  paced_to = position + max(share, passed + piece_size(progress.end))
+  Meter { ..self, bytes: @bytes + size, paced_to }
+}
+
 // The orders that are ahead of one in the line.
 pub data Ahead {
   orders: Size = 0,
-  fetching: Size = 0,  // How many of them are waiting for a piece, or taking one.
-  is_any_waiting: Bool = false,
+  fetching: Size = 0,            // How many of them are waiting for a piece, or taking one.
+  is_any_waiting: Bool = false,  // Whether any is waiting, or has the line held for it.
 }
 
 // How long a due piece is left for the orders ahead. So the first in line gets all that it can
@@ -134,7 +151,7 @@ pub fn Meter.take_turn(
   if room <= 0 { return :no_room }
 
   // A piece takes its share of the time that's left, but never less than the link needs for it.
-  size = min(min(wanted, room), min(limit.ceil_div(min_pieces), max_piece_size))
+  size = min(min(wanted, room), piece_size(limit))
   share = @reach(progress).mul_div(size, allowance, :floor) else never
   @paced_to = position + max(size, share)
   @bytes += size

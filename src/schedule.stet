@@ -29,7 +29,7 @@ fn budget(state: State, terms: Terms, month: calendar.Month, current: calendar.I
 }
 
 // What's due by each order's deadline, leaving out those that it's too late for.
-fn places_of(orders: [(OrderKey, Order)], horizon: calendar.Horizon) -> List<Place> {
+pub fn places_of(orders: [(OrderKey, Order)], horizon: calendar.Horizon) -> List<Place> {
   var places = List<Place>(), ahead = 0
   for (key, order) in orders {
     distance = horizon.distance_to(order.deadline) else continue
@@ -65,7 +65,7 @@ pub fn review(edit state: State, terms: Terms, now: Moment) -> List<Place> {
 
   for i, (key, order) in orders {
     if fitting[i] == order.reserved { continue }
-    is_fetched = state.next_request(terms, now, key) is not none
+    is_fetched = state.is_being_fetched(terms, now, key)
     reserved = if is_fetched { fitting[i] } else { 0 }
     state.orders.put(key, Order { ..order, reserved, is_short: is_fetched })
   }
@@ -111,41 +111,13 @@ pub fn ahead_of(state: State, terms: Terms, now: Moment, front: [OrderKey]) -> A
   requests = front.filter_map(key => state.next_request(terms, now, key))
   Ahead {
     orders: front.size,
-    fetching: requests.size,
-    is_any_waiting: requests.any(request => request.is_waiting),
+    fetching: requests.count(request => request.status is not :held),
+    is_any_waiting: requests.any(request => request.status is not :taking),
   }
 }
 
-// How far behind the pacer may be with every site in the queue on time. A site that's waiting may
-// have been further back when it was told to.
-pub fn lag_of(state: State, terms: Terms, now: Moment, queue: [OrderKey]) -> Size {
-  progress = terms.progress_at(now)
-  if ahead_of(state, terms, now, queue).is_any_waiting { return progress.longest_lag() }
-  last = queue.find_last_where(key => state.next_request(terms, now, key) is not none) else return 0
-  progress.lag_for(ahead_of(state, terms, now, queue[..last]))
-}
-
-// Returns the orders that would become urgent if this one were placed, which may include itself.
-pub fn made_urgent(
-  state: State,
-  terms: Terms,
-  now: Moment,
-  line: [Place],
-  key: OrderKey,
-  order: Order,
-) -> List<OrderKey> {
-  outlook = outlook_at(state, terms, now)
-  already = Set.of(urgent_in(line, outlook))
-  places = places_of(orders_with(state, key, order), terms.calendar.horizon_at(now))
-  urgent_in(places, outlook).filter(other => other == key or not already.has(other))
-}
-
-fn urgent_in(line: [Place], outlook: Outlook) -> List<OrderKey> {
-  line.filter(place => outlook.is_urgent(place.due)).map(place => place.key)
-}
-
 // The orders that have reservations, with this one in its place among them.
-fn orders_with(state: State, key: OrderKey, order: Order) -> List<(OrderKey, Order)> {
+pub fn orders_with(state: State, key: OrderKey, order: Order) -> List<(OrderKey, Order)> {
   var orders = state.reserving_orders().filter(((other, _)) => other != key)
   orders.push((key, order))
   orders.sort_by(((_, other)) => other.deadline)

@@ -20,9 +20,16 @@ pub data Order {
   is_short: Bool = false,  // Whether that's less than a GET wants.
 }
 
-// When an order should ask for its next piece. Until then it's waiting, or else taking the last
-// one.
-pub data NextRequest { at: Moment, is_waiting: Bool }
+// When an order should ask for its next piece, and what it's doing until then.
+pub data NextRequest { at: Moment, status: Status }
+
+pub type Status =
+  | held     // It's urgent, and the line is held until its GET can arrive.
+  | waiting  // Its GET has been told to wait.
+  | taking   // Its site is taking the last piece.
+
+// The line was held for a site's order in that interval, and no GET of it has come.
+pub data UnusedHold { order: OrderKey, interval: Interval }
 
 data OrderIndexes { line: store.Index<Moment>, unreserved: store.Index<Moment> }
 
@@ -79,6 +86,7 @@ pub type State {
   pub readonly raises: store.Table<(Month, Int), Raise> = store.Table(),
   pub orders: store.Table<OrderKey, Order, store.InMemory, OrderIndexes> = store.Table(),
   pub requests: store.Table<OrderKey, NextRequest, store.Unsaved> = store.Table(),
+  pub unused_holds: store.Table<Text, UnusedHold, store.Unsaved> = store.Table(),  // By site.
 }
 
 pub State is store.Tables
@@ -280,7 +288,7 @@ pub fn State.reserving_orders(self) -> List<(OrderKey, Order)> {
 // The orders that a GET is fetching with no reservation, earliest deadline first.
 pub fn State.unreserved_orders(self, terms: Terms, now: Moment) -> List<(OrderKey, Order)> {
   orders = @orders.all_by(it => it.unreserved).to_list()
-  orders.filter(((key, _)) => @next_request(terms, now, key) is not none)
+  orders.filter(((key, _)) => @is_being_fetched(terms, now, key))
 }
 
 pub fn State.meter(self, terms: Terms, interval: Interval) -> Meter {
@@ -328,10 +336,14 @@ pub fn State.is_in_line(self, key: OrderKey) -> Bool {
   @orders.get(key) is some(order) and order.reserved > 0
 }
 
-// Returns none if nobody is fetching the order, or its site is overdue.
+// Returns none if no request is expected, or the order's site is overdue.
 pub fn State.next_request(self, terms: Terms, now: Moment, key: OrderKey) -> NextRequest? {
   request = try @requests.get(key)
   if now < request.at + terms.grace() { request } else { none }
+}
+
+pub fn State.is_being_fetched(self, terms: Terms, now: Moment, key: OrderKey) -> Bool {
+  @next_request(terms, now, key) is some(request) and request.status is not :held
 }
 
 pub fn State.raise_ceiling(edit self, terms: Terms, month: Month, raise: Raise) {

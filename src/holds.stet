@@ -1,0 +1,103 @@
+// An urgent order has no time to lose, so the line is held for it until its GET can arrive. That
+// keeps other sites waiting, so holds that go unused mustn't add up.
+import ./ceilings
+import ./plan { Outlook }
+import ./schedule { Place }
+import ./state { NextRequest, Order, OrderKey, State, UnusedHold }
+import ./terms { Terms }
+
+// Returns the orders that would become urgent if this one were placed, which may include itself.
+pub fn made_urgent(
+  state: State,
+  terms: Terms,
+  now: Moment,
+  line: [Place],
+  key: OrderKey,
+  order: Order,
+) -> List<OrderKey> {
+  outlook = schedule.outlook_at(state, terms, now)
+  already = Set.of(urgent_in(line, outlook))
+  orders = schedule.orders_with(state, key, order)
+  places = schedule.places_of(orders, terms.calendar.horizon_at(now))
+  urgent_in(places, outlook).filter(other => other == key or not already.has(other))
+}
+
+fn urgent_in(line: [Place], outlook: Outlook) -> List<OrderKey> {
+  line.filter(place => outlook.is_urgent(place.due)).map(place => place.key)
+}
+
+// Holds the line for the orders that `placed` has made urgent, and returns whether it did. A site
+// that has left a hold unused in this interval gets another only while nobody is behind.
+pub fn hold(
+  edit state: State,
+  terms: Terms,
+  now: Moment,
+  line: [Place],
+  placed: OrderKey,
+  urgent: [OrderKey],
+) -> Bool {
+  (site, _) = placed
+  interval = terms.calendar.interval_at(now)
+  queue = schedule.queue_of(state, terms, now, line)
+  if state.unused_holds.get(site)?.interval != interval {
+    state.unused_holds.put(site, UnusedHold { order: placed, interval })
+  } else if is_anyone_behind(state, terms, now, queue, site) {
+    return false
+  }
+
+  var meter = state.meter(terms, interval)
+  meter.skip_unused(terms.progress_at(now), lag_of(state, terms, now, queue))
+  state.record(terms, interval, meter)
+  for key in urgent {
+    // A GET that's waiting already isn't overtaken.
+    if state.next_request(terms, now, key)?.status is some(:waiting) { continue }
+    at = max(state.requests.get(key)?.at else now, now)
+    state.requests.put(key, NextRequest { at, status: :held })
+  }
+
+  true
+}
+
+// Notes that a GET of the order has come.
+pub fn answer(edit state: State, key: OrderKey) {
+  if state.unused_holds.get(key.0)?.order == key { state.unused_holds.remove(key.0) }
+}
+
+// Whether a piece is overdue for an order that has been fetched or held in this interval, apart
+// from this site's own holds. One whose site has paused counts, since it may still make up the
+// time.
+fn is_anyone_behind(state: State, terms: Terms, now: Moment, queue: [OrderKey], site: Str) -> Bool {
+  interval = terms.calendar.interval_at(now)
+  first = queue.find_where(key => {
+    request = state.requests.get(key) else return false
+    request.at >= interval.1 and not (request.status is :held and key.0 == site)
+  }) else return false
+
+  progress = terms.progress_at(now)
+  ahead = schedule.ahead_of(state, terms, now, queue[..first])
+  progress.now > state.meter(terms, interval).next_turn(progress, ahead)
+}
+
+// How far behind the pacer may be with every site in the queue on time. A site that's waiting may
+// have been further back when it was told to.
+fn lag_of(state: State, terms: Terms, now: Moment, queue: [OrderKey]) -> Size {
+  progress = terms.progress_at(now)
+  if schedule.ahead_of(state, terms, now, queue).is_any_waiting { return progress.longest_lag() }
+  last = queue.find_last_where(key => state.next_request(terms, now, key) is not none) else return 0
+  progress.lag_for(schedule.ahead_of(state, terms, now, queue[..last]))
+}
+
+// Whether the urgent orders could still be met, with a raise if need be, after others had taken all
+// that they can before a GET arrives.
+pub fn can_do_without(state: State, terms: Terms, now: Moment, urgent: [OrderKey]) -> Bool {
+  outlook = schedule.outlook_at(state, terms, now)
+  progress = terms.progress_at(now)
+  meter = state.meter(terms, terms.calendar.interval_at(now))
+  overtaken = meter.overtaken(progress, outlook.this_month.ceiling)
+  worst = Outlook { ..outlook, used: overtaken.bytes, reach: overtaken.reach(progress) }
+
+  keys = Set.of(urgent)
+  line = schedule.places_of(state.reserving_orders(), terms.calendar.horizon_at(now))
+  dues = schedule.dues_of(line.filter(place => keys.has(place.key)))
+  ceilings.raise_to_meet(worst, dues, terms.ceiling_limit()) is not none
+}
