@@ -58,7 +58,8 @@ data Site {
   deadline: Moment,
   held: Size = 0,  // How much of the bundle has reached it.
   is_open: Bool = false,
-  is_connected: Bool = false,  // Whether it has sent a GET since the last restart.
+  is_connected: Bool = false,   // Whether it has sent a GET since the last restart.
+  has_caught_up: Bool = false,  // Whether it has also been told to wait since then.
   finished: Moment? = none,
 }
 
@@ -132,7 +133,11 @@ fn play(
     now = opening() + 2s * second
     game.run_until(now)
     game.state.requests.clear()
-    for edit site in game.sites { site.is_connected = false }
+    for edit site in game.sites {
+      site.is_connected = false
+      site.has_caught_up = false
+    }
+
     for edit event in game.events {
       if event.action is :fetch(_) and game.sites[event.site].habit.is_punctual() { event.at = now }
     }
@@ -252,7 +257,7 @@ fn Play.most_accepted(self, site: Site, now: Moment) -> Size {
 fn Play.order(edit self, index: Size, now: Moment, deadline: Moment) -> Bool {
   site = Site { ..@sites[index], deadline, is_open: true }
   owed = site.size - site.held
-  is_link_in_use = @sites.any(other => other.is_connected and other.is_owed_its_deadline())
+  is_link_in_use = @sites.any(other => other.has_caught_up and other.is_owed_its_deadline())
   this_interval = ms_of(now) / interval_ms
   has_left_one = @unfetched.any((key, at) => key.0 == site.key.0 and at == this_interval)
   before = copy @state
@@ -286,6 +291,7 @@ fn Play.fetch(edit self, index: Size, now: Moment, offset: Size) {
   match @ask_for_piece(@sites[index], now, offset) {
     :wait(time, ahead) => {
       expect time > 0s
+      @sites[index].has_caught_up = true
       @events.push(Event {
         site: index,
         at: now + time,
@@ -736,4 +742,9 @@ test "an order that falls behind keeps what fits if it's being fetched, and othe
 
   _ = schedule.review(edit state, terms, now)
   expect state.orders.get(key)?.reserved == if is_fetched { 8_500 } else { 0 }
+}
+
+test "a site may move its deadline while it is still making up unused time" {
+  wish = Wish { placed: 2, notice: 9, size: (0, 200), habit: :moves_deadline(0, 8) }
+  play([wish], free: 0, max_ceiling: 300).check_deadlines_and_bills()
 }
