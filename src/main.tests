@@ -891,3 +891,25 @@ test "a site can place its orders one after another, and then fetch them" {
     check_nothing_was_raised(spent: 0)
   })
 }
+
+test "a site that takes its time over a run of orders has them all accepted, and stalls nobody" {
+  with_server("--interval 60 --free 0", () => {
+    expect order("east", "coats", 5 * mb, "09:03") == "OK size={5 * mb}"
+    _ = tasks.all(
+      () => {
+        expect get("east", "coats", 0, patience: until("09:03:00")) == whole(5 * mb)
+      },
+      () => {
+        for n in 0..100 {
+          expect order("west", "{n}", 10, "09:01") == "OK size=10"
+          wait(200ms)
+        }
+
+        expect recorded("west") == [3_600]  // East has had a piece every 5.4 seconds.
+        for n in 0..100 { expect get("west", "{n}", 0) == whole(10) }
+        expect until("09:01:00") > 0s
+      },
+    )
+    check_nothing_was_raised(spent: 0)
+  })
+}

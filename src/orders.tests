@@ -60,6 +60,8 @@ data Site {
   is_open: Bool = false,
   is_connected: Bool = false,   // Whether it has sent a GET since the last restart.
   has_caught_up: Bool = false,  // Whether it has also been told to wait since then.
+  // Its site had left an order unfetched, so this one got no hold, and its GET hasn't come yet.
+  is_unheld: Bool = false,
   finished: Moment? = none,
 }
 
@@ -99,15 +101,7 @@ fn months() -> [Month; 2] {
   [calendar.month_of(opening()), calendar.month_of(opening() + 1h)]
 }
 
-// At each of the `restarts`, every waiting GET is cut off and sent again. With a `lag`, a site is
-// still taking each piece until that long after its next one is due.
-fn play(
-  wishes: [Wish],
-  free: Few,
-  max_ceiling: Rate?,
-  restarts: [Second] = [],
-  lag: Duration = 0s,
-) -> Play {
+fn Play.new(wishes: [Wish], free: Few, max_ceiling: Rate?, lag: Duration = 0s) -> Play {
   terms = Terms {
     calendar: Calendar { seconds: 10 },
     free,
@@ -129,6 +123,19 @@ fn play(
     })
   }
 
+  game
+}
+
+// At each of the `restarts`, every waiting GET is cut off and sent again. With a `lag`, a site is
+// still taking each piece until that long after its next one is due.
+fn play(
+  wishes: [Wish],
+  free: Few,
+  max_ceiling: Rate?,
+  restarts: [Second] = [],
+  lag: Duration = 0s,
+) -> Play {
+  var game = Play(wishes, free, max_ceiling, lag)
   for second in restarts.sorted() {
     now = opening() + 2s * second
     game.run_until(now)
@@ -280,6 +287,7 @@ fn Play.order(edit self, index: Size, now: Moment, deadline: Moment) -> Bool {
   @audit(before, books, site)
   expect Books { ..books, ceilings: @ceilings(@state) }.can_keep_promises()
   @sites[index] = site
+  @sites[index].is_unheld = has_left_one and @state.next_request(@terms, now, site.key) is none
   @unfetched[site.key] = this_interval
   true
 }
@@ -288,7 +296,9 @@ fn Play.order(edit self, index: Size, now: Moment, deadline: Moment) -> Bool {
 fn Play.fetch(edit self, index: Size, now: Moment, offset: Size) {
   @sites[index].is_connected = true
   @unfetched.swap_remove(@sites[index].key)
-  match @ask_for_piece(@sites[index], now, offset) {
+  release = @ask_for_piece(@sites[index], now, offset)
+  @sites[index].is_unheld = false
+  match release {
     :wait(time, ahead) => {
       expect time > 0s
       @sites[index].has_caught_up = true
@@ -421,7 +431,7 @@ fn Play.audit(self, before: State, books: Books, site: Site) {
     expect explained.size == Int(raised[number] != books.ceilings[number])
     for raise in explained {
       expect (raise.to, raise.order) == (raised[number], site.key)
-      expect raise.cause is not :behind or not site.habit.is_punctual()
+      expect raise.cause is not :behind or not site.habit.is_punctual() or site.is_unheld
       books.check_explanation(number, raise)
     }
   }
@@ -449,7 +459,9 @@ fn Play.check_losses(self, before: State, books: Books, asking: Site) {
 // A punctual site never loses its place in the plan, even where a raise could make up for that.
 fn Play.check_reservations(self) {
   for site in @sites {
-    if site.is_owed_its_deadline() { expect @reserved(site) == site.size - site.held }
+    if site.is_owed_its_deadline() and not site.is_unheld {
+      expect @reserved(site) == site.size - site.held
+    }
   }
 }
 
@@ -660,6 +672,30 @@ test "however a site goes on ordering without fetching, the others lose nothing"
   play(wishes, free, limit.max_ceiling).check_deadlines_and_bills()
 }
 
+// The site orders all that would be accepted, just when a piece may be overdue for another.
+test "a site that has left orders unfetched still meets a deadline that it's given" (
+  seed: u32,
+  free: Few,
+  limit: Limit,
+) {
+  var rng = random.new(seed)
+  wishes = [
+    Wish { placed: 0, notice: 59, size: (8, 0), is_greedy: rng.below(3) == 0 },
+    Wish { placed: 0, notice: 5, habit: :pesters(:moves, 9) },
+    Wish { placed: 0, notice: 5 + rng.below(15), is_greedy: true },
+  ]
+
+  var game = Play(wishes, free, limit.max_ceiling)
+  placed = opening() + 1ms * (900 * rng.below(10) + rng.below(300))
+  game.sites[2].key = ("pest", "real")
+  game.events.retain(event => event.site != 2)
+  game.run_until(placed)
+  game.step(2, placed, :order(wishes[2]))
+  game.step(2, placed, :stall(1ms * rng.below(125)))
+  game.run_until(opening() + 24h)
+  game.check_deadlines_and_bills()
+}
+
 // This far back in the line, two places have the same delay to the millisecond.
 test "behind many idle orders, a later deadline still gets nothing that an earlier one needs" {
   idle = List.filled(50, Wish { placed: 0, notice: 10, habit: :never_fetches })
@@ -729,7 +765,7 @@ test "an order that was saved without a status time can still be fetched" {
 }
 
 test "an order that falls behind keeps what fits if it's being fetched, and otherwise nothing" {
-  Play { terms, .. } = play([], free: 1, max_ceiling: 200)
+  Play { terms, .. } = Play([], free: 1, max_ceiling: 200)
   (key, is_fetched): (OrderKey, Bool) = (("east", "coats"), each(true, false))
   var state = State.new()
   place(edit state, terms, opening(), key, version_of(9_000), opening() + 10s)
