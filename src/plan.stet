@@ -114,18 +114,56 @@ pub data Want { due: Due, more: Size }
 pub fn Outlook.share_out(self, wants: [Want]) -> List<Size> {
   require @meets(wants.map(want => want.due))
 
+  // **Partial reservations.** What's shared out costs no deadline its room.
+  claim @has_room_for(:ordinary, wants, result) or @has_room_for(:burst, wants, result)
+
   modes = Mode.all.filter(mode => wants.all(want => @meets_in(mode, want.due)))
   modes.map(mode => @share_out_in(mode, wants)).max_by(shares => shares.sum())
     else panic("some mode meets the deadlines")
 }
 
+spec fn Outlook.has_room_for(self, mode: Mode, wants: [Want], shares: [Size]) -> Bool {
+  shares.size == wants.size and every i, want in wants {
+    shares[i] <= want.more
+      and @allows(mode)
+      and want.due.bytes + shares[..i + 1].sum() <= @capacity(mode, want.due.distance)
+  }
+}
+
 fn Outlook.share_out_in(self, mode: Mode, wants: [Want]) -> List<Size> {
+  require every want in wants { @meets_in(mode, want.due) }
+  claim @has_room_for(mode, wants, result)
+
+  // An order gets all that it wants, unless a byte more would miss its deadline or a later one.
+  claim every i, want in wants {
+    result[i] == want.more or any j in i..wants.size {
+      wants[j].due.bytes + result[..i + 1].sum() == @capacity(mode, wants[j].due.distance)
+    }
+  }
+
   // Bytes that are sent by one deadline come out of what all the later ones have to spare.
   var spare = wants.map(want => @capacity(mode, want.due.distance) - want.due.bytes)
-  for i in reverse 1..spare.size { spare[i - 1] = min(spare[i - 1], spare[i]) }
+  spec own = spare
+  for i in reverse 1..wants.size {
+    invariant spare.size == own.size
+    invariant every k in 0..spare.size {
+      0 <= spare[k] <= own[k] and any j in k..own.size { spare[k] == own[j] }
+    }
+
+    invariant every k in i..spare.size { spare[k - 1] <= spare[k] }
+
+    spare[i - 1] = min(spare[i - 1], spare[i])
+  }
 
   var shares = List<Size>(), given = 0
   for i, want in wants {
+    invariant shares.size == i and given == shares.sum() and (i == 0 or given <= spare[i - 1])
+    invariant every k in 0..i {
+      shares[k] <= wants[k].more
+        and shares[..k + 1].sum() <= spare[k]
+        and (shares[k] == wants[k].more or shares[..k + 1].sum() == spare[k])
+    }
+
     share = min(want.more, spare[i] - given)
     shares.push(share)
     given += share
@@ -137,11 +175,25 @@ fn Outlook.share_out_in(self, mode: Mode, wants: [Want]) -> List<Size> {
 // How much of this interval others may take first, so that the ceiling alone still meets the
 // deadline with a whole interval to spare.
 pub fn Outlook.spare(self, due: Due) -> Size {
+  // **Late bytes.** That's so once they've taken it all, and it's only 0 if a byte would be too
+  // much.
+  claim if result > 0 { @can_spare(due, result) }
+  claim if result == 0 and @peak > 0 { not @can_spare(due, 1) }
+
   early = due.distance.less_one() else return 0
   later = carried(early.this_month, 0, @this_month.ceiling, @peak)
     + carried(early.next_month, 0, @next_month.ceiling, @peak)
   if due.bytes <= later { return @peak }
   max(min(@this_month.ceiling - @used, @reach) + later - due.bytes, 0)
+}
+
+// Whether the ceiling alone meets the deadline without its last interval, if others take those
+// bytes of this one.
+spec fn Outlook.can_spare(self, due: Due, taken: Int) -> Bool {
+  last_ceiling = if due.distance.next_month > 0 { @next_month.ceiling } else { @this_month.ceiling }
+  rest = min(@this_month.ceiling - @used, @reach)
+  due.distance.this_month + due.distance.next_month > 0
+    and due.bytes <= @under_ceiling(due.distance) - min(last_ceiling, @peak) - min(taken, rest)
 }
 
 // Whether the deadline could be missed if others took the rest of this interval, in either mode.
