@@ -14,7 +14,11 @@ type Few = Int where 0 <= it <= 4
 type Delay = Int where 0 <= it <= 20
 
 // How a site goes on ordering without ever fetching. Each deadline is just after an interval's end.
-type Pestering = moves | closes_and_reorders | adds_orders
+type Pestering =
+  | moves
+  | closes_and_reorders
+  | adds_orders
+  | nibbles  // It does ask for one byte, just before each move.
 
 // A site's times count from its order.
 type Habit =
@@ -208,6 +212,11 @@ fn Play.step(edit self, index: Size, now: Moment, action: Action) {
 fn Play.pester(edit self, index: Size, now: Moment, way: Pestering, intervals: Size) {
   end = (ms_of(now) / interval_ms + 1 + intervals) * interval_ms
   deadline = opening() + 1ms * (end + ms_of(now) % interval_ms / 10)
+  if way is :nibbles and @sites[index].held < @sites[index].size {
+    release = @ask_for_piece(@sites[index], now, @sites[index].held, most: 1)
+    if release is :send(size) { @sites[index].held += size }
+  }
+
   site = copy @sites[index]
   if way is :closes_and_reorders and site.is_open {
     close(edit @state, site.key) catch _ { panic("the order is open") }
@@ -335,10 +344,24 @@ fn Play.time_to_take(self, site: Site, now: Moment, offset: Size) -> Duration {
   @lag + if rehearsal.ask_for_piece(site, now, offset) is :wait(time, _) { time } else { 0s }
 }
 
-fn Play.ask_for_piece(edit self, site: Site, now: Moment, offset: Size) -> Release {
+fn Play.ask_for_piece(
+  edit self,
+  site: Site,
+  now: Moment,
+  offset: Size,
+  most: Size? = none,
+) -> Release {
   before = copy @state
   span = Span { start: offset, end: site.size }
-  release = release_piece(edit @state, @terms, now, site.key, version_of(site.size), span) catch _ {
+  asked = Span { start: offset, end: offset + (most else span.size()) }
+  release = release_piece(
+    edit @state,
+    @terms,
+    now,
+    site.key,
+    version_of(site.size),
+    asked,
+  ) catch _ {
     panic("a site only asks for what it has ordered")
   }
 
