@@ -58,8 +58,9 @@ pub fn hold(
   true
 }
 
-// Notes that a GET of the order has come.
-pub fn answer(edit state: State, key: OrderKey) {
+// Counts the order's hold as used, once its GET has had to wait or has had the last byte. Any
+// sooner, and a site could earn each new hold by fetching a byte.
+pub fn settle(edit state: State, key: OrderKey) {
   if state.unused_holds.get(key.0)?.order == key { state.unused_holds.remove(key.0) }
 }
 

@@ -94,7 +94,6 @@ pub fn release_piece(
   resend = min(span.end, sent) - span.start
   line = plan_for(edit state, terms, now, key, resend)
   state.requests.put(key, NextRequest { at: now, status: :waiting })
-  holds.answer(edit state, key)
 
   // A burst is only started for a deadline that this piece brings nearer.
   place = line.find_where(other => other.key == key) else line.size
@@ -114,9 +113,12 @@ pub fn release_piece(
   var meter = state.meter(terms, interval)
   progress = terms.progress_at(now)
   queue = schedule.queue_of(state, terms, now, line)
-  turn = queue.find(key) else panic("an order that's being fetched is in the queue")
-  ahead = schedule.ahead_of(state, terms, now, queue[..turn])
-  size = match meter.take_turn(progress, speed, ahead, wanted) {
+  front = queue.find(key) else panic("an order that's being fetched is in the queue")
+  ahead = schedule.ahead_of(state, terms, now, queue[..front])
+  turn = meter.take_turn(progress, speed, ahead, wanted)
+  is_last = turn == :send(version.size - span.start)
+  if is_last or turn is not :send(_) { holds.settle(edit state, key) }
+  size = match turn {
     :send(size) => size
     :wait(position) => {
       just_ahead: OrderKey? = if 0 < place < line.size { line[place - 1].key } else { none }
@@ -144,7 +146,7 @@ pub fn release_piece(
   _ = state.orders.update(key, order => {
     order.sent = max(order.sent, span.start + size)
     order.reserved = max(order.reserved - size, 0)
-    if span.start + size == version.size { order.is_short = false }
+    if is_last { order.is_short = false }
   })
 
   :send(size)

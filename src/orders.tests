@@ -97,8 +97,9 @@ data Play {
   lag: Duration,
   sites: List<Site> = [],
   events: List<Event> = [],
-  unfetched: Map<OrderKey, Int> = Map(),  // The interval of each order that no GET has followed.
-  sent: Map<Int, Int> = Map(),            // The bytes that the carrier saw in each interval.
+  // The interval of each order that's not been caught up with.
+  unfetched: Map<OrderKey, Int> = Map(),
+  sent: Map<Int, Int> = Map(),  // The bytes that the carrier saw in each interval.
 }
 
 fn months() -> [Month; 2] {
@@ -304,9 +305,12 @@ fn Play.order(edit self, index: Size, now: Moment, deadline: Moment) -> Bool {
 // Asks for a piece, and plans the next request as `delivery.deliver` would.
 fn Play.fetch(edit self, index: Size, now: Moment, offset: Size) {
   @sites[index].is_connected = true
-  @unfetched.swap_remove(@sites[index].key)
   release = @ask_for_piece(@sites[index], now, offset)
   @sites[index].is_unheld = false
+  if release is :wait(_, _) or release == :send(@sites[index].size - offset) {
+    @unfetched.swap_remove(@sites[index].key)
+  }
+
   match release {
     :wait(time, ahead) => {
       expect time > 0s

@@ -28,7 +28,7 @@ pub type Status =
   | waiting  // Its GET has been told to wait.
   | taking   // Its site is taking the last piece.
 
-// The line was held for a site's order in that interval, and no GET of it has come.
+// The line was held for a site's order in that interval, and its GET hasn't made up that time.
 pub data UnusedHold { order: OrderKey, interval: Interval }
 
 data OrderIndexes { line: store.Index<Moment>, unreserved: store.Index<Moment> }
