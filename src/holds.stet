@@ -16,7 +16,14 @@ pub fn made_urgent(
   order: Order,
 ) -> List<OrderKey> {
   outlook = schedule.outlook_at(state, terms, now)
-  already = Set.of(urgent_in(line, outlook))
+
+  // One that got no hold was accepted for the slack that it had, which an earlier deadline takes.
+  covered = line.filter(place => {
+    place.deadline < order.deadline
+      or state.next_request(terms, now, place.key)?.status is not some(:expected)
+  })
+
+  already = Set.of(urgent_in(covered, outlook))
   orders = schedule.orders_with(state, key, order)
   places = schedule.places_of(orders, terms.calendar.horizon_at(now))
   urgent_in(places, outlook).filter(other => other == key or not already.has(other))
@@ -42,6 +49,12 @@ pub fn hold(
   if state.unused_holds.get(site)?.interval != interval {
     state.unused_holds.put(site, UnusedHold { order: placed, interval })
   } else if is_anyone_behind(state, terms, now, queue, site) {
+    for key in urgent {
+      if state.next_request(terms, now, key)?.status is none | some(:expected) {
+        state.requests.put(key, NextRequest { at: now, status: :expected })
+      }
+    }
+
     return false
   }
 
@@ -64,14 +77,14 @@ pub fn settle(edit state: State, key: OrderKey) {
   if state.unused_holds.get(key.0)?.order == key { state.unused_holds.remove(key.0) }
 }
 
-// Whether a piece is overdue for an order that has been fetched or held in this interval, apart
-// from this site's own holds. One whose site has paused counts, since it may still make up the
-// time.
+// Whether a piece is overdue for a GET, or for one that's expected from another site. Any GET in
+// this interval counts, since a site that has paused may still make up the time.
 fn is_anyone_behind(state: State, terms: Terms, now: Moment, queue: [OrderKey], site: Str) -> Bool {
   interval = terms.calendar.interval_at(now)
   first = queue.find_where(key => {
     request = state.requests.get(key) else return false
-    request.at >= interval.1 and not (request.status is :held and key.0 == site)
+    if request.is_fetching() { return request.at >= interval.1 }
+    key.0 != site and state.next_request(terms, now, key) is not none
   }) else return false
 
   progress = terms.progress_at(now)

@@ -297,7 +297,8 @@ fn Play.order(edit self, index: Size, now: Moment, deadline: Moment) -> Bool {
   @audit(before, books, site)
   expect Books { ..books, ceilings: @ceilings(@state) }.can_keep_promises()
   @sites[index] = site
-  @sites[index].is_unheld = has_left_one and @state.next_request(@terms, now, site.key) is none
+  @sites[index].is_unheld =
+    has_left_one and @state.next_request(@terms, now, site.key)?.status is some(:expected)
   @unfetched[site.key] = this_interval
   true
 }
@@ -810,4 +811,18 @@ test "an order that falls behind keeps what fits if it's being fetched, and othe
 test "a site may move its deadline while it is still making up unused time" {
   wish = Wish { placed: 2, notice: 9, size: (0, 200), habit: :moves_deadline(0, 8) }
   play([wish], free: 0, max_ceiling: 300).check_deadlines_and_bills()
+}
+
+test "an order that got no hold isn't left short by one that's then placed ahead of it" {
+  // The first and last wishes are one site's, and a slow site may be keeping the pacer behind.
+  wishes = [
+    Wish { placed: 16, notice: 8, delay: 1, is_greedy: true },
+    Wish { placed: 16, notice: 7, delay: 1, is_greedy: true },
+    each(
+      Wish { placed: 8, notice: 11, habit: :never_fetches },
+      Wish { placed: 8, notice: 59, size: (9, 0), habit: :dawdles(50) },
+    ),
+    Wish { placed: 10, notice: 5, habit: :never_fetches, is_greedy: true },
+  ]
+  play(wishes, free: 0, max_ceiling: none).check_deadlines_and_bills()
 }

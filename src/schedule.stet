@@ -43,8 +43,8 @@ pub fn places_of(orders: [(OrderKey, Order)], horizon: calendar.Horizon) -> List
 pub fn dues_of(line: [Place]) -> List<Due> { line.map(place => place.due) }
 
 // Returns the line, after cutting the reservation of each order that has fallen behind. One that's
-// being fetched keeps what still fits. Any other loses it all until its site next asks, so one that
-// nobody fetches can't hold up the others.
+// being fetched, or is about to be, keeps what still fits. Any other loses it all until its site
+// next asks, so one that nobody fetches can't hold up the others.
 pub fn review(edit state: State, terms: Terms, now: Moment) -> List<Place> {
   claim identical(state.intervals, old state.intervals)
     and identical(state.tariffs, old state.tariffs)
@@ -65,7 +65,7 @@ pub fn review(edit state: State, terms: Terms, now: Moment) -> List<Place> {
 
   for i, (key, order) in orders {
     if fitting[i] == order.reserved { continue }
-    is_fetched = state.is_being_fetched(terms, now, key)
+    is_fetched = state.next_request(terms, now, key) is not none
     reserved = if is_fetched { fitting[i] } else { 0 }
     state.orders.put(key, Order { ..order, reserved, is_short: is_fetched })
   }
@@ -111,8 +111,8 @@ pub fn ahead_of(state: State, terms: Terms, now: Moment, front: [OrderKey]) -> A
   requests = front.filter_map(key => state.next_request(terms, now, key))
   Ahead {
     orders: front.size,
-    fetching: requests.count(request => request.status is not :held),
-    is_any_waiting: requests.any(request => request.status is not :taking),
+    fetching: requests.count(request => request.is_fetching()),
+    is_any_waiting: requests.any(request => request.status is :held | :waiting),
   }
 }
 

@@ -24,9 +24,12 @@ pub data Order {
 pub data NextRequest { at: Moment, status: Status }
 
 pub type Status =
-  | held     // It's urgent, and the line is held until its GET can arrive.
-  | waiting  // Its GET has been told to wait.
-  | taking   // Its site is taking the last piece.
+  | expected  // It's urgent, and its GET may be on the way.
+  | held      // The same, and the line is held for it.
+  | waiting   // Its GET has been told to wait.
+  | taking    // Its site is taking the last piece.
+
+pub fn NextRequest.is_fetching(self) -> Bool { @status is :waiting | :taking }
 
 // The line was held for a site's order in that interval, and its GET hasn't made up that time.
 pub data UnusedHold { order: OrderKey, interval: Interval }
@@ -343,7 +346,7 @@ pub fn State.next_request(self, terms: Terms, now: Moment, key: OrderKey) -> Nex
 }
 
 pub fn State.is_being_fetched(self, terms: Terms, now: Moment, key: OrderKey) -> Bool {
-  @next_request(terms, now, key) is some(request) and request.status is not :held
+  @next_request(terms, now, key) is some(request) and request.is_fetching()
 }
 
 pub fn State.raise_ceiling(edit self, terms: Terms, month: Month, raise: Raise) {
