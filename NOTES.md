@@ -3,8 +3,9 @@
 ## Open questions
 SPEC.md is a brief, so these are decisions that the owner may want to change.
 
-- **Should a raise stay once its order is closed?** It does. Any one site can raise the ceiling with an order, and then close it without fetching a byte. So set `--max-ceiling`.
+- **Should a raise stay once its order is closed?** It does. Any one site can raise the ceiling with an order, and then close it without fetching a byte. One that keeps moving a sizable order into the current interval can do that again and again, since each time its own bytes need the room. So set `--max-ceiling`.
 - **Who pays for a slow site?** The plan assumes that a site can take the link's full speed. One that can't, or that starts late, falls behind, and its deadline then raises the ceiling like any other, up to `--max-ceiling`. WHY names it. It may still miss its deadline, with the projected bill raised for nothing. The other choice would be to raise nothing for it.
+- **Should several sites together be able to hold up the line?** Each site gets one wait for an unfetched order in every interval, whoever is behind. Several that took turns, back to back, could cost a deadline that has no slack up to an eightieth of an interval each, and so a small raise. The other choice would be to deny such waits to sites that have done nothing wrong.
 
 ## What must always hold
 1. The billing level that I'm shown is exactly what sorting the month's recorded intervals gives, and every resend is in them.
@@ -37,7 +38,7 @@ SPEC.md is a brief, so these are decisions that the owner may want to change.
 - A burst is put off until half of the intervals before a deadline would have to be bursts. Once an interval is over the ceiling, every order may use the rest of it.
 - Until it falls behind, an order that nobody fetches counts like any other. So a site with an earlier deadline may spend a free interval to leave room for it.
 - A plan doesn't count on the part of the current interval that has already been paced out at the ceiling, or on any of it once a waiting site has found the ceiling used up.
-- An order that has fallen behind keeps what still fits if it's being fetched. If it isn't, or its site is over an eightieth of an interval late in asking for a piece, it loses its reservation, and ORDERS shows `reserved=0` once the plan has next been reviewed. Its room goes to whoever asks first. To get a new promise, send its ORDER again, with the same deadline or another. An ORDER is promised in full, which may raise the ceiling, or refused, and after `ERR late` the order stays open as it was.
+- An order that has fallen behind keeps what still fits while it's being fetched. If nobody is fetching it, or its site is over an eightieth of an interval late in asking for a piece, it loses its reservation, and ORDERS shows `reserved=0` once the plan has next been reviewed. Its room goes to whoever asks first. To get a new promise, send its ORDER again, with the same deadline or another. An ORDER is promised in full, which may raise the ceiling, or refused, and after `ERR late` the order stays open as it was.
 - A GET reserves all that its order has yet to be sent, and any resend, as a new order would. If even a raise can't make room, it reserves as much as fits before its deadline, under the ceiling as it stands and the free intervals that are left, beside every other reservation. That *partial* reservation has its place in the line, may start bursts and shows in ORDERS. Time that's lost later comes out of the partial reservations before any full one.
 - Bytes that a GET wants and has no reservation for, before or after its deadline, go ahead of orders with later deadlines, for as long as the ceiling alone would still meet each of those with one whole interval to spare. They wait behind the last order that has no such interval, and all that are due before it. Among themselves they go earliest deadline first, and they start no burst or raise.
 - A GET can't start past the bytes that the order has been sent.

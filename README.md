@@ -45,7 +45,11 @@ A request is a line of words. The reply is `OK` with some `name=value` fields, o
 
 A piece is the line `PIECE offset=… size=… sha256=…` and then that many bytes, 1 MiB at most. While a site is kept waiting, it gets the line `WAIT` every 15 seconds. To resume, or to replace a piece that fails its check, GET from that offset on any connection. test/client.py has a small client.
 
-**A deadline is kept for a site that keeps a GET open from the time of its order,** and takes pieces as fast as they come. `ERR down` means that a disk failed, so try again, and `ERR busy` that there's no room for another connection.
+**A deadline is kept for a site that keeps a GET open from the time of its order,** and takes pieces as fast as they come. A site that falls behind and then keeps fetching is sent all that still fits before its deadline, and ORDERS shows that as `reserved`. The rest goes ahead of later deadlines that have a whole interval to spare.
+
+There's no limit on how often a site may order. But if it leaves an urgent order unfetched, others don't keep waiting for its further orders in that interval. One of those that needs nearly all that `--max-ceiling` allows may then get `ERR late`, so fetch the first one, or try again in the next interval.
+
+`ERR down` means that a disk failed, so try again, and `ERR busy` that there's no room for another connection.
 
 A line of WHY looks like this. West's order made 72,300 bytes due by 09:04, and the old ceiling with the one free interval left could carry only 72,000. The `cause` may also be `resend`, or `behind` for an order that lost time.
 
@@ -60,13 +64,16 @@ The proofs take the store's word for what its tables hold and for what it has co
 - **Restarts (4).** A piece is sent only after the store has confirmed a change of its own, which recorded its bytes. No change takes recorded bytes back. Recovery from crashes, power cuts and bad disks is only tested.
 - **Bursts (6).** The planner starts no burst if the ceiling alone meets the deadlines that it's given, and starts one if they need it and one is left. Gathering those deadlines is only tested.
 - **Pieces (7).** A GET's pieces are the bytes that were read at their offsets, in order and with no gap or overlap, and one that succeeds has sent all that was asked for. Noticing that a file has changed, and the pieces' headers and hashes, are only tested.
+- **Room for late orders (8 and 9).** What the planner shares out as partial reservations leaves room for all the deadlines that it's given. With the current interval's use chosen, an order gets less than it wants only if a byte more would miss one of them. What it says that an order can spare still lets the ceiling alone meet that deadline an interval early, and it says nothing can be spared only if a byte would be too much. Gathering those deadlines, choosing whether to burst for them and putting the GETs in order are only tested.
 
 ## What's only tested
-- **That accepted deadlines are met (5).** Generated runs mix punctual sites with ones that are slow, stall, never fetch, close or repeat an order, move a deadline, start again or connect twice, and some order all that would fit. No punctual site may miss its deadline or lose its reservation. Those runs call the rules directly, with ten-second intervals, and a punctual site takes its pieces in no time. Others have one that's a little slow, behind many idle orders. Smaller ones run the whole server through a kill, a power cut, a deploy or a change of link.
-- **That each raise, refusal and spent interval was needed (3 and 6).** src/audit.tests judges those runs without the planner's code, and checks that a byte less of a raise wouldn't do and that the explanation's numbers are true. It takes the server's word for how far the pacer has got in the current interval, and for what the other orders have reserved. But no order may move the pacer while a punctual site is fetching, and a small one that's due much later may never move it or raise a ceiling. The planner's test is also compared with a search of every schedule.
+- **That accepted deadlines are met (5).** Generated runs mix punctual sites with ones that are slow, stall, never fetch, close or repeat an order, move a deadline, start again or connect twice, and some order all that would fit. No punctual site may miss its deadline or lose its reservation, though one that has left another order unfetched may be short until its GET arrives. Those runs call the rules directly, with ten-second intervals, and a punctual site takes its pieces in no time. Others have one that's a little slow, behind many idle orders. Smaller ones run the whole server through a kill, a power cut, a deploy or a change of link.
+- **That late orders are helped, at no cost to punctual ones (8 and 9).** In those runs, each GET has to have all that it wants reserved, or all that fits with no raise. No full reservation may be cut for a partial one, and no piece may go to a site while one that should come first is waiting.
+- **That unfetched orders stall nobody (10).** One site moves, replaces or adds orders up to a hundred times a second, beside others that have no slack. slow/delays.py runs such a site, and the cases of late starts and outages, on the built server.
+- **That each raise, refusal and spent interval was needed (3 and 6).** src/audit.tests judges those runs without the planner's code, and checks that a byte less of a raise wouldn't do and that the explanation's numbers are true. It takes the server's word for how far the pacer has got in the current interval, and for what the other orders have reserved, and it lets a site that has left an order unfetched be refused any deadline that depends on the current interval. But no order may move the pacer once a punctual site has been told to wait, and a small one that's due much later may never move it or raise a ceiling. The planner's test is also compared with a search of every schedule.
 - Files that are rewritten, cut, replaced or removed during a GET, links and folders, resuming, pacing, prices and sign-in.
 
 On a four-core machine, one download ran at about 450 MB/s, and 1,000 at once kept to their deadline in 50 to 110 MB of memory. Each piece takes longer as the line grows, so beside 10,000 open orders a download ran at 90 to 160 MB/s.
 
 ## The code
-In src/, billing, plan, ceilings and pace are the arithmetic, on plain values. schedule and orders apply it to the tables in state. talk, protocol, delivery and reports speak the protocol. src/proofs has the lemmas, and proofs/found has the proofs that took a long search.
+In src/, billing, plan, ceilings and pace are the arithmetic, on plain values. schedule, holds and orders apply it to the tables in state. talk, protocol, delivery and reports speak the protocol. src/proofs has the lemmas, and proofs/found has the proofs that took a long search.
