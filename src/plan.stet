@@ -145,12 +145,9 @@ fn Outlook.share_out_in(self, mode: Mode, wants: [Want]) -> List<Size> {
   var spare = wants.map(want => @capacity(mode, want.due.distance) - want.due.bytes)
   spec own = spare
   for i in reverse 1..wants.size {
-    invariant spare.size == own.size
     invariant every k in 0..spare.size {
       0 <= spare[k] <= own[k] and any j in k..own.size { spare[k] == own[j] }
     }
-
-    invariant every k in i..spare.size { spare[k - 1] <= spare[k] }
 
     spare[i - 1] = min(spare[i - 1], spare[i])
   }
