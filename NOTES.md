@@ -38,7 +38,7 @@ SPEC.md is a brief, so these are decisions that the owner may want to change.
 - A burst is put off until half of the intervals before a deadline would have to be bursts. Once an interval is over the ceiling, every order may use the rest of it.
 - Until it falls behind, an order that nobody fetches counts like any other. So a site with an earlier deadline may spend a free interval to leave room for it.
 - A plan doesn't count on the part of the current interval that has already been paced out at the ceiling, or on any of it once a waiting site has found the ceiling used up.
-- An order that has fallen behind keeps what still fits while it's being fetched. If nobody is fetching it, or its site is over an eightieth of an interval late in asking for a piece, it loses its reservation, and ORDERS shows `reserved=0` once the plan has next been reviewed. Its room goes to whoever asks first. To get a new promise, send its ORDER again, with the same deadline or another. An ORDER is promised in full, which may raise the ceiling, or refused, and after `ERR late` the order stays open as it was.
+- An order that has fallen behind keeps what still fits while it's being fetched, or for the eightieth of an interval in which an urgent order's GET is expected. If nobody is fetching it, or its site is over an eightieth of an interval late in asking for a piece, it loses its reservation, and ORDERS shows `reserved=0` once the plan has next been reviewed. Its room goes to whoever asks first. To get a new promise, send its ORDER again, with the same deadline or another. An ORDER is promised in full, which may raise the ceiling, or refused, and after `ERR late` the order stays open as it was.
 - A GET reserves all that its order has yet to be sent, and any resend, as a new order would. If even a raise can't make room, it reserves as much as fits before its deadline, under the ceiling as it stands and the free intervals that are left, beside every other reservation. That *partial* reservation has its place in the line, may start bursts and shows in ORDERS. Time that's lost later comes out of the partial reservations before any full one.
 - Bytes that a GET wants and has no reservation for, before or after its deadline, go ahead of orders with later deadlines, for as long as the ceiling alone would still meet each of those with one whole interval to spare. They wait behind the last order that has no such interval, and all that are due before it. Among themselves they go earliest deadline first, and they start no burst or raise.
 - A GET can't start past the bytes that the order has been sent.
