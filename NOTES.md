@@ -3,21 +3,21 @@
 ## Open questions
 SPEC.md is a brief, so these are decisions that the owner may want to change.
 
-- **Should a raise stay once its order is closed?** It does. Any one site can raise the ceiling with an order, and then close it without fetching a byte. One that keeps moving a sizable order into the current interval can do that again and again, since each time its own bytes need the room. So set `--max-ceiling`.
-- **Who pays for a slow site?** The plan assumes that a site can take the link's full speed. One that can't, or that starts late, falls behind, and its deadline then raises the ceiling like any other, up to `--max-ceiling`. WHY names it. It may still miss its deadline, with the projected bill raised for nothing. The other choice would be to raise nothing for it.
-- **Should several sites together be able to hold up the line?** Each site gets one wait for an unfetched order in every interval, whoever is behind. Several that took turns, back to back, could cost a deadline that has no slack up to an eightieth of an interval each, and so a small raise. The other choice would be to deny such waits to sites that have done nothing wrong.
+- **Should a lower speed raise the ceiling to keep another site's partial reservation?** It doesn't. A SPEED is judged by the full reservations alone. The site's own partial ones shrink first, and another site's only if that isn't enough.
 
 ## What must always hold
 1. The billing level that I'm shown is exactly what sorting the month's recorded intervals gives, and every resend is in them.
 2. No more intervals go over the ceiling than the carrier ignores.
-3. The ceiling is raised only when the accepted deadlines can't be met with the free intervals that are left, and every raise is explained.
+3. The ceiling is raised only when no way of sharing the intervals, within the sites' speeds and the free intervals that are left, meets the accepted deadlines, and every raise is explained.
 4. A restart, a crash or a power cut never forgets bytes that were sent, so it never forgets a spent interval.
 5. If my deadline was accepted and I keep fetching at the pace that I'm offered, my bundle arrives in time, whatever other sites order.
-6. No free interval is spent while the ceiling alone would meet the deadlines.
+6. No free interval is spent while the ceiling alone would meet the deadlines at the sites' speeds.
 7. The pieces that I get, across any number of resumes, make up the bundle that I ordered.
 8. If I fall behind and then keep fetching, I'm sent all that still fits before my deadline.
 9. Helping a late order never costs a punctual site its deadline.
 10. Orders that a site doesn't fetch can't raise my ceiling by keeping other sites waiting.
+11. I'm never sent more in an interval than my speed allows.
+12. If my deadline was accepted and I keep fetching at my speed, my bundle arrives in time, whatever speeds other sites set.
 
 ## Other rules
 - Months and intervals are in UTC, by the machine's clock.
@@ -26,14 +26,16 @@ SPEC.md is a brief, so these are decisions that the owner may want to change.
 - A piece that's recorded and then lost, as in a crash or a dropped connection, stays recorded.
 - An interval is spent if it's over the month's ceiling. So a raise gives back any that it now covers.
 - A raise leaves no slack. So behind dozens of slow sites, or if the server stalls for over an eightieth of an interval, a punctual site can lose a few pieces to a later deadline, which costs a small raise or, at `--max-ceiling`, its reservation.
-- A ceiling never comes down within its month, even if the order that raised it is closed.
+- A ceiling never comes down within its month, even if the order that raised it is closed. So any one site can raise it with an order and then close that without fetching a byte, or keep moving a sizable order into the current interval. Only `--max-ceiling` limits that.
+- A site that sets no speed is planned for at the link's. One that's slower than its plan, or starts late, falls behind, and its deadline then raises the ceiling like any other, up to `--max-ceiling`. WHY names it, and it may still miss its deadline.
 - A month's ceiling, price and number of free intervals are saved with its first order, piece or raise, and new options apply only to later months. The server won't start with a different `--interval` from its records'.
-- Any deadline that the link can meet beside those already accepted is accepted, even if that raises the ceiling.
+- Any deadline that the link and the sites' speeds can meet beside those already accepted is accepted, even if that raises the ceiling.
 - A deadline counts only the whole intervals that end by it, so even a byte that's due before this one ends gets `ERR late`.
 - A deadline can't be after the end of next month. One that's in next month raises this month's ceiling, next month's or both to one level, whichever adds least.
 - A deadline in next month doesn't fix that month's terms, unless it raises that month's ceiling. So a restart with a lower `--ceiling` or `--free` can cost it a raise or its reservation, as a lower `--link` can for any order.
 - The earliest deadline is served first, and what it leaves goes to the next. An order whose GET is waiting isn't overtaken by a later one. A site that's still taking a piece when its next is due keeps its turn for an eightieth of an interval, or less if earlier deadlines are being fetched too. Traffic uses the whole ceiling even when no deadline is near.
 - When an order is placed whose deadline depends on the current interval, later deadlines wait up to an eightieth of an interval for its GET. Other orders hold nobody up.
+- Each site gets one such wait in every interval, whoever is behind. So several that take turns can cost a deadline that has no slack up to an eightieth of an interval each, and a small raise.
 - Once a site has had such a wait, its further orders in that interval get one only while no piece is overdue, until its GET of the first has caught up with the pace or finished. One that gets none is still accepted, but may lose a few pieces before its GET arrives, which can cost a small raise. If even `--max-ceiling` wouldn't make up for them, it gets `ERR late`. No site is limited in how often it orders.
 - A burst is put off until half of the intervals before a deadline would have to be bursts. Once an interval is over the ceiling, every order may use the rest of it.
 - Until it falls behind, an order that nobody fetches counts like any other. So a site with an earlier deadline may spend a free interval to leave room for it.
@@ -47,3 +49,11 @@ SPEC.md is a brief, so these are decisions that the owner may want to change.
 - The `--bundles` folder is opened once, so a new folder that's put in its place isn't seen until a restart.
 - An order lasts until it's closed, and a site can have 100. Every site can read BILL, INTERVALS and WHY.
 - The server closes a connection after a line that isn't a command or is over 1,024 bytes, and after a minute's silence between requests. A site that closes its sending side while a GET waits is taken to have left.
+
+## Sites' speeds
+- A site's speed covers all of its orders and connections, and lasts through restarts and new months. No piece takes its bytes in an interval past its speed times the interval's length, counting resends and whatever it was sent before a restart or a change of speed.
+- Plans count on nine tenths of a speed. An ORDER that the speed can't carry, beside the site's other reservations, gets `ERR late` and raises nothing. Nor is there a raise for a site that has fallen too far behind for its own speed.
+- In WHY, `needed` is all that's due by the deadline, and `possible` is the most of that which could have arrived in time at the sites' speeds.
+- A later deadline is served beside an earlier one, or ahead of it, only as far as the deadlines need that. Otherwise the earliest goes first, and what its site can't take goes to the next.
+- Partial reservations, and the interval that an order has to spare, allow for the speeds.
+- A lower speed, or a first one, is accepted if every full reservation can still be met, with a raise if need be. WHY gives that as `cause=speed`, with one of the site's bundles. The site's partial reservations shrink to fit. Otherwise it gets `ERR late`, and nothing changes. A higher speed, the same one or `none` is always accepted, and raises nothing.
