@@ -913,3 +913,24 @@ test "a site that takes its time over a run of orders has them all accepted, and
     check_nothing_was_raised(spent: 0)
   })
 }
+
+fn set_speed(connection: Str, speed: Int) {
+  expect send(connection, "SPEED {speed}") == "OK speed={speed}"
+}
+
+test "a speed is its site's own, and lasts through a power cut and a new month" {
+  with_server(() => {
+    expect send("east", "SPEED") == "OK speed=none"
+    set_speed("east", 3_000)
+    expect send("east", "SPEED 999") == "ERR bad"
+    expect send("west", "SPEED") == "OK speed=none"
+
+    power_loss()
+    move_clock(day * 31)
+    start([])
+    sign_in("east 2")
+    expect send("east 2", "SPEED") == "OK speed=3000"
+    expect send("east 2", "SPEED none") == "OK speed=none"
+    expect send("east 2", "SPEED") == "OK speed=none"
+  })
+}

@@ -3,6 +3,7 @@ import time
 import ./bundles { BundleName }
 import ./calendar { Month }
 import ./refusal { Refusal }
+import ./terms { LinkRate }
 
 // A month of none is the current one.
 pub type Request =
@@ -10,6 +11,8 @@ pub type Request =
   | get(bundle: BundleName, offset: Size, end: Size?)
   | close(bundle: BundleName)
   | orders
+  | speed
+  | set_speed(LinkRate?)
   | bill(month: Month?)
   | intervals(month: Month?, skip: Size)
   | why(month: Month?, skip: Size)
@@ -22,13 +25,17 @@ pub fn parse(line: [u8]) -> Request fails Refusal {
     ["GET", bundle, offset, end] => :get(parse_bundle(bundle), parse_size(offset), parse_size(end))
     ["CLOSE", bundle] => :close(parse_bundle(bundle))
     ["ORDERS"] => :orders
+    ["SPEED"] => :speed
+    ["SPEED", "none"] => :set_speed(none)
+    ["SPEED", speed] => :set_speed(LinkRate.of(parse_size(speed)) else fail Refusal.bad)
     ["BILL"] => :bill(none)
     ["BILL", month] => :bill(parse_month(month))
     ["INTERVALS"] => :intervals(none, 0)
     ["INTERVALS", month, skip] => :intervals(parse_month(month), parse_size(skip))
     ["WHY"] => :why(none, 0)
     ["WHY", month, skip] => :why(parse_month(month), parse_size(skip))
-    ["ORDER" | "GET" | "CLOSE" | "ORDERS" | "BILL" | "INTERVALS" | "WHY", ..] => fail Refusal.bad
+    ["ORDER" | "GET" | "CLOSE" | "ORDERS" | "SPEED" | "BILL" | "INTERVALS" | "WHY", ..] =>
+      fail Refusal.bad
     else => fail Refusal.unknown
   }
 }
@@ -55,5 +62,9 @@ expect parse("ORDER shoes tomorrow") fails :bad
 expect parse(
   "GET shoes {each("-1", "1e3", "9223372036854775807", "99999999999999999999")}"
 ) fails :bad
+
+expect parse("SPEED 1000") == :set_speed(1_000)
+expect parse("SPEED 100000000000") == :set_speed(100_000_000_000)
+expect parse("SPEED {each("999", "100000000001", "+1000", "fast", "None", "1000 1000")}") fails :bad
 
 expect parse("") fails :unknown

@@ -2,7 +2,7 @@
 import ./billing
 import ./calendar { Month }
 import ./state { State }
-import ./terms { Terms }
+import ./terms { LinkRate, Terms }
 
 const max_lines = 1_000  // A longer listing is read a page at a time.
 
@@ -49,6 +49,10 @@ pub fn orders(state: State, site: Str) -> Text {
     "bundle={row.key().1} size={order.version.size} sent={order.sent}"
       + " reserved={order.reserved} deadline={order.deadline}"
   }))
+}
+
+pub fn speed(rate: LinkRate?) -> Text {
+  if rate is some(bytes) { "OK speed={bytes}" } else { "OK speed=none" }
 }
 
 fn listing(lines: [Text]) -> Text {

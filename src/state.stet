@@ -7,7 +7,7 @@ import ./billing
 import ./bundles { BundleName, Version }
 import ./calendar { Calendar, Interval, Month, month_number }
 import ./pace { Meter }
-import ./terms { Tariff, Terms }
+import ./terms { LinkRate, Tariff, Terms }
 
 // A site has at most one open order for each bundle.
 pub type OrderKey = (Text, BundleName)
@@ -88,6 +88,7 @@ pub type State {
   // A month's raises are numbered from 0.
   pub readonly raises: store.Table<(Month, Int), Raise> = store.Table(),
   pub orders: store.Table<OrderKey, Order, store.InMemory, OrderIndexes> = store.Table(),
+  pub speeds: store.Table<Text, LinkRate> = store.Table(),  // By site.
   pub requests: store.Table<OrderKey, NextRequest, store.Unsaved> = store.Table(),
   pub unused_holds: store.Table<Text, UnusedHold, store.Unsaved> = store.Table(),  // By site.
 }

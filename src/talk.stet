@@ -96,6 +96,11 @@ fn respond(
       "OK"
     }
     :orders => reports.orders(database.state(), site)
+    :speed => reports.speed(database.state().speeds.get(site))
+    :set_speed(speed) => {
+      database.change(rules.no_caller(), (state, _) => orders.set_speed(edit state, site, speed))
+      reports.speed(speed)
+    }
     :bill(month) => reports.bill(database.state(), terms, month else this_month)
     :intervals(month, skip) => reports.intervals(database.state(), month else this_month, skip)
     :why(month, skip) => reports.raises(database.state(), terms, month else this_month, skip)

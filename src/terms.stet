@@ -5,7 +5,7 @@ import ./pace { Progress }
 
 // These are in bytes a second.
 pub type Rate = Int where 1 <= it <= 100_000_000_000
-pub type LinkRate = Int where 1_000 <= it <= 100_000_000_000
+pub type LinkRate = Int where 1_000 <= it <= 100_000_000_000  // The origin's link, or a site's.
 
 pub data Terms {
   calendar: Calendar,
