@@ -934,3 +934,97 @@ test "a speed is its site's own, and lasts through a power cut and a new month" 
     expect send("east 2", "SPEED") == "OK speed=none"
   })
 }
+
+// The owner's cases of speeds, at a hundredth of their size. A site's speed is at least 1,000, so
+// `mb` is too small for them.
+const megabyte = 10_000
+const one_second = "--interval 1 --link 200000 --ceiling 20000 --free 3"
+
+// The time that's this many seconds after 09:01, which is when those cases begin.
+fn at_second(seconds: Int) -> Moment {
+  (time.parse("2027-03-01T09:01:00Z") else panic("that's a time")) + 1s * seconds
+}
+
+fn time_to(seconds: Int) -> Duration { at_second(seconds) - Moment.from_ms(checkpoint().at) }
+
+fn with_case(terms: Str = one_second, scenario: fn()) {
+  with_server(terms, () => {
+    wait(time_to(-1))
+    for connection in ["east", "west"] { close(connection) }
+    for connection in ["east", "east 2", "west", "west 2"] { sign_in(connection) }
+    wait(time_to(0))
+    scenario()
+  })
+}
+
+fn ask_for(connection: Str, bundle: Str, size: Size, due: Int) -> Text {
+  write_file("bundles/{bundle}", pictures(size))
+  send(connection, "ORDER {bundle} {at_second(due)}")
+}
+
+fn place(connection: Str, bundle: Str, size: Size, due: Int) {
+  expect ask_for(connection, bundle, size, due) == "OK size={size}"
+}
+
+fn fetch(connection: Str, bundle: Str, size: Size, by: Int) {
+  expect get(connection, bundle, 0, patience: time_to(by)) == whole(size)
+}
+
+test "a site's speed covers both of its connections, its resends and what it had before a crash" {
+  with_case("--interval 10 --link 40000 --ceiling 4000 --free 0", () => {
+    set_speed("east", 1_000)
+    for name in ["east", "east 2"] { place(name, name.replace(" ", "-"), 12_000, due: 3_600) }
+    _ = tasks.map(["east", "east 2"], name => {
+      get(name, name.replace(" ", "-"), 0, patience: time_to(5))
+    })
+
+    kill()
+    start([])
+    for name in ["east 3", "east 4"] { sign_in(name) }
+    expect send("east 3", "SPEED") == "OK speed=1000"
+    _ = tasks.all(
+      () => fetch("east 3", "east", 12_000, by: 40),
+      () => fetch("east 4", "east-2", 12_000, by: 40),
+    )
+    expect recorded("east 3").max() == 10_000
+  })
+}
+
+test "a slow site's pieces are spread through the interval" {
+  with_case("--interval 10 --link 40000 --ceiling 4000 --free 0", () => {
+    set_speed("east", 1_000)
+    place("east", "coats", 12_000, due: 3_600)
+    seconds = each(1, 5, 8)
+    had = get("east", "coats", 0, patience: time_to(seconds)).bytes.size
+    expect 1_000 * seconds <= had <= 1_000 * seconds + 250
+  })
+}
+
+test "what a site was sent before it had a speed, or at a higher one, counts toward its limit" {
+  with_case("--interval 10 --link 40000 --ceiling 4000 --free 0", () => {
+    if each(true, false) { set_speed("east", 4_000) }
+    place("east", "coats", 20_000, due: 3_600)
+    first = each(8_000, 12_000)
+    expect get("east", "coats", 0, end: first).last_line == "OK"
+    set_speed("east", 1_000)
+    expect get("east", "coats", first).last_line == "OK"
+    expect recorded("east") == [max(first, 10_000), 20_000 - max(first, 10_000)]
+  })
+}
+
+test "what a slow site can't take goes to the others" {
+  with_case(() => {
+    set_speed("east", megabyte / 2)
+    place("east", "coats", 4 * megabyte, due: 10)
+    place("west", "hats", 30 * megabyte, due: 3_600)
+    _ = tasks.all(
+      () => fetch("east", "coats", 4 * megabyte, by: 10),
+      () => fetch("west", "hats", 30 * megabyte, by: 18),
+      () => for second in 1..8 {
+        wait(time_to(second) - 1ms)
+        expect number(send("east 2", "ORDERS"), "sent") <= second * megabyte / 2
+      },
+    )
+    expect number(send("west", "BILL"), "spent") == 0
+  })
+}

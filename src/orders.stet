@@ -2,6 +2,7 @@
 // if it fails.
 import ./bundles { Version }
 import ./holds
+import ./lanes
 import ./pace
 import ./refusal { Refusal }
 import ./schedule
@@ -91,6 +92,14 @@ pub fn release_piece(
         == ((old state).intervals.row(current)?.bytes else 0) + size
   }
 
+  // **Speeds.** It's added to its site's bytes too, and never takes those past the site's speed.
+  claim if succeeds and result is :send(size) {
+    state.sent_to(key.0, current) == (old state).sent_to(key.0, current) + size
+      and if (old state).speeds.row(key.0) is some(speed) {
+        state.sent_to(key.0, current) <= speed * terms.calendar.seconds
+      }
+  }
+
   claim if (old state).is_within_free() { state.is_within_free() }
   claim state.is_explained_since(old state, terms)
 
@@ -98,6 +107,13 @@ pub fn release_piece(
   resend = min(span.end, sent) - span.start
   line = plan_for(edit state, terms, now, key, resend)
   state.requests.put(key, NextRequest { at: now, status: :waiting })
+
+  lane = lanes.lane_of(state, terms, now, key.0)
+  if lane is some(own) and own.piece() == 0 {
+    time = own.time_to_piece(now)
+    state.requests.put(key, NextRequest { at: now + time, status: :resting })
+    return :wait(time, none)
+  }
 
   // A burst is only started for a deadline that this piece brings nearer.
   place = line.find_where(other => other.key == key) else line.size
@@ -111,7 +127,7 @@ pub fn release_piece(
   // more would come out of their reservations.
   Order { reserved, deadline, .. } = state.orders.get(key) else panic("a plan removes no order")
   allowed = if reserved > 0 { reserved } else { schedule.spare_after(line, outlook, deadline) }
-  wanted = min(span.size(), allowed)
+  wanted = min(min(span.size(), allowed), lane?.piece() else allowed)
 
   interval = terms.calendar.interval_at(now)
   var meter = state.meter(terms, interval)
@@ -146,7 +162,10 @@ pub fn release_piece(
   time_to_take = max(terms.time_until(now, meter.next_turn(progress, ahead)), 0s)
   state.requests.put(key, NextRequest { at: now + time_to_take, status: :taking })
   meter.resent += min(size, resend)
+  meter.by_site += size
   state.record(terms, interval, meter)
+  state.count_for(key.0, interval, size)
+  if lane is some(own) { lanes.advance(edit state, now, key.0, own, size) }
   _ = state.orders.update(key, order => {
     order.sent = max(order.sent, span.start + size)
     order.reserved = max(order.reserved - size, 0)

@@ -20,10 +20,21 @@ pub fn Progress.peak(self) -> Size { peak_of(@end) }
 
 fn Progress.margin(self) -> Size { @end - @peak() }
 
+// A site can't take a piece faster than its speed, and others may have to be served beside it. So
+// where speeds matter, a piece only has its share of the next *step*, which is a fortieth of an
+// interval, and of any time since it came due.
+pub const steps = 40
+
+pub fn Progress.short_piece(self, limit: Size, due: Size) -> Size {
+  overdue = limit.mul_div(max(@now - due, 0), @end, :floor) else never
+  min(limit.ceil_div(steps) + overdue, piece_size(limit))
+}
+
 // What has been sent in one interval.
 pub data Meter {
   bytes: Size = 0,
   resent: Size = 0,    // How many of those bytes had been released before.
+  by_site: Size = 0,   // How many were also counted for their sites, which older builds didn't do.
   paced_to: Size = 0,  // The position at which the next piece is due.
   end: Size? = none,   // The position of the interval's end, on the link that it was paced for.
 }
@@ -39,7 +50,7 @@ pub fn Meter.for_link(self, end: Size) -> Meter {
 }
 
 // Where sending has got to. Time that went unused can be made up, but only as much as the margin.
-fn Meter.position(self, progress: Progress) -> Size {
+pub fn Meter.position(self, progress: Progress) -> Size {
   max(@paced_to, progress.now - progress.margin())
 }
 

@@ -27,12 +27,19 @@ pub type Status =
   | expected  // It's urgent, and its GET may be on the way.
   | held      // The same, and the line is held for it.
   | waiting   // Its GET has been told to wait.
+  | resting   // The same, but the next piece isn't for it, so nobody gives way.
   | taking    // Its site is taking the last piece.
 
-pub fn NextRequest.is_fetching(self) -> Bool { @status is :waiting | :taking }
+pub fn NextRequest.is_fetching(self) -> Bool { @status is :waiting | :resting | :taking }
 
 // The line was held for a site's order in that interval, and its GET hasn't made up that time.
 pub data UnusedHold { order: OrderKey, interval: Interval }
+
+// What a site was sent, in the last interval in which it had a piece.
+pub data Usage { interval: Interval, bytes: Size }
+
+// How far a site's lane has got in that interval.
+pub data LanePace { interval: Interval, meter: Meter }
 
 data OrderIndexes { line: store.Index<Moment>, unreserved: store.Index<Moment> }
 
@@ -89,6 +96,8 @@ pub type State {
   pub readonly raises: store.Table<(Month, Int), Raise> = store.Table(),
   pub orders: store.Table<OrderKey, Order, store.InMemory, OrderIndexes> = store.Table(),
   pub speeds: store.Table<Text, LinkRate> = store.Table(),  // By site.
+  pub readonly usage: store.Table<Text, Usage> = store.Table(),  // By site, with a speed or not.
+  pub lane_paces: store.Table<Text, LanePace, store.Unsaved> = store.Table(),  // By site.
   pub requests: store.Table<OrderKey, NextRequest, store.Unsaved> = store.Table(),
   pub unused_holds: store.Table<Text, UnusedHold, store.Unsaved> = store.Table(),  // By site.
 }
@@ -334,6 +343,21 @@ pub spec fn State.has_room(self, terms: Terms, interval: Interval, bytes: Int) -
   bytes <= tariff.ceiling
     or is_over(@intervals, interval, interval.0, tariff.ceiling)
     or keys_over(@intervals, interval.0, tariff.ceiling).size < tariff.free
+}
+
+// What the site has been sent in the current interval. Any bytes that weren't counted for a site
+// may have been its own.
+pub fn State.sent_to(self, site: Str, interval: Interval) -> Size {
+  meter = @intervals.get(interval) else Meter {}
+  @counted_for(site, interval) + max(meter.bytes - meter.by_site, 0)
+}
+
+fn State.counted_for(self, site: Str, interval: Interval) -> Size {
+  if @usage.get(site) is some(usage) and usage.interval == interval { usage.bytes } else { 0 }
+}
+
+pub fn State.count_for(edit self, site: Str, interval: Interval, size: Size) {
+  @usage.put(site, Usage { interval, bytes: @counted_for(site, interval) + size })
 }
 
 pub fn State.is_in_line(self, key: OrderKey) -> Bool {

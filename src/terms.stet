@@ -51,3 +51,5 @@ pub fn Terms.time_until(self, now: Moment, position: Size) -> Duration {
 
 // How long after its time a request is still expected. It's an eighth of the margin.
 pub fn Terms.grace(self) -> Duration { Duration.from_seconds(@calendar.seconds) / 80 }
+
+pub fn Terms.step(self) -> Duration { Duration.from_seconds(@calendar.seconds) / pace.steps }
