@@ -1,5 +1,6 @@
 // Finds the lowest ceilings that meet a set of deadlines.
 import ./plan { Budget, Due, Mode, Outlook }
+import ./sharing { Demand, Sharing }
 
 // An interval that's no longer over the ceiling stops being one of the spent ones.
 fn raised_budget(budget: Budget, level: Size) -> Budget {
@@ -20,12 +21,12 @@ fn raised(outlook: Outlook, scope: Scope, level: Size) -> Outlook {
 
 // Returns the outlook with ceilings that meet the deadlines, or none if `limit` is too low for
 // that.
-pub fn raise_to_meet(outlook: Outlook, dues: [Due], limit: Size) -> Outlook? {
+pub fn raise_to_meet(outlook: Outlook, demand: Demand, limit: Size) -> Outlook? {
   // **Raises.** Nothing is raised while the deadlines can be met with the free intervals left.
-  claim if outlook.meets(dues) { result == outlook }
+  claim if demand.is_met(outlook) { result == outlook }
 
   // What's returned does meet them.
-  claim if result is some(planned) { planned.meets(dues) }
+  claim if result is some(planned) { demand.is_met(planned) }
 
   // No ceiling is lowered, or raised past the operator's limit.
   claim if result is some(planned) {
@@ -34,12 +35,12 @@ pub fn raise_to_meet(outlook: Outlook, dues: [Due], limit: Size) -> Outlook? {
   }
 
   // It gives up only if the limit isn't enough.
-  claim if result is none { not raised(outlook, :both, limit).meets(dues) }
+  claim if result is none { not demand.is_met(raised(outlook, :both, limit)) }
 
-  if outlook.meets(dues) { return outlook }
+  if demand.is_met(outlook) { return outlook }
   var best: Outlook? = none
   for scope in Scope.all {
-    level = lowest_level(outlook, scope, dues, limit) else continue
+    level = lowest_level(outlook, scope, demand, limit) else continue
     candidate = raised(outlook, scope, level)
     if best is some(other) and total_ceiling(other) <= total_ceiling(candidate) { continue }
     best = candidate
@@ -56,45 +57,59 @@ fn total_ceiling(outlook: Outlook) -> Int {
   outlook.this_month.ceiling + outlook.next_month.ceiling
 }
 
-fn lowest_level(outlook: Outlook, scope: Scope, dues: [Due], limit: Size) -> Size? {
-  require not outlook.meets(dues)
+fn lowest_level(outlook: Outlook, scope: Scope, demand: Demand, limit: Size) -> Size? {
+  require not demand.is_met(outlook)
 
-  claim (result is not none) == raised(outlook, scope, limit).meets(dues)
+  claim (result is not none) == demand.is_met(raised(outlook, scope, limit))
 
   // One byte less wouldn't do.
   claim if result is some(level) {
     1 <= level <= limit
-      and raised(outlook, scope, level).meets(dues)
-      and not raised(outlook, scope, level - 1).meets(dues)
+      and demand.is_met(raised(outlook, scope, level))
+      and not demand.is_met(raised(outlook, scope, level - 1))
   }
 
-  if not raised(outlook, scope, limit).meets(dues) { return none }
+  if not demand.is_met(raised(outlook, scope, limit)) { return none }
   var too_low: Size = 0, enough = limit
   while enough - too_low > 1 {
     middle = too_low + (enough - too_low) / 2
-    if raised(outlook, scope, middle).meets(dues) { enough = middle } else { too_low = middle }
+    if demand.is_met(raised(outlook, scope, middle)) { enough = middle } else { too_low = middle }
   }
 
   enough
 }
 
-// The deadline that's missed by most. `index` is its place among the dues.
+// The deadline that's missed by most. `index` is its place in the line.
 pub data Shortfall { index: Size, needed: Size, possible: Size }
 
 // Says why the deadlines can't be met, in whichever mode comes closer.
-pub fn shortfall(outlook: Outlook, dues: [Due]) -> Shortfall {
-  require not outlook.meets(dues)
+pub fn shortfall(outlook: Outlook, demand: Demand) -> Shortfall {
+  require not demand.is_met(outlook)
 
-  worst_by_mode = Mode.all.filter(mode => outlook.allows(mode)).map(mode => {
-    index = dues.find_max_by(due => due.bytes - outlook.capacity(mode, due.distance))
-      else panic("some deadline is missed")
-    Shortfall {
-      index,
-      needed: dues[index].bytes,
-      possible: outlook.capacity(mode, dues[index].distance),
-    }
+  worst_by_mode = Mode.all.filter(mode => outlook.allows(mode)).map(mode => match demand {
+    :on_link(dues) => shortfall_on_link(outlook, mode, dues)
+    :shared(shared) => shortfall_at_speeds(outlook, mode, shared)
   })
 
   worst_by_mode.min_by(worst => worst.needed - worst.possible)
     else panic("an interval that's over the ceiling is a free one")
+}
+
+fn shortfall_on_link(outlook: Outlook, mode: Mode, dues: [Due]) -> Shortfall {
+  index = dues.find_max_by(due => due.bytes - outlook.capacity(mode, due.distance))
+    else panic("some deadline is missed")
+  Shortfall {
+    index,
+    needed: dues[index].bytes,
+    possible: outlook.capacity(mode, dues[index].distance),
+  }
+}
+
+// What's possible is the most that could arrive in time, of all that's due by the deadline.
+fn shortfall_at_speeds(outlook: Outlook, mode: Mode, shared: Sharing) -> Shortfall {
+  supply = sharing.supply_in(outlook, mode)
+  distance = shared.loads[shared.count_short(supply) - 1].distance
+  index = shared.loads.find_last_where(load => load.distance == distance) else never
+  needed = shared.loads[..index + 1].sum(load => load.bytes)
+  Shortfall { index, needed, possible: needed - shared.excess(supply) }
 }

@@ -4,7 +4,7 @@ import ./small_worlds { Little, World }
 test "the ceilings are raised just enough for some schedule to work" (world: World, limit: Little) {
   if not world.is_possible() { return }
   (this_month, next_month) = world.ceilings
-  planned = raise_to_meet(world.outlook(), world.dues(), limit) else {
+  planned = raise_to_meet(world.outlook(), :on_link(world.dues()), limit) else {
     highest = (max(this_month, limit), max(next_month, limit))
     expect not World { ..world, ceilings: highest }.has_schedule()
     return
@@ -19,7 +19,7 @@ test "the ceilings are raised just enough for some schedule to work" (world: Wor
 
   lower = (max(this_month, first - 1), max(next_month, second - 1))
   expect not World { ..world, ceilings: lower }.has_schedule()
-  reason = shortfall(world.outlook(), world.dues())
+  reason = shortfall(world.outlook(), :on_link(world.dues()))
   expect reason.needed > reason.possible
 }
 
@@ -27,8 +27,8 @@ test "the ceilings are raised just enough for some schedule to work" (world: Wor
 fn ceilings_for(bytes: Size, this_month: Size, next_month: Size) -> (Size, Size)? {
   budget = Budget { ceiling: 10, free: 0, spent: [] }
   outlook = Outlook { peak: 100, used: 0, reach: 0, this_month: budget, next_month: budget }
-  planned =
-    try raise_to_meet(outlook, [Due { bytes, distance: Distance { this_month, next_month } }], 100)
+  due = Due { bytes, distance: Distance { this_month, next_month } }
+  planned = try raise_to_meet(outlook, :on_link([due]), 100)
   (planned.this_month.ceiling, planned.next_month.ceiling)
 }
 

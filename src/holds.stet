@@ -3,6 +3,7 @@
 import ./ceilings
 import ./plan { Outlook }
 import ./schedule { Place }
+import ./sharing { Demand }
 import ./state { NextRequest, Order, OrderKey, State, UnusedHold }
 import ./terms { Terms }
 
@@ -112,6 +113,13 @@ pub fn can_do_without(state: State, terms: Terms, now: Moment, urgent: [OrderKey
 
   keys = Set.of(urgent)
   line = schedule.places_of(state.reserving_orders(), terms.calendar.horizon_at(now))
-  dues = schedule.dues_of(line.filter(place => keys.has(place.key)))
-  ceilings.raise_to_meet(worst, dues, terms.ceiling_limit()) is not none
+
+  // With speeds, an order may be in the way of an earlier one, so they're all judged together.
+  demand: Demand = if schedule.has_speeds(state, line) {
+    :shared(schedule.sharing_of(state, terms, now, line))
+  } else {
+    :on_link(schedule.dues_of(line.filter(place => keys.has(place.key))))
+  }
+
+  ceilings.raise_to_meet(worst, demand, terms.ceiling_limit()) is not none
 }

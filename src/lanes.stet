@@ -2,6 +2,7 @@
 //
 // A *lane* is a site's own line, as opposed to the line of orders. It's paced like the link, and
 // its positions count the bytes that the site's speed could have carried since the interval began.
+import ./cuts { Limit }
 import ./pace { Meter, Progress }
 import ./state { LanePace, State }
 import ./terms { Terms }
@@ -31,6 +32,11 @@ pub fn lane_of(state: State, terms: Terms, now: Moment, site: Str) -> Lane? {
   progress = own.progress_at(now)
   position = max(meter.position(progress), state.sent_to(site, interval))
   Lane { terms: own, progress, position }
+}
+
+// What a plan can expect of it.
+pub fn Lane.limit(self) -> Limit {
+  Limit { peak: @progress.peak(), reach: max(@progress.peak() - @position, 0) }
 }
 
 // The most that the site may be sent now, which is 0 until a piece is due.

@@ -935,10 +935,11 @@ test "a speed is its site's own, and lasts through a power cut and a new month" 
   })
 }
 
-// The owner's cases of speeds, at a hundredth of their size. A site's speed is at least 1,000, so
-// `mb` is too small for them.
-const megabyte = 10_000
-const one_second = "--interval 1 --link 200000 --ceiling 20000 --free 3"
+// These are the owner's cases of speeds. Each request takes a scene a tenth of a second, so
+// intervals are ten seconds. This many bytes stand for a megabyte, and this speed for one an
+// interval.
+const megabyte = 20_000
+const megabyte_speed = megabyte / 10
 
 // The time that's this many seconds after 09:01, which is when those cases begin.
 fn at_second(seconds: Int) -> Moment {
@@ -947,14 +948,17 @@ fn at_second(seconds: Int) -> Moment {
 
 fn time_to(seconds: Int) -> Duration { at_second(seconds) - Moment.from_ms(checkpoint().at) }
 
-fn with_case(terms: Str = one_second, scenario: fn()) {
-  with_server(terms, () => {
-    wait(time_to(-1))
-    for connection in ["east", "west"] { close(connection) }
-    for connection in ["east", "east 2", "west", "west 2"] { sign_in(connection) }
-    wait(time_to(0))
-    scenario()
-  })
+fn with_case(free: Int = 3, scenario: fn()) {
+  with_server(
+    "--interval 10 --link {20 * megabyte_speed} --ceiling {2 * megabyte_speed} --free {free}",
+    () => {
+      wait(time_to(-10))
+      for connection in ["east", "west"] { close(connection) }
+      for connection in ["east", "east 2", "west", "west 2"] { sign_in(connection) }
+      wait(time_to(0))
+      scenario()
+    },
+  )
 }
 
 fn ask_for(connection: Str, bundle: Str, size: Size, due: Int) -> Text {
@@ -967,11 +971,15 @@ fn place(connection: Str, bundle: Str, size: Size, due: Int) {
 }
 
 fn fetch(connection: Str, bundle: Str, size: Size, by: Int) {
-  expect get(connection, bundle, 0, patience: time_to(by)) == whole(size)
+  reply = write_bytes_until(connection, "GET {bundle} 0\n", time_to(by), so_far => {
+    so_far.bytes().size > size and so_far.bytes().ends_with("OK\n")
+  })
+
+  expect read_frames(reply.bytes(), 0) == whole(size)
 }
 
 test "a site's speed covers both of its connections, its resends and what it had before a crash" {
-  with_case("--interval 10 --link 40000 --ceiling 4000 --free 0", () => {
+  with_case(free: 0, () => {
     set_speed("east", 1_000)
     for name in ["east", "east 2"] { place(name, name.replace(" ", "-"), 12_000, due: 3_600) }
     _ = tasks.map(["east", "east 2"], name => {
@@ -991,7 +999,7 @@ test "a site's speed covers both of its connections, its resends and what it had
 }
 
 test "a slow site's pieces are spread through the interval" {
-  with_case("--interval 10 --link 40000 --ceiling 4000 --free 0", () => {
+  with_case(free: 0, () => {
     set_speed("east", 1_000)
     place("east", "coats", 12_000, due: 3_600)
     seconds = each(1, 5, 8)
@@ -1001,7 +1009,7 @@ test "a slow site's pieces are spread through the interval" {
 }
 
 test "what a site was sent before it had a speed, or at a higher one, counts toward its limit" {
-  with_case("--interval 10 --link 40000 --ceiling 4000 --free 0", () => {
+  with_case(free: 0, () => {
     if each(true, false) { set_speed("east", 4_000) }
     place("east", "coats", 20_000, due: 3_600)
     first = each(8_000, 12_000)
@@ -1014,17 +1022,41 @@ test "what a site was sent before it had a speed, or at a higher one, counts tow
 
 test "what a slow site can't take goes to the others" {
   with_case(() => {
-    set_speed("east", megabyte / 2)
-    place("east", "coats", 4 * megabyte, due: 10)
+    set_speed("east", megabyte_speed / 2)
+    place("east", "coats", 4 * megabyte, due: 100)
     place("west", "hats", 30 * megabyte, due: 3_600)
     _ = tasks.all(
-      () => fetch("east", "coats", 4 * megabyte, by: 10),
-      () => fetch("west", "hats", 30 * megabyte, by: 18),
-      () => for second in 1..8 {
-        wait(time_to(second) - 1ms)
-        expect number(send("east 2", "ORDERS"), "sent") <= second * megabyte / 2
+      () => fetch("east", "coats", 4 * megabyte, by: 100),
+      () => fetch("west", "hats", 30 * megabyte, by: 180),
+      () => for intervals in 1..8 {
+        wait(time_to(10 * intervals) - 1ms)
+        expect number(send("east 2", "ORDERS"), "sent") <= intervals * megabyte / 2
       },
     )
     expect number(send("west", "BILL"), "spent") == 0
+  })
+}
+
+test "an order is refused if its site's speed can't carry it, and a raise allows for the speed" {
+  with_case(() => {
+    set_speed("east", 3 * megabyte_speed)
+    expect ask_for("east", "coats", 30 * megabyte, due: 100) == "ERR late"
+    expect reasons("east").is_empty()
+
+    place("east", "coats", 30 * megabyte, due: 120)
+    expect reasons("east") == [
+      "from=40000 to=48667 added_cents=6934 cause=order site=east bundle=coats"
+        + " deadline=2027-03-01T09:03:00.000Z needed=600000 possible=522000 free_left=3",
+    ]
+  })
+}
+
+test "a site's speed has to carry all of its orders together" {
+  with_case(() => {
+    set_speed("east", 2 * megabyte_speed)
+    place("east", "coats", 10 * megabyte, due: 100)
+    expect ask_for("east", "hats", 10 * megabyte, due: 100) == "ERR late"
+    place("east", "hats", 10 * megabyte, due: 120)
+    expect reasons("east").is_empty()
   })
 }

@@ -2,8 +2,11 @@
 // decision, from the recorded intervals and the bytes that each order has reserved.
 import ./calendar
 import ./ceilings
+import ./cuts { Limit, Load }
+import ./lanes
 import ./pace { Ahead }
 import ./plan { Budget, Due, Outlook, Reservation, Want }
+import ./sharing { Demand, Sharing }
 import ./state { Cause, Order, OrderKey, Raise, State }
 import ./terms { Terms }
 
@@ -41,6 +44,35 @@ pub fn places_of(orders: [(OrderKey, Order)], horizon: calendar.Horizon) -> List
 }
 
 pub fn dues_of(line: [Place]) -> List<Due> { line.map(place => place.due) }
+
+// Whether any of the line's sites has a speed.
+pub fn has_speeds(state: State, line: [Place]) -> Bool {
+  state.speeds.size() > 0 and line.any(place => state.has_speed(place.key))
+}
+
+// The line's orders, with their sites' limits. The sites that have no speed share the first limit,
+// which is the link's.
+pub fn sharing_of(state: State, terms: Terms, now: Moment, line: [Place]) -> Sharing {
+  var limits: List<Limit> = [Limit { peak: terms.peak(), reach: terms.peak() }]
+  var loads = List<Load>(), numbers = Map<Text, Size>(), ahead = 0
+  for place in line {
+    site = numbers.get_or_insert_by(place.key.0, () => {
+      lane = lanes.lane_of(state, terms, now, place.key.0) else return 0
+      limits.push(lane.limit())
+      limits.size - 1
+    })
+
+    loads.push(Load { site, bytes: place.due.bytes - ahead, distance: place.due.distance })
+    ahead = place.due.bytes
+  }
+
+  Sharing { limits, loads }
+}
+
+pub fn demand_of(state: State, terms: Terms, now: Moment, line: [Place]) -> Demand {
+  if not has_speeds(state, line) { return :on_link(dues_of(line)) }
+  :shared(sharing_of(state, terms, now, line))
+}
 
 // Returns the line, after cutting the reservation of each order that has fallen behind. One that's
 // being fetched, or is about to be, keeps what still fits. Any other loses it all until its site
@@ -142,11 +174,12 @@ pub fn reserve(
   if horizon.distance_to(order.deadline) is none { return false }
 
   orders = orders_with(state, key, order)
-  dues = dues_of(places_of(orders, horizon))
-  if dues.size != orders.size { panic("the line has been reviewed") }
+  line = places_of(orders, horizon)
+  if line.size != orders.size { panic("the line has been reviewed") }
 
+  demand = demand_of(state, terms, now, line)
   outlook = outlook_at(state, terms, now)
-  planned = ceilings.raise_to_meet(outlook, dues, terms.ceiling_limit()) else return false
+  planned = ceilings.raise_to_meet(outlook, demand, terms.ceiling_limit()) else return false
   this_month = calendar.month_of(now)
   next_month = calendar.month_after(this_month)
   for done, (month, was, raised) in [
@@ -161,7 +194,7 @@ pub fn reserve(
         and state.raise_count(next_month) == (old state).raise_count(next_month))
 
     if raised.ceiling == was.ceiling { continue }
-    shortfall = ceilings.shortfall(outlook, dues)
+    shortfall = ceilings.shortfall(outlook, demand)
     spec earlier = state
     prove was.ceiling == (old state).tariff(terms, month).ceiling
     state.raise_ceiling(terms, month, Raise {
