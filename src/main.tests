@@ -1060,3 +1060,18 @@ test "a site's speed has to carry all of its orders together" {
     expect reasons("east").is_empty()
   })
 }
+
+test "a site that's too far behind for its speed keeps what it can take, and gets no raise" {
+  with_case(() => {
+    set_speed("east", 3 * megabyte_speed)
+    place("east", "coats", 20 * megabyte, due: 100)
+    wait(time_to(50))
+    expect get("east", "coats", 0, end: 1).last_line == "OK"
+    expect number(send("east", "ORDERS"), "reserved")
+      == 3 * 27 * megabyte / 10 + 2 * 2 * megabyte - 1
+
+    fetch("east", "coats", 20 * megabyte, by: 150)
+    expect reasons("east").is_empty()
+    expect recorded("east").all(bytes => bytes <= 3 * megabyte)
+  })
+}

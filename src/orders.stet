@@ -2,11 +2,12 @@
 // if it fails.
 import ./bundles { Version }
 import ./holds
+import ./lags
 import ./lanes
 import ./pace
 import ./refusal { Refusal }
 import ./schedule
-import ./state { Cause, NextRequest, Order, OrderKey, State }
+import ./state { Cause, NextRequest, Order, OrderKey, State, Status }
 import ./terms { LinkRate, Terms }
 
 const max_orders_per_site = 100
@@ -46,6 +47,7 @@ pub fn place(
 
   interval = terms.calendar.interval_at(now)
   state.record(terms, interval, state.meter(terms, interval))  // This fixes the month's terms.
+  if not state.is_being_fetched(terms, now, key) { lags.excuse(edit state, key, now) }
   urgent = holds.made_urgent(state, terms, now, line, key, order)
   is_safe = urgent.is_empty() or holds.hold(edit state, terms, now, line, key, urgent)
 
@@ -62,6 +64,7 @@ pub fn close(edit state: State, key: OrderKey) {
   if not state.orders.has(key) { fail Refusal.unordered }
   state.orders.remove(key)
   state.requests.remove(key)
+  state.kept_up.remove(key)
 }
 
 // Returns the order, if its site may fetch those bytes of this version of the bundle.
@@ -110,9 +113,7 @@ pub fn release_piece(
 
   lane = lanes.lane_of(state, terms, now, key.0)
   if lane is some(own) and own.piece() == 0 {
-    time = own.time_to_piece(now)
-    state.requests.put(key, NextRequest { at: now + time, status: :resting })
-    return :wait(time, none)
+    return put_off(edit state, now, key, :resting, own.time_to_piece(now), none)
   }
 
   // A burst is only started for a deadline that this piece brings nearer.
@@ -142,9 +143,7 @@ pub fn release_piece(
     :send(size) => size
     :wait(position) => {
       just_ahead: OrderKey? = if 0 < place < line.size { line[place - 1].key } else { none }
-      time = terms.time_until(now, position)
-      state.requests.put(key, NextRequest { at: now + time, status: :waiting })
-      return :wait(time, just_ahead)
+      return put_off(edit state, now, key, :waiting, terms.time_until(now, position), just_ahead)
     }
     // This order sleeps through the rest of the interval, so no plan may count on a burst in it.
     :no_room => {
@@ -153,13 +152,15 @@ pub fn release_piece(
         state.record(terms, interval, meter)
       }
 
-      time = terms.time_until(now, progress.end)
-      state.requests.put(key, NextRequest { at: now + time, status: :waiting })
-      return :wait(time, none)
+      return put_off(edit state, now, key, :waiting, terms.time_until(now, progress.end), none)
     }
   }
 
-  time_to_take = max(terms.time_until(now, meter.next_turn(progress, ahead)), 0s)
+  planned = lags.credit(edit state, terms, now, key, size)
+  time_to_take = max(
+    terms.time_until(now, meter.next_turn(progress, ahead)),
+    if lane is none { 0s } else { planned },
+  )
   state.requests.put(key, NextRequest { at: now + time_to_take, status: :taking })
   meter.resent += min(size, resend)
   meter.by_site += size
@@ -173,6 +174,19 @@ pub fn release_piece(
   })
 
   :send(size)
+}
+
+fn put_off(
+  edit state: State,
+  now: Moment,
+  key: OrderKey,
+  status: Status,
+  time: Duration,
+  ahead: OrderKey?,
+) -> Release {
+  state.requests.put(key, NextRequest { at: now + time, status })
+  lags.excuse(edit state, key, now + time)
+  :wait(time, ahead)
 }
 
 // Has the order reserve what it has yet to be sent, and `resend` bytes more, and returns the line.

@@ -3,6 +3,7 @@
 import ./calendar
 import ./ceilings
 import ./cuts { Limit, Load }
+import ./lags
 import ./lanes
 import ./pace { Ahead }
 import ./plan { Budget, Due, Outlook, Reservation, Want }
@@ -84,16 +85,18 @@ pub fn review(edit state: State, terms: Terms, now: Moment) -> List<Place> {
 
   horizon = terms.calendar.horizon_at(now)
   orders = state.reserving_orders()
-  reservations = orders.filter_map(((_, order)) => Reservation {
-    bytes: order.reserved,
-    distance: try horizon.distance_to(order.deadline),
-    is_partial: order.is_short,
-  })
+  line = places_of(orders, horizon)
 
   // The orders that it's too late for are at the front, and nothing of theirs fits.
-  fitting = List.filled(orders.size - reservations.size, Size(0))
-    + outlook_at(state, terms, now).cut_to_fit(reservations)
-  if orders.map(((_, order)) => order.reserved) == fitting { return places_of(orders, horizon) }
+  too_late = orders.size - line.size
+  reservations = List.filled_by(line.size, i => Reservation {
+    bytes: orders[too_late + i].1.reserved,
+    distance: line[i].due.distance,
+    is_partial: orders[too_late + i].1.is_short,
+  })
+
+  fitting = List.filled(too_late, Size(0)) + cut_to_fit(state, terms, now, line, reservations)
+  if orders.map(((_, order)) => order.reserved) == fitting { return line }
 
   for i, (key, order) in orders {
     if fitting[i] == order.reserved { continue }
@@ -103,6 +106,29 @@ pub fn review(edit state: State, terms: Terms, now: Moment) -> List<Place> {
   }
 
   places_of(state.reserving_orders(), horizon)
+}
+
+// With speeds, lost time comes out of the orders whose sites have lagged most.
+fn cut_to_fit(
+  state: State,
+  terms: Terms,
+  now: Moment,
+  line: [Place],
+  reservations: [Reservation],
+) -> List<Size> {
+  outlook = outlook_at(state, terms, now)
+  if not has_speeds(state, line) { return outlook.cut_to_fit(reservations) }
+
+  shared = sharing_of(state, terms, now, line)
+  if shared.is_met(outlook) { return reservations.map(reservation => reservation.bytes) }
+
+  standings = lags.standings(state, terms, now, line.map(place => place.key))
+  ranked = List.filled_by(line.size, i => Size(i)).sorted_by(i => standings[i])
+  shared.cut_to_fit(
+    outlook,
+    full: ranked.filter(i => not reservations[i].is_partial),
+    partial: ranked.filter(i => reservations[i].is_partial),
+  )
 }
 
 // The orders in the order in which they're served. It's the line, with each GET that has no
@@ -226,11 +252,19 @@ pub fn room_for(state: State, terms: Terms, now: Moment, key: OrderKey, order: O
   horizon = terms.calendar.horizon_at(now)
   if horizon.distance_to(order.deadline) is none { return 0 }
 
+  outlook = outlook_at(state, terms, now)
   line = places_of(orders_with(state, key, Order { ..order, reserved: 0 }), horizon)
+  if has_speeds(state, line) {
+    index = line.find_where(place => place.key == key) else panic("it has just been added")
+    var shared = sharing_of(state, terms, now, line)
+    shared.loads[index].bytes = order.reserved
+    return shared.room_for(outlook, index)
+  }
+
   wants = line.map(place => Want {
     due: place.due,
     more: if place.key == key { order.reserved } else { 0 },
   })
 
-  outlook_at(state, terms, now).share_out(wants).sum()
+  outlook.share_out(wants).sum()
 }

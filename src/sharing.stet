@@ -46,6 +46,46 @@ pub fn Sharing.is_met(self, outlook: Outlook) -> Bool {
   supplies(outlook).any(supply => @fits(supply))
 }
 
+// Returns how much of one order's bytes fits beside all the others, which have to fit without it.
+pub fn Sharing.room_for(self, outlook: Outlook, index: Size) -> Size {
+  var others = copy self
+  others.loads[index].bytes = 0
+  late = supplies(outlook).filter(supply => others.fits(supply)).map(supply => @excess(supply))
+  @loads[index].bytes - (late.min() else panic("the others fit"))
+}
+
+// Returns how much of each reservation can still be met. `full` and `partial` are their places in
+// the line, with the most deserving first. The full ones are judged by themselves, and then those
+// that didn't fit share what's left with the partial ones.
+pub fn Sharing.cut_to_fit(self, outlook: Outlook, full: [Size], partial: [Size]) -> List<Size> {
+  var kept = Sharing { ..self, loads: @loads.map(load => Load { ..load, bytes: 0 }) }
+  left_out = kept.add_those_that_fit(outlook, self, full)
+  for index in partial + left_out {
+    kept.loads[index].bytes = @loads[index].bytes
+    kept.loads[index].bytes = kept.room_for(outlook, index)
+  }
+
+  kept.loads.map(load => load.bytes)
+}
+
+// Adds each of those orders in turn if all of it fits, and returns the others. Few are left out, so
+// it tries many at once.
+fn Sharing.add_those_that_fit(
+  edit self,
+  outlook: Outlook,
+  all: Sharing,
+  places: [Size],
+) -> List<Size> {
+  for index in places { @loads[index].bytes = all.loads[index].bytes }
+  if @is_met(outlook) { return [] }
+
+  for index in places { @loads[index].bytes = 0 }
+  if places.size <= 1 { return copy places }
+  half = places.size / 2
+  left_out = @add_those_that_fit(outlook, all, places[..half])
+  left_out + @add_those_that_fit(outlook, all, places[half..])
+}
+
 // The length of the shortest front of the line that leaves as much late as the whole of it does.
 pub fn Sharing.count_short(self, supply: Supply) -> Size {
   late = @excess(supply)

@@ -99,6 +99,8 @@ pub type State {
   pub readonly usage: store.Table<Text, Usage> = store.Table(),  // By site, with a speed or not.
   pub lane_paces: store.Table<Text, LanePace, store.Unsaved> = store.Table(),  // By site.
   pub requests: store.Table<OrderKey, NextRequest, store.Unsaved> = store.Table(),
+  // The time up to which each order's site has taken all that it was offered.
+  pub kept_up: store.Table<OrderKey, Moment, store.Unsaved> = store.Table(),
   pub unused_holds: store.Table<Text, UnusedHold, store.Unsaved> = store.Table(),  // By site.
 }
 

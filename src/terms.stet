@@ -52,4 +52,11 @@ pub fn Terms.time_until(self, now: Moment, position: Size) -> Duration {
 // How long after its time a request is still expected. It's an eighth of the margin.
 pub fn Terms.grace(self) -> Duration { Duration.from_seconds(@calendar.seconds) / 80 }
 
+pub fn Terms.margin(self) -> Duration { Duration.from_seconds(@calendar.seconds) / 10 }
+
+// How long a plan allows for that many bytes.
+pub fn Terms.planned_time(self, size: Size) -> Duration {
+  1us * (size.mul_div(@calendar.seconds * 1_000_000, @peak(), :ceiling) else panic("it's a piece"))
+}
+
 pub fn Terms.step(self) -> Duration { Duration.from_seconds(@calendar.seconds) / pace.steps }
