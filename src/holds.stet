@@ -27,7 +27,23 @@ pub fn made_urgent(
   already = Set.of(urgent_in(covered, outlook))
   orders = schedule.orders_with(state, key, order)
   places = schedule.places_of(orders, terms.calendar.horizon_at(now))
-  urgent_in(places, outlook).filter(other => other == key or not already.has(other))
+  urgent = urgent_in(places, outlook).filter(other => other == key or not already.has(other))
+  if not schedule.has_speeds(state, places) { return urgent }
+
+  // With speeds, it may leave any order with no time to lose, so the line is also held for each one
+  // that has only just been placed.
+  index = places.find_where(place => place.key == key) else return urgent
+  if not schedule.sharing_of(state, terms, now, places).is_urgent(outlook, index) { return urgent }
+  urgent + places
+    .map(place => place.key)
+    .filter(other => other == key or is_new(state, terms, now, other))
+}
+
+// Whether the order's GET may still be on its way.
+fn is_new(state: State, terms: Terms, now: Moment, key: OrderKey) -> Bool {
+  state.kept_up.get(key) is some(placed)
+    and now < placed + terms.grace()
+    and not state.is_being_fetched(terms, now, key)
 }
 
 fn urgent_in(line: [Place], outlook: Outlook) -> List<OrderKey> {

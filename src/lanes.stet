@@ -52,6 +52,15 @@ pub fn Lane.time_to_piece(self, now: Moment) -> Duration {
   min(@terms.time_until(now, min(@position, @progress.end)), @terms.step())
 }
 
+// How far it is from its position to a time, within this interval.
+pub fn Lane.distance_to(self, time: Moment, now: Moment) -> Size {
+  ms = min(
+    @terms.calendar.ms_into_interval(now) + (time - now).ms(),
+    1000 * @terms.calendar.seconds,
+  )
+  max(@terms.link * ms / 1000 - @position, 0)
+}
+
 // Moves the site's lane on, for a piece or for time that it won't use.
 pub fn advance(edit state: State, now: Moment, site: Str, lane: Lane, distance: Size) {
   state.lane_paces.put(site, LanePace {

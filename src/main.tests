@@ -13,6 +13,7 @@ import server/scenarios {
 with scenarios
 
 const tokens = "TOKENS=east:token-of-the-east-site,west:token-of-the-west-site"
+  + ",north:token-of-the-north-site,south:token-of-the-south-site"
 
 // An interval of a minute carries 6,000 bytes at the ceiling. At full speed it carries 60,000, and
 // a plan counts on 54,000.
@@ -978,6 +979,12 @@ fn fetch(connection: Str, bundle: Str, size: Size, by: Int) {
   expect read_frames(reply.bytes(), 0) == whole(size)
 }
 
+fn check_bill(spent: Int) {
+  sign_in("east 9")
+  expect number(send("east 9", "BILL"), "spent") == spent
+  expect reasons("east 9").is_empty()
+}
+
 test "a site's speed covers both of its connections, its resends and what it had before a crash" {
   with_case(free: 0, () => {
     set_speed("east", 1_000)
@@ -1003,8 +1010,10 @@ test "a slow site's pieces are spread through the interval" {
     set_speed("east", 1_000)
     place("east", "coats", 12_000, due: 3_600)
     seconds = each(1, 5, 8)
-    had = get("east", "coats", 0, patience: time_to(seconds)).bytes.size
-    expect 1_000 * seconds <= had <= 1_000 * seconds + 250
+    had = get("east", "coats", 0, patience: 1s * seconds).bytes.size
+
+    // A piece, and the time since its order.
+    expect 1_000 * seconds <= had <= 1_000 * seconds + 500
   })
 }
 
@@ -1033,7 +1042,7 @@ test "what a slow site can't take goes to the others" {
         expect number(send("east 2", "ORDERS"), "sent") <= intervals * megabyte / 2
       },
     )
-    expect number(send("west", "BILL"), "spent") == 0
+    check_bill(spent: 0)
   })
 }
 
@@ -1048,6 +1057,8 @@ test "an order is refused if its site's speed can't carry it, and a raise allows
       "from=40000 to=48667 added_cents=6934 cause=order site=east bundle=coats"
         + " deadline=2027-03-01T09:03:00.000Z needed=600000 possible=522000 free_left=3",
     ]
+    fetch("east", "coats", 30 * megabyte, by: 120)
+    expect reasons("east").size == 1
   })
 }
 
@@ -1057,7 +1068,11 @@ test "a site's speed has to carry all of its orders together" {
     place("east", "coats", 10 * megabyte, due: 100)
     expect ask_for("east", "hats", 10 * megabyte, due: 100) == "ERR late"
     place("east", "hats", 10 * megabyte, due: 120)
-    expect reasons("east").is_empty()
+    _ = tasks.all(
+      () => fetch("east 2", "hats", 10 * megabyte, by: 120),
+      () => fetch("east", "coats", 10 * megabyte, by: 100),
+    )
+    check_bill(spent: 0)
   })
 }
 
@@ -1073,5 +1088,68 @@ test "a site that's too far behind for its speed keeps what it can take, and get
     fetch("east", "coats", 20 * megabyte, by: 150)
     expect reasons("east").is_empty()
     expect recorded("east").all(bytes => bytes <= 3 * megabyte)
+  })
+}
+
+test "four slow sites share the free intervals side by side, with no raise" {
+  with_case(() => {
+    sites = ["east", "west", "north", "south"]
+    _ = tasks.map(sites, site => {
+      sign_in("{site} 3")
+      set_speed("{site} 3", 5 * megabyte_speed)
+      place("{site} 3", site, 16 * megabyte, due: 100)
+      fetch("{site} 3", site, 16 * megabyte, by: 100)
+    })
+
+    check_bill(spent: 3)
+  })
+}
+
+test "a slow site with a later deadline is served from the start, if it has to be" {
+  with_case(() => {
+    set_speed("west", megabyte_speed)
+    place("east", "coats", 8 * megabyte, due: 80)
+    place("west", "hats", 17 * megabyte / 2, due: 100)
+    _ = tasks.all(
+      () => fetch("east", "coats", 8 * megabyte, by: 80),
+      () => fetch("west", "hats", 17 * megabyte / 2, by: 100),
+    )
+    check_bill(spent: 0)
+  })
+}
+
+test "the earliest deadline still goes first, if a slow site has time to wait" {
+  with_case(() => {
+    set_speed("west", megabyte_speed)
+    size = 38 * megabyte / 10  // West may have a piece or two before east's GET arrives.
+    place("east", "coats", size, due: 80)
+    place("west", "hats", 7 * megabyte, due: 100)
+    _ = tasks.all(
+      () => fetch("east", "coats", size, by: 20),
+      () => fetch("west", "hats", 7 * megabyte, by: 100),
+    )
+    check_bill(spent: 0)
+  })
+}
+
+test "a slow site with the earliest deadline gets its whole share, beside a fast one" {
+  with_case(() => {
+    set_speed("east", megabyte_speed)
+    place("east", "coats", 7 * megabyte / 2, due: 600)
+    place("west", "hats", 6 * megabyte, due: 3_600)
+    _ = tasks.all(
+      () => fetch("east", "coats", 7 * megabyte / 2, by: 40),
+      () => fetch("west", "hats", 6 * megabyte, by: 50),
+    )
+  })
+}
+
+test "a slow site's order that nobody fetches holds up nobody, and spends no free interval" {
+  with_case(() => {
+    set_speed("east", 5 * megabyte_speed)
+    place("east", "coats", 13 * megabyte, due: 30)
+    place("west", "hats", 8 * megabyte, due: 3_600)
+    fetch("west", "hats", 8 * megabyte, by: 40)
+    check_bill(spent: 0)
   })
 }

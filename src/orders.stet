@@ -4,11 +4,13 @@ import ./bundles { Version }
 import ./holds
 import ./lags
 import ./lanes
-import ./pace
+import ./pace { Ahead }
+import ./plan { Mode }
 import ./refusal { Refusal }
 import ./schedule
 import ./state { Cause, NextRequest, Order, OrderKey, State, Status }
 import ./terms { LinkRate, Terms }
+import ./turns { Asker }
 
 const max_orders_per_site = 100
 
@@ -48,6 +50,7 @@ pub fn place(
   interval = terms.calendar.interval_at(now)
   state.record(terms, interval, state.meter(terms, interval))  // This fixes the month's terms.
   if not state.is_being_fetched(terms, now, key) { lags.excuse(edit state, key, now) }
+  turns.skip_unused(edit state, terms, now, line, key.0)
   urgent = holds.made_urgent(state, terms, now, line, key, order)
   is_safe = urgent.is_empty() or holds.hold(edit state, terms, now, line, key, urgent)
 
@@ -111,38 +114,42 @@ pub fn release_piece(
   line = plan_for(edit state, terms, now, key, resend)
   state.requests.put(key, NextRequest { at: now, status: :waiting })
 
-  lane = lanes.lane_of(state, terms, now, key.0)
-  if lane is some(own) and own.piece() == 0 {
-    return put_off(edit state, now, key, :resting, own.time_to_piece(now), none)
-  }
-
-  // A burst is only started for a deadline that this piece brings nearer.
-  place = line.find_where(other => other.key == key) else line.size
-  outlook = schedule.outlook_at(state, terms, now)
-  speed: pace.Speed = match outlook.choose_mode(schedule.dues_of(line[place..])) {
-    :ordinary => :under(outlook.this_month.ceiling)
-    :burst => :full
-  }
-
   // A place is only good for the bytes that are reserved, or that those behind it can spare. Any
   // more would come out of their reservations.
+  outlook = schedule.outlook_at(state, terms, now)
   Order { reserved, deadline, .. } = state.orders.get(key) else panic("a plan removes no order")
   allowed = if reserved > 0 { reserved } else { schedule.spare_after(line, outlook, deadline) }
-  wanted = min(min(span.size(), allowed), lane?.piece() else allowed)
+  wanted = min(span.size(), allowed)
+
+  queue = schedule.queue_of(state, terms, now, line)
+  front = queue[..queue.find(key) else panic("an order that's being fetched is in the queue")]
+  ahead = schedule.ahead_of(state, terms, now, front)
+  place = line.find_where(other => other.key == key) else line.size
+  just_ahead: OrderKey? = if 0 < place < line.size { line[place - 1].key } else { none }
+  (mode, most, behind): (Mode, Size, Ahead?) = if state.any_has_speed(queue) {
+    match turns.offer(edit state, terms, now, line, Asker { key, wanted, front, ahead }) {
+      :piece(mode, size) => (mode, size, none)
+      :wait(time) => {
+        holds.settle(edit state, key)
+        return put_off(edit state, now, key, :waiting, time, just_ahead)
+      }
+      :rest(time, own_order) => return put_off(edit state, now, key, :resting, time, own_order)
+    }
+  } else {
+    // A burst is only started for a deadline that this piece brings nearer.
+    (outlook.choose_mode(schedule.dues_of(line[place..])), wanted, ahead)
+  }
 
   interval = terms.calendar.interval_at(now)
   var meter = state.meter(terms, interval)
   progress = terms.progress_at(now)
-  queue = schedule.queue_of(state, terms, now, line)
-  front = queue.find(key) else panic("an order that's being fetched is in the queue")
-  ahead = schedule.ahead_of(state, terms, now, queue[..front])
-  turn = meter.take_turn(progress, speed, ahead, wanted)
+  speed: pace.Speed = if mode is :burst { :full } else { :under(outlook.this_month.ceiling) }
+  turn = meter.take_turn(progress, speed, behind, most)
   is_last = turn == :send(version.size - span.start)
   if is_last or turn is not :send(_) { holds.settle(edit state, key) }
   size = match turn {
     :send(size) => size
     :wait(position) => {
-      just_ahead: OrderKey? = if 0 < place < line.size { line[place - 1].key } else { none }
       return put_off(edit state, now, key, :waiting, terms.time_until(now, position), just_ahead)
     }
     // This order sleeps through the rest of the interval, so no plan may count on a burst in it.
@@ -156,6 +163,7 @@ pub fn release_piece(
     }
   }
 
+  lane = lanes.lane_of(state, terms, now, key.0)
   planned = lags.credit(edit state, terms, now, key, size)
   time_to_take = max(
     terms.time_until(now, meter.next_turn(progress, ahead)),

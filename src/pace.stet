@@ -124,17 +124,25 @@ fn Meter.give_way_until(self, progress: Progress) -> Size? {
   min(progress.now + progress.margin().ceil_div(8), latest)
 }
 
+// Returns the position at which an order should ask again, or none if it's that order's turn.
+pub fn Meter.wait_until(self, progress: Progress, ahead: Ahead) -> Size? {
+  due = @next_turn(progress, ahead)
+  if progress.now < due { return due }
+  if ahead.is_any_waiting { @give_way_until(progress) } else { none }
+}
+
 pub type Speed = under(ceiling: Size) | full
 
 pub type Turn = send(size: Size) | wait(position: Size) | no_room
 
 // Records a piece of up to `wanted` bytes for an order, or says when to ask again. It only finds
 // that there's no room once the orders ahead have had their turn, since they may start a burst.
+// With no `ahead`, the order doesn't wait for a turn.
 pub fn Meter.take_turn(
   edit self,
   progress: Progress,
   speed: Speed,
-  ahead: Ahead,
+  ahead: Ahead?,
   wanted: Size,
 ) -> Turn {
   require wanted > 0
@@ -148,9 +156,7 @@ pub fn Meter.take_turn(
   // **The ceiling.** No ordinary piece takes an interval over it.
   claim if result is :send(_) and speed is :under(ceiling) { @bytes <= ceiling }
 
-  due = @next_turn(progress, ahead)
-  if progress.now < due { return :wait(due) }
-  if ahead.is_any_waiting and @give_way_until(progress) is some(later) { return :wait(later) }
+  if ahead is some(front) and @wait_until(progress, front) is some(later) { return :wait(later) }
 
   position = @position(progress)
   (limit, allowance) = match speed {

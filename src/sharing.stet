@@ -48,8 +48,7 @@ pub fn Sharing.is_met(self, outlook: Outlook) -> Bool {
 
 // Returns how much of one order's bytes fits beside all the others, which have to fit without it.
 pub fn Sharing.room_for(self, outlook: Outlook, index: Size) -> Size {
-  var others = copy self
-  others.loads[index].bytes = 0
+  others = @only(i => i != index)
   late = supplies(outlook).filter(supply => others.fits(supply)).map(supply => @excess(supply))
   @loads[index].bytes - (late.min() else panic("the others fit"))
 }
@@ -58,7 +57,7 @@ pub fn Sharing.room_for(self, outlook: Outlook, index: Size) -> Size {
 // the line, with the most deserving first. The full ones are judged by themselves, and then those
 // that didn't fit share what's left with the partial ones.
 pub fn Sharing.cut_to_fit(self, outlook: Outlook, full: [Size], partial: [Size]) -> List<Size> {
-  var kept = Sharing { ..self, loads: @loads.map(load => Load { ..load, bytes: 0 }) }
+  var kept = @only(_ => false)
   left_out = kept.add_those_that_fit(outlook, self, full)
   for index in partial + left_out {
     kept.loads[index].bytes = @loads[index].bytes
@@ -93,12 +92,124 @@ pub fn Sharing.count_short(self, supply: Supply) -> Size {
   least(@loads.size, count => cuts.excess(@limits, @loads[..count], supply) == late)
 }
 
-// The least number up to `most` that passes the test, given that `most` and any larger one do.
+// The same line, with no bytes in its other orders.
+pub fn Sharing.only(self, is_kept: fn(Size) -> Bool) -> Sharing {
+  loads = List.filled_by(@loads.size, i => Load {
+    ..@loads[i],
+    bytes: if is_kept(i) { @loads[i].bytes } else { 0 },
+  })
+
+  Sharing { ..self, loads }
+}
+
+// How the rest of the current interval is used, and what the link carries from then on.
+pub data Course { mode: Mode, supply: Supply }
+
+// Returns none if that mode can't be used without spending more than that many free intervals.
+fn course_within(outlook: Outlook, mode: Mode, bursts: Size) -> Course? {
+  if not outlook.allows(mode) { return none }
+  later = try Size.of(bursts - Int(mode is :burst and outlook.allows(:ordinary)))
+  var supply = supply_in(outlook, mode)
+  supply.this_month.bursts = min(supply.this_month.bursts, later)
+  supply.next_month.bursts = min(supply.next_month.bursts, bursts)
+  Course { mode, supply }
+}
+
+fn Sharing.fitting_course(self, outlook: Outlook, mode: Mode, bursts: Size) -> Course? {
+  course = try course_within(outlook, mode, bursts)
+  if @fits(course.supply) { course } else { none }
+}
+
+// Chooses a course with the fewest bursts that meet the deadlines. If it counted on more, a slow
+// site would be kept waiting until it did need them. As on the link alone, they're put off until
+// half of the intervals before a deadline would have to be bursts.
+pub fn Sharing.choose_course(self, outlook: Outlook) -> Course {
+  if @fitting_course(outlook, :ordinary, 0) is some(course) { return course }
+
+  free = max(outlook.this_month.free_left(), outlook.next_month.free_left())
+  bursts =
+    least(free, count => Mode.all.any(mode => @fitting_course(outlook, mode, count) is not none))
+  if course_within(outlook, :ordinary, bursts) is some(course)
+      and @fits(Supply { ..course.supply, is_spread: true }) {
+    return course
+  }
+
+  @fitting_course(outlook, :burst, bursts)
+    else course_within(outlook, :ordinary, bursts)
+    else panic("the line has been reviewed")
+}
+
+// Whether it would start a burst although the ceiling has room for all that the active orders can
+// do to help.
+pub fn Course.only_bursts_for_others(
+  self,
+  active: Sharing,
+  all: Sharing,
+  outlook: Outlook,
+) -> Bool {
+  if @mode is :ordinary or not outlook.allows(:ordinary) { return false }
+  later = Supply { ..@supply, now: 0 }
+  others = all.only(i => active.loads[i].bytes == 0)
+  all.excess(later) - others.excess(later) <= supply_in(outlook, :ordinary).now
+}
+
+// Whether any of that order's bytes could be late if others took the rest of this interval, or
+// would make another's late, in either mode.
+pub fn Sharing.is_urgent(self, outlook: Outlook, index: Size) -> Bool {
+  others = @only(i => i != index)
+  supplies(outlook).any(supply => {
+    later = Supply { ..supply, now: 0 }
+    @excess(later) > others.excess(later)
+  })
+}
+
+// Who a piece is for, as the place in the line of the order and of any of its site's, if they have
+// reservations.
+pub data Taker { site: Size?, order: Size? }
+
+// The bytes that would be late after a piece.
+fn Sharing.excess_after(self, supply: Supply, taker: Taker, size: Size) -> Size {
+  var after = copy self
+  if taker.order is some(index) { after.loads[index].bytes -= size }
+  if taker.site is some(index) {
+    edit limit = after.limits[@loads[index].site]
+    limit.reach = max(limit.reach - size, 0)
+  }
+
+  after.excess(Supply { ..supply, now: max(supply.now - size, 0) })
+}
+
+// The most of a piece that leaves room for the rest of the line.
+pub fn Sharing.most_to_take(self, supply: Supply, taker: Taker, wanted: Size) -> Size {
+  // A piece stops where the plan's share of the link or the lane does. Up to there, every byte
+  // beyond what can be spared makes one more late.
+  var size = wanted
+  for room in [supply.now, taker.site.map(index => @limits[@loads[index].site].reach) else 0] {
+    if room > 0 { size = min(size, room) }
+  }
+
+  size - @excess_after(supply, taker, size)
+}
+
+// The most of that distance which the lane of the order at `place` can leave unused.
+pub fn Sharing.most_to_idle(self, supply: Supply, place: Size?, distance: Size) -> Size {
+  site = @loads[place else return distance].site
+  lost = min(distance, @limits[site].reach)
+  if lost == 0 { return distance }
+
+  var after = copy self
+  after.limits[site].reach -= lost
+  late = after.excess(supply)
+  if late == 0 { distance } else { lost - late }
+}
+
+// The least number up to `most` that passes the test, given that `most` and any larger one do. It's
+// quickest if that's small.
 fn least(most: Size, passes: fn(Size) -> Bool) -> Size {
   var low: Size = 0, high = most
   while low < high {
-    middle = low + (high - low) / 2
-    if passes(middle) { high = middle } else { low = middle + 1 }
+    guess = low + min(low, (high - low) / 2)
+    if passes(guess) { high = guess } else { low = guess + 1 }
   }
 
   high

@@ -364,6 +364,10 @@ pub fn State.count_for(edit self, site: Str, interval: Interval, size: Size) {
 
 pub fn State.has_speed(self, key: OrderKey) -> Bool { @speeds.has(key.0) }
 
+pub fn State.any_has_speed(self, keys: [OrderKey]) -> Bool {
+  @speeds.size() > 0 and keys.any(key => @has_speed(key))
+}
+
 pub fn State.is_in_line(self, key: OrderKey) -> Bool {
   @orders.get(key) is some(order) and order.reserved > 0
 }

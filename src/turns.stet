@@ -1,0 +1,126 @@
+// Decides whether an order gets a piece, when some of the sites in the queue have speeds.
+//
+// Orders still take turns on the link, earliest deadline first, with two exceptions that keep every
+// deadline within reach. An order is *barred* from bytes that the active orders need. And it's
+// *pressed* once its lane has no more time to lose, and then doesn't wait for its turn.
+import ./lags
+import ./lanes
+import ./pace { Ahead }
+import ./plan { Mode, Outlook }
+import ./schedule { Place }
+import ./sharing { Course, Sharing, Taker }
+import ./state { OrderKey, State }
+import ./terms { Terms }
+
+pub type Offer =
+  | piece(mode: Mode, size: Size)           // It may have that now, whoever's turn it is.
+  | wait(Duration)                          // The link is busy.
+  | rest(time: Duration, ahead: OrderKey?)  // The link's next piece isn't for it.
+
+// A GET that's asking for `wanted` bytes, behind the `front` of the queue.
+pub data Asker { key: OrderKey, wanted: Size, front: [OrderKey], ahead: Ahead }
+
+pub fn offer(edit state: State, terms: Terms, now: Moment, line: [Place], asker: Asker) -> Offer {
+  site = asker.key.0
+  lane = lanes.lane_of(state, terms, now, site)
+  if lane is some(own) {
+    if behind_own_order(state, terms, now, asker) is some(rest) { return rest }
+    if own.piece() == 0 { return :rest(own.time_to_piece(now), none) }
+  }
+
+  taker = Taker {
+    site: place_of_site(line, site),
+    order: line.find_where(place => place.key == asker.key),
+  }
+
+  outlook = schedule.outlook_at(state, terms, now)
+  View { course, counted, active } = view_for(state, terms, now, line, outlook, taker)
+
+  progress = terms.progress_at(now)
+  meter = state.meter(terms, terms.calendar.interval_at(now))
+  limit = if course.mode is :burst { progress.end } else { outlook.this_month.ceiling }
+  piece = progress.short_piece(limit, due: meter.next_turn(progress, asker.ahead))
+  wanted = min(min(asker.wanted, piece), lane?.piece() else piece)
+  size = active.most_to_take(course.supply, taker, wanted)
+
+  turn = meter.wait_until(progress, asker.ahead)
+  pause = if size == 0 { terms.step() } else { turn.map(at => terms.time_until(now, at)) else 0s }
+  own = lane
+    else return if size == 0 {
+      :rest(pause, none)
+    } else if pause > 0s {
+      :wait(pause)
+    } else {
+      :piece(course.mode, size)
+    }
+
+  // The lane gives up the time for which it waits, so that no plan counts on it.
+  if pause > 0s {
+    unused = own.distance_to(now + pause, now)
+    spared = counted.most_to_idle(course.supply, taker.site, unused)
+    time = if spared < unused { own.terms.time_until(now, own.position + spared) } else { pause }
+    if size == 0 or time > 0s {
+      lanes.advance(edit state, now, site, own, spared)
+      return if size == 0 { :rest(pause, none) } else { :wait(time) }
+    }
+  }
+
+  // It gives up lost time too, if it can, but for a step. What it can spare may not be there once
+  // the piece has gone to any order but its first.
+  if taker.order == taker.site {
+    lost = own.distance_to(now - terms.step(), now)
+    lanes.advance(edit state, now, site, own, counted.most_to_idle(course.supply, taker.site, lost))
+  }
+
+  :piece(course.mode, size)
+}
+
+// The course was chosen for the `counted` orders. Only the `active` ones have room kept for them.
+data View { course: Course, counted: Sharing, active: Sharing }
+
+fn view_for(
+  state: State,
+  terms: Terms,
+  now: Moment,
+  line: [Place],
+  outlook: Outlook,
+  taker: Taker,
+) -> View {
+  standings = lags.standings(state, terms, now, line.map(place => place.key))
+  all = schedule.sharing_of(state, terms, now, line)
+  active = all.only(i => i == taker.order or not standings[i].is_inactive)
+
+  // An order that nobody fetches counts like any other, unless it alone would start a burst.
+  course = all.choose_course(outlook)
+  if course.only_bursts_for_others(active, all, outlook) {
+    return View { course: active.choose_course(outlook), counted: active, active }
+  }
+
+  View { course, counted: all, active }
+}
+
+fn place_of_site(line: [Place], site: Str) -> Size? {
+  line.find_where(place => place.key.0 == site)
+}
+
+// A site's orders share its lane, so one waits for those ahead of it for as long as they keep up.
+fn behind_own_order(state: State, terms: Terms, now: Moment, asker: Asker) -> Offer? {
+  times = asker.front.filter(key => key.0 == asker.key.0).filter_map(key => {
+    lapses = (try state.kept_up.get(key)) + terms.grace()
+    if now < lapses { (key, lapses) } else { none }
+  })
+
+  (_, lapses) = try times.first()
+  nearest = times.last_where(((key, _)) => state.is_in_line(key))
+  :rest((lapses - now).round_up(1ms), nearest?.0)
+}
+
+// Gives up what the site's lane has left unused, as far as the line can do without it, so that a
+// new promise has the margin to catch up in.
+pub fn skip_unused(edit state: State, terms: Terms, now: Moment, line: [Place], site: Str) {
+  lane = lanes.lane_of(state, terms, now, site) else return
+  shared = schedule.sharing_of(state, terms, now, line)
+  course = shared.choose_course(schedule.outlook_at(state, terms, now))
+  spared = shared.most_to_idle(course.supply, place_of_site(line, site), lane.distance_to(now, now))
+  lanes.advance(edit state, now, site, lane, spared)
+}
