@@ -1153,3 +1153,49 @@ test "a slow site's order that nobody fetches holds up nobody, and spends no fre
     check_bill(spent: 0)
   })
 }
+
+// On the link alone, west's hats would have several intervals to spare at either size.
+test "late bytes go ahead of a slow site only while its speed leaves it an interval to spare" {
+  with_case(() => {
+    place("east", "coats", 19 * megabyte / 10, due: 10)
+    set_speed("west", megabyte_speed)
+    has_spare = each(true, false)
+    size = if has_spare { 4 * megabyte } else { 6 * megabyte }
+
+    wait(time_to(10))
+    place("west", "hats", size, due: 80)
+    _ = tasks.all(
+      () => fetch("east", "coats", 19 * megabyte / 10, by: if has_spare { 20 } else { 30 }),
+      () => fetch("west", "hats", size, by: 80),
+      () => {
+        wait(time_to(20) - 1ms)
+        sent = number(send("west 2", "ORDERS"), "sent")
+        expect if has_spare { sent <= megabyte / 10 } else { sent >= 8 * megabyte / 10 }
+      },
+    )
+    check_bill(spent: 0)
+  })
+}
+
+test "a site's late bytes leave its own later order an interval to spare" {
+  with_case(() => {
+    set_speed("east", megabyte_speed)
+    place("east", "coats", 4 * megabyte, due: 50)
+    wait(time_to(40))
+    sign_in("east 3")
+    wait(time_to(50))
+    place("east 3", "hats", 2 * megabyte, due: 100)
+    _ = tasks.all(
+      () => fetch("east 3", "hats", 2 * megabyte, by: 91),
+      () => {
+        sign_in("east 4")
+        fetch("east 4", "coats", 4 * megabyte, by: 120)
+      },
+      () => {
+        wait(time_to(60))
+        sign_in("east 5")
+        expect number(send("east 5", "ORDERS").lines()[1], "sent") >= 9 * megabyte / 10
+      },
+    )
+  })
+}

@@ -137,7 +137,12 @@ pub fn queue_of(state: State, terms: Terms, now: Moment, line: [Place]) -> List<
   unreserved = state.unreserved_orders(terms, now)
   if unreserved.is_empty() { return line.map(place => place.key) }
 
-  hurried = count_hurried(line, outlook_at(state, terms, now))
+  outlook = outlook_at(state, terms, now)
+  var hurried = count_hurried(line, outlook)
+  if has_speeds(state, line) {
+    hurried = max(hurried, sharing_of(state, terms, now, line).count_hurried(outlook))
+  }
+
   var queue = List<OrderKey>(), next = 0
   for (key, order) in unreserved {
     while next < line.size and (next < hurried or line[next].deadline <= order.deadline) {
@@ -159,6 +164,7 @@ fn count_hurried(line: [Place], outlook: Outlook) -> Size {
 }
 
 // The most that a GET with no reservation may be sent, ahead of the orders that it has passed.
+// Sites' speeds may allow less.
 pub fn spare_after(line: [Place], outlook: Outlook, deadline: Moment) -> Size {
   passed = line[count_hurried(line, outlook)..].filter(place => place.deadline > deadline)
   passed.map(place => outlook.spare(place.due)).min() else outlook.peak

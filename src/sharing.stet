@@ -203,6 +203,53 @@ pub fn Sharing.most_to_idle(self, supply: Supply, place: Size?, distance: Size) 
   if late == 0 { distance } else { lost - late }
 }
 
+// The line with each deadline an interval earlier, where there's one to leave out.
+fn Sharing.an_interval_early(self) -> Sharing {
+  loads = @loads.map(load => Load { ..load, distance: load.distance.less_one() else load.distance })
+  Sharing { ..self, loads }
+}
+
+fn ceiling_alone(outlook: Outlook) -> Supply {
+  Supply {
+    now: max(min(outlook.this_month.ceiling - outlook.used, outlook.reach), 0),
+    peak: outlook.peak,
+    this_month: Stretch { ceiling: outlook.this_month.ceiling, bursts: 0 },
+    next_month: Stretch { ceiling: outlook.next_month.ceiling, bursts: 0 },
+  }
+}
+
+// The length of the front of the line, up to the last order that the ceiling alone couldn't meet
+// with a whole interval to spare, if others took a byte of this one.
+pub fn Sharing.count_hurried(self, outlook: Outlook) -> Size {
+  supply = ceiling_alone(outlook)
+  @an_interval_early().count_short(Supply { ..supply, now: max(supply.now - 1, 0) })
+}
+
+// The most of a piece that leaves each order behind the first `front` its interval to spare.
+pub fn Sharing.most_to_spare(
+  self,
+  outlook: Outlook,
+  taker: Taker,
+  front: Size,
+  wanted: Size,
+) -> Size {
+  all = @an_interval_early()
+  ahead = all.only(i => i < front)
+  if all.costs_the_same(ahead, outlook, taker, wanted) { return wanted }
+  least(wanted, size => not all.costs_the_same(ahead, outlook, taker, size + 1))
+}
+
+fn Sharing.costs_the_same(
+  self,
+  other: Sharing,
+  outlook: Outlook,
+  taker: Taker,
+  size: Size,
+) -> Bool {
+  supply = ceiling_alone(outlook)
+  @excess_after(supply, taker, size) == other.excess_after(supply, taker, size)
+}
+
 // The least number up to `most` that passes the test, given that `most` and any larger one do. It's
 // quickest if that's small.
 fn least(most: Size, passes: fn(Size) -> Bool) -> Size {

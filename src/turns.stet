@@ -34,13 +34,21 @@ pub fn offer(edit state: State, terms: Terms, now: Moment, line: [Place], asker:
   }
 
   outlook = schedule.outlook_at(state, terms, now)
-  View { course, counted, active } = view_for(state, terms, now, line, outlook, taker)
+  all = schedule.sharing_of(state, terms, now, line)
+  standings = lags.standings(state, terms, now, line.map(place => place.key))
+  active = all.only(i => i == taker.order or not standings[i].is_inactive)
+  (course, counted) = course_for(all, active, outlook)
 
   progress = terms.progress_at(now)
   meter = state.meter(terms, terms.calendar.interval_at(now))
   limit = if course.mode is :burst { progress.end } else { outlook.this_month.ceiling }
   piece = progress.short_piece(limit, due: meter.next_turn(progress, asker.ahead))
-  wanted = min(min(asker.wanted, piece), lane?.piece() else piece)
+  var wanted = min(min(asker.wanted, piece), lane?.piece() else piece)
+  if taker.order is none {
+    front = asker.front.count(key => state.is_in_line(key))
+    wanted = all.most_to_spare(outlook, taker, front, wanted)
+  }
+
   size = active.most_to_take(course.supply, taker, wanted)
 
   turn = meter.wait_until(progress, asker.ahead)
@@ -75,28 +83,12 @@ pub fn offer(edit state: State, terms: Terms, now: Moment, line: [Place], asker:
   :piece(course.mode, size)
 }
 
-// The course was chosen for the `counted` orders. Only the `active` ones have room kept for them.
-data View { course: Course, counted: Sharing, active: Sharing }
-
-fn view_for(
-  state: State,
-  terms: Terms,
-  now: Moment,
-  line: [Place],
-  outlook: Outlook,
-  taker: Taker,
-) -> View {
-  standings = lags.standings(state, terms, now, line.map(place => place.key))
-  all = schedule.sharing_of(state, terms, now, line)
-  active = all.only(i => i == taker.order or not standings[i].is_inactive)
-
-  // An order that nobody fetches counts like any other, unless it alone would start a burst.
+// Returns the course, and the orders that it's for. One that nobody fetches counts like any other,
+// unless it alone would start a burst.
+fn course_for(all: Sharing, active: Sharing, outlook: Outlook) -> (Course, Sharing) {
   course = all.choose_course(outlook)
-  if course.only_bursts_for_others(active, all, outlook) {
-    return View { course: active.choose_course(outlook), counted: active, active }
-  }
-
-  View { course, counted: all, active }
+  if not course.only_bursts_for_others(active, all, outlook) { return (course, all) }
+  (active.choose_course(outlook), active)
 }
 
 fn place_of_site(line: [Place], site: Str) -> Size? {
