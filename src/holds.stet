@@ -28,18 +28,25 @@ pub fn made_urgent(
   orders = schedule.orders_with(state, key, order)
   places = schedule.places_of(orders, terms.calendar.horizon_at(now))
   urgent = urgent_in(places, outlook).filter(other => other == key or not already.has(other))
-  if not schedule.has_speeds(state, places) { return urgent }
-
-  // With speeds, it may leave any order with no time to lose, so the line is also held for each one
-  // that has only just been placed.
-  index = places.find_where(place => place.key == key) else return urgent
-  if not schedule.sharing_of(state, terms, now, places).is_urgent(outlook, index) { return urgent }
-  urgent + places
-    .map(place => place.key)
-    .filter(other => other == key or is_new(state, terms, now, other))
+  urgent + urgent_at_speeds(state, terms, now, places, other => other == key)
 }
 
-// Whether the order's GET may still be on its way.
+// Returns the orders that were just promised, if the sites' speeds make them urgent. They may then
+// leave any other with no time to lose, so it also returns each one whose GET may be on its way.
+pub fn urgent_at_speeds(
+  state: State,
+  terms: Terms,
+  now: Moment,
+  line: [Place],
+  is_promised: fn(OrderKey) -> Bool,
+) -> List<OrderKey> {
+  if not schedule.has_speeds(state, line) { return [] }
+  all = schedule.sharing_of(state, terms, now, line)
+  others = all.only(i => not is_promised(line[i].key))
+  if not all.is_more_urgent_than(others, schedule.outlook_at(state, terms, now)) { return [] }
+  line.map(place => place.key).filter(key => is_promised(key) or is_new(state, terms, now, key))
+}
+
 fn is_new(state: State, terms: Terms, now: Moment, key: OrderKey) -> Bool {
   state.kept_up.get(key) is some(placed)
     and now < placed + terms.grace()

@@ -1199,3 +1199,67 @@ test "a site's late bytes leave its own later order an interval to spare" {
     )
   })
 }
+
+test "a first speed is judged like an order, and removing it raises nothing" {
+  with_case(() => {
+    place("east", "coats", 30 * megabyte, due: 120)
+    expect send("east", "SPEED {2 * megabyte_speed}") == "ERR late"
+    expect send("east", "SPEED") == "OK speed=none"
+    expect reasons("east").is_empty()
+
+    set_speed("east", 3 * megabyte_speed)
+    if each(true, false) { expect send("east", "SPEED none") == "OK speed=none" }
+    fetch("east", "coats", 30 * megabyte, by: 120)
+    expect reasons("east") == [
+      "from=40000 to=48667 added_cents=6934 cause=speed site=east bundle=coats"
+        + " deadline=2027-03-01T09:03:00.000Z needed=600000 possible=522000 free_left=3",
+    ]
+  })
+}
+
+test "a speed that's lowered during a GET is kept to, and the deadline is still met" {
+  with_case(() => {
+    if each(true, false) { set_speed("east", 5 * megabyte_speed) }
+    place("east", "coats", 8 * megabyte, due: 90)
+    place("west", "hats", 8 * megabyte, due: 80)
+    _ = tasks.all(
+      () => fetch("east", "coats", 8 * megabyte, by: 90),
+      () => fetch("west", "hats", 8 * megabyte, by: 80),
+      () => {
+        wait(time_to(5))
+        expect send("east 2", "SPEED {megabyte_speed}") == "ERR late"
+        set_speed("east 2", 11 * megabyte_speed / 10)
+      },
+    )
+    check_bill(spent: 0)
+  })
+}
+
+test "a lower speed shrinks its site's partial reservation, and raises nothing" {
+  with_case(() => {
+    set_speed("east", 2 * megabyte_speed)
+    place("east", "coats", 17 * megabyte, due: 100)
+    wait(time_to(50))
+    expect get("east", "coats", 0, end: 1).last_line == "OK"
+    expect number(send("east", "ORDERS"), "reserved") > 8 * megabyte
+
+    set_speed("east", megabyte_speed)
+    expect 4 * megabyte < number(send("east", "ORDERS"), "reserved") <= 45 * megabyte / 10
+    expect reasons("east").is_empty()
+  })
+}
+
+test "when a site lowers its speed as it orders, only one of them gets the room" {
+  with_case(() => {
+    place("east", "coats", 5 * megabyte, due: 100)
+    write_file("bundles/hats", pictures(5 * megabyte))
+    replies = simulate(
+      only: [],
+      () => tasks.all(
+        () => send("east", "SPEED {megabyte_speed}"),
+        () => send("east 2", "ORDER hats {at_second(100)}"),
+      ),
+    )
+    expect [replies.0, replies.1].count(reply => reply == "ERR late") == 1
+  })
+}

@@ -9,7 +9,7 @@ import ./plan { Mode }
 import ./refusal { Refusal }
 import ./schedule
 import ./state { Cause, NextRequest, Order, OrderKey, State, Status }
-import ./terms { LinkRate, Terms }
+import ./terms { Terms }
 import ./turns { Asker }
 
 const max_orders_per_site = 100
@@ -57,10 +57,6 @@ pub fn place(
   cause: Cause = if is_repeat { :behind } else { :order }
   if not schedule.reserve(edit state, terms, now, key, order, cause) { fail Refusal.late }
   if not is_safe and not holds.can_do_without(state, terms, now, urgent) { fail Refusal.late }
-}
-
-pub fn set_speed(edit state: State, site: Str, speed: LinkRate?) {
-  if speed is some(rate) { state.speeds.put(site, rate) } else { state.speeds.remove(site) }
 }
 
 pub fn close(edit state: State, key: OrderKey) {

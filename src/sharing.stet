@@ -153,10 +153,9 @@ pub fn Course.only_bursts_for_others(
   all.excess(later) - others.excess(later) <= supply_in(outlook, :ordinary).now
 }
 
-// Whether any of that order's bytes could be late if others took the rest of this interval, or
-// would make another's late, in either mode.
-pub fn Sharing.is_urgent(self, outlook: Outlook, index: Size) -> Bool {
-  others = @only(i => i != index)
+// Whether more would be late than of the `others` alone, if the rest of this interval were lost in
+// either mode.
+pub fn Sharing.is_more_urgent_than(self, others: Sharing, outlook: Outlook) -> Bool {
   supplies(outlook).any(supply => {
     later = Supply { ..supply, now: 0 }
     @excess(later) > others.excess(later)

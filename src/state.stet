@@ -68,6 +68,7 @@ pub type Cause =
   | order   // It was placed, or its deadline was moved.
   | resend  // Its site wanted some bytes again.
   | behind  // It had lost time, as when its site or the server was down.
+  | speed   // Its site set a lower speed, or its first.
 
 // A rise in a month's ceiling. Under the old one, `needed` bytes were due by `deadline`, and only
 // `possible` could have been sent, even with the month's `free_left` intervals at full speed.

@@ -14,6 +14,7 @@ import ./pace
 import ./protocol
 import ./refusal { Refusal }
 import ./reports
+import ./speeds
 import ./state { database }
 import ./terms { Terms }
 
@@ -98,7 +99,10 @@ fn respond(
     :orders => reports.orders(database.state(), site)
     :speed => reports.speed(database.state().speeds.get(site))
     :set_speed(speed) => {
-      database.change(rules.no_caller(), (state, _) => orders.set_speed(edit state, site, speed))
+      database.change(
+        rules.no_caller(),
+        (state, tx) => speeds.change(edit state, terms, tx.now, site, speed),
+      )
       reports.speed(speed)
     }
     :bill(month) => reports.bill(database.state(), terms, month else this_month)

@@ -1,0 +1,82 @@
+// Changing a site's speed while it may have orders open. Each function edits a draft of the State,
+// which is discarded if it fails.
+import ./holds
+import ./lags
+import ./lanes
+import ./refusal { Refusal }
+import ./schedule { Place }
+import ./state { NextRequest, Order, OrderKey, State }
+import ./terms { LinkRate, Terms }
+
+pub fn change(edit state: State, terms: Terms, now: Moment, site: Str, speed: LinkRate?) {
+  claim if (old state).is_within_free() { state.is_within_free() }
+  claim state.is_explained_since(old state, terms)
+
+  // **Higher speeds.** One that's no lower, or none, is always accepted and raises nothing.
+  claim if not is_lower(speed, (old state).speeds.row(site)) {
+    succeeds and identical(state.tariffs, old state.tariffs)
+  }
+
+  claim if succeeds { state.speeds.row(site) == speed }
+
+  rate = speed else return remove(edit state, site)
+  if state.speeds.get(site) is some(was) and rate >= was { return state.speeds.put(site, rate) }
+
+  // It's judged by the full reservations alone. The others then get back what still fits, with the
+  // site's own last.
+  _ = schedule.review(edit state, terms, now)
+  partial = state.reserving_orders().filter(((_, order)) => order.is_short)
+  for (key, order) in partial { state.orders.put(key, Order { ..order, reserved: 0 }) }
+
+  state.speeds.put(site, rate)
+  skip_to_next_request(edit state, terms, now, site)
+  promise_again(edit state, terms, now, site)
+  for (key, order) in partial.sorted_by(((key, _)) => key.0 == site) {
+    reserved = schedule.room_for(state, terms, now, key, order)
+    state.orders.put(key, Order { ..order, reserved })
+  }
+}
+
+spec fn is_lower(speed: LinkRate?, was: LinkRate?) -> Bool {
+  speed is some(rate) and not (was is some(earlier) and rate >= earlier)
+}
+
+// A GET that's waiting for its lane is now only waiting for the link, so others give way to it.
+fn remove(edit state: State, site: Str) {
+  state.speeds.remove(site)
+  for (key, request) in state.requests.all().under(site).to_list() {
+    if request.status is :resting {
+      state.requests.put(key, NextRequest { ..request, status: :waiting })
+    }
+  }
+}
+
+// A plan can't count on the lane until the site next asks, and its GETs may be asleep.
+fn skip_to_next_request(edit state: State, terms: Terms, now: Moment, site: Str) {
+  lane = lanes.lane_of(state, terms, now, site) else panic("it has just been given a speed")
+  wakes = state.requests.all().under(site).values().filter_map(request => {
+    if request.status is :waiting | :resting and request.at > now { request.at } else { none }
+  })
+
+  lanes.advance(edit state, now, site, lane, lane.distance_to(wakes.min() else now, now))
+}
+
+// Judges the site's reservations as if it had just ordered them.
+fn promise_again(edit state: State, terms: Terms, now: Moment, site: Str) {
+  claim if (old state).is_within_free() { state.is_within_free() }
+  claim state.is_explained_since(old state, terms)
+  claim identical(state.speeds, old state.speeds)
+
+  orders = state.reserving_orders()
+  own = orders.filter(((key, _)) => key.0 == site)
+  (first, order) = own.first() else return
+  for (key, _) in own {
+    if not state.is_being_fetched(terms, now, key) { lags.excuse(edit state, key, now) }
+  }
+
+  line = schedule.places_of(orders, terms.calendar.horizon_at(now))
+  urgent = holds.urgent_at_speeds(state, terms, now, line, key => key.0 == site)
+  is_safe = urgent.is_empty() or holds.hold(edit state, terms, now, line, first, urgent)
+  if not schedule.reserve(edit state, terms, now, first, order, :speed) { fail Refusal.late }
+  if not is_safe and not holds.can_do_without(state, terms, now, urgent) { fail Refusal.late }
+}
