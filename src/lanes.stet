@@ -49,7 +49,7 @@ pub fn Lane.piece(self) -> Size {
 
 // How long to wait for a piece that isn't due. It's never long, since the speed may be changed.
 pub fn Lane.time_to_piece(self, now: Moment) -> Duration {
-  min(@terms.time_until(now, min(@position, @progress.end)), @terms.step())
+  min(@terms.time_until(now, min(@position, @progress.end)), 2 * @terms.step())
 }
 
 // How far it is from its position to a time, within this interval.

@@ -1,0 +1,526 @@
+// Plays sites with speeds to the end, and judges the result as they and the carrier would. Raises,
+// refusals and bursts are checked against the model in flows.tests.
+import random
+import ./audit { interval_ms, ms_of, opening }
+import ./bundles { Version }
+import ./calendar { Calendar, Month }
+import ./flows { Job }
+import ./orders { Span }
+import ./speeds
+import ./terms { LinkRate, Rate }
+
+const link = 10_000
+const peak = 90_000
+
+// How fast a site really takes its pieces.
+type Manner =
+  | at_once
+  | at_its_speed           // Or at the link's, if it has none.
+  | slower(percent: Size)  // It only has that much of the speed that's planned for.
+
+data Site {
+  speed: LinkRate? = none,
+  manner: Manner = :at_its_speed,
+  busy_until: Moment = Moment.epoch(),  // All of its connections share one line.
+}
+
+// Times count from the order.
+type Habit =
+  | fetches
+  | never_fetches
+  | stalls(at: Duration, time: Duration)
+  | closes(at: Duration)
+  | moves_deadline(at: Duration, notice: Duration)
+  | starts_again(at: Duration)
+  | pesters(pause: Duration, nibbles: Bool)  // It moves its deadline 40 times, and never fetches.
+
+// With no `size`, it's for the most that would be accepted, which leaves the plan no slack.
+data Wish {
+  site: Size,
+  placed: Duration = 0s,
+  notice: Duration,
+  size: Size? = none,
+  habit: Habit = :fetches,
+}
+
+data Parcel {
+  wish: Wish,
+  key: OrderKey,
+  size: Size = 0,
+  deadline: Moment,
+  held: Size = 0,
+  is_open: Bool = false,
+  arrived: Moment? = none,
+}
+
+type Action =
+  | order(parcel: Size)
+  | fetch(parcel: Size, offset: Size)
+  | nibble(parcel: Size)
+  | stall(parcel: Size, time: Duration)
+  | close(parcel: Size)
+  | move_deadline(parcel: Size, notice: Duration)
+  | start_again(parcel: Size)
+  | set_speed(site: Size, speed: LinkRate?)
+  | restart
+
+data Event { at: Moment, action: Action, is_waiting: Bool = false, waits_for: OrderKey? = none }
+
+data Play {
+  terms: Terms,
+  state: State,
+  sites: List<Site>,
+  parcels: List<Parcel>,
+  events: List<Event>,
+  sent: Map<Int, Int> = Map(),             // By interval.
+  sent_to: Map<(Size, Int), Int> = Map(),  // By site and interval.
+}
+
+fn name_of(site: Size) -> Text { "site-{site}" }
+
+fn months() -> [Month; 2] {
+  [calendar.month_of(opening()), calendar.month_of(opening() + 1h)]
+}
+
+fn play(sites: [Site], wishes: [Wish], free: Size, max_ceiling: Rate?, more: [Event] = []) -> Play {
+  terms = Terms {
+    calendar: Calendar { seconds: 10 },
+    free,
+    price: 1,
+    link,
+    ceiling: 2_000,
+    max_ceiling,
+  }
+
+  var game = Play { terms, state: State.new(), sites, parcels: [], events: [] }
+  for i, site in sites { game.set_speed(opening() - 1h, i, site.speed) }
+  for i, wish in wishes {
+    placed = opening() + wish.placed
+    game.parcels.push(Parcel {
+      wish,
+      key: (name_of(wish.site), "bundle-{i}"),
+      deadline: placed + wish.notice,
+    })
+
+    game.events.push(Event { at: placed, action: :order(i) })
+  }
+
+  game.events.extend(more)
+  while game.events.find_min_by(event => event.at) is some(next) {
+    event = game.events.remove(next)
+    expect event.at < opening() + 1h
+    game.step(event.at, event.action)
+    for edit other in game.events {
+      if other.waits_for is some(ahead) and not game.state.is_in_line(ahead) {
+        other.at = event.at
+        other.waits_for = none
+      }
+    }
+
+    // A punctual site never loses its place in the plan, even where a raise could make up for that.
+    for parcel in game.parcels {
+      if game.is_owed(parcel) {
+        expect game.state.orders.get(parcel.key)?.reserved == parcel.size - parcel.held
+      }
+    }
+  }
+
+  // Rule 12.
+  for parcel in game.parcels {
+    if game.is_owed(parcel) { expect parcel.arrived is some(at) and at <= parcel.deadline }
+  }
+
+  game
+}
+
+fn Play.is_owed(self, parcel: Parcel) -> Bool {
+  parcel.is_open
+    and parcel.wish.habit is :fetches | :closes(_) | :moves_deadline(_, _)
+    and @sites[parcel.wish.site].manner is not :slower(_)
+}
+
+fn Play.step(edit self, now: Moment, action: Action) {
+  match action {
+    :order(i) => {
+      @parcels[i].size = @parcels[i].wish.size else @most_accepted(now, @parcels[i])
+      if not @order(now, i, @parcels[i].deadline) { return }
+      for (time, next) in plans_of(i, @parcels[i].wish.habit, now) {
+        @events.push(Event { at: now + time, action: next })
+      }
+    }
+    :fetch(i, offset) => @fetch(now, i, offset)
+    :nibble(i) => if @parcels[i].held < @parcels[i].size {
+      _ = @ask(now, i, Span { start: @parcels[i].held, end: @parcels[i].held + 1 })
+    }
+    :stall(i, time) => for edit event in @events {
+      if event.action is :fetch(other, _) and other == i {
+        event = Event { at: now + time, action: event.action }
+      }
+    }
+    :close(i) => {
+      orders.close(edit @state, @parcels[i].key) catch _ { panic("the order is open") }
+      @parcels[i].is_open = false
+      @hang_up(i)
+    }
+    :move_deadline(i, notice) => if @parcels[i].arrived is none { _ = @order(now, i, now + notice) }
+    :start_again(i) => {
+      @hang_up(i)
+      @fetch(now, i, 0)
+    }
+    :set_speed(site, speed) => @set_speed(now, site, speed)
+    :restart => {
+      @state.requests.clear()
+      @state.kept_up.clear()
+      @state.lane_paces.clear()
+      for edit event in @events {
+        if event.is_waiting { event.at = now }
+      }
+    }
+  }
+}
+
+fn Play.hang_up(edit self, parcel: Size) {
+  @events.retain(event => not (event.action is :fetch(other, _) and other == parcel))
+}
+
+fn plans_of(i: Size, habit: Habit, now: Moment) -> List<(Duration, Action)> {
+  get: (Duration, Action) = (1ms * (ms_of(now) % 21), :fetch(i, 0))
+  match habit {
+    :fetches => [get]
+    :never_fetches => []
+    :stalls(at, time) => [get, (at, :stall(i, time))]
+    :closes(at) => [get, (at + 21ms, :close(i))]
+    :moves_deadline(at, notice) => [get, (at, :move_deadline(i, notice))]
+    :starts_again(at) => [get, (at + 21ms, :start_again(i))]
+    :pesters(pause, nibbles) => List.filled_by(80, n => {
+      time = pause * (n + 1)
+      notice = 1ms * (interval_ms - ms_of(now + time) % interval_ms + n)
+      if nibbles and n % 2 == 0 {
+        (time, Action.nibble(i))
+      } else {
+        (time, Action.move_deadline(i, notice))
+      }
+    })
+  }
+}
+
+fn version_of(size: Size) -> Version {
+  Version { size, inode: 0, modified_seconds: 0, modified_nanos: 0 }
+}
+
+fn Play.most_accepted(self, now: Moment, parcel: Parcel) -> Size {
+  var enough = 1, too_much = 1 << 20
+  while too_much - enough > 1 {
+    size = (enough + too_much) / 2
+    var draft = copy @state
+    orders.place(edit draft, @terms, now, parcel.key, version_of(size), parcel.deadline) catch _ {
+      too_much = size
+      continue
+    }
+
+    enough = size
+  }
+
+  enough
+}
+
+fn Play.order(edit self, now: Moment, i: Size, deadline: Moment) -> Bool {
+  Parcel { key, size, held, .. } = copy @parcels[i]
+  before = copy @state
+  orders.place(edit @state, @terms, now, key, version_of(size), deadline) catch _ {
+    @state = copy before
+    var asked = copy before
+    asked.orders.put(key, state.Order {
+      version: version_of(size),
+      deadline,
+      reserved: size - held,
+    })
+
+    @check_refusal(now, asked, key.0)
+    return false
+  }
+
+  @parcels[i].deadline = deadline
+  @parcels[i].is_open = true
+  @check_raises(before, @books(now, @state, paced: @state))
+  true
+}
+
+fn Play.set_speed(edit self, now: Moment, site: Size, speed: LinkRate?) {
+  before = copy @state
+  speeds.change(edit @state, @terms, now, name_of(site), speed) catch _ {
+    @state = copy before
+    var asked = without_partials(before)
+    asked.speeds.put(name_of(site), speed else panic("none is always accepted"))
+    @check_refusal(now, asked, name_of(site))
+    return
+  }
+
+  was = replace(edit @sites[site].speed, speed)
+  if speed is some(rate) and rate < (was else Int.max_value()) {
+    @check_raises(before, @books(now, without_partials(@state), paced: @state))
+  } else {
+    expect @ceilings(@state) == @ceilings(before)
+  }
+}
+
+fn without_partials(full: State) -> State {
+  var rest = copy full
+  for (key, order) in full.reserving_orders() {
+    if order.is_short { rest.orders.remove(key) }
+  }
+
+  rest
+}
+
+// Asks for a piece, and plans the next request as `delivery.deliver` would.
+fn Play.fetch(edit self, now: Moment, i: Size, offset: Size) {
+  match @ask(now, i, Span { start: offset, end: @parcels[i].size }) {
+    :wait(time, waits_for) => {
+      expect time > 0s
+      @events.push(Event { at: now + time, action: :fetch(i, offset), is_waiting: true, waits_for })
+    }
+    :send(size) => {
+      taken = @sites[@parcels[i].wish.site].busy_until
+      if offset + size < @parcels[i].size {
+        @events.push(Event { at: taken.round_up(1ms), action: :fetch(i, offset + size) })
+      } else if @parcels[i].arrived is none {
+        @parcels[i].arrived = taken
+      }
+    }
+  }
+}
+
+fn Play.ask(edit self, now: Moment, i: Size, span: Span) -> orders.Release {
+  parcel = copy @parcels[i]
+  before = copy @state
+  release = orders.release_piece(
+    edit @state,
+    @terms,
+    now,
+    parcel.key,
+    version_of(parcel.size),
+    span,
+  ) catch _ {
+    panic("a site only asks for what it has ordered")
+  }
+
+  // The plan that it acted on had the piece's bytes reserved too, unless there was no room for
+  // them.
+  size = if release is :send(size) { size } else { 0 }
+  interval = ms_of(now) / interval_ms
+  used = @sent.get(interval) else 0
+  spends = used <= @ceilings(@state)[audit.month_number(interval)] < used + size
+  if spends or @ceilings(@state) != @ceilings(before) {
+    var planned = copy @state
+    _ = planned.orders.update(parcel.key, order => { order.reserved += size })
+    var books = @books(now, planned, paced: before)
+    if not books.can_keep_promises() and @state.orders.get(parcel.key)?.reserved == 0 {
+      books = @books(now, @state, paced: before)
+    }
+
+    expect not @is_owed(parcel) or @ceilings(@state) == @ceilings(before)
+    @check_raises(before, books)
+    expect not (spends and Books { ..books, free: 0 }.can_keep_promises())  // Rule 6.
+  }
+
+  if size == 0 { return release }
+  @parcels[i].held = max(parcel.held, span.start + size)
+  @sent[interval] = used + size
+  edit site = @sites[parcel.wish.site]
+  edit to_site = @sent_to.get_or_insert((parcel.wish.site, interval), 0)
+  to_site += size
+  expect to_site <= 10 * (site.speed else link)  // Rule 11.
+
+  time = 1s * size / (site.speed else link)
+  site.busy_until = max(site.busy_until, now) + match site.manner {
+    :at_once => 0s
+    :at_its_speed => time
+    :slower(percent) => time * 100 / percent
+  }
+
+  release
+}
+
+fn Play.ceilings(self, at: State) -> [Int; 2] {
+  [at.tariff(@terms, months()[0]).ceiling, at.tariff(@terms, months()[1]).ceiling]
+}
+
+// How things stood when the server made a decision. A job's intervals count from the `current` one.
+data Books {
+  current: Int,
+  room: Int,                // What the rest of it could carry at full speed.
+  lanes: List<(Int, Int)>,  // What each site can take of that, and of a whole interval.
+  volumes: Map<Int, Int>,
+  ceilings: [Int; 2],
+  free: Int,
+  jobs: List<Job>,
+}
+
+// It takes the server's word for the reservations, and for how far the link and each lane had been
+// `paced`, less `lost` of their time.
+fn Play.books(self, now: Moment, reserved: State, paced: State, lost: Duration = 0s) -> Books {
+  current = ms_of(now).floor_div(interval_ms)
+  meter = paced.meter(@terms, @terms.calendar.interval_at(now))
+  Books {
+    current,
+    room: max(meter.reach(@terms.progress_at(now)) - link * lost.ms() / 1000, 0),
+    lanes: List.filled_by(@sites.size, site => {
+      lane = lanes.lane_of(paced, @terms, now, name_of(site)) else return (peak, peak)
+      speed = lane.terms.link
+      (max(9 * speed - lane.position - speed * lost.ms() / 1000, 0), 9 * speed)
+    }),
+    volumes: @sent,
+    ceilings: @ceilings(reserved),
+    free: @terms.free else panic("a play has a number of free intervals"),
+    jobs: reserved.reserving_orders().map(((key, order)) => Job {
+      site: @parcels.first_where(parcel => parcel.key == key)?.wish.site
+        else panic("it was placed"),
+      bytes: order.reserved,
+      intervals: max(ms_of(order.deadline) / interval_ms - current, 0),
+    }),
+  }
+}
+
+// The most that can arrive in time. Bursts are best first, but the current interval may be left.
+fn Books.most_in_time(self) -> Int {
+  count = @jobs.map(job => job.intervals).max() else return 0
+  sites =
+    @lanes.map(((rest, whole)) => List.filled_by(count, t => if t == 0 { rest } else { whole }))
+  [0, 1]
+      .filter_map(first_burst => {
+        var free_left = [0, 1].map(
+          month => @free - @volumes.count((interval, bytes) => {
+            interval < @current
+              and audit.month_number(interval) == month
+              and bytes > @ceilings[month]
+          })
+        )
+
+        var carried = List<Int>()
+        for t in 0..count {
+          month = audit.month_number(@current + t)
+          room = if t == 0 { @room } else { peak }
+          under_ceiling = @ceilings[month] - (@volumes.get(@current + t) else 0)
+          if t >= first_burst and free_left[month] > 0 {
+            free_left[month] -= 1
+            carried.push(room)
+          } else {
+            if under_ceiling < 0 { return none }
+            carried.push(min(under_ceiling, room))
+          }
+        }
+
+        flows.most_in_time(@jobs, sites, carried)
+      })
+      .max()
+    else panic("an interval that's over the ceiling is a free one")
+}
+
+fn Books.can_keep_promises(self) -> Bool { @most_in_time() == @jobs.sum(job => job.bytes) }
+
+// Rule 3: the old ceilings weren't enough, the new ones are, a byte less wouldn't be, and the
+// numbers that WHY gives are true.
+fn Play.check_raises(self, before: State, books: Books) {
+  expect books.can_keep_promises()
+  (was, raised) = (@ceilings(before), books.ceilings)
+  if was == raised { return }
+
+  lower = [max(was[0], raised[0] - 1), max(was[1], raised[1] - 1)]
+  expect not Books { ..books, ceilings: lower }.can_keep_promises()
+  short = Books { ..books, ceilings: was }
+  for month in months() {
+    for raise in @state.raises.all().under(month).values()[before.raises.count_under(month)..] {
+      last = ms_of(raise.deadline) / interval_ms - books.current
+      due = Books { ..short, jobs: books.jobs.filter(job => job.intervals <= last) }
+      expect raise.needed == due.jobs.sum(job => job.bytes)
+      expect raise.needed - raise.possible
+        == books.jobs.sum(job => job.bytes) - short.most_in_time()
+      expect raise.possible <= due.most_in_time()
+    }
+  }
+}
+
+// Even the highest ceiling wouldn't do, once the time that went unused is given up. A site that has
+// left an order unfetched may be refused any deadline that depends on the current interval.
+fn Play.check_refusal(self, now: Moment, asked: State, site: Str) {
+  var books = @books(now, asked, paced: asked, lost: 2s)
+  if asked.unused_holds.get(site)?.interval == @terms.calendar.interval_at(now) { books.room = 0 }
+  limit = 10 * (@terms.max_ceiling else 9_000)
+  expect not Books { ..books, ceilings: [limit, limit] }.can_keep_promises()
+}
+
+table Cap     | max_ceiling: Rate? {
+  no_raises   | 2_000
+  some_raises | 3_000
+  any_raises  | none
+}
+
+type Few = Int where 0 <= it <= 3
+
+fn some_speed(edit rng: random.Rng) -> LinkRate? {
+  if rng.below(5) == 0 { none } else { 1_000 + (rng.below(12_000) >> rng.below(5)) }
+}
+
+fn punctual_site(edit rng: random.Rng) -> Site {
+  Site {
+    speed: some_speed(edit rng),
+    manner: if rng.below(3) == 0 { :at_once } else { :at_its_speed },
+  }
+}
+
+fn punctual_wish(edit rng: random.Rng, sites: Size) -> Wish {
+  Wish {
+    site: rng.below(sites),
+    placed: 1ms * (rng.below(60_000) >> rng.below(8)),
+    notice: 1s * (10 + rng.below(50)),
+    size: if rng.below(3) == 0 { none } else { 1 + (rng.below(100_000) >> rng.below(6)) },
+  }
+}
+
+fn speed_changes(edit rng: random.Rng, sites: Size) -> List<Event> {
+  List.filled_by(rng.below(4), _ => Event {
+    at: opening() + 1ms * rng.below(60_000),
+    action: :set_speed(rng.below(sites), some_speed(edit rng)),
+  })
+}
+
+test "sites that fetch at their speeds meet their deadlines, with no later raise" (
+  seed: u32,
+  free: Few,
+  cap: Cap,
+) {
+  var rng = random.new(seed)
+  sites = List.filled_by(4, _ => punctual_site(edit rng))
+  wishes = List.filled_by(5, _ => punctual_wish(edit rng, sites.size))
+  _ = play(sites, wishes, free, cap.max_ceiling, speed_changes(edit rng, sites.size))
+}
+
+test "a punctual site meets its deadline, whatever the others set and do" (
+  seed: u32,
+  free: Few,
+  cap: Cap,
+) {
+  var rng = random.new(seed)
+  sites = List.filled_by(4, _ => {
+    site = punctual_site(edit rng)
+    if rng.below(3) == 0 { Site { ..site, manner: :slower(20 + rng.below(75)) } } else { site }
+  })
+
+  wishes = List.filled_by(6, _ => {
+    (at, time) = (1ms * rng.below(20_000), 1ms * (rng.below(30_000) >> rng.below(6)))
+    habits: List<Habit> = [
+      :never_fetches,
+      :stalls(0s, time),
+      :stalls(at, time),
+      :closes(at),
+      :moves_deadline(at, time),
+      :starts_again(at),
+      :pesters(1ms * (1 + rng.below(200)), rng.below(2) == 0),
+    ]
+    habit = if rng.below(2) == 0 { Habit.fetches } else { habits[rng.below(habits.size)] }
+    Wish { ..punctual_wish(edit rng, sites.size), habit }
+  })
+
+  _ = play(sites, wishes, free, cap.max_ceiling, speed_changes(edit rng, sites.size))
+}
