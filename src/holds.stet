@@ -40,7 +40,7 @@ pub fn urgent_at_speeds(
   line: [Place],
   is_promised: fn(OrderKey) -> Bool,
 ) -> List<OrderKey> {
-  if not schedule.has_speeds(state, line) { return [] }
+  if not state.has_speeds() { return [] }
   all = schedule.sharing_of(state, terms, now, line)
   others = all.only(i => not is_promised(line[i].key))
   if not all.is_more_urgent_than(others, schedule.outlook_at(state, terms, now)) { return [] }
@@ -138,7 +138,7 @@ pub fn can_do_without(state: State, terms: Terms, now: Moment, urgent: [OrderKey
   line = schedule.places_of(state.reserving_orders(), terms.calendar.horizon_at(now))
 
   // With speeds, an order may be in the way of an earlier one, so they're all judged together.
-  demand: Demand = if schedule.has_speeds(state, line) {
+  demand: Demand = if state.has_speeds() {
     :shared(schedule.sharing_of(state, terms, now, line))
   } else {
     :on_link(schedule.dues_of(line.filter(place => keys.has(place.key))))

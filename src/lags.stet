@@ -2,7 +2,7 @@
 //
 // Without speeds, a punctual site takes whatever an earlier one leaves, so it can't be hurt. A slow
 // one can't do that, so the plan has to know who lost the time, and whose share is worth keeping.
-import ./state { OrderKey, State }
+import ./state { NextRequest, OrderKey, State }
 import ./terms { Terms }
 
 // The order has nothing to take before then, since it's new or has been told to wait.
@@ -38,11 +38,27 @@ pub fn standings(state: State, terms: Terms, now: Moment, keys: [OrderKey]) -> L
 
 fn standing(state: State, terms: Terms, now: Moment, key: OrderKey) -> Standing {
   lag = now - (state.kept_up.get(key) else Moment.epoch())
-  is_asking = state.requests.get(key) is some(request) and match request.status {
+  Standing { is_inactive: lag > terms.margin() or not is_asking(state, terms, now, key), lag }
+}
+
+// Whether the line is held for the order, or its GET is no later than could be made up.
+pub fn is_asking(state: State, terms: Terms, now: Moment, key: OrderKey) -> Bool {
+  request = state.requests.get(key) else return false
+  match request.status {
     :expected => false
     :held => now < request.at + terms.grace()
     :waiting | :resting | :taking => now < request.at + terms.margin()
   }
+}
 
-  Standing { is_inactive: not is_asking or lag > terms.margin(), lag }
+// A restart forgets who was fetching. So that the first GET to come back doesn't take what another
+// can't make up, each order that hasn't been heard from starts out active.
+pub fn expect_all_after_restart(edit state: State, now: Moment) {
+  if state.kept_up.size() == state.orders.size() { return }
+  for key in state.orders.all().keys().filter(key => not state.kept_up.has(key)) {
+    excuse(edit state, key, now)
+    if not state.requests.has(key) {
+      state.requests.put(key, NextRequest { at: now, status: :resting })
+    }
+  }
 }

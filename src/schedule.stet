@@ -46,11 +46,6 @@ pub fn places_of(orders: [(OrderKey, Order)], horizon: calendar.Horizon) -> List
 
 pub fn dues_of(line: [Place]) -> List<Due> { line.map(place => place.due) }
 
-// Whether any of the line's sites has a speed.
-pub fn has_speeds(state: State, line: [Place]) -> Bool {
-  state.speeds.size() > 0 and line.any(place => state.has_speed(place.key))
-}
-
 // The line's orders, with their sites' limits. The sites that have no speed share the first limit,
 // which is the link's.
 pub fn sharing_of(state: State, terms: Terms, now: Moment, line: [Place]) -> Sharing {
@@ -71,7 +66,7 @@ pub fn sharing_of(state: State, terms: Terms, now: Moment, line: [Place]) -> Sha
 }
 
 pub fn demand_of(state: State, terms: Terms, now: Moment, line: [Place]) -> Demand {
-  if not has_speeds(state, line) { return :on_link(dues_of(line)) }
+  if not state.has_speeds() { return :on_link(dues_of(line)) }
   :shared(sharing_of(state, terms, now, line))
 }
 
@@ -117,7 +112,7 @@ fn cut_to_fit(
   reservations: [Reservation],
 ) -> List<Size> {
   outlook = outlook_at(state, terms, now)
-  if not has_speeds(state, line) { return outlook.cut_to_fit(reservations) }
+  if not state.has_speeds() { return outlook.cut_to_fit(reservations) }
 
   shared = sharing_of(state, terms, now, line)
   if shared.is_met(outlook) { return reservations.map(reservation => reservation.bytes) }
@@ -139,7 +134,7 @@ pub fn queue_of(state: State, terms: Terms, now: Moment, line: [Place]) -> List<
 
   outlook = outlook_at(state, terms, now)
   var hurried = count_hurried(line, outlook)
-  if has_speeds(state, line) {
+  if state.has_speeds() {
     hurried = max(hurried, sharing_of(state, terms, now, line).count_hurried(outlook))
   }
 
@@ -260,7 +255,7 @@ pub fn room_for(state: State, terms: Terms, now: Moment, key: OrderKey, order: O
 
   outlook = outlook_at(state, terms, now)
   line = places_of(orders_with(state, key, Order { ..order, reserved: 0 }), horizon)
-  if has_speeds(state, line) {
+  if state.has_speeds() {
     index = line.find_where(place => place.key == key) else panic("it has just been added")
     var shared = sharing_of(state, terms, now, line)
     shared.loads[index].bytes = order.reserved

@@ -57,8 +57,15 @@ pub fn Sharing.room_for(self, outlook: Outlook, index: Size) -> Size {
 // the line, with the most deserving first. The full ones are judged by themselves, and then those
 // that didn't fit share what's left with the partial ones.
 pub fn Sharing.cut_to_fit(self, outlook: Outlook, full: [Size], partial: [Size]) -> List<Size> {
-  var kept = @only(_ => false)
-  left_out = kept.add_those_that_fit(outlook, self, full)
+  var kept = @only(_ => false), left_out = List<Size>(), next = 0
+  while next < full.size {
+    rest = full[next..]
+    fitting = least(rest.size, count => not kept.adding(self, rest[..count + 1]).is_met(outlook))
+    kept = kept.adding(self, rest[..fitting])
+    if fitting < rest.size { left_out.push(rest[fitting]) }
+    next += fitting + 1
+  }
+
   for index in partial + left_out {
     kept.loads[index].bytes = @loads[index].bytes
     kept.loads[index].bytes = kept.room_for(outlook, index)
@@ -67,22 +74,11 @@ pub fn Sharing.cut_to_fit(self, outlook: Outlook, full: [Size], partial: [Size])
   kept.loads.map(load => load.bytes)
 }
 
-// Adds each of those orders in turn if all of it fits, and returns the others. Few are left out, so
-// it tries many at once.
-fn Sharing.add_those_that_fit(
-  edit self,
-  outlook: Outlook,
-  all: Sharing,
-  places: [Size],
-) -> List<Size> {
-  for index in places { @loads[index].bytes = all.loads[index].bytes }
-  if @is_met(outlook) { return [] }
-
-  for index in places { @loads[index].bytes = 0 }
-  if places.size <= 1 { return copy places }
-  half = places.size / 2
-  left_out = @add_those_that_fit(outlook, all, places[..half])
-  left_out + @add_those_that_fit(outlook, all, places[half..])
+// The same line, with those orders' bytes as they are in `all`.
+fn Sharing.adding(self, all: Sharing, places: [Size]) -> Sharing {
+  var more = copy self
+  for index in places { more.loads[index].bytes = all.loads[index].bytes }
+  more
 }
 
 // The length of the shortest front of the line that leaves as much late as the whole of it does.
@@ -249,8 +245,8 @@ fn Sharing.costs_the_same(
   @excess_after(supply, taker, size) == other.excess_after(supply, taker, size)
 }
 
-// The least number up to `most` that passes the test, given that `most` and any larger one do. It's
-// quickest if that's small.
+// The least number under `most` that passes the test, or else `most`. Any larger one has to pass
+// too. It's quickest if that's small.
 fn least(most: Size, passes: fn(Size) -> Bool) -> Size {
   var low: Size = 0, high = most
   while low < high {

@@ -19,12 +19,13 @@ pub fn change(edit state: State, terms: Terms, now: Moment, site: Str, speed: Li
 
   claim if succeeds { state.speeds.row(site) == speed }
 
+  // Any time that has been lost is judged by the speeds that it was lost at.
+  _ = schedule.review(edit state, terms, now)
   rate = speed else return remove(edit state, site)
   if state.speeds.get(site) is some(was) and rate >= was { return state.speeds.put(site, rate) }
 
   // It's judged by the full reservations alone. The others then get back what still fits, with the
   // site's own last.
-  _ = schedule.review(edit state, terms, now)
   partial = state.reserving_orders().filter(((_, order)) => order.is_short)
   for (key, order) in partial { state.orders.put(key, Order { ..order, reserved: 0 }) }
 

@@ -363,11 +363,8 @@ pub fn State.count_for(edit self, site: Str, interval: Interval, size: Size) {
   @usage.put(site, Usage { interval, bytes: @counted_for(site, interval) + size })
 }
 
-pub fn State.has_speed(self, key: OrderKey) -> Bool { @speeds.has(key.0) }
-
-pub fn State.any_has_speed(self, keys: [OrderKey]) -> Bool {
-  @speeds.size() > 0 and keys.any(key => @has_speed(key))
-}
+// Until some site has one, serving the earliest deadline first is all that a plan needs.
+pub fn State.has_speeds(self) -> Bool { @speeds.size() > 0 }
 
 pub fn State.is_in_line(self, key: OrderKey) -> Bool {
   @orders.get(key) is some(order) and order.reserved > 0

@@ -1,4 +1,4 @@
-// Decides whether an order gets a piece, when some of the sites in the queue have speeds.
+// Decides whether an order gets a piece, once any site has a speed.
 //
 // Orders still take turns on the link, earliest deadline first, with two exceptions that keep every
 // deadline within reach. An order is *barred* from bytes that the active orders need. And it's
@@ -21,6 +21,7 @@ pub type Offer =
 pub data Asker { key: OrderKey, wanted: Size, front: [OrderKey], ahead: Ahead }
 
 pub fn offer(edit state: State, terms: Terms, now: Moment, line: [Place], asker: Asker) -> Offer {
+  lags.expect_all_after_restart(edit state, now)
   site = asker.key.0
   lane = lanes.lane_of(state, terms, now, site)
   if lane is some(own) {
@@ -50,37 +51,28 @@ pub fn offer(edit state: State, terms: Terms, now: Moment, line: [Place], asker:
   }
 
   size = active.most_to_take(course.supply, taker, wanted)
-
   turn = meter.wait_until(progress, asker.ahead)
-  pause = if size == 0 { terms.step() } else { turn.map(at => terms.time_until(now, at)) else 0s }
-  own = lane
-    else return if size == 0 {
-      :rest(pause, none)
-    } else if pause > 0s {
-      :wait(pause)
-    } else {
-      :piece(course.mode, size)
-    }
+  var pause = if size == 0 {
+    terms.step()
+  } else {
+    turn.map(at => terms.time_until(now, at)) else 0s
+  }
 
-  // The lane gives up the time for which it waits, so that no plan counts on it.
-  if pause > 0s {
-    unused = own.distance_to(now + pause, now)
+  // The lane gives up the time for which it waits, so that no plan counts on it, and all but a step
+  // of any that it has lost. If the deadlines can't spare that, the wait is cut short.
+  if lane is some(own) {
+    unused = own.distance_to(if pause > 0s { now + pause } else { now - terms.step() }, now)
     spared = counted.most_to_idle(course.supply, taker.site, unused)
-    time = if spared < unused { own.terms.time_until(now, own.position + spared) } else { pause }
-    if size == 0 or time > 0s {
-      lanes.advance(edit state, now, site, own, spared)
-      return if size == 0 { :rest(pause, none) } else { :wait(time) }
+    if size > 0 and spared < unused {
+      pause = min(pause, own.terms.time_until(now, own.position + spared))
     }
+
+    is_first = not asker.front.any(key => key.0 == site and lags.is_asking(state, terms, now, key))
+    if is_first { lanes.advance(edit state, now, site, own, spared) }
   }
 
-  // It gives up lost time too, if it can, but for a step. What it can spare may not be there once
-  // the piece has gone to any order but its first.
-  if taker.order == taker.site {
-    lost = own.distance_to(now - terms.step(), now)
-    lanes.advance(edit state, now, site, own, counted.most_to_idle(course.supply, taker.site, lost))
-  }
-
-  :piece(course.mode, size)
+  if size == 0 { return :rest(pause, none) }
+  if pause > 0s { :wait(pause) } else { :piece(course.mode, size) }
 }
 
 // Returns the course, and the orders that it's for. One that nobody fetches counts like any other,

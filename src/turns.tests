@@ -21,6 +21,7 @@ type Manner =
 data Site {
   speed: LinkRate? = none,
   manner: Manner = :at_its_speed,
+  latency: Duration = 0s,  // It asks for each piece this long after it has taken the last.
   busy_until: Moment = Moment.epoch(),  // All of its connections share one line.
 }
 
@@ -283,7 +284,10 @@ fn Play.fetch(edit self, now: Moment, i: Size, offset: Size) {
     :send(size) => {
       taken = @sites[@parcels[i].wish.site].busy_until
       if offset + size < @parcels[i].size {
-        @events.push(Event { at: taken.round_up(1ms), action: :fetch(i, offset + size) })
+        @events.push(Event {
+          at: (taken + @sites[@parcels[i].wish.site].latency).round_up(1ms),
+          action: :fetch(i, offset + size),
+        })
       } else if @parcels[i].arrived is none {
         @parcels[i].arrived = taken
       }
@@ -466,6 +470,7 @@ fn punctual_site(edit rng: random.Rng) -> Site {
   Site {
     speed: some_speed(edit rng),
     manner: if rng.below(3) == 0 { :at_once } else { :at_its_speed },
+    latency: 1ms * rng.below(5),
   }
 }
 
@@ -478,10 +483,14 @@ fn punctual_wish(edit rng: random.Rng, sites: Size) -> Wish {
   }
 }
 
-fn speed_changes(edit rng: random.Rng, sites: Size) -> List<Event> {
-  List.filled_by(rng.below(4), _ => Event {
+fn changes(edit rng: random.Rng, sites: Size) -> List<Event> {
+  List.filled_by(rng.below(5), _ => Event {
     at: opening() + 1ms * rng.below(60_000),
-    action: :set_speed(rng.below(sites), some_speed(edit rng)),
+    action: if rng.below(4) == 0 {
+      :restart
+    } else {
+      :set_speed(rng.below(sites), some_speed(edit rng))
+    },
   })
 }
 
@@ -490,10 +499,14 @@ test "sites that fetch at their speeds meet their deadlines, with no later raise
   free: Few,
   cap: Cap,
 ) {
+  play_punctual_sites(seed, free, cap)
+}
+
+fn play_punctual_sites(seed: u32, free: Few, cap: Cap) {
   var rng = random.new(seed)
   sites = List.filled_by(4, _ => punctual_site(edit rng))
   wishes = List.filled_by(5, _ => punctual_wish(edit rng, sites.size))
-  _ = play(sites, wishes, free, cap.max_ceiling, speed_changes(edit rng, sites.size))
+  _ = play(sites, wishes, free, cap.max_ceiling, changes(edit rng, sites.size))
 }
 
 test "a punctual site meets its deadline, whatever the others set and do" (
@@ -501,6 +514,10 @@ test "a punctual site meets its deadline, whatever the others set and do" (
   free: Few,
   cap: Cap,
 ) {
+  play_any_sites(seed, free, cap)
+}
+
+fn play_any_sites(seed: u32, free: Few, cap: Cap) {
   var rng = random.new(seed)
   sites = List.filled_by(4, _ => {
     site = punctual_site(edit rng)
@@ -508,19 +525,134 @@ test "a punctual site meets its deadline, whatever the others set and do" (
   })
 
   wishes = List.filled_by(6, _ => {
-    (at, time) = (1ms * rng.below(20_000), 1ms * (rng.below(30_000) >> rng.below(6)))
-    habits: List<Habit> = [
-      :never_fetches,
-      :stalls(0s, time),
-      :stalls(at, time),
-      :closes(at),
-      :moves_deadline(at, time),
-      :starts_again(at),
-      :pesters(1ms * (1 + rng.below(200)), rng.below(2) == 0),
-    ]
-    habit = if rng.below(2) == 0 { Habit.fetches } else { habits[rng.below(habits.size)] }
+    habit = if rng.below(2) == 0 { Habit.fetches } else { bad_habit(edit rng) }
     Wish { ..punctual_wish(edit rng, sites.size), habit }
   })
 
-  _ = play(sites, wishes, free, cap.max_ceiling, speed_changes(edit rng, sites.size))
+  _ = play(sites, wishes, free, cap.max_ceiling, changes(edit rng, sites.size))
+}
+
+fn bad_habit(edit rng: random.Rng) -> Habit {
+  (at, time) = (1ms * rng.below(20_000), 1ms * (rng.below(30_000) >> rng.below(6)))
+  habits: List<Habit> = [
+    :never_fetches,
+    :stalls(0s, time),
+    :stalls(at, time),
+    :closes(at),
+    :moves_deadline(at, time),
+    :starts_again(at),
+    :pesters(1ms * (1 + rng.below(200)), rng.below(2) == 0),
+  ]
+  habits[rng.below(habits.size)]
+}
+
+// Two slow sites and a rival take all the room between them, and a fourth site wants any that's
+// left.
+test "with no slack at all, a punctual site loses nothing to one that lags" (
+  seed: u32,
+  free: Few,
+  cap: Cap,
+) {
+  var rng = random.new(seed)
+  rival = Site {
+    speed: some_speed(edit rng),
+    manner: if rng.below(2) == 0 { :at_once } else { :slower(10 + rng.below(85)) },
+  }
+
+  sites = [punctual_site(edit rng), punctual_site(edit rng), rival, punctual_site(edit rng)]
+  wishes = List.filled_by(5, i => {
+    site = if i < 3 { i } else { rng.below(3) }
+    Wish {
+      site,
+      placed: 1ms * (rng.below(10_000) >> rng.below(8)),
+      notice: 1s * (10 + rng.below(30)),
+      size: if rng.below(2) == 0 { none } else { 1 + rng.below(20_000) },
+      habit: if site == 2 and rng.below(2) == 0 { bad_habit(edit rng) } else { :fetches },
+    }
+  })
+
+  unhurried = Wish { site: 3, notice: 30m, size: 60_000 }
+  _ = play(sites, wishes + [unhurried], free, cap.max_ceiling, changes(edit rng, sites.size))
+}
+
+test "what punctual sites can't take goes to the others" (seed: u32, free: Few, cap: Cap) {
+  var rng = random.new(seed)
+  sites = List.filled_by(3, _ => punctual_site(edit rng)) + [Site {}]
+  wishes = List.filled_by(4, _ => punctual_wish(edit rng, 3))
+  game = play(sites, [Wish { site: 3, notice: 30m, size: 200_000 }] + wishes, free, cap.max_ceiling)
+  last = ms_of(game.parcels[0].arrived else panic("it's punctual")) / interval_ms
+  for interval in 0..last { expect (game.sent.get(interval) else 0) >= 20_000 }
+}
+
+test "a slow site that starts late and then keeps fetching is sent all that fits by its deadline" (
+  seed: u32,
+  free: Few,
+  cap: Cap,
+) {
+  var rng = random.new(seed)
+  sites = [punctual_site(edit rng), punctual_site(edit rng)]
+  (back, notice) = (1ms * (1_000 + rng.below(30_000)), 1s * (10 + rng.below(50)))
+  wishes = [
+    Wish { site: 0, placed: 1ms, notice, habit: :stalls(0s, back) },
+    Wish { site: 1, placed: 2ms, notice: 30m, size: 60_000 },
+  ]
+  game = play(sites, wishes, free, cap.max_ceiling)
+
+  // It's only counted on from the interval after the one in which it came back.
+  (first, end) = (back.ms() / interval_ms + 1, notice.ms() / interval_ms)
+  most = 9 * min(sites[0].speed else link, link)
+  ceiling = game.ceilings(game.state)[0]
+  var in_time = 0
+  for interval in 0..end { in_time += game.sent_to.get((0, interval)) else 0 }
+  bursts = min(free, max(end - first, 0))
+  fits = bursts * most + max(end - first - bursts, 0) * min(most, ceiling)
+  expect in_time >= min(fits, game.parcels[0].size)
+}
+
+test "a site that keeps changing its speed, and never fetches, costs the others nothing" (
+  seed: u32,
+  free: Few,
+  cap: Cap,
+) {
+  play_changing_speed(seed, free, cap)
+}
+
+fn play_changing_speed(seed: u32, free: Few, cap: Cap) {
+  var rng = random.new(seed)
+  sites = [punctual_site(edit rng), punctual_site(edit rng), Site {}]
+  wishes = [
+    Wish {
+      site: 2,
+      notice: 1s * (10 + rng.below(30)),
+      size: 1 + rng.below(9_000),
+      habit: :never_fetches,
+    },
+    Wish { site: 0, placed: 1ms, notice: 1s * (10 + rng.below(30)) },
+    Wish { site: 1, placed: 2ms, notice: 1s * (10 + rng.below(30)) },
+  ]
+  pause = 1ms * (1 + rng.below(200))
+  flips = List.filled_by(200, n => Event {
+    at: opening() + pause * n,
+    action: :set_speed(2, some_speed(edit rng)),
+  })
+
+  _ = play(sites, wishes, free, cap.max_ceiling, flips)
+}
+
+test "after a restart, a site's later order doesn't take what its earlier one can't make up" {
+  wishes = [Wish { site: 0, notice: 20s }, Wish { site: 0, placed: 1ms, notice: 50s, size: 9_000 }]
+  restart = Event { at: opening() + 10ms * each(100..150), action: :restart }
+  _ = play([Site { speed: 1_500 }], wishes, free: 0, max_ceiling: none, more: [restart])
+}
+
+test "a barred order doesn't hide that its site lags with an earlier one" {
+  play_any_sites(17, free: 2, cap: :some_raises)
+}
+
+test "time that was lost before the last speed is removed comes out of the order that lost it" {
+  play_changing_speed(77_609, free: 2, cap: :any_raises)
+}
+
+test "a site with no speed keeps its share once a slow one has finished" {
+  play_punctual_sites(4_225_155_764, free: 0, cap: :any_raises)
 }
