@@ -7,7 +7,8 @@
 // worst cut gives the exact answer. No schedule has to be built, which would take far longer.
 //
 // Of the intervals that carry the same, an earlier one is of use to every order that a later one
-// is. So a cut only needs a length for each of three kinds, and to have the current one or not.
+// is. So a cut only needs a length for each kind of interval.
+import arrays
 import ./calendar { Distance }
 
 // What a plan may send one site in a whole interval, and in the rest of the current one.
@@ -29,11 +30,14 @@ pub data Supply {
   is_spread: Bool = false,
 }
 
-// A number for each kind of interval: bursts, this month's ordinary ones, and next month's.
-type ByKind = [Int; 3]
+// A number for each kind of interval: bursts, this month's ordinary ones, next month's, and the
+// current one.
+type ByKind = [Int; kinds]
+const kinds = 4
+const current = 3
 
 fn Supply.levels(self) -> ByKind {
-  [@peak, min(@this_month.ceiling, @peak), min(@next_month.ceiling, @peak)]
+  [@peak, min(@this_month.ceiling, @peak), min(@next_month.ceiling, @peak), @now]
 }
 
 fn Supply.counts(self, distance: Distance) -> ByKind {
@@ -44,10 +48,10 @@ fn Supply.counts(self, distance: Distance) -> ByKind {
 
   // With one kind fewer, there are far fewer cuts to try.
   if @this_month.ceiling == @next_month.ceiling {
-    return [first + second, this_month + next_month, 0]
+    return [first + second, this_month + next_month, 0, 1]
   }
 
-  [first + second, this_month, next_month]
+  [first + second, this_month, next_month, 1]
 }
 
 // All that's due to one site, within that many intervals of each kind.
@@ -75,103 +79,149 @@ fn debts_of(sites: Size, loads: [Load], supply: Supply) -> List<Debt> {
 
 // The fewest bytes that any schedule leaves late. The loads are in the order of their deadlines.
 pub fn excess(limits: [Limit], loads: [Load], supply: Supply) -> Size {
-  debts = debts_of(limits.size, loads, supply)
-  levels = supply.levels()
+  Search(limits, loads, supply).worst(enough: Int.max_value())
+}
 
-  // A cut gains nothing by ending between two deadlines.
-  lengths = List.filled_by(3, kind => {
-    var found: List<Int> = [0]
-    for debt in debts {
-      if debt.counts[kind] > found[found.size - 1] { found.push(debt.counts[kind]) }
-    }
+// Whether some schedule leaves nothing late.
+pub fn fits(limits: [Limit], loads: [Load], supply: Supply) -> Bool {
+  Search(limits, loads, supply).worst(enough: 1) == 0
+}
 
-    found
-  })
+data Search { limits: [Limit], debts: List<Debt>, levels: ByKind }
 
-  // One pass tries every length of one kind, so that's the kind with the most. The other two are
-  // searched by halving a range of their lengths, until none of it can beat the worst so far.
-  var kinds = [0, 1, 2]
-  kinds.sort_by(kind => lengths[kind].size)
-  (first, second, swept) = (kinds[0], kinds[1], kinds[2])
-  var worst: Size = 0
-  for has_current in [true, false] {
-    longest = [lengths[first].size - 1, lengths[second].size - 1]
-    var ranges: List<Range> = [Range { low: [0, 0], high: longest }]
-    while ranges.pop() is some(range) {
-      var cut = Cut { has_current, lengths: [0, 0, 0] }
-      for side, kind in [first, second] { cut.lengths[kind] = lengths[kind][range.high[side]] }
-      late = cut.sweep(limits, debts, levels, swept) - (if has_current { supply.now } else { 0 })
-      worst = max(worst, late)
+fn Search.new(limits: [Limit], loads: [Load], supply: Supply) -> Search {
+  Search { limits, debts: debts_of(limits.size, loads, supply), levels: supply.levels() }
+}
 
-      // A shorter cut leaves no more to send inside it, so at worst it just carries less.
-      var low = range.low
-      loop {
-        less = [0, 1].map(side => {
-          levels[kinds[side]] * (cut.lengths[kinds[side]] - lengths[kinds[side]][low[side]])
-        })
+// The cuts whose lengths are between those, inclusive.
+data Range { low: ByKind, high: ByKind }
 
-        if late + less.sum() <= worst { break }
+// Returns the most that any cut falls short by, but may stop once one does by `enough`.
+//
+// One pass tries every length of one kind, with the others at their longest. Shortening those
+// leaves no more to send inside the cut, so at worst it just carries less. That rules out most of a
+// range, and the rest is halved.
+fn Search.worst(self, enough: Int) -> Size {
+  var worst: Size = 0, ranges: List<Range> = [Range { low: [0; kinds], high: @longest_cut() }]
+  while worst < enough and ranges.pop() is some(range) {
+    Range { low, high } = range
+    var widths = arrays.map([0, 1, 2, current], kind => @levels[kind] * (high[kind] - low[kind]))
+    swept = widths[..current].find_max_by(width => width) else never
+    widths[swept] = 0
 
-        side = if less[0] >= less[1] { 0 } else { 1 }
-        var high = range.high
-        high[side] = (low[side] + high[side]) / 2
-        ranges.push(Range { low, high })
-        low[side] = high[side] + 1
-      }
-    }
+    tried = @sweep(range, swept)
+    worst = max(worst, tried.map(((_, short)) => short).max() else 0)
+    hopeful = tried.filter(((_, short)) => short + widths.sum() > worst)
+    if hopeful.is_empty() { continue }
+
+    var rest = range
+    rest.high[swept] = hopeful[0].0
+    rest.low[swept] = hopeful[hopeful.size - 1].0
+    halved = widths.find_max_by(width => width) else never
+    var shorter = rest, longer = rest
+    shorter.high[halved] = (low[halved] + high[halved]) / 2
+    longer.low[halved] = shorter.high[halved] + 1
+    ranges.extend([shorter, longer])
   }
 
   worst
 }
 
-// Places among the lengths of two kinds. It includes both ends.
-data Range { low: [Int; 2], high: [Int; 2] }
+// A cut gains nothing from an interval that carries more than all the sites with later debts could
+// take.
+fn Search.longest_cut(self) -> ByKind {
+  var longest: ByKind = [0, 0, 0, 1], is_seen = List.filled(@limits.size, false), can_take = 0
+  for _, debt in reverse @debts {
+    if not replace(edit is_seen[debt.site], true) { can_take += @limits[debt.site].peak }
+    for kind in 0..current {
+      if can_take > @levels[kind] { longest[kind] = max(longest[kind], debt.counts[kind]) }
+    }
+  }
 
-data Cut { has_current: Bool, lengths: ByKind }
+  longest
+}
 
-// Returns the most by which the cut's later intervals fall short, for any length of the swept kind.
-fn Cut.sweep(self, limits: [Limit], debts: [Debt], levels: ByKind, swept: Size) -> Int {
+// Returns lengths of the swept kind, longest first, with what the cut falls short by at each. A cut
+// gains nothing by ending between two deadlines, so those are left out.
+fn Search.sweep(self, range: Range, swept: Size) -> List<(Int, Int)> {
   // What each debt adds to its site's bytes inside the cut, when that has all of the swept kind.
-  var inside = List.filled(limits.size, 0), added = List<Int>(), short = 0
-  for Debt { site, bytes, counts } in debts {
-    var outside = if @has_current { 0 } else { Int(limits[site].reach) }
-    for kind in 0..3 {
-      if kind != swept {
-        outside += limits[site].peak * max(counts[kind] - @lengths[kind], 0)
-      }
+  var cut = range.high
+  cut[swept] = @debts.last()?.counts[swept] else 0
+  var inside = List.filled(@limits.size, 0), added = List<Int>()
+  for Debt { site, bytes, counts } in @debts {
+    var outside = @limits[site].reach * (1 - cut[current])
+    for kind in 0..current {
+      outside += @limits[site].peak * max(counts[kind] - cut[kind], 0)
     }
 
     more = max(bytes - outside - inside[site], 0)
     inside[site] += more
-    short += more
     added.push(more)
   }
 
-  var length = debts.last()?.counts[swept] else 0
-  for kind in 0..3 {
-    short -= levels[kind] * (if kind == swept { length } else { @lengths[kind] })
-  }
+  var short = inside.sum()
+  for kind in 0..kinds { short -= @levels[kind] * cut[kind] }
 
   // As the cut gets shorter, each site takes what it can of its later debts outside it.
-  var worst = short, backlog = List.filled(limits.size, 0), busy = List<Size>()
-  for i in reverse 0..debts.size {
-    site = debts[i].site
-    if backlog[site] == 0 and added[i] > 0 { busy.push(site) }
-    backlog[site] += added[i]
-
-    freed = length - (if i > 0 { debts[i - 1].counts[swept] } else { 0 })
-    if freed == 0 { continue }
-    for other in busy {
-      taken = min(backlog[other], limits[other].peak * freed)
-      backlog[other] -= taken
-      short -= taken
+  var backlog = Backlog(@limits, cut[swept]), tried = List<(Int, Int)>(), next = @debts.size
+  while backlog.length >= range.low[swept] {
+    if backlog.length <= range.high[swept] { tried.push((backlog.length, short)) }
+    if backlog.length == 0 { break }
+    while next > 0 and @debts[next - 1].counts[swept] == backlog.length {
+      next -= 1
+      backlog.add(@debts[next].site, added[next])
     }
 
-    busy.retain(other => backlog[other] > 0)
-    length -= freed
-    short += levels[swept] * freed
-    worst = max(worst, short)
+    length = if next > 0 { @debts[next - 1].counts[swept] } else { 0 }
+    short += @levels[swept] * (backlog.length - length)
+    short -= backlog.shorten_to(length)
   }
 
-  worst
+  tried
+}
+
+// The bytes inside a cut of that `length` that a shorter one would let their sites take outside it.
+data Backlog {
+  limits: [Limit],
+  length: Int,
+  // For each site that has any, what it would have left at a length of 0, which may be negative.
+  left: List<Int?>,
+  speed: Int = 0,  // What those sites can take of an interval.
+  // Each of those sites, with a length down to which it won't run out.
+  ends: Heap<(Int, Size)> = Heap(),
+}
+
+fn Backlog.new(limits: [Limit], length: Int) -> Backlog {
+  Backlog { limits, length, left: List.filled(limits.size, none) }
+}
+
+fn is_longer(a: (Int, Size), b: (Int, Size)) -> Bool { a.0 > b.0 }
+
+fn Backlog.add(edit self, site: Size, bytes: Int) {
+  if bytes == 0 { return }
+  peak = @limits[site].peak
+  if @left[site] is none {
+    @speed += peak
+    @ends.push((@length, site), is_longer)
+  }
+
+  @left[site] = (@left[site] else (-peak * @length)) + bytes
+}
+
+// Returns how many more bytes the sites can take outside the cut.
+fn Backlog.shorten_to(edit self, length: Int) -> Int {
+  var taken = 0
+  while @ends.peek() is some((end, site)) and end > length {
+    _ = @ends.pop(is_longer)
+    (left, peak) = (@left[site] else panic("it has a backlog"), @limits[site].peak)
+    if left + peak * length > 0 {
+      @ends.push(((-left).ceil_div(peak), site), is_longer)
+    } else {
+      taken += left + peak * @length
+      @speed -= peak
+      @left[site] = none
+    }
+  }
+
+  taken + @speed * (replace(edit @length, length) - length)
 }

@@ -73,7 +73,9 @@ test "the search misses no cut over many intervals, with bursts first or spread"
         .filled_by(supply.this_month.bursts, n => period * (n + 1))
         .filter(t => t <= puzzle.left)
       + List.filled_by(supply.next_month.bursts, n => puzzle.left + period * (n + 1))
-    expect excess(puzzle.limits, puzzle.loads, supply) == puzzle.late_with(bursts)
+    late = puzzle.late_with(bursts)
+    expect excess(puzzle.limits, puzzle.loads, supply) == late
+    expect fits(puzzle.limits, puzzle.loads, supply) == (late == 0)
   }
 }
 

@@ -40,7 +40,7 @@ fn supplies(outlook: Outlook) -> List<Supply> {
 
 pub fn Sharing.excess(self, supply: Supply) -> Size { cuts.excess(@limits, @loads, supply) }
 
-fn Sharing.fits(self, supply: Supply) -> Bool { @excess(supply) == 0 }
+fn Sharing.fits(self, supply: Supply) -> Bool { cuts.fits(@limits, @loads, supply) }
 
 pub fn Sharing.is_met(self, outlook: Outlook) -> Bool {
   supplies(outlook).any(supply => @fits(supply))
