@@ -98,8 +98,9 @@ pub fn Sharing.only(self, is_kept: fn(Size) -> Bool) -> Sharing {
   Sharing { ..self, loads }
 }
 
-// How the rest of the current interval is used, and what the link carries from then on.
-pub data Course { mode: Mode, supply: Supply }
+// How the rest of the current interval is used, and what the link carries from then on, with up to
+// that many more `bursts` a month.
+pub data Course { mode: Mode, supply: Supply, bursts: Size }
 
 // Returns none if that mode can't be used without spending more than that many free intervals.
 fn course_within(outlook: Outlook, mode: Mode, bursts: Size) -> Course? {
@@ -108,7 +109,7 @@ fn course_within(outlook: Outlook, mode: Mode, bursts: Size) -> Course? {
   var supply = supply_in(outlook, mode)
   supply.this_month.bursts = min(supply.this_month.bursts, later)
   supply.next_month.bursts = min(supply.next_month.bursts, bursts)
-  Course { mode, supply }
+  Course { mode, supply, bursts }
 }
 
 fn Sharing.fitting_course(self, outlook: Outlook, mode: Mode, bursts: Size) -> Course? {
@@ -116,15 +117,26 @@ fn Sharing.fitting_course(self, outlook: Outlook, mode: Mode, bursts: Size) -> C
   if @fits(course.supply) { course } else { none }
 }
 
+fn Sharing.is_met_within(self, outlook: Outlook, bursts: Size) -> Bool {
+  Mode.all.any(mode => @fitting_course(outlook, mode, bursts) is not none)
+}
+
 // Chooses a course with the fewest bursts that meet the deadlines. If it counted on more, a slow
 // site would be kept waiting until it did need them. As on the link alone, they're put off until
 // half of the intervals before a deadline would have to be bursts.
-pub fn Sharing.choose_course(self, outlook: Outlook) -> Course {
+//
+// It's much quicker with a good `guess` at their number, which doesn't change the result.
+pub fn Sharing.choose_course(self, outlook: Outlook, guess: Size) -> Course {
   if @fitting_course(outlook, :ordinary, 0) is some(course) { return course }
 
   free = max(outlook.this_month.free_left(), outlook.next_month.free_left())
-  bursts =
-    least(free, count => Mode.all.any(mode => @fitting_course(outlook, mode, count) is not none))
+  start = min(guess, free)
+  bursts = if @is_met_within(outlook, start) {
+    start - least(start, fewer => not @is_met_within(outlook, start - fewer - 1))
+  } else {
+    start + least(free - start, more => @is_met_within(outlook, start + more))
+  }
+
   if course_within(outlook, :ordinary, bursts) is some(course)
       and @fits(Supply { ..course.supply, is_spread: true }) {
     return course

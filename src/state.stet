@@ -102,6 +102,8 @@ pub type State {
   pub requests: store.Table<OrderKey, NextRequest, store.Unsaved> = store.Table(),
   // The time up to which each order's site has taken all that it was offered.
   pub kept_up: store.Table<OrderKey, Moment, store.Unsaved> = store.Table(),
+  // How many bursts the last plan counted on, which only saves time in finding the next.
+  pub bursts_needed: store.Table<Month, Size, store.Unsaved> = store.Table(),
   pub unused_holds: store.Table<Text, UnusedHold, store.Unsaved> = store.Table(),  // By site.
 }
 

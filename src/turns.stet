@@ -3,6 +3,7 @@
 // Orders still take turns on the link, earliest deadline first, with two exceptions that keep every
 // deadline within reach. An order is *barred* from bytes that the active orders need. And it's
 // *pressed* once its lane has no more time to lose, and then doesn't wait for its turn.
+import ./calendar
 import ./lags
 import ./lanes
 import ./pace { Ahead }
@@ -38,7 +39,7 @@ pub fn offer(edit state: State, terms: Terms, now: Moment, line: [Place], asker:
   all = schedule.sharing_of(state, terms, now, line)
   standings = lags.standings(state, terms, now, line.map(place => place.key))
   active = all.only(i => i == taker.order or not standings[i].is_inactive)
-  (course, counted) = course_for(all, active, outlook)
+  (course, counted) = course_for(edit state, now, all, active, outlook)
 
   progress = terms.progress_at(now)
   meter = state.meter(terms, terms.calendar.interval_at(now))
@@ -77,10 +78,23 @@ pub fn offer(edit state: State, terms: Terms, now: Moment, line: [Place], asker:
 
 // Returns the course, and the orders that it's for. One that nobody fetches counts like any other,
 // unless it alone would start a burst.
-fn course_for(all: Sharing, active: Sharing, outlook: Outlook) -> (Course, Sharing) {
-  course = all.choose_course(outlook)
+fn course_for(
+  edit state: State,
+  now: Moment,
+  all: Sharing,
+  active: Sharing,
+  outlook: Outlook,
+) -> (Course, Sharing) {
+  course = choose_course(edit state, now, all, outlook)
   if not course.only_bursts_for_others(active, all, outlook) { return (course, all) }
-  (active.choose_course(outlook), active)
+  (active.choose_course(outlook, guess: 0), active)
+}
+
+fn choose_course(edit state: State, now: Moment, all: Sharing, outlook: Outlook) -> Course {
+  month = calendar.month_of(now)
+  course = all.choose_course(outlook, guess: state.bursts_needed.get(month) else 0)
+  state.bursts_needed.put(month, course.bursts)
+  course
 }
 
 fn place_of_site(line: [Place], site: Str) -> Size? {
@@ -104,7 +118,7 @@ fn behind_own_order(state: State, terms: Terms, now: Moment, asker: Asker) -> Of
 pub fn skip_unused(edit state: State, terms: Terms, now: Moment, line: [Place], site: Str) {
   lane = lanes.lane_of(state, terms, now, site) else return
   shared = schedule.sharing_of(state, terms, now, line)
-  course = shared.choose_course(schedule.outlook_at(state, terms, now))
+  course = choose_course(edit state, now, shared, schedule.outlook_at(state, terms, now))
   spared = shared.most_to_idle(course.supply, place_of_site(line, site), lane.distance_to(now, now))
   lanes.advance(edit state, now, site, lane, spared)
 }
