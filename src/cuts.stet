@@ -94,37 +94,53 @@ fn Search.new(limits: [Limit], loads: [Load], supply: Supply) -> Search {
 }
 
 // The cuts whose lengths are between those, inclusive.
-data Range { low: ByKind, high: ByKind }
+data Range { low: ByKind, high: ByKind } where every kind in 0..kinds { low[kind] <= high[kind] }
+
+spec fn Range.span(self) -> Int {
+  @high[0] + @high[1] + @high[2] + @high[3] - @low[0] - @low[1] - @low[2] - @low[3]
+}
+
+fn Range.narrowed(self, kind: Size, from: Int, to: Int) -> Range {
+  require kind < kinds, @low[kind] <= from <= to <= @high[kind]
+  claim result.span() == @span() - (from - @low[kind]) - (@high[kind] - to)
+
+  var low = @low, high = @high
+  low[kind] = from
+  high[kind] = to
+  Range { low, high }
+}
 
 // Returns the most that any cut falls short by, but may stop once one does by `enough`.
-//
+fn Search.worst(self, enough: Int) -> Size {
+  @worst_in(Range { low: [0; kinds], high: @longest_cut() }, 0, enough)
+}
+
 // One pass tries every length of one kind, with the others at their longest. Shortening those
 // leaves no more to send inside the cut, so at worst it just carries less. That rules out most of a
 // range, and the rest is halved.
-fn Search.worst(self, enough: Int) -> Size {
-  var worst: Size = 0, ranges: List<Range> = [Range { low: [0; kinds], high: @longest_cut() }]
-  while worst < enough and ranges.pop() is some(range) {
-    Range { low, high } = range
-    var widths = arrays.map([0, 1, 2, current], kind => @levels[kind] * (high[kind] - low[kind]))
-    swept = widths[..current].find_max_by(width => width) else never
-    widths[swept] = 0
+fn Search.worst_in(self, range: Range, so_far: Size, enough: Int) -> Size {
+  claim terminates
+  decreases range.span()
 
-    tried = @sweep(range, swept)
-    worst = max(worst, tried.map(((_, short)) => short).max() else 0)
-    hopeful = tried.filter(((_, short)) => short + widths.sum() > worst)
-    if hopeful.is_empty() { continue }
+  if so_far >= enough { return so_far }
+  Range { low, high } = range
+  var widths = arrays.map([0, 1, 2, current], kind => @levels[kind] * (high[kind] - low[kind]))
+  swept = widths[..current].find_max_by(width => width) else never
+  widths[swept] = 0
 
-    var rest = range
-    rest.high[swept] = hopeful[0].0
-    rest.low[swept] = hopeful[hopeful.size - 1].0
-    halved = widths.find_max_by(width => width) else never
-    var shorter = rest, longer = rest
-    shorter.high[halved] = (low[halved] + high[halved]) / 2
-    longer.low[halved] = shorter.high[halved] + 1
-    ranges.extend([shorter, longer])
-  }
+  tried = @sweep(range, swept)
+  worst = max(so_far, tried.map(((_, short)) => short).max() else 0)
+  hopeful = tried.filter(((_, short)) => short + widths.sum() > worst)
+  (longest, _) = hopeful.first() else return worst
+  rest = range.narrowed(swept, hopeful[hopeful.size - 1].0, longest)
 
-  worst
+  halved = widths.find_max_by(width => width) else never
+  (from, to) = (rest.low[halved], rest.high[halved])
+  middle = from + (to - from) / 2
+  (shorter, longer) = (rest.narrowed(halved, from, middle), rest.narrowed(halved, middle + 1, to))
+
+  // allow(deep-input): each call halves the range of one of four lengths.
+  @worst_in(shorter, @worst_in(longer, worst, enough), enough)
 }
 
 // A cut gains nothing from an interval that carries more than all the sites with later debts could
@@ -163,20 +179,19 @@ fn Search.sweep(self, range: Range, swept: Size) -> List<(Int, Int)> {
   for kind in 0..kinds { short -= @levels[kind] * cut[kind] }
 
   // As the cut gets shorter, each site takes what it can of its later debts outside it.
-  var backlog = Backlog(@limits, cut[swept]), tried = List<(Int, Int)>(), next = @debts.size
-  while backlog.length >= range.low[swept] {
-    if backlog.length <= range.high[swept] { tried.push((backlog.length, short)) }
-    if backlog.length == 0 { break }
-    while next > 0 and @debts[next - 1].counts[swept] == backlog.length {
-      next -= 1
-      backlog.add(@debts[next].site, added[next])
-    }
+  var backlog = Backlog(@limits, cut[swept]), tried: List<(Int, Int)> = [(cut[swept], short)]
+  for i in reverse 0..@debts.size {
+    backlog.add(@debts[i].site, added[i])
+    length = if i > 0 { @debts[i - 1].counts[swept] } else { 0 }
+    if length < range.low[swept] { break }
+    if length == backlog.length { continue }
 
-    length = if next > 0 { @debts[next - 1].counts[swept] } else { 0 }
     short += @levels[swept] * (backlog.length - length)
     short -= backlog.shorten_to(length)
+    tried.push((length, short))
   }
 
+  tried.retain(((length, _)) => range.low[swept] <= length <= range.high[swept])
   tried
 }
 
@@ -211,7 +226,9 @@ fn Backlog.add(edit self, site: Size, bytes: Int) {
 // Returns how many more bytes the sites can take outside the cut.
 fn Backlog.shorten_to(edit self, length: Int) -> Int {
   var taken = 0
-  while @ends.peek() is some((end, site)) and end > length {
+  for _ in 0..@ends.size {
+    (end, site) = @ends.peek() else break
+    if end <= length { break }
     _ = @ends.pop(is_longer)
     (left, peak) = (@left[site] else panic("it has a backlog"), @limits[site].peak)
     if left + peak * length > 0 {

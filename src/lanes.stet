@@ -4,7 +4,7 @@
 // its positions count the bytes that the site's speed could have carried since the interval began.
 import ./cuts { Limit }
 import ./pace { Meter, Progress }
-import ./state { LanePace, State }
+import ./state { LanePace, State, bytes_to }
 import ./terms { Terms }
 
 // A lane at one moment.
@@ -19,7 +19,8 @@ pub fn lane_of(state: State, terms: Terms, now: Moment, site: Str) -> Lane? {
   claim (result is none) == (state.speeds.row(site) is none)
   claim if result is some(lane) and state.speeds.row(site) is some(speed) {
     lane.progress.end == speed * terms.calendar.seconds
-      and lane.position >= state.sent_to(site, terms.calendar.interval_at(now))
+      and lane.position
+        >= bytes_to(state.usage, state.intervals, site, terms.calendar.interval_at(now))
   }
 
   own = Terms { ..terms, link: try state.speeds.get(site) }

@@ -8,7 +8,7 @@ import ./pace { Ahead }
 import ./plan { Mode }
 import ./refusal { Refusal }
 import ./schedule
-import ./state { Cause, NextRequest, Order, OrderKey, State, Status }
+import ./state { Cause, NextRequest, Order, OrderKey, State, Status, bytes_to }
 import ./terms { Terms }
 import ./turns { Asker }
 
@@ -95,11 +95,13 @@ pub fn release_piece(
   }
 
   // **Speeds.** It's added to its site's bytes too, and never takes those past the site's speed.
+  spec had = bytes_to((old state).usage, (old state).intervals, key.0, current)
   claim if succeeds and result is :send(size) {
-    state.sent_to(key.0, current) == (old state).sent_to(key.0, current) + size
-      and if (old state).speeds.row(key.0) is some(speed) {
-        state.sent_to(key.0, current) <= speed * terms.calendar.seconds
-      }
+    bytes_to(state.usage, state.intervals, key.0, current) == had + size
+  }
+
+  claim if succeeds and result is :send(size) and (old state).speeds.row(key.0) is some(speed) {
+    had + size <= speed * terms.calendar.seconds
   }
 
   claim if (old state).is_within_free() { state.is_within_free() }
@@ -123,7 +125,7 @@ pub fn release_piece(
   place = line.find_where(other => other.key == key) else line.size
   just_ahead: OrderKey? = if 0 < place < line.size { line[place - 1].key } else { none }
   (mode, most, behind): (Mode, Size, Ahead?) = if state.has_speeds() {
-    match turns.offer(edit state, terms, now, line, Asker { key, wanted, front, ahead }) {
+    match turns.offer(edit state, terms, now, line, outlook, Asker { key, wanted, front, ahead }) {
       :piece(mode, size) => (mode, size, none)
       :wait(time) => {
         holds.settle(edit state, key)

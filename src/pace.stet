@@ -42,7 +42,7 @@ pub data Meter {
 // Returns the meter for a link on which the interval ends at that position. A restart may have
 // changed the link's speed, which changes what a position means.
 pub fn Meter.for_link(self, end: Size) -> Meter {
-  claim result.bytes == @bytes
+  claim result.bytes == @bytes and result.by_site == @by_site
 
   paced_to =
     @paced_to.mul_div(end, @end else end, :floor) else panic("a position is in its interval")

@@ -127,6 +127,14 @@ fn Sharing.is_met_within(self, outlook: Outlook, bursts: Size) -> Bool {
 //
 // It's much quicker with a good `guess` at their number, which doesn't change the result.
 pub fn Sharing.choose_course(self, outlook: Outlook, guess: Size) -> Course {
+  // **Free intervals.** There's no burst once the others have all been spent.
+  claim if result.mode is :burst { outlook.this_month.spent.size < outlook.this_month.free }
+
+  // None is started, or counted on, while the ceiling alone meets the deadlines at these speeds.
+  claim if outlook.used <= outlook.this_month.ceiling and @fits(ceiling_alone(outlook)) {
+    result.mode is :ordinary and result.supply == ceiling_alone(outlook)
+  }
+
   if @fitting_course(outlook, :ordinary, 0) is some(course) { return course }
 
   free = max(outlook.this_month.free_left(), outlook.next_month.free_left())
@@ -188,6 +196,8 @@ fn Sharing.excess_after(self, supply: Supply, taker: Taker, size: Size) -> Size 
 
 // The most of a piece that leaves room for the rest of the line.
 pub fn Sharing.most_to_take(self, supply: Supply, taker: Taker, wanted: Size) -> Size {
+  claim result <= wanted
+
   // A piece stops where the plan's share of the link or the lane does. Up to there, every byte
   // beyond what can be spared makes one more late.
   var size = wanted
@@ -240,6 +250,8 @@ pub fn Sharing.most_to_spare(
   front: Size,
   wanted: Size,
 ) -> Size {
+  claim result <= wanted
+
   all = @an_interval_early()
   ahead = all.only(i => i < front)
   if all.costs_the_same(ahead, outlook, taker, wanted) { return wanted }
@@ -260,6 +272,8 @@ fn Sharing.costs_the_same(
 // The least number under `most` that passes the test, or else `most`. Any larger one has to pass
 // too. It's quickest if that's small.
 fn least(most: Size, passes: fn(Size) -> Bool) -> Size {
+  claim result <= most
+
   var low: Size = 0, high = most
   while low < high {
     guess = low + min(low, (high - low) / 2)

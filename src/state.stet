@@ -353,8 +353,21 @@ pub spec fn State.has_room(self, terms: Terms, interval: Interval, bytes: Int) -
 // What the site has been sent in the current interval. Any bytes that weren't counted for a site
 // may have been its own.
 pub fn State.sent_to(self, site: Str, interval: Interval) -> Size {
+  claim result == bytes_to(@usage, @intervals, site, interval)
+
   meter = @intervals.get(interval) else Meter {}
   @counted_for(site, interval) + max(meter.bytes - meter.by_site, 0)
+}
+
+pub spec fn bytes_to(
+  usage: store.Table<Text, Usage>,
+  intervals: Intervals,
+  site: Str,
+  interval: Interval,
+) -> Int {
+  counted = if usage.row(site) is some(last) and last.interval == interval { last.bytes } else { 0 }
+  counted
+    + if intervals.row(interval) is some(meter) { max(meter.bytes - meter.by_site, 0) } else { 0 }
 }
 
 fn State.counted_for(self, site: Str, interval: Interval) -> Size {
@@ -362,6 +375,9 @@ fn State.counted_for(self, site: Str, interval: Interval) -> Size {
 }
 
 pub fn State.count_for(edit self, site: Str, interval: Interval, size: Size) {
+  claim bytes_to(@usage, @intervals, site, interval)
+    == bytes_to(old @usage, @intervals, site, interval) + size
+
   @usage.put(site, Usage { interval, bytes: @counted_for(site, interval) + size })
 }
 

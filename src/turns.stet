@@ -10,7 +10,7 @@ import ./pace { Ahead }
 import ./plan { Mode, Outlook }
 import ./schedule { Place }
 import ./sharing { Course, Sharing, Taker }
-import ./state { OrderKey, State }
+import ./state { OrderKey, State, bytes_to }
 import ./terms { Terms }
 
 pub type Offer =
@@ -21,7 +21,23 @@ pub type Offer =
 // A GET that's asking for `wanted` bytes, behind the `front` of the queue.
 pub data Asker { key: OrderKey, wanted: Size, front: [OrderKey], ahead: Ahead }
 
-pub fn offer(edit state: State, terms: Terms, now: Moment, line: [Place], asker: Asker) -> Offer {
+pub fn offer(
+  edit state: State,
+  terms: Terms,
+  now: Moment,
+  line: [Place],
+  outlook: Outlook,
+  asker: Asker,
+) -> Offer {
+  claim if result is :piece(_, size) { size <= asker.wanted }
+  claim if result is :piece(_, size) and (old state).speeds.row(asker.key.0) is some(speed) {
+    bytes_to((old state).usage, (old state).intervals, asker.key.0, terms.calendar.interval_at(now))
+        + size
+      <= speed * terms.calendar.seconds
+  }
+
+  claim if result is :piece(:burst, _) { outlook.this_month.spent.size < outlook.this_month.free }
+
   lags.expect_all_after_restart(edit state, now)
   site = asker.key.0
   lane = lanes.lane_of(state, terms, now, site)
@@ -35,7 +51,6 @@ pub fn offer(edit state: State, terms: Terms, now: Moment, line: [Place], asker:
     order: line.find_where(place => place.key == asker.key),
   }
 
-  outlook = schedule.outlook_at(state, terms, now)
   all = schedule.sharing_of(state, terms, now, line)
   standings = lags.standings(state, terms, now, line.map(place => place.key))
   active = all.only(i => i == taker.order or not standings[i].is_inactive)
