@@ -33,7 +33,7 @@ type Habit =
   | closes(at: Duration)
   | moves_deadline(at: Duration, notice: Duration)
   | starts_again(at: Duration)
-  | pesters(pause: Duration, nibbles: Bool)  // It moves its deadline 40 times, and never fetches.
+  | pesters(pause: Duration, nibbles: Bool)  // It moves its deadline 80 times, and never fetches.
 
 // With no `size`, it's for the most that would be accepted, which leaves the plan no slack.
 data Wish {
@@ -193,15 +193,16 @@ fn plans_of(i: Size, habit: Habit, now: Moment) -> List<(Duration, Action)> {
     :closes(at) => [get, (at + 21ms, :close(i))]
     :moves_deadline(at, notice) => [get, (at, :move_deadline(i, notice))]
     :starts_again(at) => [get, (at + 21ms, :start_again(i))]
-    :pesters(pause, nibbles) => List.filled_by(80, n => {
-      time = pause * (n + 1)
-      notice = 1ms * (interval_ms - ms_of(now + time) % interval_ms + n)
-      if nibbles and n % 2 == 0 {
-        (time, Action.nibble(i))
-      } else {
-        (time, Action.move_deadline(i, notice))
+    :pesters(pause, nibbles) => {
+      var plans = List<(Duration, Action)>()
+      for n in 1..=80 {
+        notice = 1ms * (interval_ms - ms_of(now + pause * n) % interval_ms + n)
+        plans.push((pause * n, :move_deadline(i, notice)))
+        if nibbles { plans.push((pause * n + 1ms, :nibble(i))) }
       }
-    })
+
+      plans
+    }
   }
 }
 
@@ -655,4 +656,13 @@ test "time that was lost before the last speed is removed comes out of the order
 
 test "a site with no speed keeps its share once a slow one has finished" {
   play_punctual_sites(4_225_155_764, free: 0, cap: :any_raises)
+}
+
+// The pest's order is for nearly all of each interval, and it asks for a byte after each move.
+test "a site that keeps renewing an order, and only nibbles at it, can't keep its room" {
+  pause = each(60ms, 130ms, 240ms)
+  pest = Wish { site: 0, notice: 10s, size: 18_000, habit: :pesters(pause, true) }
+  unhurried = Wish { site: 1, placed: 1ms, notice: 30m, size: 60_000 }
+  game = play([Site { speed: link }, Site {}], [pest, unhurried], free: 0, max_ceiling: none)
+  expect (game.sent_to.get((1, 0)) else 0) >= 18_000
 }
