@@ -64,6 +64,11 @@ pub fn offer(
   if taker.order is none {
     front = asker.front.count(key => state.is_in_line(key))
     wanted = all.most_to_spare(outlook, taker, front, wanted)
+
+    // Late bytes may use a burst, but it's for an order that needs it to go over the ceiling.
+    if course.mode is :burst and outlook.allows(:ordinary) {
+      wanted = min(wanted, outlook.this_month.ceiling - outlook.used)
+    }
   }
 
   size = active.most_to_take(course.supply, taker, wanted)

@@ -321,6 +321,7 @@ fn Play.ask(edit self, now: Moment, i: Size, span: Span) -> orders.Release {
     _ = planned.orders.update(parcel.key, order => { order.reserved += size })
     var books = @books(now, planned, paced: before)
     if not books.can_keep_promises() and @state.orders.get(parcel.key)?.reserved == 0 {
+      expect not spends  // Bytes that have no reservation start no burst.
       books = @books(now, @state, paced: before)
     }
 
@@ -665,4 +666,12 @@ test "a site that keeps renewing an order, and only nibbles at it, can't keep it
   unhurried = Wish { site: 1, placed: 1ms, notice: 30m, size: 60_000 }
   game = play([Site { speed: link }, Site {}], [pest, unhurried], free: 0, max_ceiling: none)
   expect (game.sent_to.get((1, 0)) else 0) >= 18_000
+}
+
+test "late bytes don't spend a free interval for a slow site that has yet to" {
+  wishes = [
+    Wish { site: 0, notice: 10s, size: 19_000, habit: :stalls(0s, 10s), placed: 1ms },
+    Wish { site: 1, placed: 10s, notice: 10s, size: 25_000 },
+  ]
+  _ = play([Site {}, Site { speed: 3_000 }], wishes, free: 1, max_ceiling: 2_000)
 }
