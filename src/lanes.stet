@@ -26,9 +26,8 @@ pub fn lane_of(state: State, terms: Terms, now: Moment, site: Str) -> Lane? {
   own = Terms { ..terms, link: try state.speeds.get(site) }
   interval = terms.calendar.interval_at(now)
   var meter = Meter {}
-  if state.lane_paces.get(site) is some(last) and last.interval == interval {
-    meter = last.meter.for_link(own.end())
-  }
+  latest = state.lane_paces.get(site) else state.usage.get(site)?.pace
+  if latest is some(last) and last.interval == interval { meter = last.meter.for_link(own.end()) }
 
   progress = own.progress_at(now)
   position = max(meter.position(progress), state.sent_to(site, interval))

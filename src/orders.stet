@@ -171,8 +171,8 @@ pub fn release_piece(
   meter.resent += min(size, resend)
   meter.by_site += size
   state.record(terms, interval, meter)
-  state.count_for(key.0, interval, size)
   if lane is some(own) { lanes.advance(edit state, now, key.0, own, size) }
+  state.count_for(key.0, interval, size)
   _ = state.orders.update(key, order => {
     order.sent = max(order.sent, span.start + size)
     order.reserved = max(order.reserved - size, 0)

@@ -35,8 +35,9 @@ pub fn NextRequest.is_fetching(self) -> Bool { @status is :waiting | :resting | 
 // The line was held for a site's order in that interval, and its GET hasn't made up that time.
 pub data UnusedHold { order: OrderKey, interval: Interval }
 
-// What a site was sent, in the last interval in which it had a piece.
-pub data Usage { interval: Interval, bytes: Size }
+// What a site was sent, in the last interval in which it had a piece. Its lane's pace is saved with
+// each piece, or a plan would count on time that had been used before a restart.
+pub data Usage { interval: Interval, bytes: Size, pace: LanePace? }
 
 // How far a site's lane has got in that interval.
 pub data LanePace { interval: Interval, meter: Meter }
@@ -378,7 +379,8 @@ pub fn State.count_for(edit self, site: Str, interval: Interval, size: Size) {
   claim bytes_to(@usage, @intervals, site, interval)
     == bytes_to(old @usage, @intervals, site, interval) + size
 
-  @usage.put(site, Usage { interval, bytes: @counted_for(site, interval) + size })
+  bytes = @counted_for(site, interval) + size
+  @usage.put(site, Usage { interval, bytes, pace: @lane_paces.get(site) })
 }
 
 // Until some site has one, serving the earliest deadline first is all that a plan needs.

@@ -15,7 +15,7 @@ const peak = 90_000
 // How fast a site really takes its pieces.
 type Manner =
   | at_once
-  | at_its_speed           // Or at the link's, if it has none.
+  | at_its_speed           // Or at the link's, if that's lower or it has none.
   | slower(percent: Size)  // It only has that much of the speed that's planned for.
 
 data Site {
@@ -338,7 +338,7 @@ fn Play.ask(edit self, now: Moment, i: Size, span: Span) -> orders.Release {
   to_site += size
   expect to_site <= 10 * (site.speed else link)  // Rule 11.
 
-  time = 1s * size / (site.speed else link)
+  time = 1s * size / min(site.speed else link, link)
   site.busy_until = max(site.busy_until, now) + match site.manner {
     :at_once => 0s
     :at_its_speed => time
@@ -647,6 +647,10 @@ test "after a restart, a site's later order doesn't take what its earlier one ca
   _ = play([Site { speed: 1_500 }], wishes, free: 0, max_ceiling: none, more: [restart])
 }
 
+test "a restart doesn't give a lane back the time that it had used" {
+  play_punctual_sites(3_515_868_830, free: 0, cap: :no_raises)
+}
+
 test "a barred order doesn't hide that its site lags with an earlier one" {
   play_any_sites(17, free: 2, cap: :some_raises)
 }
@@ -674,4 +678,36 @@ test "late bytes don't spend a free interval for a slow site that has yet to" {
     Wish { site: 1, placed: 10s, notice: 10s, size: 25_000 },
   ]
   _ = play([Site {}, Site { speed: 3_000 }], wishes, free: 1, max_ceiling: 2_000)
+}
+
+test "a site whose speed is far over the link's isn't taken to lag for going at the link's" {
+  sites = [Site { speed: 100_000_000_000 }, Site { speed: 5_000, manner: :slower(50) }, Site {}]
+  wishes = [
+    Wish { site: 1, notice: each(10s, 30s), size: 20_000 },
+    Wish { site: 2, placed: 1ms, notice: 10s, size: 5_000, habit: :starts_again(2s) },
+    Wish { site: 0, placed: 2ms, notice: 20s },
+  ]
+  _ = play(sites, wishes, free: each(0, 2), max_ceiling: each(2_000, 9_000))
+}
+
+test "the largest speeds and terms don't overflow, over the longest horizon" {
+  terms = Terms {
+    calendar: Calendar { seconds: each(1, 3600) },
+    free: each(0, 1 << 56),
+    price: 1_000_000,
+    link: 100_000_000_000,
+    ceiling: each(1, 90_000_000_000),
+    max_ceiling: none,
+  }
+
+  now = opening() + 24h * 150 + 1m  // The first of July.
+  var stored = State.new()
+  for site in 0..40 {
+    key: OrderKey = (name_of(site), "all")
+    speeds.change(edit stored, terms, now, key.0, if site == 0 { 1_000 } else { 100_000_000_000 })
+    version = version_of(if site == 0 { 1 << 30 } else { 1 << 50 })
+    orders.place(edit stored, terms, now, key, version, now + 24h * (62 - site / 2))
+    span = Span { start: 0, end: version.size }
+    expect orders.release_piece(edit stored, terms, now, key, version, span) succeeds
+  }
 }
