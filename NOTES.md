@@ -33,7 +33,7 @@ SPEC.md is a brief, so these are decisions that the owner may want to change.
 - A deadline counts only the whole intervals that end by it, so even a byte that's due before this one ends gets `ERR late`.
 - A deadline can't be after the end of next month. One that's in next month raises this month's ceiling, next month's or both to one level, whichever adds least.
 - A deadline in next month doesn't fix that month's terms, unless it raises that month's ceiling. So a restart with a lower `--ceiling` or `--free` can cost it a raise or its reservation, as a lower `--link` can for any order.
-- The earliest deadline is served first, and what it leaves goes to the next. An order whose GET is waiting isn't overtaken by a later one. A site that's still taking a piece when its next is due keeps its turn for an eightieth of an interval, or less if earlier deadlines are being fetched too. Traffic uses the whole ceiling even when no deadline is near.
+- Unless sites' speeds need otherwise, the earliest deadline is served first, and what it leaves goes to the next. An order whose GET is waiting isn't overtaken by a later one. A site that's still taking a piece when its next is due keeps its turn for an eightieth of an interval, or less if earlier deadlines are being fetched too. Traffic uses the whole ceiling even when no deadline is near.
 - When an order is placed whose deadline depends on the current interval, later deadlines wait up to an eightieth of an interval for its GET. Other orders hold nobody up.
 - Each site gets one such wait in every interval, whoever is behind. So several that take turns can cost a deadline that has no slack up to an eightieth of an interval each, and a small raise.
 - Once a site has had such a wait, its further orders in that interval get one only while no piece is overdue, until its GET of the first has caught up with the pace or finished. One that gets none is still accepted, but may lose a few pieces before its GET arrives, which can cost a small raise. If even `--max-ceiling` wouldn't make up for them, it gets `ERR late`. No site is limited in how often it orders.
@@ -55,5 +55,12 @@ SPEC.md is a brief, so these are decisions that the owner may want to change.
 - Plans count on nine tenths of a speed. An ORDER that the speed can't carry, beside the site's other reservations, gets `ERR late` and raises nothing. Nor is there a raise for a site that has fallen too far behind for its own speed.
 - In WHY, `needed` is all that's due by the deadline, and `possible` is the most of that which could have arrived in time at the sites' speeds.
 - A later deadline is served beside an earlier one, or ahead of it, only as far as the deadlines need that. Otherwise the earliest goes first, and what its site can't take goes to the next.
+- A site's own orders go earliest deadline first. A later one gets pieces only while the earlier ones are over an eightieth of an interval behind.
 - Partial reservations, and the interval that an order has to spare, allow for the speeds.
+- While any site has a speed, these hold for every site:
+  - A piece is about a fortieth of what the interval allows, and up to a tenth when it's overdue.
+  - A plan counts on as few free intervals as will do, even if a later deadline then has to go ahead of an earlier one. Once an order that's being fetched needs a burst, any order with a reservation may take the interval over the ceiling.
+  - The room that an order needs is kept for it until its site is a tenth of an interval behind, and for that long after a restart. So a site that stalls can leave a little of an interval unused.
+  - Lost time comes out of the orders whose sites have lagged most, with partial reservations still before full ones.
+- Only a site's latest interval is counted toward its limit, so a clock that's set back by over a minute can start its count again. Bytes that a build from before SPEED sent in the current interval count toward every site's.
 - A lower speed, or a first one, is accepted if every full reservation can still be met, with a raise if need be. WHY gives that as `cause=speed`, with one of the site's bundles. The site's partial reservations shrink to fit. Otherwise it gets `ERR late`, and nothing changes. A higher speed, the same one or `none` is always accepted, and raises nothing.
