@@ -78,7 +78,7 @@ The proofs take the store's word for what its tables hold and for what it has co
 - **That plans allow for the speeds (3, 6, 8 and 12).** The test of what fits is compared with a model that builds schedules, in src/flows.tests. src/turns.tests plays sites that take pieces at their speeds, at once or more slowly than they said, with changes of speed, restarts and plans that have no slack. No punctual site may miss its deadline or lose its reservation. The model judges each raise and spent interval, on the server's word for the reservations and the pacers, and each refusal to within a fifth of an interval. slow/speeds.py runs the owner's cases on the built server.
 - Files that are rewritten, cut, replaced or removed during a GET, links and folders, resuming, pacing, prices and sign-in.
 
-On a four-core machine, one download ran at about 450 MB/s, and 1,000 at once kept to their deadline in 50 to 110 MB of memory. Each piece takes longer as the line grows, so beside 10,000 open orders a download ran at 90 to 160 MB/s. Once any site has a speed, planning takes longer, and that download is about 30% slower. Plans with no slack cost most: each piece took 6 ms with 600 such orders from 30 sites, and 20 to 90 ms with 2,000 to 3,000 from 100 sites, which is too slow to fill a fast link.
+On a four-core machine, one download ran at about 450 MB/s, and 1,000 at once kept to their deadline in 50 to 110 MB of memory. Each piece takes longer as the line grows, so beside 10,000 open orders a download ran at 90 to 160 MB/s. Once any site has a speed, planning takes longer, and that download is about a quarter slower. Plans with no slack cost most: each piece took 5 ms with 600 such orders from 30 sites, and 20 to 90 ms with 2,000 to 3,000 from 100 sites, which is too slow to fill a fast link.
 
 ## The code
 In src/, billing, plan, ceilings and pace are the arithmetic, on plain values, along with cuts and sharing for sites that have speeds. schedule, holds and orders apply it to the tables in state, as lanes, lags, turns and speeds do for those sites. talk, protocol, delivery and reports speak the protocol. src/proofs has the lemmas, and proofs/found has the proofs that took a long search.

@@ -8,7 +8,6 @@
 //
 // Of the intervals that carry the same, an earlier one is of use to every order that a later one
 // is. So a cut only needs a length for each kind of interval.
-import arrays
 import ./calendar { Distance }
 
 // What a plan may send one site in a whole interval, and in the rest of the current one.
@@ -124,7 +123,7 @@ fn Search.worst_in(self, range: Range, so_far: Size, enough: Int) -> Size {
 
   if so_far >= enough { return so_far }
   Range { low, high } = range
-  var widths = arrays.map([0, 1, 2, current], kind => @levels[kind] * (high[kind] - low[kind]))
+  var widths = List.filled_by(kinds, kind => @levels[kind] * (high[kind] - low[kind]))
   swept = widths[..current].find_max_by(width => width) else never
   widths[swept] = 0
 
