@@ -3,7 +3,7 @@
 ## Open questions
 SPEC.md is a brief, so these are decisions that the owner may want to change.
 
-- **Should a lower speed raise the ceiling to keep another site's partial reservation?** It doesn't. A SPEED is judged by the full reservations alone. The site's own partial ones shrink first, and another site's only if that isn't enough.
+- **Should a CLOSE use up free intervals to bring the ceiling down?** It does. Intervals that ordinary traffic filled under the raise count as spent once the ceiling is under them, so a later order may need a raise that those free intervals would have saved.
 
 ## What must always hold
 1. The billing level that I'm shown is exactly what sorting the month's recorded intervals gives, and every resend is in them.
@@ -18,17 +18,19 @@ SPEC.md is a brief, so these are decisions that the owner may want to change.
 10. Orders that a site doesn't fetch can't raise my ceiling by keeping other sites waiting.
 11. I'm never sent more in an interval than my speed allows.
 12. If my deadline was accepted and I keep fetching at my speed, my bundle arrives in time, whatever speeds other sites set.
+13. My ceiling is never under the one that its month started with.
+14. WHY accounts for every change in my projected bill, up or down.
 
 ## Other rules
 - Months and intervals are in UTC, by the machine's clock.
-- The projected bill is the price of the month's ceiling, which is the most that the month can cost as things stand. So it rises exactly when the ceiling does, and a quiet month ends up cheaper.
+- The projected bill is the price of the month's ceiling, which is the most that the month can cost as things stand. So it moves exactly when the ceiling does, and a quiet month ends up cheaper.
 - Only the bytes of pieces are counted, in the interval in which they're released. The carrier also counts TCP's headers and retransmissions and the protocol's own lines, so choose a ceiling a few percent under the level that you mean to pay for. A site that stops reading can also carry a few megabytes into a later interval, where the carrier counts them.
 - A piece that's recorded and then lost, as in a crash or a dropped connection, stays recorded.
-- An interval is spent if it's over the month's ceiling. So a raise gives back any that it now covers.
-- A raise leaves no slack. So behind dozens of slow sites, or if the server stalls for over an eightieth of an interval, a punctual site can lose a few pieces to a later deadline, which costs a small raise or, at `--max-ceiling`, its reservation.
-- A ceiling never comes down within its month, even if the order that raised it is closed. So any one site can raise it with an order and then close that without fetching a byte, or keep moving a sizable order into the current interval. Only `--max-ceiling` limits that.
+- An interval is spent if it's over the month's ceiling. So a raise gives back any that it now covers, and a fall spends any that it uncovers.
+- A raise or a fall leaves no slack. So behind dozens of slow sites, or if the server stalls for over an eightieth of an interval, a punctual site can lose a few pieces to a later deadline, which costs a small raise or, at `--max-ceiling`, its reservation.
+- Any one site can raise the ceiling with an order that it never fetches, and keep it up until ordinary traffic has filled it. Only `--max-ceiling` limits that.
 - A site that sets no speed is planned for at the link's. One that's slower than its plan, or starts late, falls behind, and its deadline then raises the ceiling like any other, up to `--max-ceiling`. WHY names it, and it may still miss its deadline.
-- A month's ceiling, price and number of free intervals are saved with its first order, piece or raise, and new options apply only to later months. The server won't start with a different `--interval` from its records'.
+- A month's ceiling, price and number of free intervals are saved with its first order, piece or raise, and new options apply only to later months. That's the ceiling that it started with, and WHY accounts for its projected bill from then on. The server won't start with a different `--interval` from its records'.
 - Any deadline that the link and the sites' speeds can meet beside those already accepted is accepted, even if that raises the ceiling.
 - A deadline counts only the whole intervals that end by it, so even a byte that's due before this one ends gets `ERR late`.
 - A deadline can't be after the end of next month. One that's in next month raises this month's ceiling, next month's or both to one level, whichever adds least.
@@ -50,6 +52,14 @@ SPEC.md is a brief, so these are decisions that the owner may want to change.
 - An order lasts until it's closed, and a site can have 100. Every site can read BILL, INTERVALS and WHY.
 - The server closes a connection after a line that isn't a command or is over 1,024 bytes, and after a minute's silence between requests. A site that closes its sending side while a GET waits is taken to have left.
 
+## Giving back a raise
+- After each CLOSE, a raised ceiling *falls* to the lowest at which the reservations that are left, full or partial, can still be met, judged as for a raise. It doesn't matter which order caused the raise. Nothing else lowers a ceiling, and a later order may raise it again.
+- This month's falls first, beside next month's as it stands, and then next month's. Past months stay as they are.
+- It never falls under the one that its month started with, whatever the options are now.
+- Nor does it fall under the month's level so far, which counts the current interval, since that would break rule 2. So a raise that traffic has filled for more intervals than are free is paid for.
+- The plan is reviewed first, so an order that has fallen behind while nobody fetches it keeps no ceiling up. Its GET may raise it again.
+- Each fall adds one line to its month's WHY, in order with the raises, which names the order that was closed. A CLOSE that lowers nothing adds none.
+
 ## Sites' speeds
 - A site's speed covers all of its orders and connections, and lasts through restarts and new months. No piece takes its bytes in an interval past its speed times the interval's length, counting resends and whatever it was sent before a restart or a change of speed.
 - Plans count on nine tenths of a speed. An ORDER that the speed can't carry, beside the site's other reservations, gets `ERR late` and raises nothing. Nor is there a raise for a site that has fallen too far behind for its own speed.
@@ -63,4 +73,4 @@ SPEC.md is a brief, so these are decisions that the owner may want to change.
   - The room that an order needs is kept for it until its site is a tenth of an interval behind, and for that long after a restart. So a site that stalls can leave a little of an interval unused.
   - Lost time comes out of the orders whose sites have lagged most, with partial reservations still before full ones.
 - Only a site's latest interval is counted toward its limit, so a clock that's set back by over a minute can start its count again. Bytes that a build from before SPEED sent in the current interval count toward every site's.
-- A lower speed, or a first one, is accepted if every full reservation can still be met, with a raise if need be. WHY gives that as `cause=speed`, with one of the site's bundles. The site's partial reservations shrink to fit. Otherwise it gets `ERR late`, and nothing changes. A higher speed, the same one or `none` is always accepted, and raises nothing.
+- A lower speed, or a first one, is accepted if every full reservation can still be met, with a raise if need be. WHY gives that as `cause=speed`, with one of the site's bundles. Otherwise it gets `ERR late`, and nothing changes. It raises nothing to keep a partial reservation, so the site's own shrink to fit, and then other sites' if that isn't enough. A higher speed, the same one or `none` is always accepted, and raises nothing.
