@@ -3,7 +3,7 @@
 //
 // Times are in milliseconds since `opening`. The link carries a byte in each.
 import time
-import ./state { Raise }
+import ./state { Explanation }
 
 pub const interval_ms = 10_000
 pub const planned_ms = 9_000  // Plans count on nine tenths of an interval.
@@ -113,10 +113,10 @@ pub fn Books.check_raise(self, raised: [Int; 2]) {
 }
 
 // Rule 3: each number that WHY gives is true.
-pub fn Books.check_explanation(self, month: Int, raise: Raise) {
+pub fn Books.check_explanation(self, month: Int, why: Explanation) {
+  :raise(raise) = why.reason else panic("only a CLOSE lowers a ceiling")
   deadline = ms_of(raise.deadline)
-  expect (ms_of(raise.at), raise.from, raise.free_left)
-    == (@now, @ceilings[month], @free_left(month))
+  expect (ms_of(why.at), why.from, raise.free_left) == (@now, @ceilings[month], @free_left(month))
   expect @promises.any(promise => promise.deadline == deadline)
   expect raise.needed == @due_by(deadline)
   expect [FirstBurst.this_interval, :next_interval].any(

@@ -454,13 +454,14 @@ fn Play.audit(self, before: State, books: Books, site: Site) {
   raised = @ceilings(@state)
   if raised != books.ceilings { books.check_raise(raised) }
   for number, month in months() {
-    earlier = before.raises.count_under(month)
-    explained = @state.raises.all().under(month).values()[earlier..]
+    earlier = before.explanations.count_under(month)
+    explained = @state.explanations.all().under(month).values()[earlier..]
     expect explained.size == Int(raised[number] != books.ceilings[number])
-    for raise in explained {
-      expect (raise.to, raise.order) == (raised[number], site.key)
+    for why in explained {
+      expect (why.to, why.order) == (raised[number], site.key)
+      :raise(raise) = why.reason else panic("only a CLOSE lowers a ceiling")
       expect raise.cause is not :behind or not site.habit.is_punctual() or site.is_unheld
-      books.check_explanation(number, raise)
+      books.check_explanation(number, why)
     }
   }
 }
@@ -553,7 +554,9 @@ test "when every site fetches once, the plan that accepted it needs no later rai
 ) {
   game = play(wishes.map(wish => Wish { ..wish, habit: :fetches }), free, none)
   game.check_deadlines_and_bills()
-  expect game.state.raises.all().values().all(raise => raise.cause is :order)
+  expect game.state.explanations.all()
+    .values()
+    .all(why => { why.reason is :raise(raise) and raise.cause is :order })
 }
 
 test "a resend that there's no room for takes nothing from a later reservation" {

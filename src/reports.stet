@@ -16,17 +16,21 @@ pub fn bill(state: State, terms: Terms, month: Month) -> Text {
     + " ceiling={tariff.ceiling} projected_cents={projected} free={tariff.free} spent={spent}"
 }
 
-// Explains each rise in the month's projected bill.
-pub fn raises(state: State, terms: Terms, month: Month, skip: Size) -> Text {
+// Explains each change in the month's projected bill.
+pub fn explanations(state: State, terms: Terms, month: Month, skip: Size) -> Text {
   price = state.tariff(terms, month).price
-  listing(state.raises.all().under(month).from((month, skip)).limit(max_lines).map(row => {
-    raise = row.value()
-    (site, bundle) = raise.order
-    added = billing.cents(raise.to, price, terms.calendar)
-      - billing.cents(raise.from, price, terms.calendar)
-    "at={raise.at} from={raise.from} to={raise.to} added_cents={added}"
-      + " cause={raise.cause.name} site={site} bundle={bundle} deadline={raise.deadline}"
-      + " needed={raise.needed} possible={raise.possible} free_left={raise.free_left}"
+  listing(state.explanations.all().under(month).from((month, skip)).limit(max_lines).map(row => {
+    why = row.value()
+    (site, bundle) = why.order
+    added =
+      billing.cents(why.to, price, terms.calendar) - billing.cents(why.from, price, terms.calendar)
+    change = "at={why.at} from={why.from} to={why.to} added_cents={added}"
+    match why.reason {
+      :close => "{change} cause=close site={site} bundle={bundle}"
+      :raise(raise) =>
+        "{change} cause={raise.cause.name} site={site} bundle={bundle} deadline={raise.deadline}"
+          + " needed={raise.needed} possible={raise.possible} free_left={raise.free_left}"
+    }
   }))
 }
 

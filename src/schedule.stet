@@ -8,7 +8,7 @@ import ./lanes
 import ./pace { Ahead }
 import ./plan { Budget, Due, Outlook, Reservation, Want }
 import ./sharing { Demand, Sharing }
-import ./state { Cause, Order, OrderKey, Raise, State }
+import ./state { Cause, Explanation, Order, OrderKey, Raise, State }
 import ./terms { Terms }
 
 // An order's place in the line, which goes by deadline.
@@ -76,7 +76,7 @@ pub fn demand_of(state: State, terms: Terms, now: Moment, line: [Place]) -> Dema
 pub fn review(edit state: State, terms: Terms, now: Moment) -> List<Place> {
   claim identical(state.intervals, old state.intervals)
     and identical(state.tariffs, old state.tariffs)
-    and identical(state.raises, old state.raises)
+    and identical(state.explanations, old state.explanations)
 
   horizon = terms.calendar.horizon_at(now)
   orders = state.reserving_orders()
@@ -218,22 +218,24 @@ pub fn reserve(
     invariant done > 0 or identical(state, old state)
     invariant done > 1
       or (state.tariffs.row(next_month) == (old state).tariffs.row(next_month)
-        and state.raise_count(next_month) == (old state).raise_count(next_month))
+        and state.explanation_count(next_month) == (old state).explanation_count(next_month))
 
     if raised.ceiling == was.ceiling { continue }
     shortfall = ceilings.shortfall(outlook, demand)
     spec earlier = state
     prove was.ceiling == (old state).tariff(terms, month).ceiling
-    state.raise_ceiling(terms, month, Raise {
+    state.move_ceiling(terms, month, Explanation {
       at: now,
       from: was.ceiling,
       to: raised.ceiling,
-      cause,
       order: key,
-      deadline: orders[shortfall.index].1.deadline,
-      needed: shortfall.needed,
-      possible: shortfall.possible,
-      free_left: was.free_left(),
+      reason: :raise(Raise {
+        cause,
+        deadline: orders[shortfall.index].1.deadline,
+        needed: shortfall.needed,
+        possible: shortfall.possible,
+        free_left: was.free_left(),
+      }),
     })
 
     prove every other: calendar.Month {

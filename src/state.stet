@@ -71,9 +71,29 @@ pub type Cause =
   | behind  // It had lost time, as when its site or the server was down.
   | speed   // Its site set a lower speed, or its first.
 
-// A rise in a month's ceiling. Under the old one, `needed` bytes were due by `deadline`, and only
-// `possible` could have been sent, even with the month's `free_left` intervals at full speed.
-pub data Raise {
+// Under the old ceiling, `needed` bytes were due by `deadline`, and only `possible` could have been
+// sent, even with the month's `free_left` intervals at full speed.
+pub data Raise { cause: Cause, deadline: Moment, needed: Size, possible: Size, free_left: Size }
+  where needed > possible
+
+pub type Reason = raise(Raise) | close
+
+// Why a month's ceiling moved, which is a line of WHY.
+pub data Explanation { at: Moment, from: Size, to: Size, order: OrderKey, reason: Reason }
+  where if reason is :close { to < from } else { from < to }
+
+pub Explanation is store.Row {
+  version = 2
+
+  fn upgrade(take old: ExplanationV1) -> Explanation {
+    ExplanationV1 { at, from, to, cause, order, deadline, needed, possible, free_left } = take old
+    raise = Raise { cause, deadline, needed, possible, free_left }
+    Explanation { at, from, to, order, reason: :raise(raise) }
+  }
+}
+
+// What was saved while ceilings could only rise.
+data ExplanationV1 {
   at: Moment,
   from: Size,
   to: Size,
@@ -85,6 +105,8 @@ pub data Raise {
   free_left: Size,
 } where from < to and needed > possible
 
+pub ExplanationV1 is store.Row
+
 type Intervals = store.Table<Interval, Meter, store.InMemory, MeterIndexes>
 type Tariffs = store.Table<Month, Tariff>
 
@@ -94,8 +116,8 @@ pub type State {
   pub readonly intervals: store.Table<Interval, Meter, store.InMemory, MeterIndexes> =
     store.Table(),
   pub readonly tariffs: store.Table<Month, Tariff> = store.Table(),
-  // A month's raises are numbered from 0.
-  pub readonly raises: store.Table<(Month, Int), Raise> = store.Table(),
+  // A month's explanations are numbered from 0.
+  pub readonly explanations: store.Table<(Month, Int), Explanation> = store.Table(),
   pub orders: store.Table<OrderKey, Order, store.InMemory, OrderIndexes> = store.Table(),
   pub speeds: store.Table<Text, LinkRate> = store.Table(),  // By site.
   pub readonly usage: store.Table<Text, Usage> = store.Table(),  // By site, with a speed or not.
@@ -108,7 +130,7 @@ pub type State {
   pub unused_holds: store.Table<Text, UnusedHold, store.Unsaved> = store.Table(),  // By site.
 }
 
-pub State is store.Tables
+pub State is store.Tables { explanations as "raises" }
 
 pub const database = saved_state.Database<State>.new()
 
@@ -136,12 +158,12 @@ pub spec fn State.is_within_free(self) -> Bool {
   every month: Month { month_is_within_free(@intervals, @tariffs, month) }
 }
 
-// Whether each month's tariff is as it was, or has one new raise that explains the difference,
-// and the earlier raises are all as they were.
+// Whether each month's tariff is as it was, or has one new explanation of the difference,
+// and the earlier explanations are all as they were.
 pub spec fn State.is_explained_since(self, before: State, terms: Terms) -> Bool {
   every month: Month { @month_is_explained_since(before, terms, month) }
     and every key: (Month, Int) {
-      before.raises.row(key) is none or @raises.row(key) == before.raises.row(key)
+      before.explanations.row(key) is none or @explanations.row(key) == before.explanations.row(key)
     }
 }
 
@@ -155,13 +177,13 @@ pub spec fn State.month_is_explained_since(
   now = @tariff(terms, month)
   (@tariffs.row(month) is not none or before.tariffs.row(month) is none)
     and (now == was
-      or (@raises.row((month, before.raise_count(month))) is some(raise)
-        and raise.from == was.ceiling
-        and now == Tariff { ..was, ceiling: raise.to }))
+      or (@explanations.row((month, before.explanation_count(month))) is some(why)
+        and why.from == was.ceiling
+        and now == Tariff { ..was, ceiling: why.to }))
 }
 
-pub spec fn State.raise_count(self, month: Month) -> Int {
-  min(@raises.count_in(:under(month)), Int.max_value())
+pub spec fn State.explanation_count(self, month: Month) -> Int {
+  min(@explanations.count_in(:under(month)), Int.max_value())
 }
 
 pub proof fn new_state_is_within_free() { claim State {}.is_within_free() }
@@ -189,19 +211,18 @@ pub State is saved_state.Stored {
       proved require if before.is_within_free() { peaks_are_free }
     }
 
-    rises_are_explained = after.tariffs.all_changes(before.tariffs, (month, was, now) => {
+    moves_are_explained = after.tariffs.all_changes(before.tariffs, (month, was, now) => {
       earlier = was else return true
-      raise = after.raises.get((month, before.raises.count_under(month))) else return false
-      raise.from == earlier.ceiling and now == Tariff { ..earlier, ceiling: raise.to }
+      why = after.explanations.get((month, before.explanations.count_under(month)))
+        else return false
+      why.from == earlier.ceiling and now == Tariff { ..earlier, ceiling: why.to }
     })
 
-    kept_explained = tx.keeps_rule(
-      "a month's tariff only changes by a raise that's explained",
-      rises_are_explained,
-    )
+    kept_explained =
+      tx.keeps_rule("a month's tariff only changes by a move that's explained", moves_are_explained)
     proved require kept_explained
 
-    reasons_stay = after.raises.all_old_rows(before.raises, _ => false)
+    reasons_stay = after.explanations.all_old_rows(before.explanations, _ => false)
     kept_reasons_stay = tx.keeps_rule("an explanation is never changed", reasons_stay)
     proved require kept_reasons_stay
   }
@@ -400,27 +421,30 @@ pub fn State.is_being_fetched(self, terms: Terms, now: Moment, key: OrderKey) ->
   @next_request(terms, now, key) is some(request) and request.is_fetching()
 }
 
-pub fn State.raise_ceiling(edit self, terms: Terms, month: Month, raise: Raise) {
+pub fn State.move_ceiling(edit self, terms: Terms, month: Month, why: Explanation) {
   claim every other: Month {
-    other == month or @raise_count(other) == (old self).raise_count(other)
+    other == month or @explanation_count(other) == (old self).explanation_count(other)
   }
 
   claim @tariffs.differs_only_at(old @tariffs, month)
-  claim @tariffs.row(month) == Tariff { ..(old self).tariff(terms, month), ceiling: raise.to }
-  claim @raises.differs_only_at(old @raises, (month, (old self).raise_count(month)))
-  claim (old @raises).row((month, (old self).raise_count(month))) is none
-  claim @raises.row((month, (old self).raise_count(month))) == raise
-  claim if (old self).is_within_free() and (old self).tariff(terms, month).ceiling <= raise.to {
+  claim @tariffs.row(month) == Tariff { ..(old self).tariff(terms, month), ceiling: why.to }
+  claim @explanations.differs_only_at(
+    old @explanations,
+    (month, (old self).explanation_count(month)),
+  )
+  claim (old @explanations).row((month, (old self).explanation_count(month))) is none
+  claim @explanations.row((month, (old self).explanation_count(month))) == why
+  claim if (old self).is_within_free() and (old self).tariff(terms, month).ceiling <= why.to {
     @is_within_free()
   }
 
   proof {
     from = @tariffs.row(month)?.ceiling else 0
-    if from <= raise.to {
-      count_falls_as_ceiling_rises(@intervals, month, from, raise.to)
+    if from <= why.to {
+      count_falls_as_ceiling_rises(@intervals, month, from, why.to)
     }
   }
 
-  @tariffs.put(month, Tariff { ..@tariff(terms, month), ceiling: raise.to })
-  @raises.insert((month, @raises.count_under(month)), raise)
+  @tariffs.put(month, Tariff { ..@tariff(terms, month), ceiling: why.to })
+  @explanations.insert((month, @explanations.count_under(month)), why)
 }

@@ -1,4 +1,6 @@
 // These tests break each rule in `State.rules` on purpose, which the server's own changes never do.
+import bytes
+import codec
 
 const agreed = Terms {
   calendar: Calendar { seconds: 1 },
@@ -11,19 +13,11 @@ const agreed = Terms {
 
 fn second(number: Int) -> Interval { agreed.calendar.interval_at(Moment.from_seconds(number)) }
 
-fn raise(from: Size, to: Size) -> Raise {
-  at = Moment.epoch()
-  Raise {
-    at,
-    from,
-    to,
-    cause: :order,
-    order: ("east", "shoes"),
-    deadline: at,
-    needed: 2,
-    possible: 1,
-    free_left: 0,
-  }
+fn raise(from: Size, to: Size) -> Explanation {
+  deadline = Moment.from_seconds(9)
+  reason: Reason =
+    :raise(Raise { cause: :resend, deadline, needed: 30, possible: 20, free_left: 3 })
+  Explanation { at: Moment.epoch(), from, to, order: ("east", "shoes"), reason }
 }
 
 // Returns whether the rules allow this edit, in a month whose one free interval has been spent and
@@ -32,7 +26,7 @@ fn is_allowed(make_edit: fn(edit State, Month)) -> Bool {
   month = second(0).0
   var before = State.new()
   before.record(agreed, second(0), Meter { bytes: 500 })
-  before.raise_ceiling(agreed, month, raise(100, 110))
+  before.move_ceiling(agreed, month, raise(100, 110))
 
   var after = copy before, tx = saved_state.fake_tx("", Moment.epoch())
   make_edit(edit after, month)
@@ -53,13 +47,20 @@ test "an interval can't go over the ceiling once its month's free ones are spent
 }
 
 test "the ceiling can't move without an explanation, which then can't be changed" {
-  expect is_allowed((state, month) => state.raise_ceiling(agreed, month, raise(110, 120)))
-  expect not is_allowed((state, month) => state.raise_ceiling(agreed, month, raise(115, 120)))
+  expect is_allowed((state, month) => state.move_ceiling(agreed, month, raise(110, 120)))
+  expect not is_allowed((state, month) => state.move_ceiling(agreed, month, raise(115, 120)))
   expect not is_allowed((state, month) => state.tariffs.put(month, Tariff {
     free: 1,
     price: 1,
     ceiling: 120,
   }))
 
-  expect not is_allowed((state, month) => state.raises.remove((month, 0)))
+  expect not is_allowed((state, month) => state.explanations.remove((month, 0)))
+}
+
+test "a raise that was saved before ceilings could fall is read as it was" {
+  saved = codec.from_hex(
+    "89610ab8158e1a5426f63bad42894b8b5cbb63186e1864c0f7dd14181e001a405489036244656173744573686f6573"
+  ) else panic("that's hex")
+  expect bytes.read_row<Explanation>(saved) == raise(100, 110)
 }

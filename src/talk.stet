@@ -107,7 +107,7 @@ fn respond(
     }
     :bill(month) => reports.bill(database.state(), terms, month else this_month)
     :intervals(month, skip) => reports.intervals(database.state(), month else this_month, skip)
-    :why(month, skip) => reports.raises(database.state(), terms, month else this_month, skip)
+    :why(month, skip) => reports.explanations(database.state(), terms, month else this_month, skip)
   }
 }
 

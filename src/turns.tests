@@ -436,7 +436,9 @@ fn Play.check_raises(self, before: State, books: Books) {
   expect not Books { ..books, ceilings: lower }.can_keep_promises()
   short = Books { ..books, ceilings: was }
   for month in months() {
-    for raise in @state.raises.all().under(month).values()[before.raises.count_under(month)..] {
+    earlier = before.explanations.count_under(month)
+    for why in @state.explanations.all().under(month).values()[earlier..] {
+      :raise(raise) = why.reason else panic("only a CLOSE lowers a ceiling")
       last = ms_of(raise.deadline) / interval_ms - books.current
       due = Books { ..short, jobs: books.jobs.filter(job => job.intervals <= last) }
       expect raise.needed == due.jobs.sum(job => job.bytes)
