@@ -79,6 +79,54 @@ fn lowest_level(outlook: Outlook, scope: Scope, demand: Demand, limit: Size) -> 
   enough
 }
 
+// Each month's budget at the least that its ceiling may come down to.
+pub data Floors { this_month: Budget, next_month: Budget }
+
+// Returns the outlook with the lowest ceilings that still meet the deadlines. This month's comes
+// down first.
+pub fn lower_to_meet(outlook: Outlook, floors: Floors, demand: Demand) -> Outlook {
+  // **Falls.** No ceiling rises, or goes under its floor.
+  claim is_lowered(outlook.this_month, result.this_month, floors.this_month)
+  claim is_lowered(outlook.next_month, result.next_month, floors.next_month)
+
+  // None comes down unless the deadlines can then be met.
+  claim result == outlook or demand.is_met(result)
+
+  // Each stops at its floor, or where a byte less wouldn't do.
+  claim result.this_month.ceiling <= floors.this_month.ceiling or not demand.is_met(Outlook {
+    ..outlook,
+    this_month: raised_budget(floors.this_month, result.this_month.ceiling - 1),
+  })
+
+  claim result.next_month.ceiling <= floors.next_month.ceiling or not demand.is_met(Outlook {
+    ..result,
+    next_month: raised_budget(floors.next_month, result.next_month.ceiling - 1),
+  })
+
+  var planned = copy outlook
+  if floors.this_month.ceiling < outlook.this_month.ceiling {
+    floor = Outlook { ..planned, this_month: floors.this_month }
+    planned = lowest_under(floor, :this_month, demand, outlook.this_month.ceiling) else planned
+  }
+
+  if floors.next_month.ceiling < outlook.next_month.ceiling {
+    floor = Outlook { ..planned, next_month: floors.next_month }
+    planned = lowest_under(floor, :next_month, demand, outlook.next_month.ceiling) else planned
+  }
+
+  planned
+}
+
+spec fn is_lowered(was: Budget, now: Budget, floor: Budget) -> Bool {
+  now == was or floor.ceiling <= now.ceiling < was.ceiling
+}
+
+// Raises the floor until it meets the deadlines, or returns none if that takes all of `ceiling`.
+fn lowest_under(floor: Outlook, scope: Scope, demand: Demand, ceiling: Size) -> Outlook? {
+  if demand.is_met(floor) { return floor }
+  raised(floor, scope, try lowest_level(floor, scope, demand, ceiling - 1))
+}
+
 // The deadline that's missed by most. `index` is its place in the line.
 pub data Shortfall { index: Size, needed: Size, possible: Size }
 
