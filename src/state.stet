@@ -201,6 +201,9 @@ pub State is saved_state.Stored {
     peaks_are_free = after.intervals.all_changes(before.intervals, ((month, _), _, _) => {
       after.tariffs.get(month) is some(tariff) and after.spends_only_free(month, tariff)
     })
+      and after.tariffs.all_changes(before.tariffs, (month, _, now) => {
+        now is some(tariff) and after.spends_only_free(month, tariff)
+      })
 
     tx.guard_rule("no more intervals go over the ceiling than are free", peaks_are_free)
 
@@ -221,6 +224,18 @@ pub State is saved_state.Stored {
     kept_explained =
       tx.keeps_rule("a month's tariff only changes by a move that's explained", moves_are_explained)
     proved require kept_explained
+
+    falls_stop_at_start = after.tariffs.all_changes(before.tariffs, (month, was, now) => {
+      earlier = was else return true
+      now is some(tariff)
+        and tariff.ceiling >= min(earlier.ceiling, before.first_ceiling(month) else earlier.ceiling)
+    })
+
+    kept_start = tx.keeps_rule(
+      "a ceiling never falls under the one that its month started with",
+      falls_stop_at_start,
+    )
+    proved require kept_start
 
     reasons_stay = after.explanations.all_old_rows(before.explanations, _ => false)
     kept_reasons_stay = tx.keeps_rule("an explanation is never changed", reasons_stay)
@@ -338,6 +353,14 @@ pub fn State.meter(self, terms: Terms, interval: Interval) -> Meter {
 pub fn State.tariff(self, terms: Terms, month: Month) -> Tariff {
   @tariffs.get(month) else terms.new_tariff(month)
 }
+
+// The ceiling that the month started with, whatever the options are now.
+pub fn State.starting_ceiling(self, terms: Terms, month: Month) -> Size {
+  @first_ceiling(month) else @tariff(terms, month).ceiling
+}
+
+// Returns none if the month's ceiling has never moved.
+fn State.first_ceiling(self, month: Month) -> Size? { @explanations.get((month, 0))?.from }
 
 // Saves an interval's meter. From its month's first one, new options don't change the tariff.
 pub fn State.record(edit self, terms: Terms, interval: Interval, meter: Meter) {

@@ -20,6 +20,10 @@ fn raise(from: Size, to: Size) -> Explanation {
   Explanation { at: Moment.epoch(), from, to, order: ("east", "shoes"), reason }
 }
 
+fn fall(from: Size, to: Size) -> Explanation {
+  Explanation { at: Moment.epoch(), from, to, order: ("east", "shoes"), reason: :close }
+}
+
 // Returns whether the rules allow this edit, in a month whose one free interval has been spent and
 // whose ceiling has been raised to 110.
 fn is_allowed(make_edit: fn(edit State, Month)) -> Bool {
@@ -56,6 +60,25 @@ test "the ceiling can't move without an explanation, which then can't be changed
   }))
 
   expect not is_allowed((state, month) => state.explanations.remove((month, 0)))
+}
+
+test "the ceiling can't fall under the one that its month started with" {
+  expect is_allowed((state, month) => state.move_ceiling(agreed, month, fall(110, 100)))
+  expect not is_allowed((state, month) => state.move_ceiling(agreed, month, fall(110, 99)))
+}
+
+test "the ceiling can't fall under more intervals than are free" {
+  month = second(0).0
+  var before = State.new()
+  before.move_ceiling(agreed, month, raise(100, 110))
+  before.record(agreed, second(0), Meter { bytes: 500 })
+  before.record(agreed, second(1), Meter { bytes: 105 })
+
+  to = each(104, 105)
+  var after = copy before, tx = saved_state.fake_tx("", Moment.epoch())
+  after.move_ceiling(agreed, month, fall(110, to))
+  saved_state.run_rules(before, after, edit tx)
+  expect (tx.broken_rule is none) == (to == 105)
 }
 
 test "a raise that was saved before ceilings could fall is read as it was" {
