@@ -1,6 +1,7 @@
 // Placing, filling and closing orders. Each function edits a draft of the State, which is discarded
 // if it fails.
 import ./bundles { Version }
+import ./falls
 import ./holds
 import ./lags
 import ./lanes
@@ -59,11 +60,13 @@ pub fn place(
   if not is_safe and not holds.can_do_without(state, terms, now, urgent) { fail Refusal.late }
 }
 
-pub fn close(edit state: State, key: OrderKey) {
+// Ends an order, and gives back as much of any raise as the others can do without.
+pub fn close(edit state: State, terms: Terms, now: Moment, key: OrderKey) {
   if not state.orders.has(key) { fail Refusal.unordered }
   state.orders.remove(key)
   state.requests.remove(key)
   state.kept_up.remove(key)
+  falls.give_back(edit state, terms, now, key)
 }
 
 // Returns the order, if its site may fetch those bytes of this version of the bundle.

@@ -194,7 +194,7 @@ fn Play.step(edit self, index: Size, now: Moment, action: Action) {
       }
     }
     :close => {
-      close(edit @state, @sites[index].key) catch _ { panic("the order is open") }
+      close(edit @state, @terms, now, @sites[index].key) catch _ { panic("the order is open") }
       @sites[index].is_open = false
       @events.retain(event => event.site != index)
     }
@@ -220,7 +220,7 @@ fn Play.pester(edit self, index: Size, now: Moment, way: Pestering, intervals: S
 
   site = copy @sites[index]
   if way is :closes_and_reorders and site.is_open {
-    close(edit @state, site.key) catch _ { panic("the order is open") }
+    close(edit @state, @terms, now, site.key) catch _ { panic("the order is open") }
     @sites[index].is_open = false
   }
 

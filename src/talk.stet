@@ -93,7 +93,10 @@ fn respond(
       "OK"
     }
     :close(bundle) => {
-      database.change(rules.no_caller(), (state, _) => orders.close(edit state, (site, bundle)))
+      database.change(
+        rules.no_caller(),
+        (state, tx) => orders.close(edit state, terms, tx.now, (site, bundle)),
+      )
       "OK"
     }
     :orders => reports.orders(database.state(), site)

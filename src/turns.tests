@@ -159,7 +159,7 @@ fn Play.step(edit self, now: Moment, action: Action) {
       }
     }
     :close(i) => {
-      orders.close(edit @state, @parcels[i].key) catch _ { panic("the order is open") }
+      orders.close(edit @state, @terms, now, @parcels[i].key) catch _ { panic("the order is open") }
       @parcels[i].is_open = false
       @hang_up(i)
     }

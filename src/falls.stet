@@ -1,0 +1,42 @@
+// Brings a raised ceiling back down, once an order has been closed.
+import ./calendar { Month }
+import ./ceilings { Floors }
+import ./plan { Budget }
+import ./schedule
+import ./state { Explanation, OrderKey, State }
+import ./terms { Terms }
+
+pub fn give_back(edit state: State, terms: Terms, now: Moment, closed: OrderKey) {
+  this_month = calendar.month_of(now)
+  next_month = calendar.month_after(this_month)
+  if not (is_raised(state, terms, this_month) or is_raised(state, terms, next_month)) { return }
+
+  line = schedule.review(edit state, terms, now)
+  floors = Floors {
+    this_month: floor_of(state, terms, now, this_month),
+    next_month: floor_of(state, terms, now, next_month),
+  }
+
+  outlook = schedule.outlook_at(state, terms, now)
+  planned = ceilings.lower_to_meet(outlook, floors, schedule.demand_of(state, terms, now, line))
+  lower(edit state, terms, now, closed, this_month, planned.this_month.ceiling)
+  lower(edit state, terms, now, closed, next_month, planned.next_month.ceiling)
+}
+
+fn is_raised(state: State, terms: Terms, month: Month) -> Bool {
+  state.tariff(terms, month).ceiling > state.starting_ceiling(terms, month)
+}
+
+// Under the level that traffic has already reached, more intervals would be over the ceiling than
+// the carrier ignores.
+fn floor_of(state: State, terms: Terms, now: Moment, month: Month) -> Budget {
+  ceiling = max(state.starting_ceiling(terms, month), state.level(terms, month))
+  spent = state.spent(month, ceiling, terms.calendar.interval_at(now))
+  Budget { ceiling, free: state.tariff(terms, month).free, spent }
+}
+
+fn lower(edit state: State, terms: Terms, now: Moment, closed: OrderKey, month: Month, to: Size) {
+  from = state.tariff(terms, month).ceiling
+  if to == from { return }
+  state.move_ceiling(terms, month, Explanation { at: now, from, to, order: closed, reason: :close })
+}

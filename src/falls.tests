@@ -1,0 +1,198 @@
+// The owner's cases of giving back a raise, at their full size, and others like them. Those that
+// need a restart are in main.tests.
+import time
+import server/saved_state
+import ./bundles { Version }
+import ./calendar { Calendar }
+import ./orders { Span }
+import ./reports
+import ./speeds
+
+const mb = 1_000_000
+
+// The rules of a server, and its clock.
+data Server { terms: Terms, state: State, start: Moment, now: Moment }
+
+fn Server.new(free: Size = 3, at: Str = "2027-03-01T09:00:00Z") -> Server {
+  terms = Terms {
+    calendar: Calendar { seconds: 1 },
+    free,
+    price: 5_000,
+    link: 20 * mb,
+    ceiling: 2 * mb,
+    max_ceiling: none,
+  }
+
+  start = time.parse(at) else panic("that's a time")
+  Server { terms, state: State.new(), start, now: start }
+}
+
+fn Server.order(edit self, site: Str, bundle: Str, size: Size, due: Duration) {
+  version = Version { size, inode: 0, modified_seconds: 0, modified_nanos: 0 }
+  orders.place(edit @state, @terms, @now, (site, bundle), version, @start + due)
+}
+
+fn Server.close(edit self, site: Str, bundle: Str) {
+  before = copy @state
+  orders.close(edit @state, @terms, @now, (site, bundle))
+  var tx = saved_state.fake_tx("", @now)
+  saved_state.run_rules(before, @state, edit tx)
+  expect tx.broken_rule is none
+}
+
+// Takes pieces as they come, and returns whether the last one came before the time was up.
+fn Server.fetch(edit self, site: Str, bundle: Str, until: Duration) -> Bool {
+  key: OrderKey = (site, bundle)
+  while @now < @start + until {
+    order = @state.orders.get(key) else panic("it's open")
+    if order.sent == order.version.size { return true }
+    span = Span { start: order.sent, end: order.version.size }
+    release = orders.release_piece(edit @state, @terms, @now, key, order.version, span)
+    if release is :wait(pause, _) { @now += pause }
+  }
+
+  false
+}
+
+fn Server.month(self, later: Int) -> Month {
+  calendar.month_of(@start).plus_months(later) else panic("it's 2027")
+}
+
+fn Server.ceiling(self, later: Int = 0) -> Size { @state.tariff(@terms, @month(later)).ceiling }
+
+fn Server.bill(self, later: Int = 0) -> Text { reports.bill(@state, @terms, @month(later)) }
+
+// The lines of WHY, without their times or a raise's reasons.
+fn Server.why(self, later: Int = 0) -> List<Text> {
+  lines = reports.explanations(@state, @terms, @month(later), 0).lines().map(line => copy line)
+  lines[1..].map(line => line.words().list()[1..7].join(" "))
+}
+
+test "a mistyped order that's closed costs nothing, and traffic is paced by the old ceiling" {
+  var server = Server()
+  server.order("east", "coats", 170 * mb, due: 10s)
+  server.close("east", "coats")
+  expect server.bill().contains(" ceiling=2000000 projected_cents=80000 ")
+  expect server.why() == [
+    "from=2000000 to=16571429 added_cents=582858 cause=order site=east bundle=coats",
+    "from=16571429 to=2000000 added_cents=-582858 cause=close site=east bundle=coats",
+  ]
+
+  server.order("west", "hats", 10 * mb, due: 1h)
+  expect server.fetch("west", "hats", until: 5s)
+  expect server.state.intervals.all().values().all(meter => meter.bytes <= 2 * mb)
+}
+
+test "one CLOSE can give back two raises, and a later order raises the ceiling again" {
+  var server = Server()
+  server.order("east", "coats", 82 * mb, due: 10s)
+  server.order("west", "hats", 14 * mb, due: 10s)
+  server.close("east", "coats")
+  server.close("west", "hats")
+  server.order("east", "coats", 82 * mb, due: 10s)
+  expect server.why() == [
+    "from=2000000 to=4000000 added_cents=80000 cause=order site=east bundle=coats",
+    "from=4000000 to=6000000 added_cents=80000 cause=order site=west bundle=hats",
+    "from=6000000 to=2000000 added_cents=-160000 cause=close site=east bundle=coats",
+    "from=2000000 to=4000000 added_cents=80000 cause=order site=east bundle=coats",
+  ]
+}
+
+test "the ceiling falls to what's still needed, whichever order raised it" {
+  var server = Server()
+  server.order("west", "hats", 14 * mb, due: 10s)
+  server.order("east", "coats", 82 * mb, due: 10s)
+  server.order("west", "socks", mb, due: 1h)
+  server.close("west", "socks")
+  server.close("west", "hats")
+  expect server.fetch("east", "coats", until: 10s)
+  expect server.why() == [
+    "from=2000000 to=6000000 added_cents=160000 cause=order site=east bundle=coats",
+    "from=6000000 to=4000000 added_cents=-80000 cause=close site=west bundle=hats",
+  ]
+}
+
+test "a fall allows for the sites' speeds" {
+  var server = Server()
+  speeds.change(edit server.state, server.terms, server.now, "east", 3 * mb)
+  server.order("east", "coats", 30 * mb, due: 12s)
+  server.order("west", "hats", 55 * mb, due: 12s)
+  server.close("west", "hats")
+  expect server.fetch("east", "coats", until: 12s)
+  expect server.why()[2..]
+    == ["from=3444445 to=2433334 added_cents=-40444 cause=close site=west bundle=hats"]
+}
+
+test "a later deadline lowers nothing, and nor does a CLOSE that's refused" {
+  var server = Server()
+  server.order("east", "coats", 82 * mb, due: 10s)
+  server.order("east", "coats", 82 * mb, due: 1h)
+  expect server.close("east", "hats") fails :unordered
+  expect server.ceiling() == 4 * mb
+  server.close("east", "coats")
+  expect server.ceiling() == 2 * mb
+}
+
+test "next month's raise is given back, whatever the options are now" {
+  var server = Server(free: 0, at: "2027-03-31T23:59:58Z")
+  server.order("east", "coats", 44 * mb, due: 10s)
+  server.terms.ceiling = each(mb, 2 * mb, 3 * mb)
+  server.close("east", "coats")
+  expect (server.ceiling(), server.why()) == (2 * mb, [])
+  expect server.why(later: 1) == [
+    "from=2000000 to=5000000 added_cents=120000 cause=order site=east bundle=coats",
+    "from=5000000 to=2000000 added_cents=-120000 cause=close site=east bundle=coats",
+  ]
+}
+
+test "one CLOSE can lower both months' ceilings, but not a past month's" {
+  var server = Server(free: 0, at: "2027-03-31T23:59:55Z")
+  server.order("east", "coats", 150 * mb, due: 10s)
+  server.order("west", "hats", 20 * mb, due: 10s)
+  expect (server.ceiling(), server.ceiling(later: 1)) == (17 * mb, 17 * mb)
+
+  server.close("west", "hats")
+  expect (server.ceiling(), server.ceiling(later: 1)) == (13 * mb, 17 * mb)
+  if each(true, false) {
+    server.close("east", "coats")
+    expect (server.ceiling(), server.why().size) == (2 * mb, 4)
+  } else {
+    server.now += 5s
+    server.close("east", "coats")
+    expect (server.ceiling(), server.why().size) == (13 * mb, 3)
+  }
+
+  expect server.ceiling(later: 1) == 2 * mb
+}
+
+test "a raise is kept once traffic has filled more intervals than are free, counting this one" {
+  var server = Server()
+  server.order("east", "coats", 170 * mb, due: 10s)
+  server.order("west", "hats", 900 * mb, due: 1h)
+  (until, ceiling, spent) = each((3s, 2 * mb, 3), (3400ms, 8 << 20, 3), (4s, 16_571_429, 0))
+  expect not server.fetch("west", "hats", until)
+  server.close("east", "coats")
+  expect server.ceiling() == ceiling and server.bill().ends_with(" spent={spent}")
+}
+
+test "the orders that are left can't count on free intervals that the fall would spend" {
+  var server = Server()
+  server.order("east", "coats", 170 * mb, due: 10s)
+  expect not server.fetch("east", "coats", until: 1s)
+  server.order("west", "hats", 2 * 18 * mb + 28 * 3 * mb, due: 31s)
+  server.close("east", "coats")
+  expect server.ceiling() == 3 * mb
+  expect server.fetch("west", "hats", until: 31s) and server.ceiling() == 3 * mb
+}
+
+test "a partial reservation keeps the ceiling up, and an order that has lost its own doesn't" {
+  var server = Server(free: 0)
+  server.terms.max_ceiling = 4 * mb
+  server.order("east", "coats", 40 * mb, due: 10s)
+  server.order("west", "socks", mb, due: 1h)
+  server.now += 2s
+  is_fetched = each(true, false)
+  if is_fetched { expect not server.fetch("east", "coats", until: 2001ms) }
+  server.close("west", "socks")
+  expect server.ceiling() == if is_fetched { 4 * mb } else { 2 * mb }
+}
