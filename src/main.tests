@@ -1263,3 +1263,79 @@ test "when a site lowers its speed as it orders, only one of them gets the room"
     expect [replies.0, replies.1].count(reply => reply == "ERR late") == 1
   })
 }
+
+test "a fall outlasts a kill, and stops at the month's first ceiling whatever the options are" {
+  with_case(() => {
+    place("east", "coats", 82 * megabyte, due: 100)
+    kill()
+    lower = "{flags} --interval 10 --link {20 * megabyte_speed} --ceiling {megabyte_speed}"
+    start(lower.words().map(word => copy word))
+    sign_in_at("east 3", "09:01:30")
+    expect number(send("east 3", "BILL 2027-04"), "ceiling") == megabyte
+    expect send("east 3", "CLOSE coats") == "OK"
+    (bill, why) = (send("east 3", "BILL"), send("east 3", "WHY"))
+    expect bill.contains(" ceiling={2 * megabyte} projected_cents=32000 ")
+    expect reasons("east 3")[1..]
+      == ["from=80000 to=40000 added_cents=-32000 cause=close site=east bundle=coats"]
+
+    kill()
+    start([])
+    sign_in("east 4")
+    expect (send("east 4", "BILL"), send("east 4", "WHY")) == (bill, why)
+  })
+}
+
+test "a download that's under way is paced by the ceiling from its fall on" {
+  with_server("--interval 60 --free 1", () => {
+    expect order("east", "coats", 200_000, "09:05") == "OK size=200000"
+    expect order("west", "hats", 30_000, "12:00") == "OK size=30000"
+    (download, _) = tasks.all(
+      () => get("west", "hats", 0),
+      () => {
+        wait(3s)
+        expect send("east", "CLOSE coats") == "OK"
+      },
+    )
+    expect download == whole(30_000)
+    expect recorded("west") == List.filled(5, 6_000)
+  })
+}
+
+// What the month's projected bill would be without the changes that WHY lists.
+fn unexplained_cents(connection: Str) -> Int {
+  number(send(connection, "BILL"), "projected_cents")
+    - reasons(connection).sum(line => number(line, "added_cents"))
+}
+
+test "when one site closes as another orders, the ceiling ends up at what's left" {
+  with_server("--interval 60 --free 0", () => {
+    expect order("east", "coats", 100_000, "09:05") == "OK size=100000"
+    write_file("bundles/hats", pictures(40_000))
+    replies = simulate(
+      only: [],
+      () => tasks.all(
+        () => send("east", "CLOSE coats"),
+        () => send("west", "ORDER hats 2027-03-01T09:05:00Z"),
+      ),
+    )
+    expect replies == ("OK", "OK size=40000")
+    expect number(send("east", "BILL"), "ceiling") == 8_000
+    expect unexplained_cents("east") == 800
+  })
+}
+
+test "whatever fails, a closed order is gone along with its raise" {
+  with_server("--interval 60 --free 0", () => {
+    expect order("east", "coats", 400_000, "10:00") == "OK size=400000"
+    reply = simulate(() => send("east", "CLOSE coats"))
+
+    power_loss()
+    start([])
+    sign_in("east 2")
+    orders = number(send("east 2", "ORDERS"), "lines")
+    expect orders == 0 or reply != "OK"
+    expect reasons("east 2").size == 2 - orders
+    expect (number(send("east 2", "BILL"), "ceiling") > 6_000) == (orders == 1)
+    expect unexplained_cents("east 2") == 800
+  })
+}
