@@ -1,5 +1,5 @@
-// Judges raises, refusals and bursts from the orders and the recorded intervals alone. It shares no
-// code with the planner, so that one mistake can't be in both.
+// Judges raises, falls, refusals and bursts from the orders and the recorded intervals alone. It
+// shares no code with the planner, so that one mistake can't be in both.
 //
 // Times are in milliseconds since `opening`. The link carries a byte in each.
 import time
@@ -110,6 +110,40 @@ pub fn Books.check_raise(self, raised: [Int; 2]) {
 
   lower = [max(@ceilings[0], raised[0] - 1), max(@ceilings[1], raised[1] - 1)]
   expect not Books { ..self, ceilings: lower }.can_keep_promises()
+}
+
+// Whether the carrier ignores every interval that's over its ceiling.
+pub fn is_within_free(volumes: Map<Int, Int>, ceilings: [Int; 2], free: Int) -> Bool {
+  [0, 1].all(
+    month => free >= volumes.count((interval, bytes) => {
+      month_number(interval) == month and bytes > ceilings[month]
+    })
+  )
+}
+
+// Rules 2 and 13: no ceiling has gone too far down, and a past month's hasn't moved. Returns the
+// ceilings that mustn't be enough, which have a byte less in one month.
+pub fn check_fall(
+  current: Int,
+  volumes: Map<Int, Int>,
+  free: Int,
+  start: Int,
+  was: [Int; 2],
+  fallen: [Int; 2],
+) -> List<[Int; 2]> {
+  expect [0, 1].all(month => start <= fallen[month] <= was[month])
+  expect is_within_free(volumes, fallen, free)
+
+  var lower: List<[Int; 2]> = [[fallen[0], fallen[1] - 1]]
+  if month_number(current) == 0 {
+    lower.push([fallen[0] - 1, was[1]])
+  } else {
+    expect fallen[0] == was[0]
+  }
+
+  lower.filter(
+    less => less.all(ceiling => ceiling >= start) and is_within_free(volumes, less, free)
+  )
 }
 
 // Rule 3: each number that WHY gives is true.

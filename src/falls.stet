@@ -1,6 +1,7 @@
 // Brings a raised ceiling back down, once an order has been closed.
 import ./calendar { Month }
 import ./ceilings { Floors }
+import ./holds
 import ./plan { Budget }
 import ./schedule
 import ./state { Explanation, OrderKey, State }
@@ -17,10 +18,18 @@ pub fn give_back(edit state: State, terms: Terms, now: Moment, closed: OrderKey)
     next_month: floor_of(state, terms, now, next_month),
   }
 
-  outlook = schedule.outlook_at(state, terms, now)
+  var outlook = schedule.outlook_at(state, terms, now)
+  meter = holds.meter_for_fall(state, terms, now, line)
+  if meter is some(skipped) { outlook.reach = skipped.reach(terms.progress_at(now)) }
   planned = ceilings.lower_to_meet(outlook, floors, schedule.demand_of(state, terms, now, line))
+  if planned == outlook { return }
+
   lower(edit state, terms, now, closed, this_month, planned.this_month.ceiling)
   lower(edit state, terms, now, closed, next_month, planned.next_month.ceiling)
+  if meter is some(skipped) {
+    state.record(terms, terms.calendar.interval_at(now), skipped)
+    holds.hold_after_fall(edit state, terms, now, line)
+  }
 }
 
 fn is_raised(state: State, terms: Terms, month: Month) -> Bool {

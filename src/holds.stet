@@ -1,6 +1,7 @@
 // An urgent order has no time to lose, so the line is held for it until its GET can arrive. That
 // keeps other sites waiting, so holds that go unused mustn't add up.
 import ./ceilings
+import ./pace { Meter }
 import ./plan { Outlook }
 import ./schedule { Place }
 import ./sharing { Demand }
@@ -82,9 +83,7 @@ pub fn hold(
     return false
   }
 
-  var meter = state.meter(terms, interval)
-  meter.skip_unused(terms.progress_at(now), lag_of(state, terms, now, queue))
-  state.record(terms, interval, meter)
+  state.record(terms, interval, without_unused(state, terms, now, queue))
   for key in urgent {
     // A GET that's waiting already isn't overtaken.
     if state.next_request(terms, now, key)?.status is some(:waiting) { continue }
@@ -93,6 +92,37 @@ pub fn hold(
   }
 
   true
+}
+
+// The current interval's meter, once it has given up the time that no punctual site can be using.
+fn without_unused(state: State, terms: Terms, now: Moment, queue: [OrderKey]) -> Meter {
+  var meter = state.meter(terms, terms.calendar.interval_at(now))
+  meter.skip_unused(terms.progress_at(now), lag_of(state, terms, now, queue))
+  meter
+}
+
+// A fall leaves no slack, so a site that's fetching or about to needs the margin to catch up in.
+// Returns the meter that leaves it that, or none if there's no such site.
+pub fn meter_for_fall(state: State, terms: Terms, now: Moment, line: [Place]) -> Meter? {
+  is_awaited = line.any(place => {
+    state.next_request(terms, now, place.key) is not none or is_new(state, terms, now, place.key)
+  })
+
+  if not is_awaited { return none }
+  without_unused(state, terms, now, schedule.queue_of(state, terms, now, line))
+}
+
+// Holds the line for the orders that a fall has made urgent while their GETs may be on the way.
+pub fn hold_after_fall(edit state: State, terms: Terms, now: Moment, line: [Place]) {
+  unheld = Set.of(line.map(place => place.key).filter(key => {
+    is_new(state, terms, now, key) and state.next_request(terms, now, key) is none
+  }))
+
+  urgent = urgent_in(line, schedule.outlook_at(state, terms, now))
+    + urgent_at_speeds(state, terms, now, line, key => unheld.has(key))
+  for _, keys in urgent.filter(key => unheld.has(key)).group_by(key => key.0) {
+    _ = hold(edit state, terms, now, line, keys[0], keys)
+  }
 }
 
 // Counts the order's hold as used, once its GET has had to wait or has had the last byte. Any

@@ -5,6 +5,7 @@ import server/saved_state
 import ./audit { Books, Promise, interval_ms, margin_ms, ms_of, opening, planned_ms }
 import ./calendar { Calendar, Month }
 import ./reports
+import ./state { Explanation }
 import ./terms { Rate }
 
 type Second = Int where 0 <= it <= 59
@@ -194,8 +195,7 @@ fn Play.step(edit self, index: Size, now: Moment, action: Action) {
       }
     }
     :close => {
-      close(edit @state, @terms, now, @sites[index].key) catch _ { panic("the order is open") }
-      @sites[index].is_open = false
+      @close(index, now)
       @events.retain(event => event.site != index)
     }
     :move_deadline(deadline) => if @sites[index].finished is none {
@@ -219,10 +219,7 @@ fn Play.pester(edit self, index: Size, now: Moment, way: Pestering, intervals: S
   }
 
   site = copy @sites[index]
-  if way is :closes_and_reorders and site.is_open {
-    close(edit @state, @terms, now, site.key) catch _ { panic("the order is open") }
-    @sites[index].is_open = false
-  }
+  if way is :closes_and_reorders and site.is_open { @close(index, now) }
 
   if way is :adds_orders and @state.orders.count_under("pest") < max_orders_per_site - 8 {
     @sites.push(Site { ..site, key: ("pest", "another-{@sites.size}"), is_open: false })
@@ -301,6 +298,38 @@ fn Play.order(edit self, index: Size, now: Moment, deadline: Moment) -> Bool {
     has_left_one and @state.next_request(@terms, now, site.key)?.status is some(:expected)
   @unfetched[site.key] = this_interval
   true
+}
+
+// Closes the site's order, and checks that the ceilings fall as far as they can, and no further.
+fn Play.close(edit self, index: Size, now: Moment) {
+  site = copy @sites[index]
+  before = copy @state
+  close(edit @state, @terms, now, site.key) catch _ { panic("the order is open") }
+  @sites[index].is_open = false
+  @check_rules(before)
+
+  (was, fallen) = (@ceilings(before), @ceilings(@state))
+  for number, month in months() {
+    earlier = before.explanations.count_under(month)
+    (from, to) = (was[number], fallen[number])
+    line = Explanation { at: now, from: max(from, to + 1), to, order: site.key, reason: :close }
+    expect @state.explanations.all().under(month).values()[earlier..]
+      == List.filled(Int(to != from), line)
+  }
+
+  // If nothing fell, that may be because the time that went unused would have had to be given up.
+  books = @books(@state, now, if fallen == was { 0 } else { margin_ms }, site, 0)
+  expect fallen == was or books.can_keep_promises()
+  for ceilings in audit.check_fall(
+    ms_of(now) / interval_ms,
+    @sent,
+    books.free,
+    2_000,
+    was,
+    fallen,
+  ) {
+    expect not Books { ..books, ceilings }.can_keep_promises()
+  }
 }
 
 // Asks for a piece, and plans the next request as `delivery.deliver` would.
@@ -444,12 +473,15 @@ fn Play.books(self, before: State, now: Moment, grace: Int, site: Site, bytes: I
   }
 }
 
-// Judges what one site's request has changed since `before`.
-fn Play.audit(self, before: State, books: Books, site: Site) {
+fn Play.check_rules(self, before: State) {
   var tx = saved_state.fake_tx("", Moment.epoch())
   saved_state.run_rules(before, @state, edit tx)
   expect tx.broken_rule is none
+}
 
+// Judges what one site's request has changed since `before`.
+fn Play.audit(self, before: State, books: Books, site: Site) {
+  @check_rules(before)
   @check_losses(before, books, site)
   raised = @ceilings(@state)
   if raised != books.ceilings { books.check_raise(raised) }
@@ -530,6 +562,10 @@ fn Play.check_deadlines_and_bills(self) {
     level = seen.sorted().reversed().get(tariff.free) else 0
     expect reports.bill(@state, @terms, month).contains(" level={level} ")
     expect level <= tariff.ceiling <= 10 * (@terms.max_ceiling else 900)
+
+    // Rules 13 and 14.
+    moves = @state.explanations.all().under(month).values()
+    expect 2_000 <= tariff.ceiling == 2_000 + moves.sum(why => why.to - why.from)
   }
 }
 
@@ -725,6 +761,39 @@ test "a site that has left orders unfetched still meets a deadline that it's giv
   game.step(2, placed, :stall(1ms * rng.below(125)))
   game.run_until(opening() + 24h)
   game.check_deadlines_and_bills()
+}
+
+// One site mistypes a deadline, and closes that order about when the others place theirs.
+test "a fall costs a punctual site nothing, even while its GET is on the way" (
+  seed: u32,
+  free: Few,
+) {
+  play_mistake(seed, free)
+}
+
+test "a fall holds the line for an order that it has just made urgent" {
+  play_mistake(86_401, free: 0)
+}
+
+fn play_mistake(seed: u32, free: Few) {
+  var rng = random.new(seed)
+  (placed, at) = (Second(rng.below(55)), Second(rng.below(3) * rng.below(8)))
+  mistake = Wish {
+    placed,
+    notice: 20 + rng.below(10),
+    size: (20 + rng.below(11), 0),
+    habit: :closes(at, false),
+  }
+
+  others = List.filled_by(1 + rng.below(3), _ => Wish {
+    placed: min(placed + at - rng.below(at + 1) * rng.below(2), 59),
+    notice: 5 + rng.below(15),
+    size: (rng.below(20), rng.below(1000)),
+    delay: rng.below(21),
+  })
+
+  unhurried = List.filled(rng.below(2), Wish { placed: 0, notice: 59, size: (20, 0) })
+  play([mistake] + others + unhurried, free, none).check_deadlines_and_bills()
 }
 
 // This far back in the line, two places have the same delay to the millisecond.

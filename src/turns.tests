@@ -31,6 +31,8 @@ type Habit =
   | never_fetches
   | stalls(at: Duration, time: Duration)
   | closes(at: Duration)
+  // It closes one order after another before it has caught up, so it isn't owed a hold for each.
+  | withdraws(at: Duration, is_fetching: Bool)
   | moves_deadline(at: Duration, notice: Duration)
   | starts_again(at: Duration)
   | pesters(pause: Duration, nibbles: Bool)  // It moves its deadline 80 times, and never fetches.
@@ -159,7 +161,9 @@ fn Play.step(edit self, now: Moment, action: Action) {
       }
     }
     :close(i) => {
+      before = copy @state
       orders.close(edit @state, @terms, now, @parcels[i].key) catch _ { panic("the order is open") }
+      @check_fall(now, before)
       @parcels[i].is_open = false
       @hang_up(i)
     }
@@ -190,7 +194,8 @@ fn plans_of(i: Size, habit: Habit, now: Moment) -> List<(Duration, Action)> {
     :fetches => [get]
     :never_fetches => []
     :stalls(at, time) => [get, (at, :stall(i, time))]
-    :closes(at) => [get, (at + 21ms, :close(i))]
+    :closes(at) | :withdraws(at, true) => [get, (at + 21ms, :close(i))]
+    :withdraws(at, false) => [(at, :close(i))]
     :moves_deadline(at, notice) => [get, (at, :move_deadline(i, notice))]
     :starts_again(at) => [get, (at + 21ms, :start_again(i))]
     :pesters(pause, nibbles) => {
@@ -449,6 +454,20 @@ fn Play.check_raises(self, before: State, books: Books) {
   }
 }
 
+// The new ceilings are enough, and a byte less wouldn't be.
+fn Play.check_fall(self, now: Moment, before: State) {
+  var books = @books(now, @state, paced: @state)
+  (was, fallen) = (@ceilings(before), books.ceilings)
+  expect fallen == was or books.can_keep_promises()
+
+  // If nothing fell, that may be because the time that went unused would have had to be given up.
+  present = link * (ms_of(now) % interval_ms) / 1000
+  if fallen == was { books.room = (peak - present).clamp(0, books.room) }
+  for ceilings in audit.check_fall(books.current, @sent, books.free, 20_000, was, fallen) {
+    expect not Books { ..books, ceilings }.can_keep_promises()
+  }
+}
+
 // Even the highest ceiling wouldn't do, once the time that went unused is given up. A site that has
 // left an order unfetched may be refused any deadline that depends on the current interval.
 fn Play.check_refusal(self, now: Moment, asked: State, site: Str) {
@@ -643,6 +662,34 @@ fn play_changing_speed(seed: u32, free: Few, cap: Cap) {
   _ = play(sites, wishes, free, cap.max_ceiling, flips)
 }
 
+// One site mistypes a deadline, and closes that order about when the others place theirs.
+test "a fall costs a punctual site nothing, at any speed" (seed: u32, free: Few) {
+  play_mistake(seed, free)
+}
+
+fn play_mistake(seed: u32, free: Few) {
+  var rng = random.new(seed)
+  sites = List.filled_by(3, _ => punctual_site(edit rng)) + [Site {}]
+  (placed, at) = (1ms * rng.below(60_000), 1ms * (rng.below(20_000) >> rng.below(10)))
+  mistake = Wish {
+    site: 3,
+    placed,
+    notice: 1m,
+    size: 200_000 + rng.below(200_000),
+    habit: :closes(at),
+  }
+
+  others = List.filled_by(1 + rng.below(3), _ => Wish {
+    site: rng.below(3),
+    placed: placed + at + 20ms - 1ms * (rng.below(at.ms() + 1) >> rng.below(12)),
+    notice: 1s * (10 + rng.below(40)),
+    size: 1 + rng.below(150_000),
+  })
+
+  unhurried = List.filled(rng.below(2), Wish { site: 2, notice: 30m, size: 200_000 })
+  _ = play(sites, [mistake] + others + unhurried, free, none)
+}
+
 test "after a restart, a site's later order doesn't take what its earlier one can't make up" {
   wishes = [Wish { site: 0, notice: 20s }, Wish { site: 0, placed: 1ms, notice: 50s, size: 9_000 }]
   restart = Event { at: opening() + 10ms * each(100..150), action: :restart }
@@ -712,4 +759,35 @@ test "the largest speeds and terms don't overflow, over the longest horizon" {
     span = Span { start: 0, end: version.size }
     expect orders.release_piece(edit stored, terms, now, key, version, span) succeeds
   }
+}
+
+test "a site that keeps raising the ceiling and closing its order costs the others no deadline" (
+  seed: u32,
+  free: Few,
+  cap: Cap,
+) {
+  play_raises_and_falls(seed, free, cap)
+}
+
+fn play_raises_and_falls(seed: u32, free: Few, cap: Cap) {
+  var rng = random.new(seed)
+  sites = List.filled_by(3, _ => punctual_site(edit rng)) + [Site {}]
+  wishes = List.filled_by(3, _ => {
+    Wish { ..punctual_wish(edit rng, 3), size: 1 + rng.below(150_000) }
+  })
+
+  pause = 1ms * (1 + (rng.below(4_000) >> rng.below(8)))
+  mistakes = List.filled_by(15, n => Wish {
+    site: 3,
+    placed: pause * n,
+    notice: 1s * (10 + rng.below(50)),
+    size: 1 + rng.below(200_000),
+    habit: :withdraws(1ms * rng.below(pause.ms()), is_fetching: rng.below(3) == 0),
+  })
+
+  _ = play(sites, wishes + mistakes, free, cap.max_ceiling)
+}
+
+test "a fall doesn't count on the time that a slow site has yet to make up" {
+  play_any_sites(1_580_180_740, free: 1, cap: :some_raises)
 }
