@@ -8,6 +8,19 @@ import ./state { Explanation, OrderKey, State }
 import ./terms { Terms }
 
 pub fn give_back(edit state: State, terms: Terms, now: Moment, closed: OrderKey) {
+  claim if (old state).is_within_free() { state.is_within_free() }
+  claim state.is_explained_since(old state, terms)
+  claim state.has_same_traffic_as(old state)
+
+  // **Falls.** No ceiling rises, and only this month's and next month's come down.
+  spec current = calendar.month_of(now)
+  claim every month: Month {
+    was = (old state).tariff(terms, month).ceiling
+    state.tariff(terms, month).ceiling == was
+      or (state.tariff(terms, month).ceiling < was
+        and (month == current or month == calendar.month_after(current)))
+  }
+
   this_month = calendar.month_of(now)
   next_month = calendar.month_after(this_month)
   if not (is_raised(state, terms, this_month) or is_raised(state, terms, next_month)) { return }
@@ -26,10 +39,7 @@ pub fn give_back(edit state: State, terms: Terms, now: Moment, closed: OrderKey)
 
   lower(edit state, terms, now, closed, this_month, planned.this_month.ceiling)
   lower(edit state, terms, now, closed, next_month, planned.next_month.ceiling)
-  if meter is some(skipped) {
-    state.record(terms, terms.calendar.interval_at(now), skipped)
-    holds.hold_after_fall(edit state, terms, now, line)
-  }
+  if meter is some(skipped) { holds.hold_after_fall(edit state, terms, now, line, skipped) }
 }
 
 fn is_raised(state: State, terms: Terms, month: Month) -> Bool {
@@ -39,6 +49,11 @@ fn is_raised(state: State, terms: Terms, month: Month) -> Bool {
 // Under the level that traffic has already reached, more intervals would be over the ceiling than
 // the carrier ignores.
 fn floor_of(state: State, terms: Terms, now: Moment, month: Month) -> Budget {
+  claim result.ceiling >= state.starting_ceiling(terms, month)
+  claim every ceiling: Int {
+    if result.ceiling <= ceiling { state.can_move_to(terms, month, ceiling) }
+  }
+
   ceiling = max(state.starting_ceiling(terms, month), state.level(terms, month))
   spent = state.spent(month, ceiling, terms.calendar.interval_at(now))
   Budget { ceiling, free: state.tariff(terms, month).free, spent }

@@ -104,6 +104,10 @@ fn without_unused(state: State, terms: Terms, now: Moment, queue: [OrderKey]) ->
 // A fall leaves no slack, so a site that's fetching or about to needs the margin to catch up in.
 // Returns the meter that leaves it that, or none if there's no such site.
 pub fn meter_for_fall(state: State, terms: Terms, now: Moment, line: [Place]) -> Meter? {
+  claim if result is some(meter) {
+    meter.bytes == (state.intervals.row(terms.calendar.interval_at(now))?.bytes else 0)
+  }
+
   is_awaited = line.any(place => {
     state.next_request(terms, now, place.key) is not none or is_new(state, terms, now, place.key)
   })
@@ -112,8 +116,14 @@ pub fn meter_for_fall(state: State, terms: Terms, now: Moment, line: [Place]) ->
   without_unused(state, terms, now, schedule.queue_of(state, terms, now, line))
 }
 
-// Holds the line for the orders that a fall has made urgent while their GETs may be on the way.
-pub fn hold_after_fall(edit state: State, terms: Terms, now: Moment, line: [Place]) {
+// Saves that meter, and holds the line for the orders that the fall has made urgent while their
+// GETs may be on the way.
+pub fn hold_after_fall(edit state: State, terms: Terms, now: Moment, line: [Place], meter: Meter) {
+  proved require meter.bytes == (state.intervals.row(terms.calendar.interval_at(now))?.bytes else 0)
+  claim if (old state).is_within_free() { state.is_within_free() }
+  claim state.has_same_bills_as(old state, terms)
+
+  state.record(terms, terms.calendar.interval_at(now), meter)
   unheld = Set.of(line.map(place => place.key).filter(key => {
     is_new(state, terms, now, key) and state.next_request(terms, now, key) is none
   }))
@@ -121,6 +131,9 @@ pub fn hold_after_fall(edit state: State, terms: Terms, now: Moment, line: [Plac
   urgent = urgent_in(line, schedule.outlook_at(state, terms, now))
     + urgent_at_speeds(state, terms, now, line, key => unheld.has(key))
   for _, keys in urgent.filter(key => unheld.has(key)).group_by(key => key.0) {
+    invariant if (old state).is_within_free() { state.is_within_free() }
+    invariant state.has_same_bills_as(old state, terms)
+
     _ = hold(edit state, terms, now, line, keys[0], keys)
   }
 }

@@ -62,6 +62,11 @@ pub fn place(
 
 // Ends an order, and gives back as much of any raise as the others can do without.
 pub fn close(edit state: State, terms: Terms, now: Moment, key: OrderKey) {
+  claim fails == ((old state).orders.row(key) is none)
+  claim if (old state).is_within_free() { state.is_within_free() }
+  claim state.is_explained_since(old state, terms)
+  claim state.has_same_traffic_as(old state)
+
   if not state.orders.has(key) { fail Refusal.unordered }
   state.orders.remove(key)
   state.requests.remove(key)

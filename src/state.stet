@@ -158,8 +158,8 @@ pub spec fn State.is_within_free(self) -> Bool {
   every month: Month { month_is_within_free(@intervals, @tariffs, month) }
 }
 
-// Whether each month's tariff is as it was, or has one new explanation of the difference,
-// and the earlier explanations are all as they were.
+// Whether each month's tariff and WHY are as they were, or it has one new explanation of the
+// difference, which doesn't take the ceiling under the one that the month started with.
 pub spec fn State.is_explained_since(self, before: State, terms: Terms) -> Bool {
   every month: Month { @month_is_explained_since(before, terms, month) }
     and every key: (Month, Int) {
@@ -175,11 +175,44 @@ pub spec fn State.month_is_explained_since(
 ) -> Bool {
   was = before.tariff(terms, month)
   now = @tariff(terms, month)
+  next = before.explanation_count(month)
   (@tariffs.row(month) is not none or before.tariffs.row(month) is none)
+    and every number: Int {
+      (number == next and now != was)
+        or @explanations.row((month, number)) == before.explanations.row((month, number))
+    }
     and (now == was
-      or (@explanations.row((month, before.explanation_count(month))) is some(why)
+      or (@explanations.row((month, next)) is some(why)
         and why.from == was.ceiling
-        and now == Tariff { ..was, ceiling: why.to }))
+        and now == Tariff { ..was, ceiling: why.to }
+        and why.to >= min(was.ceiling, before.starting_ceiling(terms, month))))
+}
+
+// Whether no more has happened to the bills than that a month's terms were saved.
+pub spec fn State.has_same_bills_as(self, before: State, terms: Terms) -> Bool {
+  @has_same_traffic_as(before)
+    and identical(@explanations, before.explanations)
+    and every month: Month {
+      @tariff(terms, month) == before.tariff(terms, month)
+        and (@tariffs.row(month) is not none or before.tariffs.row(month) is none)
+    }
+}
+
+pub spec fn State.has_same_traffic_as(self, before: State) -> Bool {
+  every key: Interval {
+    (@intervals.row(key)?.bytes else 0) == (before.intervals.row(key)?.bytes else 0)
+      and (identical(@intervals.row(key), before.intervals.row(key))
+        or @tariffs.row(key.0) is not none)
+  }
+}
+
+// **The first ceiling.** No run of changes takes a month's ceiling under it.
+pub proof fn ceiling_stays_over_start(before: State, after: State, terms: Terms, month: Month) {
+  require after.is_explained_since(before, terms)
+  require before.starting_ceiling(terms, month) <= before.tariff(terms, month).ceiling
+  claim before.starting_ceiling(terms, month)
+    <= after.starting_ceiling(terms, month)
+    <= after.tariff(terms, month).ceiling
 }
 
 pub spec fn State.explanation_count(self, month: Month) -> Int {
@@ -282,6 +315,11 @@ pub fn State.level(self, terms: Terms, month: Month) -> Size {
   claim keys_over(@intervals, month, result).size <= tariff.free
   claim result == 0 or keys_over(@intervals, month, result - 1).size > tariff.free
 
+  // So it ignores all that are over any higher ceiling.
+  claim every ceiling: Int {
+    if result <= ceiling { keys_over(@intervals, month, ceiling).size <= tariff.free }
+  }
+
   // **The bill.** It's never more than was projected.
   claim if @is_within_free() { result <= tariff.ceiling }
 
@@ -291,6 +329,14 @@ pub fn State.level(self, terms: Terms, month: Month) -> Size {
     count_falls_as_ceiling_rises(@intervals, month, 0, tariff.ceiling)
     if tariff.ceiling < level {
       count_falls_as_ceiling_rises(@intervals, month, tariff.ceiling, level - 1)
+    }
+  }
+
+  prove every ceiling: Int {
+    if level <= ceiling { keys_over(@intervals, month, ceiling).size <= tariff.free }
+  } by {
+    if level <= ceiling {
+      count_falls_as_ceiling_rises(@intervals, month, level, ceiling)
     }
   }
 
@@ -444,6 +490,12 @@ pub fn State.is_being_fetched(self, terms: Terms, now: Moment, key: OrderKey) ->
   @next_request(terms, now, key) is some(request) and request.is_fetching()
 }
 
+// Whether the month can have that ceiling without spending an interval that isn't free.
+pub spec fn State.can_move_to(self, terms: Terms, month: Month, ceiling: Int) -> Bool {
+  tariff = @tariff(terms, month)
+  tariff.ceiling <= ceiling or keys_over(@intervals, month, ceiling).size <= tariff.free
+}
+
 pub fn State.move_ceiling(edit self, terms: Terms, month: Month, why: Explanation) {
   claim every other: Month {
     other == month or @explanation_count(other) == (old self).explanation_count(other)
@@ -457,7 +509,7 @@ pub fn State.move_ceiling(edit self, terms: Terms, month: Month, why: Explanatio
   )
   claim (old @explanations).row((month, (old self).explanation_count(month))) is none
   claim @explanations.row((month, (old self).explanation_count(month))) == why
-  claim if (old self).is_within_free() and (old self).tariff(terms, month).ceiling <= why.to {
+  claim if (old self).is_within_free() and (old self).can_move_to(terms, month, why.to) {
     @is_within_free()
   }
 
