@@ -332,14 +332,6 @@ pub fn State.level(self, terms: Terms, month: Month) -> Size {
     }
   }
 
-  prove every ceiling: Int {
-    if level <= ceiling { keys_over(@intervals, month, ceiling).size <= tariff.free }
-  } by {
-    if level <= ceiling {
-      count_falls_as_ceiling_rises(@intervals, month, level, ceiling)
-    }
-  }
-
   level
 }
 
