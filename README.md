@@ -1,6 +1,6 @@
 # Spending the Free Peaks
 
-A TCP server that paces bulk downloads under percentile billing. The carrier cuts the month into intervals, ignores the busiest few and charges for the highest one left. So the server holds ordinary traffic under a ceiling, and spends an ignored (*free*) interval at full speed when a deadline needs it. If the free intervals aren't enough, it raises the ceiling just far enough, and records why.
+A TCP server that paces bulk downloads under percentile billing. The carrier cuts the month into intervals, ignores the busiest few and charges for the highest one left. So the server holds ordinary traffic under a ceiling, and spends an ignored (*free*) interval at full speed when a deadline needs it. If the free intervals aren't enough, it raises the ceiling just far enough, and records why. When an order is closed, it gives back as much of a raise as it can.
 
 ## Running it
 Build it with `stet build`. Each file in `--bundles` is a bundle, and TOKENS has a `name:token` pair for each site, with commas between.
@@ -38,17 +38,19 @@ A request is a line of words. The reply is `OK` with some `name=value` fields, o
 | `SPEED [n]` | `speed`. With `n`, from 1,000 to 100,000,000,000 bytes a second or `none`, it first sets the site's speed, or gets `ERR late` if its reservations can't be met at that |
 | `ORDER bundle deadline` | `size`, or `ERR late` if the deadline can't be met. Repeat it safely, which renews the promise if the order has fallen behind. Another time moves the deadline |
 | `GET bundle offset [end]` | Pieces, as the pace allows, and then `OK` or `ERR word` |
-| `CLOSE bundle` | Ends the order, whether or not it was all sent |
+| `CLOSE bundle` | Ends the order, whether or not it was all sent. A raised ceiling then comes down as far as it can |
 | `ORDERS` | Lists the site's orders: `bundle size sent reserved deadline` |
 | `BILL [month]` | `month level cents ceiling projected_cents free spent` |
 | `INTERVALS [month skip]` | Lists up to 1,000 recorded intervals: `start bytes resent` |
-| `WHY [month skip]` | Lists up to 1,000 rises in the projected bill |
+| `WHY [month skip]` | Lists up to 1,000 changes in the projected bill |
 
 A piece is the line `PIECE offset=… size=… sha256=…` and then that many bytes, 1 MiB at most. While a site is kept waiting, it gets the line `WAIT` every 15 seconds. To resume, or to replace a piece that fails its check, GET from that offset on any connection. test/client.py has a small client.
 
 **If you run a site, set its `SPEED`** to what its line can really spare, before you order. It covers all of the site's orders and connections, and is kept through restarts. The site is never sent more than that in an interval, and plans count on nine tenths of it. A site that sets none is planned for at the link's speed. If it's slower than its plan, it falls behind, may miss its deadline and may raise the bill.
 
 **A deadline is kept for a site that keeps a GET open from the time of its order,** and takes pieces at its speed, or as fast as they come if it has none. Slow sites are served side by side where their deadlines need that. A site that falls behind and then keeps fetching is sent all that still fits before its deadline, and ORDERS shows that as `reserved`. The rest goes ahead of later deadlines that have a whole interval to spare.
+
+**If you mistype a deadline, close the order and place it again,** before you fetch any of it. A deadline that's too early may have raised the bill, and only a CLOSE brings that down. Moving the deadline doesn't. Be quick, since a raise stays once other traffic has filled it for more intervals than are free.
 
 There's no limit on how often a site may order. But if it leaves an urgent order unfetched, others don't keep waiting for its further orders in that interval. One of those that needs nearly all that `--max-ceiling` allows may then get `ERR late`, so fetch the first one, or try again in the next interval.
 
@@ -58,12 +60,18 @@ A line of WHY looks like this. West's order made 72,300 bytes due by 09:04, and 
 
     at=… from=6000 to=6100 added_cents=14 cause=order site=west bundle=hats deadline=2027-03-01T09:04:00.000Z needed=72300 possible=72000 free_left=1
 
+A *fall* has just these fields, and names the order that was closed. The ceiling comes down to what the other reservations need, but not under the one that its month started with, or under the month's level so far.
+
+    at=… from=6100 to=6000 added_cents=-14 cause=close site=west bundle=hats
+
 ## What's proved
 The proofs take the store's word for what its tables hold and for what it has confirmed. The rules are numbered as in NOTES.md.
 
 - **The level (1).** A month's level is what sorting its stored intervals gives, and is never over its ceiling. Each piece, resent or not, is added to the current interval. Working out which interval a time is in, and printing BILL and INTERVALS, are only tested.
 - **Free intervals (2).** Starting from an empty store, no change puts more of a month's intervals over its ceiling than are free. The store also checks that on every change, and it's proved that the check never refuses one.
-- **Raises (3).** A ceiling moves only with a new explanation that has its old and new values, and an explanation is never changed. That an explanation shows a shortfall is checked as it's made. The planner raises no ceiling while its test says that the deadlines can be met, what it returns passes that test, and it raises nothing past the limit that it's given. Where no site has a speed, the test counts on every free interval that's left, and over a run of whole intervals no schedule within the free ones carries more. The test that allows for speeds is only tested. Gathering the deadlines and the spent intervals for the planner is only tested, except that no spent interval is left out.
+- **WHY (14).** A ceiling moves only with a new explanation that has its old and new values. None is added unless it moves, and none is ever changed. Printing them, with their cents, is only tested.
+- **Raises (3).** That a raise's explanation shows a shortfall is checked as it's made. The planner raises no ceiling while its test says that the deadlines can be met, what it returns passes that test, and it raises nothing past the limit that it's given. Where no site has a speed, the test counts on every free interval that's left, and over a run of whole intervals no schedule within the free ones carries more. The test that allows for speeds is only tested. Gathering the deadlines and the spent intervals for the planner is only tested, except that no spent interval is left out.
+- **Falls (13).** No change takes a ceiling under the one that its month started with. A CLOSE raises no ceiling, and lowers only this month's and next month's. The planner lowers a ceiling only to one that passes its test of the deadlines, and stops only at the floor that it's given or where a byte less would fail. That a CLOSE gives it the right deadlines and floors, and so gives back all that it can, is only tested.
 - **Restarts (4).** A piece is sent only after the store has confirmed a change of its own, which recorded its bytes. No change takes recorded bytes back. Recovery from crashes, power cuts and bad disks is only tested.
 - **Bursts (6).** The planner starts no burst if the ceiling alone meets the deadlines that it's given, and starts one if they need it and one is left. With speeds, it's proved only that it chooses none while its test says that the ceiling alone will do. Gathering those deadlines is only tested.
 - **Pieces (7).** A GET's pieces are the bytes that were read at their offsets, in order and with no gap or overlap, and one that succeeds has sent all that was asked for. Noticing that a file has changed, and the pieces' headers and hashes, are only tested.
@@ -75,10 +83,11 @@ The proofs take the store's word for what its tables hold and for what it has co
 - **That late orders are helped, at no cost to punctual ones (8 and 9).** In those runs, each GET has to have all that it wants reserved, or all that fits with no raise. No full reservation may be cut for a partial one, and no piece may go to a site while one that should come first is waiting.
 - **That unfetched orders stall nobody (10).** One site moves, replaces or adds orders up to a hundred times a second, beside others that have no slack. slow/delays.py runs such a site, and the cases of late starts and outages, on the built server.
 - **That each raise, refusal and spent interval was needed (3 and 6).** src/audit.tests judges those runs without the planner's code, and checks that a byte less of a raise wouldn't do and that the explanation's numbers are true. It takes the server's word for how far the pacer has got in the current interval, and for what the other orders have reserved, and it lets a site that has left an order unfetched be refused any deadline that depends on the current interval. But no order may move the pacer once a punctual site has been told to wait, and a small one that's due much later may never move it or raise a ceiling. The planner's test is also compared with a search of every schedule.
+- **That each fall goes as far as it can, and costs no punctual site its reservation (5 and 12).** The audit and the model of speeds judge every CLOSE in the generated runs, some of which close a large order just as others are placed. Where nothing fell, they don't count on time that went unused. src/falls.tests has the owner's cases, and slow/falls.py runs them on the built server, apart from the one at a month's end.
 - **That plans allow for the speeds (3, 6, 8 and 12).** The test of what fits is compared with a model that builds schedules, in src/flows.tests. src/turns.tests plays sites that take pieces at their speeds, at once or more slowly than they said, with changes of speed, restarts and plans that have no slack. No punctual site may miss its deadline or lose its reservation. The model judges each raise and spent interval, on the server's word for the reservations and the pacers, and each refusal to within a fifth of an interval. slow/speeds.py runs the owner's cases on the built server.
 - Files that are rewritten, cut, replaced or removed during a GET, links and folders, resuming, pacing, prices and sign-in.
 
-On a four-core machine, one download ran at about 450 MB/s, and 1,000 at once kept to their deadline in 50 to 110 MB of memory. Each piece takes longer as the line grows, so beside 10,000 open orders a download ran at 90 to 160 MB/s. Once any site has a speed, planning takes longer, and that download is about a quarter slower. Plans with no slack cost most: each piece took 5 ms with 600 such orders from 30 sites, and 20 to 90 ms with 2,000 to 3,000 from 100 sites, which is too slow to fill a fast link.
+On a four-core machine, one download ran at about 450 MB/s, and 1,000 at once kept to their deadline in 50 to 110 MB of memory. Each piece takes longer as the line grows, so beside 10,000 open orders a download ran at 90 to 160 MB/s. Once any site has a speed, planning takes longer, and that download is about a quarter slower. Plans with no slack cost most: each piece took 5 ms with 600 such orders from 30 sites, and 20 to 90 ms with 2,000 to 3,000 from 100 sites, which is too slow to fill a fast link. While a ceiling is raised, a CLOSE beside 10,000 open orders took 5 to 10 ms, and up to 80 ms for a fall with 20 slow sites.
 
 ## The code
-In src/, billing, plan, ceilings and pace are the arithmetic, on plain values, along with cuts and sharing for sites that have speeds. schedule, holds and orders apply it to the tables in state, as lanes, lags, turns and speeds do for those sites. talk, protocol, delivery and reports speak the protocol. src/proofs has the lemmas, and proofs/found has the proofs that took a long search.
+In src/, billing, plan, ceilings and pace are the arithmetic, on plain values, along with cuts and sharing for sites that have speeds. schedule, holds, falls and orders apply it to the tables in state, as lanes, lags, turns and speeds do for those sites. talk, protocol, delivery and reports speak the protocol. src/proofs has the lemmas, and proofs/found has the proofs that took a long search.
