@@ -65,18 +65,22 @@ A *fall* has just these fields, and names the order that was closed. The ceiling
     at=… from=6100 to=6000 added_cents=-14 cause=close site=west bundle=hats
 
 ## What's proved
-The proofs take the store's word for what its tables hold and for what it has confirmed. The rules are numbered as in NOTES.md.
+The rules are numbered as in NOTES.md. The proofs take the store's word for what it holds and what it has saved.
 
 - **The level (1).** A month's level is what sorting its stored intervals gives, and is never over its ceiling. Each piece, resent or not, is added to the current interval. Working out which interval a time is in, and printing BILL and INTERVALS, are only tested.
-- **Free intervals (2).** Starting from an empty store, no change puts more of a month's intervals over its ceiling than are free. The store also checks that on every change, and it's proved that the check never refuses one.
-- **WHY (14).** A ceiling moves only with a new explanation that has its old and new values. None is added unless it moves, and none is ever changed. Printing them, with their cents, is only tested.
-- **Raises (3).** That a raise's explanation shows a shortfall is checked as it's made. The planner raises no ceiling while its test says that the deadlines can be met, what it returns passes that test, and it raises nothing past the limit that it's given. Where no site has a speed, the test counts on every free interval that's left, and over a run of whole intervals no schedule within the free ones carries more. The test that allows for speeds is only tested. Gathering the deadlines and the spent intervals for the planner is only tested, except that no spent interval is left out.
-- **Falls (13).** No change takes a ceiling under the one that its month started with. A CLOSE raises no ceiling, and lowers only this month's and next month's. The planner lowers a ceiling only to one that passes its test of the deadlines, and stops only at the floor that it's given or where a byte less would fail. That a CLOSE gives it the right deadlines and floors, and so gives back all that it can, is only tested.
-- **Restarts (4).** A piece is sent only after the store has confirmed a change of its own, which recorded its bytes. No change takes recorded bytes back. Recovery from crashes, power cuts and bad disks is only tested.
-- **Bursts (6).** The planner starts no burst if the ceiling alone meets the deadlines that it's given, and starts one if they need it and one is left. With speeds, it's proved only that it chooses none while its test says that the ceiling alone will do. Gathering those deadlines is only tested.
+- **Free intervals (2).** No more of a month's intervals go over its ceiling than are free.
+- **WHY (14).** Each move of a ceiling adds one line, with the old and new values. Nothing else adds a line, and none is ever changed. New options aren't a move, so they can change the ceiling of a month that has no order, piece or raise yet, with no line. A line's cents, and the order and cause that it names, are only tested.
+- **The first ceiling (13).** A ceiling never goes under the one that its month started with. A CLOSE raises no ceiling, and lowers only this month's and next month's.
+- **Restarts (4).** A piece is sent only after its bytes have been recorded and saved, and recorded bytes are never taken back. Recovery from crashes, power cuts and bad disks is only tested.
 - **Pieces (7).** A GET's pieces are the bytes that were read at their offsets, in order and with no gap or overlap, and one that succeeds has sent all that was asked for. Noticing that a file has changed, and the pieces' headers and hashes, are only tested.
-- **Room for late orders (8 and 9), where no site has a speed.** What the planner shares out as partial reservations leaves room for all the deadlines that it's given. With the current interval's use chosen, an order gets less than it wants only if a byte more would miss one of them. What it says that an order can spare still lets the ceiling alone meet that deadline an interval early, and it says nothing can be spared only if a byte would be too much. Gathering those deadlines, choosing whether to burst for them and putting the GETs in order are only tested.
-- **Speeds (11).** Each piece is added to its site's count for the interval, and never takes that past the site's speed times the interval's length. A higher speed, the same one or `none` is never refused, and changes no ceiling. That the count lasts through a restart or a change of speed is only tested.
+- **Speeds (11).** Each piece is added to its site's count for the interval, and never takes that past what the site's speed allows. That nothing resets the count early isn't proved, and is tested for restarts and changes of speed. A higher speed, the same one or `none` is never refused, and changes no ceiling.
+
+The rest is proved only of the *planner*, the arithmetic that judges whether deadlines fit. Giving it the right deadlines, spent intervals and time left, and acting on its answers, are only tested. So is its judgment of what fits once any site has a speed. **So it isn't proved that an order which fits is accepted, or that a CLOSE gives back all that it can.** REVIEWS.md has a case in which each fails.
+
+- **Raises (3).** The planner raises no ceiling while it judges that the deadlines fit. They fit after any raise that it makes, and it never goes past the limit that it's given. Where no site has a speed, it counts on every free interval that's left, and no schedule could send more in the whole intervals to come. That a raise's line in WHY shows a shortfall is checked on every raise.
+- **Falls.** The planner lowers a ceiling only to one at which the deadlines still fit. It stops only at the least that it's allowed, or where they wouldn't fit with a byte less.
+- **Bursts (6).** The planner starts no burst while the ceiling alone meets the deadlines. Where no site has a speed, it starts one if they need it and one is left. A fall can still spend free intervals, by bringing the ceiling under what they've carried.
+- **Late orders (8 and 9), where no site has a speed.** Partial reservations leave room for every other reservation. Once it's settled whether this interval is a burst, a late order gets less than it wants only if a byte more would miss a deadline. What an order is said to be able to spare for late bytes still lets the ceiling alone finish it an interval early, and is nothing only if a byte would be too much.
 
 ## What's only tested
 - **That accepted deadlines are met (5).** Generated runs mix punctual sites with ones that are slow, stall, never fetch, close or repeat an order, move a deadline, start again or connect twice, and some order all that would fit. No punctual site may miss its deadline or lose its reservation, though one that has left another order unfetched may be short until its GET arrives. Those runs call the rules directly, with ten-second intervals, and a punctual site takes its pieces in no time. Others have one that's a little slow, behind many idle orders. Smaller ones run the whole server through a kill, a power cut, a deploy or a change of link.
