@@ -1,72 +1,7 @@
 // The owner's cases of giving back a raise, at their full size, and others like them. Those that
 // need a restart are in main.tests.
-import time
-import server/saved_state
-import ./bundles { Version }
-import ./calendar { Calendar }
-import ./orders { Span }
-import ./reports
+import ./cases { Server, mb }
 import ./speeds
-
-const mb = 1_000_000
-
-// The rules of a server, and its clock.
-data Server { terms: Terms, state: State, start: Moment, now: Moment }
-
-fn Server.new(free: Size = 3, at: Str = "2027-03-01T09:00:00Z") -> Server {
-  terms = Terms {
-    calendar: Calendar { seconds: 1 },
-    free,
-    price: 5_000,
-    link: 20 * mb,
-    ceiling: 2 * mb,
-    max_ceiling: none,
-  }
-
-  start = time.parse(at) else panic("that's a time")
-  Server { terms, state: State.new(), start, now: start }
-}
-
-fn Server.order(edit self, site: Str, bundle: Str, size: Size, due: Duration) {
-  version = Version { size, inode: 0, modified_seconds: 0, modified_nanos: 0 }
-  orders.place(edit @state, @terms, @now, (site, bundle), version, @start + due)
-}
-
-fn Server.close(edit self, site: Str, bundle: Str) {
-  before = copy @state
-  orders.close(edit @state, @terms, @now, (site, bundle))
-  var tx = saved_state.fake_tx("", @now)
-  saved_state.run_rules(before, @state, edit tx)
-  expect tx.broken_rule is none
-}
-
-// Takes pieces as they come, and returns whether the last one came before the time was up.
-fn Server.fetch(edit self, site: Str, bundle: Str, until: Duration) -> Bool {
-  key: OrderKey = (site, bundle)
-  while @now < @start + until {
-    order = @state.orders.get(key) else panic("it's open")
-    if order.sent == order.version.size { return true }
-    span = Span { start: order.sent, end: order.version.size }
-    release = orders.release_piece(edit @state, @terms, @now, key, order.version, span)
-    if release is :wait(pause, _) { @now += pause }
-  }
-
-  false
-}
-
-fn Server.month(self, later: Int) -> Month {
-  calendar.month_of(@start).plus_months(later) else panic("it's 2027")
-}
-
-fn Server.ceiling(self, later: Int = 0) -> Size { @state.tariff(@terms, @month(later)).ceiling }
-
-fn Server.bill(self, later: Int = 0) -> Text { reports.bill(@state, @terms, @month(later)) }
-
-// The lines of WHY, without their times or a raise's reasons.
-fn Server.why(self, later: Int = 0) -> List<Text> {
-  lines = reports.explanations(@state, @terms, @month(later), 0).lines().map(line => copy line)
-  lines[1..].map(line => line.words().list()[1..7].join(" "))
-}
 
 test "a mistyped order that's closed costs nothing, and traffic is paced by the old ceiling" {
   var server = Server()
