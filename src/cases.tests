@@ -89,7 +89,7 @@ fn Server.serve_next(edit self, until: Duration) -> Bool {
   if release == :send(span.size()) { return true }
   pause = match release {
     :wait(time, _) => time
-    :send(size) => speed.map(rate => 1s * size / rate) else 0s
+    :send(size) => speed.map(rate => (1s * size / rate).round_up(1ms)) else 0s
   }
 
   @downloads.push(Download { key, speed, next: @now + pause })

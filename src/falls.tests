@@ -131,3 +131,36 @@ test "a partial reservation keeps the ceiling up, and an order that has lost its
   server.close("west", "socks")
   expect server.ceiling() == if is_fetched { 4 * mb } else { 2 * mb }
 }
+
+// West needs all three free intervals, and takes its pieces more slowly than its plan.
+test "a raise is given back while another site is behind" {
+  var server = Server(seconds: 10)
+  server.order("west", "hats", 530 * mb, due: 30s)
+  server.get("west", "hats", speed: 12 * mb)
+  server.order("east", "coats", 400 * mb, due: 60s)
+  expect server.ceiling() == 130 * mb
+
+  server.wait(until: each(6s, 3s, 8s, 16s))
+  server.close("east", "coats")
+  expect server.bill().contains(" ceiling=20000000 projected_cents=80000 ")
+  expect server.why().last() is some(fall)
+    and fall.contains(" to=20000000 ")
+    and fall.contains(" cause=close site=east ")
+
+  server.wait(until: 31s)
+  server.order("north", "socks", 900 * mb, due: 1h)
+  expect server.fetch("north", "socks", until: 1h)
+  expect server.bill().contains(" cents=80000 ")
+}
+
+test "next month's raise is given back while another site is behind" {
+  var server = Server(at: "2027-01-09T00:00:00Z", seconds: 10)
+  server.order("west", "hats", 530 * mb, due: 30s)
+  server.get("west", "hats", speed: 12 * mb)
+  server.order("east", "coats", 15_000_000 * mb, due: 24h * 51)
+  expect server.ceiling(later: 1) > 20 * mb
+
+  server.wait(until: 8s)
+  server.close("east", "coats")
+  expect server.bill(later: 1).contains(" projected_cents=80000 ")
+}
