@@ -1,5 +1,6 @@
 // The owner's cases of giving back a raise, at their full size, and others like them. Those that
 // need a restart are in main.tests.
+import random
 import ./cases { Server, mb }
 import ./speeds
 
@@ -163,4 +164,18 @@ test "next month's raise is given back while another site is behind" {
   server.wait(until: 8s)
   server.close("east", "coats")
   expect server.bill(later: 1).contains(" projected_cents=80000 ")
+}
+
+// West's intervals can all be free ones, so no ceiling brings it a byte more.
+test "a site that needs no raise keeps none up, however far behind it is" (seed: u32) {
+  var rng = random.new(seed), server = Server(at: "2027-03-31T23:59:55Z")
+  intervals = 1 + rng.below(3)
+  server.order("west", "hats", 18 * mb * intervals - rng.below(3 * mb), due: 1s * intervals)
+  server.order("east", "coats", 30 * mb + rng.below(100 * mb), due: 1s * (12 + rng.below(3)))
+
+  server.wait(until: 1ms * rng.below(200))
+  server.get("west", "hats", speed: 5 * mb + rng.below(15 * mb))
+  server.wait(until: 200ms + 1ms * rng.below(1000 * intervals - 200))
+  server.close("east", "coats")
+  expect (server.ceiling(), server.ceiling(later: 1)) == (2 * mb, 2 * mb)
 }

@@ -317,9 +317,13 @@ fn Play.close(edit self, index: Size, now: Moment) {
       == List.filled(Int(to != from), line)
   }
 
-  // If nothing fell, that may be because the time that went unused would have had to be given up.
-  books = @books(@state, now, if fallen == was { 0 } else { margin_ms }, site, 0)
+  // If nothing fell, that may be because unused time that nobody needs would have been given up.
+  var books = @books(@state, now, margin_ms, site, 0)
   expect fallen == was or books.can_keep_promises()
+  if fallen == was {
+    books.room = books.room_needed(@books(@state, now, 0, site, 0).room)
+  }
+
   for ceilings in audit.check_fall(
     ms_of(now) / interval_ms,
     @sent,

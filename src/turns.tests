@@ -430,6 +430,11 @@ fn Books.most_in_time(self) -> Int {
 
 fn Books.can_keep_promises(self) -> Bool { @most_in_time() == @jobs.sum(job => job.bytes) }
 
+// What the jobs need of the room, but no less than `least`.
+fn Books.room_needed(self, least: Int) -> Int {
+  audit.least_room(least, @room, room => Books { ..self, room }.can_keep_promises())
+}
+
 // Rule 3: the old ceilings weren't enough, the new ones are, a byte less wouldn't be, and the
 // numbers that WHY gives are true.
 fn Play.check_raises(self, before: State, books: Books) {
@@ -460,9 +465,12 @@ fn Play.check_fall(self, now: Moment, before: State) {
   (was, fallen) = (@ceilings(before), books.ceilings)
   expect fallen == was or books.can_keep_promises()
 
-  // If nothing fell, that may be because the time that went unused would have had to be given up.
+  // If nothing fell, that may be because unused time that nobody needs would have been given up.
   present = link * (ms_of(now) % interval_ms) / 1000
-  if fallen == was { books.room = (peak - present).clamp(0, books.room) }
+  if fallen == was {
+    books.room = books.room_needed((peak - present).clamp(0, books.room))
+  }
+
   for ceilings in audit.check_fall(books.current, @sent, books.free, 20_000, was, fallen) {
     expect not Books { ..books, ceilings }.can_keep_promises()
   }
@@ -688,6 +696,39 @@ fn play_mistake(seed: u32, free: Few) {
 
   unhurried = List.filled(rng.below(2), Wish { site: 2, notice: 30m, size: 200_000 })
   _ = play(sites, [mistake] + others + unhurried, free, none)
+}
+
+// The first site has no slack and loses time, while the others order, fetch, close and set speeds.
+test "nobody's request is held up by a site that's behind, at any speed" (
+  seed: u32,
+  free: Few,
+  cap: Cap,
+) {
+  play_beside_laggard(seed, free, cap)
+}
+
+fn play_beside_laggard(seed: u32, free: Few, cap: Cap) {
+  var rng = random.new(seed)
+  slow = Site { speed: some_speed(edit rng), manner: :slower(40 + rng.below(50)) }
+  sites = List.filled_by(2, _ => punctual_site(edit rng)) + [slow]
+  start = 10s * rng.below(5)
+  habits: List<Habit> = [:fetches, :never_fetches, :stalls(0s, 1ms * rng.below(3_000))]
+  laggard = Wish {
+    site: 2,
+    placed: start,
+    notice: 10s * (1 + rng.below(free + 1)),
+    habit: habits[rng.below(habits.size)],
+  }
+
+  others = List.filled_by(1 + rng.below(4), _ => Wish {
+    site: rng.below(2),
+    placed: start + 1ms * (rng.below(20_000) >> rng.below(6)),
+    notice: 1s * (20 + rng.below(50)),
+    size: if rng.below(4) == 0 { none } else { 1 + (rng.below(200_000) >> rng.below(4)) },
+    habit: if rng.below(3) == 0 { :fetches } else { :closes(1ms * rng.below(12_000)) },
+  })
+
+  _ = play(sites, [laggard] + others, free, cap.max_ceiling, changes(edit rng, 2))
 }
 
 test "after a restart, a site's later order doesn't take what its earlier one can't make up" {
