@@ -58,7 +58,7 @@ SPEC.md is a brief, so these are decisions that the owner may want to change.
 - It never falls under the one that its month started with, whatever the options are now.
 - Nor does it fall under the month's level so far, which counts the current interval, since that would break rule 2. So a raise that traffic has filled for more intervals than are free is paid for.
 - The plan is reviewed first, so an order that has fallen behind while nobody fetches it keeps no ceiling up. Its GET may raise it again.
-- If a site is fetching, or has just ordered, a fall doesn't count on time that has gone unused in the current interval. And if it makes an order depend on that interval while its GET may be on the way, later deadlines wait for that GET as they would for a new order's.
+- If a site is fetching, or has just ordered, a fall doesn't count on time that has gone unused in the current interval, apart from any that an order which is behind already needs. And if it makes an order depend on that interval while its GET may be on the way, later deadlines wait for that GET as they would for a new order's.
 - Each fall adds one line to its month's WHY, in order with the raises, which names the order that was closed. A CLOSE that lowers nothing adds none.
 
 ## Sites' speeds

@@ -4,7 +4,7 @@ import ./ceilings
 import ./pace { Meter }
 import ./plan { Outlook }
 import ./schedule { Place }
-import ./sharing { Demand }
+import ./sharing { Demand, Setback }
 import ./state { NextRequest, Order, OrderKey, State, UnusedHold }
 import ./terms { Terms }
 
@@ -58,9 +58,28 @@ fn urgent_in(line: [Place], outlook: Outlook) -> List<OrderKey> {
   line.filter(place => outlook.is_urgent(place.due)).map(place => place.key)
 }
 
+// Holds the line for a new promise, and returns whether it did. If so, the time that went unused is
+// given up.
+pub fn hold_for_promise(
+  edit state: State,
+  terms: Terms,
+  now: Moment,
+  line: [Place],
+  placed: OrderKey,
+  urgent: [OrderKey],
+) -> Bool {
+  skipped = without_unused(state, terms, now, line)
+  is_held = hold(edit state, terms, now, line, placed, urgent)
+  if is_held {
+    state.record(terms, terms.calendar.interval_at(now), skipped)
+  }
+
+  is_held
+}
+
 // Holds the line for the orders that `placed` has made urgent, and returns whether it did. A site
 // that has left a hold unused in this interval gets another only while nobody is behind.
-pub fn hold(
+fn hold(
   edit state: State,
   terms: Terms,
   now: Moment,
@@ -83,7 +102,6 @@ pub fn hold(
     return false
   }
 
-  state.record(terms, interval, without_unused(state, terms, now, queue))
   for key in urgent {
     // A GET that's waiting already isn't overtaken.
     if state.next_request(terms, now, key)?.status is some(:waiting) { continue }
@@ -95,14 +113,33 @@ pub fn hold(
 }
 
 // The current interval's meter, once it has given up the time that no punctual site can be using.
-fn without_unused(state: State, terms: Terms, now: Moment, queue: [OrderKey]) -> Meter {
+fn without_unused(state: State, terms: Terms, now: Moment, line: [Place]) -> Meter {
   var meter = state.meter(terms, terms.calendar.interval_at(now))
+  queue = schedule.queue_of(state, terms, now, line)
   meter.skip_unused(terms.progress_at(now), lag_of(state, terms, now, queue))
   meter
 }
 
+// The `skipped` meter, with as much of that time as the line can't do without. An order that's
+// behind may need some of it whatever the ceilings are.
+fn with_needed(
+  state: State,
+  terms: Terms,
+  now: Moment,
+  line: [Place],
+  take skipped: Meter,
+) -> Meter {
+  progress = terms.progress_at(now)
+  setback = Setback { used: skipped.bytes, reach: skipped.reach(progress) }
+  demand = schedule.demand_of(state, terms, now, line)
+  needed = demand.loss(schedule.outlook_at(state, terms, now), setback)
+    else panic("the line has been reviewed")
+  skipped.take_back(progress, needed)
+  skipped
+}
+
 // A fall leaves no slack, so a site that's fetching or about to needs the margin to catch up in.
-// Returns the meter that leaves it that, or none if there's no such site.
+// Returns the meter that leaves it all that can be spared, or none if there's no such site.
 pub fn meter_for_fall(state: State, terms: Terms, now: Moment, line: [Place]) -> Meter? {
   claim if result is some(meter) {
     meter.bytes == (state.intervals.row(terms.calendar.interval_at(now))?.bytes else 0)
@@ -113,7 +150,7 @@ pub fn meter_for_fall(state: State, terms: Terms, now: Moment, line: [Place]) ->
   })
 
   if not is_awaited { return none }
-  without_unused(state, terms, now, schedule.queue_of(state, terms, now, line))
+  with_needed(state, terms, now, line, without_unused(state, terms, now, line))
 }
 
 // Saves that meter, and holds the line for the orders that the fall has made urgent while their

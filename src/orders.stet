@@ -53,7 +53,7 @@ pub fn place(
   if not state.is_being_fetched(terms, now, key) { lags.excuse(edit state, key, now) }
   turns.skip_unused(edit state, terms, now, line, key.0)
   urgent = holds.made_urgent(state, terms, now, line, key, order)
-  is_safe = urgent.is_empty() or holds.hold(edit state, terms, now, line, key, urgent)
+  is_safe = urgent.is_empty() or holds.hold_for_promise(edit state, terms, now, line, key, urgent)
 
   cause: Cause = if is_repeat { :behind } else { :order }
   if not schedule.reserve(edit state, terms, now, key, order, cause) { fail Refusal.late }

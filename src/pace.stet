@@ -65,6 +65,11 @@ pub fn Meter.skip_unused(edit self, progress: Progress, lag: Size) {
   @paced_to = max(@paced_to, progress.now - lag)
 }
 
+// Takes back that much of the time that it has just given up.
+pub fn Meter.take_back(edit self, progress: Progress, bytes: Size) {
+  if bytes > 0 { @paced_to = progress.peak() - @reach(progress) - bytes }
+}
+
 // Gives up the rest of the interval, as the last piece under the ceiling does when it's paced.
 pub fn Meter.skip_to_end(edit self, progress: Progress) {
   @paced_to = max(@paced_to, progress.peak())

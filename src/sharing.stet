@@ -18,6 +18,28 @@ pub fn Demand.is_met(self, outlook: Outlook) -> Bool {
   }
 }
 
+// How the current interval would stand if some of what's left of it were lost.
+pub data Setback { used: Size, reach: Size }
+
+// The fewest bytes that would be late after a setback, or none if some are late without it.
+pub fn Demand.loss(self, outlook: Outlook, setback: Setback) -> Size? {
+  worse = Outlook { ..outlook, used: setback.used, reach: setback.reach }
+  Mode.all
+    .filter(mode => outlook.allows(mode) and @excess(outlook, mode) == 0)
+    .map(mode => @excess(worse, mode))
+    .min()
+}
+
+fn Demand.excess(self, outlook: Outlook, mode: Mode) -> Size {
+  require outlook.allows(mode)
+
+  match self {
+    :on_link(dues) =>
+      dues.map(due => max(due.bytes - outlook.capacity(mode, due.distance), 0)).max() else 0
+    :shared(sharing) => sharing.excess(supply_in(outlook, mode))
+  }
+}
+
 // What the link carries in that mode, with every free interval that's left.
 pub fn supply_in(outlook: Outlook, mode: Mode) -> Supply {
   require outlook.allows(mode)
