@@ -275,14 +275,19 @@ fn Play.order(edit self, index: Size, now: Moment, deadline: Moment) -> Bool {
   this_interval = ms_of(now) / interval_ms
   has_left_one = @unfetched.any((key, at) => key.0 == site.key.0 and at == this_interval)
   before = copy @state
+  room = @books(before, now, if is_link_in_use { margin_ms } else { 0 }, site, 0).room
   place(edit @state, @terms, now, site.key, version_of(site.size), deadline) catch reason {
     @state = copy before
     expect reason == :late
-    var books = @books(before, now, if is_link_in_use { margin_ms } else { 0 }, site, owed)
-    if has_left_one { books.room = 0 }  // This interval may not be held for it.
-    expect not books.raised_to(10 * (@terms.max_ceiling else 900)).can_keep_promises()
+
+    // If it has left an order unfetched, this interval may not be held for it.
+    limit = 10 * (@terms.max_ceiling else 900)
+    expect not @fits_beside_others(before, now, site, if has_left_one { 0 } else { room }, limit)
     return false
   }
+
+  expect @ceilings(@state) == @ceilings(before)
+    or not @fits_beside_others(before, now, site, room, 0)
 
   // An order may give up time that went unused, but none that a punctual site was kept waiting for.
   interval = @terms.calendar.interval_at(now)
@@ -298,6 +303,23 @@ fn Play.order(edit self, index: Size, now: Moment, deadline: Moment) -> Bool {
     has_left_one and @state.next_request(@terms, now, site.key)?.status is some(:expected)
   @unfetched[site.key] = this_interval
   true
+}
+
+// Rule 15: whether the site's order fits, with no ceiling under `level`. It can count on that much
+// `room` in this interval, and the others keep any more that their reservations need.
+fn Play.fits_beside_others(
+  self,
+  before: State,
+  now: Moment,
+  site: Site,
+  room: Int,
+  level: Int,
+) -> Bool {
+  var reviewed = Play { ..self, state: copy before }
+  _ = schedule.review(edit reviewed.state, @terms, now)
+  others = reviewed.books(before, now, margin_ms, site, 0).raised_to(level)
+  all = reviewed.books(before, now, margin_ms, site, site.size - site.held).raised_to(level)
+  Books { ..all, room: others.room_needed(room) }.can_keep_promises()
 }
 
 // Closes the site's order, and checks that the ceilings fall as far as they can, and no further.
@@ -798,6 +820,38 @@ fn play_mistake(seed: u32, free: Few) {
 
   unhurried = List.filled(rng.below(2), Wish { placed: 0, notice: 59, size: (20, 0) })
   play([mistake] + others + unhurried, free, none).check_deadlines_and_bills()
+}
+
+// The first site has no slack and loses time, while the others order, fetch and close.
+test "nobody's ORDER or CLOSE is held up by a site that's behind" (
+  seed: u32,
+  free: Few,
+  limit: Limit,
+) {
+  play_beside_laggard(seed, free, limit)
+}
+
+fn play_beside_laggard(seed: u32, free: Few, limit: Limit) {
+  var rng = random.new(seed)
+  start = 10 * rng.below(5)
+  habits: List<Habit> = [:never_fetches, :dawdles(11 + rng.below(9)), :stalls(rng.below(9), 1)]
+  laggard = Wish {
+    placed: start,
+    notice: 5 + 5 * rng.below(free + 1),
+    habit: habits[rng.below(habits.size)],
+    is_greedy: true,
+  }
+
+  others = List.filled_by(1 + rng.below(4), _ => Wish {
+    placed: start + (rng.below(16) >> rng.below(4)),
+    notice: 10 + rng.below(30),
+    size: (rng.below(31) >> rng.below(4), rng.below(1000)),
+    delay: rng.below(21),
+    habit: if rng.below(3) == 0 { :fetches } else { :closes(rng.below(12), rng.below(3) == 0) },
+    is_greedy: rng.below(4) == 0,
+  })
+
+  play([laggard] + others, free, limit.max_ceiling).check_deadlines_and_bills()
 }
 
 // This far back in the line, two places have the same delay to the millisecond.

@@ -236,14 +236,14 @@ fn Play.order(edit self, now: Moment, i: Size, deadline: Moment) -> Bool {
   before = copy @state
   orders.place(edit @state, @terms, now, key, version_of(size), deadline) catch _ {
     @state = copy before
-    var asked = copy before
+    var asked = @reviewed(now)
     asked.orders.put(key, state.Order {
       version: version_of(size),
       deadline,
       reserved: size - held,
     })
 
-    @check_refusal(now, asked, key.0)
+    @check_refusal(now, asked, key.0, other => other == key)
     return false
   }
 
@@ -257,9 +257,9 @@ fn Play.set_speed(edit self, now: Moment, site: Size, speed: LinkRate?) {
   before = copy @state
   speeds.change(edit @state, @terms, now, name_of(site), speed) catch _ {
     @state = copy before
-    var asked = without_partials(before)
+    var asked = without_partials(@reviewed(now))
     asked.speeds.put(name_of(site), speed else panic("none is always accepted"))
-    @check_refusal(now, asked, name_of(site))
+    @check_refusal(now, asked, name_of(site), key => key.0 == name_of(site))
     return
   }
 
@@ -269,6 +269,13 @@ fn Play.set_speed(edit self, now: Moment, site: Size, speed: LinkRate?) {
   } else {
     expect @ceilings(@state) == @ceilings(before)
   }
+}
+
+// The state once the orders that have fallen behind have been cut.
+fn Play.reviewed(self, now: Moment) -> State {
+  var cut = copy @state
+  _ = schedule.review(edit cut, @terms, now)
+  cut
 }
 
 fn without_partials(full: State) -> State {
@@ -476,13 +483,27 @@ fn Play.check_fall(self, now: Moment, before: State) {
   }
 }
 
-// Even the highest ceiling wouldn't do, once the time that went unused is given up. A site that has
-// left an order unfetched may be refused any deadline that depends on the current interval.
-fn Play.check_refusal(self, now: Moment, asked: State, site: Str) {
-  var books = @books(now, asked, paced: asked, lost: 2s)
-  if asked.unused_holds.get(site)?.interval == @terms.calendar.interval_at(now) { books.room = 0 }
+// Even the highest ceiling wouldn't do for the new promises, once the unused time that the others
+// don't need is given up. A site that has left an order unfetched may be refused any deadline that
+// depends on the current interval.
+fn Play.check_refusal(self, now: Moment, asked: State, site: Str, is_new: fn(OrderKey) -> Bool) {
   limit = 10 * (@terms.max_ceiling else 9_000)
-  expect not Books { ..books, ceilings: [limit, limit] }.can_keep_promises()
+  var rest = copy asked
+  for (key, _) in asked.reserving_orders() {
+    if is_new(key) { rest.orders.remove(key) }
+  }
+
+  var books = Books { ..@books(now, asked, paced: asked, lost: 2s), ceilings: [limit, limit] }
+  if asked.unused_holds.get(site)?.interval == @terms.calendar.interval_at(now) { books.room = 0 }
+
+  // Only the site's own lane loses time.
+  others = Books { ..@books(now, rest, paced: asked), ceilings: [limit, limit] }
+  for i, lane in others.lanes {
+    if name_of(i) != site { books.lanes[i] = lane }
+  }
+
+  books.room = others.room_needed(books.room)
+  expect not books.can_keep_promises()
 }
 
 table Cap     | max_ceiling: Rate? {
@@ -709,7 +730,8 @@ test "nobody's request is held up by a site that's behind, at any speed" (
 
 fn play_beside_laggard(seed: u32, free: Few, cap: Cap) {
   var rng = random.new(seed)
-  slow = Site { speed: some_speed(edit rng), manner: :slower(40 + rng.below(50)) }
+  speed = if rng.below(2) == 0 { some_speed(edit rng) } else { none }
+  slow = Site { speed, manner: :slower(40 + rng.below(50)) }
   sites = List.filled_by(2, _ => punctual_site(edit rng)) + [slow]
   start = 10s * rng.below(5)
   habits: List<Habit> = [:fetches, :never_fetches, :stalls(0s, 1ms * rng.below(3_000))]
