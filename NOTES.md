@@ -20,6 +20,7 @@ SPEC.md is a brief, so these are decisions that the owner may want to change.
 12. If my deadline was accepted and I keep fetching at my speed, my bundle arrives in time, whatever speeds other sites set.
 13. My ceiling is never under the one that its month started with.
 14. WHY accounts for every change in my projected bill, up or down.
+15. An order that fits is accepted, and a CLOSE gives back what it can, whoever else is behind.
 
 ## Other rules
 - Months and intervals are in UTC, by the machine's clock.
@@ -32,13 +33,14 @@ SPEC.md is a brief, so these are decisions that the owner may want to change.
 - A site that sets no speed is planned for at the link's. One that's slower than its plan, or starts late, falls behind, and its deadline then raises the ceiling like any other, up to `--max-ceiling`. WHY names it, and it may still miss its deadline.
 - A month's ceiling, price and number of free intervals are saved with its first order, piece or raise, and new options apply only to later months. That's the ceiling that it started with, and WHY accounts for its projected bill from then on. The server won't start with a different `--interval` from its records'.
 - Any deadline that the link and the sites' speeds can meet beside those already accepted is accepted, even if that raises the ceiling.
+- A new promise can't count on time that has gone unused in the current interval, if it depends on that interval. Orders that are behind keep as much of that time as their reservations need, so they cause no refusal or raise. A raise that helps them too leaves them needing less of it.
 - A deadline counts only the whole intervals that end by it, so even a byte that's due before this one ends gets `ERR late`.
 - A deadline can't be after the end of next month. One that's in next month raises this month's ceiling, next month's or both to one level, whichever adds least.
 - A deadline in next month doesn't fix that month's terms, unless it raises that month's ceiling. So a restart with a lower `--ceiling` or `--free` can cost it a raise or its reservation, as a lower `--link` can for any order.
 - Unless sites' speeds need otherwise, the earliest deadline is served first, and what it leaves goes to the next. An order whose GET is waiting isn't overtaken by a later one. A site that's still taking a piece when its next is due keeps its turn for an eightieth of an interval, or less if earlier deadlines are being fetched too. Traffic uses the whole ceiling even when no deadline is near.
 - When an order is placed whose deadline depends on the current interval, later deadlines wait up to an eightieth of an interval for its GET. Other orders hold nobody up.
 - Each site gets one such wait in every interval, whoever is behind. So several that take turns can cost a deadline that has no slack up to an eightieth of an interval each, and a small raise.
-- Once a site has had such a wait, its further orders in that interval get one only while no piece is overdue, until its GET of the first has caught up with the pace or finished. One that gets none is still accepted, but may lose a few pieces before its GET arrives, which can cost a small raise. If even `--max-ceiling` wouldn't make up for them, it gets `ERR late`. No site is limited in how often it orders.
+- Once a site has had such a wait, its further orders in that interval get one only while no piece is overdue, until its GET of the first has caught up with the pace or finished. One that gets none is still accepted, but may lose a few pieces before its GET arrives, which can cost a small raise. If even `--max-ceiling` wouldn't make up for them, it gets `ERR late`, unless the loss would be another order's anyway. No site is limited in how often it orders.
 - A burst is put off until half of the intervals before a deadline would have to be bursts. Once an interval is over the ceiling, every order may use the rest of it.
 - Until it falls behind, an order that nobody fetches counts like any other. So a site with an earlier deadline may spend a free interval to leave room for it.
 - A plan doesn't count on the part of the current interval that has already been paced out at the ceiling, or on any of it once a waiting site has found the ceiling used up.

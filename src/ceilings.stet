@@ -1,6 +1,6 @@
 // Finds the lowest ceilings that meet a set of deadlines.
 import ./plan { Budget, Due, Mode, Outlook }
-import ./sharing { Demand, Sharing }
+import ./sharing { Demand, Goal, Sharing }
 
 // An interval that's no longer over the ceiling stops being one of the spent ones.
 fn raised_budget(budget: Budget, level: Size) -> Budget {
@@ -19,14 +19,17 @@ fn raised(outlook: Outlook, scope: Scope, level: Size) -> Outlook {
   }
 }
 
+// The outlook with both ceilings as high as they may go.
+pub fn highest(outlook: Outlook, limit: Size) -> Outlook { raised(outlook, :both, limit) }
+
 // Returns the outlook with ceilings that meet the deadlines, or none if `limit` is too low for
 // that.
-pub fn raise_to_meet(outlook: Outlook, demand: Demand, limit: Size) -> Outlook? {
+pub fn raise_to_meet(outlook: Outlook, goal: Goal, limit: Size) -> Outlook? {
   // **Raises.** Nothing is raised while the deadlines can be met with the free intervals left.
-  claim if demand.is_met(outlook) { result == outlook }
+  claim if goal.is_met(outlook) { result == outlook }
 
   // What's returned does meet them.
-  claim if result is some(planned) { demand.is_met(planned) }
+  claim if result is some(planned) { goal.is_met(planned) }
 
   // No ceiling is lowered, or raised past the operator's limit.
   claim if result is some(planned) {
@@ -35,12 +38,12 @@ pub fn raise_to_meet(outlook: Outlook, demand: Demand, limit: Size) -> Outlook? 
   }
 
   // It gives up only if the limit isn't enough.
-  claim if result is none { not demand.is_met(raised(outlook, :both, limit)) }
+  claim if result is none { not goal.is_met(raised(outlook, :both, limit)) }
 
-  if demand.is_met(outlook) { return outlook }
+  if goal.is_met(outlook) { return outlook }
   var best: Outlook? = none
   for scope in Scope.all {
-    level = lowest_level(outlook, scope, demand, limit) else continue
+    level = lowest_level(outlook, scope, goal, limit) else continue
     candidate = raised(outlook, scope, level)
     if best is some(other) and total_ceiling(other) <= total_ceiling(candidate) { continue }
     best = candidate
@@ -57,23 +60,23 @@ fn total_ceiling(outlook: Outlook) -> Int {
   outlook.this_month.ceiling + outlook.next_month.ceiling
 }
 
-fn lowest_level(outlook: Outlook, scope: Scope, demand: Demand, limit: Size) -> Size? {
-  require not demand.is_met(outlook)
+fn lowest_level(outlook: Outlook, scope: Scope, goal: Goal, limit: Size) -> Size? {
+  require not goal.is_met(outlook)
 
-  claim (result is not none) == demand.is_met(raised(outlook, scope, limit))
+  claim (result is not none) == goal.is_met(raised(outlook, scope, limit))
 
   // One byte less wouldn't do.
   claim if result is some(level) {
     1 <= level <= limit
-      and demand.is_met(raised(outlook, scope, level))
-      and not demand.is_met(raised(outlook, scope, level - 1))
+      and goal.is_met(raised(outlook, scope, level))
+      and not goal.is_met(raised(outlook, scope, level - 1))
   }
 
-  if not demand.is_met(raised(outlook, scope, limit)) { return none }
+  if not goal.is_met(raised(outlook, scope, limit)) { return none }
   var too_low: Size = 0, enough = limit
   while enough - too_low > 1 {
     middle = too_low + (enough - too_low) / 2
-    if demand.is_met(raised(outlook, scope, middle)) { enough = middle } else { too_low = middle }
+    if goal.is_met(raised(outlook, scope, middle)) { enough = middle } else { too_low = middle }
   }
 
   enough
@@ -124,7 +127,7 @@ spec fn is_lowered(was: Budget, now: Budget, floor: Budget) -> Bool {
 // Raises the floor until it meets the deadlines, or returns none if that takes all of `ceiling`.
 fn lowest_under(floor: Outlook, scope: Scope, demand: Demand, ceiling: Size) -> Outlook? {
   if demand.is_met(floor) { return floor }
-  raised(floor, scope, try lowest_level(floor, scope, demand, ceiling - 1))
+  raised(floor, scope, try lowest_level(floor, scope, Goal { demand }, ceiling - 1))
 }
 
 // The deadline that's missed by most. `index` is its place in the line.

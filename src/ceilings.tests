@@ -4,7 +4,7 @@ import ./small_worlds { Little, World }
 test "the ceilings are raised just enough for some schedule to work" (world: World, limit: Little) {
   if not world.is_possible() { return }
   (this_month, next_month) = world.ceilings
-  planned = raise_to_meet(world.outlook(), :on_link(world.dues()), limit) else {
+  planned = raise_to_meet(world.outlook(), Goal { demand: :on_link(world.dues()) }, limit) else {
     highest = (max(this_month, limit), max(next_month, limit))
     expect not World { ..world, ceilings: highest }.has_schedule()
     return
@@ -28,7 +28,7 @@ fn ceilings_for(bytes: Size, this_month: Size, next_month: Size) -> (Size, Size)
   budget = Budget { ceiling: 10, free: 0, spent: [] }
   outlook = Outlook { peak: 100, used: 0, reach: 0, this_month: budget, next_month: budget }
   due = Due { bytes, distance: Distance { this_month, next_month } }
-  planned = try raise_to_meet(outlook, :on_link([due]), 100)
+  planned = try raise_to_meet(outlook, Goal { demand: :on_link([due]) }, 100)
   (planned.this_month.ceiling, planned.next_month.ceiling)
 }
 

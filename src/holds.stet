@@ -4,8 +4,8 @@ import ./ceilings
 import ./pace { Meter }
 import ./plan { Outlook }
 import ./schedule { Place }
-import ./sharing { Demand, Setback }
-import ./state { NextRequest, Order, OrderKey, State, UnusedHold }
+import ./sharing { Caution, Demand, Goal, Setback }
+import ./state { Cause, NextRequest, Order, OrderKey, State, UnusedHold }
 import ./terms { Terms }
 
 // Returns the orders that would become urgent if this one were placed, which may include itself.
@@ -58,23 +58,56 @@ fn urgent_in(line: [Place], outlook: Outlook) -> List<OrderKey> {
   line.filter(place => outlook.is_urgent(place.due)).map(place => place.key)
 }
 
-// Holds the line for a new promise, and returns whether it did. If so, the time that went unused is
-// given up.
-pub fn hold_for_promise(
+// An order that's to be saved, and the orders that this makes `urgent`. For a change of speed, it
+// stands for all of its site's.
+pub data Promise { key: OrderKey, order: Order, cause: Cause, urgent: List<OrderKey> }
+
+// What's reserved by the orders that it isn't for.
+fn Promise.others(self, state: State, terms: Terms, now: Moment) -> Demand {
+  orders = state.reserving_orders().filter(((key, _)) => {
+    if @cause is :speed { key.0 != @key.0 } else { key != @key }
+  })
+
+  schedule.demand_of(state, terms, now, schedule.places_of(orders, terms.calendar.horizon_at(now)))
+}
+
+// Saves the order with any raise and hold that it needs, and returns whether it can be promised. If
+// not, discard the state.
+pub fn accept(
   edit state: State,
   terms: Terms,
   now: Moment,
   line: [Place],
-  placed: OrderKey,
-  urgent: [OrderKey],
+  promise: Promise,
 ) -> Bool {
-  skipped = without_unused(state, terms, now, line)
-  is_held = hold(edit state, terms, now, line, placed, urgent)
-  if is_held {
-    state.record(terms, terms.calendar.interval_at(now), skipped)
+  claim if (old state).is_within_free() { state.is_within_free() }
+  claim state.is_explained_since(old state, terms)
+  claim identical(state.speeds, old state.speeds)
+
+  Promise { key, order, cause, urgent } = promise
+  if urgent.is_empty() {
+    return schedule.reserve(edit state, terms, now, key, order, cause)
   }
 
-  is_held
+  skipped = without_unused(state, terms, now, line)
+  if not hold(edit state, terms, now, line, key, urgent) {
+    return schedule.reserve(edit state, terms, now, key, order, cause)
+      and can_do_without(state, terms, now, promise)
+  }
+
+  // It can't count on the time that went unused, so that's given up unless the others need it. A
+  // raise may leave them needing less.
+  interval = terms.calendar.interval_at(now)
+  others = promise.others(state, terms, now)
+  state.record(terms, interval, with_needed(state, terms, now, others, skipped))
+  caution = Caution { setback: setback_to(skipped, terms, now), others }
+  if not schedule.reserve(edit state, terms, now, key, order, cause, caution) { return false }
+  state.record(terms, interval, with_needed(state, terms, now, others, skipped))
+  true
+}
+
+fn setback_to(meter: Meter, terms: Terms, now: Moment) -> Setback {
+  Setback { used: meter.bytes, reach: meter.reach(terms.progress_at(now)) }
 }
 
 // Holds the line for the orders that `placed` has made urgent, and returns whether it did. A site
@@ -120,21 +153,19 @@ fn without_unused(state: State, terms: Terms, now: Moment, line: [Place]) -> Met
   meter
 }
 
-// The `skipped` meter, with as much of that time as the line can't do without. An order that's
+// The `skipped` meter, with as much of that time as the demand can't do without. An order that's
 // behind may need some of it whatever the ceilings are.
 fn with_needed(
   state: State,
   terms: Terms,
   now: Moment,
-  line: [Place],
+  demand: Demand,
   take skipped: Meter,
 ) -> Meter {
-  progress = terms.progress_at(now)
-  setback = Setback { used: skipped.bytes, reach: skipped.reach(progress) }
-  demand = schedule.demand_of(state, terms, now, line)
-  needed = demand.loss(schedule.outlook_at(state, terms, now), setback)
-    else panic("the line has been reviewed")
-  skipped.take_back(progress, needed)
+  claim result.bytes == (old skipped).bytes
+
+  left = demand.after(schedule.outlook_at(state, terms, now), setback_to(skipped, terms, now))
+  skipped.take_back(terms.progress_at(now), left.reach)
   skipped
 }
 
@@ -150,7 +181,8 @@ pub fn meter_for_fall(state: State, terms: Terms, now: Moment, line: [Place]) ->
   })
 
   if not is_awaited { return none }
-  with_needed(state, terms, now, line, without_unused(state, terms, now, line))
+  demand = schedule.demand_of(state, terms, now, line)
+  with_needed(state, terms, now, demand, without_unused(state, terms, now, line))
 }
 
 // Saves that meter, and holds the line for the orders that the fall has made urgent while their
@@ -206,23 +238,24 @@ fn lag_of(state: State, terms: Terms, now: Moment, queue: [OrderKey]) -> Size {
 }
 
 // Whether the urgent orders could still be met, with a raise if need be, after others had taken all
-// that they can before a GET arrives.
-pub fn can_do_without(state: State, terms: Terms, now: Moment, urgent: [OrderKey]) -> Bool {
+// that they can before a GET arrives. What the other orders would lose anyway doesn't count.
+fn can_do_without(state: State, terms: Terms, now: Moment, promise: Promise) -> Bool {
   outlook = schedule.outlook_at(state, terms, now)
-  progress = terms.progress_at(now)
   meter = state.meter(terms, terms.calendar.interval_at(now))
-  overtaken = meter.overtaken(progress, outlook.this_month.ceiling)
-  worst = Outlook { ..outlook, used: overtaken.bytes, reach: overtaken.reach(progress) }
+  overtaken = meter.overtaken(terms.progress_at(now), outlook.this_month.ceiling)
 
-  keys = Set.of(urgent)
+  keys = Set.of(promise.urgent)
   line = schedule.places_of(state.reserving_orders(), terms.calendar.horizon_at(now))
 
   // With speeds, an order may be in the way of an earlier one, so they're all judged together.
-  demand: Demand = if state.has_speeds() {
-    :shared(schedule.sharing_of(state, terms, now, line))
+  (demand, others): (Demand, Demand) = if state.has_speeds() {
+    (schedule.demand_of(state, terms, now, line), promise.others(state, terms, now))
   } else {
-    :on_link(schedule.dues_of(line.filter(place => keys.has(place.key))))
+    ahead = line[..line.find_where(place => keys.has(place.key)) else 0]
+    own = line.filter(place => keys.has(place.key))
+    (:on_link(schedule.dues_of(own)), :on_link(schedule.dues_of(ahead)))
   }
 
-  ceilings.raise_to_meet(worst, demand, terms.ceiling_limit()) is not none
+  goal = Goal { demand, caution: Caution { setback: setback_to(overtaken, terms, now), others } }
+  goal.is_met(ceilings.highest(outlook, terms.ceiling_limit()))
 }

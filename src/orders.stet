@@ -53,11 +53,9 @@ pub fn place(
   if not state.is_being_fetched(terms, now, key) { lags.excuse(edit state, key, now) }
   turns.skip_unused(edit state, terms, now, line, key.0)
   urgent = holds.made_urgent(state, terms, now, line, key, order)
-  is_safe = urgent.is_empty() or holds.hold_for_promise(edit state, terms, now, line, key, urgent)
 
-  cause: Cause = if is_repeat { :behind } else { :order }
-  if not schedule.reserve(edit state, terms, now, key, order, cause) { fail Refusal.late }
-  if not is_safe and not holds.can_do_without(state, terms, now, urgent) { fail Refusal.late }
+  promise = holds.Promise { key, order, cause: if is_repeat { :behind } else { :order }, urgent }
+  if not holds.accept(edit state, terms, now, line, promise) { fail Refusal.late }
 }
 
 // Ends an order, and gives back as much of any raise as the others can do without.

@@ -65,9 +65,9 @@ pub fn Meter.skip_unused(edit self, progress: Progress, lag: Size) {
   @paced_to = max(@paced_to, progress.now - lag)
 }
 
-// Takes back that much of the time that it has just given up.
-pub fn Meter.take_back(edit self, progress: Progress, bytes: Size) {
-  if bytes > 0 { @paced_to = progress.peak() - @reach(progress) - bytes }
+// Takes back any of that time which it needs to have this much `reach`.
+pub fn Meter.take_back(edit self, progress: Progress, reach: Size) {
+  if reach > @reach(progress) { @paced_to = progress.peak() - reach }
 }
 
 // Gives up the rest of the interval, as the last piece under the ceiling does when it's paced.

@@ -7,7 +7,7 @@ import ./lags
 import ./lanes
 import ./pace { Ahead }
 import ./plan { Budget, Due, Outlook, Reservation, Want }
-import ./sharing { Demand, Sharing }
+import ./sharing { Caution, Demand, Goal, Sharing }
 import ./state { Cause, Explanation, Order, OrderKey, Raise, State }
 import ./terms { Terms }
 
@@ -192,6 +192,7 @@ pub fn reserve(
   key: OrderKey,
   order: Order,
   cause: Cause,
+  caution: Caution? = none,
 ) -> Bool {
   claim identical(state.intervals, old state.intervals)
   claim if (old state).is_within_free() { state.is_within_free() }
@@ -204,9 +205,9 @@ pub fn reserve(
   line = places_of(orders, horizon)
   if line.size != orders.size { panic("the line has been reviewed") }
 
-  demand = demand_of(state, terms, now, line)
+  goal = Goal { demand: demand_of(state, terms, now, line), caution }
   outlook = outlook_at(state, terms, now)
-  planned = ceilings.raise_to_meet(outlook, demand, terms.ceiling_limit()) else return false
+  planned = ceilings.raise_to_meet(outlook, goal, terms.ceiling_limit()) else return false
   this_month = calendar.month_of(now)
   next_month = calendar.month_after(this_month)
   for done, (month, was, raised) in [
@@ -221,7 +222,8 @@ pub fn reserve(
         and state.explanation_count(next_month) == (old state).explanation_count(next_month))
 
     if raised.ceiling == was.ceiling { continue }
-    shortfall = ceilings.shortfall(outlook, demand)
+    reach = goal.counted_on(planned).reach
+    shortfall = ceilings.shortfall(Outlook { ..outlook, reach }, goal.demand)
     spec earlier = state
     prove was.ceiling == (old state).tariff(terms, month).ceiling
     state.move_ceiling(terms, month, Explanation {

@@ -21,13 +21,18 @@ pub fn Demand.is_met(self, outlook: Outlook) -> Bool {
 // How the current interval would stand if some of what's left of it were lost.
 pub data Setback { used: Size, reach: Size }
 
-// The fewest bytes that would be late after a setback, or none if some are late without it.
-pub fn Demand.loss(self, outlook: Outlook, setback: Setback) -> Size? {
-  worse = Outlook { ..outlook, used: setback.used, reach: setback.reach }
-  Mode.all
-    .filter(mode => outlook.allows(mode) and @excess(outlook, mode) == 0)
-    .map(mode => @excess(worse, mode))
-    .min()
+// The outlook after as much of a setback as the demand can bear. It has to be met without one.
+pub fn Demand.after(self, outlook: Outlook, setback: Setback) -> Outlook {
+  worse = Outlook { ..outlook, used: setback.used, reach: min(setback.reach, outlook.reach) }
+  if worse == outlook or @is_met(worse) { return worse }
+
+  modes = Mode.all.filter(mode => outlook.allows(mode) and @excess(outlook, mode) == 0)
+  late = modes.map(mode => @excess(worse, mode)).min() else panic("the line has been reviewed")
+  Outlook {
+    ..outlook,
+    used: max(worse.used - late, outlook.used),
+    reach: min(worse.reach + late, outlook.reach),
+  }
 }
 
 fn Demand.excess(self, outlook: Outlook, mode: Mode) -> Size {
@@ -39,6 +44,21 @@ fn Demand.excess(self, outlook: Outlook, mode: Mode) -> Size {
     :shared(sharing) => sharing.excess(supply_in(outlook, mode))
   }
 }
+
+// A new promise has to outlast a setback, but not the part of it that would be the `others`' loss.
+// So an order that's behind can't stand in its way.
+pub data Caution { setback: Setback, others: Demand }
+
+// What a raise has to be enough for.
+pub data Goal { demand: Demand, caution: Caution? = none }
+
+// What the goal may count on. That's less under higher ceilings, if they help the others too.
+pub fn Goal.counted_on(self, outlook: Outlook) -> Outlook {
+  Caution { setback, others } = @caution else return outlook
+  others.after(outlook, setback)
+}
+
+pub fn Goal.is_met(self, outlook: Outlook) -> Bool { @demand.is_met(@counted_on(outlook)) }
 
 // What the link carries in that mode, with every free interval that's left.
 pub fn supply_in(outlook: Outlook, mode: Mode) -> Supply {

@@ -77,7 +77,6 @@ fn promise_again(edit state: State, terms: Terms, now: Moment, site: Str) {
 
   line = schedule.places_of(orders, terms.calendar.horizon_at(now))
   urgent = holds.urgent_at_speeds(state, terms, now, line, key => key.0 == site)
-  is_safe = urgent.is_empty() or holds.hold_for_promise(edit state, terms, now, line, first, urgent)
-  if not schedule.reserve(edit state, terms, now, first, order, :speed) { fail Refusal.late }
-  if not is_safe and not holds.can_do_without(state, terms, now, urgent) { fail Refusal.late }
+  promise = holds.Promise { key: first, order, cause: :speed, urgent }
+  if not holds.accept(edit state, terms, now, line, promise) { fail Refusal.late }
 }

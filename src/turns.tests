@@ -484,8 +484,8 @@ fn Play.check_fall(self, now: Moment, before: State) {
 }
 
 // Even the highest ceiling wouldn't do for the new promises, once the unused time that the others
-// don't need is given up. A site that has left an order unfetched may be refused any deadline that
-// depends on the current interval.
+// don't need is given up. If they need none, a site that has left an order unfetched may be refused
+// any deadline that depends on the current interval.
 fn Play.check_refusal(self, now: Moment, asked: State, site: Str, is_new: fn(OrderKey) -> Bool) {
   limit = 10 * (@terms.max_ceiling else 9_000)
   var rest = copy asked
@@ -494,7 +494,6 @@ fn Play.check_refusal(self, now: Moment, asked: State, site: Str, is_new: fn(Ord
   }
 
   var books = Books { ..@books(now, asked, paced: asked, lost: 2s), ceilings: [limit, limit] }
-  if asked.unused_holds.get(site)?.interval == @terms.calendar.interval_at(now) { books.room = 0 }
 
   // Only the site's own lane loses time.
   others = Books { ..@books(now, rest, paced: asked), ceilings: [limit, limit] }
@@ -502,7 +501,9 @@ fn Play.check_refusal(self, now: Moment, asked: State, site: Str, is_new: fn(Ord
     if name_of(i) != site { books.lanes[i] = lane }
   }
 
-  books.room = others.room_needed(books.room)
+  needed = others.room_needed(books.room)
+  has_left_one = asked.unused_holds.get(site)?.interval == @terms.calendar.interval_at(now)
+  books.room = if has_left_one and needed == books.room { 0 } else { needed }
   expect not books.can_keep_promises()
 }
 
