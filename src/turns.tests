@@ -855,3 +855,7 @@ fn play_raises_and_falls(seed: u32, free: Few, cap: Cap) {
 test "a fall doesn't count on the time that a slow site has yet to make up" {
   play_any_sites(1_580_180_740, free: 1, cap: :some_raises)
 }
+
+test "a hold takes no room from a punctual site that's still taking its pieces" {
+  play_beside_laggard(1_100, free: 0, cap: :any_raises)
+}
