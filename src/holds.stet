@@ -1,6 +1,7 @@
 // An urgent order has no time to lose, so the line is held for it until its GET can arrive. That
 // keeps other sites waiting, so holds that go unused mustn't add up.
 import ./ceilings
+import ./lags
 import ./pace { Meter }
 import ./plan { Outlook }
 import ./schedule { Place }
@@ -138,6 +139,9 @@ fn hold(
   for key in urgent {
     // A GET that's waiting already isn't overtaken.
     if state.next_request(terms, now, key)?.status is some(:waiting) { continue }
+
+    // With speeds, room is kept for one that's taking a piece, and for longer than a hold would.
+    if state.has_speeds() and lags.is_asking(state, terms, now + terms.grace(), key) { continue }
     at = max(state.requests.get(key)?.at else now, now)
     state.requests.put(key, NextRequest { at, status: :held })
   }
