@@ -110,6 +110,11 @@ pub fn release_piece(
     had + size <= speed * terms.calendar.seconds
   }
 
+  // On a link that's faster than `max_speed`, no site is sent more than that, whatever it has set.
+  claim if succeeds and result is :send(size) and terms.link > terms.max_speed {
+    had + size <= terms.max_speed * terms.calendar.seconds
+  }
+
   claim if (old state).is_within_free() { state.is_within_free() }
   claim state.is_explained_since(old state, terms)
 

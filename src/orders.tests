@@ -902,6 +902,7 @@ test "the largest terms don't overflow, over the longest horizon" {
     link: 100_000_000_000,
     ceiling: each(1, 90_000_000_000),
     max_ceiling: none,
+    max_speed: each(100_000_000_000, 400_000_000),
   }
 
   now = time.parse("2027-07-01T00:00:00Z") else panic("that's a time")

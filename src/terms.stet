@@ -7,6 +7,8 @@ import ./pace { Progress }
 pub type Rate = Int where 1 <= it <= 100_000_000_000
 pub type LinkRate = Int where 1_000 <= it <= 100_000_000_000  // The origin's link, or a site's.
 
+pub const default_max_speed: LinkRate = 400_000_000
+
 pub data Terms {
   calendar: Calendar,
   free: Size?,
@@ -14,6 +16,7 @@ pub data Terms {
   link: LinkRate,
   ceiling: Rate,
   max_ceiling: Rate?,
+  max_speed: LinkRate = default_max_speed,  // What the machine can send to one site.
 }
 
 // The terms of one month, which are saved with its first traffic. Its ceiling is in bytes an

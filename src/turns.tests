@@ -85,7 +85,14 @@ fn months() -> [Month; 2] {
   [calendar.month_of(opening()), calendar.month_of(opening() + 1h)]
 }
 
-fn play(sites: [Site], wishes: [Wish], free: Size, max_ceiling: Rate?, more: [Event] = []) -> Play {
+fn play(
+  sites: [Site],
+  wishes: [Wish],
+  free: Size,
+  max_ceiling: Rate?,
+  more: [Event] = [],
+  max_speed: LinkRate = link,
+) -> Play {
   terms = Terms {
     calendar: Calendar { seconds: 10 },
     free,
@@ -93,6 +100,7 @@ fn play(sites: [Site], wishes: [Wish], free: Size, max_ceiling: Rate?, more: [Ev
     link,
     ceiling: 2_000,
     max_ceiling,
+    max_speed,
   }
 
   var game = Play { terms, state: State.new(), sites, parcels: [], events: [] }
@@ -134,6 +142,15 @@ fn play(sites: [Site], wishes: [Wish], free: Size, max_ceiling: Rate?, more: [Ev
   }
 
   game
+}
+
+// What a site that has set this speed can really be sent, or none if only the link limits it.
+fn Play.limit_for(self, speed: LinkRate?) -> LinkRate? {
+  if @terms.max_speed < link and not (speed is some(rate) and rate <= @terms.max_speed) {
+    return @terms.max_speed
+  }
+
+  speed
 }
 
 fn Play.is_owed(self, parcel: Parcel) -> Bool {
@@ -264,7 +281,7 @@ fn Play.set_speed(edit self, now: Moment, site: Size, speed: LinkRate?) {
   }
 
   was = replace(edit @sites[site].speed, speed)
-  if speed is some(rate) and rate < (was else Int.max_value()) {
+  if @limit_for(speed) is some(rate) and rate < (@limit_for(was) else Int.max_value()) {
     @check_raises(before, @books(now, without_partials(@state), paced: @state))
   } else {
     expect @ceilings(@state) == @ceilings(before)
@@ -345,12 +362,13 @@ fn Play.ask(edit self, now: Moment, i: Size, span: Span) -> orders.Release {
   if size == 0 { return release }
   @parcels[i].held = max(parcel.held, span.start + size)
   @sent[interval] = used + size
+  speed = @limit_for(@sites[parcel.wish.site].speed) else link
   edit site = @sites[parcel.wish.site]
   edit to_site = @sent_to.get_or_insert((parcel.wish.site, interval), 0)
   to_site += size
-  expect to_site <= 10 * (site.speed else link)  // Rule 11.
+  expect to_site <= 10 * speed  // Rule 11.
 
-  time = 1s * size / min(site.speed else link, link)
+  time = 1s * size / min(speed, link)
   site.busy_until = max(site.busy_until, now) + match site.manner {
     :at_once => 0s
     :at_its_speed => time
@@ -384,9 +402,9 @@ fn Play.books(self, now: Moment, reserved: State, paced: State, lost: Duration =
     current,
     room: max(meter.reach(@terms.progress_at(now)) - link * lost.ms() / 1000, 0),
     lanes: List.filled_by(@sites.size, site => {
-      lane = lanes.lane_of(paced, @terms, now, name_of(site)) else return (peak, peak)
-      speed = lane.terms.link
-      (max(9 * speed - lane.position - speed * lost.ms() / 1000, 0), 9 * speed)
+      speed = @limit_for(paced.speeds.get(name_of(site))) else return (peak, peak)
+      position = lanes.lane_of(paced, @terms, now, name_of(site))?.position else 0
+      (max(9 * speed - position - speed * lost.ms() / 1000, 0), 9 * speed)
     }),
     volumes: @sent,
     ceilings: @ceilings(reserved),
@@ -555,11 +573,11 @@ test "sites that fetch at their speeds meet their deadlines, with no later raise
   play_punctual_sites(seed, free, cap)
 }
 
-fn play_punctual_sites(seed: u32, free: Few, cap: Cap) {
+fn play_punctual_sites(seed: u32, free: Few, cap: Cap, max_speed: LinkRate = link) {
   var rng = random.new(seed)
   sites = List.filled_by(4, _ => punctual_site(edit rng))
   wishes = List.filled_by(5, _ => punctual_wish(edit rng, sites.size))
-  _ = play(sites, wishes, free, cap.max_ceiling, changes(edit rng, sites.size))
+  _ = play(sites, wishes, free, cap.max_ceiling, changes(edit rng, sites.size), max_speed)
 }
 
 test "a punctual site meets its deadline, whatever the others set and do" (
@@ -570,7 +588,7 @@ test "a punctual site meets its deadline, whatever the others set and do" (
   play_any_sites(seed, free, cap)
 }
 
-fn play_any_sites(seed: u32, free: Few, cap: Cap) {
+fn play_any_sites(seed: u32, free: Few, cap: Cap, max_speed: LinkRate = link) {
   var rng = random.new(seed)
   sites = List.filled_by(4, _ => {
     site = punctual_site(edit rng)
@@ -582,7 +600,23 @@ fn play_any_sites(seed: u32, free: Few, cap: Cap) {
     Wish { ..punctual_wish(edit rng, sites.size), habit }
   })
 
-  _ = play(sites, wishes, free, cap.max_ceiling, changes(edit rng, sites.size))
+  _ = play(sites, wishes, free, cap.max_ceiling, changes(edit rng, sites.size), max_speed)
+}
+
+type UnderLink = Int where 1_000 <= it < link
+
+test "where the machine is slower than the link, punctual sites meet their deadlines at its speed" (
+  seed: u32,
+  free: Few,
+  cap: Cap,
+  max_speed: UnderLink,
+  is_everyone_punctual: Bool,
+) {
+  if is_everyone_punctual {
+    play_punctual_sites(seed, free, cap, max_speed)
+  } else {
+    play_any_sites(seed, free, cap, max_speed)
+  }
 }
 
 fn bad_habit(edit rng: random.Rng) -> Habit {
@@ -811,6 +845,7 @@ test "the largest speeds and terms don't overflow, over the longest horizon" {
     link: 100_000_000_000,
     ceiling: each(1, 90_000_000_000),
     max_ceiling: none,
+    max_speed: each(100_000_000_000, 400_000_000),
   }
 
   now = opening() + 24h * 150 + 1m  // The first of July.
