@@ -30,13 +30,13 @@ SPEC.md is a brief, so these are decisions that the owner may want to change.
 - An interval is spent if it's over the month's ceiling. So a raise gives back any that it now covers, and a fall spends any that it uncovers.
 - A raise or a fall leaves no slack. So behind dozens of slow sites, or if the server stalls for over an eightieth of an interval, a punctual site can lose a few pieces to a later deadline, which costs a small raise or, at `--max-ceiling`, its reservation.
 - Any one site can raise the ceiling with an order that it never fetches, and keep it up until ordinary traffic has filled it. Only `--max-ceiling` limits that.
-- A site that sets no speed is planned for at the link's. One that's slower than its plan, or starts late, falls behind, and its deadline then raises the ceiling like any other, up to `--max-ceiling`. WHY names it, and it may still miss its deadline.
+- A site that sets no speed is planned for at the link's, or at `--max-speed` if that's lower. One that's slower than its plan, or starts late, falls behind, and its deadline then raises the ceiling like any other, up to `--max-ceiling`. WHY names it, and it may still miss its deadline.
 - A month's ceiling, price and number of free intervals are saved with its first order, piece or raise, and new options apply only to later months. That's the ceiling that it started with, and WHY accounts for its projected bill from then on. The server won't start with a different `--interval` from its records'.
 - Any deadline that the link and the sites' speeds can meet beside those already accepted is accepted, even if that raises the ceiling.
 - A new promise can't count on time that has gone unused in the current interval, if it depends on that interval. Orders that are behind keep as much of that time as their reservations need, so they cause no refusal or raise. A raise that helps them too leaves them needing less of it.
 - A deadline counts only the whole intervals that end by it, so even a byte that's due before this one ends gets `ERR late`.
 - A deadline can't be after the end of next month. One that's in next month raises this month's ceiling, next month's or both to one level, whichever adds least.
-- A deadline in next month doesn't fix that month's terms, unless it raises that month's ceiling. So a restart with a lower `--ceiling` or `--free` can cost it a raise or its reservation, as a lower `--link` can for any order.
+- A deadline in next month doesn't fix that month's terms, unless it raises that month's ceiling. So a restart with a lower `--ceiling` or `--free` can cost it a raise or its reservation, as a lower `--link` or `--max-speed` can for any order.
 - Unless sites' speeds need otherwise, the earliest deadline is served first, and what it leaves goes to the next. An order whose GET is waiting isn't overtaken by a later one. A site that's still taking a piece when its next is due keeps its turn for an eightieth of an interval, or less if earlier deadlines are being fetched too. Traffic uses the whole ceiling even when no deadline is near.
 - When an order is placed whose deadline depends on the current interval, later deadlines wait up to an eightieth of an interval for its GET. Other orders hold nobody up.
 - Each site gets one such wait in every interval, whoever is behind. So several that take turns can cost a deadline that has no slack up to an eightieth of an interval each, and a small raise.
@@ -65,6 +65,7 @@ SPEC.md is a brief, so these are decisions that the owner may want to change.
 
 ## Sites' speeds
 - A site's speed covers all of its orders and connections, and lasts through restarts and new months. No piece takes its bytes in an interval past its speed times the interval's length, counting resends and whatever it was sent before a restart or a change of speed.
+- On a link that's faster than `--max-speed`, that's the speed of every site that sets none or a higher one, so all of these rules apply to every site. SPEED still replies with what the site set, and one that isn't under `--max-speed` is always accepted and raises nothing. On other links the option does nothing.
 - Plans count on nine tenths of a speed. An ORDER that the speed can't carry, beside the site's other reservations, gets `ERR late` and raises nothing. Nor is there a raise for a site that has fallen too far behind for its own speed.
 - In WHY, `needed` is all that's due by the deadline, and `possible` is the most of that which could have arrived in time at the sites' speeds.
 - A later deadline is served beside an earlier one, or ahead of it, only as far as the deadlines need that. Otherwise the earliest goes first, and what its site can't take goes to the next.

@@ -21,9 +21,12 @@ Then, in another bash:
 | `--link` | Full speed, in bytes a second. Plans count on nine tenths of it |
 | `--ceiling` | The speed of ordinary traffic, in bytes a second. Each month starts at this |
 | `--max-ceiling` | The most that deadlines may raise it to. Without this, only the link limits it |
+| `--max-speed` | The most that one site is sent or planned for, on a link that's faster than this. It's 400,000,000 bytes a second by default |
 | `--price` | Cents a month, for each megabit a second of the level |
 | `--interval` | The seconds in an interval, 300 by default. Use a few only for trials, since each one with traffic is kept |
 | `--free` | How many intervals the carrier ignores each month, 5% by default |
+
+**Don't promise more than the machine can send.** `--link` mustn't be more than it can send to all sites together, and `--max-speed` mustn't be more than it can send in one download. To find that, start a server on spare data with `--max-speed` at the link's speed and `--ceiling` at nine tenths of it, and time one large download while the machine is as busy as it gets. Choose a little under the slowest that you see. If it's too high, punctual sites miss deadlines and WHY blames them. If it's too low, tight orders are refused or raise the bill.
 
 **If you publish bundles, set a file's mode and owner before it gets its name.** A later `chmod`, `chown` or hard link ends the bundle's open orders with `ERR changed`, just as new contents do. Prepare the file under a name that starts with a dot, and then rename it.
 
@@ -46,7 +49,7 @@ A request is a line of words. The reply is `OK` with some `name=value` fields, o
 
 A piece is the line `PIECE offset=… size=… sha256=…` and then that many bytes, 1 MiB at most. While a site is kept waiting, it gets the line `WAIT` every 15 seconds. To resume, or to replace a piece that fails its check, GET from that offset on any connection. test/client.py has a small client.
 
-**If you run a site, set its `SPEED`** to what its line can really spare, before you order. It covers all of the site's orders and connections, and is kept through restarts. The site is never sent more than that in an interval, and plans count on nine tenths of it. A site that sets none is planned for at the link's speed. If it's slower than its plan, it falls behind, may miss its deadline and may raise the bill.
+**If you run a site, set its `SPEED`** to what its line can really spare, before you order. It covers all of the site's orders and connections, and is kept through restarts. The site is never sent more than that in an interval, and plans count on nine tenths of it. A site that sets none is planned for at the link's speed, and no site for more than the server's `--max-speed`. If it's slower than its plan, it falls behind, may miss its deadline and may raise the bill.
 
 **A deadline is kept for a site that keeps a GET open from the time of its order,** and takes pieces at its speed, or as fast as they come if it has none. Slow sites are served side by side where their deadlines need that. A site that falls behind and then keeps fetching is sent all that still fits before its deadline, and ORDERS shows that as `reserved`. The rest goes ahead of later deadlines that have a whole interval to spare.
 

@@ -42,7 +42,7 @@ pub fn urgent_at_speeds(
   line: [Place],
   is_promised: fn(OrderKey) -> Bool,
 ) -> List<OrderKey> {
-  if not state.has_speeds() { return [] }
+  if not state.has_speeds(terms) { return [] }
   all = schedule.sharing_of(state, terms, now, line)
   others = all.only(i => not is_promised(line[i].key))
   if not all.is_more_urgent_than(others, schedule.outlook_at(state, terms, now)) { return [] }
@@ -141,7 +141,10 @@ fn hold(
     if state.next_request(terms, now, key)?.status is some(:waiting) { continue }
 
     // With speeds, room is kept for one that's taking a piece, and for longer than a hold would.
-    if state.has_speeds() and lags.is_asking(state, terms, now + terms.grace(), key) { continue }
+    if state.has_speeds(terms) and lags.is_asking(state, terms, now + terms.grace(), key) {
+      continue
+    }
+
     at = max(state.requests.get(key)?.at else now, now)
     state.requests.put(key, NextRequest { at, status: :held })
   }
@@ -252,7 +255,7 @@ fn can_do_without(state: State, terms: Terms, now: Moment, promise: Promise) -> 
   line = schedule.places_of(state.reserving_orders(), terms.calendar.horizon_at(now))
 
   // With speeds, an order may be in the way of an earlier one, so they're all judged together.
-  (demand, others): (Demand, Demand) = if state.has_speeds() {
+  (demand, others): (Demand, Demand) = if state.has_speeds(terms) {
     (schedule.demand_of(state, terms, now, line), promise.others(state, terms, now))
   } else {
     ahead = line[..line.find_where(place => keys.has(place.key)) else 0]

@@ -11,7 +11,7 @@ pub fn excuse(edit state: State, key: OrderKey, until: Moment) { state.kept_up.p
 // Gives the site as long to take a piece as a plan would, and returns that time. A site that's
 // quicker makes up its lag, of which no more than the margin is held against it.
 pub fn credit(edit state: State, terms: Terms, now: Moment, key: OrderKey, size: Size) -> Duration {
-  speed = min(state.speeds.get(key.0) else terms.link, terms.link)
+  speed = min(state.speed_of(terms, key.0) else terms.link, terms.link)
   time = Terms { ..terms, link: speed }.planned_time(size)
   from = min(max(state.kept_up.get(key) else now, now - terms.margin()), now)
   state.kept_up.put(key, from + time)

@@ -16,14 +16,14 @@ pub data Lane {
 
 // Returns none if the site has no speed.
 pub fn lane_of(state: State, terms: Terms, now: Moment, site: Str) -> Lane? {
-  claim (result is none) == (state.speeds.row(site) is none)
-  claim if result is some(lane) and state.speeds.row(site) is some(speed) {
+  claim (result is none) == (terms.speed_for(state.speeds.row(site)) is none)
+  claim if result is some(lane) and terms.speed_for(state.speeds.row(site)) is some(speed) {
     lane.progress.end == speed * terms.calendar.seconds
       and lane.position
         >= bytes_to(state.usage, state.intervals, site, terms.calendar.interval_at(now))
   }
 
-  own = Terms { ..terms, link: try state.speeds.get(site) }
+  own = Terms { ..terms, link: try state.speed_of(terms, site) }
   interval = terms.calendar.interval_at(now)
   var meter = Meter {}
   latest = state.lane_paces.get(site) else state.usage.get(site)?.pace

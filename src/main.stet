@@ -13,22 +13,23 @@ import ./calendar { Calendar, IntervalSeconds }
 import ./delivery
 import ./state { database }
 import ./talk
-import ./terms { LinkRate, Rate, Terms }
+import ./terms { LinkRate, Rate, Terms, default_max_speed }
 
 // Nothing can read a bundle except the code that records each piece before it's sent.
 claim never uses bundles.Bundle.read except [delivery.deliver]
 
 // Paces bulk downloads, and keeps its bursts in the intervals that the bill ignores.
 data Options is cli.Cli {
-  listen: net.Address,              // where sites connect
-  bundles: cli.File,                // the folder of files that they can order
-  data: cli.File,                   // the folder for the server's records
-  link: LinkRate,                   // the full speed, in bytes a second
-  ceiling: Rate,                    // the speed of ordinary traffic, in bytes a second
-  max_ceiling: Rate?,               // the most that deadlines may raise it to
-  price: Price,                     // cents a month for each megabit a second
-  interval: IntervalSeconds = 300,  // the seconds in one of the carrier's intervals
-  free: Size?,                      // how many intervals it ignores a month (5% by default)
+  listen: net.Address,                      // where sites connect
+  bundles: cli.File,                        // the folder of files that they can order
+  data: cli.File,                           // the folder for the server's records
+  link: LinkRate,                           // the full speed, in bytes a second
+  ceiling: Rate,                            // the speed of ordinary traffic, in bytes a second
+  max_ceiling: Rate?,                       // the most that deadlines may raise it to
+  max_speed: LinkRate = default_max_speed,  // the most that this machine can send to one site
+  price: Price,                             // cents a month for each megabit a second
+  interval: IntervalSeconds = 300,          // the seconds in one of the carrier's intervals
+  free: Size?,                              // how many intervals it ignores a month (5% by default)
 }
   where ceiling * 10 <= link * 9, "--ceiling can be nine tenths of --link at most",
     ceiling <= (max_ceiling else ceiling), "--max-ceiling is under --ceiling"
@@ -41,6 +42,7 @@ fn Options.terms(self) -> Terms {
     link: @link,
     ceiling: @ceiling,
     max_ceiling: @max_ceiling,
+    max_speed: @max_speed,
   }
 }
 

@@ -515,7 +515,14 @@ test "new options don't change a month that has begun, and the intervals keep th
 
 test "options that contradict each other are refused" {
   scenarios.run(main, autostart: false, settings: [tokens], () => {
-    bad = each("--interval 7", "--max-ceiling 99", "--ceiling 901", "--link 999")
+    bad = each(
+      "--interval 7",
+      "--max-ceiling 99",
+      "--ceiling 901",
+      "--link 999",
+      "--max-speed 999",
+      "--max-speed 100000000001",
+    )
     refused = run_command("{flags} {bad}")
     expect refused.exit_code == 2 and refused.stderr.contains(bad.cut(' ').0)
   })
@@ -1261,6 +1268,30 @@ test "when a site lowers its speed as it orders, only one of them gets the room"
       ),
     )
     expect [replies.0, replies.1].count(reply => reply == "ERR late") == 1
+  })
+}
+
+test "--max-speed stands in for no speed or a higher one, and SPEED still shows what was set" {
+  with_server("--interval 60 --free 2 --link 4000 --max-speed 1000", () => {
+    speed = each("none", "3000", "100000000000")
+    expect send("east", "SPEED {speed}") == "OK speed={speed}"
+    expect send("east", "SPEED") == "OK speed={speed}"
+    expect order("east", "coats", 2 * 54_000 + 1, "09:02") == "ERR late"
+    expect order("east", "coats", 107_000, "09:02") == "OK size=107000"
+    expect get("east", "coats", 0, patience: until("09:02:00")) == whole(107_000)
+    expect recorded("east").max() is some(most) and most <= 60_000
+    expect reasons("east").is_empty()
+  })
+}
+
+test "an order that a restart leaves too little speed for keeps what still fits" {
+  with_server("--interval 60 --free 2 --link 4000", () => {
+    expect order("east", "coats", 150_000, "09:02") == "OK size=150000"
+    start("{flags} --interval 60 --link 4000 --max-speed 1000".words().map(word => copy word))
+    sign_in("east 2")
+    expect get("east 2", "coats", 0) == whole(150_000)
+    expect recorded("east 2").max() is some(most) and most <= 60_000
+    expect reasons("east 2").is_empty()
   })
 }
 

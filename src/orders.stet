@@ -135,7 +135,7 @@ pub fn release_piece(
   ahead = schedule.ahead_of(state, terms, now, front)
   place = line.find_where(other => other.key == key) else line.size
   just_ahead: OrderKey? = if 0 < place < line.size { line[place - 1].key } else { none }
-  (mode, most, behind): (Mode, Size, Ahead?) = if state.has_speeds() {
+  (mode, most, behind): (Mode, Size, Ahead?) = if state.has_speeds(terms) {
     match turns.offer(edit state, terms, now, line, outlook, Asker { key, wanted, front, ahead }) {
       :piece(mode, size) => (mode, size, none)
       :wait(time) => {

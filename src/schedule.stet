@@ -66,7 +66,7 @@ pub fn sharing_of(state: State, terms: Terms, now: Moment, line: [Place]) -> Sha
 }
 
 pub fn demand_of(state: State, terms: Terms, now: Moment, line: [Place]) -> Demand {
-  if not state.has_speeds() { return :on_link(dues_of(line)) }
+  if not state.has_speeds(terms) { return :on_link(dues_of(line)) }
   :shared(sharing_of(state, terms, now, line))
 }
 
@@ -112,7 +112,7 @@ fn cut_to_fit(
   reservations: [Reservation],
 ) -> List<Size> {
   outlook = outlook_at(state, terms, now)
-  if not state.has_speeds() { return outlook.cut_to_fit(reservations) }
+  if not state.has_speeds(terms) { return outlook.cut_to_fit(reservations) }
 
   shared = sharing_of(state, terms, now, line)
   if shared.is_met(outlook) { return reservations.map(reservation => reservation.bytes) }
@@ -134,7 +134,7 @@ pub fn queue_of(state: State, terms: Terms, now: Moment, line: [Place]) -> List<
 
   outlook = outlook_at(state, terms, now)
   var hurried = count_hurried(line, outlook)
-  if state.has_speeds() {
+  if state.has_speeds(terms) {
     hurried = max(hurried, sharing_of(state, terms, now, line).count_hurried(outlook))
   }
 
@@ -259,7 +259,7 @@ pub fn room_for(state: State, terms: Terms, now: Moment, key: OrderKey, order: O
 
   outlook = outlook_at(state, terms, now)
   line = places_of(orders_with(state, key, Order { ..order, reserved: 0 }), horizon)
-  if state.has_speeds() {
+  if state.has_speeds(terms) {
     index = line.find_where(place => place.key == key) else panic("it has just been added")
     var shared = sharing_of(state, terms, now, line)
     shared.loads[index].bytes = order.reserved

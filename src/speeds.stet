@@ -17,19 +17,25 @@ pub fn change(edit state: State, terms: Terms, now: Moment, site: Str, speed: Li
     succeeds and identical(state.tariffs, old state.tariffs)
   }
 
+  // So is any that `max_speed` stands in for.
+  claim if terms.link > terms.max_speed and speed is some(rate) and rate >= terms.max_speed {
+    succeeds and identical(state.tariffs, old state.tariffs)
+  }
+
   claim if succeeds { state.speeds.row(site) == speed }
 
   // Any time that has been lost is judged by the speeds that it was lost at.
   _ = schedule.review(edit state, terms, now)
-  rate = speed else return remove(edit state, site)
-  if state.speeds.get(site) is some(was) and rate >= was { return state.speeds.put(site, rate) }
+  before = state.speed_of(terms, site)
+  if speed is some(own) { state.speeds.put(site, own) } else { state.speeds.remove(site) }
+  rate = terms.speed_for(speed) else return leave_lane(edit state, site)
+  if before is some(was) and rate >= was { return }
 
   // It's judged by the full reservations alone. The others then get back what still fits, with the
   // site's own last.
   partial = state.reserving_orders().filter(((_, order)) => order.is_short)
   for (key, order) in partial { state.orders.put(key, Order { ..order, reserved: 0 }) }
 
-  state.speeds.put(site, rate)
   skip_to_next_request(edit state, terms, now, site)
   promise_again(edit state, terms, now, site)
   for (key, order) in partial.sorted_by(((key, _)) => key.0 == site) {
@@ -43,8 +49,7 @@ spec fn is_lower(speed: LinkRate?, was: LinkRate?) -> Bool {
 }
 
 // A GET that's waiting for its lane is now only waiting for the link, so others give way to it.
-fn remove(edit state: State, site: Str) {
-  state.speeds.remove(site)
+fn leave_lane(edit state: State, site: Str) {
   for (key, request) in state.requests.all().under(site).to_list() {
     if request.status is :resting {
       state.requests.put(key, NextRequest { ..request, status: :waiting })

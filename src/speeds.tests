@@ -21,3 +21,10 @@ test "on a fast link, a download keeps to a speed that the machine can send" {
   expect server.state.intervals.all().values().all(meter => meter.bytes <= 4_000 * mb)
   expect server.why().is_empty() and server.bill().contains(" projected_cents=50000 ")
 }
+
+test "on a link that's no faster than the most for one site, only a site's own speed limits it" {
+  var server = ten_gigabits()
+  server.terms.max_speed = each(1_250 * mb, 100_000 * mb)
+  server.order("east", "coats", 40_000 * mb, due: 100s)
+  expect server.why().is_empty() and not server.state.has_speeds(server.terms)
+}

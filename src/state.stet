@@ -465,8 +465,15 @@ pub fn State.count_for(edit self, site: Str, interval: Interval, size: Size) {
   @usage.put(site, Usage { interval, bytes, pace: @lane_paces.get(site) })
 }
 
+// The site's speed as plans and pieces go by it. `speeds` only has what each site has set.
+pub fn State.speed_of(self, terms: Terms, site: Str) -> LinkRate? {
+  terms.speed_for(@speeds.get(site))
+}
+
 // Until some site has one, serving the earliest deadline first is all that a plan needs.
-pub fn State.has_speeds(self) -> Bool { @speeds.size() > 0 }
+pub fn State.has_speeds(self, terms: Terms) -> Bool {
+  @speeds.size() > 0 or terms.speed_for(none) is not none
+}
 
 pub fn State.is_in_line(self, key: OrderKey) -> Bool {
   @orders.get(key) is some(order) and order.reserved > 0

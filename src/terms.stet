@@ -32,6 +32,11 @@ pub fn Terms.new_tariff(self, month: Month) -> Tariff {
   }
 }
 
+// The speed that a site is held to, given the one that it has set. With none, it's the link's.
+pub fn Terms.speed_for(self, own: LinkRate?) -> LinkRate? {
+  if @link <= @max_speed { own } else { min(own else @max_speed, @max_speed) }
+}
+
 fn Terms.per_interval(self, rate: Rate) -> Size { rate * @calendar.seconds }
 
 // The position of an interval's end.

@@ -30,7 +30,8 @@ pub fn offer(
   asker: Asker,
 ) -> Offer {
   claim if result is :piece(_, size) { size <= asker.wanted }
-  claim if result is :piece(_, size) and (old state).speeds.row(asker.key.0) is some(speed) {
+  claim if result is :piece(_, size)
+      and terms.speed_for((old state).speeds.row(asker.key.0)) is some(speed) {
     bytes_to((old state).usage, (old state).intervals, asker.key.0, terms.calendar.interval_at(now))
         + size
       <= speed * terms.calendar.seconds
