@@ -179,3 +179,46 @@ test "a site that needs no raise keeps none up, however far behind it is" (seed:
   server.close("east", "coats")
   expect (server.ceiling(), server.ceiling(later: 1)) == (2 * mb, 2 * mb)
 }
+
+// No interval is free, and January ends at 10 s.
+fn at_end_of_january() -> Server { Server(free: 0, at: "2027-01-31T23:59:50Z") }
+
+test "a mistyped order for next month leaves both bills as they were" {
+  var server = at_end_of_january()
+  server.order("east", "coats", 48 * mb, due: 12s)
+  server.order("west", "hats", 150 * mb, due: 30s)
+  server.close("west", "hats")
+  expect server.why()
+    == ["from=2000000 to=4400000 added_cents=96000 cause=order site=east bundle=coats"]
+  expect server.why(later: 1) == [
+    "from=2000000 to=7700000 added_cents=228000 cause=order site=west bundle=hats",
+    "from=7700000 to=2000000 added_cents=-228000 cause=close site=west bundle=hats",
+  ]
+}
+
+test "both ceilings fall to one level, if that's cheapest" {
+  var server = at_end_of_january()
+  server.order("east", "coats", 48 * mb, due: 12s)
+  server.order("north", "socks", 72 * mb, due: 30s)
+  expect server.ceiling(later: 1) == 3_800_000
+  server.order("west", "hats", 150 * mb, due: 30s)
+  server.close("west", "hats")
+  expect server.why()[1..]
+    == ["from=4400000 to=4000000 added_cents=-16000 cause=close site=west bundle=hats"]
+  expect server.why(later: 1)[2..]
+    == ["from=11300000 to=4000000 added_cents=-292000 cause=close site=west bundle=hats"]
+}
+
+test "after a change of price, a raise goes to the month where it adds fewer cents" {
+  var server = at_end_of_january()
+  server.order("east", "byte", 1, due: 1h)
+  expect server.fetch("east", "byte", until: 1s)
+  server.close("east", "byte")
+
+  server.terms.price = 10_000
+  server.wait(until: 1s)
+  server.order("east", "coats", 48 * mb, due: 20s)
+  expect server.why()
+    == ["from=2000000 to=3111112 added_cents=44445 cause=order site=east bundle=coats"]
+  expect server.ceiling(later: 1) == 2 * mb
+}
