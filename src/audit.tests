@@ -3,6 +3,7 @@
 //
 // Times are in milliseconds since `opening`. The link carries a byte in each.
 import time
+import ./pairs
 import ./state { Explanation }
 
 pub const interval_ms = 10_000
@@ -82,22 +83,10 @@ pub fn Books.can_keep_promises(self) -> Bool {
   FirstBurst.all.any(first_burst => @can_keep_from(first_burst))
 }
 
-// The least room between those that's enough, or else `most`.
-pub fn least_room(least: Int, most: Int, is_enough: fn(Int) -> Bool) -> Int {
-  if is_enough(least) { return least }
-  var too_little = least, enough = most
-  while enough - too_little > 1 {
-    room = (too_little + enough) / 2
-    if is_enough(room) { enough = room } else { too_little = room }
-  }
-
-  enough
-}
-
 // What the promises need of the room, but no less than `least`. An order that's behind may need
 // time that went unused.
 pub fn Books.room_needed(self, least: Int) -> Int {
-  least_room(least, @room, room => Books { ..self, room }.can_keep_promises())
+  pairs.lowest(least, @room, room => Books { ..self, room }.can_keep_promises())
 }
 
 // The least that the ceiling alone would leave over, at any deadline from `first` on, if each one

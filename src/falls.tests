@@ -2,6 +2,7 @@
 // need a restart are in main.tests.
 import random
 import ./cases { Server, mb }
+import ./pairs { Pair }
 import ./speeds
 
 test "a mistyped order that's closed costs nothing, and traffic is paced by the old ceiling" {
@@ -221,4 +222,40 @@ test "after a change of price, a raise goes to the month where it adds fewer cen
   expect server.why()
     == ["from=2000000 to=3111112 added_cents=44445 cause=order site=east bundle=coats"]
   expect server.ceiling(later: 1) == 2 * mb
+}
+
+// Whether the orders, each a size and a second, fit from January's last ten intervals on.
+fn fit(orders: Map<Text, (Int, Int)>, ceilings: Pair) -> Bool {
+  orders.all((_, (_, second)) => {
+    due = orders.values().filter(order => order.1 <= second).sum(order => order.0)
+    due <= min(second, 10) * ceilings.0 + max(second - 10, 0) * ceilings.1
+  })
+}
+
+test "every ORDER and CLOSE leaves the cheapest of its three pairs of bills" (seed: u32) {
+  var rng = random.new(seed), server = at_end_of_january()
+  choices = [0, 1, 5_000, 5_000, 5_001, 10_000, rng.below(1_000_001)]
+  prices: Pair = (choices[rng.below(choices.size)], choices[rng.below(choices.size)])
+  server.terms.price = prices.0
+  server.order("east", "nothing", 0, due: 1s)  // This saves January's price.
+  server.terms.price = prices.1
+
+  floors: Pair = (2 * mb, 2 * mb)
+  var open = Map<Text, (Int, Int)>(), ceilings = floors
+  for _ in 0..20 {
+    site = "site-{rng.below(4)}"
+    if open.swap_remove(site) is not none {
+      server.close(site, "coats")
+      ceilings = pairs.after_fall(ceilings, floors, prices, pair => fit(open, pair))
+    } else {
+      second = 1 + rng.below(30)
+      size = 1 + rng.below(4 * mb * second)
+      server.order(site, "coats", size, due: 1s * second)
+      open[site] = (size, second)
+      ceilings = pairs.after_raise(ceilings, 18 * mb, prices, pair => fit(open, pair))
+        else panic("four such orders fit the link")
+    }
+
+    expect (server.ceiling(), server.ceiling(later: 1)) == ceilings
+  }
 }

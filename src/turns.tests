@@ -6,6 +6,7 @@ import ./bundles { Version }
 import ./calendar { Calendar, Month }
 import ./flows { Job }
 import ./orders { Span }
+import ./pairs
 import ./speeds
 import ./terms { LinkRate, Rate }
 
@@ -457,7 +458,7 @@ fn Books.can_keep_promises(self) -> Bool { @most_in_time() == @jobs.sum(job => j
 
 // What the jobs need of the room, but no less than `least`.
 fn Books.room_needed(self, least: Int) -> Int {
-  audit.least_room(least, @room, room => Books { ..self, room }.can_keep_promises())
+  pairs.lowest(least, @room, room => Books { ..self, room }.can_keep_promises())
 }
 
 // Rule 3: the old ceilings weren't enough, the new ones are, a byte less wouldn't be, and the
