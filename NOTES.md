@@ -35,7 +35,7 @@ SPEC.md is a brief, so these are decisions that the owner may want to change.
 - Any deadline that the link and the sites' speeds can meet beside those already accepted is accepted, even if that raises the ceiling.
 - A new promise can't count on time that has gone unused in the current interval, if it depends on that interval. Orders that are behind keep as much of that time as their reservations need, so they cause no refusal or raise. A raise that helps them too leaves them needing less of it.
 - A deadline counts only the whole intervals that end by it, so even a byte that's due before this one ends gets `ERR late`.
-- A deadline can't be after the end of next month. One that's in next month raises this month's ceiling, next month's or both to one level, whichever adds least.
+- A deadline can't be after the end of next month. One that's in next month raises this month's ceiling, next month's or both to one level, whichever adds fewest cents at each month's price. Ties go as for a fall.
 - A deadline in next month doesn't fix that month's terms, unless it raises that month's ceiling. So a restart with a lower `--ceiling` or `--free` can cost it a raise or its reservation, as a lower `--link` or `--max-speed` can for any order.
 - Unless sites' speeds need otherwise, the earliest deadline is served first, and what it leaves goes to the next. An order whose GET is waiting isn't overtaken by a later one. A site that's still taking a piece when its next is due keeps its turn for an eightieth of an interval, or less if earlier deadlines are being fetched too. Traffic uses the whole ceiling even when no deadline is near.
 - When an order is placed whose deadline depends on the current interval, later deadlines wait up to an eightieth of an interval for its GET. Other orders hold nobody up.
@@ -56,7 +56,7 @@ SPEC.md is a brief, so these are decisions that the owner may want to change.
 
 ## Giving back a raise
 - After each CLOSE, a raised ceiling *falls* to the lowest at which the reservations that are left, full or partial, can still be met, judged as for a raise. It doesn't matter which order caused the raise. Nothing else lowers a ceiling, and a later order may raise it again.
-- This month's falls first, beside next month's as it stands, and then next month's. Past months stay as they are.
+- It leaves the lowest total of projected cents among three falls: this month's as far as it goes and then next month's, the other way round, or both toward the lowest common level that will do and then further as in the first. Ties go to the lower sum of ceilings, and then to the first of those. Past months stay as they are.
 - It never falls under the one that its month started with, whatever the options are now.
 - Nor does it fall under the month's level so far, which counts the current interval, since that would break rule 2. So a raise that traffic has filled for more intervals than are free is paid for.
 - The plan is reviewed first, so an order that has fallen behind while nobody fetches it keeps no ceiling up. Its GET may raise it again.

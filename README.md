@@ -65,6 +65,8 @@ A line of WHY looks like this. West's order made 72,300 bytes due by 09:04, and 
 
 A *fall* has just these fields, and names the order that was closed. The ceiling comes down to what the other reservations need, but not under the one that its month started with, or under the month's level so far.
 
+With a deadline in next month, a raise or a fall may move this month's ceiling, next month's or both. The server tries three ways (NOTES.md has them), and takes the cheapest at each month's price. Some other pair of ceilings can be cheaper still.
+
     at=… from=6100 to=6000 added_cents=-14 cause=close site=west bundle=hats
 
 ## What's proved

@@ -143,7 +143,7 @@ pub fn check_fall(
 
   var lower: List<[Int; 2]> = [[fallen[0], fallen[1] - 1]]
   if month_number(current) == 0 {
-    lower.push([fallen[0] - 1, was[1]])
+    lower.push([fallen[0] - 1, fallen[1]])
   } else {
     expect fallen[0] == was[0]
   }

@@ -1,4 +1,6 @@
-// Finds the lowest ceilings that meet a set of deadlines.
+// Finds the cheapest ceilings that meet a set of deadlines.
+import ./billing { Price }
+import ./calendar { Calendar }
 import ./plan { Budget, Due, Mode, Outlook }
 import ./sharing { Demand, Goal, Sharing }
 
@@ -19,12 +21,30 @@ fn raised(outlook: Outlook, scope: Scope, level: Size) -> Outlook {
   }
 }
 
+pub data Prices { this_month: Price, next_month: Price, calendar: Calendar }
+
+// What the two months are projected to cost.
+fn Prices.cents(self, outlook: Outlook) -> Int {
+  billing.cents(outlook.this_month.ceiling, @this_month, @calendar)
+    + billing.cents(outlook.next_month.ceiling, @next_month, @calendar)
+}
+
+// Ties go to the lower sum of ceilings, and then to the first.
+fn Prices.cheaper(self, first: Outlook, second: Outlook) -> Outlook {
+  is_second = (@cents(second), total_ceiling(second)) < (@cents(first), total_ceiling(first))
+  if is_second { second } else { first }
+}
+
+fn total_ceiling(outlook: Outlook) -> Int {
+  outlook.this_month.ceiling + outlook.next_month.ceiling
+}
+
 // The outlook with both ceilings as high as they may go.
 pub fn highest(outlook: Outlook, limit: Size) -> Outlook { raised(outlook, :both, limit) }
 
 // Returns the outlook with ceilings that meet the deadlines, or none if `limit` is too low for
 // that.
-pub fn raise_to_meet(outlook: Outlook, goal: Goal, limit: Size) -> Outlook? {
+pub fn raise_to_meet(outlook: Outlook, goal: Goal, limit: Size, prices: Prices) -> Outlook? {
   // **Raises.** Nothing is raised while the deadlines can be met with the free intervals left.
   claim if goal.is_met(outlook) { result == outlook }
 
@@ -45,8 +65,7 @@ pub fn raise_to_meet(outlook: Outlook, goal: Goal, limit: Size) -> Outlook? {
   for scope in Scope.all {
     level = lowest_level(outlook, scope, goal, limit) else continue
     candidate = raised(outlook, scope, level)
-    if best is some(other) and total_ceiling(other) <= total_ceiling(candidate) { continue }
-    best = candidate
+    best = prices.cheaper(best else candidate, candidate)
   }
 
   best
@@ -54,10 +73,6 @@ pub fn raise_to_meet(outlook: Outlook, goal: Goal, limit: Size) -> Outlook? {
 
 spec fn is_within(was: Budget, now: Budget, limit: Int) -> Bool {
   now.free == was.free and was.ceiling <= now.ceiling <= max(was.ceiling, limit)
-}
-
-fn total_ceiling(outlook: Outlook) -> Int {
-  outlook.this_month.ceiling + outlook.next_month.ceiling
 }
 
 fn lowest_level(outlook: Outlook, scope: Scope, goal: Goal, limit: Size) -> Size? {
@@ -85,9 +100,9 @@ fn lowest_level(outlook: Outlook, scope: Scope, goal: Goal, limit: Size) -> Size
 // Each month's budget at the least that its ceiling may come down to.
 pub data Floors { this_month: Budget, next_month: Budget }
 
-// Returns the outlook with the lowest ceilings that still meet the deadlines. This month's comes
-// down first.
-pub fn lower_to_meet(outlook: Outlook, floors: Floors, demand: Demand) -> Outlook {
+// Returns the outlook with lower ceilings that still meet the deadlines. It's the cheapest of three
+// falls: this month's first, next month's first, or both together and then this month's first.
+pub fn lower_to_meet(outlook: Outlook, floors: Floors, demand: Demand, prices: Prices) -> Outlook {
   // **Falls.** No ceiling rises, or goes under its floor.
   claim is_lowered(outlook.this_month, result.this_month, floors.this_month)
   claim is_lowered(outlook.next_month, result.next_month, floors.next_month)
@@ -95,39 +110,72 @@ pub fn lower_to_meet(outlook: Outlook, floors: Floors, demand: Demand) -> Outloo
   // None comes down unless the deadlines can then be met.
   claim result == outlook or demand.is_met(result)
 
-  // Each stops at its floor, or where a byte less wouldn't do.
-  claim result.this_month.ceiling <= floors.this_month.ceiling or not demand.is_met(Outlook {
-    ..outlook,
-    this_month: raised_budget(floors.this_month, result.this_month.ceiling - 1),
-  })
+  // Each stops at its floor, or where a byte less wouldn't do beside the other as it then stood.
+  claim floors.stops_this(demand, result.this_month, beside: outlook)
+    or floors.stops_this(demand, result.this_month, beside: result)
+    or floors.stops_this(demand, result.this_month, beside: floors.lower_both(demand, outlook))
 
-  claim result.next_month.ceiling <= floors.next_month.ceiling or not demand.is_met(Outlook {
-    ..result,
-    next_month: raised_budget(floors.next_month, result.next_month.ceiling - 1),
-  })
+  claim floors.stops_next(demand, result.next_month, beside: outlook)
+    or floors.stops_next(demand, result.next_month, beside: result)
 
-  var planned = copy outlook
-  if floors.this_month.ceiling < outlook.this_month.ceiling {
-    floor = Outlook { ..planned, this_month: floors.this_month }
-    planned = lowest_under(floor, :this_month, demand, outlook.this_month.ceiling) else planned
+  this_first = floors.lower_next(demand, floors.lower_this(demand, outlook))
+
+  // They're all the same unless both can fall.
+  if floors.this_month.ceiling >= outlook.this_month.ceiling
+      or floors.next_month.ceiling >= outlook.next_month.ceiling {
+    return this_first
   }
 
-  if floors.next_month.ceiling < outlook.next_month.ceiling {
-    floor = Outlook { ..planned, next_month: floors.next_month }
-    planned = lowest_under(floor, :next_month, demand, outlook.next_month.ceiling) else planned
-  }
-
-  planned
+  next_first = floors.lower_this(demand, floors.lower_next(demand, outlook))
+  level = floors.lower_both(demand, outlook)
+  together = floors.lower_next(demand, floors.lower_this(demand, level))
+  prices.cheaper(prices.cheaper(this_first, next_first), together)
 }
 
 spec fn is_lowered(was: Budget, now: Budget, floor: Budget) -> Bool {
-  now == was or floor.ceiling <= now.ceiling < was.ceiling
+  now == was or floor.ceiling <= now.ceiling <= was.ceiling
 }
 
-// Raises the floor until it meets the deadlines, or returns none if that takes all of `ceiling`.
-fn lowest_under(floor: Outlook, scope: Scope, demand: Demand, ceiling: Size) -> Outlook? {
+spec fn Floors.stops_this(self, demand: Demand, fallen: Budget, beside: Outlook) -> Bool {
+  fallen.ceiling <= @this_month.ceiling or not demand.is_met(Outlook {
+    ..beside,
+    this_month: raised_budget(@this_month, fallen.ceiling - 1),
+  })
+}
+
+spec fn Floors.stops_next(self, demand: Demand, fallen: Budget, beside: Outlook) -> Bool {
+  fallen.ceiling <= @next_month.ceiling or not demand.is_met(Outlook {
+    ..beside,
+    next_month: raised_budget(@next_month, fallen.ceiling - 1),
+  })
+}
+
+fn Floors.lower_this(self, demand: Demand, outlook: Outlook) -> Outlook {
+  ceiling = outlook.this_month.ceiling
+  if @this_month.ceiling >= ceiling { return outlook }
+  floor = Outlook { ..outlook, this_month: @this_month }
+  lowest_up_to(floor, :this_month, demand, ceiling - 1) else outlook
+}
+
+fn Floors.lower_next(self, demand: Demand, outlook: Outlook) -> Outlook {
+  ceiling = outlook.next_month.ceiling
+  if @next_month.ceiling >= ceiling { return outlook }
+  floor = Outlook { ..outlook, next_month: @next_month }
+  lowest_up_to(floor, :next_month, demand, ceiling - 1) else outlook
+}
+
+// Brings both toward the lowest common level. One that's over the lower ceiling would only move the
+// higher, as one of the other falls does, so it's left out.
+fn Floors.lower_both(self, demand: Demand, outlook: Outlook) -> Outlook {
+  floor = Outlook { ..outlook, this_month: @this_month, next_month: @next_month }
+  lower = min(outlook.this_month.ceiling, outlook.next_month.ceiling)
+  lowest_up_to(floor, :both, demand, lower) else outlook
+}
+
+// Raises the floor until it meets the deadlines, or returns none if that takes more than `most`.
+fn lowest_up_to(floor: Outlook, scope: Scope, demand: Demand, most: Size) -> Outlook? {
   if demand.is_met(floor) { return floor }
-  raised(floor, scope, try lowest_level(floor, scope, Goal { demand }, ceiling - 1))
+  raised(floor, scope, try lowest_level(floor, scope, Goal { demand }, most))
 }
 
 // The deadline that's missed by most. `index` is its place in the line.

@@ -34,7 +34,8 @@ pub fn give_back(edit state: State, terms: Terms, now: Moment, closed: OrderKey)
   var outlook = schedule.outlook_at(state, terms, now)
   meter = holds.meter_for_fall(state, terms, now, line)
   if meter is some(skipped) { outlook.reach = skipped.reach(terms.progress_at(now)) }
-  planned = ceilings.lower_to_meet(outlook, floors, schedule.demand_of(state, terms, now, line))
+  demand = schedule.demand_of(state, terms, now, line)
+  planned = ceilings.lower_to_meet(outlook, floors, demand, schedule.prices_at(state, terms, now))
   if planned == outlook { return }
 
   lower(edit state, terms, now, closed, this_month, planned.this_month.ceiling)

@@ -1,7 +1,7 @@
 // Applies the plan to the stored orders. No schedule is saved. It's worked out again for each
 // decision, from the recorded intervals and the bytes that each order has reserved.
 import ./calendar
-import ./ceilings
+import ./ceilings { Prices }
 import ./cuts { Limit, Load }
 import ./lags
 import ./lanes
@@ -30,6 +30,15 @@ fn budget(state: State, terms: Terms, month: calendar.Month, current: calendar.I
   tariff = state.tariff(terms, month)
   spent = state.spent(month, tariff.ceiling, current)
   Budget { ceiling: tariff.ceiling, free: tariff.free, spent }
+}
+
+pub fn prices_at(state: State, terms: Terms, now: Moment) -> Prices {
+  month = calendar.month_of(now)
+  Prices {
+    this_month: state.tariff(terms, month).price,
+    next_month: state.tariff(terms, calendar.month_after(month)).price,
+    calendar: terms.calendar,
+  }
 }
 
 // What's due by each order's deadline, leaving out those that it's too late for.
@@ -207,7 +216,8 @@ pub fn reserve(
 
   goal = Goal { demand: demand_of(state, terms, now, line), caution }
   outlook = outlook_at(state, terms, now)
-  planned = ceilings.raise_to_meet(outlook, goal, terms.ceiling_limit()) else return false
+  prices = prices_at(state, terms, now)
+  planned = ceilings.raise_to_meet(outlook, goal, terms.ceiling_limit(), prices) else return false
   this_month = calendar.month_of(now)
   next_month = calendar.month_after(this_month)
   for done, (month, was, raised) in [
