@@ -269,6 +269,9 @@ pub fn Outlook.choose_mode(self, dues: [Due]) -> Mode {
     result is :burst
   }
 
+  // And whenever one of this month's would otherwise expire while next month's are needed.
+  claim if any due in dues { @would_waste_one(due) } { result is :burst }
+
   if not @allows(:burst) { return :ordinary }
   if not @allows(:ordinary) { return :burst }
 
@@ -297,4 +300,12 @@ spec fn Outlook.under_ceiling(self, distance: Distance) -> Int {
   min(@this_month.ceiling - @used, @reach)
     + distance.this_month * min(@this_month.ceiling, @peak)
     + distance.next_month * min(@next_month.ceiling, @peak)
+}
+
+// Whether more are free than this month has intervals to come, and the deadline needs more than all
+// of those at full speed.
+spec fn Outlook.would_waste_one(self, due: Due) -> Bool {
+  later = due.distance.this_month
+  @this_month.free - @this_month.spent.size > later
+    and due.bytes > @under_ceiling(due.distance) + later * max(@peak - @this_month.ceiling, 0)
 }
