@@ -11,7 +11,7 @@ SPEC.md is a brief, so these are decisions that the owner may want to change.
 3. The ceiling is raised only when no way of sharing the intervals, within the sites' speeds and the free intervals that are left, meets the accepted deadlines, and every raise is explained.
 4. A restart, a crash or a power cut never forgets bytes that were sent, so it never forgets a spent interval.
 5. If my deadline was accepted and I keep fetching at the pace that I'm offered, my bundle arrives in time, whatever other sites order.
-6. No free interval is spent while the ceiling alone would meet the deadlines at the sites' speeds.
+6. No free interval is spent while the ceilings alone would meet the deadlines at the sites' speeds.
 7. The pieces that I get, across any number of resumes, make up the bundle that I ordered.
 8. If I fall behind and then keep fetching, I'm sent all that still fits before my deadline.
 9. Helping a late order never costs a punctual site its deadline.
@@ -41,7 +41,7 @@ SPEC.md is a brief, so these are decisions that the owner may want to change.
 - When an order is placed whose deadline depends on the current interval, later deadlines wait up to an eightieth of an interval for its GET. Other orders hold nobody up.
 - Each site gets one such wait in every interval, whoever is behind. So several that take turns can cost a deadline that has no slack up to an eightieth of an interval each, and a small raise.
 - Once a site has had such a wait, its further orders in that interval get one only while no piece is overdue, until its GET of the first has caught up with the pace or finished. One that gets none is still accepted, but may lose a few pieces before its GET arrives, which can cost a small raise. If even `--max-ceiling` wouldn't make up for them, it gets `ERR late`, unless the loss would be another order's anyway. No site is limited in how often it orders.
-- A burst is put off until half of the intervals before a deadline would have to be bursts. Once an interval is over the ceiling, every order may use the rest of it.
+- A burst is put off until half of the intervals before a deadline would have to be bursts. This month's free intervals go before next month's, so for a deadline in next month it's also only put off until half of this month's remaining intervals would have to be. An interval that's partly lost is spent if a free one would otherwise expire while next month's are needed. Once an interval is over the ceiling, every order may use the rest of it.
 - Until it falls behind, an order that nobody fetches counts like any other. So a site with an earlier deadline may spend a free interval to leave room for it.
 - A plan doesn't count on the part of the current interval that has already been paced out at the ceiling, or on any of it once a waiting site has found the ceiling used up.
 - An order that has fallen behind keeps what still fits while it's being fetched, or for the eightieth of an interval in which an urgent order's GET is expected. If nobody is fetching it, or its site is over an eightieth of an interval late in asking for a piece, it loses its reservation, and ORDERS shows `reserved=0` once the plan has next been reviewed. Its room goes to whoever asks first. To get a new promise, send its ORDER again, with the same deadline or another. An ORDER is promised in full, which may raise the ceiling, or refused, and after `ERR late` the order stays open as it was.
@@ -73,7 +73,7 @@ SPEC.md is a brief, so these are decisions that the owner may want to change.
 - Partial reservations, and the interval that an order has to spare, allow for the speeds.
 - While any site has a speed, these hold for every site:
   - A piece is about a fortieth of what the interval allows, and up to a tenth when it's overdue.
-  - A plan counts on as few free intervals as will do, even if a later deadline then has to go ahead of an earlier one. Once an order that's being fetched needs a burst, any order with a reservation may take the interval over the ceiling.
+  - A plan counts on as few free intervals as will do, and on next month's only after all of this month's, even if a later deadline then has to go ahead of an earlier one. Once an order that's being fetched needs a burst, any order with a reservation may take the interval over the ceiling.
   - The room that an order needs is kept for it until its site is a tenth of an interval behind, and for that long after a restart. So a site that stalls can leave a little of an interval unused.
   - Lost time comes out of the orders whose sites have lagged most, with partial reservations still before full ones.
 - Only a site's latest interval is counted toward its limit, so a clock that's set back by over a minute can start its count again. Bytes that a build from before SPEED sent in the current interval count toward every site's.

@@ -282,17 +282,19 @@ pub fn Outlook.choose_mode(self, dues: [Due]) -> Mode {
 // But bursts that are left until the last moment have no room for a mishap, so they start once half
 // of the intervals before a deadline would be needed. An interval that's partly lost is worth less
 // than a later one, and is only spent if there's no other way.
+//
+// This month's free intervals expire with it, so next month's don't count unless there's time for
+// all of this month's first.
 fn Outlook.can_wait(self, due: Due) -> Bool {
   require @allows(:ordinary)
   claim if result { @meets_in(:ordinary, due) }
   claim if due.bytes <= @under_ceiling(due.distance) { result }
 
-  if not @meets_in(:ordinary, due) { return false }
-  if @used + @reach < @peak { return true }
-
   later = due.distance
   half = Distance { this_month: later.this_month / 2, next_month: later.next_month / 2 }
-  due.bytes <= @capacity_with(:ordinary, later, half)
+  room = if @used + @reach < @peak { later } else { half }
+  next_month = if @this_month.free_left() > room.this_month { 0 } else { room.next_month }
+  due.bytes <= @capacity_with(:ordinary, later, Distance { ..room, next_month })
 }
 
 // What can be sent before a deadline with no burst at all.

@@ -2,6 +2,7 @@
 //
 // Serving the earliest deadline first isn't enough for those, since a slow site may have to start
 // early. So each question is answered by trying a change, and seeing how much would then be late.
+import ./calendar { Distance }
 import ./cuts { Limit, Load, Stretch, Supply }
 import ./plan { Due, Mode, Outlook }
 
@@ -141,21 +142,31 @@ pub fn Sharing.only(self, is_kept: fn(Size) -> Bool) -> Sharing {
 }
 
 // How the rest of the current interval is used, and what the link carries from then on, with up to
-// that many more `bursts` a month.
+// that many more `bursts`. This month's go first.
 pub data Course { mode: Mode, supply: Supply, bursts: Size }
 
+// How many free intervals each month has left before the last deadline.
+fn Sharing.usable_bursts(self, outlook: Outlook) -> Distance {
+  last = @loads.last()?.distance else Distance { this_month: 0, next_month: 0 }
+  Distance {
+    this_month: min(outlook.this_month.free_left(), last.this_month + 1),
+    next_month: min(outlook.next_month.free_left(), last.next_month),
+  }
+}
+
 // Returns none if that mode can't be used without spending more than that many free intervals.
-fn course_within(outlook: Outlook, mode: Mode, bursts: Size) -> Course? {
+fn Sharing.course_within(self, outlook: Outlook, mode: Mode, bursts: Size) -> Course? {
   if not outlook.allows(mode) { return none }
   later = try Size.of(bursts - Int(mode is :burst and outlook.allows(:ordinary)))
+  left_over = max(bursts - @usable_bursts(outlook).this_month, 0)
   var supply = supply_in(outlook, mode)
   supply.this_month.bursts = min(supply.this_month.bursts, later)
-  supply.next_month.bursts = min(supply.next_month.bursts, bursts)
+  supply.next_month.bursts = min(supply.next_month.bursts, left_over)
   Course { mode, supply, bursts }
 }
 
 fn Sharing.fitting_course(self, outlook: Outlook, mode: Mode, bursts: Size) -> Course? {
-  course = try course_within(outlook, mode, bursts)
+  course = try @course_within(outlook, mode, bursts)
   if @fits(course.supply) { course } else { none }
 }
 
@@ -179,7 +190,8 @@ pub fn Sharing.choose_course(self, outlook: Outlook, guess: Size) -> Course {
 
   if @fitting_course(outlook, :ordinary, 0) is some(course) { return course }
 
-  free = max(outlook.this_month.free_left(), outlook.next_month.free_left())
+  usable = @usable_bursts(outlook)
+  free = usable.this_month + usable.next_month
   start = min(guess, free)
   bursts = if @is_met_within(outlook, start) {
     start - least(start, fewer => not @is_met_within(outlook, start - fewer - 1))
@@ -187,14 +199,27 @@ pub fn Sharing.choose_course(self, outlook: Outlook, guess: Size) -> Course {
     start + least(free - start, more => @is_met_within(outlook, start + more))
   }
 
-  if course_within(outlook, :ordinary, bursts) is some(course)
-      and @fits(Supply { ..course.supply, is_spread: true }) {
+  if @course_within(outlook, :ordinary, bursts) is some(course) and @can_wait(outlook, course) {
     return course
   }
 
   @fitting_course(outlook, :burst, bursts)
-    else course_within(outlook, :ordinary, bursts)
+    else @course_within(outlook, :ordinary, bursts)
     else panic("the line has been reviewed")
+}
+
+// Whether every second interval is enough for the course's bursts. If it counts on next month's,
+// waiting mustn't leave those any more to do than a burst now would.
+fn Sharing.can_wait(self, outlook: Outlook, course: Course) -> Bool {
+  spread = Supply { ..course.supply, is_spread: true }
+  if not @fits(spread) { return false }
+  if spread.next_month.bursts == 0 or not outlook.allows(:burst) { return true }
+  @left_to_next_month(spread) <= @left_to_next_month(supply_in(outlook, :burst))
+}
+
+// The bytes that would be late without next month's bursts.
+fn Sharing.left_to_next_month(self, supply: Supply) -> Size {
+  @excess(Supply { ..supply, next_month: Stretch { ..supply.next_month, bursts: 0 } })
 }
 
 // Whether it would start a burst although the ceiling has room for all that the active orders can
