@@ -151,6 +151,11 @@ spec fn Floors.stops_next(self, demand: Demand, fallen: Budget, beside: Outlook)
 }
 
 fn Floors.lower_this(self, demand: Demand, outlook: Outlook) -> Outlook {
+  claim result == Outlook { ..outlook, this_month: result.this_month }
+  claim is_lowered(outlook.this_month, result.this_month, @this_month)
+  claim result == outlook or demand.is_met(result)
+  claim @stops_this(demand, result.this_month, beside: outlook)
+
   ceiling = outlook.this_month.ceiling
   if @this_month.ceiling >= ceiling { return outlook }
   floor = Outlook { ..outlook, this_month: @this_month }
@@ -158,6 +163,11 @@ fn Floors.lower_this(self, demand: Demand, outlook: Outlook) -> Outlook {
 }
 
 fn Floors.lower_next(self, demand: Demand, outlook: Outlook) -> Outlook {
+  claim result == Outlook { ..outlook, next_month: result.next_month }
+  claim is_lowered(outlook.next_month, result.next_month, @next_month)
+  claim result == outlook or demand.is_met(result)
+  claim @stops_next(demand, result.next_month, beside: outlook)
+
   ceiling = outlook.next_month.ceiling
   if @next_month.ceiling >= ceiling { return outlook }
   floor = Outlook { ..outlook, next_month: @next_month }

@@ -83,6 +83,7 @@ pub fn accept(
 ) -> Bool {
   claim if (old state).is_within_free() { state.is_within_free() }
   claim state.is_explained_since(old state, terms)
+  claim state.has_same_traffic_as(old state)
   claim identical(state.speeds, old state.speeds)
 
   Promise { key, order, cause, urgent } = promise

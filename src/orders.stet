@@ -31,6 +31,7 @@ pub fn place(
 ) {
   claim if (old state).is_within_free() { state.is_within_free() }
   claim state.is_explained_since(old state, terms)
+  claim state.has_same_traffic_as(old state)
 
   existing = state.orders.get(key)
   if existing is some(order) {

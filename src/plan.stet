@@ -290,6 +290,8 @@ fn Outlook.can_wait(self, due: Due) -> Bool {
   claim if result { @meets_in(:ordinary, due) }
   claim if due.bytes <= @under_ceiling(due.distance) { result }
 
+  if not @meets_in(:ordinary, due) { return false }
+
   later = due.distance
   half = Distance { this_month: later.this_month / 2, next_month: later.next_month / 2 }
   room = if @used + @reach < @peak { later } else { half }

@@ -11,6 +11,7 @@ import ./terms { LinkRate, Terms }
 pub fn change(edit state: State, terms: Terms, now: Moment, site: Str, speed: LinkRate?) {
   claim if (old state).is_within_free() { state.is_within_free() }
   claim state.is_explained_since(old state, terms)
+  claim state.has_same_traffic_as(old state)
 
   // **Higher speeds.** One that's no lower, or none, is always accepted and raises nothing.
   claim if not is_lower(speed, (old state).speeds.row(site)) {
@@ -71,6 +72,7 @@ fn skip_to_next_request(edit state: State, terms: Terms, now: Moment, site: Str)
 fn promise_again(edit state: State, terms: Terms, now: Moment, site: Str) {
   claim if (old state).is_within_free() { state.is_within_free() }
   claim state.is_explained_since(old state, terms)
+  claim state.has_same_traffic_as(old state)
   claim identical(state.speeds, old state.speeds)
 
   orders = state.reserving_orders()
