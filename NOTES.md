@@ -1,9 +1,7 @@
 # Notes
 
 ## Open questions
-SPEC.md is a brief, so these are decisions that the owner may want to change.
-
-- **Should a CLOSE use up free intervals to bring the ceiling down?** It does. Intervals that ordinary traffic filled under the raise count as spent once the ceiling is under them, so a later order may need a raise that those free intervals would have saved.
+None.
 
 ## What must always hold
 1. The billing level that I'm shown is exactly what sorting the month's recorded intervals gives, and every resend is in them.
@@ -59,6 +57,7 @@ SPEC.md is a brief, so these are decisions that the owner may want to change.
 - It leaves the lowest total of projected cents among three falls: this month's as far as it goes and then next month's, the other way round, or both toward the lowest common level that will do and then further as in the first. Ties go to the lower sum of ceilings, and then to the first of those. Past months stay as they are.
 - It never falls under the one that its month started with, whatever the options are now.
 - Nor does it fall under the month's level so far, which counts the current interval, since that would break rule 2. So a raise that traffic has filled for more intervals than are free is paid for.
+- It may use up free intervals. Those that ordinary traffic filled under the raise count as spent once the ceiling is under them, so a later order may need a raise that they would have saved.
 - The plan is reviewed first, so an order that has fallen behind while nobody fetches it keeps no ceiling up. Its GET may raise it again.
 - If a site is fetching, or has just ordered, a fall doesn't count on time that has gone unused in the current interval, apart from any that an order which is behind already needs. And if it makes an order depend on that interval while its GET may be on the way, later deadlines wait for that GET as they would for a new order's.
 - Each fall adds one line to its month's WHY, in order with the raises, which names the order that was closed. A CLOSE that lowers nothing adds none.

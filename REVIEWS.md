@@ -1,4 +1,5 @@
 # Reviews
+Bugs 1 to 5 have since been fixed. The owner has left each review's questions as the program has them.
 
 ## 2027-01-09, of 9341a45
 I read the code and ran the built server. Two bugs turned up, both beside an order that has no slack and has lost some time.
