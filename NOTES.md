@@ -1,7 +1,7 @@
 # Notes
 
 ## Open questions
-None.
+- **Should a fall or a new order count on time that has gone unused in the current interval?** Up to a tenth of an interval can still be made up, but a punctual site that depended on it would have no margin, which risks rule 5. So only orders that are behind and already need that time keep it. Beside one of those, a ceiling can end up higher, or an order be refused, by up to that tenth's bytes.
 
 ## What must always hold
 1. The billing level that I'm shown is exactly what sorting the month's recorded intervals gives, and every resend is in them.

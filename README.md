@@ -95,7 +95,7 @@ The rest is proved only of the *planner*, the arithmetic that judges whether dea
 - **That each fall goes as far as it can, and costs no punctual site its reservation (5 and 12).** The audit and the model of speeds judge every CLOSE in the generated runs, some of which close a large order just as others are placed. Where nothing fell, they count on time that went unused only as far as the reservations need it. src/falls.tests has the owner's cases, and slow/falls.py runs them on the built server, apart from those at a month's end.
 - **That a site which is behind stands in nobody's way (15).** Some generated runs have one with no slack that's slow, stalls or never fetches, while others order, close and set speeds. Each refusal and fall is judged beside the reservations as they stand, and so is each raise where no site has a speed. src/holds.tests has the owner's cases, and slow/faults.py runs them on the built server.
 - **Two months.** Raises and falls are compared with a plain model of the bills, in src/pairs.tests, at drawn prices. src/bursts.tests checks, with speeds and without, that none of next month's free intervals is spent where one of this month's could have been. The built server isn't run across a month's end.
-- **That plans allow for the speeds (3, 6, 8 and 12).** The test of what fits is compared with a model that builds schedules, in src/flows.tests. src/turns.tests plays sites that take pieces at their speeds, at once or more slowly than they said, with changes of speed, restarts, plans that have no slack and a `--max-speed` that's under the link. No punctual site may miss its deadline or lose its reservation. The model judges each raise and spent interval, on the server's word for the reservations and the pacers, and each refusal to within a fifth of an interval. slow/speeds.py runs the owner's cases on the built server, and slow/faults.py the one on a 10-gigabit link.
+- **That plans allow for the speeds (3, 6, 8 and 12).** The test of what fits is compared with a model that builds schedules, in src/flows.tests. src/turns.tests plays sites that take pieces at their speeds, at once or more slowly than they said, with changes of speed, restarts, plans that have no slack and a `--max-speed` that's under the link. No punctual site may miss its deadline or lose its reservation. The model judges each raise and spent interval, on the server's word for the reservations and the pacers, and each refusal to within a fifth of an interval. slow/speeds.py runs the owner's cases on the built server, and slow/faults.py the one on a 10-gigabit link. With far more seeds than the gate tries, about one run in 3,000 does cost a punctual site some of its reservation, or a small raise. REVIEWS.md has those seeds.
 - Files that are rewritten, cut, replaced or removed during a GET, links and folders, resuming, pacing, prices and sign-in.
 
 On a four-core machine, one download ran at about 450 MB/s, and at anything from 200 to 1,100 on a virtual one whose host was shared. 1,000 at once kept to their deadline in 50 to 110 MB of memory. Each piece takes longer as the line grows, so beside 10,000 open orders a download ran at 90 to 160 MB/s. Once any site has a speed, as all do on a link that's faster than `--max-speed`, planning takes longer, and that download is about a quarter slower. Plans with no slack cost most: each piece took 5 ms with 600 such orders from 30 sites, and 20 to 90 ms with 2,000 to 3,000 from 100 sites, which is too slow to fill a fast link. While a ceiling is raised, a CLOSE beside 10,000 open orders took 5 to 10 ms, and up to 80 ms for a fall with 20 slow sites.

@@ -98,3 +98,12 @@ README.md or NOTES.md names each of these, or has a rule that allows it, so they
 - **Listings aren't paced or counted.** One connection that kept asking for a WHY of 1,000 lines was sent 436 MB a second, while BILL showed `level=0`. The carrier would count those bytes, so any site can take the real bill past `--max-ceiling`.
 - **A clock that's set back has the plan count on intervals that are already full.** I restarted the server 8 s earlier, after a download had filled those intervals. An order of 60 MB due in 7 s was accepted with no raise. It came 9.7 s late, and February cost 200,000 cents.
 - **`--data` may be the same folder as `--bundles`.** The server starts, and a site can then order the store's files. I fetched three of the four, and the journal got `ERR changed`.
+
+## 2027-01-09, while fixing those five
+These are still open. I ran three plays of src/turns.tests with 24,000 seeds each, with `free` as `seed % 4` and `cap` as `Cap.all[seed / 4 % 3]`. In at least 19 of the 72,000 runs, a punctual site lost some or all of a reservation, or caused a small raise. Before the fixes it was at least 18, many with the same seeds. I saw three kinds, and didn't look for them on the built server.
+
+- **Just after a restart,** which forgets who had lagged: `play_any_sites` with 22253, 27127, 30566 and 32137.
+- **A site keeps moving the deadline of another order of its own:** `play_any_sites` with 23951, 29349 and 34929.
+- **A site with no speed takes pieces no faster than the link,** often for two orders on one line, and so asks late for the next: `play_any_sites` with 24945 and 33786, `play_beside_laggard` with 22953, 28210, 35181 and 36911, and `play_mistake` with 23562.
+
+In src/orders.tests, the test of a crowd with seed 8815, `free` 0 and `:any_raises` sends one piece ahead of late bytes that should have come first. That was so before the fixes too.
