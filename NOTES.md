@@ -1,24 +1,19 @@
 # Notes
 
-## Open questions
-- **Should a fall or a new order count on time that has gone unused in the current interval?** Up to a tenth of an interval can still be made up, but a punctual site that depended on it would have no margin, which risks rule 5. So only orders that are behind and already need that time keep it. Beside one of those, a ceiling can end up higher, or an order be refused, by up to that tenth's bytes.
-
 ## What must always hold
 1. The billing level that I'm shown is exactly what sorting the month's recorded intervals gives, and every resend is in them.
 2. No more intervals go over the ceiling than the carrier ignores.
-3. The ceiling is raised only when no way of sharing the intervals, within the sites' speeds and the free intervals that are left, meets the accepted deadlines, and every raise is explained.
+3. The ceiling is raised only when no way of sharing the intervals, within the sites' speeds and the free intervals that are left, meets the accepted deadlines.
 4. A restart, a crash or a power cut never forgets bytes that were sent, so it never forgets a spent interval.
-5. If my deadline was accepted and I keep fetching at the pace that I'm offered, my bundle arrives in time, whatever other sites order.
+5. If my deadline was accepted and I keep fetching at my speed, or at the pace that I'm offered if I have none, my bundle arrives in time. That's so whatever other sites order, whatever speeds they set, and however their late orders are helped.
 6. No free interval is spent while the ceilings alone would meet the deadlines at the sites' speeds.
 7. The pieces that I get, across any number of resumes, make up the bundle that I ordered.
 8. If I fall behind and then keep fetching, I'm sent all that still fits before my deadline.
-9. Helping a late order never costs a punctual site its deadline.
-10. Orders that a site doesn't fetch can't raise my ceiling by keeping other sites waiting.
-11. I'm never sent more in an interval than my speed allows.
-12. If my deadline was accepted and I keep fetching at my speed, my bundle arrives in time, whatever speeds other sites set.
-13. My ceiling is never under the one that its month started with.
-14. WHY accounts for every change in my projected bill, up or down.
-15. An order that fits is accepted, and a CLOSE gives back what it can, whoever else is behind.
+9. Orders that a site doesn't fetch can't raise my ceiling by keeping other sites waiting.
+10. I'm never sent more in an interval than my speed allows.
+11. My ceiling is never under the one that its month started with.
+12. WHY explains every change in my projected bill, up or down.
+13. An order that fits is accepted, even if that takes a raise, and a CLOSE gives back what it can, whoever else is behind.
 
 ## Other rules
 - Months and intervals are in UTC, by the machine's clock.
@@ -30,8 +25,7 @@
 - Any one site can raise the ceiling with an order that it never fetches, and keep it up until ordinary traffic has filled it. Only `--max-ceiling` limits that.
 - A site that sets no speed is planned for at the link's, or at `--max-speed` if that's lower. One that's slower than its plan, or starts late, falls behind, and its deadline then raises the ceiling like any other, up to `--max-ceiling`. WHY names it, and it may still miss its deadline.
 - A month's ceiling, price and number of free intervals are saved with its first order, piece or raise, and new options apply only to later months. That's the ceiling that it started with, and WHY accounts for its projected bill from then on. The server won't start with a different `--interval` from its records'.
-- Any deadline that the link and the sites' speeds can meet beside those already accepted is accepted, even if that raises the ceiling.
-- A new promise can't count on time that has gone unused in the current interval, if it depends on that interval. Orders that are behind keep as much of that time as their reservations need, so they cause no refusal or raise. A raise that helps them too leaves them needing less of it.
+- A new promise can't count on time that has gone unused in the current interval, if it depends on that interval. Orders that are behind keep as much of that time as their reservations need, so they cause no refusal or raise. A raise that helps them too leaves them needing less of it. Up to a tenth of an interval could still be made up, so a ceiling can end up higher, or an order be refused, by up to that tenth's bytes.
 - A deadline counts only the whole intervals that end by it, so even a byte that's due before this one ends gets `ERR late`.
 - A deadline can't be after the end of next month. One that's in next month raises this month's ceiling, next month's or both to one level, whichever adds fewest cents at each month's price. Ties go as for a fall.
 - A deadline in next month doesn't fix that month's terms, unless it raises that month's ceiling. So a restart with a lower `--ceiling` or `--free` can cost it a raise or its reservation, as a lower `--link` or `--max-speed` can for any order.

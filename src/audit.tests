@@ -128,7 +128,7 @@ pub fn is_within_free(volumes: Map<Int, Int>, ceilings: [Int; 2], free: Int) -> 
   )
 }
 
-// Rules 2 and 13: no ceiling has gone too far down, and a past month's hasn't moved. Returns the
+// Rules 2 and 11: no ceiling has gone too far down, and a past month's hasn't moved. Returns the
 // ceilings that mustn't be enough, which have a byte less in one month.
 pub fn check_fall(
   current: Int,
@@ -153,7 +153,7 @@ pub fn check_fall(
   )
 }
 
-// Rule 3: each number that WHY gives is true.
+// Rule 12: each number that WHY gives is true.
 pub fn Books.check_explanation(self, month: Int, why: Explanation) {
   :raise(raise) = why.reason else panic("only a CLOSE lowers a ceiling")
   deadline = ms_of(raise.deadline)

@@ -305,7 +305,7 @@ fn Play.order(edit self, index: Size, now: Moment, deadline: Moment) -> Bool {
   true
 }
 
-// Rule 15: whether the site's order fits, with no ceiling under `level`. It can count on that much
+// Rule 13: whether the site's order fits, with no ceiling under `level`. It can count on that much
 // `room` in this interval, and the others keep any more that their reservations need.
 fn Play.fits_beside_others(
   self,
@@ -524,7 +524,7 @@ fn Play.audit(self, before: State, books: Books, site: Site) {
   }
 }
 
-// Rule 9: no order that was reserved in full loses any of that to make room for a partial one.
+// Rule 5: no order that was reserved in full loses any of that to make room for a partial one.
 fn Play.check_losses(self, before: State, books: Books, asking: Site) {
   var kept = List<Promise>(), lost = List<Promise>()
   for site in @sites {
@@ -552,7 +552,7 @@ fn Play.check_reservations(self) {
   }
 }
 
-// Rule 10: while a punctual site is fetching, no more time goes unused than can be made up.
+// Rule 9: while a punctual site is fetching, no more time goes unused than can be made up.
 fn Play.check_pace(self, now: Moment) {
   if not @sites.any(site => site.is_connected and site.is_owed_its_deadline()) { return }
   paced_to = @state.meter(@terms, @terms.calendar.interval_at(now)).paced_to
@@ -589,7 +589,7 @@ fn Play.check_deadlines_and_bills(self) {
     expect reports.bill(@state, @terms, month).contains(" level={level} ")
     expect level <= tariff.ceiling <= 10 * (@terms.max_ceiling else 900)
 
-    // Rules 13 and 14.
+    // Rules 11 and 12.
     moves = @state.explanations.all().under(month).values()
     expect 2_000 <= tariff.ceiling == 2_000 + moves.sum(why => why.to - why.from)
   }

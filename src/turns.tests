@@ -137,7 +137,7 @@ fn play(
     }
   }
 
-  // Rule 12.
+  // Rule 5.
   for parcel in game.parcels {
     if game.is_owed(parcel) { expect parcel.arrived is some(at) and at <= parcel.deadline }
   }
@@ -367,7 +367,7 @@ fn Play.ask(edit self, now: Moment, i: Size, span: Span) -> orders.Release {
   edit site = @sites[parcel.wish.site]
   edit to_site = @sent_to.get_or_insert((parcel.wish.site, interval), 0)
   to_site += size
-  expect to_site <= 10 * speed  // Rule 11.
+  expect to_site <= 10 * speed  // Rule 10.
 
   time = 1s * size / min(speed, link)
   site.busy_until = max(site.busy_until, now) + match site.manner {
@@ -461,8 +461,8 @@ fn Books.room_needed(self, least: Int) -> Int {
   pairs.lowest(least, @room, room => Books { ..self, room }.can_keep_promises())
 }
 
-// Rule 3: the old ceilings weren't enough, the new ones are, a byte less wouldn't be, and the
-// numbers that WHY gives are true.
+// Rules 3 and 12: the old ceilings weren't enough, the new ones are, a byte less wouldn't be, and
+// the numbers that WHY gives are true.
 fn Play.check_raises(self, before: State, books: Books) {
   expect books.can_keep_promises()
   (was, raised) = (@ceilings(before), books.ceilings)
