@@ -1,27 +1,18 @@
-// These tests run the real main on a simulated network, disk and clock. The clock starts just
-// after 09:00 on 2027-03-01.
-import codec
-import sha256
+// These tests run the real main on a simulated network, disk and clock. scenes.tests has their
+// steps.
 import tasks
 import time
 import server/scenarios {
-  checkpoint, close, count_writes_containing, day, kill, move_clock, power_loss, remove_file,
-  run_command, send_sigterm, set_disk_fault, start, wait, write_bytes, write_bytes_until,
-  write_file,
+  checkpoint, close, count_writes_containing, day, move_clock, remove_file, run_command,
+  send_sigterm, set_disk_fault, wait, write_bytes, write_bytes_until, write_file,
+}
+import ./scenes {
+  Download, Restart, fetch_through_restarts, flags, get, number, order, pictures, read_frames,
+  reasons, reconnect, recorded, restart, send, set_speed, sign_in, sign_in_once_up, tokens,
+  unexplained_cents, whole,
 }
 
 with scenarios
-
-const tokens = "TOKENS=east:token-of-the-east-site,west:token-of-the-west-site"
-  + ",north:token-of-the-north-site,south:token-of-the-south-site"
-
-// An interval of a minute carries 6,000 bytes at the ceiling. At full speed it carries 60,000, and
-// a plan counts on 54,000.
-const flags = "--listen 127.0.0.1:8090 --bundles bundles --data data --link 1000 --ceiling 100"
-  + " --price 1000000"
-
-// Returns a bundle's contents, which don't repeat at any small distance.
-fn pictures(size: Size) -> List<u8> { List.filled_by(size, i => u8((i * i + i / 251) % 251)) }
 
 // Starts the server, and signs in each site on a connection that has its name.
 fn with_server(more_flags: Str = "--interval 60 --free 2", scenario: fn()) {
@@ -31,87 +22,6 @@ fn with_server(more_flags: Str = "--interval 60 --free 2", scenario: fn()) {
     scenario()
   })
 }
-
-// A connection is named for its site, with a number if the site has several, as in "east 2".
-fn sign_in(connection: Str) {
-  (site, _) = connection.cut(' ')
-  expect send(connection, "HELLO token-of-the-{site}-site") == "OK site={site}"
-}
-
-// Sends a request on the named connection, which stays open. Returns the reply, which is empty if
-// there wasn't one.
-fn send(connection: Str, request: Str) -> Text {
-  write_bytes(connection, "{request}\n", 10s).bytes().utf8_lossy().trim_end()
-}
-
-// What has arrived in answer to a GET. `last_line` is empty until the answer ends.
-data Download { bytes: List<u8> = [], last_line: Text = "" }
-
-// Reads whole frames as a site would, and checks each piece's place and hash.
-fn read_frames(received: [u8], offset: Size) -> Download {
-  var download = Download {}, at = 0
-  while received[at..].find('\n') is some(line_size) {
-    line = received[at..at + line_size].utf8_lossy()
-    at += line_size + 1
-    if line == "WAIT" { continue }
-    if not line.starts_with("PIECE ") { return Download { ..download, last_line: line } }
-
-    piece = received.slice(at, at + number(line, "size")) else break
-    expect number(line, "offset") == offset + download.bytes.size
-    expect line.ends_with(" sha256={codec.hex(sha256.sha256(piece))}")
-    download.bytes.extend(piece)
-    at += piece.size
-  }
-
-  download
-}
-
-// Returns the number that follows `name=` in a reply.
-fn number(reply: Str, name: Str) -> Int {
-  value = reply.words().filter_map(word => word.strip_prefix("{name}=")).first()
-  value?.to_int() else panic("the reply has no such number")
-}
-
-// Sends a GET, and reads until it ends or the time is up.
-fn get(
-  site: Str,
-  bundle: Str,
-  offset: Size,
-  end: Size? = none,
-  patience: Duration = 1h,
-) -> Download {
-  request = if end is some(last) {
-    "GET {bundle} {offset} {last}\n"
-  } else {
-    "GET {bundle} {offset}\n"
-  }
-
-  reply = write_bytes_until(
-    site,
-    request,
-    patience,
-    so_far => read_frames(so_far.bytes(), offset).last_line != "",
-  )
-  read_frames(reply.bytes(), offset)
-}
-
-// Makes a bundle and orders it, for a time such as "09:05" on the first day.
-fn order(site: Str, bundle: Str, size: Size, deadline: Str) -> Text {
-  write_file("bundles/{bundle}", pictures(size))
-  send(site, "ORDER {bundle} 2027-03-01T{deadline}:00Z")
-}
-
-// The bytes in each of this month's recorded intervals.
-fn recorded(site: Str) -> List<Int> {
-  send(site, "INTERVALS").lines()[1..].map(line => number(line, "bytes"))
-}
-
-// The lines of a WHY, without their times.
-fn reasons(site: Str, request: Str = "WHY") -> List<Text> {
-  send(site, request).lines()[1..].map(line => line.words().list()[1..].join(" "))
-}
-
-fn whole(size: Size) -> Download { Download { bytes: pictures(size), last_line: "OK" } }
 
 test "a month with no traffic has a level of 0, and 5% of its intervals are free" {
   with_server("", () => {
@@ -188,10 +98,7 @@ test "a download resumes on another connection, after a power cut" {
   with_server(() => {
     expect send("east", "ORDER shoes 2027-03-02T00:00:00Z") == "OK size=2500"
     first = get("east", "shoes", 0, end: 900)
-    power_loss()
-    start([])
-    close("east")
-    sign_in("east")
+    restart(:power_loss)
     expect number(send("east", "ORDERS"), "sent") == 900
     expect first.bytes + get("east", "shoes", 900).bytes == pictures(2_500)
   })
@@ -323,8 +230,7 @@ test "a waiting site hears from the server, and nothing more is recorded once it
     expect reply.bytes().ends_with("WAIT\nWAIT\n")
     close("east")
     wait(9m)
-    close("west")
-    sign_in("west")
+    reconnect("west")
     expect recorded("west") == [36_000]
   })
 }
@@ -346,10 +252,7 @@ test "a free interval is spent on a tight deadline, and a restart doesn't give i
     expect get("east", "coats", 0) == whole(65_000)
     expect recorded("east") == [6_000, 59_000]
 
-    power_loss()
-    start([])
-    close("west")
-    sign_in("west")
+    restart(:power_loss, ["west"])
     expect send("west", "BILL")
       == "OK month=2027-03 level=6000 cents=800 ceiling=6000 projected_cents=800 free=1 spent=1"
     expect order("west", "coats", 65_000, "09:06") == "ERR late"
@@ -466,11 +369,7 @@ test "a resend that the plan has no room for is named as the cause of a raise" {
 test "time that's lost while the server is down is made up, and the raise is explained" {
   with_server("--interval 60 --free 0", () => {
     expect order("east", "coats", 18_000, "09:03") == "OK size=18000"
-    kill()
-    wait(1m)
-    start([])
-    close("east")
-    sign_in("east")
+    restart(:kill, outage: 1m)
     expect get("east", "coats", 0, patience: 115s) == whole(18_000)
     expect reasons("east") == [
       "from=6000 to=9000 added_cents=400 cause=behind site=east bundle=coats"
@@ -497,13 +396,10 @@ test "each month has its own ranking, free intervals and ceiling" {
 }
 
 test "new options don't change a month that has begun, and the intervals keep their length" {
-  scenarios.run(main, autostart: false, settings: [tokens], files: [("bundles/shoes", "x")], () => {
-    start("{flags} --interval 60 --free 1".words().map(word => copy word))
-    sign_in("east")
+  with_server("--interval 60 --free 1", () => {
     expect order("east", "coats", 600, "12:00") == "OK size=600"
 
-    start("{flags} --interval 60 --free 7".words().map(word => copy word))
-    sign_in("west")
+    restart(:deploy, ["west"], more_flags: "--interval 60 --free 7")
     expect number(send("west", "BILL"), "free") == 1
     expect number(send("west", "BILL 2027-04"), "free") == 7
 
@@ -528,31 +424,7 @@ test "options that contradict each other are refused" {
   })
 }
 
-fn sign_in_once_up(connection: Str) {
-  (site, _) = connection.cut(' ')
-  while send(connection, "HELLO token-of-the-{site}-site") != "OK site={site}" {
-    close(connection)
-    wait(100ms)
-  }
-}
-
-// Fetches a bundle, and connects again whenever the server goes away.
-fn fetch_through_restarts(connection: Str, bundle: Str) -> List<u8> {
-  var held = List<u8>()
-  loop {
-    sign_in_once_up(connection)
-    download = get(connection, bundle, held.size)
-    held.extend(download.bytes)
-    if download.last_line == "OK" { return held }
-    expect download.last_line == ""
-
-    close(connection)
-    wait(100ms)
-  }
-}
-
 type Second = Int where 0 <= it <= 280
-type Restart = kill | power_loss | deploy
 type Rival = fetches | stays_away | comes_late | closes | moves_deadline | fetches_twice_at_once
 
 // What west does about its hats, which are due before east's coats.
@@ -575,7 +447,7 @@ fn act_as(rival: Rival, delay: Duration) {
   expect send("west 3", request).starts_with("OK")
 }
 
-fn check_tight_deadline(rival: Rival, rival_at: Second, restart: Restart, restart_at: Second) {
+fn check_tight_deadline(rival: Rival, rival_at: Second, how: Restart, restart_at: Second) {
   with_server("--interval 60 --free 1 --max-ceiling 100", () => {
     deadline = time.parse("2027-03-01T09:05:00Z") else panic("that's a time")
     expect order("west", "hats", 3_000, "09:02") == "OK size=3000"
@@ -594,13 +466,11 @@ fn check_tight_deadline(rival: Rival, rival_at: Second, restart: Restart, restar
       () => act_as(rival, 1s * rival_at),
       () => {
         wait(1s * restart_at + 500ms)  // No restart begins during one of west's single requests.
-        if restart is :kill { kill() } else if restart is :power_loss { power_loss() }
-        start([])
+        restart(how, connections: [])
       },
     )
 
-    close("east")
-    sign_in("east")
+    reconnect("east")
     volumes = recorded("east").sorted().reversed()
     expect volumes.sum() >= 77_000
     expect number(send("east", "BILL"), "level") == volumes[1] and volumes[1] <= 6_000
@@ -610,14 +480,14 @@ fn check_tight_deadline(rival: Rival, rival_at: Second, restart: Restart, restar
 test "a deadline with no slack is met through a restart, whatever another site does" (
   rival: Rival,
   rival_at: Second,
-  restart: Restart,
+  how: Restart,
   restart_at: Second,
 ) {
-  check_tight_deadline(rival, rival_at, restart, restart_at)
+  check_tight_deadline(rival, rival_at, how, restart_at)
 }
 
 test "a site that calls during a deploy gets in once it's over" {
-  check_tight_deadline(:closes, rival_at: 15, restart: :deploy, restart_at: 14)
+  check_tight_deadline(:closes, rival_at: 15, how: :deploy, restart_at: 14)
 }
 
 // This runs many times, each with a different fault inside `simulate`: a crash, a power loss, a
@@ -628,15 +498,11 @@ test "whatever fails, a burst that reached the site stays spent, and the downloa
     expect send("east", "ORDER coats 2027-03-01T09:00:10Z") == "OK size=3000"
     first = simulate(() => get("east", "coats", 0, patience: 4s)).bytes
 
-    power_loss()
-    start([])
-    close("west")
-    sign_in("west")
+    restart(:power_loss, ["west"])
     expect recorded("west").sum() >= first.size
     if first.size > 1_000 { expect number(send("west", "BILL"), "spent") == 1 }
 
-    close("east")
-    sign_in("east")
+    reconnect("east")
     expect first + get("east", "coats", first.size).bytes == pictures(3_000)
     expect number(send("east", "BILL"), "level") <= 1_000
   })
@@ -647,10 +513,7 @@ test "whatever fails, an accepted order is kept along with the raise that it nee
     write_file("bundles/coats", pictures(400_000))
     reply = simulate(() => send("east", "ORDER coats 2027-03-01T10:00:00Z"))
 
-    power_loss()
-    start([])
-    close("east")
-    sign_in("east")
+    restart(:power_loss)
     orders = number(send("east", "ORDERS"), "lines")
     expect orders == 1 or reply != "OK size=400000"
     expect reasons("east").size == orders
@@ -707,12 +570,9 @@ test "a small order isn't refused because another site is catching up" {
 test "an order that's repeated after an outage is refused if its deadline can't be met any more" {
   with_server("--interval 60 --free 0 --max-ceiling 100", () => {
     expect order("east", "coats", 18_000, "09:03") == "OK size=18000"
-    kill()
-    wait(1m)
-    start([])
-    sign_in("east 2")
-    expect send("east 2", "ORDER coats 2027-03-01T09:03:00Z") == "ERR late"
-    expect send("east 2", "ORDER coats 2027-03-01T09:04:00Z") == "OK size=18000"
+    restart(:kill, outage: 1m)
+    expect send("east", "ORDER coats 2027-03-01T09:03:00Z") == "ERR late"
+    expect send("east", "ORDER coats 2027-03-01T09:04:00Z") == "OK size=18000"
   })
 }
 
@@ -726,7 +586,7 @@ fn check_change_of_link(from: Int, to: Int, after: Duration) {
       },
       () => {
         wait(after)
-        start("{flags} --interval 60 --free 0 --link {to}".words().map(word => copy word))
+        restart(:deploy, connections: [], more_flags: "--interval 60 --free 0 --link {to}")
       },
     )
     sign_in("east 3")
@@ -800,11 +660,8 @@ test "after an outage, a download that can't be on time still gets the free inte
   with_server("--interval 60 --free 3 --max-ceiling 100", () => {
     expect order("east", "coats", 60 * mb, "09:07") == "OK size={60 * mb}"
     first = get("east", "coats", 0, patience: until("09:00:30")).bytes
-    kill()
-    wait(until("09:03:30"))
-    start([])
-    sign_in("east 2")
-    rest = get("east 2", "coats", first.size, patience: until("09:09:00")).bytes
+    restart(:kill, outage: until("09:03:30"))
+    rest = get("east", "coats", first.size, patience: until("09:09:00")).bytes
     expect first + rest == pictures(60 * mb)
     check_nothing_was_raised(spent: 3)
   })
@@ -858,9 +715,7 @@ test "time that's lost comes out of a partial reservation, and not out of a punc
         // East starts again, and takes all the room that's left. Then the server loses a minute.
         expect get("east", "coats", 0, end: 12_000).last_line == "OK"
         expect get("east", "coats", 0, patience: until("09:02:59")).bytes.size == 6_000
-        kill()
-        wait(until("09:03:58"))
-        start([])
+        restart(:kill, connections: [], outage: until("09:03:58"))
         expect fetch_through_restarts("east 2", "coats") == pictures(18_000)
       },
     )
@@ -922,10 +777,6 @@ test "a site that takes its time over a run of orders has them all accepted, and
   })
 }
 
-fn set_speed(connection: Str, speed: Int) {
-  expect send(connection, "SPEED {speed}") == "OK speed={speed}"
-}
-
 test "a speed is its site's own, and lasts through a power cut and a new month" {
   with_server(() => {
     expect send("east", "SPEED") == "OK speed=none"
@@ -933,13 +784,11 @@ test "a speed is its site's own, and lasts through a power cut and a new month" 
     expect send("east", "SPEED 999") == "ERR bad"
     expect send("west", "SPEED") == "OK speed=none"
 
-    power_loss()
     move_clock(day * 31)
-    start([])
-    sign_in("east 2")
-    expect send("east 2", "SPEED") == "OK speed=3000"
-    expect send("east 2", "SPEED none") == "OK speed=none"
-    expect send("east 2", "SPEED") == "OK speed=none"
+    restart(:power_loss)
+    expect send("east", "SPEED") == "OK speed=3000"
+    expect send("east", "SPEED none") == "OK speed=none"
+    expect send("east", "SPEED") == "OK speed=none"
   })
 }
 
@@ -961,8 +810,8 @@ fn with_case(free: Int = 3, scenario: fn()) {
     "--interval 10 --link {20 * megabyte_speed} --ceiling {2 * megabyte_speed} --free {free}",
     () => {
       wait(time_to(-10))
-      for connection in ["east", "west"] { close(connection) }
-      for connection in ["east", "east 2", "west", "west 2"] { sign_in(connection) }
+      for connection in ["east", "west"] { reconnect(connection) }
+      for connection in ["east 2", "west 2"] { sign_in(connection) }
       wait(time_to(0))
       scenario()
     },
@@ -1000,15 +849,13 @@ test "a site's speed covers both of its connections, its resends and what it had
       get(name, name.replace(" ", "-"), 0, patience: time_to(5))
     })
 
-    kill()
-    start([])
-    for name in ["east 3", "east 4"] { sign_in(name) }
-    expect send("east 3", "SPEED") == "OK speed=1000"
+    restart(:kill, ["east", "east 2"])
+    expect send("east", "SPEED") == "OK speed=1000"
     _ = tasks.all(
-      () => fetch("east 3", "east", 12_000, by: 40),
-      () => fetch("east 4", "east-2", 12_000, by: 40),
+      () => fetch("east", "east", 12_000, by: 40),
+      () => fetch("east 2", "east-2", 12_000, by: 40),
     )
-    expect recorded("east 3").max() == 10_000
+    expect recorded("east").max() == 10_000
   })
 }
 
@@ -1287,32 +1134,30 @@ test "--max-speed stands in for no speed or a higher one, and SPEED still shows 
 test "an order that a restart leaves too little speed for keeps what still fits" {
   with_server("--interval 60 --free 2 --link 4000", () => {
     expect order("east", "coats", 150_000, "09:02") == "OK size=150000"
-    start("{flags} --interval 60 --link 4000 --max-speed 1000".words().map(word => copy word))
-    sign_in("east 2")
-    expect get("east 2", "coats", 0) == whole(150_000)
-    expect recorded("east 2").max() is some(most) and most <= 60_000
-    expect reasons("east 2").is_empty()
+    restart(:deploy, more_flags: "--interval 60 --link 4000 --max-speed 1000")
+    expect get("east", "coats", 0) == whole(150_000)
+    expect recorded("east").max() is some(most) and most <= 60_000
+    expect reasons("east").is_empty()
   })
 }
 
 test "a fall outlasts a kill, and stops at the month's first ceiling whatever the options are" {
   with_case(() => {
     place("east", "coats", 82 * megabyte, due: 100)
-    kill()
-    lower = "{flags} --interval 10 --link {20 * megabyte_speed} --ceiling {megabyte_speed}"
-    start(lower.words().map(word => copy word))
-    sign_in_at("east 3", "09:01:30")
-    expect number(send("east 3", "BILL 2027-04"), "ceiling") == megabyte
-    expect send("east 3", "CLOSE coats") == "OK"
-    (bill, why) = (send("east 3", "BILL"), send("east 3", "WHY"))
+    restart(
+      :kill,
+      more_flags: "--interval 10 --link {20 * megabyte_speed} --ceiling {megabyte_speed}",
+    )
+    wait(time_to(30))
+    expect number(send("east", "BILL 2027-04"), "ceiling") == megabyte
+    expect send("east", "CLOSE coats") == "OK"
+    (bill, why) = (send("east", "BILL"), send("east", "WHY"))
     expect bill.contains(" ceiling={2 * megabyte} projected_cents=32000 ")
-    expect reasons("east 3")[1..]
+    expect reasons("east")[1..]
       == ["from=80000 to=40000 added_cents=-32000 cause=close site=east bundle=coats"]
 
-    kill()
-    start([])
-    sign_in("east 4")
-    expect (send("east 4", "BILL"), send("east 4", "WHY")) == (bill, why)
+    restart(:kill)
+    expect (send("east", "BILL"), send("east", "WHY")) == (bill, why)
   })
 }
 
@@ -1330,12 +1175,6 @@ test "a download that's under way is paced by the ceiling from its fall on" {
     expect download == whole(30_000)
     expect recorded("west") == List.filled(5, 6_000)
   })
-}
-
-// What the month's projected bill would be without the changes that WHY lists.
-fn unexplained_cents(connection: Str) -> Int {
-  number(send(connection, "BILL"), "projected_cents")
-    - reasons(connection).sum(line => number(line, "added_cents"))
 }
 
 test "when one site closes as another orders, the ceiling ends up at what's left" {
@@ -1360,13 +1199,11 @@ test "whatever fails, a closed order is gone along with its raise" {
     expect order("east", "coats", 400_000, "10:00") == "OK size=400000"
     reply = simulate(() => send("east", "CLOSE coats"))
 
-    power_loss()
-    start([])
-    sign_in("east 2")
-    orders = number(send("east 2", "ORDERS"), "lines")
+    restart(:power_loss)
+    orders = number(send("east", "ORDERS"), "lines")
     expect orders == 0 or reply != "OK"
-    expect reasons("east 2").size == 2 - orders
-    expect (number(send("east 2", "BILL"), "ceiling") > 6_000) == (orders == 1)
-    expect unexplained_cents("east 2") == 800
+    expect reasons("east").size == 2 - orders
+    expect (number(send("east", "BILL"), "ceiling") > 6_000) == (orders == 1)
+    expect unexplained_cents("east") == 800
   })
 }
