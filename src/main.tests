@@ -1,27 +1,52 @@
 // These tests run the real main on a simulated network, disk and clock. scenes.tests has their
 // steps.
 import tasks
-import time
 import server/scenarios {
   checkpoint, close, count_writes_containing, day, move_clock, remove_file, run_command,
-  send_sigterm, set_disk_fault, wait, write_bytes, write_bytes_until, write_file,
+  send_sigterm, set_disk_fault, start, wait, write_bytes, write_bytes_until, write_file,
 }
 import ./scenes {
-  Download, Restart, fetch_through_restarts, flags, get, number, order, pictures, read_frames,
-  reasons, reconnect, recorded, restart, send, set_speed, sign_in, sign_in_once_up, tokens,
-  unexplained_cents, whole,
+  Download, Restart, arguments, at, check_nothing_was_raised, fetch_through_restarts, flags, get,
+  number, order, pictures, reasons, reconnect, recorded, restart, send, send_order, set_speed,
+  sign_in, sign_in_once_up, tokens, unexplained_cents, until, whole,
 }
 
 with scenarios
 
-// Starts the server, and signs in each site on a connection that has its name.
+// Starts the server, and signs in each site on a connection that has its name. An interval of a
+// minute carries 6,000 bytes at the ceiling. At full speed it carries 60,000, and a plan counts on
+// 54,000.
 fn with_server(more_flags: Str = "--interval 60 --free 2", scenario: fn()) {
-  settings = [tokens] + "{flags} {more_flags}".words().list()
-  scenarios.run(main, settings: settings, files: [("bundles/shoes", pictures(2_500))], () => {
-    for site in ["east", "west"] { sign_in(site) }
+  with_early_server(0s, more_flags, scenario)
+}
+
+// Here an interval carries 40,000 bytes at the ceiling, and a plan counts on 360,000 of a free one.
+// Each site has a second connection, and the scenario begins just as an interval does.
+fn with_short_intervals(free: Int = 3, scenario: fn()) {
+  with_early_server(1s, "--interval 10 --link 40000 --ceiling 4000 --free {free}", () => {
+    for connection in ["east 2", "west 2"] { sign_in(connection) }
+    wait(until(0s))
     scenario()
   })
 }
+
+fn with_early_server(lead: Duration, more_flags: Str, scenario: fn()) {
+  shoes = pictures(2_500)
+  scenarios.run(
+    main,
+    autostart: false,
+    settings: [tokens],
+    files: [("bundles/shoes", shoes)],
+    () => {
+      move_clock(-lead)
+      start(arguments(more_flags))
+      for site in ["east", "west"] { sign_in(site) }
+      scenario()
+    },
+  )
+}
+
+// **Requests and their replies**
 
 test "a month with no traffic has a level of 0, and 5% of its intervals are free" {
   with_server("", () => {
@@ -53,7 +78,7 @@ test "a token is never logged or saved, whether or not it's right" {
   with_server(() => {
     since = checkpoint()
     sign_in("east 2")
-    expect order("east 2", "coats", 600, "12:00") == "OK size=600"
+    order("east 2", "coats", 600, due: 3h)
     expect send("stranger", "HELLO token-of-the-east-site!") == "ERR denied"
     expect send("east 2", "HELLO token-of-the-east-site") == "ERR unknown"
     expect since.places_reached("token-of-the").is_empty()
@@ -94,6 +119,8 @@ test "an order needs a bundle, a deadline that's still to come, and room in the 
   })
 }
 
+// **Downloads**
+
 test "a download resumes on another connection, after a power cut" {
   with_server(() => {
     expect send("east", "ORDER shoes 2027-03-02T00:00:00Z") == "OK size=2500"
@@ -130,7 +157,7 @@ test "a bundle that has changed isn't mixed with its old pieces" {
 
 // Has east fetch 10,000 bytes of coats, and does something once it has the first 1,200.
 fn interrupt_download(interruption: fn()) -> Download {
-  expect order("east", "coats", 10_000, "12:00") == "OK size=10000"
+  order("east", "coats", 10_000, due: 3h)
   sign_in("east 2")
   (download, _) = tasks.all(
     () => get("east", "coats", 0),
@@ -165,7 +192,7 @@ test "a GET of the old file takes nothing from an order for its replacement" {
       expect send("east 2", "CLOSE coats") == "OK"
       remove_file("bundles/coats")
       write_file("bundles/coats", pictures(10_000).reversed())
-      expect send("east 2", "ORDER coats 2027-03-01T12:00:00Z") == "OK size=10000"
+      expect send("east 2", "ORDER coats {at(3h)}") == "OK size=10000"
     })
 
     expect download == Download { bytes: pictures(1_200), last_line: "ERR changed" }
@@ -176,7 +203,7 @@ test "a GET of the old file takes nothing from an order for its replacement" {
 
 test "two connections that fetch one order at once each get all of it, and both are recorded" {
   with_server(() => {
-    expect order("east", "coats", 4_000, "12:00") == "OK size=4000"
+    order("east", "coats", 4_000, due: 3h)
     sign_in("east 2")
     downloads =
       simulate(only: [], () => tasks.map(["east", "east 2"], name => get(name, "coats", 0)))
@@ -197,9 +224,11 @@ test "nothing is sent that can't be recorded" {
   })
 }
 
+// **Pacing, free intervals and raises**
+
 test "ordinary traffic is held at the ceiling, and resends count" {
   with_server(() => {
-    expect order("east", "coats", 10_000, "12:00") == "OK size=10000"
+    order("east", "coats", 10_000, due: 3h)
     expect get("east", "coats", 0) == whole(10_000)
     expect number(send("east", "BILL"), "level") == 0
 
@@ -216,7 +245,7 @@ test "ordinary traffic is held at the ceiling, and resends count" {
 test "sites that fetch at once share one ceiling" {
   with_server(() => {
     sites = ["east", "west"]
-    for site in sites { expect order(site, site, 4_000, "12:00") == "OK size=4000" }
+    for site in sites { order(site, site, 4_000, due: 3h) }
     downloads = simulate(only: [], () => tasks.map(sites, site => get(site, site, 0)))
     expect downloads == [whole(4_000), whole(4_000)]
     expect recorded("east") == [6_000, 2_000]
@@ -225,7 +254,7 @@ test "sites that fetch at once share one ceiling" {
 
 test "a waiting site hears from the server, and nothing more is recorded once it has left" {
   with_server("--interval 3600", () => {
-    expect order("east", "coats", 100_000, "12:00") == "OK size=100000"
+    order("east", "coats", 100_000, due: 3h)
     reply = write_bytes_until("east", "GET coats 0\n", 40s, _ => false)
     expect reply.bytes().ends_with("WAIT\nWAIT\n")
     close("east")
@@ -237,7 +266,7 @@ test "a waiting site hears from the server, and nothing more is recorded once it
 
 test "a shutdown doesn't wait for a download" {
   with_server(() => {
-    expect order("east", "coats", 10_000, "12:00") == "OK size=10000"
+    order("east", "coats", 10_000, due: 3h)
     expect get("east", "coats", 0, patience: 1s).bytes.size == 600
     since = checkpoint()
     send_sigterm()
@@ -248,14 +277,14 @@ test "a shutdown doesn't wait for a download" {
 
 test "a free interval is spent on a tight deadline, and a restart doesn't give it back" {
   with_server("--interval 60 --free 1 --max-ceiling 100", () => {
-    expect order("east", "coats", 65_000, "09:03") == "OK size=65000"
+    order("east", "coats", 65_000, due: 3m)
     expect get("east", "coats", 0) == whole(65_000)
     expect recorded("east") == [6_000, 59_000]
 
     restart(:power_loss, ["west"])
     expect send("west", "BILL")
       == "OK month=2027-03 level=6000 cents=800 ceiling=6000 projected_cents=800 free=1 spent=1"
-    expect order("west", "coats", 65_000, "09:06") == "ERR late"
+    expect send_order("west", "coats", 65_000, due: 6m) == "ERR late"
   })
 }
 
@@ -264,7 +293,7 @@ test "when two sites want the last room before a deadline, only one gets it" {
     write_file("bundles/coats", pictures(70_000))
     replies = simulate(
       only: [],
-      () => tasks.map(["east", "west"], site => send(site, "ORDER coats 2027-03-01T09:02:00Z")),
+      () => tasks.map(["east", "west"], site => send(site, "ORDER coats {at(2m)}")),
     )
     expect replies.sorted() == ["ERR late", "OK size=70000"]
   })
@@ -272,8 +301,8 @@ test "when two sites want the last room before a deadline, only one gets it" {
 
 test "a later deadline gets nothing that an earlier one needs" {
   with_server("--interval 60 --free 0", () => {
-    expect order("west", "hats", 6_000, "12:00") == "OK size=6000"
-    expect order("east", "coats", 12_000, "09:02") == "OK size=12000"
+    order("west", "hats", 6_000, due: 3h)
+    order("east", "coats", 12_000, due: 2m)
     (hats, sent_by_then) = tasks.all(
       () => get("west", "hats", 0),
       () => {
@@ -289,16 +318,16 @@ test "a later deadline gets nothing that an earlier one needs" {
 test "a deadline that's brought forward during its GET gets the very next piece" {
   with_server("--interval 60 --free 0 --max-ceiling 100", () => {
     for connection in ["east 2", "west 2"] { sign_in(connection) }
-    expect order("west", "hats", 12_000, "10:00") == "OK size=12000"
-    expect order("west", "socks", 600, "11:00") == "OK size=600"
-    expect order("east", "coats", 6_600, "12:00") == "OK size=6600"
+    order("west", "hats", 12_000, due: 1h)
+    order("west", "socks", 600, due: 2h)
+    order("east", "coats", 6_600, due: 3h)
     downloads = tasks.all(
       () => get("west", "hats", 0),
       () => get("west 2", "socks", 0),
       () => get("east", "coats", 0, patience: 115s),
       () => {
         wait(47s)  // East is asleep at the back of the line, and this minute has one piece left.
-        send("east 2", "ORDER coats 2027-03-01T09:02:00Z")
+        send("east 2", "ORDER coats {at(2m)}")
       },
     )
     expect downloads == (whole(12_000), whole(600), whole(6_600), "OK size=6600")
@@ -307,8 +336,8 @@ test "a deadline that's brought forward during its GET gets the very next piece"
 
 test "an order that nobody fetches doesn't hold up the others, or spend a free interval" {
   with_server(() => {
-    expect order("east", "coats", 100_000, "09:03") == "OK size=100000"
-    expect order("west", "hats", 20_000, "12:00") == "OK size=20000"
+    order("east", "coats", 100_000, due: 3m)
+    order("west", "hats", 20_000, due: 3h)
     expect get("west", "hats", 0) == whole(20_000)
     expect recorded("west") == [6_000, 6_000, 6_000, 2_000]
   })
@@ -316,10 +345,10 @@ test "an order that nobody fetches doesn't hold up the others, or spend a free i
 
 test "the ceiling is raised only once the free intervals aren't enough, and just far enough" {
   with_server("--interval 60 --free 1", () => {
-    expect order("east", "coats", 54_000 + 3 * 6_000, "09:04") == "OK size=72000"
+    order("east", "coats", 54_000 + 3 * 6_000, due: 4m)
     expect number(send("east", "BILL"), "ceiling") == 6_000
 
-    expect order("west", "hats", 300, "09:04") == "OK size=300"
+    order("west", "hats", 300, due: 4m)
     expect number(send("east", "BILL"), "ceiling") == 6_100
 
     downloads = tasks.all(
@@ -338,24 +367,24 @@ test "the ceiling is raised only once the free intervals aren't enough, and just
 
 test "a deadline that the link can't meet is refused, and raises nothing" {
   with_server("--interval 60 --free 1", () => {
-    expect order("east", "coats", 2 * 54_000 + 1, "09:02") == "ERR late"
+    expect send_order("east", "coats", 2 * 54_000 + 1, due: 2m) == "ERR late"
     expect number(send("east", "BILL"), "ceiling") == 6_000
   })
 }
 
 test "an order that nobody fetches doesn't raise the ceiling" {
   with_server("--interval 60 --free 0", () => {
-    expect order("east", "coats", 18_000, "09:03") == "OK size=18000"
-    expect order("west", "hats", 13_000, "12:00") == "OK size=13000"
+    order("east", "coats", 18_000, due: 3m)
+    order("west", "hats", 13_000, due: 3h)
     expect get("west", "hats", 0) == whole(13_000)
-    expect order("west", "socks", 10, "12:00") == "OK size=10"
+    order("west", "socks", 10, due: 3h)
     expect number(send("west", "BILL"), "ceiling") == 6_000
   })
 }
 
 test "a resend that the plan has no room for is named as the cause of a raise" {
   with_server("--interval 60 --free 0", () => {
-    expect order("east", "coats", 18_000, "09:03") == "OK size=18000"
+    order("east", "coats", 18_000, due: 3m)
     expect get("east", "coats", 0, end: 600).last_line == "OK"
     expect get("east", "coats", 0, patience: 3m) == whole(18_000)
     expect reasons("east") == [
@@ -368,7 +397,7 @@ test "a resend that the plan has no room for is named as the cause of a raise" {
 
 test "time that's lost while the server is down is made up, and the raise is explained" {
   with_server("--interval 60 --free 0", () => {
-    expect order("east", "coats", 18_000, "09:03") == "OK size=18000"
+    order("east", "coats", 18_000, due: 3m)
     restart(:kill, outage: 1m)
     expect get("east", "coats", 0, patience: 115s) == whole(18_000)
     expect reasons("east") == [
@@ -395,9 +424,11 @@ test "each month has its own ranking, free intervals and ceiling" {
   })
 }
 
+// **Options**
+
 test "new options don't change a month that has begun, and the intervals keep their length" {
   with_server("--interval 60 --free 1", () => {
-    expect order("east", "coats", 600, "12:00") == "OK size=600"
+    order("east", "coats", 600, due: 3h)
 
     restart(:deploy, ["west"], more_flags: "--interval 60 --free 7")
     expect number(send("west", "BILL"), "free") == 1
@@ -424,6 +455,8 @@ test "options that contradict each other are refused" {
   })
 }
 
+// **Restarts and failing disks**
+
 type Second = Int where 0 <= it <= 280
 type Rival = fetches | stays_away | comes_late | closes | moves_deadline | fetches_twice_at_once
 
@@ -443,22 +476,21 @@ fn act_as(rival: Rival, delay: Duration) {
   }
 
   sign_in_once_up("west 3")
-  request = if rival is :closes { "CLOSE hats" } else { "ORDER hats 2027-03-01T11:00:00Z" }
+  request = if rival is :closes { "CLOSE hats" } else { "ORDER hats {at(2h)}" }
   expect send("west 3", request).starts_with("OK")
 }
 
 fn check_tight_deadline(rival: Rival, rival_at: Second, how: Restart, restart_at: Second) {
   with_server("--interval 60 --free 1 --max-ceiling 100", () => {
-    deadline = time.parse("2027-03-01T09:05:00Z") else panic("that's a time")
-    expect order("west", "hats", 3_000, "09:02") == "OK size=3000"
-    expect order("west", "socks", 2_000, "12:00") == "OK size=2000"
-    expect order("east", "coats", 54_000 + 4 * 6_000 - 3_000, "09:05") == "OK size=75000"
-    expect order("east", "gloves", 1, "09:05") == "ERR late"
+    order("west", "hats", 3_000, due: 2m)
+    order("west", "socks", 2_000, due: 3h)
+    order("east", "coats", 54_000 + 4 * 6_000 - 3_000, due: 5m)
+    expect send_order("east", "gloves", 1, due: 5m) == "ERR late"
 
     _ = tasks.all(
       () => {
         expect fetch_through_restarts("east 2", "coats") == pictures(75_000)
-        expect checkpoint().at < deadline.ms()
+        expect until(5m) > 0s
       },
       () => {
         expect fetch_through_restarts("west 2", "socks") == pictures(2_000)
@@ -494,8 +526,8 @@ test "a site that calls during a deploy gets in once it's over" {
 // full disk or a failed sync, at each write and sync in turn.
 test "whatever fails, a burst that reached the site stays spent, and the download resumes" {
   with_server("--interval 10 --free 1 --max-ceiling 100", () => {
-    expect order("east", "coats", 3_000, "12:00") == "OK size=3000"
-    expect send("east", "ORDER coats 2027-03-01T09:00:10Z") == "OK size=3000"
+    order("east", "coats", 3_000, due: 3h)
+    expect send("east", "ORDER coats {at(10s)}") == "OK size=3000"
     first = simulate(() => get("east", "coats", 0, patience: 4s)).bytes
 
     restart(:power_loss, ["west"])
@@ -511,7 +543,7 @@ test "whatever fails, a burst that reached the site stays spent, and the downloa
 test "whatever fails, an accepted order is kept along with the raise that it needed" {
   with_server("--interval 60 --free 0", () => {
     write_file("bundles/coats", pictures(400_000))
-    reply = simulate(() => send("east", "ORDER coats 2027-03-01T10:00:00Z"))
+    reply = simulate(() => send("east", "ORDER coats {at(1h)}"))
 
     restart(:power_loss)
     orders = number(send("east", "ORDERS"), "lines")
@@ -521,14 +553,16 @@ test "whatever fails, an accepted order is kept along with the raise that it nee
   })
 }
 
+// **Lost time, and orders that nobody fetches**
+
 test "a site that's slow over one piece isn't overtaken, behind many orders that nobody fetches" {
   // A piece is 72,000 bytes, which is enough to fill a connection. One is due every 5.4 seconds.
   with_server("--interval 60 --free 0 --link 20000 --ceiling 12000", () => {
-    for n in 0..30 { expect order("east", "{n}", 1, "09:02") == "OK size=1" }
-    expect order("east", "hats", 72_000, "12:00") == "OK size=72000"
+    for n in 0..30 { order("east", "{n}", 1, due: 2m) }
+    order("east", "hats", 72_000, due: 3h)
     wait(1m - 1ms * (checkpoint().at % 60_000))
     for connection in ["east 2", "east 3", "west 2"] { sign_in(connection) }
-    expect order("west 2", "coats", 700_000, "09:02") == "OK size=700000"
+    order("west 2", "coats", 700_000, due: 2m)
     _ = tasks.all(
       () => get("east 2", "hats", 0, patience: 20s),
       () => {
@@ -544,12 +578,12 @@ test "a site that's slow over one piece isn't overtaken, behind many orders that
 
 test "small orders that aren't due for hours don't hold up a download, or raise the bill" {
   with_server("--interval 60 --free 0", () => {
-    expect order("east", "idle", 1, "09:02") == "OK size=1"
-    expect order("west", "coats", 11_000, "09:02") == "OK size=11000"
+    order("east", "idle", 1, due: 2m)
+    order("west", "coats", 11_000, due: 2m)
     (coats, _) = tasks.all(
       () => get("west", "coats", 0, patience: 119s),
       () => for n in 0..99 {
-        expect order("east", "{n}", 1, "12:00") == "OK size=1"
+        order("east", "{n}", 1, due: 3h)
         wait(500ms)
       },
     )
@@ -560,26 +594,26 @@ test "small orders that aren't due for hours don't hold up a download, or raise 
 
 test "a small order isn't refused because another site is catching up" {
   with_server("--interval 60 --free 1 --max-ceiling 100", () => {
-    expect order("west", "coats", 53_000, "09:01") == "OK size=53000"
+    order("west", "coats", 53_000, due: 1m)
     wait(3s)
-    expect order("east", "hats", 1, "12:00") == "OK size=1"
+    order("east", "hats", 1, due: 3h)
     expect get("west", "coats", 0, patience: 56s) == whole(53_000)
   })
 }
 
 test "an order that's repeated after an outage is refused if its deadline can't be met any more" {
   with_server("--interval 60 --free 0 --max-ceiling 100", () => {
-    expect order("east", "coats", 18_000, "09:03") == "OK size=18000"
+    order("east", "coats", 18_000, due: 3m)
     restart(:kill, outage: 1m)
-    expect send("east", "ORDER coats 2027-03-01T09:03:00Z") == "ERR late"
-    expect send("east", "ORDER coats 2027-03-01T09:04:00Z") == "OK size=18000"
+    expect send("east", "ORDER coats {at(3m)}") == "ERR late"
+    expect send("east", "ORDER coats {at(4m)}") == "OK size=18000"
   })
 }
 
 // Restarts the server with another link speed during a download that needs the whole ceiling.
 fn check_change_of_link(from: Int, to: Int, after: Duration) {
   with_server("--interval 60 --free 0 --link {from}", () => {
-    expect order("east", "coats", 12_000, "09:02") == "OK size=12000"
+    order("east", "coats", 12_000, due: 2m)
     _ = tasks.all(
       () => {
         expect fetch_through_restarts("east 2", "coats") == pictures(12_000)
@@ -610,112 +644,93 @@ test "a change of link costs nothing, if the new one is fast enough" (
   check_change_of_link(1_000 * from, 1_000 * to, 1s * after)
 }
 
-// These are the owner's cases of small delays and unfetched orders. Here an interval is
-// a minute, and this many bytes stand for a megabyte.
-const mb = 3_000
-
-// How long it is until a time such as "09:05:30" on the first day.
-fn until(clock: Str) -> Duration {
-  (time.parse("2027-03-01T{clock}Z") else panic("that's a time")) - Moment.from_ms(checkpoint().at)
-}
-
-fn sign_in_at(connection: Str, clock: Str) {
-  wait(max(until(clock), 0s))
-  sign_in(connection)
-}
-
-fn check_nothing_was_raised(spent: Int) {
-  sign_in("east 9")
-  bill = send("east 9", "BILL")
-  expect (number(bill, "ceiling"), number(bill, "spent")) == (2 * mb, spent)
-  expect reasons("east 9").is_empty()
-}
-
 test "a GET that starts a little late still gets the free intervals" {
   with_server("--interval 60 --free 3", () => {
-    expect order("east", "coats", 53 * mb, "09:03") == "OK size={53 * mb}"
-    wait(until("09:00:18"))
-    expect get("east", "coats", 0, patience: until("09:05:00")) == whole(53 * mb)
-    check_nothing_was_raised(spent: 3)
+    order("east", "coats", 159_000, due: 3m)
+    wait(until(18s))
+    expect get("east", "coats", 0, patience: until(5m)) == whole(159_000)
+    check_nothing_was_raised(ceiling: 6_000, spent: 3)
   })
 }
 
 test "a GET that starts a little late still goes ahead of one that's due much later" {
   with_server("--interval 60 --free 3", () => {
-    expect order("east", "coats", 53 * mb, "09:03") == "OK size={53 * mb}"
-    expect order("west", "hats", 60 * mb, "23:00") == "OK size={60 * mb}"
+    order("east", "coats", 159_000, due: 3m)
+    order("west", "hats", 180_000, due: 14h)
     downloads = tasks.all(
       () => get("west", "hats", 0),
       () => {
-        wait(until("09:00:18"))
-        get("east", "coats", 0, patience: until("09:07:00"))
+        wait(until(18s))
+        get("east", "coats", 0, patience: until(7m))
       },
     )
-    expect downloads == (whole(60 * mb), whole(53 * mb))
-    check_nothing_was_raised(spent: 3)
+    expect downloads == (whole(180_000), whole(159_000))
+    check_nothing_was_raised(ceiling: 6_000, spent: 3)
   })
 }
 
 test "after an outage, a download that can't be on time still gets the free intervals" {
   with_server("--interval 60 --free 3 --max-ceiling 100", () => {
-    expect order("east", "coats", 60 * mb, "09:07") == "OK size={60 * mb}"
-    first = get("east", "coats", 0, patience: until("09:00:30")).bytes
-    restart(:kill, outage: until("09:03:30"))
-    rest = get("east", "coats", first.size, patience: until("09:09:00")).bytes
-    expect first + rest == pictures(60 * mb)
-    check_nothing_was_raised(spent: 3)
+    order("east", "coats", 180_000, due: 7m)
+    first = get("east", "coats", 0, patience: until(30s)).bytes
+    restart(:kill, outage: until(3m + 30s))
+    rest = get("east", "coats", first.size, patience: until(9m)).bytes
+    expect first + rest == pictures(180_000)
+    check_nothing_was_raised(ceiling: 6_000, spent: 3)
   })
 }
 
 test "a GET that starts after its deadline goes ahead of one that's in no hurry" {
   with_server("--interval 60 --free 3", () => {
-    expect order("east", "coats", 3 * mb, "09:02") == "OK size={3 * mb}"
-    expect order("west", "hats", 60 * mb, "23:00") == "OK size={60 * mb}"
+    order("east", "coats", 9_000, due: 2m)
+    order("west", "hats", 180_000, due: 14h)
     downloads = tasks.all(
       () => get("west", "hats", 0),
       () => {
-        sign_in_at("east 2", "09:03:00")
-        get("east 2", "coats", 0, patience: until("09:05:00"))
+        wait(until(3m))
+        sign_in("east 2")
+        get("east 2", "coats", 0, patience: until(5m))
       },
     )
-    expect downloads == (whole(60 * mb), whole(3 * mb))
-    check_nothing_was_raised(spent: 0)
+    expect downloads == (whole(180_000), whole(9_000))
+    check_nothing_was_raised(ceiling: 6_000, spent: 0)
   })
 }
 
 test "a GET that starts after its deadline waits for one that has no interval to spare" {
   with_server("--interval 60 --free 3", () => {
-    expect order("east", "coats", 3 * mb, "09:02") == "OK size={3 * mb}"
-    for connection in ["east 2", "west 2"] { sign_in_at(connection, "09:03:00") }
-    expect order("west 2", "hats", 27 * mb / 2, "09:10") == "OK size={27 * mb / 2}"
+    order("east", "coats", 9_000, due: 2m)
+    wait(until(3m))
+    for connection in ["east 2", "west 2"] { sign_in(connection) }
+    order("west 2", "hats", 40_500, due: 10m)
     (coats, (hats, orders)) = tasks.all(
-      () => get("east 2", "coats", 0, patience: until("09:12:00")),
+      () => get("east 2", "coats", 0, patience: until(12m)),
       () => {
-        hats = get("west 2", "hats", 0, patience: until("09:10:00"))
+        hats = get("west 2", "hats", 0, patience: until(10m))
         sign_in("east 3")
         (hats, send("east 3", "ORDERS"))
       },
     )
-    expect (coats, hats) == (whole(3 * mb), whole(27 * mb / 2))
-    expect number(orders, "sent") <= mb / 5  // East may get one piece before west's GET arrives.
-    check_nothing_was_raised(spent: 0)
+    expect (coats, hats) == (whole(9_000), whole(40_500))
+    expect number(orders, "sent") <= 600  // East may get one piece before west's GET arrives.
+    check_nothing_was_raised(ceiling: 6_000, spent: 0)
   })
 }
 
 test "time that's lost comes out of a partial reservation, and not out of a punctual site's" {
   with_server("--interval 60 --free 0 --max-ceiling 100", () => {
-    expect order("east", "coats", 18_000, "09:06") == "OK size=18000"
-    expect order("west", "hats", 18_000, "09:07") == "OK size=18000"
+    order("east", "coats", 18_000, due: 6m)
+    order("west", "hats", 18_000, due: 7m)
     _ = tasks.all(
       () => {
         expect fetch_through_restarts("west 2", "hats") == pictures(18_000)
-        expect until("09:07:00") > 0s
+        expect until(7m) > 0s
       },
       () => {
         // East starts again, and takes all the room that's left. Then the server loses a minute.
         expect get("east", "coats", 0, end: 12_000).last_line == "OK"
-        expect get("east", "coats", 0, patience: until("09:02:59")).bytes.size == 6_000
-        restart(:kill, connections: [], outage: until("09:03:58"))
+        expect get("east", "coats", 0, patience: until(2m + 59s)).bytes.size == 6_000
+        restart(:kill, connections: [], outage: until(3m + 58s))
         expect fetch_through_restarts("east 2", "coats") == pictures(18_000)
       },
     )
@@ -725,12 +740,12 @@ test "time that's lost comes out of a partial reservation, and not out of a punc
 test "a byte whose deadline keeps moving doesn't stall a download, or raise the bill" {
   with_server("--interval 60 --free 0", () => {
     write_file("bundles/byte", "x")
-    expect order("east", "coats", 11 * mb / 2, "09:03") == "OK size={11 * mb / 2}"
+    order("east", "coats", 16_500, due: 3m)
     (coats, _) = tasks.all(
-      () => get("east", "coats", 0, patience: until("09:03:00")),
+      () => get("east", "coats", 0, patience: until(3m)),
       () => {
         var count = 0
-        while until("09:03:00") > 0s {
+        while until(3m) > 0s {
           count += 1
           deadline = Moment.from_ms(checkpoint().at.round_up(60_000) + count)
           expect send("west", "ORDER byte {deadline}") is "OK size=1" | "ERR late"
@@ -738,44 +753,43 @@ test "a byte whose deadline keeps moving doesn't stall a download, or raise the 
         }
       },
     )
-    check_nothing_was_raised(spent: 0)
-    expect coats == whole(11 * mb / 2)
+    check_nothing_was_raised(ceiling: 6_000, spent: 0)
+    expect coats == whole(16_500)
   })
 }
 
 test "a site can place its orders one after another, and then fetch them" {
   with_server("--interval 60 --free 0 --max-ceiling {each(100, 900)}", () => {
-    for n in 0..20 {
-      expect order("east", "{n}", mb / 20, "09:01") == "OK size={mb / 20}"
-    }
-
-    for n in 0..20 { expect get("east", "{n}", 0) == whole(mb / 20) }
-    expect until("09:01:00") > 0s
-    check_nothing_was_raised(spent: 0)
+    for n in 0..20 { order("east", "{n}", 150, due: 1m) }
+    for n in 0..20 { expect get("east", "{n}", 0) == whole(150) }
+    expect until(1m) > 0s
+    check_nothing_was_raised(ceiling: 6_000, spent: 0)
   })
 }
 
 test "a site that takes its time over a run of orders has them all accepted, and stalls nobody" {
   with_server("--interval 60 --free 0", () => {
-    expect order("east", "coats", 5 * mb, "09:03") == "OK size={5 * mb}"
+    order("east", "coats", 15_000, due: 3m)
     _ = tasks.all(
       () => {
-        expect get("east", "coats", 0, patience: until("09:03:00")) == whole(5 * mb)
+        expect get("east", "coats", 0, patience: until(3m)) == whole(15_000)
       },
       () => {
         for n in 0..100 {
-          expect order("west", "{n}", 10, "09:01") == "OK size=10"
+          order("west", "{n}", 10, due: 1m)
           wait(200ms)
         }
 
         expect recorded("west") == [3_600]  // East has had a piece every 5.4 seconds.
         for n in 0..100 { expect get("west", "{n}", 0) == whole(10) }
-        expect until("09:01:00") > 0s
+        expect until(1m) > 0s
       },
     )
-    check_nothing_was_raised(spent: 0)
+    check_nothing_was_raised(ceiling: 6_000, spent: 0)
   })
 }
+
+// **Sites' speeds**
 
 test "a speed is its site's own, and lasts through a power cut and a new month" {
   with_server(() => {
@@ -792,77 +806,32 @@ test "a speed is its site's own, and lasts through a power cut and a new month" 
   })
 }
 
-// These are the owner's cases of speeds. Each request takes a scene a tenth of a second, so
-// intervals are ten seconds. This many bytes stand for a megabyte, and this speed for one an
-// interval.
-const megabyte = 20_000
-const megabyte_speed = megabyte / 10
-
-// The time that's this many seconds after 09:01, which is when those cases begin.
-fn at_second(seconds: Int) -> Moment {
-  (time.parse("2027-03-01T09:01:00Z") else panic("that's a time")) + 1s * seconds
-}
-
-fn time_to(seconds: Int) -> Duration { at_second(seconds) - Moment.from_ms(checkpoint().at) }
-
-fn with_case(free: Int = 3, scenario: fn()) {
-  with_server(
-    "--interval 10 --link {20 * megabyte_speed} --ceiling {2 * megabyte_speed} --free {free}",
-    () => {
-      wait(time_to(-10))
-      for connection in ["east", "west"] { reconnect(connection) }
-      for connection in ["east 2", "west 2"] { sign_in(connection) }
-      wait(time_to(0))
-      scenario()
-    },
-  )
-}
-
-fn ask_for(connection: Str, bundle: Str, size: Size, due: Int) -> Text {
-  write_file("bundles/{bundle}", pictures(size))
-  send(connection, "ORDER {bundle} {at_second(due)}")
-}
-
-fn place(connection: Str, bundle: Str, size: Size, due: Int) {
-  expect ask_for(connection, bundle, size, due) == "OK size={size}"
-}
-
-fn fetch(connection: Str, bundle: Str, size: Size, by: Int) {
-  reply = write_bytes_until(connection, "GET {bundle} 0\n", time_to(by), so_far => {
-    so_far.bytes().size > size and so_far.bytes().ends_with("OK\n")
-  })
-
-  expect read_frames(reply.bytes(), 0) == whole(size)
-}
-
-fn check_bill(spent: Int) {
-  sign_in("east 9")
-  expect number(send("east 9", "BILL"), "spent") == spent
-  expect reasons("east 9").is_empty()
-}
-
 test "a site's speed covers both of its connections, its resends and what it had before a crash" {
-  with_case(free: 0, () => {
+  with_short_intervals(free: 0, () => {
     set_speed("east", 1_000)
-    for name in ["east", "east 2"] { place(name, name.replace(" ", "-"), 12_000, due: 3_600) }
+    for name in ["east", "east 2"] { order(name, name.replace(" ", "-"), 12_000, due: 1h) }
     _ = tasks.map(["east", "east 2"], name => {
-      get(name, name.replace(" ", "-"), 0, patience: time_to(5))
+      get(name, name.replace(" ", "-"), 0, patience: until(5s))
     })
 
     restart(:kill, ["east", "east 2"])
     expect send("east", "SPEED") == "OK speed=1000"
     _ = tasks.all(
-      () => fetch("east", "east", 12_000, by: 40),
-      () => fetch("east 2", "east-2", 12_000, by: 40),
+      () => {
+        expect get("east", "east", 0, patience: until(40s)) == whole(12_000)
+      },
+      () => {
+        expect get("east 2", "east-2", 0, patience: until(40s)) == whole(12_000)
+      },
     )
     expect recorded("east").max() == 10_000
   })
 }
 
 test "a slow site's pieces are spread through the interval" {
-  with_case(free: 0, () => {
+  with_short_intervals(free: 0, () => {
     set_speed("east", 1_000)
-    place("east", "coats", 12_000, due: 3_600)
+    order("east", "coats", 12_000, due: 1h)
     seconds = each(1, 5, 8)
     had = get("east", "coats", 0, patience: 1s * seconds).bytes.size
 
@@ -872,9 +841,9 @@ test "a slow site's pieces are spread through the interval" {
 }
 
 test "what a site was sent before it had a speed, or at a higher one, counts toward its limit" {
-  with_case(free: 0, () => {
+  with_short_intervals(free: 0, () => {
     if each(true, false) { set_speed("east", 4_000) }
-    place("east", "coats", 20_000, due: 3_600)
+    order("east", "coats", 20_000, due: 1h)
     first = each(8_000, 12_000)
     expect get("east", "coats", 0, end: first).last_line == "OK"
     set_speed("east", 1_000)
@@ -884,234 +853,263 @@ test "what a site was sent before it had a speed, or at a higher one, counts tow
 }
 
 test "what a slow site can't take goes to the others" {
-  with_case(() => {
-    set_speed("east", megabyte_speed / 2)
-    place("east", "coats", 4 * megabyte, due: 100)
-    place("west", "hats", 30 * megabyte, due: 3_600)
+  with_short_intervals(() => {
+    set_speed("east", 1_000)
+    order("east", "coats", 80_000, due: 100s)
+    order("west", "hats", 600_000, due: 1h)
     _ = tasks.all(
-      () => fetch("east", "coats", 4 * megabyte, by: 100),
-      () => fetch("west", "hats", 30 * megabyte, by: 180),
+      () => {
+        expect get("east", "coats", 0, patience: until(100s)) == whole(80_000)
+      },
+      () => {
+        expect get("west", "hats", 0, patience: until(180s)) == whole(600_000)
+      },
       () => for intervals in 1..8 {
-        wait(time_to(10 * intervals) - 1ms)
-        expect number(send("east 2", "ORDERS"), "sent") <= intervals * megabyte / 2
+        wait(until(10s * intervals) - 1ms)
+        expect number(send("east 2", "ORDERS"), "sent") <= intervals * 10_000
       },
     )
-    check_bill(spent: 0)
+    check_nothing_was_raised(ceiling: 40_000, spent: 0)
   })
 }
 
 test "an order is refused if its site's speed can't carry it, and a raise allows for the speed" {
-  with_case(() => {
-    set_speed("east", 3 * megabyte_speed)
-    expect ask_for("east", "coats", 30 * megabyte, due: 100) == "ERR late"
+  with_short_intervals(() => {
+    set_speed("east", 6_000)
+    expect send_order("east", "coats", 600_000, due: 100s) == "ERR late"
     expect reasons("east").is_empty()
 
-    place("east", "coats", 30 * megabyte, due: 120)
+    order("east", "coats", 600_000, due: 120s)
     expect reasons("east") == [
       "from=40000 to=48667 added_cents=6934 cause=order site=east bundle=coats"
-        + " deadline=2027-03-01T09:03:00.000Z needed=600000 possible=522000 free_left=3",
+        + " deadline=2027-03-01T09:02:00.000Z needed=600000 possible=522000 free_left=3",
     ]
-    fetch("east", "coats", 30 * megabyte, by: 120)
+    expect get("east", "coats", 0, patience: until(120s)) == whole(600_000)
     expect reasons("east").size == 1
   })
 }
 
 test "a site's speed has to carry all of its orders together" {
-  with_case(() => {
-    set_speed("east", 2 * megabyte_speed)
-    place("east", "coats", 10 * megabyte, due: 100)
-    expect ask_for("east", "hats", 10 * megabyte, due: 100) == "ERR late"
-    place("east", "hats", 10 * megabyte, due: 120)
+  with_short_intervals(() => {
+    set_speed("east", 4_000)
+    order("east", "coats", 200_000, due: 100s)
+    expect send_order("east", "hats", 200_000, due: 100s) == "ERR late"
+    order("east", "hats", 200_000, due: 120s)
     _ = tasks.all(
-      () => fetch("east 2", "hats", 10 * megabyte, by: 120),
-      () => fetch("east", "coats", 10 * megabyte, by: 100),
+      () => {
+        expect get("east 2", "hats", 0, patience: until(120s)) == whole(200_000)
+      },
+      () => {
+        expect get("east", "coats", 0, patience: until(100s)) == whole(200_000)
+      },
     )
-    check_bill(spent: 0)
+    check_nothing_was_raised(ceiling: 40_000, spent: 0)
   })
 }
 
 test "a site that's too far behind for its speed keeps what it can take, and gets no raise" {
-  with_case(() => {
-    set_speed("east", 3 * megabyte_speed)
-    place("east", "coats", 20 * megabyte, due: 100)
-    wait(time_to(50))
+  with_short_intervals(() => {
+    set_speed("east", 6_000)
+    order("east", "coats", 400_000, due: 100s)
+    wait(until(50s))
     expect get("east", "coats", 0, end: 1).last_line == "OK"
-    expect number(send("east", "ORDERS"), "reserved")
-      == 3 * 27 * megabyte / 10 + 2 * 2 * megabyte - 1
+    expect number(send("east", "ORDERS"), "reserved") == 3 * 54_000 + 2 * 40_000 - 1
 
-    fetch("east", "coats", 20 * megabyte, by: 150)
+    expect get("east", "coats", 0, patience: until(150s)) == whole(400_000)
     expect reasons("east").is_empty()
-    expect recorded("east").all(bytes => bytes <= 3 * megabyte)
+    expect recorded("east").all(bytes => bytes <= 60_000)
   })
 }
 
 test "four slow sites share the free intervals side by side, with no raise" {
-  with_case(() => {
+  with_short_intervals(() => {
     sites = ["east", "west", "north", "south"]
     _ = tasks.map(sites, site => {
       sign_in("{site} 3")
-      set_speed("{site} 3", 5 * megabyte_speed)
-      place("{site} 3", site, 16 * megabyte, due: 100)
-      fetch("{site} 3", site, 16 * megabyte, by: 100)
+      set_speed("{site} 3", 10_000)
+      order("{site} 3", site, 320_000, due: 100s)
+      expect get("{site} 3", site, 0, patience: until(100s)) == whole(320_000)
     })
 
-    check_bill(spent: 3)
+    check_nothing_was_raised(ceiling: 40_000, spent: 3)
   })
 }
 
 test "a slow site with a later deadline is served from the start, if it has to be" {
-  with_case(() => {
-    set_speed("west", megabyte_speed)
-    place("east", "coats", 8 * megabyte, due: 80)
-    place("west", "hats", 17 * megabyte / 2, due: 100)
+  with_short_intervals(() => {
+    set_speed("west", 2_000)
+    order("east", "coats", 160_000, due: 80s)
+    order("west", "hats", 170_000, due: 100s)
     _ = tasks.all(
-      () => fetch("east", "coats", 8 * megabyte, by: 80),
-      () => fetch("west", "hats", 17 * megabyte / 2, by: 100),
+      () => {
+        expect get("east", "coats", 0, patience: until(80s)) == whole(160_000)
+      },
+      () => {
+        expect get("west", "hats", 0, patience: until(100s)) == whole(170_000)
+      },
     )
-    check_bill(spent: 0)
+    check_nothing_was_raised(ceiling: 40_000, spent: 0)
   })
 }
 
 test "the earliest deadline still goes first, if a slow site has time to wait" {
-  with_case(() => {
-    set_speed("west", megabyte_speed)
-    size = 38 * megabyte / 10  // West may have a piece or two before east's GET arrives.
-    place("east", "coats", size, due: 80)
-    place("west", "hats", 7 * megabyte, due: 100)
+  with_short_intervals(() => {
+    set_speed("west", 2_000)
+    size = 76_000  // West may have a piece or two before east's GET arrives.
+    order("east", "coats", size, due: 80s)
+    order("west", "hats", 140_000, due: 100s)
     _ = tasks.all(
-      () => fetch("east", "coats", size, by: 20),
-      () => fetch("west", "hats", 7 * megabyte, by: 100),
+      () => {
+        expect get("east", "coats", 0, patience: until(20s)) == whole(size)
+      },
+      () => {
+        expect get("west", "hats", 0, patience: until(100s)) == whole(140_000)
+      },
     )
-    check_bill(spent: 0)
+    check_nothing_was_raised(ceiling: 40_000, spent: 0)
   })
 }
 
 test "a slow site with the earliest deadline gets its whole share, beside a fast one" {
-  with_case(() => {
-    set_speed("east", megabyte_speed)
-    place("east", "coats", 7 * megabyte / 2, due: 600)
-    place("west", "hats", 6 * megabyte, due: 3_600)
+  with_short_intervals(() => {
+    set_speed("east", 2_000)
+    order("east", "coats", 70_000, due: 600s)
+    order("west", "hats", 120_000, due: 1h)
     _ = tasks.all(
-      () => fetch("east", "coats", 7 * megabyte / 2, by: 40),
-      () => fetch("west", "hats", 6 * megabyte, by: 50),
+      () => {
+        expect get("east", "coats", 0, patience: until(40s)) == whole(70_000)
+      },
+      () => {
+        expect get("west", "hats", 0, patience: until(50s)) == whole(120_000)
+      },
     )
   })
 }
 
 test "a slow site's order that nobody fetches holds up nobody, and spends no free interval" {
-  with_case(() => {
-    set_speed("east", 5 * megabyte_speed)
-    place("east", "coats", 13 * megabyte, due: 30)
-    place("west", "hats", 8 * megabyte, due: 3_600)
-    fetch("west", "hats", 8 * megabyte, by: 40)
-    check_bill(spent: 0)
+  with_short_intervals(() => {
+    set_speed("east", 10_000)
+    order("east", "coats", 260_000, due: 30s)
+    order("west", "hats", 160_000, due: 1h)
+    expect get("west", "hats", 0, patience: until(40s)) == whole(160_000)
+    check_nothing_was_raised(ceiling: 40_000, spent: 0)
   })
 }
 
 // On the link alone, west's hats would have several intervals to spare at either size.
 test "late bytes go ahead of a slow site only while its speed leaves it an interval to spare" {
-  with_case(() => {
-    place("east", "coats", 19 * megabyte / 10, due: 10)
-    set_speed("west", megabyte_speed)
+  with_short_intervals(() => {
+    order("east", "coats", 38_000, due: 10s)
+    set_speed("west", 2_000)
     has_spare = each(true, false)
-    size = if has_spare { 4 * megabyte } else { 6 * megabyte }
+    (size, late_by) = if has_spare { (80_000, 20s) } else { (120_000, 30s) }
 
-    wait(time_to(10))
-    place("west", "hats", size, due: 80)
+    wait(until(10s))
+    order("west", "hats", size, due: 80s)
     _ = tasks.all(
-      () => fetch("east", "coats", 19 * megabyte / 10, by: if has_spare { 20 } else { 30 }),
-      () => fetch("west", "hats", size, by: 80),
       () => {
-        wait(time_to(20) - 1ms)
+        expect get("east", "coats", 0, patience: until(late_by)) == whole(38_000)
+      },
+      () => {
+        expect get("west", "hats", 0, patience: until(80s)) == whole(size)
+      },
+      () => {
+        wait(until(20s) - 1ms)
         sent = number(send("west 2", "ORDERS"), "sent")
-        expect if has_spare { sent <= megabyte / 10 } else { sent >= 8 * megabyte / 10 }
+        expect if has_spare { sent <= 2_000 } else { sent >= 16_000 }
       },
     )
-    check_bill(spent: 0)
+    check_nothing_was_raised(ceiling: 40_000, spent: 0)
   })
 }
 
 test "a site's late bytes leave its own later order an interval to spare" {
-  with_case(() => {
-    set_speed("east", megabyte_speed)
-    place("east", "coats", 4 * megabyte, due: 50)
-    wait(time_to(40))
+  with_short_intervals(() => {
+    set_speed("east", 2_000)
+    order("east", "coats", 80_000, due: 50s)
+    wait(until(40s))
     sign_in("east 3")
-    wait(time_to(50))
-    place("east 3", "hats", 2 * megabyte, due: 100)
+    wait(until(50s))
+    order("east 3", "hats", 40_000, due: 100s)
     _ = tasks.all(
-      () => fetch("east 3", "hats", 2 * megabyte, by: 91),
       () => {
-        sign_in("east 4")
-        fetch("east 4", "coats", 4 * megabyte, by: 120)
+        expect get("east 3", "hats", 0, patience: until(91s)) == whole(40_000)
       },
       () => {
-        wait(time_to(60))
+        sign_in("east 4")
+        expect get("east 4", "coats", 0, patience: until(120s)) == whole(80_000)
+      },
+      () => {
+        wait(until(60s))
         sign_in("east 5")
-        expect number(send("east 5", "ORDERS").lines()[1], "sent") >= 9 * megabyte / 10
+        expect number(send("east 5", "ORDERS").lines()[1], "sent") >= 18_000
       },
     )
   })
 }
 
 test "a first speed is judged like an order, and removing it raises nothing" {
-  with_case(() => {
-    place("east", "coats", 30 * megabyte, due: 120)
-    expect send("east", "SPEED {2 * megabyte_speed}") == "ERR late"
+  with_short_intervals(() => {
+    order("east", "coats", 600_000, due: 120s)
+    expect send("east", "SPEED 4000") == "ERR late"
     expect send("east", "SPEED") == "OK speed=none"
     expect reasons("east").is_empty()
 
-    set_speed("east", 3 * megabyte_speed)
+    set_speed("east", 6_000)
     if each(true, false) { expect send("east", "SPEED none") == "OK speed=none" }
-    fetch("east", "coats", 30 * megabyte, by: 120)
+    expect get("east", "coats", 0, patience: until(120s)) == whole(600_000)
     expect reasons("east") == [
       "from=40000 to=48667 added_cents=6934 cause=speed site=east bundle=coats"
-        + " deadline=2027-03-01T09:03:00.000Z needed=600000 possible=522000 free_left=3",
+        + " deadline=2027-03-01T09:02:00.000Z needed=600000 possible=522000 free_left=3",
     ]
   })
 }
 
 test "a speed that's lowered during a GET is kept to, and the deadline is still met" {
-  with_case(() => {
-    if each(true, false) { set_speed("east", 5 * megabyte_speed) }
-    place("east", "coats", 8 * megabyte, due: 90)
-    place("west", "hats", 8 * megabyte, due: 80)
+  with_short_intervals(() => {
+    if each(true, false) { set_speed("east", 10_000) }
+    order("east", "coats", 160_000, due: 90s)
+    order("west", "hats", 160_000, due: 80s)
     _ = tasks.all(
-      () => fetch("east", "coats", 8 * megabyte, by: 90),
-      () => fetch("west", "hats", 8 * megabyte, by: 80),
       () => {
-        wait(time_to(5))
-        expect send("east 2", "SPEED {megabyte_speed}") == "ERR late"
-        set_speed("east 2", 11 * megabyte_speed / 10)
+        expect get("east", "coats", 0, patience: until(90s)) == whole(160_000)
+      },
+      () => {
+        expect get("west", "hats", 0, patience: until(80s)) == whole(160_000)
+      },
+      () => {
+        wait(until(5s))
+        expect send("east 2", "SPEED 2000") == "ERR late"
+        set_speed("east 2", 2_200)
       },
     )
-    check_bill(spent: 0)
+    check_nothing_was_raised(ceiling: 40_000, spent: 0)
   })
 }
 
 test "a lower speed shrinks its site's partial reservation, and raises nothing" {
-  with_case(() => {
-    set_speed("east", 2 * megabyte_speed)
-    place("east", "coats", 17 * megabyte, due: 100)
-    wait(time_to(50))
+  with_short_intervals(() => {
+    set_speed("east", 4_000)
+    order("east", "coats", 340_000, due: 100s)
+    wait(until(50s))
     expect get("east", "coats", 0, end: 1).last_line == "OK"
-    expect number(send("east", "ORDERS"), "reserved") > 8 * megabyte
+    expect number(send("east", "ORDERS"), "reserved") > 160_000
 
-    set_speed("east", megabyte_speed)
-    expect 4 * megabyte < number(send("east", "ORDERS"), "reserved") <= 45 * megabyte / 10
+    set_speed("east", 2_000)
+    expect 80_000 < number(send("east", "ORDERS"), "reserved") <= 90_000
     expect reasons("east").is_empty()
   })
 }
 
 test "when a site lowers its speed as it orders, only one of them gets the room" {
-  with_case(() => {
-    place("east", "coats", 5 * megabyte, due: 100)
-    write_file("bundles/hats", pictures(5 * megabyte))
+  with_short_intervals(() => {
+    order("east", "coats", 100_000, due: 100s)
+    write_file("bundles/hats", pictures(100_000))
     replies = simulate(
       only: [],
       () => tasks.all(
-        () => send("east", "SPEED {megabyte_speed}"),
-        () => send("east 2", "ORDER hats {at_second(100)}"),
+        () => send("east", "SPEED 2000"),
+        () => send("east 2", "ORDER hats {at(100s)}"),
       ),
     )
     expect [replies.0, replies.1].count(reply => reply == "ERR late") == 1
@@ -1123,9 +1121,9 @@ test "--max-speed stands in for no speed or a higher one, and SPEED still shows 
     speed = each("none", "3000", "100000000000")
     expect send("east", "SPEED {speed}") == "OK speed={speed}"
     expect send("east", "SPEED") == "OK speed={speed}"
-    expect order("east", "coats", 2 * 54_000 + 1, "09:02") == "ERR late"
-    expect order("east", "coats", 107_000, "09:02") == "OK size=107000"
-    expect get("east", "coats", 0, patience: until("09:02:00")) == whole(107_000)
+    expect send_order("east", "coats", 2 * 54_000 + 1, due: 2m) == "ERR late"
+    order("east", "coats", 107_000, due: 2m)
+    expect get("east", "coats", 0, patience: until(2m)) == whole(107_000)
     expect recorded("east").max() is some(most) and most <= 60_000
     expect reasons("east").is_empty()
   })
@@ -1133,7 +1131,7 @@ test "--max-speed stands in for no speed or a higher one, and SPEED still shows 
 
 test "an order that a restart leaves too little speed for keeps what still fits" {
   with_server("--interval 60 --free 2 --link 4000", () => {
-    expect order("east", "coats", 150_000, "09:02") == "OK size=150000"
+    order("east", "coats", 150_000, due: 2m)
     restart(:deploy, more_flags: "--interval 60 --link 4000 --max-speed 1000")
     expect get("east", "coats", 0) == whole(150_000)
     expect recorded("east").max() is some(most) and most <= 60_000
@@ -1141,18 +1139,17 @@ test "an order that a restart leaves too little speed for keeps what still fits"
   })
 }
 
+// **Falls**
+
 test "a fall outlasts a kill, and stops at the month's first ceiling whatever the options are" {
-  with_case(() => {
-    place("east", "coats", 82 * megabyte, due: 100)
-    restart(
-      :kill,
-      more_flags: "--interval 10 --link {20 * megabyte_speed} --ceiling {megabyte_speed}",
-    )
-    wait(time_to(30))
-    expect number(send("east", "BILL 2027-04"), "ceiling") == megabyte
+  with_short_intervals(() => {
+    order("east", "coats", 1_640_000, due: 100s)
+    restart(:kill, more_flags: "--interval 10 --link 40000 --ceiling 2000")
+    wait(until(30s))
+    expect number(send("east", "BILL 2027-04"), "ceiling") == 20_000
     expect send("east", "CLOSE coats") == "OK"
     (bill, why) = (send("east", "BILL"), send("east", "WHY"))
-    expect bill.contains(" ceiling={2 * megabyte} projected_cents=32000 ")
+    expect bill.contains(" ceiling=40000 projected_cents=32000 ")
     expect reasons("east")[1..]
       == ["from=80000 to=40000 added_cents=-32000 cause=close site=east bundle=coats"]
 
@@ -1163,8 +1160,8 @@ test "a fall outlasts a kill, and stops at the month's first ceiling whatever th
 
 test "a download that's under way is paced by the ceiling from its fall on" {
   with_server("--interval 60 --free 1", () => {
-    expect order("east", "coats", 200_000, "09:05") == "OK size=200000"
-    expect order("west", "hats", 30_000, "12:00") == "OK size=30000"
+    order("east", "coats", 200_000, due: 5m)
+    order("west", "hats", 30_000, due: 3h)
     (download, _) = tasks.all(
       () => get("west", "hats", 0),
       () => {
@@ -1179,14 +1176,11 @@ test "a download that's under way is paced by the ceiling from its fall on" {
 
 test "when one site closes as another orders, the ceiling ends up at what's left" {
   with_server("--interval 60 --free 0", () => {
-    expect order("east", "coats", 100_000, "09:05") == "OK size=100000"
+    order("east", "coats", 100_000, due: 5m)
     write_file("bundles/hats", pictures(40_000))
     replies = simulate(
       only: [],
-      () => tasks.all(
-        () => send("east", "CLOSE coats"),
-        () => send("west", "ORDER hats 2027-03-01T09:05:00Z"),
-      ),
+      () => tasks.all(() => send("east", "CLOSE coats"), () => send("west", "ORDER hats {at(5m)}")),
     )
     expect replies == ("OK", "OK size=40000")
     expect number(send("east", "BILL"), "ceiling") == 8_000
@@ -1196,7 +1190,7 @@ test "when one site closes as another orders, the ceiling ends up at what's left
 
 test "whatever fails, a closed order is gone along with its raise" {
   with_server("--interval 60 --free 0", () => {
-    expect order("east", "coats", 400_000, "10:00") == "OK size=400000"
+    order("east", "coats", 400_000, due: 1h)
     reply = simulate(() => send("east", "CLOSE coats"))
 
     restart(:power_loss)

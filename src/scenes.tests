@@ -1,18 +1,29 @@
-// The steps of the scenes in main.tests, as the sites and the operator would take them. The clock
-// starts just after 09:00 on 2027-03-01.
+// The steps of the scenes in main.tests, as the sites and the operator would take them. Sizes are
+// in bytes, and times count from 09:00 on 2027-03-01, which is when a scene's clock starts.
 import codec
 import sha256
+import time
 import server/scenarios {
-  close, kill, power_loss, send_sigterm, start, wait, write_bytes, write_bytes_until, write_file,
+  checkpoint, close, kill, power_loss, send_sigterm, start, wait, write_bytes, write_bytes_until,
+  write_file,
 }
 
 pub const tokens = "TOKENS=east:token-of-the-east-site,west:token-of-the-west-site"
   + ",north:token-of-the-north-site,south:token-of-the-south-site"
 
-// An interval of a minute carries 6,000 bytes at the ceiling. At full speed it carries 60,000, and
-// a plan counts on 54,000.
 pub const flags = "--listen 127.0.0.1:8090 --bundles bundles --data data --link 1000 --ceiling 100"
   + " --price 1000000"
+
+// A flag that's given again takes its later value.
+pub fn arguments(more_flags: Str) -> List<Text> {
+  "{flags} {more_flags}".words().map(word => copy word)
+}
+
+pub fn at(offset: Duration) -> Moment {
+  (time.parse("2027-03-01T09:00:00Z") else panic("that's a time")) + offset
+}
+
+pub fn until(offset: Duration) -> Duration { at(offset) - Moment.from_ms(checkpoint().at) }
 
 // Returns a bundle's contents, which don't repeat at any small distance.
 pub fn pictures(size: Size) -> List<u8> { List.filled_by(size, i => u8((i * i + i / 251) % 251)) }
@@ -33,7 +44,7 @@ pub fn send(connection: Str, request: Str) -> Text {
 pub data Download { bytes: List<u8> = [], last_line: Text = "" }
 
 // Reads whole frames as a site would, and checks each piece's place and hash.
-pub fn read_frames(received: [u8], offset: Size) -> Download {
+fn read_frames(received: [u8], offset: Size) -> Download {
   var download = Download {}, at = 0
   while received[at..].find('\n') is some(line_size) {
     line = received[at..at + line_size].utf8_lossy()
@@ -71,19 +82,23 @@ pub fn get(
     "GET {bundle} {offset}\n"
   }
 
-  reply = write_bytes_until(
-    site,
-    request,
-    patience,
-    so_far => read_frames(so_far.bytes(), offset).last_line != "",
-  )
+  // Hashing every piece again as each one arrives would be slow, so it waits for a line's end.
+  reply = write_bytes_until(site, request, patience, so_far => {
+    so_far.bytes().ends_with("\n") and read_frames(so_far.bytes(), offset).last_line != ""
+  })
+
   read_frames(reply.bytes(), offset)
 }
 
-// Makes a bundle and orders it, for a time such as "09:05" on the first day.
-pub fn order(site: Str, bundle: Str, size: Size, deadline: Str) -> Text {
+// Makes a bundle, orders it and returns the reply.
+pub fn send_order(site: Str, bundle: Str, size: Size, due: Duration) -> Text {
   write_file("bundles/{bundle}", pictures(size))
-  send(site, "ORDER {bundle} 2027-03-01T{deadline}:00Z")
+  send(site, "ORDER {bundle} {at(due)}")
+}
+
+// The same, for an order that has to be accepted.
+pub fn order(site: Str, bundle: Str, size: Size, due: Duration) {
+  expect send_order(site, bundle, size, due) == "OK size={size}"
 }
 
 // The bytes in each of this month's recorded intervals.
@@ -100,6 +115,14 @@ pub fn whole(size: Size) -> Download { Download { bytes: pictures(size), last_li
 
 pub fn set_speed(connection: Str, speed: Int) {
   expect send(connection, "SPEED {speed}") == "OK speed={speed}"
+}
+
+// It asks on a new connection, since the others may have been idle for too long.
+pub fn check_nothing_was_raised(ceiling: Int, spent: Int) {
+  sign_in("east 9")
+  bill = send("east 9", "BILL")
+  expect (number(bill, "ceiling"), number(bill, "spent")) == (ceiling, spent)
+  expect reasons("east 9").is_empty()
 }
 
 // What the month's projected bill would be without the changes that WHY lists.
@@ -131,7 +154,7 @@ pub fn restart(
   }
 
   if outage > 0s { wait(outage) }
-  start(if more_flags is some(more) { "{flags} {more}".words().map(word => copy word) } else { [] })
+  start(if more_flags is some(more) { arguments(more) } else { [] })
   for connection in connections { reconnect(connection) }
 }
 
