@@ -8,7 +8,7 @@ import server/scenarios {
 import ./scenes {
   Download, Restart, arguments, at, check_nothing_was_raised, fetch_through_restarts, flags, get,
   number, order, pictures, reasons, reconnect, recorded, restart, send, send_order, set_speed,
-  sign_in, sign_in_once_up, tokens, unexplained_cents, until, whole,
+  sign_in, sign_in_once_up, tokens, unexplained_cents, until, whole, write_zeros,
 }
 
 with scenarios
@@ -25,6 +25,17 @@ fn with_server(more_flags: Str = "--interval 60 --free 2", scenario: fn()) {
 fn with_short_intervals(free: Int = 3, scenario: fn()) {
   with_early_server(1s, "--interval 10 --link 40000 --ceiling 4000 --free {free}", () => {
     for connection in ["east 2", "west 2"] { sign_in(connection) }
+    wait(until(0s))
+    scenario()
+  })
+}
+
+// Here an interval is a second, and carries 2 MB at the ceiling. A plan counts on 18 MB of a free
+// one. The scenario begins just as an interval does.
+const full_size = "--interval 1 --link 20000000 --ceiling 2000000 --free 3 --price 5000"
+
+fn with_full_size(scenario: fn()) {
+  with_early_server(1s, full_size, () => {
     wait(until(0s))
     scenario()
   })
@@ -63,6 +74,22 @@ test "a line that isn't a command closes the connection, and the lines after it 
     reply = write_bytes("east", "HOWDY\nBILL\n", 1s)
     expect reply.bytes() == "ERR unknown\n"
     expect reply.is_closed()
+  })
+}
+
+test "a listing's month needs a number of lines to skip" {
+  with_full_size(() => {
+    expect send("east", "INTERVALS 2027-01") == "ERR bad"
+    expect send("east", "WHY 2027-01") == "ERR bad"
+    expect send("east", "WHY 2027-01 0") == "OK lines=0"
+  })
+}
+
+test "a request may be padded, but one that's too long gets no reply and closes the connection" {
+  with_full_size(() => {
+    expect send("east", "BILL".pad_end(1_000)).starts_with("OK month=2027-03 ")
+    reply = write_bytes("east", "{"BILL".pad_end(1_100)}\n", 1s)
+    expect reply.bytes().is_empty() and reply.is_closed()
   })
 }
 
@@ -119,7 +146,29 @@ test "an order needs a bundle, a deadline that's still to come, and room in the 
   })
 }
 
+test "an order that has arrived can be repeated after its deadline, but not moved into the past" {
+  with_full_size(() => {
+    order("east", "coats", 1_000_000, due: 2s)
+    expect get("east", "coats", 0, patience: until(2s)) == whole(1_000_000)
+    wait(until(3s))
+    expect send("east", "ORDER coats {at(2s)}") == "OK size=1000000"
+    expect send("east", "ORDER coats {at(1s)}") == "ERR late"
+    expect send("east", "ORDERS")
+      == "OK lines=1\nbundle=coats size=1000000 sent=1000000 reserved=0 deadline={at(2s)}"
+  })
+}
+
 // **Downloads**
+
+test "an empty bundle can be ordered, fetched and closed" {
+  with_full_size(() => {
+    order("east", "empty", 0, due: 10s)
+    expect send("east", "GET empty 0") == "OK"
+    expect send("east", "ORDERS")
+      == "OK lines=1\nbundle=empty size=0 sent=0 reserved=0 deadline={at(10s)}"
+    expect send("east", "CLOSE empty") == "OK"
+  })
+}
 
 test "a download resumes on another connection, after a power cut" {
   with_server(() => {
@@ -437,6 +486,28 @@ test "new options don't change a month that has begun, and the intervals keep th
     send_sigterm()
     refused = run_command("{flags} --interval 300")
     expect refused.exit_code == 2 and refused.stderr.contains("made with --interval 60")
+  })
+}
+
+test "a lower --max-ceiling leaves a raise as it is, and allows no further one" {
+  with_full_size(() => {
+    write_zeros("coats", 114_000_000)
+    expect send("east", "ORDER coats {at(23s)}") == "OK size=114000000"
+    restart(:kill, ["west"], more_flags: "{full_size} --max-ceiling 2000000")
+    expect number(send("west", "BILL"), "ceiling") == 3_000_000
+    expect send_order("west", "hats", 1_000_000, due: 23s) == "ERR late"
+    order("west", "hats", 1_000_000, due: 24s)
+    expect reasons("west") == [
+      "from=2000000 to=3000000 added_cents=40000 cause=order site=east bundle=coats"
+        + " deadline={at(23s)} needed=114000000 possible=94000000 free_left=3",
+    ]
+  })
+}
+
+test "a second server can't open the same data, and the first carries on" {
+  with_full_size(() => {
+    expect run_command("{flags} {full_size} --listen 127.0.0.1:8091").exit_code == 3
+    expect send("east", "BILL").starts_with("OK month=2027-03 ")
   })
 }
 
@@ -1155,6 +1226,23 @@ test "a fall outlasts a kill, and stops at the month's first ceiling whatever th
 
     restart(:kill)
     expect (send("east", "BILL"), send("east", "WHY")) == (bill, why)
+  })
+}
+
+test "an order whose file is removed keeps its reservation and its raise, until it's closed" {
+  with_full_size(() => {
+    write_zeros("coats", 82_000_000)
+    expect send("east", "ORDER coats {at(10s)}") == "OK size=82000000"
+    expect number(send("east", "BILL"), "ceiling") == 4_000_000
+
+    remove_file("bundles/coats")
+    expect send("east", "GET coats 0") == "ERR missing"
+    expect send("east", "ORDER coats {at(10s)}") == "ERR missing"
+    expect number(send("east", "ORDERS"), "reserved") == 82_000_000
+
+    expect send("east", "CLOSE coats") == "OK"
+    expect reasons("east")[1..]
+      == ["from=4000000 to=2000000 added_cents=-80000 cause=close site=east bundle=coats"]
   })
 }
 

@@ -28,6 +28,11 @@ pub fn until(offset: Duration) -> Duration { at(offset) - Moment.from_ms(checkpo
 // Returns a bundle's contents, which don't repeat at any small distance.
 pub fn pictures(size: Size) -> List<u8> { List.filled_by(size, i => u8((i * i + i / 251) % 251)) }
 
+// Makes a bundle that's too large to fill with pictures quickly.
+pub fn write_zeros(bundle: Str, size: Size) {
+  write_file("bundles/{bundle}", List.filled(size, u8(0)))
+}
+
 // A connection is named for its site, with a number if the site has several, as in "east 2".
 pub fn sign_in(connection: Str) {
   (site, _) = connection.cut(' ')
