@@ -4,6 +4,7 @@ import ./ceilings
 import ./lags
 import ./pace { Meter }
 import ./plan { Outlook }
+import ./presence
 import ./schedule { Place }
 import ./sharing { Caution, Demand, Goal, Setback }
 import ./state { Cause, NextRequest, Order, OrderKey, State, UnusedHold }
@@ -23,7 +24,7 @@ pub fn made_urgent(
   // One that got no hold was accepted for the slack that it had, which an earlier deadline takes.
   covered = line.filter(place => {
     place.deadline < order.deadline
-      or state.next_request(terms, now, place.key)?.status is not some(:expected)
+      or presence.next_request(state, terms, now, place.key)?.status is not some(:expected)
   })
 
   already = Set.of(urgent_in(covered, outlook))
@@ -46,13 +47,9 @@ pub fn urgent_at_speeds(
   all = schedule.sharing_of(state, terms, now, line)
   others = all.only(i => not is_promised(line[i].key))
   if not all.is_more_urgent_than(others, schedule.outlook_at(state, terms, now)) { return [] }
-  line.map(place => place.key).filter(key => is_promised(key) or is_new(state, terms, now, key))
-}
-
-fn is_new(state: State, terms: Terms, now: Moment, key: OrderKey) -> Bool {
-  state.kept_up.get(key) is some(placed)
-    and now < placed + terms.grace()
-    and not state.is_being_fetched(terms, now, key)
+  line
+    .map(place => place.key)
+    .filter(key => is_promised(key) or presence.is_new(state, terms, now, key))
 }
 
 fn urgent_in(line: [Place], outlook: Outlook) -> List<OrderKey> {
@@ -129,7 +126,7 @@ fn hold(
     state.unused_holds.put(site, UnusedHold { order: placed, interval })
   } else if is_anyone_behind(state, terms, now, queue, site) {
     for key in urgent {
-      if state.next_request(terms, now, key)?.status is none | some(:expected) {
+      if presence.next_request(state, terms, now, key)?.status is none | some(:expected) {
         state.requests.put(key, NextRequest { at: now, status: :expected })
       }
     }
@@ -139,10 +136,10 @@ fn hold(
 
   for key in urgent {
     // A GET that's waiting already isn't overtaken.
-    if state.next_request(terms, now, key)?.status is some(:waiting) { continue }
+    if presence.next_request(state, terms, now, key)?.status is some(:waiting) { continue }
 
     // With speeds, room is kept for one that's taking a piece, and for longer than a hold would.
-    if state.has_speeds(terms) and lags.is_asking(state, terms, now + terms.grace(), key) {
+    if state.has_speeds(terms) and presence.is_asking(state, terms, now + terms.grace(), key) {
       continue
     }
 
@@ -185,7 +182,8 @@ pub fn meter_for_fall(state: State, terms: Terms, now: Moment, line: [Place]) ->
   }
 
   is_awaited = line.any(place => {
-    state.next_request(terms, now, place.key) is not none or is_new(state, terms, now, place.key)
+    presence.next_request(state, terms, now, place.key) is not none
+      or presence.is_new(state, terms, now, place.key)
   })
 
   if not is_awaited { return none }
@@ -202,7 +200,8 @@ pub fn hold_after_fall(edit state: State, terms: Terms, now: Moment, line: [Plac
 
   state.record(terms, terms.calendar.interval_at(now), meter)
   unheld = Set.of(line.map(place => place.key).filter(key => {
-    is_new(state, terms, now, key) and state.next_request(terms, now, key) is none
+    presence.is_new(state, terms, now, key)
+      and presence.next_request(state, terms, now, key) is none
   }))
 
   urgent = urgent_in(line, schedule.outlook_at(state, terms, now))
@@ -228,7 +227,7 @@ fn is_anyone_behind(state: State, terms: Terms, now: Moment, queue: [OrderKey], 
   first = queue.find_where(key => {
     request = state.requests.get(key) else return false
     if request.is_fetching() { return request.at >= interval.1 }
-    key.0 != site and state.next_request(terms, now, key) is not none
+    key.0 != site and presence.next_request(state, terms, now, key) is not none
   }) else return false
 
   progress = terms.progress_at(now)
@@ -241,7 +240,8 @@ fn is_anyone_behind(state: State, terms: Terms, now: Moment, queue: [OrderKey], 
 fn lag_of(state: State, terms: Terms, now: Moment, queue: [OrderKey]) -> Size {
   progress = terms.progress_at(now)
   if schedule.ahead_of(state, terms, now, queue).is_any_waiting { return progress.longest_lag() }
-  last = queue.find_last_where(key => state.next_request(terms, now, key) is not none) else return 0
+  last = queue.find_last_where(key => presence.next_request(state, terms, now, key) is not none)
+    else return 0
   progress.lag_for(schedule.ahead_of(state, terms, now, queue[..last]))
 }
 

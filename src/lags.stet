@@ -2,6 +2,7 @@
 //
 // Without speeds, a punctual site takes whatever an earlier one leaves, so it can't be hurt. A slow
 // one can't do that, so the plan has to know who lost the time, and whose share is worth keeping.
+import ./presence
 import ./state { NextRequest, OrderKey, State }
 import ./terms { Terms }
 
@@ -39,17 +40,8 @@ pub fn standings(state: State, terms: Terms, now: Moment, keys: [OrderKey]) -> L
 
 fn standing(state: State, terms: Terms, now: Moment, key: OrderKey) -> Standing {
   lag = now - (state.kept_up.get(key) else Moment.epoch())
-  Standing { is_inactive: lag > terms.margin() or not is_asking(state, terms, now, key), lag }
-}
-
-// Whether the line is held for the order, or its GET is no later than could be made up.
-pub fn is_asking(state: State, terms: Terms, now: Moment, key: OrderKey) -> Bool {
-  request = state.requests.get(key) else return false
-  match request.status {
-    :expected => false
-    :held => now < request.at + terms.grace()
-    :waiting | :resting | :taking => now < request.at + terms.margin()
-  }
+  is_inactive = lag > terms.margin() or not presence.is_asking(state, terms, now, key)
+  Standing { is_inactive, lag }
 }
 
 // A restart forgets who was fetching. So that the first GET to come back doesn't take what another

@@ -7,6 +7,7 @@ import ./lags
 import ./lanes
 import ./pace { Ahead }
 import ./plan { Mode }
+import ./presence
 import ./refusal { Refusal }
 import ./schedule
 import ./state { Cause, NextRequest, Order, OrderKey, State, Status, bytes_to }
@@ -51,7 +52,7 @@ pub fn place(
 
   interval = terms.calendar.interval_at(now)
   state.record(terms, interval, state.meter(terms, interval))  // This fixes the month's terms.
-  if not state.is_being_fetched(terms, now, key) { lags.excuse(edit state, key, now) }
+  if not presence.is_being_fetched(state, terms, now, key) { lags.excuse(edit state, key, now) }
   turns.skip_unused(edit state, terms, now, line, key.0)
   urgent = holds.made_urgent(state, terms, now, line, key, order)
 

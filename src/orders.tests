@@ -4,6 +4,7 @@ import time
 import server/saved_state
 import ./audit { Books, Promise, interval_ms, margin_ms, ms_of, opening, planned_ms }
 import ./calendar { Calendar, Month }
+import ./presence
 import ./reports
 import ./state { Explanation }
 import ./terms { Rate }
@@ -300,7 +301,7 @@ fn Play.order(edit self, index: Size, now: Moment, deadline: Moment) -> Bool {
   expect Books { ..books, ceilings: @ceilings(@state) }.can_keep_promises()
   @sites[index] = site
   @sites[index].is_unheld =
-    has_left_one and @state.next_request(@terms, now, site.key)?.status is some(:expected)
+    has_left_one and presence.next_request(@state, @terms, now, site.key)?.status is some(:expected)
   @unfetched[site.key] = this_interval
   true
 }

@@ -7,6 +7,7 @@ import ./lags
 import ./lanes
 import ./pace { Ahead }
 import ./plan { Budget, Due, Outlook, Reservation, Want }
+import ./presence
 import ./sharing { Caution, Demand, Goal, Sharing }
 import ./state { Cause, Explanation, Order, OrderKey, Raise, State }
 import ./terms { Terms }
@@ -104,7 +105,7 @@ pub fn review(edit state: State, terms: Terms, now: Moment) -> List<Place> {
 
   for i, (key, order) in orders {
     if fitting[i] == order.reserved { continue }
-    is_fetched = state.next_request(terms, now, key) is not none
+    is_fetched = presence.next_request(state, terms, now, key) is not none
     reserved = if is_fetched { fitting[i] } else { 0 }
     state.orders.put(key, Order { ..order, reserved, is_short: is_fetched })
   }
@@ -138,7 +139,8 @@ fn cut_to_fit(
 // The orders in the order in which they're served. It's the line, with each GET that has no
 // reservation ahead of the later deadlines that have time to spare.
 pub fn queue_of(state: State, terms: Terms, now: Moment, line: [Place]) -> List<OrderKey> {
-  unreserved = state.unreserved_orders(terms, now)
+  unreserved = state.unreserved_orders()
+    .filter(((key, _)) => presence.is_being_fetched(state, terms, now, key))
   if unreserved.is_empty() { return line.map(place => place.key) }
 
   outlook = outlook_at(state, terms, now)
@@ -176,7 +178,7 @@ pub fn spare_after(line: [Place], outlook: Outlook, deadline: Moment) -> Size {
 
 // Sums up the front of the queue, for the order that comes next.
 pub fn ahead_of(state: State, terms: Terms, now: Moment, front: [OrderKey]) -> Ahead {
-  requests = front.filter_map(key => state.next_request(terms, now, key))
+  requests = front.filter_map(key => presence.next_request(state, terms, now, key))
   Ahead {
     orders: front.size,
     fetching: requests.count(request => request.is_fetching()),

@@ -3,6 +3,7 @@
 import ./holds
 import ./lags
 import ./lanes
+import ./presence
 import ./refusal { Refusal }
 import ./schedule { Place }
 import ./state { NextRequest, Order, OrderKey, State }
@@ -79,7 +80,7 @@ fn promise_again(edit state: State, terms: Terms, now: Moment, site: Str) {
   own = orders.filter(((key, _)) => key.0 == site)
   (first, order) = own.first() else return
   for (key, _) in own {
-    if not state.is_being_fetched(terms, now, key) { lags.excuse(edit state, key, now) }
+    if not presence.is_being_fetched(state, terms, now, key) { lags.excuse(edit state, key, now) }
   }
 
   line = schedule.places_of(orders, terms.calendar.horizon_at(now))

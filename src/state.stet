@@ -378,10 +378,9 @@ pub fn State.reserving_orders(self) -> List<(OrderKey, Order)> {
   @orders.all_by(it => it.line).to_list()
 }
 
-// The orders that a GET is fetching with no reservation, earliest deadline first.
-pub fn State.unreserved_orders(self, terms: Terms, now: Moment) -> List<(OrderKey, Order)> {
-  orders = @orders.all_by(it => it.unreserved).to_list()
-  orders.filter(((key, _)) => @is_being_fetched(terms, now, key))
+// The orders that a GET wanted and that have no reservation, earliest deadline first.
+pub fn State.unreserved_orders(self) -> List<(OrderKey, Order)> {
+  @orders.all_by(it => it.unreserved).to_list()
 }
 
 pub fn State.meter(self, terms: Terms, interval: Interval) -> Meter {
@@ -477,16 +476,6 @@ pub fn State.has_speeds(self, terms: Terms) -> Bool {
 
 pub fn State.is_in_line(self, key: OrderKey) -> Bool {
   @orders.get(key) is some(order) and order.reserved > 0
-}
-
-// Returns none if no request is expected, or the order's site is overdue.
-pub fn State.next_request(self, terms: Terms, now: Moment, key: OrderKey) -> NextRequest? {
-  request = try @requests.get(key)
-  if now < request.at + terms.grace() { request } else { none }
-}
-
-pub fn State.is_being_fetched(self, terms: Terms, now: Moment, key: OrderKey) -> Bool {
-  @next_request(terms, now, key) is some(request) and request.is_fetching()
 }
 
 // Whether the month can have that ceiling without spending an interval that isn't free.

@@ -8,6 +8,7 @@ import ./lags
 import ./lanes
 import ./pace { Ahead }
 import ./plan { Mode, Outlook }
+import ./presence
 import ./schedule { Place }
 import ./sharing { Course, Sharing, Taker }
 import ./state { OrderKey, State, bytes_to }
@@ -89,7 +90,8 @@ pub fn offer(
       pause = min(pause, own.terms.time_until(now, own.position + spared))
     }
 
-    is_first = not asker.front.any(key => key.0 == site and lags.is_asking(state, terms, now, key))
+    is_first =
+      not asker.front.any(key => key.0 == site and presence.is_asking(state, terms, now, key))
     if is_first { lanes.advance(edit state, now, site, own, spared) }
   }
 
