@@ -1,8 +1,8 @@
 // Finds the cheapest ceilings that meet a set of deadlines.
 import ./billing { Price }
 import ./calendar { Calendar }
-import ./plan { Budget, Due, Mode, Outlook }
-import ./sharing { Demand, Goal, Sharing }
+import ./demands { Demand, Goal }
+import ./plan { Budget, Outlook }
 
 // An interval that's no longer over the ceiling stops being one of the spent ones.
 fn raised_budget(budget: Budget, level: Size) -> Budget {
@@ -186,39 +186,4 @@ fn Floors.lower_both(self, demand: Demand, outlook: Outlook) -> Outlook {
 fn lowest_up_to(floor: Outlook, scope: Scope, demand: Demand, most: Size) -> Outlook? {
   if demand.is_met(floor) { return floor }
   raised(floor, scope, try lowest_level(floor, scope, Goal { demand }, most))
-}
-
-// The deadline that's missed by most. `index` is its place in the line.
-pub data Shortfall { index: Size, needed: Size, possible: Size }
-
-// Says why the deadlines can't be met, in whichever mode comes closer.
-pub fn shortfall(outlook: Outlook, demand: Demand) -> Shortfall {
-  require not demand.is_met(outlook)
-
-  worst_by_mode = Mode.all.filter(mode => outlook.allows(mode)).map(mode => match demand {
-    :on_link(dues) => shortfall_on_link(outlook, mode, dues)
-    :shared(shared) => shortfall_at_speeds(outlook, mode, shared)
-  })
-
-  worst_by_mode.min_by(worst => worst.needed - worst.possible)
-    else panic("an interval that's over the ceiling is a free one")
-}
-
-fn shortfall_on_link(outlook: Outlook, mode: Mode, dues: [Due]) -> Shortfall {
-  index = dues.find_max_by(due => due.bytes - outlook.capacity(mode, due.distance))
-    else panic("some deadline is missed")
-  Shortfall {
-    index,
-    needed: dues[index].bytes,
-    possible: outlook.capacity(mode, dues[index].distance),
-  }
-}
-
-// What's possible is the most that could arrive in time, of all that's due by the deadline.
-fn shortfall_at_speeds(outlook: Outlook, mode: Mode, shared: Sharing) -> Shortfall {
-  supply = sharing.supply_in(outlook, mode)
-  distance = shared.loads[shared.count_short(supply) - 1].distance
-  index = shared.loads.find_last_where(load => load.distance == distance) else never
-  needed = shared.loads[..index + 1].sum(load => load.bytes)
-  Shortfall { index, needed, possible: needed - shared.excess(supply) }
 }

@@ -1,5 +1,6 @@
 import ./calendar { Distance }
 import ./pairs { Pair }
+import ./plan { Due }
 import ./small_worlds { Little, World }
 
 // At the highest, a byte costs eight cents.
@@ -40,7 +41,7 @@ test "the ceilings are raised just enough for some schedule to work" (
 
   lower = (max(this_month, first - 1), max(next_month, second - 1))
   expect not World { ..world, ceilings: lower }.has_schedule()
-  reason = shortfall(world.outlook(), :on_link(world.dues()))
+  reason = goal.demand.shortfall(world.outlook())
   expect reason.needed > reason.possible
 }
 

@@ -1,12 +1,12 @@
 // An urgent order has no time to lose, so the line is held for it until its GET can arrive. That
 // keeps other sites waiting, so holds that go unused mustn't add up.
 import ./ceilings
+import ./demands { Caution, Demand, Setback }
 import ./lags
 import ./pace { Meter }
 import ./plan { Outlook }
 import ./presence
 import ./schedule { Place }
-import ./sharing { Caution, Demand, Goal, Setback }
 import ./state { Cause, NextRequest, Order, OrderKey, State, UnusedHold }
 import ./terms { Terms }
 
@@ -60,12 +60,13 @@ fn urgent_in(line: [Place], outlook: Outlook) -> List<OrderKey> {
 // stands for all of its site's.
 pub data Promise { key: OrderKey, order: Order, cause: Cause, urgent: List<OrderKey> }
 
+fn Promise.is_for(self, key: OrderKey) -> Bool {
+  if @cause is :speed { key.0 == @key.0 } else { key == @key }
+}
+
 // What's reserved by the orders that it isn't for.
 fn Promise.others(self, state: State, terms: Terms, now: Moment) -> Demand {
-  orders = state.reserving_orders().filter(((key, _)) => {
-    if @cause is :speed { key.0 != @key.0 } else { key != @key }
-  })
-
+  orders = state.reserving_orders().filter(((key, _)) => not @is_for(key))
   schedule.demand_of(state, terms, now, schedule.places_of(orders, terms.calendar.horizon_at(now)))
 }
 
@@ -252,18 +253,13 @@ fn can_do_without(state: State, terms: Terms, now: Moment, promise: Promise) -> 
   meter = state.meter(terms, terms.calendar.interval_at(now))
   overtaken = meter.overtaken(terms.progress_at(now), outlook.this_month.ceiling)
 
-  keys = Set.of(promise.urgent)
+  urgent = Set.of(promise.urgent)
   line = schedule.places_of(state.reserving_orders(), terms.calendar.horizon_at(now))
+  goal = schedule.demand_of(state, terms, now, line).goal_for_urgent(
+    setback_to(overtaken, terms, now),
+    is_urgent: i => urgent.has(line[i].key),
+    is_promised: i => promise.is_for(line[i].key),
+  )
 
-  // With speeds, an order may be in the way of an earlier one, so they're all judged together.
-  (demand, others): (Demand, Demand) = if state.has_speeds(terms) {
-    (schedule.demand_of(state, terms, now, line), promise.others(state, terms, now))
-  } else {
-    ahead = line[..line.find_where(place => keys.has(place.key)) else 0]
-    own = line.filter(place => keys.has(place.key))
-    (:on_link(schedule.dues_of(own)), :on_link(schedule.dues_of(ahead)))
-  }
-
-  goal = Goal { demand, caution: Caution { setback: setback_to(overtaken, terms, now), others } }
   goal.is_met(ceilings.highest(outlook, terms.ceiling_limit()))
 }

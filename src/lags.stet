@@ -38,6 +38,12 @@ pub fn standings(state: State, terms: Terms, now: Moment, keys: [OrderKey]) -> L
   all
 }
 
+// The orders' places in the line, with the best standing first.
+pub fn rank(state: State, terms: Terms, now: Moment, keys: [OrderKey]) -> List<Size> {
+  all = standings(state, terms, now, keys)
+  List.filled_by(keys.size, i => Size(i)).sorted_by(i => all[i])
+}
+
 fn standing(state: State, terms: Terms, now: Moment, key: OrderKey) -> Standing {
   lag = now - (state.kept_up.get(key) else Moment.epoch())
   is_inactive = lag > terms.margin() or not presence.is_asking(state, terms, now, key)

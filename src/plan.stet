@@ -193,6 +193,13 @@ spec fn Outlook.can_spare(self, due: Due, taken: Int) -> Bool {
     and due.bytes <= @under_ceiling(due.distance) - min(last_ceiling, @peak) - min(taken, rest)
 }
 
+// The length of the front of the line, up to the last order that has nothing to spare. To go ahead
+// of an earlier one would be to go ahead of that one too.
+pub fn Outlook.count_hurried(self, dues: [Due]) -> Size {
+  last = dues.find_last_where(due => @spare(due) == 0) else return 0
+  last + 1
+}
+
 // Whether the deadline could be missed if others took the rest of this interval, in either mode.
 pub fn Outlook.is_urgent(self, due: Due) -> Bool {
   without_rest = Outlook { ..self, reach: 0 }

@@ -3,12 +3,13 @@
 import ./calendar
 import ./ceilings { Prices }
 import ./cuts { Limit, Load }
+import ./demands { Caution, Demand, Goal }
 import ./lags
 import ./lanes
 import ./pace { Ahead }
-import ./plan { Budget, Due, Outlook, Reservation, Want }
+import ./plan { Budget, Due, Outlook, Reservation }
 import ./presence
-import ./sharing { Caution, Demand, Goal, Sharing }
+import ./sharing { Sharing }
 import ./state { Cause, Explanation, Order, OrderKey, Raise, State }
 import ./terms { Terms }
 
@@ -100,7 +101,12 @@ pub fn review(edit state: State, terms: Terms, now: Moment) -> List<Place> {
     is_partial: orders[too_late + i].1.is_short,
   })
 
-  fitting = List.filled(too_late, Size(0)) + cut_to_fit(state, terms, now, line, reservations)
+  demand = demand_of(state, terms, now, line)
+  kept = demand.cut_to_fit(outlook_at(state, terms, now), reservations, () => {
+    lags.rank(state, terms, now, line.map(place => place.key))
+  })
+
+  fitting = List.filled(too_late, Size(0)) + kept
   if orders.map(((_, order)) => order.reserved) == fitting { return line }
 
   for i, (key, order) in orders {
@@ -113,29 +119,6 @@ pub fn review(edit state: State, terms: Terms, now: Moment) -> List<Place> {
   places_of(state.reserving_orders(), horizon)
 }
 
-// With speeds, lost time comes out of the orders whose sites have lagged most.
-fn cut_to_fit(
-  state: State,
-  terms: Terms,
-  now: Moment,
-  line: [Place],
-  reservations: [Reservation],
-) -> List<Size> {
-  outlook = outlook_at(state, terms, now)
-  if not state.has_speeds(terms) { return outlook.cut_to_fit(reservations) }
-
-  shared = sharing_of(state, terms, now, line)
-  if shared.is_met(outlook) { return reservations.map(reservation => reservation.bytes) }
-
-  standings = lags.standings(state, terms, now, line.map(place => place.key))
-  ranked = List.filled_by(line.size, i => Size(i)).sorted_by(i => standings[i])
-  shared.cut_to_fit(
-    outlook,
-    full: ranked.filter(i => not reservations[i].is_partial),
-    partial: ranked.filter(i => reservations[i].is_partial),
-  )
-}
-
 // The orders in the order in which they're served. It's the line, with each GET that has no
 // reservation ahead of the later deadlines that have time to spare.
 pub fn queue_of(state: State, terms: Terms, now: Moment, line: [Place]) -> List<OrderKey> {
@@ -143,12 +126,7 @@ pub fn queue_of(state: State, terms: Terms, now: Moment, line: [Place]) -> List<
     .filter(((key, _)) => presence.is_being_fetched(state, terms, now, key))
   if unreserved.is_empty() { return line.map(place => place.key) }
 
-  outlook = outlook_at(state, terms, now)
-  var hurried = count_hurried(line, outlook)
-  if state.has_speeds(terms) {
-    hurried = max(hurried, sharing_of(state, terms, now, line).count_hurried(outlook))
-  }
-
+  hurried = demand_of(state, terms, now, line).count_hurried(outlook_at(state, terms, now))
   var queue = List<OrderKey>(), next = 0
   for (key, order) in unreserved {
     while next < line.size and (next < hurried or line[next].deadline <= order.deadline) {
@@ -162,17 +140,11 @@ pub fn queue_of(state: State, terms: Terms, now: Moment, line: [Place]) -> List<
   queue + line[next..].map(place => place.key)
 }
 
-// The length of the front of the line, up to the last order that has nothing to spare. To go ahead
-// of an earlier one would be to go ahead of that one too.
-fn count_hurried(line: [Place], outlook: Outlook) -> Size {
-  last = line.find_last_where(place => outlook.spare(place.due) == 0) else return 0
-  last + 1
-}
-
 // The most that a GET with no reservation may be sent, ahead of the orders that it has passed.
 // Sites' speeds may allow less.
 pub fn spare_after(line: [Place], outlook: Outlook, deadline: Moment) -> Size {
-  passed = line[count_hurried(line, outlook)..].filter(place => place.deadline > deadline)
+  hurried = outlook.count_hurried(dues_of(line))
+  passed = line[hurried..].filter(place => place.deadline > deadline)
   passed.map(place => outlook.spare(place.due)).min() else outlook.peak
 }
 
@@ -235,7 +207,7 @@ pub fn reserve(
 
     if raised.ceiling == was.ceiling { continue }
     reach = goal.counted_on(planned).reach
-    shortfall = ceilings.shortfall(Outlook { ..outlook, reach }, goal.demand)
+    shortfall = goal.demand.shortfall(Outlook { ..outlook, reach })
     spec earlier = state
     prove was.ceiling == (old state).tariff(terms, month).ceiling
     state.move_ceiling(terms, month, Explanation {
@@ -269,19 +241,7 @@ pub fn room_for(state: State, terms: Terms, now: Moment, key: OrderKey, order: O
   horizon = terms.calendar.horizon_at(now)
   if horizon.distance_to(order.deadline) is none { return 0 }
 
-  outlook = outlook_at(state, terms, now)
   line = places_of(orders_with(state, key, Order { ..order, reserved: 0 }), horizon)
-  if state.has_speeds(terms) {
-    index = line.find_where(place => place.key == key) else panic("it has just been added")
-    var shared = sharing_of(state, terms, now, line)
-    shared.loads[index].bytes = order.reserved
-    return shared.room_for(outlook, index)
-  }
-
-  wants = line.map(place => Want {
-    due: place.due,
-    more: if place.key == key { order.reserved } else { 0 },
-  })
-
-  outlook.share_out(wants).sum()
+  index = line.find_where(place => place.key == key) else panic("it has just been added")
+  demand_of(state, terms, now, line).room_for(outlook_at(state, terms, now), index, order.reserved)
 }

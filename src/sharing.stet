@@ -9,57 +9,16 @@ import ./plan { Due, Mode, Outlook }
 // The orders in the line, and what their sites can take.
 pub data Sharing { limits: List<Limit>, loads: List<Load> }
 
-// What a plan has to meet. Where no site has a speed, it's enough to know what's due by when.
-pub type Demand = on_link(List<Due>) | shared(Sharing)
-
-pub fn Demand.is_met(self, outlook: Outlook) -> Bool {
-  match self {
-    :on_link(dues) => outlook.meets(dues)
-    :shared(sharing) => sharing.is_met(outlook)
+// What's due by each deadline, whatever the sites' speeds.
+pub fn Sharing.dues(self) -> List<Due> {
+  var dues = List<Due>(), ahead = 0
+  for load in @loads {
+    ahead += load.bytes
+    dues.push(Due { bytes: ahead, distance: load.distance })
   }
+
+  dues
 }
-
-// How the current interval would stand if some of what's left of it were lost.
-pub data Setback { used: Size, reach: Size }
-
-// The outlook after as much of a setback as the demand can bear. It has to be met without one.
-pub fn Demand.after(self, outlook: Outlook, setback: Setback) -> Outlook {
-  worse = Outlook { ..outlook, used: setback.used, reach: min(setback.reach, outlook.reach) }
-  if worse == outlook or @is_met(worse) { return worse }
-
-  modes = Mode.all.filter(mode => outlook.allows(mode) and @excess(outlook, mode) == 0)
-  late = modes.map(mode => @excess(worse, mode)).min() else panic("the line has been reviewed")
-  Outlook {
-    ..outlook,
-    used: max(worse.used - late, outlook.used),
-    reach: min(worse.reach + late, outlook.reach),
-  }
-}
-
-fn Demand.excess(self, outlook: Outlook, mode: Mode) -> Size {
-  require outlook.allows(mode)
-
-  match self {
-    :on_link(dues) =>
-      dues.map(due => max(due.bytes - outlook.capacity(mode, due.distance), 0)).max() else 0
-    :shared(sharing) => sharing.excess(supply_in(outlook, mode))
-  }
-}
-
-// A new promise has to outlast a setback, but not the part of it that would be the `others`' loss.
-// So an order that's behind can't stand in its way.
-pub data Caution { setback: Setback, others: Demand }
-
-// What a raise has to be enough for.
-pub data Goal { demand: Demand, caution: Caution? = none }
-
-// What the goal may count on. That's less under higher ceilings, if they help the others too.
-pub fn Goal.counted_on(self, outlook: Outlook) -> Outlook {
-  Caution { setback, others } = @caution else return outlook
-  others.after(outlook, setback)
-}
-
-pub fn Goal.is_met(self, outlook: Outlook) -> Bool { @demand.is_met(@counted_on(outlook)) }
 
 // What the link carries in that mode, with every free interval that's left.
 pub fn supply_in(outlook: Outlook, mode: Mode) -> Supply {
