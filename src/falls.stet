@@ -2,10 +2,12 @@
 import ./calendar { Month }
 import ./ceilings { Floors }
 import ./holds
+import ./pace { Meter }
 import ./plan { Budget }
-import ./schedule
+import ./schedule { Place }
 import ./state { Explanation, OrderKey, State }
 import ./terms { Terms }
+import ./unused
 
 pub fn give_back(edit state: State, terms: Terms, now: Moment, closed: OrderKey) {
   claim if (old state).is_within_free() { state.is_within_free() }
@@ -32,7 +34,7 @@ pub fn give_back(edit state: State, terms: Terms, now: Moment, closed: OrderKey)
   }
 
   var outlook = schedule.outlook_at(state, terms, now)
-  meter = holds.meter_for_fall(state, terms, now, line)
+  meter = unused.meter_for_fall(state, terms, now, line)
   if meter is some(skipped) { outlook.reach = skipped.reach(terms.progress_at(now)) }
   demand = schedule.demand_of(state, terms, now, line)
   planned = ceilings.lower_to_meet(outlook, floors, demand, schedule.prices_at(state, terms, now))
@@ -40,7 +42,17 @@ pub fn give_back(edit state: State, terms: Terms, now: Moment, closed: OrderKey)
 
   lower(edit state, terms, now, closed, this_month, planned.this_month.ceiling)
   lower(edit state, terms, now, closed, next_month, planned.next_month.ceiling)
-  if meter is some(skipped) { holds.hold_after_fall(edit state, terms, now, line, skipped) }
+  if meter is some(skipped) { keep_margin(edit state, terms, now, line, skipped) }
+}
+
+// Gives up the time that the fall didn't count on, and waits for any GET that now has none to lose.
+fn keep_margin(edit state: State, terms: Terms, now: Moment, line: [Place], meter: Meter) {
+  proved require meter.bytes == (state.intervals.row(terms.calendar.interval_at(now))?.bytes else 0)
+  claim if (old state).is_within_free() { state.is_within_free() }
+  claim state.has_same_bills_as(old state, terms)
+
+  state.record(terms, terms.calendar.interval_at(now), meter)
+  holds.hold_after_fall(edit state, terms, now, line)
 }
 
 fn is_raised(state: State, terms: Terms, month: Month) -> Bool {

@@ -8,6 +8,7 @@ import ./lanes
 import ./pace { Ahead }
 import ./plan { Mode }
 import ./presence
+import ./promises
 import ./refusal { Refusal }
 import ./schedule
 import ./state { Cause, NextRequest, Order, OrderKey, State, Status, bytes_to }
@@ -56,8 +57,8 @@ pub fn place(
   turns.skip_unused(edit state, terms, now, line, key.0)
   urgent = holds.made_urgent(state, terms, now, line, key, order)
 
-  promise = holds.Promise { key, order, cause: if is_repeat { :behind } else { :order }, urgent }
-  if not holds.accept(edit state, terms, now, line, promise) { fail Refusal.late }
+  promise = promises.Promise { key, order, cause: if is_repeat { :behind } else { :order }, urgent }
+  if not promises.accept(edit state, terms, now, line, promise) { fail Refusal.late }
 }
 
 // Ends an order, and gives back as much of any raise as the others can do without.

@@ -4,6 +4,7 @@ import ./holds
 import ./lags
 import ./lanes
 import ./presence
+import ./promises
 import ./refusal { Refusal }
 import ./schedule { Place }
 import ./state { NextRequest, Order, OrderKey, State }
@@ -85,6 +86,6 @@ fn promise_again(edit state: State, terms: Terms, now: Moment, site: Str) {
 
   line = schedule.places_of(orders, terms.calendar.horizon_at(now))
   urgent = holds.urgent_at_speeds(state, terms, now, line, key => key.0 == site)
-  promise = holds.Promise { key: first, order, cause: :speed, urgent }
-  if not holds.accept(edit state, terms, now, line, promise) { fail Refusal.late }
+  promise = promises.Promise { key: first, order, cause: :speed, urgent }
+  if not promises.accept(edit state, terms, now, line, promise) { fail Refusal.late }
 }

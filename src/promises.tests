@@ -1,4 +1,4 @@
-// The owner's cases of ordering beside a site that's behind.
+// Ordering beside a site that's behind, at full size.
 import ./cases { Server, mb }
 import ./speeds
 
