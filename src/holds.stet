@@ -25,7 +25,7 @@ pub fn made_urgent(
   })
 
   already = Set.of(urgent_in(covered, outlook))
-  orders = schedule.orders_with(state, key, order)
+  orders = schedule.orders_with(state, [(key, order)])
   places = schedule.places_of(orders, terms.calendar.horizon_at(now))
   urgent = urgent_in(places, outlook).filter(other => other == key or not already.has(other))
   urgent + urgent_at_speeds(state, terms, now, places, other => other == key)

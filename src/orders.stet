@@ -57,7 +57,8 @@ pub fn place(
   turns.skip_unused(edit state, terms, now, line, key.0)
   urgent = holds.made_urgent(state, terms, now, line, key, order)
 
-  promise = promises.Promise { key, order, cause: if is_repeat { :behind } else { :order }, urgent }
+  cause: Cause = if is_repeat { :behind } else { :order }
+  promise = promises.Promise { orders: [(key, order)], cause, urgent }
   if not promises.accept(edit state, terms, now, line, promise) { fail Refusal.late }
 }
 
@@ -233,7 +234,7 @@ fn plan_for(
     :behind
   }
 
-  if not schedule.reserve(edit state, terms, now, key, wanted, cause) {
+  if not schedule.reserve(edit state, terms, now, [(key, wanted)], cause) {
     reserved = schedule.room_for(state, terms, now, key, wanted)
     part = Order { ..order, reserved, is_short: true }
     if part == order { return line }

@@ -158,22 +158,29 @@ pub fn ahead_of(state: State, terms: Terms, now: Moment, front: [OrderKey]) -> A
   }
 }
 
-// The orders that have reservations, with this one in its place among them.
-pub fn orders_with(state: State, key: OrderKey, order: Order) -> List<(OrderKey, Order)> {
-  var orders = state.reserving_orders().filter(((other, _)) => other != key)
-  orders.push((key, order))
-  orders.sort_by(((_, other)) => other.deadline)
+// The orders that have reservations, apart from those.
+pub fn orders_besides(state: State, own: [(OrderKey, Order)]) -> List<(OrderKey, Order)> {
+  keys = Set.of(own.map(((key, _)) => key))
+  var orders = state.reserving_orders()
+  orders.retain(((key, _)) => not keys.has(key))
   orders
 }
 
-// Saves the order, if its reservation can be met along with all the others, and raises the
-// ceilings if that takes it. Review the others first.
+// The orders that have reservations, with those in their places among them.
+pub fn orders_with(state: State, own: [(OrderKey, Order)]) -> List<(OrderKey, Order)> {
+  var orders = orders_besides(state, own)
+  orders.extend(own)
+  orders.sort_by(((_, order)) => order.deadline)
+  orders
+}
+
+// Saves those orders, if their reservations can be met along with all the others, and raises the
+// ceilings if that takes it. WHY names the first. Review the others first.
 pub fn reserve(
   edit state: State,
   terms: Terms,
   now: Moment,
-  key: OrderKey,
-  order: Order,
+  own: [(OrderKey, Order)],
   cause: Cause,
   caution: Caution? = none,
 ) -> Bool {
@@ -182,14 +189,16 @@ pub fn reserve(
   claim state.is_explained_since(old state, terms)
 
   horizon = terms.calendar.horizon_at(now)
-  if horizon.distance_to(order.deadline) is none { return false }
+  if own.any(((_, order)) => horizon.distance_to(order.deadline) is none) { return false }
 
-  orders = orders_with(state, key, order)
+  orders = orders_with(state, own)
   line = places_of(orders, horizon)
   if line.size != orders.size { panic("the line has been reviewed") }
 
   goal = Goal { demand: demand_of(state, terms, now, line), caution }
-  outlook = outlook_at(state, terms, now)
+
+  // With the setback already taken, most steps of the search needn't work it out again.
+  outlook = goal.counted_on(outlook_at(state, terms, now))
   prices = prices_at(state, terms, now)
   planned = ceilings.raise_to_meet(outlook, goal, terms.ceiling_limit(), prices) else return false
   this_month = calendar.month_of(now)
@@ -214,7 +223,7 @@ pub fn reserve(
       at: now,
       from: was.ceiling,
       to: raised.ceiling,
-      order: key,
+      order: own[0].0,
       reason: :raise(Raise {
         cause,
         deadline: orders[shortfall.index].1.deadline,
@@ -231,7 +240,10 @@ pub fn reserve(
     }
   }
 
-  state.orders.put(key, order)
+  for (key, order) in own {
+    if state.orders.get(key) != order { state.orders.put(key, order) }
+  }
+
   true
 }
 
@@ -241,7 +253,7 @@ pub fn room_for(state: State, terms: Terms, now: Moment, key: OrderKey, order: O
   horizon = terms.calendar.horizon_at(now)
   if horizon.distance_to(order.deadline) is none { return 0 }
 
-  line = places_of(orders_with(state, key, Order { ..order, reserved: 0 }), horizon)
+  line = places_of(orders_with(state, [(key, Order { ..order, reserved: 0 })]), horizon)
   index = line.find_where(place => place.key == key) else panic("it has just been added")
   demand_of(state, terms, now, line).room_for(outlook_at(state, terms, now), index, order.reserved)
 }

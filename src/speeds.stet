@@ -79,13 +79,13 @@ fn promise_again(edit state: State, terms: Terms, now: Moment, site: Str) {
 
   orders = state.reserving_orders()
   own = orders.filter(((key, _)) => key.0 == site)
-  (first, order) = own.first() else return
+  if own.is_empty() { return }
   for (key, _) in own {
     if not presence.is_being_fetched(state, terms, now, key) { lags.excuse(edit state, key, now) }
   }
 
   line = schedule.places_of(orders, terms.calendar.horizon_at(now))
   urgent = holds.urgent_at_speeds(state, terms, now, line, key => key.0 == site)
-  promise = promises.Promise { key: first, order, cause: :speed, urgent }
+  promise = promises.Promise { orders: own, cause: :speed, urgent }
   if not promises.accept(edit state, terms, now, line, promise) { fail Refusal.late }
 }
