@@ -4,16 +4,14 @@ import ./bundles { Version }
 import ./falls
 import ./holds
 import ./lags
-import ./lanes
-import ./pace { Ahead }
-import ./plan { Mode }
+import ./pieces
 import ./presence
 import ./promises
 import ./refusal { Refusal }
 import ./schedule
-import ./state { Cause, NextRequest, Order, OrderKey, State, Status, bytes_to }
+import ./state { Cause, NextRequest, Order, OrderKey, State, bytes_to }
 import ./terms { Terms }
-import ./turns { Asker }
+import ./turns
 
 const max_orders_per_site = 100
 
@@ -126,88 +124,31 @@ pub fn release_piece(
   resend = min(span.end, sent) - span.start
   line = plan_for(edit state, terms, now, key, resend)
   state.requests.put(key, NextRequest { at: now, status: :waiting })
-
-  // A place is only good for the bytes that are reserved, or that those behind it can spare. Any
-  // more would come out of their reservations.
-  outlook = schedule.outlook_at(state, terms, now)
-  Order { reserved, deadline, .. } = state.orders.get(key) else panic("a plan removes no order")
-  allowed = if reserved > 0 { reserved } else { schedule.spare_after(line, outlook, deadline) }
-  wanted = min(span.size(), allowed)
-
-  queue = schedule.queue_of(state, terms, now, line)
-  front = queue[..queue.find(key) else panic("an order that's being fetched is in the queue")]
-  ahead = schedule.ahead_of(state, terms, now, front)
-  place = line.find_where(other => other.key == key) else line.size
-  just_ahead: OrderKey? = if 0 < place < line.size { line[place - 1].key } else { none }
-  (mode, most, behind): (Mode, Size, Ahead?) = if state.has_speeds(terms) {
-    match turns.offer(edit state, terms, now, line, outlook, Asker { key, wanted, front, ahead }) {
-      :piece(mode, size) => (mode, size, none)
-      :wait(time) => {
-        holds.settle(edit state, key)
-        return put_off(edit state, now, key, :waiting, time, just_ahead)
-      }
-      :rest(time, own_order) => return put_off(edit state, now, key, :resting, time, own_order)
+  match pieces.take_turn(edit state, terms, now, line, key, span.size()) {
+    :pause(pause) => {
+      if pause.status is :waiting { holds.settle(edit state, key) }
+      pieces.put_off(edit state, now, key, pause)
+      :wait(pause.time, pause.waits_for)
     }
-  } else {
-    // A burst is only started for a deadline that this piece brings nearer.
-    (outlook.choose_mode(schedule.dues_of(line[place..])), wanted, ahead)
-  }
-
-  interval = terms.calendar.interval_at(now)
-  var meter = state.meter(terms, interval)
-  progress = terms.progress_at(now)
-  speed: pace.Speed = if mode is :burst { :full } else { :under(outlook.this_month.ceiling) }
-  turn = meter.take_turn(progress, speed, behind, most)
-  is_last = turn == :send(version.size - span.start)
-  if is_last or turn is not :send(_) { holds.settle(edit state, key) }
-  size = match turn {
-    :send(size) => size
-    :wait(position) => {
-      return put_off(edit state, now, key, :waiting, terms.time_until(now, position), just_ahead)
-    }
-    // This order sleeps through the rest of the interval, so no plan may count on a burst in it.
-    :no_room => {
-      if meter.reach(progress) > 0 {
-        meter.skip_to_end(progress)
-        state.record(terms, interval, meter)
-      }
-
-      return put_off(edit state, now, key, :waiting, terms.time_until(now, progress.end), none)
+    :piece(piece) => {
+      pieces.record(edit state, terms, now, key, piece, min(piece.size, resend))
+      mark_sent(edit state, key, span.start, piece.size)
+      :send(piece.size)
     }
   }
-
-  lane = lanes.lane_of(state, terms, now, key.0)
-  planned = lags.credit(edit state, terms, now, key, size)
-  time_to_take = max(
-    terms.time_until(now, meter.next_turn(progress, ahead)),
-    if lane is none { 0s } else { planned },
-  )
-  state.requests.put(key, NextRequest { at: now + time_to_take, status: :taking })
-  meter.resent += min(size, resend)
-  meter.by_site += size
-  state.record(terms, interval, meter)
-  if lane is some(own) { lanes.advance(edit state, now, key.0, own, size) }
-  state.count_for(key.0, interval, size)
-  _ = state.orders.update(key, order => {
-    order.sent = max(order.sent, span.start + size)
-    order.reserved = max(order.reserved - size, 0)
-    if is_last { order.is_short = false }
-  })
-
-  :send(size)
 }
 
-fn put_off(
-  edit state: State,
-  now: Moment,
-  key: OrderKey,
-  status: Status,
-  time: Duration,
-  ahead: OrderKey?,
-) -> Release {
-  state.requests.put(key, NextRequest { at: now + time, status })
-  lags.excuse(edit state, key, now + time)
-  :wait(time, ahead)
+// Takes a piece off the order's reservation. After the bundle's last one, its GET wants no more.
+fn mark_sent(edit state: State, key: OrderKey, offset: Size, size: Size) {
+  var order = state.orders.get(key) else panic("a turn removes no order")
+  order.sent = max(order.sent, offset + size)
+  order.reserved = max(order.reserved - size, 0)
+  if offset + size == order.version.size {
+    order.is_short = false
+    holds.settle(edit state, key)
+  }
+
+  state.orders.put(key, order)
 }
 
 // Has the order reserve what it has yet to be sent, and `resend` bytes more, and returns the line.

@@ -2,6 +2,7 @@
 //
 // A *position* is a time in an interval, measured by how many bytes the link could have carried
 // since the interval began. In that unit, sending at full speed needs no rounding.
+import ./plan { Mode }
 
 pub const max_piece_size = 1 << 20
 
@@ -136,46 +137,38 @@ pub fn Meter.wait_until(self, progress: Progress, ahead: Ahead) -> Size? {
   if ahead.is_any_waiting { @give_way_until(progress) } else { none }
 }
 
-pub type Speed = under(ceiling: Size) | full
-
-pub type Turn = send(size: Size) | wait(position: Size) | no_room
-
-// Records a piece of up to `wanted` bytes for an order, or says when to ask again. It only finds
-// that there's no room once the orders ahead have had their turn, since they may start a burst.
-// With no `ahead`, the order doesn't wait for a turn.
-pub fn Meter.take_turn(
+// Records a piece of up to `wanted` bytes and returns its size, or none if there's no room for one.
+pub fn Meter.take_piece(
   edit self,
   progress: Progress,
-  speed: Speed,
-  ahead: Ahead?,
+  mode: Mode,
+  ceiling: Size,
   wanted: Size,
-) -> Turn {
+) -> Size? {
   require wanted > 0
 
-  claim if result is :send(size) {
+  claim if result is some(size) {
     1 <= size <= wanted and @bytes == old @bytes + size
   } else {
     self == old self
   }
 
   // **The ceiling.** No ordinary piece takes an interval over it.
-  claim if result is :send(_) and speed is :under(ceiling) { @bytes <= ceiling }
-
-  if ahead is some(front) and @wait_until(progress, front) is some(later) { return :wait(later) }
+  claim if result is not none and mode is :ordinary { @bytes <= ceiling }
 
   position = @position(progress)
-  (limit, allowance) = match speed {
-    :under(ceiling) => (Int(ceiling), ceiling - @bytes)
-    :full => (Int(progress.end), progress.end - position)
+  (limit, allowance) = match mode {
+    :ordinary => (Int(ceiling), ceiling - @bytes)
+    :burst => (Int(progress.end), progress.end - position)
   }
 
   room = min(allowance, progress.end - position)
-  if room <= 0 { return :no_room }
+  if room <= 0 { return none }
 
   // A piece takes its share of the time that's left, but never less than the link needs for it.
   size = min(min(wanted, room), piece_size(limit))
   share = @reach(progress).mul_div(size, allowance, :floor) else never
   @paced_to = position + max(size, share)
   @bytes += size
-  :send(size)
+  size
 }

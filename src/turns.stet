@@ -6,22 +6,15 @@
 import ./calendar
 import ./lags
 import ./lanes
-import ./pace { Ahead }
-import ./plan { Mode, Outlook }
+import ./offers { Asker, Offer }
+import ./plan { Outlook }
 import ./presence
 import ./schedule { Place }
 import ./sharing { Course, Sharing, Taker }
 import ./state { OrderKey, State, bytes_to }
 import ./terms { Terms }
 
-pub type Offer =
-  | piece(mode: Mode, size: Size)           // It may have that now, whoever's turn it is.
-  | wait(Duration)                          // The link is busy.
-  | rest(time: Duration, ahead: OrderKey?)  // The link's next piece isn't for it.
-
-// A GET that's asking for `wanted` bytes, behind the `front` of the queue.
-pub data Asker { key: OrderKey, wanted: Size, front: [OrderKey], ahead: Ahead }
-
+// A piece that it offers may be taken now, whoever's turn it is.
 pub fn offer(
   edit state: State,
   terms: Terms,
@@ -48,11 +41,7 @@ pub fn offer(
     if own.piece() == 0 { return :rest(own.time_to_piece(now), none) }
   }
 
-  taker = Taker {
-    site: place_of_site(line, site),
-    order: line.find_where(place => place.key == asker.key),
-  }
-
+  taker = Taker { site: place_of_site(line, site), order: asker.place }
   all = schedule.sharing_of(state, terms, now, line)
   standings = lags.standings(state, terms, now, line.map(place => place.key))
   active = all.only(i => i == taker.order or not standings[i].is_inactive)
