@@ -1,9 +1,9 @@
 // Plays the owner's cases at their full size, on the rules of a server and a clock of its own.
 import time
 import server/saved_state
-import ./bundles { Version }
 import ./calendar { Calendar, Month }
 import ./orders { Span }
+import ./plays { version_of }
 import ./reports
 import ./state { OrderKey, State }
 import ./terms { Terms }
@@ -36,9 +36,8 @@ pub fn Server.new(free: Size = 3, at: Str = "2027-03-01T09:00:00Z", seconds: Siz
 }
 
 pub fn Server.order(edit self, site: Str, bundle: Str, size: Size, due: Duration) {
-  version = Version { size, inode: 0, modified_seconds: 0, modified_nanos: 0 }
   var draft = copy @state
-  orders.place(edit draft, @terms, @now, (site, bundle), version, @start + due)
+  orders.place(edit draft, @terms, @now, (site, bundle), version_of(size), @start + due)
   @state = draft
 }
 
@@ -82,10 +81,7 @@ fn Server.serve_next(edit self, until: Duration) -> Bool {
   @now = next
   order = @state.orders.get(key) else panic("it's open")
   span = Span { start: order.sent, end: order.version.size }
-  release = orders.release_piece(edit @state, @terms, @now, key, order.version, span) catch _ {
-    panic("a site only asks for what it has ordered")
-  }
-
+  release = plays.ask(edit @state, @terms, @now, key, span)
   if release == :send(span.size()) { return true }
   pause = match release {
     :wait(time, _) => time

@@ -3,11 +3,13 @@ import random
 import time
 import server/saved_state
 import ./audit { Books, Promise, interval_ms, margin_ms, ms_of, opening, planned_ms }
-import ./calendar { Calendar, Month }
+import ./calendar { Calendar }
+import ./plays {
+  Cap, ceilings_of, explained_since, highest_ceiling, months, most_accepted, terms_for, version_of,
+}
 import ./presence
 import ./reports
 import ./state { Explanation }
-import ./terms { Rate }
 
 type Second = Int where 0 <= it <= 59
 type Thousands = Int where 0 <= it <= 30
@@ -104,21 +106,8 @@ data Play {
   sent: Map<Int, Int> = Map(),  // The bytes that the carrier saw in each interval.
 }
 
-fn months() -> [Month; 2] {
-  [calendar.month_of(opening()), calendar.month_of(opening() + 1h)]
-}
-
-fn Play.new(wishes: [Wish], free: Few, max_ceiling: Rate?, lag: Duration = 0s) -> Play {
-  terms = Terms {
-    calendar: Calendar { seconds: 10 },
-    free,
-    price: 1,
-    link: 1_000,
-    ceiling: 200,
-    max_ceiling,
-  }
-
-  var game = Play { terms, state: State.new(), lag }
+fn Play.new(wishes: [Wish], free: Few, cap: Cap, lag: Duration = 0s) -> Play {
+  var game = Play { terms: terms_for(1_000, free, cap), state: State.new(), lag }
   for i, wish in wishes {
     placed = opening() + 1s * wish.placed
     game.events.push(Event { site: i, at: placed, action: :order(wish) })
@@ -135,14 +124,8 @@ fn Play.new(wishes: [Wish], free: Few, max_ceiling: Rate?, lag: Duration = 0s) -
 
 // At each of the `restarts`, every waiting GET is cut off and sent again. With a `lag`, a site is
 // still taking each piece until that long after its next one is due.
-fn play(
-  wishes: [Wish],
-  free: Few,
-  max_ceiling: Rate?,
-  restarts: [Second] = [],
-  lag: Duration = 0s,
-) -> Play {
-  var game = Play(wishes, free, max_ceiling, lag)
+fn play(wishes: [Wish], free: Few, cap: Cap, restarts: [Second] = [], lag: Duration = 0s) -> Play {
+  var game = Play(wishes, free, cap, lag)
   for second in restarts.sorted() {
     now = opening() + 2s * second
     game.run_until(now)
@@ -183,8 +166,12 @@ fn Play.run_until(edit self, end: Moment) {
 fn Play.step(edit self, index: Size, now: Moment, action: Action) {
   match action {
     :order(wish) => {
-      if wish.is_greedy { @sites[index].size = @most_accepted(@sites[index], now) }
-      if not @order(index, now, @sites[index].deadline) { return }
+      Site { key, deadline, .. } = copy @sites[index]
+      if wish.is_greedy {
+        @sites[index].size = most_accepted(@state, @terms, now, key, deadline)
+      }
+
+      if not @order(index, now, deadline) { return }
       for (time, next) in plans_of(wish, now) {
         @events.push(Event { site: index, at: now + time, action: next })
       }
@@ -248,26 +235,6 @@ fn plans_of(wish: Wish, now: Moment) -> List<(Duration, Action)> {
   }
 }
 
-fn version_of(size: Size) -> Version {
-  Version { size, inode: 0, modified_seconds: 0, modified_nanos: 0 }
-}
-
-fn Play.most_accepted(self, site: Site, now: Moment) -> Size {
-  var enough = 1, too_much = 1 << 17
-  while too_much - enough > 1 {
-    size = (enough + too_much) / 2
-    var draft = copy @state
-    place(edit draft, @terms, now, site.key, version_of(size), site.deadline) catch _ {
-      too_much = size
-      continue
-    }
-
-    enough = size
-  }
-
-  enough
-}
-
 // Places the site's order or moves its deadline, and returns whether that was accepted.
 fn Play.order(edit self, index: Size, now: Moment, deadline: Moment) -> Bool {
   site = Site { ..@sites[index], deadline, is_open: true }
@@ -282,12 +249,12 @@ fn Play.order(edit self, index: Size, now: Moment, deadline: Moment) -> Bool {
     expect reason == :late
 
     // If it has left an order unfetched, this interval may not be held for it.
-    limit = 10 * (@terms.max_ceiling else 900)
+    limit = highest_ceiling(@terms)
     expect not @fits_beside_others(before, now, site, if has_left_one { 0 } else { room }, limit)
     return false
   }
 
-  expect @ceilings(@state) == @ceilings(before)
+  expect ceilings_of(@state, @terms) == ceilings_of(before, @terms)
     or not @fits_beside_others(before, now, site, room, 0)
 
   // An order may give up time that went unused, but none that a punctual site was kept waiting for.
@@ -296,9 +263,13 @@ fn Play.order(edit self, index: Size, now: Moment, deadline: Moment) -> Bool {
 
   // Whatever is accepted has a reservation, and the audit finds that there's room for it.
   expect @reserved(site) >= owed
-  books = Books { ..@books(@state, now, margin_ms, site, owed), ceilings: @ceilings(before) }
+  books = Books {
+    ..@books(@state, now, margin_ms, site, owed),
+    ceilings: ceilings_of(before, @terms),
+  }
+
   @audit(before, books, site)
-  expect Books { ..books, ceilings: @ceilings(@state) }.can_keep_promises()
+  expect Books { ..books, ceilings: ceilings_of(@state, @terms) }.can_keep_promises()
   @sites[index] = site
   @sites[index].is_unheld =
     has_left_one and presence.next_request(@state, @terms, now, site.key)?.status is some(:expected)
@@ -316,8 +287,7 @@ fn Play.fits_beside_others(
   room: Int,
   level: Int,
 ) -> Bool {
-  var reviewed = Play { ..self, state: copy before }
-  _ = schedule.review(edit reviewed.state, @terms, now)
+  reviewed = Play { ..self, state: plays.reviewed(before, @terms, now) }
   others = reviewed.books(before, now, margin_ms, site, 0).raised_to(level)
   all = reviewed.books(before, now, margin_ms, site, site.size - site.held).raised_to(level)
   Books { ..all, room: others.room_needed(room) }.can_keep_promises()
@@ -331,13 +301,11 @@ fn Play.close(edit self, index: Size, now: Moment) {
   @sites[index].is_open = false
   @check_rules(before)
 
-  (was, fallen) = (@ceilings(before), @ceilings(@state))
+  (was, fallen) = (ceilings_of(before, @terms), ceilings_of(@state, @terms))
   for number, month in months() {
-    earlier = before.explanations.count_under(month)
     (from, to) = (was[number], fallen[number])
     line = Explanation { at: now, from: max(from, to + 1), to, order: site.key, reason: :close }
-    expect @state.explanations.all().under(month).values()[earlier..]
-      == List.filled(Int(to != from), line)
+    expect explained_since(before, @state, month) == List.filled(Int(to != from), line)
   }
 
   // If nothing fell, that may be because unused time that nobody needs would have been given up.
@@ -415,17 +383,7 @@ fn Play.ask_for_piece(
   before = copy @state
   span = Span { start: offset, end: site.size }
   asked = Span { start: offset, end: offset + (most else span.size()) }
-  release = release_piece(
-    edit @state,
-    @terms,
-    now,
-    site.key,
-    version_of(site.size),
-    asked,
-  ) catch _ {
-    panic("a site only asks for what it has ordered")
-  }
-
+  release = plays.ask(edit @state, @terms, now, site.key, asked)
   size = if release is :send(size) { size } else { 0 }
   had = before.orders.get(site.key)?.reserved else 0
   left = @reserved(site)
@@ -439,12 +397,12 @@ fn Play.ask_for_piece(
   // A GET has all that it wants reserved. If no raise would do that, it has all that still fits.
   if reserved < span.size() {
     in_full = @books(before, now, margin_ms, site, span.size())
-    expect not in_full.raised_to(10 * (@terms.max_ceiling else 900)).can_keep_promises()
+    expect not in_full.raised_to(highest_ceiling(@terms)).can_keep_promises()
     expect not @fits(before, now, site, reserved + 1)
-    expect @ceilings(@state) == @ceilings(before)
+    expect ceilings_of(@state, @terms) == ceilings_of(before, @terms)
   }
 
-  planned = Books { ..books, ceilings: @ceilings(@state) }
+  planned = Books { ..books, ceilings: ceilings_of(@state, @terms) }
   planned.check_piece(size, is_reserved: reserved > 0)
   @sent.get_or_insert(ms_of(now) / interval_ms, 0) += size
   if size > 0 { @check_turn(now, site, reserved > 0, planned) }
@@ -471,14 +429,10 @@ fn Play.check_turn(self, now: Moment, site: Site, is_reserved: Bool, before_piec
 // Whether the ceilings now have room for that many of the site's bytes, beside the others'.
 fn Play.fits(self, before: State, now: Moment, site: Site, bytes: Int) -> Bool {
   books = @books(before, now, margin_ms, site, bytes)
-  Books { ..books, ceilings: @ceilings(@state) }.can_keep_promises()
+  Books { ..books, ceilings: ceilings_of(@state, @terms) }.can_keep_promises()
 }
 
 fn Play.reserved(self, site: Site) -> Int { @state.orders.get(site.key)?.reserved else 0 }
-
-fn Play.ceilings(self, state: State) -> [Int; 2] {
-  [state.tariff(@terms, months()[0]).ceiling, state.tariff(@terms, months()[1]).ceiling]
-}
 
 // The books for a decision at `now`, which is for this many bytes of this site's and the others'
 // reservations. The plan may make up `grace` milliseconds that went unused.
@@ -494,7 +448,7 @@ fn Play.books(self, before: State, now: Moment, grace: Int, site: Site, bytes: I
     now: ms_of(now),
     room: max(planned_ms - max(paced_to, ms_of(now) % interval_ms - grace), 0),
     volumes: @sent,
-    ceilings: @ceilings(before),
+    ceilings: ceilings_of(before, @terms),
     free: @terms.free else panic("a play has a number of free intervals"),
     promises,
   }
@@ -510,11 +464,10 @@ fn Play.check_rules(self, before: State) {
 fn Play.audit(self, before: State, books: Books, site: Site) {
   @check_rules(before)
   @check_losses(before, books, site)
-  raised = @ceilings(@state)
+  raised = ceilings_of(@state, @terms)
   if raised != books.ceilings { books.check_raise(raised) }
   for number, month in months() {
-    earlier = before.explanations.count_under(month)
-    explained = @state.explanations.all().under(month).values()[earlier..]
+    explained = explained_since(before, @state, month)
     expect explained.size == Int(raised[number] != books.ceilings[number])
     for why in explained {
       expect (why.to, why.order) == (raised[number], site.key)
@@ -568,7 +521,7 @@ fn Play.check_small_order(self, now: Moment) {
   }
 
   interval = @terms.calendar.interval_at(now)
-  expect @ceilings(draft) == @ceilings(@state)
+  expect ceilings_of(draft, @terms) == ceilings_of(@state, @terms)
   expect draft.meter(@terms, interval) == @state.meter(@terms, interval)
 }
 
@@ -588,7 +541,7 @@ fn Play.check_deadlines_and_bills(self) {
     tariff = @state.tariff(@terms, month)
     level = seen.sorted().reversed().get(tariff.free) else 0
     expect reports.bill(@state, @terms, month).contains(" level={level} ")
-    expect level <= tariff.ceiling <= 10 * (@terms.max_ceiling else 900)
+    expect level <= tariff.ceiling <= highest_ceiling(@terms)
 
     // Rules 11 and 12.
     moves = @state.explanations.all().under(month).values()
@@ -596,26 +549,20 @@ fn Play.check_deadlines_and_bills(self) {
   }
 }
 
-table Limit   | max_ceiling: Rate? {
-  no_raises   | 200
-  some_raises | 300
-  any_raises  | none
-}
-
 test "sites that keep fetching meet their deadlines, whatever the others do" (
   wishes: [Wish; 4],
   free: Few,
-  limit: Limit,
+  cap: Cap,
   restarts: [Second; 2],
 ) {
-  play(wishes, free, limit.max_ceiling, restarts).check_deadlines_and_bills()
+  play(wishes, free, cap, restarts).check_deadlines_and_bills()
 }
 
 test "when every site fetches once, the plan that accepted it needs no later raise" (
   wishes: [Wish; 4],
   free: Few,
 ) {
-  game = play(wishes.map(wish => Wish { ..wish, habit: :fetches }), free, none)
+  game = play(wishes.map(wish => Wish { ..wish, habit: :fetches }), free, :any_raises)
   game.check_deadlines_and_bills()
   expect game.state.explanations.all()
     .values()
@@ -627,7 +574,7 @@ test "a resend that there's no room for takes nothing from a later reservation" 
     Wish { placed: 9, notice: 16, size: (4, 0), habit: :connects_again(0) },
     Wish { placed: 29, notice: 6 },
   ]
-  play(wishes, free: 0, max_ceiling: 300).check_deadlines_and_bills()
+  play(wishes, free: 0, cap: :some_raises).check_deadlines_and_bills()
 }
 
 test "an idle order that now needs a burst doesn't push out one that kept to the ceiling" {
@@ -635,7 +582,7 @@ test "an idle order that now needs a burst doesn't push out one that kept to the
     Wish { placed: 0, notice: 45, is_greedy: true },
     Wish { placed: 50, notice: 10, habit: :never_fetches, is_greedy: true },
   ]
-  play(wishes, free: 1, max_ceiling: 300).check_deadlines_and_bills()
+  play(wishes, free: 1, cap: :some_raises).check_deadlines_and_bills()
 }
 
 test "a site that's stopped at the ceiling doesn't sleep through a burst that it needs" {
@@ -645,7 +592,7 @@ test "a site that's stopped at the ceiling doesn't sleep through a burst that it
     Wish { placed: 6, notice: 17, size: (18, 0) },
     Wish { placed: 12, notice: 4, is_greedy: true },
   ]
-  play(wishes, free: 3, max_ceiling: 300).check_deadlines_and_bills()
+  play(wishes, free: 3, cap: :some_raises).check_deadlines_and_bills()
 }
 
 test "a slow site can't resume its burst once a later one has gone to sleep at the ceiling" {
@@ -653,7 +600,7 @@ test "a slow site can't resume its burst once a later one has gone to sleep at t
     Wish { placed: 0, notice: 10, size: (5, 999), habit: :dawdles(12) },
     Wish { placed: 0, notice: 20, is_greedy: true },
   ]
-  play(wishes, free: 1, max_ceiling: 200).check_deadlines_and_bills()
+  play(wishes, free: 1, cap: :no_raises).check_deadlines_and_bills()
 }
 
 // Generated wishes are often too small or too far apart to compete, so these are drawn evenly.
@@ -685,21 +632,21 @@ fn crowded_wish(edit rng: random.Rng) -> Wish {
   }
 }
 
-test "punctual sites meet their deadlines in a crowd" (seed: u32, free: Few, limit: Limit) {
+test "punctual sites meet their deadlines in a crowd" (seed: u32, free: Few, cap: Cap) {
   var rng = random.new(seed)
   wishes = List.filled_by(8, _ => crowded_wish(edit rng))
   restarts = List.filled_by(rng.below(4), _ => Second(rng.below(60)))
-  play(wishes, free, limit.max_ceiling, restarts).check_deadlines_and_bills()
+  play(wishes, free, cap, restarts).check_deadlines_and_bills()
 }
 
 test "a site that starts late and then keeps fetching is sent all that fits by its deadline" (
   back: Second,
   notice: Thousands,
   free: Few,
-  limit: Limit,
+  cap: Cap,
 ) {
   late = Wish { placed: 0, notice: 5 + notice, delay: 1, habit: :stalls(0, back), is_greedy: true }
-  game = play([late], free, limit.max_ceiling)
+  game = play([late], free, cap)
   game.check_deadlines_and_bills()
 
   site = game.sites[0]
@@ -713,7 +660,7 @@ test "a site that starts late and then keeps fetching is sent all that fits by i
     now: 1000 * back,
     room: max(planned_ms - 1000 * back % interval_ms, 0),
     volumes: Map(),
-    ceilings: game.ceilings(game.state),
+    ceilings: ceilings_of(game.state, game.terms),
     free,
     promises: [Promise { bytes: in_time + 1, deadline }],
   }
@@ -738,7 +685,7 @@ test "late bytes go ahead of just the orders that have an interval to spare" (
   })
 
   punctual = Wish { placed: 0, notice: 29 + notice, size }
-  play(wishes + [punctual], free, max_ceiling: 200).check_deadlines_and_bills()
+  play(wishes + [punctual], free, :no_raises).check_deadlines_and_bills()
 }
 
 // One site needs all that the plan has, one is in no hurry, and one orders while the pest is busy.
@@ -746,7 +693,7 @@ test "however a site goes on ordering without fetching, the others lose nothing"
   seed: u32,
   way: Pestering,
   free: Few,
-  limit: Limit,
+  cap: Cap,
 ) {
   var rng = random.new(seed)
   placed = Second(rng.below(20))
@@ -763,14 +710,14 @@ test "however a site goes on ordering without fetching, the others lose nothing"
     Wish { placed: 0, notice: 15, size: (5, 0), is_greedy: rng.below(2) == 0 },
     Wish { placed: placed + rng.below(5), notice: 5 + rng.below(10), delay: 20, is_greedy: true },
   ]
-  play(wishes, free, limit.max_ceiling).check_deadlines_and_bills()
+  play(wishes, free, cap).check_deadlines_and_bills()
 }
 
 // The site orders all that would be accepted, just when a piece may be overdue for another.
 test "a site that has left orders unfetched still meets a deadline that it's given" (
   seed: u32,
   free: Few,
-  limit: Limit,
+  cap: Cap,
 ) {
   var rng = random.new(seed)
   wishes = [
@@ -779,7 +726,7 @@ test "a site that has left orders unfetched still meets a deadline that it's giv
     Wish { placed: 0, notice: 5 + rng.below(15), is_greedy: true },
   ]
 
-  var game = Play(wishes, free, limit.max_ceiling)
+  var game = Play(wishes, free, cap)
   placed = opening() + 1ms * (900 * rng.below(10) + rng.below(300))
   game.sites[2].key = ("pest", "real")
   game.events.retain(event => event.site != 2)
@@ -820,19 +767,15 @@ fn play_mistake(seed: u32, free: Few) {
   })
 
   unhurried = List.filled(rng.below(2), Wish { placed: 0, notice: 59, size: (20, 0) })
-  play([mistake] + others + unhurried, free, none).check_deadlines_and_bills()
+  play([mistake] + others + unhurried, free, :any_raises).check_deadlines_and_bills()
 }
 
 // The first site has no slack and loses time, while the others order, fetch and close.
-test "nobody's ORDER or CLOSE is held up by a site that's behind" (
-  seed: u32,
-  free: Few,
-  limit: Limit,
-) {
-  play_beside_laggard(seed, free, limit)
+test "nobody's ORDER or CLOSE is held up by a site that's behind" (seed: u32, free: Few, cap: Cap) {
+  play_beside_laggard(seed, free, cap)
 }
 
-fn play_beside_laggard(seed: u32, free: Few, limit: Limit) {
+fn play_beside_laggard(seed: u32, free: Few, cap: Cap) {
   var rng = random.new(seed)
   start = 10 * rng.below(5)
   habits: List<Habit> = [:never_fetches, :dawdles(11 + rng.below(9)), :stalls(rng.below(9), 1)]
@@ -852,7 +795,7 @@ fn play_beside_laggard(seed: u32, free: Few, limit: Limit) {
     is_greedy: rng.below(4) == 0,
   })
 
-  play([laggard] + others, free, limit.max_ceiling).check_deadlines_and_bills()
+  play([laggard] + others, free, cap).check_deadlines_and_bills()
 }
 
 // This far back in the line, two places have the same delay to the millisecond.
@@ -860,7 +803,7 @@ test "behind many idle orders, a later deadline still gets nothing that an earli
   idle = List.filled(50, Wish { placed: 0, notice: 10, habit: :never_fetches })
   later = Wish { placed: 0, notice: 59, size: (3, 0) }
   tight = Wish { placed: 0, notice: 15, delay: 1, is_greedy: true }
-  play(idle + [later, tight], free: 0, max_ceiling: 200).check_deadlines_and_bills()
+  play(idle + [later, tight], free: 0, cap: :no_raises).check_deadlines_and_bills()
 }
 
 test "a site that's a little slow over each piece keeps its turn, however many orders are idle" (
@@ -868,13 +811,13 @@ test "a site that's a little slow over each piece keeps its turn, however many o
   notice: Thousands,
   lag: Delay,
   free: Few,
-  limit: Limit,
+  cap: Cap,
 ) {
   wishes = List.filled(idle, Wish { placed: 0, notice: 14 + notice, habit: :never_fetches }) + [
     Wish { placed: 0, notice: 59, size: (2, 0) },
     Wish { placed: 0, notice: 15 + notice, is_greedy: true },
   ]
-  play(wishes, free, limit.max_ceiling, lag: 2ms * lag).check_deadlines_and_bills()
+  play(wishes, free, cap, lag: 2ms * lag).check_deadlines_and_bills()
 }
 
 test "an urgent order takes no time from a site that's waiting behind an idle one" {
@@ -883,7 +826,7 @@ test "an urgent order takes no time from a site that's waiting behind an idle on
     Wish { placed: 0, notice: 15, size: (20, 0) },
     Wish { placed: each(1..10), notice: 15, size: (each(0, 3), 0), delay: 20 },
   ]
-  play(wishes, free: 1, max_ceiling: none).check_deadlines_and_bills()
+  play(wishes, free: 1, cap: :any_raises).check_deadlines_and_bills()
 }
 
 test "a site that brings its deadline forward while it waits isn't overtaken" {
@@ -892,7 +835,7 @@ test "a site that brings its deadline forward while it waits isn't overtaken" {
     Wish { placed: 0, notice: 45, size: (2, 0) },
     Wish { placed: 0, notice: 59, size: (2, 199), habit: :moves_deadline(8, 12) },
   ]
-  play(wishes, free: 0, max_ceiling: 200).check_deadlines_and_bills()
+  play(wishes, free: 0, cap: :no_raises).check_deadlines_and_bills()
 }
 
 test "the largest terms don't overflow, over the longest horizon" {
@@ -907,7 +850,7 @@ test "the largest terms don't overflow, over the longest horizon" {
   }
 
   now = time.parse("2027-07-01T00:00:00Z") else panic("that's a time")
-  version = Version { size: 1 << 50, inode: 0, modified_seconds: 0, modified_nanos: 0 }
+  version = version_of(1 << 50)
   var state = State.new()
   place(edit state, terms, now, ("east", "all"), version, now + 24h * 62)
   span = Span { start: 0, end: version.size }
@@ -925,7 +868,7 @@ test "an order that was saved without a status time can still be fetched" {
 }
 
 test "an order that falls behind keeps what fits if it's being fetched, and otherwise nothing" {
-  Play { terms, .. } = Play([], free: 1, max_ceiling: 200)
+  terms = terms_for(1_000, free: 1, cap: :no_raises)
   (key, is_fetched): (OrderKey, Bool) = (("east", "coats"), each(true, false))
   var state = State.new()
   place(edit state, terms, opening(), key, version_of(9_000), opening() + 10s)
@@ -942,7 +885,7 @@ test "an order that falls behind keeps what fits if it's being fetched, and othe
 
 test "a site may move its deadline while it is still making up unused time" {
   wish = Wish { placed: 2, notice: 9, size: (0, 200), habit: :moves_deadline(0, 8) }
-  play([wish], free: 0, max_ceiling: 300).check_deadlines_and_bills()
+  play([wish], free: 0, cap: :some_raises).check_deadlines_and_bills()
 }
 
 test "an order that got no hold isn't left short by one that's then placed ahead of it" {
@@ -956,5 +899,5 @@ test "an order that got no hold isn't left short by one that's then placed ahead
     ),
     Wish { placed: 10, notice: 5, habit: :never_fetches, is_greedy: true },
   ]
-  play(wishes, free: 0, max_ceiling: none).check_deadlines_and_bills()
+  play(wishes, free: 0, cap: :any_raises).check_deadlines_and_bills()
 }

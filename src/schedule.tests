@@ -1,19 +1,8 @@
-import ./calendar { Calendar }
-import ./bundles { Version }
+import ./plays { terms_for, version_of }
 import ./state { NextRequest }
 
-const agreed = Terms {
-  calendar: Calendar { seconds: 10 },
-  free: 0,
-  price: 1,
-  link: 10_000,
-  ceiling: 2_000,
-  max_ceiling: 2_000,
-}
-
 fn order_of(size: Size, seconds: Int) -> Order {
-  version = Version { size, inode: 0, modified_seconds: 0, modified_nanos: 0 }
-  Order { version, deadline: Moment.from_seconds(seconds), reserved: size }
+  Order { version: version_of(size), deadline: Moment.from_seconds(seconds), reserved: size }
 }
 
 test "lost time comes out of the order whose site lagged, even if its deadline is the earlier" {
@@ -31,7 +20,7 @@ test "lost time comes out of the order whose site lagged, even if its deadline i
     lags.excuse(edit state, key, if key == laggard { now - lag } else { now })
   }
 
-  _ = review(edit state, agreed, now)
+  _ = review(edit state, terms_for(10_000, free: 0, cap: :no_raises), now)
   reserved = [east, west].map(key => state.orders.get(key)?.reserved else 0)
   expect reserved == if laggard == east { [11_000, 18_000] } else { [12_000, 17_000] }
 }

@@ -2,13 +2,15 @@
 // refusals and bursts are checked against the model in flows.tests.
 import random
 import ./audit { interval_ms, ms_of, opening }
-import ./bundles { Version }
-import ./calendar { Calendar, Month }
+import ./calendar { Calendar }
 import ./flows { Job }
 import ./orders { Span }
 import ./pairs
+import ./plays {
+  Cap, ceilings_of, explained_since, highest_ceiling, months, most_accepted, terms_for, version_of,
+}
 import ./speeds
-import ./terms { LinkRate, Rate }
+import ./terms { LinkRate }
 
 const link = 10_000
 const peak = 90_000
@@ -82,28 +84,15 @@ data Play {
 
 fn name_of(site: Size) -> Text { "site-{site}" }
 
-fn months() -> [Month; 2] {
-  [calendar.month_of(opening()), calendar.month_of(opening() + 1h)]
-}
-
 fn play(
   sites: [Site],
   wishes: [Wish],
   free: Size,
-  max_ceiling: Rate?,
+  cap: Cap,
   more: [Event] = [],
   max_speed: LinkRate = link,
 ) -> Play {
-  terms = Terms {
-    calendar: Calendar { seconds: 10 },
-    free,
-    price: 1,
-    link,
-    ceiling: 2_000,
-    max_ceiling,
-    max_speed,
-  }
-
+  terms = Terms { ..terms_for(link, free, cap), max_speed }
   var game = Play { terms, state: State.new(), sites, parcels: [], events: [] }
   for i, site in sites { game.set_speed(opening() - 1h, i, site.speed) }
   for i, wish in wishes {
@@ -163,9 +152,10 @@ fn Play.is_owed(self, parcel: Parcel) -> Bool {
 fn Play.step(edit self, now: Moment, action: Action) {
   match action {
     :order(i) => {
-      @parcels[i].size = @parcels[i].wish.size else @most_accepted(now, @parcels[i])
-      if not @order(now, i, @parcels[i].deadline) { return }
-      for (time, next) in plans_of(i, @parcels[i].wish.habit, now) {
+      Parcel { wish, key, deadline, .. } = copy @parcels[i]
+      @parcels[i].size = wish.size else most_accepted(@state, @terms, now, key, deadline)
+      if not @order(now, i, deadline) { return }
+      for (time, next) in plans_of(i, wish.habit, now) {
         @events.push(Event { at: now + time, action: next })
       }
     }
@@ -229,32 +219,12 @@ fn plans_of(i: Size, habit: Habit, now: Moment) -> List<(Duration, Action)> {
   }
 }
 
-fn version_of(size: Size) -> Version {
-  Version { size, inode: 0, modified_seconds: 0, modified_nanos: 0 }
-}
-
-fn Play.most_accepted(self, now: Moment, parcel: Parcel) -> Size {
-  var enough = 1, too_much = 1 << 20
-  while too_much - enough > 1 {
-    size = (enough + too_much) / 2
-    var draft = copy @state
-    orders.place(edit draft, @terms, now, parcel.key, version_of(size), parcel.deadline) catch _ {
-      too_much = size
-      continue
-    }
-
-    enough = size
-  }
-
-  enough
-}
-
 fn Play.order(edit self, now: Moment, i: Size, deadline: Moment) -> Bool {
   Parcel { key, size, held, .. } = copy @parcels[i]
   before = copy @state
   orders.place(edit @state, @terms, now, key, version_of(size), deadline) catch _ {
     @state = copy before
-    var asked = @reviewed(now)
+    var asked = plays.reviewed(@state, @terms, now)
     asked.orders.put(key, state.Order {
       version: version_of(size),
       deadline,
@@ -275,7 +245,7 @@ fn Play.set_speed(edit self, now: Moment, site: Size, speed: LinkRate?) {
   before = copy @state
   speeds.change(edit @state, @terms, now, name_of(site), speed) catch _ {
     @state = copy before
-    var asked = without_partials(@reviewed(now))
+    var asked = without_partials(plays.reviewed(@state, @terms, now))
     asked.speeds.put(name_of(site), speed else panic("none is always accepted"))
     @check_refusal(now, asked, name_of(site), key => key.0 == name_of(site))
     return
@@ -285,15 +255,8 @@ fn Play.set_speed(edit self, now: Moment, site: Size, speed: LinkRate?) {
   if @limit_for(speed) is some(rate) and rate < (@limit_for(was) else Int.max_value()) {
     @check_raises(before, @books(now, without_partials(@state), paced: @state))
   } else {
-    expect @ceilings(@state) == @ceilings(before)
+    expect ceilings_of(@state, @terms) == ceilings_of(before, @terms)
   }
-}
-
-// The state once the orders that have fallen behind have been cut.
-fn Play.reviewed(self, now: Moment) -> State {
-  var cut = copy @state
-  _ = schedule.review(edit cut, @terms, now)
-  cut
 }
 
 fn without_partials(full: State) -> State {
@@ -329,24 +292,15 @@ fn Play.fetch(edit self, now: Moment, i: Size, offset: Size) {
 fn Play.ask(edit self, now: Moment, i: Size, span: Span) -> orders.Release {
   parcel = copy @parcels[i]
   before = copy @state
-  release = orders.release_piece(
-    edit @state,
-    @terms,
-    now,
-    parcel.key,
-    version_of(parcel.size),
-    span,
-  ) catch _ {
-    panic("a site only asks for what it has ordered")
-  }
+  release = plays.ask(edit @state, @terms, now, parcel.key, span)
 
   // The plan that it acted on had the piece's bytes reserved too, unless there was no room for
   // them.
   size = if release is :send(size) { size } else { 0 }
   interval = ms_of(now) / interval_ms
   used = @sent.get(interval) else 0
-  spends = used <= @ceilings(@state)[audit.month_number(interval)] < used + size
-  if spends or @ceilings(@state) != @ceilings(before) {
+  spends = used <= ceilings_of(@state, @terms)[audit.month_number(interval)] < used + size
+  if spends or ceilings_of(@state, @terms) != ceilings_of(before, @terms) {
     var planned = copy @state
     _ = planned.orders.update(parcel.key, order => { order.reserved += size })
     var books = @books(now, planned, paced: before)
@@ -355,7 +309,7 @@ fn Play.ask(edit self, now: Moment, i: Size, span: Span) -> orders.Release {
       books = @books(now, @state, paced: before)
     }
 
-    expect not @is_owed(parcel) or @ceilings(@state) == @ceilings(before)
+    expect not @is_owed(parcel) or ceilings_of(@state, @terms) == ceilings_of(before, @terms)
     @check_raises(before, books)
     expect not (spends and Books { ..books, free: 0 }.can_keep_promises())  // Rule 6.
   }
@@ -377,10 +331,6 @@ fn Play.ask(edit self, now: Moment, i: Size, span: Span) -> orders.Release {
   }
 
   release
-}
-
-fn Play.ceilings(self, at: State) -> [Int; 2] {
-  [at.tariff(@terms, months()[0]).ceiling, at.tariff(@terms, months()[1]).ceiling]
 }
 
 // How things stood when the server made a decision. A job's intervals count from the `current` one.
@@ -408,7 +358,7 @@ fn Play.books(self, now: Moment, reserved: State, paced: State, lost: Duration =
       (max(9 * speed - position - speed * lost.ms() / 1000, 0), 9 * speed)
     }),
     volumes: @sent,
-    ceilings: @ceilings(reserved),
+    ceilings: ceilings_of(reserved, @terms),
     free: @terms.free else panic("a play has a number of free intervals"),
     jobs: reserved.reserving_orders().map(((key, order)) => Job {
       site: @parcels.first_where(parcel => parcel.key == key)?.wish.site
@@ -465,15 +415,14 @@ fn Books.room_needed(self, least: Int) -> Int {
 // the numbers that WHY gives are true.
 fn Play.check_raises(self, before: State, books: Books) {
   expect books.can_keep_promises()
-  (was, raised) = (@ceilings(before), books.ceilings)
+  (was, raised) = (ceilings_of(before, @terms), books.ceilings)
   if was == raised { return }
 
   lower = [max(was[0], raised[0] - 1), max(was[1], raised[1] - 1)]
   expect not Books { ..books, ceilings: lower }.can_keep_promises()
   short = Books { ..books, ceilings: was }
   for month in months() {
-    earlier = before.explanations.count_under(month)
-    for why in @state.explanations.all().under(month).values()[earlier..] {
+    for why in explained_since(before, @state, month) {
       :raise(raise) = why.reason else panic("only a CLOSE lowers a ceiling")
       last = ms_of(raise.deadline) / interval_ms - books.current
       due = Books { ..short, jobs: books.jobs.filter(job => job.intervals <= last) }
@@ -488,7 +437,7 @@ fn Play.check_raises(self, before: State, books: Books) {
 // The new ceilings are enough, and a byte less wouldn't be.
 fn Play.check_fall(self, now: Moment, before: State) {
   var books = @books(now, @state, paced: @state)
-  (was, fallen) = (@ceilings(before), books.ceilings)
+  (was, fallen) = (ceilings_of(before, @terms), books.ceilings)
   expect fallen == was or books.can_keep_promises()
 
   // If nothing fell, that may be because unused time that nobody needs would have been given up.
@@ -506,7 +455,7 @@ fn Play.check_fall(self, now: Moment, before: State) {
 // don't need is given up. If they need none, a site that has left an order unfetched may be refused
 // any deadline that depends on the current interval.
 fn Play.check_refusal(self, now: Moment, asked: State, site: Str, is_new: fn(OrderKey) -> Bool) {
-  limit = 10 * (@terms.max_ceiling else 9_000)
+  limit = highest_ceiling(@terms)
   var rest = copy asked
   for (key, _) in asked.reserving_orders() {
     if is_new(key) { rest.orders.remove(key) }
@@ -524,12 +473,6 @@ fn Play.check_refusal(self, now: Moment, asked: State, site: Str, is_new: fn(Ord
   has_left_one = asked.unused_holds.get(site)?.interval == @terms.calendar.interval_at(now)
   books.room = if has_left_one and needed == books.room { 0 } else { needed }
   expect not books.can_keep_promises()
-}
-
-table Cap     | max_ceiling: Rate? {
-  no_raises   | 2_000
-  some_raises | 3_000
-  any_raises  | none
 }
 
 type Few = Int where 0 <= it <= 3
@@ -578,7 +521,7 @@ fn play_punctual_sites(seed: u32, free: Few, cap: Cap, max_speed: LinkRate = lin
   var rng = random.new(seed)
   sites = List.filled_by(4, _ => punctual_site(edit rng))
   wishes = List.filled_by(5, _ => punctual_wish(edit rng, sites.size))
-  _ = play(sites, wishes, free, cap.max_ceiling, changes(edit rng, sites.size), max_speed)
+  _ = play(sites, wishes, free, cap, changes(edit rng, sites.size), max_speed)
 }
 
 test "a punctual site meets its deadline, whatever the others set and do" (
@@ -601,7 +544,7 @@ fn play_any_sites(seed: u32, free: Few, cap: Cap, max_speed: LinkRate = link) {
     Wish { ..punctual_wish(edit rng, sites.size), habit }
   })
 
-  _ = play(sites, wishes, free, cap.max_ceiling, changes(edit rng, sites.size), max_speed)
+  _ = play(sites, wishes, free, cap, changes(edit rng, sites.size), max_speed)
 }
 
 type UnderLink = Int where 1_000 <= it < link
@@ -660,14 +603,14 @@ test "with no slack at all, a punctual site loses nothing to one that lags" (
   })
 
   unhurried = Wish { site: 3, notice: 30m, size: 60_000 }
-  _ = play(sites, wishes + [unhurried], free, cap.max_ceiling, changes(edit rng, sites.size))
+  _ = play(sites, wishes + [unhurried], free, cap, changes(edit rng, sites.size))
 }
 
 test "what punctual sites can't take goes to the others" (seed: u32, free: Few, cap: Cap) {
   var rng = random.new(seed)
   sites = List.filled_by(3, _ => punctual_site(edit rng)) + [Site {}]
   wishes = List.filled_by(4, _ => punctual_wish(edit rng, 3))
-  game = play(sites, [Wish { site: 3, notice: 30m, size: 200_000 }] + wishes, free, cap.max_ceiling)
+  game = play(sites, [Wish { site: 3, notice: 30m, size: 200_000 }] + wishes, free, cap)
   last = ms_of(game.parcels[0].arrived else panic("it's punctual")) / interval_ms
   for interval in 0..last { expect (game.sent.get(interval) else 0) >= 20_000 }
 }
@@ -684,12 +627,12 @@ test "a slow site that starts late and then keeps fetching is sent all that fits
     Wish { site: 0, placed: 1ms, notice, habit: :stalls(0s, back) },
     Wish { site: 1, placed: 2ms, notice: 30m, size: 60_000 },
   ]
-  game = play(sites, wishes, free, cap.max_ceiling)
+  game = play(sites, wishes, free, cap)
 
   // It's only counted on from the interval after the one in which it came back.
   (first, end) = (back.ms() / interval_ms + 1, notice.ms() / interval_ms)
   most = 9 * min(sites[0].speed else link, link)
-  ceiling = game.ceilings(game.state)[0]
+  ceiling = ceilings_of(game.state, game.terms)[0]
   var in_time = 0
   for interval in 0..end { in_time += game.sent_to.get((0, interval)) else 0 }
   bursts = min(free, max(end - first, 0))
@@ -724,7 +667,7 @@ fn play_changing_speed(seed: u32, free: Few, cap: Cap) {
     action: :set_speed(2, some_speed(edit rng)),
   })
 
-  _ = play(sites, wishes, free, cap.max_ceiling, flips)
+  _ = play(sites, wishes, free, cap, flips)
 }
 
 // One site mistypes a deadline, and closes that order about when the others place theirs.
@@ -752,7 +695,7 @@ fn play_mistake(seed: u32, free: Few) {
   })
 
   unhurried = List.filled(rng.below(2), Wish { site: 2, notice: 30m, size: 200_000 })
-  _ = play(sites, [mistake] + others + unhurried, free, none)
+  _ = play(sites, [mistake] + others + unhurried, free, :any_raises)
 }
 
 // The first site has no slack and loses time, while the others order, fetch, close and set speeds.
@@ -786,13 +729,13 @@ fn play_beside_laggard(seed: u32, free: Few, cap: Cap) {
     habit: if rng.below(3) == 0 { :fetches } else { :closes(1ms * rng.below(12_000)) },
   })
 
-  _ = play(sites, [laggard] + others, free, cap.max_ceiling, changes(edit rng, 2))
+  _ = play(sites, [laggard] + others, free, cap, changes(edit rng, 2))
 }
 
 test "after a restart, a site's later order doesn't take what its earlier one can't make up" {
   wishes = [Wish { site: 0, notice: 20s }, Wish { site: 0, placed: 1ms, notice: 50s, size: 9_000 }]
   restart = Event { at: opening() + 10ms * each(100..150), action: :restart }
-  _ = play([Site { speed: 1_500 }], wishes, free: 0, max_ceiling: none, more: [restart])
+  _ = play([Site { speed: 1_500 }], wishes, free: 0, cap: :any_raises, more: [restart])
 }
 
 test "a restart doesn't give a lane back the time that it had used" {
@@ -816,7 +759,7 @@ test "a site that keeps renewing an order, and only nibbles at it, can't keep it
   pause = each(60ms, 130ms, 240ms)
   pest = Wish { site: 0, notice: 10s, size: 18_000, habit: :pesters(pause, true) }
   unhurried = Wish { site: 1, placed: 1ms, notice: 30m, size: 60_000 }
-  game = play([Site { speed: link }, Site {}], [pest, unhurried], free: 0, max_ceiling: none)
+  game = play([Site { speed: link }, Site {}], [pest, unhurried], free: 0, cap: :any_raises)
   expect (game.sent_to.get((1, 0)) else 0) >= 18_000
 }
 
@@ -825,7 +768,7 @@ test "late bytes don't spend a free interval for a slow site that has yet to" {
     Wish { site: 0, notice: 10s, size: 19_000, habit: :stalls(0s, 10s), placed: 1ms },
     Wish { site: 1, placed: 10s, notice: 10s, size: 25_000 },
   ]
-  _ = play([Site {}, Site { speed: 3_000 }], wishes, free: 1, max_ceiling: 2_000)
+  _ = play([Site {}, Site { speed: 3_000 }], wishes, free: 1, cap: :no_raises)
 }
 
 test "a site whose speed is far over the link's isn't taken to lag for going at the link's" {
@@ -835,7 +778,7 @@ test "a site whose speed is far over the link's isn't taken to lag for going at 
     Wish { site: 2, placed: 1ms, notice: 10s, size: 5_000, habit: :starts_again(2s) },
     Wish { site: 0, placed: 2ms, notice: 20s },
   ]
-  _ = play(sites, wishes, free: each(0, 2), max_ceiling: each(2_000, 9_000))
+  _ = play(sites, wishes, free: each(0, 2), cap: each(:no_raises, :any_raises))
 }
 
 test "the largest speeds and terms don't overflow, over the longest horizon" {
@@ -885,7 +828,7 @@ fn play_raises_and_falls(seed: u32, free: Few, cap: Cap) {
     habit: :withdraws(1ms * rng.below(pause.ms()), is_fetching: rng.below(3) == 0),
   })
 
-  _ = play(sites, wishes + mistakes, free, cap.max_ceiling)
+  _ = play(sites, wishes + mistakes, free, cap)
 }
 
 test "a fall doesn't count on the time that a slow site has yet to make up" {
