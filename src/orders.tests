@@ -221,6 +221,9 @@ test "a fall costs a punctual site nothing, even while its GET is on the way" (
   play_fall_before_gets(seed, free)
 }
 
+// An order at 30 s raises the ceiling, and is never fetched. At 38 s two others are placed, and
+// it's closed, which leaves the more urgent of them no slack. The other's GET comes 4 ms sooner,
+// and has to wait. A change to what the play draws would give this seed another run.
 test "a fall holds the line for an order that it has just made urgent" {
   play_fall_before_gets(86_401, free: 0)
 }

@@ -275,18 +275,33 @@ test "after a restart, a site's later order doesn't take what its earlier one ca
   _ = play([Site { speed: 1_500 }], wishes, free: 0, cap: :any_raises, more: [restart])
 }
 
+// Each of the tests that name a seed replays a run that once failed. A change to what a play draws,
+// or to the order of its draws, would give them other runs.
+
+// Site 2, whose speed is 1,685, orders all that would be accepted by 22.7 s, and then 8,199 bytes
+// that are due later. The server restarts at 5.4 s, while it's fetching both, and the later order
+// mustn't take time that the earlier one needs.
 test "a restart doesn't give a lane back the time that it had used" {
   play_punctual_sites(3_515_868_830, free: 0, cap: :no_raises)
 }
 
+// Site 1 is punctual, and orders all that fits by 58 s. Site 3 takes its pieces at under half of
+// its speed, and loses the reservation of its first order. At 15.3 s it orders all that fits again,
+// and fetches both on its one line. The time that it then loses mustn't come out of site 1's order.
 test "a barred order doesn't hide that its site lags with an earlier one" {
   play_any_sites(17, free: 2, cap: :some_raises)
 }
 
+// Site 2 never fetches its 3,183 bytes, and every 164 ms it sets a new speed or removes it. Site 0
+// has no speed, and orders all the room that's left by 36 s, which leaves site 1 none. It has to
+// keep its whole reservation as site 2's order falls behind.
 test "time that was lost before the last speed is removed comes out of the order that lost it" {
   play_changing_speed(77_609, free: 2, cap: :any_raises)
 }
 
+// Site 3, whose speed is 1,011, finishes its small order after about 2.4 s. That leaves only sites
+// with no speed in the line. Site 2 has ordered all that fits by 22.9 s and takes pieces no faster
+// than the link, and site 0, which is due later and takes them at once, mustn't get its share.
 test "a site with no speed keeps its share once a slow one has finished" {
   play_punctual_sites(4_225_155_764, free: 0, cap: :any_raises)
 }
@@ -368,10 +383,16 @@ fn play_raises_and_falls(seed: u32, free: Few, cap: Cap) {
   _ = play(sites, wishes + mistakes, free, cap)
 }
 
+// Site 3, whose speed is 3,226, orders all that fits by 16 s, and then an order that raises the
+// ceiling and waits behind the first. It closes the first at 8.9 s, while site 2 keeps moving a
+// deadline and nibbling. The second order still needs the raise, so nothing falls.
 test "a fall doesn't count on the time that a slow site has yet to make up" {
   play_any_sites(1_580_180_740, free: 1, cap: :some_raises)
 }
 
+// Site 2 is slow, and has lost its reservation by 25 s. Site 0 is punctual, and has two orders on
+// one line. It closes the small one at 25.2 s, while it's still taking a piece, and the fall leaves
+// the large one no slack. Site 2's late bytes mustn't then take a piece that this needs.
 test "a hold takes no room from a punctual site that's still taking its pieces" {
   play_beside_laggard(1_100, free: 0, cap: :any_raises)
 }
