@@ -1,20 +1,20 @@
 #!/usr/bin/env python3
-"""Runs the owner's cases of small delays and unfetched orders on the built server, at full size.
+"""Checks on the built server that a small delay stays small, and that unfetched orders stall nobody.
 
 It takes about three minutes and needs a quiet machine, so the gate doesn't run it. After `stet build`:
 
-    PROGRAM=$PWD/tmp/main PORT=7000 slow/delays.py [CASE ...]
+    PROGRAM=$PWD/tmp/main PORT=7000 slow/delays.py [CHECK ...]
 """
 import itertools
 
-from runs import EAST, LONG, MB, NORTH, SHORT, WEST, Site, run_cases, running, start_server
+from runs import EAST, LONG, MB, NORTH, SHORT, WEST, Site, run_checks, running
 
 
 def late_start():
     with running(SHORT, 1, coats=53 * MB) as (run, _):
         run.order(EAST, "coats", 3)
         arrived = run.fetch(EAST, "coats", at=0.3, by=5)
-        run.check_bill(spent=3)
+        run.check_nothing_was_raised(spent=3)
         return arrived
 
 
@@ -25,7 +25,7 @@ def late_start_beside_another():
         hats = pool.submit(run.fetch, WEST, "hats")
         arrived = run.fetch(EAST, "coats", at=0.3, by=7)
         assert hats.result() > arrived
-        run.check_bill(spent=3)
+        run.check_nothing_was_raised(spent=3)
         return arrived
 
 
@@ -34,11 +34,9 @@ def outage():
         run.order(EAST, "coats", 7)
         pieces = itertools.takewhile(lambda _: run.now() < 0.5, Site(EAST).pieces("coats", 0))
         held = b"".join(pieces)
-        run.server.kill()
-        run.wait_until(3.5)
-        run.server = start_server(run.terms)
+        run.restart(at=3.5)
         arrived = run.fetch(EAST, "coats", by=9, held=held)
-        run.check_bill(spent=3)
+        run.check_nothing_was_raised(spent=3)
         return arrived
 
 
@@ -49,7 +47,7 @@ def after_the_deadline():
         hats = pool.submit(run.fetch, WEST, "hats")
         arrived = run.fetch(EAST, "coats", at=3, by=5)
         hats.result()
-        run.check_bill(spent=0)
+        run.check_nothing_was_raised(spent=0)
         return arrived
 
 
@@ -61,7 +59,7 @@ def no_interval_to_spare():
         hats = pool.submit(run.fetch, WEST, "hats", by=10)
         arrived = run.fetch(EAST, "coats", by=12)
         assert hats.result() < arrived
-        run.check_bill(spent=0)
+        run.check_nothing_was_raised(spent=0)
         return arrived
 
 
@@ -71,16 +69,16 @@ def moving_byte():
         moves = pool.submit(run.keep_moving, WEST, "byte", until=30, pause=0.05)
         arrived = run.fetch(EAST, "coats", by=30)
         moves.result()
-        run.check_bill(spent=0)
+        run.check_nothing_was_raised(spent=0)
         return arrived
 
 
 def one_after_another():
     with running(LONG, 10, **{f"part{n}": 50_000 for n in range(20)}) as (run, _):
-        for bundle in run.bundles:
+        for bundle in run.sizes:
             run.order(EAST, bundle, 10)
-        arrived = max(run.fetch(EAST, bundle, by=10) for bundle in run.bundles)
-        run.check_bill(spent=0)
+        arrived = max(run.fetch(EAST, bundle, by=10) for bundle in run.sizes)
+        run.check_nothing_was_raised(spent=0)
         return arrived
 
 
@@ -94,11 +92,11 @@ def moving_byte_in_a_burst():
         pool.submit(run.fetch, NORTH, "hats")
         run.keep_moving(WEST, "byte", until=20, pause=0.005)
         arrived = coats.result()
-        run.check_bill(spent=2)
+        run.check_nothing_was_raised(spent=2)
         return arrived
 
 
-run_cases(
+run_checks(
     late_start,
     late_start_beside_another,
     outage,

@@ -1,51 +1,41 @@
 #!/usr/bin/env python3
-"""Runs the owner's cases of giving back a raise on the built server, at full size.
+"""Checks on the built server that a CLOSE gives back a raise.
 
-It needs a quiet machine, so the gate doesn't run it. The case at the end of a month is in
+It needs a quiet machine, so the gate doesn't run it. Falls at the end of a month are tested in
 src/falls.tests. After `stet build`:
 
-    PROGRAM=$PWD/tmp/main PORT=7000 slow/falls.py
+    PROGRAM=$PWD/tmp/main PORT=7000 slow/falls.py [CHECK ...]
 """
-from runs import EAST, MB, SHORT, WEST, Site, fields, running, start_server
+from runs import EAST, MB, SHORT, WEST, Site, run_checks, running
 
 
-def close(site, bundle):
-    assert Site(site).ask(f"CLOSE {bundle}") == "OK"
-
-
-def check_ceilings(*ceilings):
+def check_ceilings(run, *ceilings):
     """Checks that WHY goes through those ceilings, and that it adds up to the bill."""
-    bill, reasons = fields(Site(EAST).ask("BILL")), Site(EAST).listing("WHY")
+    bill, reasons = run.bill(), run.reasons()
     steps = [(int(reason["from"]), int(reason["to"])) for reason in reasons]
     assert steps == list(zip((2 * MB, *ceilings), ceilings)), reasons
     assert int(bill["ceiling"]) == ceilings[-1], bill
     assert int(bill["projected_cents"]) == 80_000 + sum(int(reason["added_cents"]) for reason in reasons)
 
 
-def restart(run, terms):
-    run.server.kill()
-    run.server.wait()
-    run.server = start_server(terms)
-
-
 def mistyped():
     with running(SHORT, 1, coats=170 * MB, hats=10 * MB) as (run, _):
         run.order(EAST, "coats", 10)
-        close(EAST, "coats")
+        run.close(EAST, "coats")
         run.order(WEST, "hats", 3600)
         run.fetch(WEST, "hats")
-        check_ceilings(16_571_429, 2 * MB)
-        assert all(int(row["bytes"]) <= 2 * MB for row in Site(EAST).listing("INTERVALS"))
+        check_ceilings(run, 16_571_429, 2 * MB)
+        assert max(run.volumes()) <= 2 * MB
 
 
 def raised_again():
     with running(SHORT, 1, coats=82 * MB, hats=14 * MB) as (run, _):
         run.order(EAST, "coats", 10)
         run.order(WEST, "hats", 10)
-        close(EAST, "coats")
-        close(WEST, "hats")
+        run.close(EAST, "coats")
+        run.close(WEST, "hats")
         run.order(EAST, "coats", 10)
-        check_ceilings(4 * MB, 6 * MB, 2 * MB, 4 * MB)
+        check_ceilings(run, 4 * MB, 6 * MB, 2 * MB, 4 * MB)
 
 
 def still_needed():
@@ -53,20 +43,20 @@ def still_needed():
         run.order(WEST, "hats", 10)
         run.order(EAST, "coats", 10)
         run.order(WEST, "socks", 3600)
-        close(WEST, "socks")
-        close(WEST, "hats")
+        run.close(WEST, "socks")
+        run.close(WEST, "hats")
         run.fetch(EAST, "coats", by=10)
-        check_ceilings(6 * MB, 4 * MB)
+        check_ceilings(run, 6 * MB, 4 * MB)
 
 
 def at_a_speed():
     with running(SHORT, 1, coats=30 * MB, hats=55 * MB) as (run, _):
-        assert Site(EAST).ask(f"SPEED {3 * MB}") == f"OK speed={3 * MB}"
+        run.set_speed(EAST, 3 * MB)
         run.order(EAST, "coats", 12)
         run.order(WEST, "hats", 12)
-        close(WEST, "hats")
+        run.close(WEST, "hats")
         run.fetch(EAST, "coats", by=12)
-        check_ceilings(2_433_334, 3_444_445, 2_433_334)
+        check_ceilings(run, 2_433_334, 3_444_445, 2_433_334)
 
 
 def moved_deadline():
@@ -74,24 +64,22 @@ def moved_deadline():
         run.order(EAST, "coats", 10)
         run.order(EAST, "coats", 3600)
         assert Site(EAST).ask("CLOSE hats") == "ERR unordered"
-        check_ceilings(4 * MB)
-        close(EAST, "coats")
-        check_ceilings(4 * MB, 2 * MB)
+        check_ceilings(run, 4 * MB)
+        run.close(EAST, "coats")
+        check_ceilings(run, 4 * MB, 2 * MB)
 
 
 def new_options():
     with running(SHORT, 1, coats=82 * MB) as (run, _):
         run.order(EAST, "coats", 10)
-        restart(run, f"{run.terms} --ceiling {MB}")
+        run.restart(f"--ceiling {MB}")
         run.wait_until(3)
-        close(EAST, "coats")
-        check_ceilings(4 * MB, 2 * MB)
-        reasons = Site(EAST).listing("WHY")
-        restart(run, f"{run.terms} --ceiling {MB}")
-        check_ceilings(4 * MB, 2 * MB)
-        assert Site(EAST).listing("WHY") == reasons
+        run.close(EAST, "coats")
+        check_ceilings(run, 4 * MB, 2 * MB)
+        reasons = run.reasons()
+        run.restart(f"--ceiling {MB}")
+        check_ceilings(run, 4 * MB, 2 * MB)
+        assert run.reasons() == reasons
 
 
-for case in mistyped, raised_again, still_needed, at_a_speed, moved_deadline, new_options:
-    case()
-    print(f"{case.__name__}: passed", flush=True)
+run_checks(mistyped, raised_again, still_needed, at_a_speed, moved_deadline, new_options)

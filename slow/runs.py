@@ -1,4 +1,4 @@
-"""Runs one of the owner's cases on the built server, for the scripts in this folder."""
+"""Runs a check on the built server, for the scripts in this folder."""
 import contextlib
 import itertools
 import os
@@ -20,12 +20,14 @@ LONG = f"--link {2 * MB} --ceiling {MB // 5} --free 0"
 class Run:
     """A server on fresh data. Times are in seconds from the start of an interval."""
 
-    def __init__(self, terms, interval, sizes):
+    def __init__(self, terms, interval, sizes, sparse):
         self.terms, self.interval = f"{terms} --interval {interval} --price 5000", interval
-        self.bundles = {name: os.urandom(int(size)) for name, size in sizes.items()}
+        self.sizes = {name: int(size) for name, size in sizes.items()}
+        self.contents = {name: b"" if sparse else os.urandom(size) for name, size in self.sizes.items()}
         os.mkdir("bundles")
-        for name, contents in self.bundles.items():
-            Path("bundles", name).write_bytes(contents)
+        for name, size in self.sizes.items():
+            Path("bundles", name).write_bytes(self.contents[name])
+            os.truncate(Path("bundles", name), size)
         os.sync()
         self.server = start_server(self.terms)
         self.start = (time.time() // interval + 1) * interval
@@ -37,13 +39,26 @@ class Run:
     def wait_until(self, seconds):
         time.sleep(max(seconds - self.now(), 0))
 
+    def restart(self, more_terms="", at=0):
+        """Kills the server, and starts it again at that time."""
+        self.server.kill()
+        self.server.wait()
+        self.wait_until(at)
+        self.server = start_server(f"{self.terms} {more_terms}")
+
+    def set_speed(self, site, speed):
+        assert Site(site).ask(f"SPEED {speed}") == f"OK speed={speed}"
+
     def ask_to_order(self, site, bundle, due):
         deadline = datetime.fromtimestamp(self.start + due, timezone.utc)
         return site.ask(f"ORDER {bundle} {deadline.isoformat(timespec='milliseconds')}")
 
     def order(self, site, bundle, due):
         reply = self.ask_to_order(Site(site), bundle, due)
-        assert reply == f"OK size={len(self.bundles[bundle])}", reply
+        assert reply == f"OK size={self.sizes[bundle]}", (self.now(), reply)
+
+    def close(self, site, bundle):
+        assert Site(site).ask(f"CLOSE {bundle}") == "OK"
 
     def fetch(self, site, bundle, at=0, by=3600, held=b"", take=lambda piece: None):
         self.wait_until(at)
@@ -52,9 +67,21 @@ class Run:
             take(piece)
             rest.append(piece)
         arrived = self.now()
-        assert held + b"".join(rest) == self.bundles[bundle]
+        assert held + b"".join(rest) == self.contents[bundle]
         assert arrived <= by, f"{bundle} came at {arrived:.2f} s, and not by {by} s"
         return arrived
+
+    def drain(self, site, bundle, speed=None, at=0, until=3600):
+        """Throws the pieces away as they come, and returns when the last one did."""
+        self.wait_until(at)
+        connection, room = Site(site), memoryview(bytearray(1 << 20))
+        line = connection.ask(f"GET {bundle} 0")
+        while line != "OK" and self.now() < until:
+            if line != "WAIT":
+                size = connection.stream.readinto(room[: int(fields(line)["size"])])
+                time.sleep(size / speed if speed else 0)
+            line = connection.line()
+        return self.now()
 
     def keep_moving(self, site, bundle, until, pause):
         connection = Site(site)
@@ -66,16 +93,25 @@ class Run:
             assert reply in ("OK size=1", "ERR late"), reply
             time.sleep(pause)
 
-    def check_bill(self, spent, ceiling=2 * MB):
-        site = Site(EAST)
-        bill, reasons = fields(site.ask("BILL")), site.listing("WHY")
+    def bill(self):
+        return fields(Site(EAST).ask("BILL"))
+
+    def reasons(self):
+        return Site(EAST).listing("WHY")
+
+    def volumes(self):
+        return [int(row["bytes"]) for row in Site(EAST).listing("INTERVALS")]
+
+    def check_nothing_was_raised(self, spent, ceiling=2 * MB):
+        bill, reasons = self.bill(), self.reasons()
         assert (int(bill["ceiling"]), int(bill["spent"]), reasons) == (ceiling, spent, []), (bill, reasons)
 
 
 @contextlib.contextmanager
-def running(terms, interval, **sizes):
+def running(terms, interval, sparse=False, **sizes):
+    """Starts a server with bundles of those sizes. Sparse ones take no disk, and are only drained."""
     with tempfile.TemporaryDirectory() as folder, contextlib.chdir(folder):
-        run = Run(terms, interval, sizes)
+        run = Run(terms, interval, sizes, sparse)
         with ThreadPoolExecutor() as pool:
             try:
                 yield run, pool
@@ -84,7 +120,10 @@ def running(terms, interval, **sizes):
                 run.server.wait()
 
 
-def run_cases(*cases):
-    for case in cases:
-        if case.__name__ in sys.argv or len(sys.argv) == 1:
-            print(f"{case.__name__}: east had it all at {case():.2f} s", flush=True)
+def run_checks(*checks):
+    """Runs those that the command line names, or else all. One may return when east's bundle came."""
+    for check in checks:
+        if check.__name__ in sys.argv or len(sys.argv) == 1:
+            arrived = check()
+            note = "" if arrived is None else f", and east had it all at {arrived:.2f} s"
+            print(f"{check.__name__}: passed{note}", flush=True)

@@ -1,14 +1,14 @@
 #!/usr/bin/env python3
-"""Runs the owner's cases of sites' speeds on the built server, at full size.
+"""Checks on the built server that plans and pieces keep to the sites' speeds.
 
 It takes about two minutes and needs a quiet machine, so the gate doesn't run it. After `stet build`:
 
-    PROGRAM=$PWD/tmp/main PORT=7000 slow/speeds.py [CASE ...]
+    PROGRAM=$PWD/tmp/main PORT=7000 slow/speeds.py [CHECK ...]
 """
 import contextlib
 import threading
 
-from runs import EAST, LONG, MB, SHORT, SITES, WEST, Site, fields, run_cases, running, start_server
+from runs import EAST, LONG, MB, SHORT, SITES, WEST, Site, fields, run_checks, running
 
 
 class Lane:
@@ -17,7 +17,7 @@ class Lane:
     def __init__(self, run, site, speed):
         self.run, self.site, self.speed = run, site, speed
         self.lock, self.busy_until = threading.Lock(), 0
-        assert Site(site).ask(f"SPEED {speed}") == f"OK speed={speed}"
+        run.set_speed(site, speed)
 
     def fetch(self, bundle, at=0, by=3600):
         return self.run.fetch(self.site, bundle, at, by, take=self.take)
@@ -28,12 +28,8 @@ class Lane:
         self.run.wait_until(done)
 
 
-def volumes():
-    return [int(row["bytes"]) for row in Site(EAST).listing("INTERVALS")]
-
-
-def check_raise(cause):
-    [reason] = Site(EAST).listing("WHY")
+def check_raise(run, cause):
+    [reason] = run.reasons()
     wanted = fields(f"to=2433334 cause={cause} needed=30000000 possible=26100000 free_left=3")
     assert wanted.items() <= reason.items(), reason
 
@@ -42,10 +38,10 @@ def raise_for_a_speed():
     with running(SHORT, 1, coats=30 * MB) as (run, _):
         east = Lane(run, EAST, 3 * MB)
         assert run.ask_to_order(Site(EAST), "coats", 10) == "ERR late"
-        assert Site(EAST).listing("WHY") == []
+        assert run.reasons() == []
         run.order(EAST, "coats", 12)
         arrived = east.fetch("coats", by=12)
-        check_raise("order")
+        check_raise(run, "order")
         return arrived
 
 
@@ -57,7 +53,7 @@ def side_by_side():
             return lane.fetch("coats", by=10)
 
         arrived, *_ = list(pool.map(order_and_fetch, SITES))
-        run.check_bill(spent=3)
+        run.check_nothing_was_raised(spent=3)
         return arrived
 
 
@@ -69,7 +65,7 @@ def later_deadline_first():
         run.order(WEST, "hats", 10)
         west.fetch("hats", by=10)
         arrived = coats.result()
-        run.check_bill(spent=0)
+        run.check_nothing_was_raised(spent=0)
         return arrived
 
 
@@ -82,7 +78,7 @@ def two_orders():
         run.order(EAST, "hats", 12)
         arrived = east.fetch("hats", by=12)
         coats.result()
-        run.check_bill(spent=0)
+        run.check_nothing_was_raised(spent=0)
         return arrived
 
 
@@ -94,7 +90,7 @@ def speed_after_order():
         replies = [east.ask(f"SPEED {word}") for word in ["999", "fast", 2 * MB, "", 3 * MB, "none"]]
         assert replies == ["ERR bad", "ERR bad", "ERR late", "OK speed=none", "OK speed=3000000", "OK speed=none"]
         arrived = run.fetch(EAST, "coats", by=12)
-        check_raise("speed")
+        check_raise(run, "speed")
         return arrived
 
 
@@ -103,7 +99,7 @@ def too_far_behind():
         east = Lane(run, EAST, 3 * MB)
         run.order(EAST, "coats", 10)
         arrived = east.fetch("coats", at=5, by=15)
-        assert Site(EAST).listing("WHY") == [] and max(volumes()) <= 3 * MB
+        assert run.reasons() == [] and max(run.volumes()) <= 3 * MB
         return arrived
 
 
@@ -118,7 +114,7 @@ def faster_than_it_said():
         for second in range(1, 11):
             assert sum(size for at, size in sizes if at < second) <= second * MB // 2
         hats.result()
-        run.check_bill(spent=0)
+        run.check_nothing_was_raised(spent=0)
         return arrived
 
 
@@ -129,20 +125,18 @@ def resends_after_a_crash():
                 run.fetch(EAST, bundle)
 
         Lane(run, EAST, 50_000)
-        for bundle in run.bundles:
+        for bundle in run.sizes:
             run.order(EAST, bundle, 3600)
             pool.submit(fetch_until_cut_off, bundle)
         run.wait_until(5)
-        run.server.kill()
-        run.server.wait()
-        run.server = start_server(run.terms)
+        run.restart()
         assert Site(EAST).ask("SPEED") == "OK speed=50000"
-        arrived = max(pool.map(lambda bundle: run.fetch(EAST, bundle, by=40), run.bundles))
-        assert max(volumes()) <= 500_000
+        arrived = max(pool.map(lambda bundle: run.fetch(EAST, bundle, by=40), run.sizes))
+        assert max(run.volumes()) <= 500_000
         return arrived
 
 
-run_cases(
+run_checks(
     raise_for_a_speed,
     side_by_side,
     later_deadline_first,

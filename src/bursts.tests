@@ -1,7 +1,7 @@
-// The owner's cases of bursts at the end of a month.
+// Which month's free intervals are spent, at the end of a month.
 import random
-import ./cases { Server, mb }
 import ./speeds
+import ./stand_in { Server, mb }
 import ./terms { Terms }
 
 // With a speed as high as the link's, east is planned for as a site with a speed is.

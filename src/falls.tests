@@ -1,9 +1,8 @@
-// The owner's cases of giving back a raise, at their full size, and others like them. Those that
-// need a restart are in main.tests.
+// Giving back a raise, at full size. The tests that need a restart are in main.tests.
 import random
-import ./cases { Server, mb }
 import ./pairs { Pair }
 import ./speeds
+import ./stand_in { Server, mb }
 
 test "a mistyped order that's closed costs nothing, and traffic is paced by the old ceiling" {
   var server = Server()

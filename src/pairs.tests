@@ -1,4 +1,4 @@
-// A plain model of choosing two months' ceilings, in the owner's words. It shares no code with the
+// A plain model of choosing two months' ceilings, as NOTES.md words it. It shares no code with the
 // planner. Intervals are one second.
 
 // This month's and next month's.

@@ -1,6 +1,6 @@
 // Ordering beside a site that's behind, at full size.
-import ./cases { Server, mb }
 import ./speeds
+import ./stand_in { Server, mb }
 
 // West needs all three free intervals, and takes its pieces more slowly than its plan.
 fn beside_slow_west() -> Server {

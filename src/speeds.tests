@@ -1,5 +1,5 @@
-// The owner's cases of a link that's faster than one download can go.
-import ./cases { Server, mb }
+// A link that's faster than one download can go, at full size.
+import ./stand_in { Server, mb }
 
 fn ten_gigabits() -> Server {
   var server = Server(seconds: 10)

@@ -1,4 +1,5 @@
-// Plays the owner's cases at their full size, on the rules of a server and a clock of its own.
+// A stand-in for the server, which has its rules and a clock but no network or disk. So a test can
+// order hundreds of megabytes.
 import time
 import server/saved_state
 import ./calendar { Calendar, Month }
